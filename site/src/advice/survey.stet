@@ -1,0 +1,86 @@
+// Sets a paragraph in both versions, in a hundred columns, and notes where its line breaks move.
+// One column would say little, since a paragraph can survive it by luck.
+import ../setting/font { Font }
+import ../setting/lines { Line, break_lines, set_lines }
+import ../setting/measuring { Points, measure_of, measure_words }
+import ../setting/paragraph { Paragraph }
+import ./release { Release }
+
+// Breaks depend only on the ratio of the column to the size, so one size is enough.
+pub const type_size: Points = 10
+pub const column_count = 100
+
+// The position of a column among those that are tried, from the narrowest.
+pub type Column = Int where 0 <= it < column_count
+
+pub fn points(column: Column) -> Points { 120 + 2 * column }
+
+pub fn measure(font: Font, column: Column) -> Int { measure_of(points(column), type_size, font.em) }
+
+pub fn set_in(font: Font, paragraph: Paragraph, column: Column) -> List<Line> {
+  set_lines(font, paragraph, measure(font, column))
+}
+
+// A paragraph that's `resized` has gained or lost a line, which moves all that follows it.
+pub type Outcome = same | moved | resized
+
+pub fn compare(before: [Line], after: [Line]) -> Outcome {
+  claim (result == :same) == (before == after)
+  claim (result == :resized) == (before.size != after.size)
+
+  if before.size != after.size { :resized } else if before != after { :moved } else { :same }
+}
+
+pub fn sweep(release: Release, paragraph: Paragraph) -> List<Outcome> {
+  claim result.size == column_count
+  claim every column in 0..column_count {
+    before = set_in(release.before, paragraph, column)
+    result[column] == compare(before, set_in(release.after, paragraph, column))
+  }
+
+  old_words = measure_words(release.before, paragraph)
+  new_words = measure_words(release.after, paragraph)
+  var outcomes = List<Outcome>()
+  for column in 0..column_count {
+    old_lines = break_lines(old_words, measure(release.before, column))
+    new_lines = break_lines(new_words, measure(release.after, column))
+    outcomes.push(compare(old_lines, new_lines))
+  }
+
+  outcomes
+}
+
+pub data Sample { title: Text, text: Text }
+pub data Trial { key title: Text, paragraph: Paragraph, outcomes: List<Outcome> }
+
+pub fn Trial.moved(self) -> Int { @outcomes.count(outcome => outcome != :same) }
+
+// A sample that the old version can't set is like no customer's document, so it isn't counted.
+pub data Skipped { key title: Text, lacking: List<Char> }
+
+pub data Survey { trials: List<Trial> = [], skipped: List<Skipped> = [] }
+
+pub fn Survey.new(release: Release, samples: [Sample]) -> Survey {
+  var survey = Survey {}
+  for sample in samples {
+    paragraph = Paragraph(sample.text)
+    lacking = Set.of(paragraph.chars.filter(char => not release.before.has(char))).keys()
+    if lacking.is_empty() {
+      outcomes = sweep(release, paragraph)
+      survey.trials.push(Trial { title: sample.title, paragraph, outcomes })
+    } else {
+      survey.skipped.push(Skipped { title: sample.title, lacking })
+    }
+  }
+
+  survey
+}
+
+// A layout is one sample in one column.
+pub fn Survey.layouts(self) -> Int { @trials.size * column_count }
+
+pub fn Survey.moved(self) -> Int { @trials.sum(trial => trial.moved()) }
+
+pub fn Survey.resized(self) -> Int {
+  @trials.sum(trial => trial.outcomes.count(outcome => outcome == :resized))
+}
