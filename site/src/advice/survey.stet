@@ -84,3 +84,7 @@ pub fn Survey.moved(self) -> Int { @trials.sum(trial => trial.moved()) }
 pub fn Survey.resized(self) -> Int {
   @trials.sum(trial => trial.outcomes.count(outcome => outcome == :resized))
 }
+
+pub fn Survey.uses(self, char: Char) -> Bool {
+  @trials.any(trial => trial.paragraph.chars.has(char))
+}

@@ -1,0 +1,99 @@
+// Decides how to ship a release. Each finding calls for some advice, and the gravest one wins.
+import unicode
+import ../setting/font { Heights }
+import ../setting/lines { set_lines }
+import ../setting/paragraph { Paragraph }
+import ./release { Change, Release }
+import ./survey { Survey }
+
+pub type Advice = quiet_fix | warning | new_name
+
+// How customers get an update. Those who can't put one off can bear less from it. The limits are
+// percentages, of layouts that reflow and of line height, and reaching one calls for a new name.
+pub table Delivery | reflow_limit: Int | height_limit: Int {
+  by_choice        | 50                | 5
+  automatic        | 25                | 2
+}
+
+pub type Finding =
+  | everyday_removed(List<Char>)
+  | rare_removed(List<Char>)
+  | widths(count: Int)
+  | pairs(count: Int)
+  | heights(before: Heights, after: Heights)
+  | reflow(moved: Int, layouts: Int)
+  | unmeasured
+
+pub fn Finding.needs_new_name(self, delivery: Delivery) -> Bool {
+  match self {
+    :everyday_removed(_) => true
+    :reflow(moved, layouts) => moved * 100 >= layouts * delivery.reflow_limit
+    :heights(before, after) =>
+      (after.total() - before.total()).abs() * 100 >= before.total() * delivery.height_limit
+    :rare_removed(_) | :widths(_) | :pairs(_) | :unmeasured => false
+  }
+}
+
+pub data Verdict { advice: Advice, findings: List<Finding> }
+
+pub fn judge(release: Release, survey: Survey, delivery: Delivery) -> Verdict {
+  // The samples have no say in whether a fix is quiet.
+  claim (result.advice == :quiet_fix) == release.changes.is_empty()
+  claim (result.advice == :new_name) == result.findings.any(found => found.needs_new_name(delivery))
+
+  if release.changes.is_empty() { return Verdict { advice: :quiet_fix, findings: [] } }
+
+  findings = removals(release, survey) + reflow(survey) + measurements(release.changes)
+  is_grave = findings.any(found => found.needs_new_name(delivery))
+  Verdict { advice: if is_grave { :new_name } else { :warning }, findings }
+}
+
+// The harm to rule out: a customer installs a quiet fix, and a line breaks somewhere new.
+pub proof fn quiet_fix_moves_nothing(
+  release: Release,
+  survey: Survey,
+  delivery: Delivery,
+  text: Paragraph,
+  measure: Int,
+) {
+  require judge(release, survey, delivery).advice == :quiet_fix
+  claim set_lines(release.before, text, measure) == set_lines(release.after, text, measure)
+  claim release.before.heights == release.after.heights
+  claim every char: Char { release.before.has(char) == release.after.has(char) }
+}
+
+fn removals(release: Release, survey: Survey) -> List<Finding> {
+  everyday = release.removed().filter(char => is_everyday(char) or survey.uses(char))
+  rare = release.removed().filter(char => not everyday.has(char))
+
+  var findings = List<Finding>()
+  if not everyday.is_empty() { findings.push(:everyday_removed(everyday)) }
+  if not rare.is_empty() { findings.push(:rare_removed(rare)) }
+  findings
+}
+
+// A letter that's rare in English is an everyday one to somebody.
+fn is_everyday(char: Char) -> Bool {
+  unicode.is_word_char(char)
+    or char is ' '..='~' | '\u{a0}' | '‘'..='„' | '«' | '»' | '–' | '—' | '…' | '¡' | '¿'
+    or char is '€' | '£' | '¥'
+}
+
+fn reflow(survey: Survey) -> List<Finding> {
+  if survey.moved() == 0 { [] } else { [:reflow(survey.moved(), survey.layouts())] }
+}
+
+fn measurements(changes: [Change]) -> List<Finding> {
+  widths = changes.count(change => change is :width(_, _, _))
+  pairs = changes.count(change => change is :spacing(_, _, _))
+
+  var findings = List<Finding>()
+  if widths > 0 { findings.push(:widths(widths)) }
+  if pairs > 0 { findings.push(:pairs(pairs)) }
+  for change in changes {
+    if change is :heights(before, after) { findings.push(:heights(before, after)) }
+    if change is :unmeasured { findings.push(:unmeasured) }
+  }
+
+  findings
+}

@@ -1,0 +1,49 @@
+import ../setting/fixtures { small_font }
+import ../setting/font { Pair, Width }
+import ./survey { Outcome, Trial }
+
+// The verdict, if a sample with a pilcrow in it moves in this many of its hundred columns.
+fn verdict(changes: [Change], moved: Int = 0, delivery: Delivery = :by_choice) -> Verdict {
+  outcomes = List.filled_by(100, at => if at < moved { Outcome.moved } else { Outcome.same })
+  survey = Survey { trials: [Trial { title: "Sample", paragraph: Paragraph("¶ a"), outcomes }] }
+  judge(Release(small_font(), changes), survey, delivery)
+}
+
+fn heights(ascender: Width, descender: Width) -> Change {
+  :heights(
+    Heights { ascender: 800, descender: 200, line_gap: 0 },
+    Heights { ascender, descender, line_gap: 0 },
+  )
+}
+
+expect verdict([]) == Verdict { advice: :quiet_fix, findings: [] }
+
+test "the smallest change needs a warning, though every sample survives" {
+  expect verdict([:width('a', 500, 501)]) == Verdict { advice: :warning, findings: [:widths(1)] }
+  expect verdict([:spacing(Pair { left: 'a', right: 'a' }, 0, -1)]).findings == [:pairs(1)]
+  expect verdict([:removal('¤', 700)]).advice == :warning
+  expect verdict([:unmeasured]).advice == :warning
+  expect verdict([heights(801, 199)]).advice == :warning
+}
+
+test "reflow calls for a new name from half of the layouts, or a quarter if it's automatic" {
+  wider = Change.width('a', 500, 520)
+  expect verdict([wider], moved: 49).advice == :warning
+  expect verdict([wider], moved: 50).advice == :new_name
+  expect verdict([wider], moved: 24, delivery: :automatic).advice == :warning
+  expect verdict([wider], moved: 25, delivery: :automatic).advice == :new_name
+}
+
+test "line height calls for a new name from 5% either way, or 2% if it's automatic" {
+  expect verdict([heights(849, 200)]).advice == :warning
+  expect verdict([heights(850, 200)]).advice == :new_name
+  expect verdict([heights(800, 150)]).advice == :new_name
+  expect verdict([heights(819, 200)], delivery: :automatic).advice == :warning
+  expect verdict([heights(820, 200)], delivery: :automatic).advice == :new_name
+}
+
+test "removing an everyday character, or one that a sample uses, calls for a new name" {
+  char: Char = each('a', 'ł', 'ж', '7', '&', ' ', '’', '€', '\u{301}', '¶')
+  expect verdict([:removal('¤', 500), :removal(char, 500)])
+    == Verdict { advice: :new_name, findings: [:everyday_removed([char]), :rare_removed(['¤'])] }
+}
