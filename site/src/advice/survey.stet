@@ -55,6 +55,13 @@ pub data Trial { key title: Text, paragraph: Paragraph, outcomes: List<Outcome> 
 
 pub fn Trial.moved(self) -> Int { @outcomes.count(outcome => outcome != :same) }
 
+// The column that shows the most harm, and of those the nearest to the middle.
+pub fn Trial.telling_column(self) -> Column {
+  columns = List.filled_by(column_count, column => column)
+  columns.min_by(column => (-Int(@outcomes[column]), (column - column_count / 2).abs()))
+    else panic("there's always a column")
+}
+
 // A sample that the old version can't set is like no customer's document, so it isn't counted.
 pub data Skipped { key title: Text, lacking: List<Char> }
 

@@ -1,0 +1,130 @@
+// Finds the examples for the release notes. The searches only propose, and `check` decides.
+import ../setting/font { Font }
+import ../setting/lines { Line, set_lines }
+import ../setting/measuring { measure_chars }
+import ../setting/paragraph { Paragraph }
+import ./release { Change, Release }
+import ./survey { Column, Survey, Trial, measure, set_in }
+
+const phrase_words = 4
+const frame_lines = 40
+
+// A snug frame is exactly as wide as its text, in whichever version sets that narrower.
+pub type Frame = column(Column) | snug
+
+pub type Example {
+  pub readonly text: Paragraph,
+  pub readonly frame: Frame,
+  pub readonly before: List<Line>,
+  pub readonly after: List<Line>,
+}
+  claim @before != @after
+
+pub spec fn Example.is_true_of(self, release: Release) -> Bool {
+  room = frame_measure(release, @text, @frame)
+  @before == set_lines(release.before, @text, room)
+    and @after == set_lines(release.after, @text, room)
+}
+
+// `is_known` says whether the page has a character's true width and pairs. An example in a column
+// needs them all. One in a snug frame depends only on the changes, so it holds whatever they are.
+pub fn find_example(release: Release, survey: Survey, is_known: fn(Char) -> Bool) -> Example? {
+  claim if result is some(example) { example.is_true_of(release) }
+
+  for trial in survey.trials {
+    if not trial.paragraph.chars.all(is_known) { continue }
+    if excerpt(release, trial) is some(example) { return example }
+  }
+
+  for phrase in phrases(release, survey) {
+    if check(release, phrase, :snug) is some(example) { return example }
+  }
+
+  none
+}
+
+fn check(release: Release, text: Paragraph, frame: Frame) -> Example? {
+  claim if result is some(example) { example.is_true_of(release) }
+
+  room = frame_measure(release, text, frame)
+  before = set_lines(release.before, text, room)
+  after = set_lines(release.after, text, room)
+  if before == after { none } else { Example { text, frame, before, after } }
+}
+
+fn frame_measure(release: Release, text: Paragraph, frame: Frame) -> Int {
+  match frame {
+    :column(column) => measure(release.before, column)
+    :snug => min(length(release.before, text), length(release.after, text))
+  }
+}
+
+fn length(font: Font, text: Paragraph) -> Int {
+  measure_chars(font, text.chars).last()?.right else 0
+}
+
+// How many units longer the text is in the new version, on one line.
+pub fn growth(release: Release, text: Paragraph) -> Int {
+  length(release.after, text) - length(release.before, text)
+}
+
+// The first line of a sample that ends somewhere new, and the line after it.
+fn excerpt(release: Release, trial: Trial) -> Example? {
+  column = trial.telling_column()
+  before = set_in(release.before, trial.paragraph, column)
+  after = set_in(release.after, trial.paragraph, column)
+  at = try before.find_where(line => not after.has(line))
+  last = max(line_after(before, at).last, line_after(after, at).last)
+  check(release, Paragraph(trial.paragraph.quote(before[at].first, last)), :column(column))
+}
+
+fn line_after(lines: [Line], at: Int) -> Line { lines[min(at + 1, lines.size - 1)] }
+
+// The phrase of the samples that changes most, and then some that are made for the purpose.
+// A removed character loses pairs that the page may not know, so it's never quoted inside a word.
+fn phrases(release: Release, survey: Survey) -> List<Paragraph> {
+  quoted = survey.trials
+    .flat_map(trial => phrases_in(trial.paragraph))
+    .filter(phrase => phrase.chars.all(char => release.after.has(char)))
+
+  var found = release.changes.flat_map(test_strings)
+  if quoted.max_by(phrase => growth(release, phrase).abs()) is some(best) { found.insert(0, best) }
+  found
+}
+
+fn phrases_in(paragraph: Paragraph) -> List<Paragraph> {
+  count = max(0, paragraph.words.size - phrase_words + 1)
+  List.filled_by(count, first => Paragraph(paragraph.quote(first, first + phrase_words - 1)))
+}
+
+// There are two lengths, since a change to the space could cancel out in either one.
+fn test_strings(change: Change) -> List<Paragraph> {
+  word = match change {
+    :width(char, _, _) | :removal(char, _) => "{char} "
+    :spacing(pair, _, _) => "{pair.left}{pair.right} "
+    :heights(_, _) | :unmeasured => return []
+  }
+
+  [Paragraph(word.repeat(3)), Paragraph(word.repeat(2))]
+}
+
+// A frame that's `depth` units deep holds a different number of lines in each version.
+pub data PageBreak { depth: Int, before: Int, after: Int }
+
+pub fn find_page_break(release: Release) -> PageBreak? {
+  claim if result is some(found) {
+    found.before != found.after
+      and holds(found.depth, found.before, release.before)
+      and holds(found.depth, found.after, release.after)
+  }
+
+  (before, after) = (release.before.heights.total(), release.after.heights.total())
+  if before == after or min(before, after) == 0 { return none }
+
+  depth = frame_lines * min(before, after)
+  PageBreak { depth, before: depth / before, after: depth / after }
+}
+
+spec fn holds(depth: Int, lines: Int, font: Font) -> Bool {
+  lines * font.heights.total() <= depth < (lines + 1) * font.heights.total()
+}

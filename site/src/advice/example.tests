@@ -1,0 +1,77 @@
+import ../setting/fixtures { small_font }
+import ../setting/font { Heights, Pair }
+import ../setting/stand_ins { stand_in }
+import ./samples { samples }
+import ./survey { Sample }
+
+fn example(changes: [Change], text: Str, is_exact: Bool = false) -> Example? {
+  release = Release(small_font(), changes)
+  find_example(release, Survey(release, [Sample { title: "Sample", text }]), _ => is_exact)
+}
+
+fn shown(found: Example?) -> Text {
+  it = found else return "none"
+  [it.before, it.after]
+    .map(lines => lines.map(line => it.text.quote(line.first, line.last)).join("/"))
+    .join(" → ")
+}
+
+test "with true widths, the example begins at the first line that moves" {
+  // The last three words grow from 5,000 + 250 + 6,000 + 220 + 6,000 = 17,470 units to 17,670,
+  // which shows only in the column of 176 pt.
+  (a, b) = ("a".repeat(10), "b".repeat(10))
+  found = example([:width('a', 500, 520)], "{b}{b}{b}{b}{b} {a} {b} {b}", is_exact: true)
+  expect found?.frame == Frame.column(28)
+  expect shown(found) == "{a} {b} {b} → {a} {b}/{b}"
+}
+
+test "with stand-in widths, it's the phrase that changes most, in a snug frame" {
+  expect shown(example([:width('a', 500, 501)], "b b a b a aa b")) == "a b a aa → a b a/aa"
+  expect shown(example([:width('a', 500, 499)], "b b a b a aa b")) == "a b a/aa → a b a aa"
+}
+
+test "a change that no sample shows gets a string of its own" {
+  expect shown(example([:width('¤', 500, 510)], "a b a b")) == "¤ ¤ ¤ → ¤ ¤/¤"
+  expect shown(example([:spacing(Pair { left: 'b', right: 'a' }, 0, 5)], ""))
+    == "ba ba ba → ba ba/ba"
+  expect shown(example([:removal('b', 600)], "ab ab ab ab")) == "b b b → b b/b"
+  expect shown(example([:width('a', 500, 502), :width(' ', 250, 247)], "")) == "a a → a/a"
+}
+
+test "there's no example if no line can move" {
+  expect example([], "a b a b", is_exact: each(false, true)) is none
+  expect example([:unmeasured, :removal('¤', 700)], "a b a b") is none
+}
+
+test "an example that's found with stand-in widths holds in a font with any others" (
+  letter: u8,
+  step: i8,
+  others: List<u8>,
+  kern: i8,
+) {
+  if step == 0 { return }
+  change = Change.width(Char('a' + letter % 26), 500, 500 + Int(step))
+  guessed = Release(stand_in(:serif, 1000), [change])
+  found = find_example(guessed, Survey(guessed, samples[..1]), _ => false) else panic("no example")
+
+  var font = stand_in(:sans, 1000)
+  for at, char in found.text.chars {
+    font.widths[char] = 4 * Int(others.get(at) else 100)
+    if at > 0 {
+      font.kerning[Pair { left: found.text.chars[at - 1], right: char }] = kern
+    }
+  }
+
+  real = Release(font, [change])
+  expect check(real, found.text, :snug) is not none
+  expect growth(real, found.text) == growth(guessed, found.text)
+}
+
+test "a page breaks elsewhere when the line height changes, however little" {
+  was = small_font().heights
+  taller = Release(small_font(), [:heights(was, Heights { ..was, line_gap: 201 })])
+  shorter = Release(small_font(), [:heights(was, Heights { ..was, line_gap: 0 })])
+  expect find_page_break(taller) == PageBreak { depth: 48_000, before: 40, after: 39 }
+  expect find_page_break(shorter) == PageBreak { depth: 40_000, before: 33, after: 40 }
+  expect find_page_break(Release(small_font(), [])) is none
+}
