@@ -1,0 +1,74 @@
+// What the designer has said, just as she typed it, so that a half-filled form can be saved.
+import json { Json }
+import ../advice/verdict { Delivery }
+import ../setting/stand_ins { Style }
+
+pub table Topic | takes_room: Bool {
+  shapes        | false
+  additions     | false
+  widths        | true
+  pairs         | true
+  heights       | true
+  removals      | true
+  other         | true
+}
+
+// One width, pair or removed character. Only a pair has a `second`, and a removal has no `after`.
+pub data Row {
+  key id: Int,
+  topic: Topic,
+  first: Text = "",
+  second: Text = "",
+  before: Text = "",
+  after: Text = "",
+}
+
+pub fn Row.is_blank(self) -> Bool { self == Row { id: @id, topic: @topic } }
+
+pub data TypedHeights { ascender: Text = "", descender: Text = "", line_gap: Text = "0" }
+
+pub data Answers {
+  topics: List<Topic> = [],
+  family: Text = "",
+  version: Text = "1.000",
+  em: Text = "1000",
+  style: Style = :serif,
+  rows: List<Row> = [],
+  old_heights: TypedHeights = TypedHeights {},
+  new_heights: TypedHeights = TypedHeights {},
+  missing_width: Text = "",
+  own_text: Text = "",
+  delivery: Delivery = :by_choice,
+  // These are only for the release notes.
+  redrawn: Text = "",
+  added: Text = "",
+  other: Text = "",
+  new_version: Text = "",
+  new_family: Text = "",
+}
+
+Answers is Json
+
+pub fn Answers.rows_of(self, topic: Topic) -> List<Row> { @rows.filter(row => row.topic == topic) }
+
+// A topic that's unticked keeps its rows, in case that was a slip.
+pub fn Answers.tick(edit self, topic: Topic, is_ticked: Bool) {
+  @topics.retain(other => other != topic)
+  if is_ticked { @topics.push(topic) }
+  @keep_a_row(topic)
+}
+
+pub fn Answers.add_row(edit self, topic: Topic) {
+  id = (@rows.map(row => row.id).max() else 0) + 1
+  @rows.push(Row { id, topic })
+}
+
+pub fn Answers.delete_row(edit self, row: Row) {
+  @rows.retain(other => other.id != row.id)
+  @keep_a_row(row.topic)
+}
+
+// There's always a row to type in.
+fn Answers.keep_a_row(edit self, topic: Topic) {
+  if topic is :widths | :pairs | :removals and @rows_of(topic).is_empty() { @add_row(topic) }
+}
