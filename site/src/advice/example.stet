@@ -2,7 +2,7 @@
 import ../setting/font { Font }
 import ../setting/lines { Line, set_lines }
 import ../setting/measuring { measure_chars }
-import ../setting/paragraph { Paragraph }
+import ../setting/paragraph { Paragraph, text_of }
 import ./release { Change, Release }
 import ./survey { Column, Survey, Trial, measure, set_in }
 
@@ -99,12 +99,7 @@ fn phrases_in(paragraph: Paragraph) -> List<Paragraph> {
 
 // There are two lengths, since a change to the space could cancel out in either one.
 fn test_strings(change: Change) -> List<Paragraph> {
-  word = match change {
-    :width(char, _, _) | :removal(char, _) => "{char} "
-    :spacing(pair, _, _) => "{pair.left}{pair.right} "
-    :heights(_, _) | :unmeasured => return []
-  }
-
+  word = "{text_of(change.chars())} "
   [Paragraph(word.repeat(3)), Paragraph(word.repeat(2))]
 }
 

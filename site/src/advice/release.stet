@@ -19,6 +19,15 @@ pub fn Change.is_real(self) -> Bool {
   }
 }
 
+// The character or the pair that it's about.
+pub fn Change.chars(self) -> List<Char> {
+  match self {
+    :width(char, _, _) | :removal(char, _) => [char]
+    :spacing(pair, _, _) => [pair.left, pair.right]
+    :heights(_, _) | :unmeasured => []
+  }
+}
+
 pub type Release {
   pub readonly changes: List<Change>,
   pub readonly before: Font,

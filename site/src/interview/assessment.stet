@@ -1,0 +1,39 @@
+// Goes all the way from the answers to the advice.
+import unicode
+import ../advice/release { Release }
+import ../advice/samples { samples }
+import ../advice/survey { Sample, Survey }
+import ../advice/verdict { Verdict, judge }
+import ./answers { Answers }
+import ./reading { Problem, read_answers }
+
+pub data Assessment { release: Release, survey: Survey, problems: List<Problem>, verdict: Verdict? }
+
+pub fn assess(answers: Answers) -> Assessment {
+  // No advice is given on answers that are incomplete, and it's always given on the rest.
+  claim (result.verdict is not none) == result.problems.is_empty()
+
+  // Whatever else she types, once she has said that she changed one of these, it's no quiet fix.
+  claim if result.verdict is some(verdict) and verdict.advice == :quiet_fix {
+    every topic in answers.topics {
+      topic is not :widths | :removals | :pairs | :heights | :other
+    }
+  }
+
+  reading = read_answers(answers)
+  release = Release(reading.base, reading.entries)
+  survey = Survey(release, own_sample(answers) + samples)
+  verdict = if reading.problems.is_empty() {
+    some(judge(release, survey, answers.delivery))
+  } else {
+    none
+  }
+
+  Assessment { release, survey, problems: reading.problems, verdict }
+}
+
+// An accent that's typed apart from its letter is set as the accented letter.
+fn own_sample(answers: Answers) -> List<Sample> {
+  if answers.own_text.is_blank() { return [] }
+  [Sample { title: "Your text", text: unicode.nfc(answers.own_text) }]
+}

@@ -1,0 +1,53 @@
+import ../advice/verdict { Advice }
+import ./answers { Row, Topic }
+
+fn width(id: Int, first: Str, before: Str, after: Str) -> Row {
+  Row { id, topic: :widths, first, before, after }
+}
+
+fn advice(answers: Answers) -> Advice? { assess(answers).verdict?.advice }
+
+fn problems(answers: Answers) -> List<Text> {
+  assess(answers).problems.map(it => "{it.step.name} {it.row_id else 0}: {it.message}")
+}
+
+expect advice(Answers {}) is none
+expect advice(Answers { topics: [:shapes, :additions] }) == Advice.quiet_fix
+expect advice(Answers { topics: [:other] }) == Advice.warning
+
+test "a width that no sample uses still needs a warning" {
+  answers = Answers { topics: [:widths], rows: [width(1, "¤", "500", "501"), width(2, "", "", "")] }
+  expect assess(answers).survey.moved() == 0
+  expect advice(answers) == Advice.warning
+}
+
+test "a topic that's ticked needs a real change" {
+  topic: Topic = each(Topic.widths, Topic.pairs, Topic.heights, Topic.removals)
+  expect advice(Answers { topics: [topic], rows: [width(1, "e", "444", "444")] }) is none
+}
+
+test "the rows of a topic that isn't ticked are left out" {
+  expect advice(Answers { topics: [:shapes], rows: [width(1, "e", "4", "5")] }) == Advice.quiet_fix
+}
+
+test "every problem is listed, with its place" {
+  answers = Answers {
+    topics: [:widths, :removals],
+    em: "7",
+    rows: [width(1, " ", "250", "260"), width(2, "space", "250", "250"), width(3, "a", "1", "")],
+  }
+
+  expect problems(answers) == [
+    "font 0: An em has from 16 to 16,384 units.",
+    "removals 0: Give the width of .notdef.",
+    "widths 2: This one is listed already.",
+    "widths 3: Give the new width.",
+    "removals 0: Give at least one change here, or untick this under Changes.",
+  ]
+}
+
+test "her own text is the first sample" {
+  survey = assess(Answers { own_text: "cafe\u{301}" }).survey
+  expect survey.layouts() == 500
+  expect survey.trials[0].paragraph.quote(0, 0) == "café"
+}

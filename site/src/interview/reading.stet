@@ -1,0 +1,99 @@
+// Turns the answers into measurements, and lists whatever is missing or mistyped.
+import ../advice/release { Change }
+import ../setting/font { Font }
+import ../setting/stand_ins { stand_in }
+import ./answers { Answers, Topic }
+import ./fields { Mistake, read_em, read_heights, read_row, read_width }
+import ./steps { Step, step_for }
+
+pub data Problem { step: Step, message: Text, row_id: Int? = none }
+
+// `base` and `entries` have all that could be read, so there's something to draw while she types.
+pub data Reading { base: Font, entries: List<Change>, problems: List<Problem> }
+
+pub fn read_answers(answers: Answers) -> Reading {
+  // A change that she has owned up to is never lost, as by leaving its form empty.
+  claim if answers.topics.any(topic => topic.takes_room) { result.has_news() }
+
+  var problems = List<Problem>()
+  if answers.topics.is_empty() {
+    problems.push(Problem { step: :changes, message: "Tick at least one kind of change." })
+  }
+
+  base = read_base(answers, edit problems)
+  var reading = Reading { base, entries: [], problems }
+  for topic in answers.topics {
+    if topic.takes_room { reading.add_topic(answers, topic) }
+  }
+
+  reading
+}
+
+spec fn Reading.has_news(self) -> Bool {
+  not @problems.is_empty() or @entries.any(entry => entry.is_real())
+}
+
+fn read_base(answers: Answers, edit problems: List<Problem>) -> Font {
+  em = read_em(answers.em) catch mistake {
+    problems.push(Problem { step: :font, message: mistake.message })
+    1000
+  }
+
+  var base = stand_in(answers.style, em)
+  if answers.topics.has(:removals) {
+    base.missing_width = read_width(answers.missing_width, "width of .notdef") catch mistake {
+      problems.push(Problem { step: :removals, message: mistake.message })
+      base.missing_width
+    }
+  }
+
+  base
+}
+
+fn Reading.add_topic(edit self, answers: Answers, topic: Topic) {
+  claim @has_news()
+
+  var problems = List<Problem>()
+  entries: List<Change> = match topic {
+    :heights => read_both_heights(answers, edit problems)
+    :other => [:unmeasured]
+    else => read_rows(answers, topic, edit problems)
+  }
+
+  if problems.is_empty() and not entries.any(entry => entry.is_real()) {
+    message = "Give at least one change here, or untick this under Changes."
+    problems.push(Problem { step: step_for(topic), message })
+  }
+
+  @entries += entries
+  @problems += problems
+}
+
+fn read_both_heights(answers: Answers, edit problems: List<Problem>) -> List<Change> {
+  change = Change.heights(
+    read_heights(answers.old_heights, "old"),
+    read_heights(answers.new_heights, "new"),
+  ) catch mistake {
+    problems.push(Problem { step: :heights, message: mistake.message })
+    return []
+  }
+
+  [change]
+}
+
+fn read_rows(answers: Answers, topic: Topic, edit problems: List<Problem>) -> List<Change> {
+  var entries = List<Change>(), seen = Set<List<Char>>()
+  for row in answers.rows {
+    if row.topic != topic or row.is_blank() { continue }
+
+    {
+      entry = read_row(row)
+      if not seen.add(entry.chars()) { fail Mistake { message: "This one is listed already." } }
+      entries.push(entry)
+    } catch mistake {
+      problems.push(Problem { step: step_for(topic), message: mistake.message, row_id: row.id })
+    }
+  }
+
+  entries
+}
