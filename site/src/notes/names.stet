@@ -1,0 +1,47 @@
+// What the two versions are called.
+import unicode
+import ../advice/verdict { Advice }
+import ../interview/answers { Answers }
+
+// A font's version is a decimal with three places.
+type Version = Decimal(3)
+
+pub data Names { before: Text, after: Text }
+
+pub fn names(answers: Answers, advice: Advice) -> Names {
+  before = "{family(answers)} {answers.version.trim()}"
+  choice = choice(answers, advice) else suggestion(answers, advice)
+  after = if advice == :new_name { choice } else { "{family(answers)} {choice}" }
+  Names { before: before.trim(), after }
+}
+
+pub fn family(answers: Answers) -> Text {
+  if answers.family.is_blank() { "Untitled" } else { answers.family.trim() }
+}
+
+// A new family name if that's the advice, and otherwise a new version.
+pub fn suggestion(answers: Answers, advice: Advice) -> Text {
+  if advice == :new_name { return "{family(answers)} Next" }
+
+  step = if advice == :quiet_fix { 1 } else { 100 }
+  next_version(answers.version.trim(), step) else "(updated)"
+}
+
+fn next_version(version: Str, step: Int) -> Text? {
+  thousandths = (try Version.read(version)).units
+  "{Version.units(try (thousandths - thousandths % step).checked_add(step))}"
+}
+
+// Her own name or version is only used if it tells the two releases apart.
+fn choice(answers: Answers, advice: Advice) -> Text? {
+  typed = if advice == :new_name { answers.new_family.trim() } else { answers.new_version.trim() }
+  if typed.is_empty() or is_reused(answers, advice) { none } else { typed }
+}
+
+pub fn is_reused(answers: Answers, advice: Advice) -> Bool {
+  if advice == :new_name {
+    return unicode.name_key(answers.new_family.trim()) == unicode.name_key(family(answers))
+  }
+
+  not answers.version.is_blank() and answers.new_version.trim() == answers.version.trim()
+}

@@ -1,0 +1,64 @@
+import ../advice/example { find_example }
+import ../advice/survey { Sample, Survey }
+import ../setting/fixtures { small_font }
+import ../setting/font { Pair }
+
+fn notes(advice: Advice, changes: [Change], text: Str = "", is_exact: Bool = false) -> Text {
+  release = Release(small_font(), changes)
+  example =
+    find_example(release, Survey(release, [Sample { title: "Sample", text }]), _ => is_exact)
+  draft(Answers { topics: [:shapes], family: "Quay", redrawn: "a b" }, release, advice, example)
+}
+
+test "a quiet fix has no warning and no example" {
+  expect notes(:quiet_fix, []).lines() == [
+    "Quay 1.001",
+    "",
+    "A maintenance update. No width, pair spacing or line height has changed, so text that's set in "
+      + "Quay 1.000 keeps its line breaks.",
+    "",
+    "What changed",
+    "- Redrawn: a b",
+  ]
+}
+
+test "a snug example says which version breaks" {
+  longer = notes(:warning, [:width('a', 500, 510)], "a b a ab")
+  expect longer.contains("documents that are set in Quay 1.000 may reflow")
+  expect longer.ends_with(
+    "- Width of a: 500 → 510 units\n\nExample\n    a b a ab\nThis is now 30 units longer, at 1000 to "
+      + "the em. In a frame that just holds it on one line in Quay 1.000, it breaks in Quay 1.100."
+  )
+
+  shorter = notes(:warning, [:spacing(Pair { left: 'a', right: 'b' }, -20, -21)], "a b a ab")
+  expect shorter.contains("- Spacing of a b: −20 → −21 units")
+    and shorter.contains("1 unit shorter")
+  expect shorter.ends_with("on one line in Quay 1.100, it breaks in Quay 1.000.")
+}
+
+test "an example in a column shows the lines of both versions" {
+  // 17 a's and their spaces grow from 12,500 units to 12,840.
+  expect notes(:new_name, [:width('a', 500, 520)], "a ".repeat(17), is_exact: true).ends_with("""
+    At 10 pt in a 128 pt column, flush left, without hyphenation or ligatures:
+
+    Quay 1.000
+        a a a a a a a a a a a a a a a a a
+
+    Quay Next
+        a a a a a a a a a a a a a a a a
+        a
+    """)
+}
+
+test "removals and heights are listed, however many widths come first" {
+  was = small_font().heights
+  var changes = List.filled_by(15, at => Change.width(Char('A' + u8(at)), 600, 610))
+  changes.push(:removal('¤', 700))
+  changes.push(:heights(was, Heights { ..was, line_gap: 300 }))
+
+  text = notes(:new_name, changes)
+  expect text.contains("- Removed: ¤ (")
+  expect text.contains("of L: 600 → 610 units\n- And 3 more in widths or pair spacing\n")
+  expect text.contains("- Line gap: 200 → 300 units\n- Line height: 1200 → 1300 units\n")
+  expect text.ends_with("holds 40 lines of Quay 1.000 can hold 36 of Quay Next.")
+}
