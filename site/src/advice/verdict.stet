@@ -11,8 +11,8 @@ pub type Advice = quiet_fix | warning | new_name
 // How customers get an update. Those who can't put one off can bear less from it. The limits are
 // percentages, of layouts that reflow and of line height, and reaching one calls for a new name.
 pub table Delivery | reflow_limit: Int | height_limit: Int {
-  by_choice        | 50                | 5
-  automatic        | 25                | 2
+  by_choice        | 30                | 5
+  automatic        | 15                | 2
 }
 
 pub type Finding =

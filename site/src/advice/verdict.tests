@@ -26,12 +26,12 @@ test "the smallest change needs a warning, though every sample survives" {
   expect verdict([heights(801, 199)]).advice == :warning
 }
 
-test "reflow calls for a new name from half of the layouts, or a quarter if it's automatic" {
+test "reflow calls for a new name from 30% of the layouts, or 15% if it's automatic" {
   wider = Change.width('a', 500, 520)
-  expect verdict([wider], moved: 49).advice == :warning
-  expect verdict([wider], moved: 50).advice == :new_name
-  expect verdict([wider], moved: 24, delivery: :automatic).advice == :warning
-  expect verdict([wider], moved: 25, delivery: :automatic).advice == :new_name
+  expect verdict([wider], moved: 29).advice == :warning
+  expect verdict([wider], moved: 30).advice == :new_name
+  expect verdict([wider], moved: 14, delivery: :automatic).advice == :warning
+  expect verdict([wider], moved: 15, delivery: :automatic).advice == :new_name
 }
 
 test "line height calls for a new name from 5% either way, or 2% if it's automatic" {
