@@ -6,3 +6,50 @@ test "the first screen's example really gains a line" {
   tab = open_tab("/")
   expect tab.texts(css(".galley figcaption span")) == ["2 lines", "3 lines"]
 }
+
+test "only the steps that she needs are asked" {
+  tab = open_tab("/")
+  tab.click("Letter shapes")
+  expect tab.texts(css(".step-label")) == ["Changes", "Font", "Advice"]
+  tab.click("Line height")
+  tab.click("Letter widths")
+  tab.click("Line height")
+  expect tab.texts(css(".step-label")) == ["Changes", "Font", "Widths", "Customers", "Advice"]
+}
+
+test "she can't go on without saying what changed" {
+  tab = open_tab("/")
+  expect not tab.is_visible("Tick at least one kind of change.")
+  tab.click("Continue")
+  expect tab.is_visible("Tick at least one kind of change.")
+  tab.click("Letter shapes")
+  tab.click("Continue")
+  expect tab.is_focused(css("h2", text: "Which font is this?"))
+}
+
+test "a reload and the browser's Back button keep her answers" {
+  tab = open_tab("/")
+  tab.click("Letter shapes")
+  tab.click("Continue")
+  tab.type("Family name", "Quay")
+  tab.reload()
+  expect tab.value("Family name") == "Quay"
+  tab.back()
+  expect tab.is_checked("Letter shapes")
+}
+
+test "an address for a step that isn't asked shows the first one" {
+  tab = open_tab("/?step={each("widths", "nonsense")}")
+  expect tab.is_visible("What did you change?")
+}
+
+test "starting over asks first" {
+  tab = open_tab("/")
+  tab.click("Letter shapes")
+  tab.click("Start over")
+  tab.click("Cancel")
+  expect tab.is_checked("Letter shapes")
+  tab.click("Start over")
+  tab.click("Clear them")
+  expect not tab.is_checked("Letter shapes")
+}

@@ -1,0 +1,73 @@
+// Asks about the font that customers have, and for the words that the release notes need.
+import ../setting/stand_ins { Style }
+import ../state
+
+pub view FontStep() {
+  live answers = state.answers
+
+  <div class="fields">
+    <label>
+      "Family name"
+      <input
+        placeholder="Untitled"
+        value={@answers.family}
+        on.input={state.update(it => it.family = copy value)}
+      />
+    </label>
+    <label>
+      "Released version"
+      <input value={@answers.version} on.input={state.update(it => it.version = copy value)}/>
+    </label>
+  </div>
+  <StandInFields/>
+  if @answers.topics.has(:shapes) {
+    <label>
+      "What did you redraw?"
+      <input
+        placeholder="The a, the g and the tail of the Q"
+        value={@answers.redrawn}
+        on.input={state.update(it => it.redrawn = copy value)}
+      />
+    </label>
+  }
+  if @answers.topics.has(:additions) {
+    <label>
+      "What did you add?"
+      <input
+        placeholder="Ŵ ŵ Ŷ ŷ"
+        value={@answers.added}
+        on.input={state.update(it => it.added = copy value)}
+      />
+    </label>
+  }
+  if @answers.topics.has(:other) {
+    <label>
+      "What else changed?"
+      <input
+        placeholder="A wider fi ligature"
+        value={@answers.other}
+        on.input={state.update(it => it.other = copy value)}
+      />
+    </label>
+  }
+}
+
+view StandInFields() {
+  <div class="fields">
+    <label>
+      "Units per em"
+      <input
+        inputmode="numeric"
+        value={state.answers.em}
+        on.input={state.update(it => it.em = copy value)}
+      />
+    </label>
+    <label>
+      "Closest style"
+      <select value={state.answers.style} on.change={state.update(it => it.style = value)}>
+        for style in Style.all { <option value={style.name}>{style.label}</option> }
+      </select>
+    </label>
+  </div>
+  <p class="hint">"Typical widths for that style stand in for any that you don’t give."</p>
+}
