@@ -32,3 +32,6 @@ h1, h2, h3 { font-weight: 500; }
 
 /* A step's heading only takes the focus so that a screen reader starts there. */
 #question { outline: none; }
+
+.question .rows :is(td, th) { padding-inline: .3rem; }
+.question .rows input { width: 100%; min-width: 2.6rem; padding-inline: .45rem; }

@@ -1,4 +1,5 @@
 // What the designer has said, just as she typed it, so that a half-filled form can be saved.
+import fields
 import json { Json }
 import ../advice/verdict { Delivery }
 import ../setting/stand_ins { Style }
@@ -21,6 +22,19 @@ pub data Row {
   second: Text = "",
   before: Text = "",
   after: Text = "",
+}
+
+pub Row is fields.Fields
+
+pub type Cell = first | second | before | after
+
+pub fn Row.cell(self, cell: Cell) -> edit Text {
+  match cell {
+    :first => @first
+    :second => @second
+    :before => @before
+    :after => @after
+  }
 }
 
 pub fn Row.is_blank(self) -> Bool { self == Row { id: @id, topic: @topic } }
@@ -51,6 +65,11 @@ Answers is Json
 
 pub fn Answers.rows_of(self, topic: Topic) -> List<Row> { @rows.filter(row => row.topic == topic) }
 
+// A row's place in its own table, counting from 1.
+pub fn Answers.number_of(self, row: Row) -> Int {
+  @rows.count(other => other.topic == row.topic and other.id <= row.id)
+}
+
 // A topic that's unticked keeps its rows, in case that was a slip.
 pub fn Answers.tick(edit self, topic: Topic, is_ticked: Bool) {
   @topics.retain(other => other != topic)
@@ -61,6 +80,12 @@ pub fn Answers.tick(edit self, topic: Topic, is_ticked: Bool) {
 pub fn Answers.add_row(edit self, topic: Topic) {
   id = (@rows.map(row => row.id).max() else 0) + 1
   @rows.push(Row { id, topic })
+}
+
+pub fn Answers.type_in(edit self, row_id: Int, cell: Cell, text: Str) {
+  for edit row in @rows {
+    if row.id == row_id { row.cell(cell) = text }
+  }
 }
 
 pub fn Answers.delete_row(edit self, row: Row) {

@@ -40,8 +40,8 @@ test "every problem is listed, with its place" {
   expect problems(answers) == [
     "font 0: An em has from 16 to 16,384 units.",
     "removals 0: Give the width of .notdef.",
-    "widths 2: This one is listed already.",
-    "widths 3: Give the new width.",
+    "widths 2: Row 2: This one is listed already.",
+    "widths 3: Row 3: Give the new width.",
     "removals 0: Give at least one change here, or untick this under Changes.",
   ]
 }

@@ -91,7 +91,8 @@ fn read_rows(answers: Answers, topic: Topic, edit problems: List<Problem>) -> Li
       if not seen.add(entry.chars()) { fail Mistake { message: "This one is listed already." } }
       entries.push(entry)
     } catch mistake {
-      problems.push(Problem { step: step_for(topic), message: mistake.message, row_id: row.id })
+      message = "Row {answers.number_of(row)}: {mistake.message}"
+      problems.push(Problem { step: step_for(topic), message, row_id: row.id })
     }
   }
 

@@ -2,7 +2,9 @@
 import ../interview/steps { Step }
 import ../navigation { StepButtons }
 import ./changes_step { ChangesStep }
+import ./customers_step { CustomersStep }
 import ./font_step { FontStep }
+import ./measurement_steps { HeightsStep, PairsStep, RemovalsStep, WidthsStep }
 
 pub view Question(step: Step) {
   <form class="sheet question" autocomplete="off" on.submit={navigation.go_on()}>
@@ -10,7 +12,12 @@ pub view Question(step: Step) {
     match step {
       :changes => <ChangesStep/>
       :font => <FontStep/>
-      else => {}
+      :widths => <WidthsStep/>
+      :pairs => <PairsStep/>
+      :heights => <HeightsStep/>
+      :removals => <RemovalsStep/>
+      :customers => <CustomersStep/>
+      :verdict => {}
     }
     if navigation.problems.first() is some(problem) {
       <p class="alert danger" role="alert">{problem.message}</p>

@@ -1,0 +1,84 @@
+// The steps that ask for old and new measurements.
+import ../interview/answers { TypedHeights }
+import ../interview/fields { read_heights }
+import ../state
+import ./rows { Rows }
+
+pub view WidthsStep() {
+  <p class="muted">
+    "Give each advance width in font units, side bearings included. Type “space” for the word space."
+  </p>
+  <Rows topic={:widths} label="Widths" add_label="Add a character"/>
+}
+
+pub view PairsStep() {
+  <p class="muted">
+    "Give each kerning value in font units. Tighter is negative, and a pair with no kerning is 0."
+  </p>
+  <Rows topic={:pairs} label="Pairs" add_label="Add a pair"/>
+}
+
+pub view RemovalsStep() {
+  <p class="muted">"Give each character, and how wide it was in font units."</p>
+  <Rows topic={:removals} label="Removed characters" add_label="Add a character"/>
+  <label>
+    "Width of .notdef"
+    <input
+      inputmode="numeric"
+      value={state.answers.missing_width}
+      on.input={state.update(it => it.missing_width = copy value)}
+    />
+  </label>
+  <p class="hint">
+    "That’s the empty box that takes a missing character’s place. Some apps borrow from another "
+    "font instead, whose widths nobody can foresee."
+  </p>
+}
+
+pub view HeightsStep() {
+  <p class="muted">
+    "Give the vertical metrics in font units. If hhea and OS/2 disagree, use the set that changed most."
+  </p>
+  <HeightFields
+    version="Old"
+    typed={state.answers.old_heights}
+    on.change={state.update(it => it.old_heights = copy value)}
+  />
+  <HeightFields
+    version="New"
+    typed={state.answers.new_heights}
+    on.change={state.update(it => it.new_heights = copy value)}
+  />
+}
+
+view HeightFields(version: Str, typed: TypedHeights, on.change: TypedHeights) {
+  <div class="fields">
+    <label>
+      "{version} ascender"
+      <input
+        value={typed.ascender}
+        on.input={on.change(TypedHeights { ..typed, ascender: value })}
+      />
+    </label>
+    <label>
+      "{version} descender"
+      <input
+        value={typed.descender}
+        on.input={on.change(TypedHeights { ..typed, descender: value })}
+      />
+    </label>
+    <label>
+      "{version} line gap"
+      <input
+        value={typed.line_gap}
+        on.input={on.change(TypedHeights { ..typed, line_gap: value })}
+      />
+    </label>
+  </div>
+  <p class="hint">"{version} line height: {total(typed)}"</p>
+}
+
+fn total(typed: TypedHeights) -> Text {
+  heights = read_heights(typed, "") catch _ { return "–" }
+  "{heights.total().with_commas()} units"
+}

@@ -1,0 +1,77 @@
+// The table in which she types widths, pairs or removed characters.
+import icons { Icon }
+import extra/data_table { Column }
+import ../interview/answers { Cell, Row, Topic }
+import ../interview/spelling { read_units, signed }
+import ../navigation
+import ../state
+
+fn columns(topic: Topic) -> List<Column> {
+  typed: List<(Str, Str)> = match topic {
+    :pairs => [("first", "Left"), ("second", "Right"), ("before", "Old"), ("after", "New")]
+    :removals => [("first", "Character"), ("before", "Old width")]
+    else => [("first", "Character"), ("before", "Old width"), ("after", "New width")]
+  }
+
+  // Sorting would move a row while she types in it.
+  var all = typed.map(((field, label)) => data_table.column(field, label, sortable: false))
+  if topic != :removals {
+    all.push(data_table.column("change", "Change", numeric: true, has_data: false))
+  }
+
+  all + [data_table.actions_column("Delete", width: 48)]
+}
+
+pub view Rows(topic: Topic, label: Str, add_label: Str) {
+  live rows = state.answers.rows_of(topic)
+  live table = data_table.table(@rows, row => "{row.id}", columns(topic))
+
+  // The row that she has just added, which takes the focus.
+  var added_id: Int? = none
+
+  fn add_row() {
+    row_topic = topic
+    state.update(it => it.add_row(row_topic))
+    @added_id = @rows.last()?.id
+    @table.show(@table.shown_query.with_page(@table.page_count))
+  }
+
+  <data_table.Table table={@table} label={label} cards={false} class="rows">
+    view cell(row, field) {
+      number = state.answers.number_of(row)
+      match field {
+        "change" => <span class="difference">{difference(row)}</span>
+        "actions" => <button
+          type="button"
+          class="ghost icon small"
+          aria-label="Delete row {number}"
+          on.click={state.update(it => it.delete_row(row))}
+        >
+          <Icon name={icons.x}/>
+        </button>
+        else => <input
+          aria-label="{@table.column_for(field)?.label else ""} {number}"
+          aria-invalid={navigation.problems.any(problem => problem.row_id == row.id)}
+          autocapitalize="none"
+          spellcheck="false"
+          autofocus={field == "first" and @added_id == row.id}
+          value={row.cell(cell_named(field))}
+          on.input={state.update(it => it.type_in(row.id, cell_named(field), value))}
+        />
+      }
+    }
+  </data_table.Table>
+  if @table.page_count > 1 { <data_table.Footer table={@table}/> }
+  <div>
+    <button type="button" class="small" on.click={add_row()}>
+      <Icon name={icons.plus}/>{add_label}
+    </button>
+  </div>
+}
+
+fn cell_named(field: Str) -> Cell { Cell.from_name(field) else panic("no such cell") }
+
+fn difference(row: Row) -> Text {
+  (some(before), some(after)) = (read_units(row.before), read_units(row.after)) else return ""
+  after.checked_sub(before).map(signed) else ""
+}
