@@ -2,6 +2,7 @@ import icons { Icon }
 import site
 import widgets/dialog
 import ./navigation { StepList }
+import ./proofing/proof_sheet { ProofSheet }
 import ./questions/question { Question }
 import ./state
 import ./welcome { Welcome }
@@ -18,11 +19,28 @@ view Page() {
       </button>
     </header>
     <main class="screen">
-      if navigation.step == :changes { <Welcome/> }
-      <Question key={navigation.step.name} step={navigation.step}/>
+      match navigation.step {
+        :changes => {
+          <Welcome/>
+          <Question step={:changes}/>
+        }
+        else => <div class="beside">
+          <Question key={navigation.step.name} step={navigation.step}/>
+          <Proof/>
+        </div>
+      }
     </main>
     <dialog.ConfirmDialog/>
   </div>
+}
+
+view Proof() {
+  <ProofSheet
+    release={state.assessment.release}
+    survey={state.assessment.survey}
+    style={state.answers.style}
+    footnote="Stand-ins fill in the widths that you haven’t given, so your own font’s lines will break in other places."
+  />
 }
 
 action start_over() {

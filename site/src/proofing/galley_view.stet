@@ -1,20 +1,20 @@
 // Draws one version of a paragraph as measured boxes. The drawing has 1,000 units to the em.
-import ../advice/survey { column_count, points, type_size }
 import ../setting/stand_ins { Style }
 import ./galley { Galley, SetLine }
 
 const em = 1000
-const widest_column = points(column_count - 1) * em / type_size
+
+// A column that's narrower than this leaves room to spare, or its type would be huge.
+const least_room = 24 * em
 
 // The room at the right for each line's width.
 const margin = 3200
 
 fn scaled(galley: Galley, units: Int) -> Int { units * em / galley.em }
 
-// Unless it `is_cropped`, there's room for the widest column, so type keeps its size in any other.
 pub view GalleyView(galley: Galley, title: Str, style: Style, is_cropped: Bool = false) {
   live edge = scaled(galley, galley.measure)
-  live width = margin + if is_cropped { @edge } else { widest_column }
+  live width = margin + if is_cropped { @edge } else { max(@edge, least_room) }
   live height = max(em, scaled(galley, galley.heights.total() * galley.lines.size))
 
   <figure class="galley face-{style.name}">

@@ -1,5 +1,6 @@
 .topics { display: grid; grid-template-columns: repeat(auto-fill, minmax(min(100%, 16rem), 1fr)); gap: .65rem; }
 .topic { display: grid; grid-template-columns: 3rem 1fr auto; align-items: center; gap: .7rem; width: auto; padding: .75rem; border: 1px solid var(--rule); border-radius: var(--radius); cursor: pointer; }
+.topic input { grid-area: 1 / 3; align-self: start; }
 .topic:hover { border-color: var(--sort-edge); }
 .topic:has(:checked) { border-color: var(--foreground); background: var(--paper); }
 .topic small { display: block; font-weight: 400; line-height: 1.3; color: var(--muted-foreground); }
