@@ -1,9 +1,12 @@
 import icons { Icon }
 import site
 import widgets/dialog
+import widgets/toasts
 import ./navigation { StepList }
 import ./proofing/proof_sheet { ProofSheet }
 import ./questions/question { Question }
+import ./result/advice_view { AdviceView, Unfinished }
+import ./result/notes_view { NotesView }
 import ./state
 import ./welcome { Welcome }
 
@@ -24,6 +27,7 @@ view Page() {
           <Welcome/>
           <Question step={:changes}/>
         }
+        :verdict => <Result/>
         else => <div class="beside">
           <Question key={navigation.step.name} step={navigation.step}/>
           <Proof/>
@@ -31,7 +35,22 @@ view Page() {
       }
     </main>
     <dialog.ConfirmDialog/>
+    <toasts.ToastList/>
   </div>
+}
+
+view Result() {
+  if state.assessment.verdict is some(verdict) {
+    <AdviceView
+      verdict={verdict}
+      survey={state.assessment.survey}
+      delivery={state.answers.delivery}
+    />
+    <Proof/>
+    <NotesView advice={verdict.advice}/>
+  } else {
+    <Unfinished problems={state.assessment.problems}/>
+  }
 }
 
 view Proof() {

@@ -1,0 +1,74 @@
+// The draft of the release notes, to copy or download.
+import browser
+import icons { Icon }
+import widgets/toasts
+import ../advice/example { find_example }
+import ../advice/verdict { Advice }
+import ../notes/names { is_reused, suggestion }
+import ../notes/notes { draft }
+import ../state
+
+pub view NotesView(advice: Advice) {
+  live example = find_example(state.assessment.release, state.assessment.survey, _ => false)
+  live text = draft(state.answers, state.assessment.release, advice, @example)
+
+  <section class="sheet notes">
+    <div class="stack">
+      <h2>"Release notes"</h2>
+      <NameField advice={advice}/>
+      <div class="row">
+        <button class="primary" on.click={copy_notes(@text)}>
+          <Icon name={icons.clipboard}/>"Copy"
+        </button>
+        <button on.click={Files.download(File([@text], "release-notes.txt"))}>
+          <Icon name={icons.download}/>"Download"
+        </button>
+      </div>
+      if @example is some(example) and example.frame == :snug {
+        <p class="hint">
+          "The example rests only on the measurements that you gave, so it holds in your real font."
+        </p>
+      }
+    </div>
+    <pre class="draft">{@text}</pre>
+  </section>
+}
+
+view NameField(advice: Advice) {
+  live suggested = suggestion(state.answers, advice)
+
+  if advice == :new_name {
+    <label>
+      "New family name"
+      <input
+        placeholder={@suggested}
+        value={state.answers.new_family}
+        on.input={state.update(it => it.new_family = copy value)}
+      />
+    </label>
+  } else {
+    <label>
+      "New version"
+      <input
+        placeholder={@suggested}
+        value={state.answers.new_version}
+        on.input={state.update(it => it.new_version = copy value)}
+      />
+    </label>
+  }
+  if is_reused(state.answers, advice) {
+    <p class="alert warning" role="alert">
+      "That’s the same as the old one, so the notes say {@suggested}."
+    </p>
+  }
+}
+
+action copy_notes(text: Text) {
+  skip if running
+
+  if await Clipboard.write(text) {
+    toasts.show("Copied the release notes.", kind: :success)
+  } else {
+    toasts.show("This browser wouldn’t copy them. Try Download.", kind: :error)
+  }
+}

@@ -1,0 +1,33 @@
+import test_tabs { css }
+import ../driving { begin }
+
+with test_tabs
+
+test "the notes that she copies have her names, her pair and an example" {
+  tab = begin(["Pair spacing"], "Font")
+  tab.type("Family name", "Quay")
+  tab.type("Released version", "2.010")
+  tab.type("Units per em", "2048")
+  tab.click("Continue")
+  for (field, text) in [("Left 1", "Y"), ("Right 1", "e"), ("Old 1", "-60"), ("New 1", "-90")] {
+    tab.type(field, text)
+  }
+
+  tab.click("Go to Advice")
+  tab.click("Copy")
+  copied = tab.copied() else panic("nothing was copied")
+  expect copied.starts_with("Quay 2.100\n") and copied.contains("Spacing of Y e: −60 → −90 units")
+  expect copied.contains("aunt had asked. Yes,\nThis is now 30 units shorter, at 2048 to the em.")
+
+  tab.click("Download")
+  expect tab.downloads().size == 1
+}
+
+test "she can choose the version, but not the old one" {
+  tab = begin(["Letter shapes"], "Advice")
+  tab.type("New version", "1.5")
+  expect tab.texts(css(".draft"))[0].starts_with("Untitled 1.5")
+  tab.type("New version", "1.000")
+  expect tab.is_visible("That’s the same as the old one, so the notes say 1.001.")
+  expect tab.texts(css(".draft"))[0].starts_with("Untitled 1.001")
+}

@@ -1,0 +1,61 @@
+// The words for the advice and its reasons.
+import ../advice/verdict { Advice, Delivery, Finding }
+import ../interview/spelling { spell_all }
+import ../setting/font { Heights }
+
+pub table label(advice: Advice) -> Str {
+  :quiet_fix => "Quiet fix"
+  :warning   => "Update with a warning"
+  :new_name  => "New family name"
+}
+
+pub table headline(advice: Advice) -> Str {
+  :quiet_fix => "Ship it as a quiet fix."
+  :warning   => "Ship an update, with a warning."
+  :new_name  => "Give it a new family name."
+}
+
+pub table summary(advice: Advice) -> Str {
+  :quiet_fix => "Every character takes just the room that it did, so no line can move."
+  :warning   => "Keep the name, and tell customers to check their layouts. Keep the old files on offer."
+  :new_name  => "An update would disturb too much finished work. Let the two be installed side by side."
+}
+
+pub fn explain(finding: Finding, delivery: Delivery) -> Text {
+  match finding {
+    :everyday_removed(chars) =>
+      "Ordinary text would be left with holes where it uses {spell_all(chars)}"
+    :rare_removed(chars) =>
+      "The occasional document would be left with a hole where it uses {spell_all(chars)}"
+    :widths(count) => "You changed {count.with_noun("width", "widths")}. Even one unit can move a break in a line that only just fits."
+    :pairs(count) => "You respaced {count.with_noun("pair", "pairs")}. Wherever kerning is on, that changes a line’s length."
+    :heights(before, after) => explain_heights(before, after, delivery)
+    :reflow(moved, layouts) => "Breaks move in {percent(moved, layouts)} of the layouts. {limit(delivery.reflow_limit, delivery)}"
+    :unmeasured =>
+      "Something else changed that this page can’t set, so it can’t be called harmless."
+  }
+}
+
+fn explain_heights(before: Heights, after: Heights, delivery: Delivery) -> Text {
+  growth = after.total() - before.total()
+  if growth == 0 {
+    return "Lines are as tall as before, but text will sit differently in its frame."
+  }
+
+  amount = "{percent(growth.abs(), before.total())} {if growth > 0 { "taller" } else { "shorter" }}"
+  "Lines are {amount}. {limit(delivery.height_limit, delivery)}"
+}
+
+fn limit(share: Int, delivery: Delivery) -> Text {
+  kind = if delivery == :automatic { "an automatic" } else { "an optional" }
+  "For {kind} update, {share}% calls for a new name."
+}
+
+// It's rounded down, so that a share that's just under a limit never reads as the limit.
+fn percent(part: Int, whole: Int) -> Text {
+  tenths = part * 1000 / whole
+  if tenths == 0 { return "under 0.1%" }
+  if tenths % 10 == 0 { "{tenths / 10}%" } else { "{tenths / 10}.{tenths % 10}%" }
+}
+
+expect [percent(119, 400), percent(120, 400), percent(1, 2400)] == ["29.7%", "30%", "under 0.1%"]
