@@ -2,6 +2,7 @@ import icons { Icon }
 import site
 import widgets/dialog
 import widgets/toasts
+import ./interview/answers { Answers }
 import ./navigation { StepList }
 import ./proofing/proof_sheet { ProofSheet }
 import ./questions/question { Question }
@@ -66,7 +67,7 @@ action start_over() {
   skip if running
 
   if await dialog.confirm("Clear all your answers?", accept: "Clear them", is_destructive: true) {
-    state.start_over()
+    state.start_with(Answers {})
     navigation.go_to(:changes)
   }
 }

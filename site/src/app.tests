@@ -53,3 +53,27 @@ test "starting over asks first" {
   tab.click("Clear them")
   expect not tab.is_checked("Letter shapes")
 }
+
+test "there's a worked case for each kind of advice" {
+  tab = open_tab("/")
+  for (title, advice) in [
+    ("A tidier g", "Quiet fix"),
+    ("A roomier e", "Update with a warning"),
+    ("An overhaul", "New family name"),
+  ] {
+    tab.click(title)
+    expect tab.texts(css(".scale [aria-current=true]")) == [advice]
+    tab.back()
+  }
+}
+
+test "a worked case doesn't replace her own answers unasked" {
+  tab = open_tab("/")
+  tab.click("Pair spacing")
+  tab.click("A tidier g")
+  tab.click("Cancel")
+  expect tab.is_checked("Pair spacing")
+  tab.click("A tidier g")
+  tab.click("Replace them")
+  expect tab.is_visible("Ship it as a quiet fix.")
+}

@@ -10,4 +10,4 @@ pub live assessment = assess(@answers)
 
 pub fn update(change: pure fn(edit Answers)) { @saved.change(change) }
 
-pub fn start_over() { @saved.set(Answers {}) }
+pub fn start_with(fresh: Answers) { @saved.set(fresh) }

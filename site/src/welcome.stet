@@ -1,5 +1,10 @@
 // The top of the first screen, which shows the worry that the page is for.
+import widgets/dialog
 import ./advice/release { Release }
+import ./interview/answers { Answers }
+import ./interview/worked_cases { worked_cases }
+import ./navigation
+import ./state
 import ./proofing/galley { Galley }
 import ./proofing/galley_view { GalleyView }
 import ./setting/paragraph { Paragraph }
@@ -20,6 +25,12 @@ pub view Welcome() {
         "You’ve redrawn some letters, and your customers have finished layouts. Answer a few "
         "questions to see whether their lines will move, how to ship, and what to tell them."
       </p>
+      <div class="row cases">
+        <span class="hint">"Or see a worked case:"</span>
+        for case in worked_cases {
+          <button class="small" on.click={show_case(case.answers)}>{case.title}</button>
+        }
+      </div>
     </div>
     <div class="sheet stack">
       <GalleyView
@@ -36,4 +47,22 @@ pub view Welcome() {
       />
     </div>
   </div>
+}
+
+action show_case(answers: Answers) {
+  skip if running
+
+  has_own_work =
+    state.answers != Answers {} and not worked_cases.any(case => case.answers == state.answers)
+  if has_own_work
+      and not await dialog.confirm(
+        "Replace your answers with this case?",
+        accept: "Replace them",
+        is_destructive: true,
+      ) {
+    return
+  }
+
+  state.start_with(answers)
+  navigation.go_to(:verdict)
 }

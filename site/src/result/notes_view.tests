@@ -20,7 +20,8 @@ test "the notes that she copies have her names, her pair and an example" {
   expect copied.contains("aunt had asked. Yes,\nThis is now 30 units shorter, at 2048 to the em.")
 
   tab.click("Download")
-  expect tab.downloads().size == 1
+  expect tab.downloads().map(file => (file.name, file.body.utf8_lossy()))
+    == [("release-notes.txt", copied)]
 }
 
 test "she can choose the version, but not the old one" {

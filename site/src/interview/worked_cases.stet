@@ -1,0 +1,45 @@
+// Finished interviews about made-up fonts, one for each kind of advice.
+import ./answers { Answers, Row, TypedHeights }
+
+pub data WorkedCase { key title: Text, answers: Answers }
+
+const tidier_g = Answers {
+  topics: [:shapes],
+  family: "Quayside",
+  version: "1.002",
+  redrawn: "the ear of the g, and the tail of the Q",
+}
+
+const roomier_e = Answers {
+  topics: [:shapes, :widths, :pairs],
+  family: "Marlowe Text",
+  version: "2.000",
+  redrawn: "a more open e and g",
+  rows: [
+    Row { id: 1, topic: :widths, first: "e", before: "444", after: "458" },
+    Row { id: 2, topic: :widths, first: "g", before: "500", after: "512" },
+    Row { id: 3, topic: :pairs, first: "V", second: "e", before: "-70", after: "-95" },
+  ],
+}
+
+const overhaul = Answers {
+  topics: [:widths, :heights, :removals],
+  family: "Tramway Sans",
+  version: "1.400",
+  style: :sans,
+  rows: [
+    Row { id: 1, topic: :widths, first: "a", before: "556", after: "584" },
+    Row { id: 2, topic: :widths, first: "l", before: "222", after: "270" },
+    Row { id: 3, topic: :widths, first: "t", before: "278", after: "330" },
+    Row { id: 4, topic: :removals, first: "§", before: "556" },
+  ],
+  missing_width: "750",
+  old_heights: TypedHeights { ascender: "800", descender: "-200", line_gap: "150" },
+  new_heights: TypedHeights { ascender: "880", descender: "-240", line_gap: "150" },
+}
+
+pub const worked_cases: List<WorkedCase> = [
+  WorkedCase { title: "A tidier g", answers: tidier_g },
+  WorkedCase { title: "A roomier e", answers: roomier_e },
+  WorkedCase { title: "An overhaul", answers: overhaul },
+]
