@@ -32,7 +32,7 @@ pub fn find_example(release: Release, survey: Survey, is_known: fn(Char) -> Bool
   claim if result is some(example) { example.is_true_of(release) }
 
   for trial in survey.trials {
-    if not trial.paragraph.chars.all(is_known) { continue }
+    if trial.is_private or not trial.paragraph.chars.all(is_known) { continue }
     if excerpt(release, trial) is some(example) { return example }
   }
 
@@ -84,6 +84,7 @@ fn line_after(lines: [Line], at: Int) -> Line { lines[min(at + 1, lines.size - 1
 // A removed character loses pairs that the page may not know, so it's never quoted inside a word.
 fn phrases(release: Release, survey: Survey) -> List<Paragraph> {
   quoted = survey.trials
+    .filter(trial => not trial.is_private)
     .flat_map(trial => phrases_in(trial.paragraph))
     .filter(phrase => phrase.chars.all(char => release.after.has(char)))
 

@@ -50,8 +50,15 @@ pub fn sweep(release: Release, paragraph: Paragraph) -> List<Outcome> {
   outcomes
 }
 
-pub data Sample { title: Text, text: Text }
-pub data Trial { key title: Text, paragraph: Paragraph, outcomes: List<Outcome> }
+// A private sample may come from a customer's document, so it must never be quoted in public.
+pub data Sample { title: Text, text: Text, is_private: Bool = false }
+
+pub data Trial {
+  key title: Text,
+  paragraph: Paragraph,
+  outcomes: List<Outcome>,
+  is_private: Bool = false,
+}
 
 pub fn Trial.moved(self) -> Int { @outcomes.count(outcome => outcome != :same) }
 
@@ -74,7 +81,12 @@ pub fn Survey.new(release: Release, samples: [Sample]) -> Survey {
     lacking = Set.of(paragraph.chars.filter(char => not release.before.has(char))).keys()
     if lacking.is_empty() {
       outcomes = sweep(release, paragraph)
-      survey.trials.push(Trial { title: sample.title, paragraph, outcomes })
+      survey.trials.push(Trial {
+        title: sample.title,
+        paragraph,
+        outcomes,
+        is_private: sample.is_private,
+      })
     } else {
       survey.skipped.push(Skipped { title: sample.title, lacking })
     }

@@ -35,5 +35,5 @@ pub fn assess(answers: Answers) -> Assessment {
 // An accent that's typed apart from its letter is set as the accented letter.
 fn own_sample(answers: Answers) -> List<Sample> {
   if answers.own_text.is_blank() { return [] }
-  [Sample { title: "Your text", text: unicode.nfc(answers.own_text) }]
+  [Sample { title: "Your text", text: unicode.nfc(answers.own_text), is_private: true }]
 }

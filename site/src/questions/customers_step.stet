@@ -32,5 +32,7 @@ pub view CustomersStep() {
       on.input={state.update(it => it.own_text = copy value)}
     ></textarea>
   </label>
-  <p class="hint">"It’s tried along with the four samples. Nothing leaves this browser."</p>
+  <p class="hint">
+    "It’s tried along with the samples. It stays in this browser, and out of the notes."
+  </p>
 }

@@ -1,5 +1,5 @@
 import test_tabs { css }
-import ../driving { begin }
+import ../driving { begin, type_width }
 
 with test_tabs
 
@@ -31,4 +31,13 @@ test "she can choose the version, but not the old one" {
   tab.type("New version", "1.000")
   expect tab.is_visible("That’s the same as the old one, so the notes say 1.001.")
   expect tab.texts(css(".draft"))[0].starts_with("Untitled 1.001")
+}
+
+test "a customer's text is never quoted, even if it would make the best example" {
+  tab = begin(["Letter widths"], "Widths")
+  type_width(tab, 1, "z", "444", "500")
+  tab.click("Continue")
+  tab.type("A paragraph from a customer’s document", "Buzzz Inc is buying Fizzz Ltd")
+  tab.click("See the advice")
+  expect tab.has_text(css(".draft"), "56 units longer") and not tab.has_text(css(".draft"), "zzz")
 }
