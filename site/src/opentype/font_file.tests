@@ -1,0 +1,44 @@
+import ./made_fonts { file_of, quay, quay_with, words }
+
+test "a font's name, version, widths and heights are read" {
+  file = read_font_file(file_of(quay(e_width: 444)))
+  expect (file.family, file.version, file.font.em) == ("Quay", "2.500", 1000)
+  expect ['d', 'e', '~', 'é'].map(char => file.font.advance(char)) == [600, 444, 600, 700]
+  expect file.font.widths.size == 95
+  expect file.font.heights == Heights { ascender: 800, descender: 200, line_gap: 90 }
+}
+
+test "OS/2's heights are used only if the font asks for that" {
+  flags = each(0, 0x80)
+  os2 = words(List.filled(31, 0) + [flags, 0, 0, 750, -250, 300])
+  total = read_font_file(quay_with("OS/2", os2)).font.heights.total()
+  expect total == if flags == 0 { 1090 } else { 1300 }
+}
+
+test "a cmap may list its glyphs one by one" {
+  segments = [4, 0, 0, 2, 0, 0, 0, Int('c'), 0, Int('a'), 1, 2, 6, 0, 8]
+  expect read_cmap(words([0, 1, 0, 3, 0, 12]) + words(segments)).into_list() == [('a', 7), ('c', 9)]
+}
+
+test "a cmap may go past U+FFFF" {
+  groups = [12, 0, 0, 0, 0, 0, 0, 1, 1, 0xf600, 1, 0xf601, 0, 5]
+  expect read_cmap(words([0, 1, 3, 10, 0, 12]) + words(groups)).into_list()
+    == [('😀', 5), ('😁', 6)]
+}
+
+test "other kinds of file are refused" {
+  expect read_font_file(each("", "wOF2....", "ttcf....", "Dear Sir")) fails Unreadable {
+    reason: "It isn’t a single .ttf or .otf font.",
+  }
+}
+
+test "a file that's cut short is refused" {
+  file = file_of(quay())
+  for size in 0..file.size { expect read_font_file(file[..size]) fails Unreadable { .. } }
+}
+
+test "damage never causes a panic" (damage: List<(u16, u8)>) {
+  var file = file_of(quay())
+  for (at, byte) in damage { file[at % file.size] = byte }
+  _ = read_font_file(file) catch _ { return }
+}
