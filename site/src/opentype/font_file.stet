@@ -2,6 +2,7 @@
 import json { Json }
 import ../setting/font { Em, Font, Heights, Width }
 import ./cmap { read_cmap }
+import ./kerning { read_kerning }
 import ./tables {
   Unreadable, check_format, damaged, find_table, follow, from, int16, part, uint16, uint32,
 }
@@ -26,7 +27,7 @@ pub fn read_font_file(file: [u8]) -> FontFile fails Unreadable {
   font = Font {
     em: Em.of(uint16(head, 18)) else fail damaged(),
     widths,
-    kerning: Map(),
+    kerning: read_kerning(file, glyphs),
     heights: read_heights(hhea, find_table(file, "OS/2")),
     missing_width: advance(hhea, hmtx, 0),
   }
