@@ -28,6 +28,7 @@ h1, h2, h3 { font-family: var(--font-heading); font-weight: 500; }
 .sheet h2 { font-size: 1.65rem; letter-spacing: -.01em; }
 .question { display: grid; grid-template-columns: minmax(0, 1fr); gap: .9rem; max-width: none; }
 .fields { display: grid; grid-auto-flow: column; grid-auto-columns: minmax(0, 1fr); gap: .75rem; }
+.file-box { display: grid; justify-items: start; align-content: center; gap: .45rem; padding: .75rem; border: 1px dashed var(--sort-edge); border-radius: var(--radius); }
 .hint { font-size: .87rem; color: var(--muted-foreground); }
 
 /* A step's heading only takes the focus so that a screen reader starts there. */

@@ -59,7 +59,7 @@ view Proof() {
     release={state.assessment.release}
     survey={state.assessment.survey}
     style={state.answers.style}
-    footnote="Stand-ins fill in the widths that you haven’t given, so your own font’s lines will break in other places."
+    has_file={state.old_file is not none}
   />
 }
 

@@ -4,12 +4,13 @@ import ../advice/release { Release }
 import ../advice/samples { samples }
 import ../advice/survey { Sample, Survey }
 import ../advice/verdict { Verdict, judge }
+import ../setting/font { Font }
 import ./answers { Answers }
 import ./reading { Problem, read_answers }
 
 pub data Assessment { release: Release, survey: Survey, problems: List<Problem>, verdict: Verdict? }
 
-pub fn assess(answers: Answers) -> Assessment {
+pub fn assess(answers: Answers, old_font: Font? = none) -> Assessment {
   // No advice is given on answers that are incomplete, and it's always given on the rest.
   claim (result.verdict is not none) == result.problems.is_empty()
 
@@ -20,7 +21,7 @@ pub fn assess(answers: Answers) -> Assessment {
     }
   }
 
-  reading = read_answers(answers)
+  reading = read_answers(answers, old_font)
   release = Release(reading.base, reading.entries)
   survey = Survey(release, own_sample(answers) + samples)
   verdict = if reading.problems.is_empty() {

@@ -4,6 +4,7 @@ import ../setting/font { Font }
 import ../setting/stand_ins { stand_in }
 import ./answers { Answers, Topic }
 import ./fields { Mistake, read_em, read_heights, read_row, read_width }
+import ./from_file { check_against }
 import ./steps { Step, step_for }
 
 pub data Problem { step: Step, message: Text, row_id: Int? = none }
@@ -11,7 +12,8 @@ pub data Problem { step: Step, message: Text, row_id: Int? = none }
 // `base` and `entries` have all that could be read, so there's something to draw while she types.
 pub data Reading { base: Font, entries: List<Change>, problems: List<Problem> }
 
-pub fn read_answers(answers: Answers) -> Reading {
+// `old_font` is what was read from the released font's file, if she has opened that.
+pub fn read_answers(answers: Answers, old_font: Font?) -> Reading {
   // A change that she has owned up to is never lost, as by leaving its form empty.
   claim if answers.topics.any(topic => topic.takes_room) { result.has_news() }
 
@@ -20,10 +22,10 @@ pub fn read_answers(answers: Answers) -> Reading {
     problems.push(Problem { step: :changes, message: "Tick at least one kind of change." })
   }
 
-  base = read_base(answers, edit problems)
+  base = read_base(answers, old_font, edit problems)
   var reading = Reading { base, entries: [], problems }
   for topic in answers.topics {
-    if topic.takes_room { reading.add_topic(answers, topic) }
+    if topic.takes_room { reading.add_topic(answers, old_font, topic) }
   }
 
   reading
@@ -33,13 +35,17 @@ spec fn Reading.has_news(self) -> Bool {
   not @problems.is_empty() or @entries.any(entry => entry.is_real())
 }
 
-fn read_base(answers: Answers, edit problems: List<Problem>) -> Font {
+fn read_stand_in(answers: Answers, edit problems: List<Problem>) -> Font {
   em = read_em(answers.em) catch mistake {
     problems.push(Problem { step: :font, message: mistake.message })
     1000
   }
 
-  var base = stand_in(answers.style, em)
+  stand_in(answers.style, em)
+}
+
+fn read_base(answers: Answers, old_font: Font?, edit problems: List<Problem>) -> Font {
+  var base = old_font else read_stand_in(answers, edit problems)
   if answers.topics.has(:removals) {
     base.missing_width = read_width(answers.missing_width, "width of .notdef") catch mistake {
       problems.push(Problem { step: :removals, message: mistake.message })
@@ -50,14 +56,14 @@ fn read_base(answers: Answers, edit problems: List<Problem>) -> Font {
   base
 }
 
-fn Reading.add_topic(edit self, answers: Answers, topic: Topic) {
+fn Reading.add_topic(edit self, answers: Answers, old_font: Font?, topic: Topic) {
   claim @has_news()
 
   var problems = List<Problem>()
   entries: List<Change> = match topic {
     :heights => read_both_heights(answers, edit problems)
     :other => [:unmeasured]
-    else => read_rows(answers, topic, edit problems)
+    else => read_rows(answers, old_font, topic, edit problems)
   }
 
   if problems.is_empty() and not entries.any(entry => entry.is_real()) {
@@ -81,7 +87,12 @@ fn read_both_heights(answers: Answers, edit problems: List<Problem>) -> List<Cha
   [change]
 }
 
-fn read_rows(answers: Answers, topic: Topic, edit problems: List<Problem>) -> List<Change> {
+fn read_rows(
+  answers: Answers,
+  old_font: Font?,
+  topic: Topic,
+  edit problems: List<Problem>,
+) -> List<Change> {
   var entries = List<Change>(), seen = Set<List<Char>>()
   for row in answers.rows {
     if row.topic != topic or row.is_blank() { continue }
@@ -89,6 +100,7 @@ fn read_rows(answers: Answers, topic: Topic, edit problems: List<Problem>) -> Li
     {
       entry = read_row(row)
       if not seen.add(entry.chars()) { fail Mistake { message: "This one is listed already." } }
+      if old_font is some(font) { check_against(font, entry) }
       entries.push(entry)
     } catch mistake {
       message = "Row {answers.number_of(row)}: {mistake.message}"

@@ -7,7 +7,7 @@ import ../setting/stand_ins { Style }
 import ./galley { Galley }
 import ./galley_view { GalleyView }
 
-pub view ProofSheet(release: Release, survey: Survey, style: Style, footnote: Str) {
+pub view ProofSheet(release: Release, survey: Survey, style: Style, has_file: Bool) {
   var chosen_title: Text? = none
 
   // Until she picks a sample, the sheet shows the first one that moves.
@@ -34,7 +34,14 @@ pub view ProofSheet(release: Release, survey: Survey, style: Style, footnote: St
         <li class="is-moved">"On a different line"</li>
         if not release.removed().is_empty() { <li class="is-missing">"Missing"</li> }
       </ul>
-      <p class="hint">{footnote}</p>
+      <p class="hint">
+        "Each line’s width is beside it, in font units. "
+        if has_file {
+          "The boxes have your font’s own widths and Western European kerning. The letters are only labels."
+        } else {
+          "Stand-ins fill in the widths that you haven’t given, so your own font will break in other places."
+        }
+      </p>
     }
     for skipped in survey.skipped {
       <p class="alert warning">

@@ -1,6 +1,7 @@
 // Asks about the font that customers have, and for the words that the release notes need.
 import ../setting/stand_ins { Style }
 import ../state
+import ./font_files { OldFileButton }
 
 pub view FontStep() {
   live answers = state.answers
@@ -19,7 +20,7 @@ pub view FontStep() {
       <input value={@answers.version} on.input={state.update(it => it.version = copy value)}/>
     </label>
   </div>
-  <StandInFields/>
+  <MeasurementFields/>
   if @answers.topics.has(:shapes) {
     <label>
       "What did you redraw?"
@@ -52,12 +53,13 @@ pub view FontStep() {
   }
 }
 
-view StandInFields() {
+view MeasurementFields() {
   <div class="fields">
     <label>
       "Units per em"
       <input
         inputmode="numeric"
+        disabled={state.old_file is not none}
         value={state.answers.em}
         on.input={state.update(it => it.em = copy value)}
       />
@@ -69,5 +71,21 @@ view StandInFields() {
       </select>
     </label>
   </div>
-  <p class="hint">"Typical widths for that style stand in for any that you don’t give."</p>
+  <div class="file-box">
+    if state.old_file is some(file) {
+      <p class="hint">
+        "Using {file.font.widths.size.with_noun("width", "widths")} and "
+        "{file.font.kerning.size.with_noun("pair", "pairs")} from {file.family} {file.version}."
+      </p>
+      <button type="button" class="small" on.click={state.forget_old_file()}>
+        "Forget this file"
+      </button>
+    } else {
+      <p class="hint">
+        "Typical widths for that style stand in for any that you don’t give. To use your own, open "
+        "the released .ttf or .otf, which stays in this browser."
+      </p>
+      <OldFileButton label="Open the old file"/>
+    }
+  </div>
 }

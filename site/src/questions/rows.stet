@@ -2,6 +2,7 @@
 import icons { Icon }
 import extra/data_table { Column }
 import ../interview/answers { Cell, Row, Topic }
+import ../interview/from_file { fill_in_old_value }
 import ../interview/spelling { read_units, signed }
 import ../navigation
 import ../state
@@ -56,7 +57,7 @@ pub view Rows(topic: Topic, label: Str, add_label: Str) {
           spellcheck="false"
           autofocus={field == "first" and @added_id == row.id}
           value={row.cell(cell_named(field))}
-          on.input={state.update(it => it.type_in(row.id, cell_named(field), value))}
+          on.input={type_in(row.id, cell_named(field), value)}
         />
       }
     }
@@ -67,6 +68,13 @@ pub view Rows(topic: Topic, label: Str, add_label: Str) {
       <Icon name={icons.plus}/>{add_label}
     </button>
   </div>
+}
+
+fn type_in(row_id: Int, cell: Cell, text: Str) {
+  state.update(it => it.type_in(row_id, cell, text))
+  if cell is :first | :second and state.old_file is some(file) {
+    state.update(it => fill_in_old_value(edit it, row_id, file.font))
+  }
 }
 
 fn cell_named(field: Str) -> Cell { Cell.from_name(field) else panic("no such cell") }

@@ -6,10 +6,16 @@ import ../advice/example { find_example }
 import ../advice/verdict { Advice }
 import ../notes/names { is_reused, suggestion }
 import ../notes/notes { draft }
+import ../opentype/kerning { is_kerning_read }
 import ../state
 
 pub view NotesView(advice: Advice) {
-  live example = find_example(state.assessment.release, state.assessment.survey, _ => false)
+  live has_file = state.old_file is not none
+  live example = find_example(
+    state.assessment.release,
+    state.assessment.survey,
+    char => @has_file and is_kerning_read(char),
+  )
   live text = draft(state.answers, state.assessment.release, advice, @example)
 
   <section class="sheet notes">
@@ -27,6 +33,9 @@ pub view NotesView(advice: Advice) {
       if @example is some(example) and example.frame == :snug {
         <p class="hint">
           "The example rests only on the measurements that you gave, so it holds in your real font."
+          if not @has_file {
+            " For one in a whole column, open the old font’s file under Font."
+          }
         </p>
       }
     </div>

@@ -1,0 +1,64 @@
+// Uses the released font's file to fill in old measurements, and to check those that she types.
+import ../advice/release { Change }
+import ../opentype/font_file { FontFile }
+import ../opentype/kerning { is_kerning_read }
+import ../setting/font { Font, Heights }
+import ./answers { Answers, Row, TypedHeights }
+import ./fields { Mistake }
+import ./spelling { read_char, spell }
+
+pub fn describe_font(edit answers: Answers, file: FontFile) {
+  answers.family = file.family
+  answers.version = file.version
+  answers.em = "{file.font.em}"
+  answers.old_heights = typed_heights(file.font.heights)
+  answers.missing_width = "{file.font.missing_width}"
+}
+
+pub fn typed_heights(heights: Heights) -> TypedHeights {
+  TypedHeights {
+    ascender: "{heights.ascender}",
+    descender: "{-heights.descender}",
+    line_gap: "{heights.line_gap}",
+  }
+}
+
+pub fn fill_in_old_value(edit answers: Answers, row_id: Int, font: Font) {
+  for edit row in answers.rows {
+    if row.id == row_id and chars_in(row) is some(chars) and old_value(font, chars) is some(units) {
+      row.before = "{units}"
+    }
+  }
+}
+
+fn chars_in(row: Row) -> List<Char>? {
+  first = try read_char(row.first)
+  if row.topic == :pairs { [first, try read_char(row.second)] } else { [first] }
+}
+
+// A character's width or a pair's spacing, if that was read from the file.
+fn old_value(font: Font, chars: [Char]) -> Int? {
+  match chars {
+    [char] if font.has(char) => font.advance(char)
+    [left, right] if chars.all(is_kerning_read) => font.kern(left, right)
+    else => none
+  }
+}
+
+// An example would be untrue if it rested on an old measurement that customers don't have.
+pub fn check_against(font: Font, change: Change) fails Mistake {
+  chars = change.chars()
+  if chars.first_where(char => not font.has(char)) is some(char) {
+    fail Mistake { message: "The old file has no {spell(char)}." }
+  }
+
+  typed: Int = match change {
+    :width(_, before, _) | :removal(_, before) => before
+    :spacing(_, before, _) => before
+    :heights(_, _) | :unmeasured => return
+  }
+
+  if old_value(font, chars) is some(units) and units != typed {
+    fail Mistake { message: "In the old file, this is {units} and not {typed}." }
+  }
+}
