@@ -20,7 +20,7 @@ pub fn start_with(fresh: Answers) {
 }
 
 pub fn use_old_file(file: FontFile) {
-  @saved_file.set(file)
+  @saved_file.set(copy file)
   update(it => describe_font(edit it, file))
 }
 

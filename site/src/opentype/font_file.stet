@@ -1,4 +1,5 @@
 // Reads a font's name and measurements from its file.
+import crc
 import json { Json }
 import ../setting/font { Em, Font, Heights, Width }
 import ./cmap { read_cmap }
@@ -7,9 +8,17 @@ import ./tables {
   Unreadable, check_format, damaged, find_table, follow, from, int16, part, uint16, uint32,
 }
 
-pub data FontFile { family: Text, version: Text, font: Font }
+// The checksums show whether two files differ in ways that a Font doesn't hold.
+pub data FontFile { family: Text, version: Text, font: Font, outline_sum: u32, layout_sum: u32 }
 
 FontFile is Json
+
+const outline_tables: [Literal] = ["glyf", "CFF ", "CFF2", "fpgm", "prep", "cvt "]
+
+const layout_tables: [Literal] = [
+  "hmtx", "vmtx", "kern", "GDEF", "GPOS", "GSUB", "morx", "kerx", "fvar", "avar", "gvar", "HVAR",
+  "MVAR",
+]
 
 const use_typo_metrics = 0x80
 const family_name_id = 1
@@ -34,7 +43,26 @@ pub fn read_font_file(file: [u8]) -> FontFile fails Unreadable {
 
   names = find_table(file, "name")
   family = name(names, typographic_family_name_id) else name(names, family_name_id) else ""
-  FontFile { family, version: version(uint32(head, 4)), font }
+  FontFile {
+    family,
+    version: version(uint32(head, 4)),
+    font,
+    outline_sum: checksum(file, outline_tables),
+    layout_sum: layout_sum(file),
+  }
+}
+
+fn checksum(file: [u8], tags: [Literal]) -> u32 fails Unreadable {
+  var sum: u32 = 0
+  for tag in tags { sum = crc.crc32(sum, find_table(file, tag)) }
+  sum
+}
+
+// This has all three sets of vertical metrics, since apps don't agree about which to use.
+fn layout_sum(file: [u8]) -> u32 fails Unreadable {
+  os2 = find_table(file, "OS/2")
+  sum = crc.crc32(checksum(file, layout_tables), part(find_table(file, "hhea"), 4, 6))
+  if os2.size >= 78 { crc.crc32(sum, os2[68..78]) } else { sum }
 }
 
 // The glyphs after the last that has its own record all share that one's width.

@@ -1,6 +1,7 @@
 // The first question, whose answer decides which others are asked.
 import ../interview/answers { Topic }
 import ../state
+import ./font_files { CompareFiles }
 
 // Each topic's emblem, title and hint.
 table card(topic: Topic) -> (Str, Str, Str) {
@@ -29,5 +30,6 @@ pub view ChangesStep() {
         />
       </label>
     }
+    <CompareFiles/>
   </div>
 }

@@ -1,6 +1,6 @@
-import test_tabs { BrowserTab, css }
+import test_tabs { BrowserTab, css, open_tab }
 import ../driving { begin }
-import ../opentype/made_fonts { file_of, quay }
+import ../opentype/made_fonts { file_of, quay, quay_with, words }
 
 with test_tabs
 
@@ -67,4 +67,37 @@ test "a file that isn't a font is refused, and changes nothing" {
   choose(tab, "Open the old file", "Dear Sir")
   expect tab.is_visible("quay.ttf can’t be used. It isn’t a single .ttf or .otf font.")
   expect tab.value("Family name") == "Jetty"
+}
+
+fn with_both_files(new_bytes: [u8]) -> BrowserTab {
+  tab = open_tab("/")
+  expect tab.is_disabled("New file")
+  choose(tab, "Old file", file_of(quay()))
+  choose(tab, "New file", new_bytes)
+  tab
+}
+
+test "two files answer the whole interview" {
+  tab = with_both_files(file_of(quay(e_width: 610, last_char: '}')))
+  tab.click("Go to Widths")
+  expect tab.value("Character 1") == "e" and tab.texts(css(".difference")) == ["+10"]
+  tab.click("Go to Advice")
+  expect tab.is_visible("Give it a new family name.")
+  expect tab.is_visible("Ordinary text would be left with holes where it uses ~")
+}
+
+test "a second comparison asks before it replaces the first" {
+  tab = with_both_files(file_of(quay(e_width: 610)))
+  choose(tab, "New file", file_of(quay()))
+  tab.click("Cancel")
+  expect tab.is_checked("Letter widths")
+  choose(tab, "New file", file_of(quay()))
+  tab.click("Replace them")
+  expect not tab.is_checked("Letter widths")
+  expect tab.is_visible("No difference was found between the two files.")
+}
+
+test "files with different ems aren't compared" {
+  tab = with_both_files(quay_with("head", words(List.filled(10, 2048))))
+  expect tab.is_visible("The new file has 2048 units to the em, but the old has 1000.")
 }
