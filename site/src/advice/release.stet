@@ -45,6 +45,7 @@ pub fn Release.new(base: Font, entries: [Change]) -> Release {
   changes = entries.filter(entry => entry.is_real())
   var after = before
   for change in changes { set_after(edit after, change) }
+  if not changes.is_empty() { drop_lost_pairs(edit after, before) }
 
   Release { changes, before, after }
 }
@@ -63,12 +64,15 @@ fn set_after(edit font: Font, change: Change) {
     :width(char, _, after) => font.widths[char] = after
     :spacing(pair, _, after) => font.kerning[pair] = after
     :heights(_, after) => font.heights = after
-    :removal(char, _) => {
-      font.widths.swap_remove(char)
-      font.kerning.retain((pair, _) => pair.left != char and pair.right != char)
-    }
+    :removal(char, _) => font.widths.swap_remove(char)
     :unmeasured => {}
   }
+}
+
+// A removed character takes its pairs with it, even one that's listed as changed.
+fn drop_lost_pairs(edit after: Font, before: Font) {
+  lost = Set.of(before.widths.keys().filter(char => not after.has(char)))
+  after.kerning.retain((pair, _) => not lost.has(pair.left) and not lost.has(pair.right))
 }
 
 pub fn Release.removed(self) -> List<Char> {

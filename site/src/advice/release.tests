@@ -27,3 +27,9 @@ test "a removed character takes its pairs with it" {
   expect (release.before.kern('a', 'b'), release.before.kern('b', ' ')) == (-20, -30)
   expect (release.after.kern('a', 'b'), release.after.kern('b', ' ')) == (0, 0)
 }
+
+test "a pair that's listed after its character's removal goes too" {
+  pair = Pair { left: 'a', right: 'b' }
+  release = Release(small_font(), [:removal('b', 600), :spacing(pair, -20, -40)])
+  expect release.after.kern('a', 'b') == 0
+}

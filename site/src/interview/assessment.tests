@@ -51,3 +51,13 @@ test "her own text is the first sample" {
   expect survey.layouts() == 500
   expect survey.trials[0].paragraph.quote(0, 0) == "café"
 }
+
+test "a character can't both have a new width and be gone" {
+  answers = Answers {
+    topics: [:removals, :widths],
+    missing_width: "500",
+    rows: [width(1, "e", "444", "450"), Row { id: 2, topic: :removals, first: "e", before: "444" }],
+  }
+
+  expect problems(answers) == ["widths 1: Row 1: This one is also listed as removed."]
+}

@@ -5,6 +5,7 @@ import ../setting/stand_ins { stand_in }
 import ./answers { Answers, Topic }
 import ./fields { Mistake, read_em, read_heights, read_row, read_width }
 import ./from_file { check_against }
+import ./spelling { read_char }
 import ./steps { Step, step_for }
 
 pub data Problem { step: Step, message: Text, row_id: Int? = none }
@@ -93,6 +94,7 @@ fn read_rows(
   topic: Topic,
   edit problems: List<Problem>,
 ) -> List<Change> {
+  removed = removed_chars(answers)
   var entries = List<Change>(), seen = Set<List<Char>>()
   for row in answers.rows {
     if row.topic != topic or row.is_blank() { continue }
@@ -100,6 +102,10 @@ fn read_rows(
     {
       entry = read_row(row)
       if not seen.add(entry.chars()) { fail Mistake { message: "This one is listed already." } }
+      if topic == :widths and removed.has(entry.chars()[0]) {
+        fail Mistake { message: "This one is also listed as removed." }
+      }
+
       if old_font is some(font) { check_against(font, entry) }
       entries.push(entry)
     } catch mistake {
@@ -109,4 +115,9 @@ fn read_rows(
   }
 
   entries
+}
+
+fn removed_chars(answers: Answers) -> Set<Char> {
+  if not answers.topics.has(:removals) { return Set() }
+  Set.of(answers.rows_of(:removals).filter_map(row => read_char(row.first)))
 }

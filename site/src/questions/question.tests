@@ -56,3 +56,9 @@ test "line heights are added up as she types" {
   tab.click("Continue")
   expect tab.is_visible("Give the new ascender.")
 }
+
+test "an absurd number shows no difference" {
+  tab = begin(["Letter widths"], "Widths")
+  type_width(tab, 1, "e", "0", "-9223372036854775808")
+  expect tab.texts(css(".difference")).join("") == ""
+}

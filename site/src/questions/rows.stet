@@ -2,8 +2,9 @@
 import icons { Icon }
 import extra/data_table { Column }
 import ../interview/answers { Cell, Row, Topic }
+import ../interview/fields { read_row }
 import ../interview/from_file { fill_in_old_value }
-import ../interview/spelling { read_units, signed }
+import ../interview/spelling { signed }
 import ../navigation
 import ../state
 
@@ -80,6 +81,10 @@ fn type_in(row_id: Int, cell: Cell, text: Str) {
 fn cell_named(field: Str) -> Cell { Cell.from_name(field) else panic("no such cell") }
 
 fn difference(row: Row) -> Text {
-  (some(before), some(after)) = (read_units(row.before), read_units(row.after)) else return ""
-  after.checked_sub(before).map(signed) else ""
+  change = read_row(row) catch _ { return "" }
+  match change {
+    :width(_, before, after) => signed(Int(after) - before)
+    :spacing(_, before, after) => signed(Int(after) - before)
+    else => ""
+  }
 }
