@@ -42,11 +42,7 @@ view Page() {
 
 view Result() {
   if state.assessment.verdict is some(verdict) {
-    <AdviceView
-      verdict={verdict}
-      survey={state.assessment.survey}
-      delivery={state.answers.delivery}
-    />
+    <AdviceView verdict={verdict} survey={state.assessment.survey} answers={state.answers}/>
     <Proof/>
     <NotesView advice={verdict.advice}/>
   } else {

@@ -65,6 +65,14 @@ Answers is Json
 
 pub fn Answers.rows_of(self, topic: Topic) -> List<Row> { @rows.filter(row => row.topic == topic) }
 
+pub fn Answers.has_typed(self, topic: Topic) -> Bool {
+  if topic == :heights {
+    return @new_heights != TypedHeights {} and @new_heights != @old_heights
+  }
+
+  @rows.any(row => row.topic == topic and not row.is_blank())
+}
+
 // A row's place in its own table, counting from 1.
 pub fn Answers.number_of(self, row: Row) -> Int {
   @rows.count(other => other.topic == row.topic and other.id <= row.id)

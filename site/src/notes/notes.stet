@@ -121,7 +121,7 @@ fn in_a_snug_frame(example: Example, release: Release, called: Names) -> Text {
   fits = if units > 0 { called.before } else { called.after }
   breaks = if units > 0 { called.after } else { called.before }
 
-  "Example\n    {text_of(example.text.chars)}\n"
+  "Example, without ligatures\n    {text_of(example.text.chars)}\n"
     + "This is now {amount} {direction}, at {release.before.em} to the em. In a frame that just "
     + "holds it on one line in {fits}, it breaks in {breaks}."
 }

@@ -26,7 +26,8 @@ test "a snug example says which version breaks" {
   longer = notes(:warning, [:width('a', 500, 510)], "a b a ab")
   expect longer.contains("documents that are set in Quay 1.000 may reflow")
   expect longer.ends_with(
-    "- Width of a: 500 → 510 units\n\nExample\n    a b a ab\nThis is now 30 units longer, at 1000 to "
+    "- Width of a: 500 → 510 units\n\nExample, without ligatures\n    a b a ab\n"
+      + "This is now 30 units longer, at 1000 to "
       + "the em. In a frame that just holds it on one line in Quay 1.000, it breaks in Quay 1.100."
   )
 

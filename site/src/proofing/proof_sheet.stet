@@ -39,7 +39,7 @@ pub view ProofSheet(release: Release, survey: Survey, style: Style, has_file: Bo
         if has_file {
           "The boxes have your font’s own widths and Western European kerning. The letters are only labels."
         } else {
-          "Stand-ins fill in the widths that you haven’t given, so your own font will break in other places."
+          "Stand-ins fill in the widths that you haven’t given, so your own font may break in other places."
         }
       </p>
     }

@@ -18,6 +18,7 @@ h1 { font-size: clamp(2rem, 4vw, 3rem); line-height: 1.05; letter-spacing: -.02e
 .findings { display: grid; gap: .8rem; align-content: start; margin: 0; padding: 0; list-style: none; }
 .findings li { margin: 0; padding-left: .9rem; border-left: 3px solid var(--rule); }
 .findings .grave { border-color: var(--tone); font-weight: 600; }
+.findings .caveat { padding: .4rem .9rem; border-color: var(--foreground); background: var(--changed); }
 
 .unfinished { justify-self: center; width: min(100%, 42rem); }
 

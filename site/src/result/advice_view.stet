@@ -1,11 +1,14 @@
 // The advice and its reasons, or else what she still has to answer.
 import ../advice/survey { Survey }
-import ../advice/verdict { Advice, Delivery, Verdict }
+import ../advice/verdict { Advice, Verdict }
+import ../interview/answers { Answers }
 import ../interview/reading { Problem }
 import ../navigation
 import ./wording
 
-pub view AdviceView(verdict: Verdict, survey: Survey, delivery: Delivery) {
+pub view AdviceView(verdict: Verdict, survey: Survey, answers: Answers) {
+  live delivery = answers.delivery
+
   <section class="sheet advice is-{verdict.advice.name}">
     <ol class="scale">
       for advice in Advice.all {
@@ -23,7 +26,9 @@ pub view AdviceView(verdict: Verdict, survey: Survey, delivery: Delivery) {
     </div>
     <ul class="findings" aria-label="Reasons">
       for at, finding in verdict.findings key at {
-        <li class.grave={finding.needs_new_name(delivery)}>{wording.explain(finding, delivery)}</li>
+        <li class.grave={finding.needs_new_name(@delivery)}>
+          {wording.explain(finding, @delivery)}
+        </li>
       }
       if verdict.advice == :quiet_fix {
         <li>"No width, pair spacing or line height changed."</li>
@@ -35,6 +40,7 @@ pub view AdviceView(verdict: Verdict, survey: Survey, delivery: Delivery) {
       } else if survey.moved() == 0 {
         <li>"The samples keep their line breaks, but that’s no promise for other documents."</li>
       }
+      for caveat in wording.caveats(answers) { <li class="caveat">{caveat}</li> }
     </ul>
   </section>
 }

@@ -59,3 +59,15 @@ test "skipping ahead gives no advice, and leads back to what's missing" {
   expect tab.is_visible("Which widths changed?")
   expect tab.is_visible("Give at least one change here, or untick this under Changes.")
 }
+
+test "the advice says so if it leaves out widths that she entered" {
+  tab = begin(["Letter shapes", "Letter widths"], "Widths")
+  type_width(tab, 1, "e", "444", "464")
+  tab.click("Go to Advice")
+  expect tab.count(css(".caveat")) == 0
+  tab.click("Go to Changes")
+  tab.click("Letter widths")
+  tab.click("Go to Advice")
+  expect tab.texts(css(".caveat"))
+    == ["You entered widths and then unticked them. This only holds if they’re undone."]
+}

@@ -1,5 +1,6 @@
 // The words for the advice and its reasons.
 import ../advice/verdict { Advice, Delivery, Finding }
+import ../interview/answers { Answers, Topic }
 import ../interview/spelling { spell_all }
 import ../setting/font { Heights }
 
@@ -16,7 +17,7 @@ pub table headline(advice: Advice) -> Str {
 }
 
 pub table summary(advice: Advice) -> Str {
-  :quiet_fix => "Every character takes just the room that it did, so no line can move."
+  :quiet_fix => "Every character takes just the room that it did, so text keeps its breaks."
   :warning   => "Keep the name, and tell customers to check their layouts. Keep the old files on offer."
   :new_name  => "An update would disturb too much finished work. Let the two be installed side by side."
 }
@@ -34,6 +35,24 @@ pub fn explain(finding: Finding, delivery: Delivery) -> Text {
     :unmeasured =>
       "Something else changed that this page can’t set, so it can’t be called harmless."
   }
+}
+
+// What the advice takes for granted.
+pub fn caveats(answers: Answers) -> List<Text> {
+  var found = List<Text>()
+  for topic in Topic.all {
+    if answers.has_typed(topic) and not answers.topics.has(topic) {
+      found.push(
+        "You entered {topic.name} and then unticked them. This only holds if they’re undone."
+      )
+    }
+  }
+
+  if answers.topics.has(:additions) {
+    found.push("Text that borrowed an added character from another font may shift.")
+  }
+
+  found
 }
 
 fn explain_heights(before: Heights, after: Heights, delivery: Delivery) -> Text {
