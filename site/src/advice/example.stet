@@ -93,9 +93,13 @@ fn phrases(release: Release, survey: Survey) -> List<Paragraph> {
   found
 }
 
+// A phrase reads badly if one sentence ends inside it.
 fn phrases_in(paragraph: Paragraph) -> List<Paragraph> {
   count = max(0, paragraph.words.size - phrase_words + 1)
-  List.filled_by(count, first => Paragraph(paragraph.quote(first, first + phrase_words - 1)))
+  List
+    .filled_by(count, first => paragraph.quote(first, first + phrase_words - 1))
+    .filter(phrase => not [". ", "! ", "” "].any(ending => phrase.contains(ending)))
+    .map(phrase => Paragraph(phrase))
 }
 
 // There are two lengths, since a change to the space could cancel out in either one.
