@@ -77,3 +77,43 @@ test "a worked case doesn't replace her own answers unasked" {
   tab.click("Replace them")
   expect tab.is_visible("Ship it as a quiet fix.")
 }
+
+test "every step fits a phone" {
+  set_time_limit(120s)
+  tab = open_tab("/")
+  tab.resize(360, 800)
+  tab.click("An overhaul")
+  tab.click("Go to Changes")
+  tab.click("Pair spacing")
+  for step in [
+    "Changes", "Font", "Widths", "Pairs", "Line height", "Removed", "Customers", "Advice",
+  ] {
+    tab.click("Go to {step}")
+    expect not tab.overflows_horizontally(css("html"))
+  }
+}
+
+test "two tabs share one interview, and neither loses the other's answers" {
+  (first, second) = (open_tab("/"), open_tab("/"))
+  first.click("Letter shapes")
+  first.click("Go to Advice")
+  expect first.is_visible("Ship it as a quiet fix.")
+  second.click("Letter widths")
+  expect second.is_checked("Letter shapes") and first.is_visible("A few answers are missing")
+}
+
+test "the interview works even if the browser can't save it" {
+  tab = open_tab("/")
+  tab.set_storage_full(true)
+  tab.click("Something else")
+  tab.click("Letter shapes")
+  tab.click("Go to Advice")
+  expect tab.is_visible("Ship an update, with a warning.")
+}
+
+test "random use never breaks the page" {
+  set_time_limit(120s)
+  tab = open_tab("/")
+  tab.click(each("A roomier e", "An overhaul"))
+  tab.run_random_steps(60)
+}

@@ -1,7 +1,7 @@
 .galley { margin: 0; min-width: 0; }
 figcaption { display: flex; gap: .6rem; margin-bottom: .35rem; font-size: .85rem; color: var(--muted-foreground); }
 figcaption b { color: var(--foreground); }
-svg { display: block; width: 100%; height: auto; }
+svg { display: block; width: 100%; max-width: 35rem; height: auto; }
 
 .column { fill: var(--column); }
 .edge, .sort { vector-effect: non-scaling-stroke; }
