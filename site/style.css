@@ -23,14 +23,40 @@
 body { background: var(--paper); }
 h1, h2, h3 { font-family: var(--font-heading); font-weight: 500; }
 
-.page { display: grid; grid-template-columns: minmax(0, 1fr); gap: 2rem; max-width: 78rem; margin-inline: auto; padding: 1.25rem clamp(1rem, 3vw, 2rem) 4rem; }
-.sheet { min-width: 0; padding: clamp(1rem, 2.5vw, 1.5rem); background: var(--sheet); border: 1px solid var(--rule); border-radius: var(--radius); box-shadow: 0 10px 24px -18px #3c2a0a66; }
+.page {
+  display: grid;
+  grid-template-columns: minmax(0, 1fr);
+  gap: 2rem;
+  max-width: 78rem;
+  margin-inline: auto;
+  padding: 1.25rem clamp(1rem, 3vw, 2rem) 4rem;
+}
+
+.sheet {
+  min-width: 0;
+  padding: clamp(1rem, 2.5vw, 1.5rem);
+  background: var(--sheet);
+  border: 1px solid var(--rule);
+  border-radius: var(--radius);
+  box-shadow: 0 10px 24px -18px #3c2a0a66;
+}
+
 .sheet h2 { font-size: 1.65rem; letter-spacing: -.01em; }
 .question { display: grid; grid-template-columns: minmax(0, 1fr); gap: .9rem; max-width: none; }
 .question h2 { margin-bottom: 0; }
 .sheet p { margin-bottom: 0; }
 .fields { display: grid; grid-auto-flow: column; grid-auto-columns: minmax(0, 1fr); gap: .75rem; }
-.file-box { display: grid; justify-items: start; align-content: center; gap: .45rem; padding: .75rem; border: 1px dashed var(--sort-edge); border-radius: var(--radius); }
+
+.file-box {
+  display: grid;
+  justify-items: start;
+  align-content: center;
+  gap: .45rem;
+  padding: .75rem;
+  border: 1px dashed var(--sort-edge);
+  border-radius: var(--radius);
+}
+
 .hint { font-size: .87rem; color: var(--muted-foreground); }
 
 /* In their usual corner, toasts would cover the Continue button. */

@@ -1,5 +1,13 @@
 .galley { margin: 0; min-width: 0; }
-figcaption { display: flex; gap: .6rem; margin-bottom: .35rem; font-size: .85rem; color: var(--muted-foreground); }
+
+figcaption {
+  display: flex;
+  gap: .6rem;
+  margin-bottom: .35rem;
+  font-size: .85rem;
+  color: var(--muted-foreground);
+}
+
 figcaption b { color: var(--foreground); }
 svg { display: block; width: 100%; max-width: 35rem; height: auto; }
 
@@ -12,7 +20,13 @@ svg { display: block; width: 100%; max-width: 35rem; height: auto; }
 .sort.is-changed { fill: var(--changed); }
 .sort.is-missing { fill: var(--missing); stroke: var(--foreground); stroke-width: 1; }
 
-.letter { font-size: 1000px; text-anchor: middle; fill: var(--foreground); text-rendering: geometricPrecision; }
+.letter {
+  font-size: 1000px;
+  text-anchor: middle;
+  fill: var(--foreground);
+  text-rendering: geometricPrecision;
+}
+
 .letter.moved { fill: var(--moved-ink); }
 .face-serif .letter { font-family: "Times New Roman", "Liberation Serif", serif; }
 .face-sans .letter { font-family: Helvetica, Arial, "Liberation Sans", sans-serif; }

@@ -1,5 +1,21 @@
-.topics { display: grid; grid-template-columns: repeat(auto-fill, minmax(min(100%, 16rem), 1fr)); gap: .65rem; }
-.topic { display: grid; grid-template-columns: 3rem 1fr auto; align-items: center; gap: .7rem; width: auto; padding: .75rem; border: 1px solid var(--rule); border-radius: var(--radius); cursor: pointer; }
+.topics {
+  display: grid;
+  grid-template-columns: repeat(auto-fill, minmax(min(100%, 16rem), 1fr));
+  gap: .65rem;
+}
+
+.topic {
+  display: grid;
+  grid-template-columns: 3rem 1fr auto;
+  align-items: center;
+  gap: .7rem;
+  width: auto;
+  padding: .75rem;
+  border: 1px solid var(--rule);
+  border-radius: var(--radius);
+  cursor: pointer;
+}
+
 .topic input { grid-area: 1 / 3; align-self: start; }
 .topic:hover { border-color: var(--sort-edge); }
 .topic:has(:checked) { border-color: var(--foreground); background: var(--paper); }
@@ -11,4 +27,9 @@
 .emblem-widths span { padding-inline: .15em; border-inline: 1.5px solid var(--guide); }
 .emblem-pairs span { letter-spacing: -.06em; }
 .emblem-heights span { border-block: 1.5px solid var(--guide); }
-.emblem-removals span { padding-inline: .15em; outline: 1.5px dashed var(--moved-ink); color: var(--sort-edge); }
+
+.emblem-removals span {
+  padding-inline: .15em;
+  outline: 1.5px dashed var(--moved-ink);
+  color: var(--sort-edge);
+}
