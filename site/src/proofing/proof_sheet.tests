@@ -61,3 +61,31 @@ test "a text with unknown characters is set aside, with the reason" {
   expect tab.is_visible("“Your text” isn’t counted, since there’s no old width for έ ν α")
   expect lines(tab, "Old")[0].starts_with("The ferry")
 }
+
+test "a narrow .notdef and shorter lines are drawn to scale, in an em of 2,000" {
+  tab = begin(["Removed characters", "Line height"], "Font")
+  tab.type("Units per em", "2000")
+  tab.type("Closest style", "Monospaced")
+  tab.click("Continue")
+  for (version, ascender) in [("Old", "2000"), ("New", "1800")] {
+    tab.type("{version} ascender", ascender)
+    tab.type("{version} descender", "400")
+  }
+
+  tab.click("Continue")
+  tab.type("Character 1", "g")
+  tab.type("Old width 1", "1200")
+  tab.type("Width of .notdef", "700")
+  tab.click("Continue")
+  tab.type("A paragraph from a customer’s document", "three green trees sat")
+  tab.click("See the advice")
+
+  // The g comes after six characters of 1,200 units, and the drawing is at half of that size.
+  box = css(".sort.is-missing")
+  expect ["x", "width", "height"].map(name => tab.attribute(box, name) else "")
+    == ["3600", "350", "1100"]
+  expect tab.texts(css(".units")) == ["20,400", "3,600", "24,700"]
+  expect tab.is_visible("10 pt type in 124 pt: 24,800 units")
+  expect tab.is_visible("The breaks first differ on line 1, and the paragraph loses 1 line.")
+  expect tab.is_visible("Lines are 8.3% shorter. For an optional update, 5% calls for a new name.")
+}
