@@ -61,7 +61,7 @@ of Western European characters that was tried. No .otf was at hand, though the s
 - Text is flush left, and each line takes all the words that fit, as in a word processor. Lines
   break at spaces and after dashes. There's no hyphenation, and no ligatures or contextual kerning.
 - Without the old font's file, typical widths stand in for those that you don't give, so the
-  samples are an estimate. The notes then use a phrase in a frame that just holds it, which breaks
+  samples are an estimate. The notes then use two words in a frame that just holds them, which break
   differently whatever the other widths are. With the file, they quote lines in a real column.
 - A removed character is set as .notdef, though some apps borrow it from another font. Without the
   file, it's taken to have had no kerning that you didn't list.

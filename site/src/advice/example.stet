@@ -6,7 +6,6 @@ import ../setting/paragraph { Paragraph, text_of }
 import ./release { Change, Release }
 import ./survey { Column, Survey, Trial, measure, set_in }
 
-const phrase_words = 4
 const frame_lines = 40
 
 // A snug frame is exactly as wide as its text, in whichever version sets that narrower.
@@ -93,19 +92,19 @@ fn phrases(release: Release, survey: Survey) -> List<Paragraph> {
   found
 }
 
-// A phrase reads badly if one sentence ends inside it.
+// A phrase has two words, so there's only one place where it can break, whatever their widths are.
+// It reads badly if a sentence ends there.
 fn phrases_in(paragraph: Paragraph) -> List<Paragraph> {
-  count = max(0, paragraph.words.size - phrase_words + 1)
   List
-    .filled_by(count, first => paragraph.quote(first, first + phrase_words - 1))
+    .filled_by(max(0, paragraph.words.size - 1), first => paragraph.quote(first, first + 1))
     .filter(phrase => not [". ", "! ", "” "].any(ending => phrase.contains(ending)))
     .map(phrase => Paragraph(phrase))
 }
 
 // There are two lengths, since a change to the space could cancel out in either one.
 fn test_strings(change: Change) -> List<Paragraph> {
-  word = "{text_of(change.chars())} "
-  [Paragraph(word.repeat(3)), Paragraph(word.repeat(2))]
+  word = text_of(change.chars().filter(char => char != ' '))
+  [Paragraph("{word} {word}"), Paragraph("{word}{word} {word}")]
 }
 
 // A frame that's `depth` units deep holds a different number of lines in each version.

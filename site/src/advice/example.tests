@@ -26,16 +26,15 @@ test "with true widths, the example begins at the first line that moves" {
 }
 
 test "with stand-in widths, it's the phrase that changes most, in a snug frame" {
-  expect shown(example([:width('a', 500, 501)], "b b a b a aa b")) == "a b a aa → a b a/aa"
-  expect shown(example([:width('a', 500, 499)], "b b a b a aa b")) == "a b a/aa → a b a aa"
+  expect shown(example([:width('a', 500, 501)], "b b a b a aa b")) == "a aa → a/aa"
+  expect shown(example([:width('a', 500, 499)], "b b a b a aa b")) == "a/aa → a aa"
 }
 
 test "a change that no sample shows gets a string of its own" {
-  expect shown(example([:width('¤', 500, 510)], "a b a b")) == "¤ ¤ ¤ → ¤ ¤/¤"
-  expect shown(example([:spacing(Pair { left: 'b', right: 'a' }, 0, 5)], ""))
-    == "ba ba ba → ba ba/ba"
-  expect shown(example([:removal('b', 600)], "ab ab ab ab")) == "b b b → b b/b"
-  expect shown(example([:width('a', 500, 502), :width(' ', 250, 247)], "")) == "a a → a/a"
+  expect shown(example([:width('¤', 500, 510)], "a b a b")) == "¤ ¤ → ¤/¤"
+  expect shown(example([:spacing(Pair { left: 'b', right: 'a' }, 0, 5)], "")) == "ba ba → ba/ba"
+  expect shown(example([:removal('b', 600)], "ab ab ab ab")) == "b b → b/b"
+  expect shown(example([:width('a', 500, 502), :width(' ', 250, 246)], "")) == "aa a → aa/a"
 }
 
 test "there's no example if no line can move" {
@@ -43,13 +42,7 @@ test "there's no example if no line can move" {
   expect example([:unmeasured, :removal('¤', 700)], "a b a b") is none
 }
 
-test "an example that's found with stand-in widths holds in a font with any others" (
-  letter: u8,
-  step: i8,
-  others: List<u8>,
-  kern: i8,
-) {
-  if step == 0 { return }
+fn expect_to_hold(letter: u8, step: i8, others: [u8], kern: i8) {
   change = Change.width(Char('a' + letter % 26), 500, 500 + Int(step))
   guessed = Release(stand_in(:serif, 1000), [change])
   found = find_example(guessed, Survey(guessed, samples[..1]), _ => false) else panic("no example")
@@ -65,6 +58,19 @@ test "an example that's found with stand-in widths holds in a font with any othe
   real = Release(font, [change])
   expect check(real, found.text, :snug) is not none
   expect growth(real, found.text) == growth(guessed, found.text)
+}
+
+test "an example that's found with stand-in widths holds in a font with any others" (
+  letter: u8,
+  step: i8,
+  others: List<u8>,
+  kern: i8,
+) {
+  if step != 0 { expect_to_hold(letter, step, others, kern) }
+}
+
+test "it holds even if the kerning is tighter than the letters are wide" {
+  expect_to_hold(0, 1, [0; 17], -63)
 }
 
 test "a page breaks elsewhere when the line height changes, however little" {

@@ -1,13 +1,12 @@
 // Drafts the release notes, as plain text for the font's customers.
 import ../advice/example { Example, PageBreak, find_page_break, growth }
 import ../advice/release { Change, Release }
-import ../advice/survey { Column, points, type_size }
+import ../advice/survey { points, type_size }
 import ../advice/verdict { Advice }
 import ../interview/answers { Answers }
 import ../interview/spelling { signed, spell, spell_all }
 import ../setting/font { Heights }
 import ../setting/lines { Line }
-import ../setting/paragraph { text_of }
 import ./names { Names, names }
 
 const most_listed = 12
@@ -15,13 +14,7 @@ const most_listed = 12
 pub fn draft(answers: Answers, release: Release, advice: Advice, example: Example?) -> Text {
   called = names(answers, advice)
   var parts: List<Text> = [called.after, opening(advice, called), what_changed(answers, release)]
-  if example is some(found) {
-    parts.push(match found.frame {
-      :column(column) => in_a_column(found, column, called)
-      :snug => in_a_snug_frame(found, release, called)
-    })
-  }
-
+  if example is some(found) { parts.push(line_break(found, release, called)) }
   if find_page_break(release) is some(found) { parts.push(page_break(found, called)) }
   parts.join("\n\n")
 }
@@ -96,10 +89,10 @@ fn height_changes(before: Heights, after: Heights) -> List<Text> {
     .map(((name, was, now)) => "{name}: {was} → {now} units")
 }
 
-fn in_a_column(example: Example, column: Column, called: Names) -> Text {
+fn line_break(example: Example, release: Release, called: Names) -> Text {
   """
     Example
-    At {type_size} pt in a {points(column)} pt column, flush left, without hyphenation or ligatures:
+    {describe_frame(example, release)}, without hyphenation or ligatures:
 
     {called.before}
     {indented(example, example.before)}
@@ -109,21 +102,20 @@ fn in_a_column(example: Example, column: Column, called: Names) -> Text {
     """
 }
 
-fn indented(example: Example, lines: [Line]) -> Text {
-  lines.map(line => "    {example.text.quote(line.first, line.last)}").join("\n")
-}
+fn describe_frame(example: Example, release: Release) -> Text {
+  if example.frame is :column(column) {
+    return "At {type_size} pt in a {points(column)} pt column, flush left"
+  }
 
-// This doesn't say which word drops, since that could depend on a width that the page doesn't know.
-fn in_a_snug_frame(example: Example, release: Release, called: Names) -> Text {
   units = growth(release, example.text)
   amount = units.abs().with_noun("unit", "units")
   direction = if units > 0 { "longer" } else { "shorter" }
-  fits = if units > 0 { called.before } else { called.after }
-  breaks = if units > 0 { called.after } else { called.before }
+  holds = if units > 0 { "just held them" } else { "now just holds them" }
+  "These words are {amount} {direction}, at {release.before.em} to the em. In a frame that {holds}"
+}
 
-  "Example, without ligatures\n    {text_of(example.text.chars)}\n"
-    + "This is now {amount} {direction}, at {release.before.em} to the em. In a frame that just "
-    + "holds it on one line in {fits}, it breaks in {breaks}."
+fn indented(example: Example, lines: [Line]) -> Text {
+  lines.map(line => "    {example.text.quote(line.first, line.last)}").join("\n")
 }
 
 fn page_break(found: PageBreak, called: Names) -> Text {

@@ -25,16 +25,14 @@ test "a quiet fix has no warning and no example" {
 test "a snug example says which version breaks" {
   longer = notes(:warning, [:width('a', 500, 510)], "a b a ab")
   expect longer.contains("documents that are set in Quay 1.000 may reflow")
-  expect longer.ends_with(
-    "- Width of a: 500 → 510 units\n\nExample, without ligatures\n    a b a ab\n"
-      + "This is now 30 units longer, at 1000 to "
-      + "the em. In a frame that just holds it on one line in Quay 1.000, it breaks in Quay 1.100."
-  )
+  expect longer.contains("- Width of a: 500 → 510 units\n")
+  expect longer.contains("20 units longer, at 1000 to the em. In a frame that just held them,")
+  expect longer.ends_with("Quay 1.000\n    a ab\n\nQuay 1.100\n    a\n    ab")
 
   shorter = notes(:warning, [:spacing(Pair { left: 'a', right: 'b' }, -20, -21)], "a b a ab")
   expect shorter.contains("- Spacing of a b: −20 → −21 units")
     and shorter.contains("1 unit shorter")
-  expect shorter.ends_with("on one line in Quay 1.100, it breaks in Quay 1.000.")
+  expect shorter.ends_with("Quay 1.000\n    a\n    ab\n\nQuay 1.100\n    a ab")
 }
 
 test "an example in a column shows the lines of both versions" {

@@ -17,7 +17,8 @@ test "the notes that she copies have her names, her pair and an example" {
   tab.click("Copy")
   copied = tab.copied() else panic("nothing was copied")
   expect copied.starts_with("Quay 2.100\n") and copied.contains("Spacing of Y e: −60 → −90 units")
-  expect copied.contains("Yes, she had said,\nThis is now 30 units shorter, at 2048 to the em.")
+  expect copied.contains("30 units shorter, at 2048 to the em. In a frame that now just holds")
+  expect copied.ends_with("Quay 2.010\n    Yes,\n    she\n\nQuay 2.100\n    Yes, she")
 
   tab.click("Download")
   expect tab.downloads().map(file => (file.name, file.body.utf8_lossy()))
