@@ -28,10 +28,13 @@ pub fn explain(finding: Finding, delivery: Delivery) -> Text {
       "Ordinary text would be left with holes where it uses {spell_all(chars)}"
     :rare_removed(chars) =>
       "The occasional document would be left with a hole where it uses {spell_all(chars)}"
-    :widths(count) => "You changed {count.with_noun("width", "widths")}. Even one unit can move a break in a line that only just fits."
-    :pairs(count) => "You respaced {count.with_noun("pair", "pairs")}. Wherever kerning is on, that changes a line’s length."
+    :widths(count) => "You changed {count.with_noun("width", "widths")}. "
+      + "Even one unit can move a break in a line that only just fits."
+    :pairs(count) => "You respaced {count.with_noun("pair", "pairs")}. "
+      + "Wherever kerning is on, that changes a line’s length."
     :heights(before, after) => explain_heights(before, after, delivery)
-    :reflow(moved, layouts) => "Breaks move in {percent(moved, layouts)} of the layouts. {limit(delivery.reflow_limit, delivery)}"
+    :reflow(moved, layouts) => "Breaks move in {percent(moved, layouts)} of the layouts. "
+      + limit(delivery.reflow_limit, delivery)
     :unmeasured =>
       "Something else changed that this page can’t set, so it can’t be called harmless."
   }
