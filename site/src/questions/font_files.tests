@@ -1,5 +1,6 @@
 import test_tabs { BrowserTab, css, open_tab }
 import ../driving { begin }
+import ../opentype/designs { Design, serif }
 import ../opentype/made_fonts { file_of, quay, quay_with, words }
 
 with test_tabs
@@ -69,10 +70,10 @@ test "a file that isn't a font is refused, and changes nothing" {
   expect tab.value("Family name") == "Jetty"
 }
 
-fn with_both_files(new_bytes: [u8]) -> BrowserTab {
+fn with_both_files(new_bytes: [u8], old_bytes: [u8] = file_of(quay())) -> BrowserTab {
   tab = open_tab("/")
   expect tab.is_disabled("New file")
-  choose(tab, "Old file", file_of(quay()))
+  choose(tab, "Old file", old_bytes)
   choose(tab, "New file", new_bytes)
   tab
 }
@@ -100,4 +101,55 @@ test "a second comparison asks before it replaces the first" {
 test "files with different ems aren't compared" {
   tab = with_both_files(quay_with("head", words(List.filled(10, 2048))))
   expect tab.is_visible("The new file has 2048 units to the em, but the old has 1000.")
+}
+
+fn compared(design: Design) -> BrowserTab { with_both_files(design.file(), serif().file()) }
+
+fn ticks(tab: BrowserTab) -> List<Text> {
+  tab.texts(css(".topic b")).filter(title => tab.is_checked(title))
+}
+
+fn advice(tab: BrowserTab) -> Text {
+  tab.click("Go to Advice")
+  tab.texts(css(".scale [aria-current=true]")).join("")
+}
+
+// The list under "What changed" in the notes.
+fn noted(tab: BrowserTab) -> List<Text> {
+  tab.click("Copy")
+  (tab.copied() else "").lines().filter(line => line.starts_with("- ")).map(line => "{line[2..]}")
+}
+
+test "a taller Windows ascent calls for a new name, though a width changed too" {
+  var design = Design { ..serif(), windows: [2225, 443] }
+  design.glyph('Q').width = 1480
+  tab = compared(design)
+  expect ticks(tab) == ["Letter widths", "Line height"]
+  expect advice(tab) == "New family name"
+  expect tab.is_visible("Lines are 17.6% taller. For an optional update, 5% calls for a new name.")
+  expect noted(tab) == [
+    "Width of Q: 1479 → 1480 units",
+    "Ascender: 1825 → 2225 units",
+    "Line height: 2268 → 2668 units",
+  ]
+
+  expect tab.has_text(css(".draft"), "holds 40 lines of Quay 2.500 can hold 34 of Quay Next")
+}
+
+test "of two sets of heights, the one that changed most is weighed" {
+  tab = compared(Design { ..serif(), hhea: [1855, -443, 87], typo: [1420, -442, 367] })
+  expect ticks(tab) == ["Line height"]
+  expect advice(tab) == "Update with a warning"
+  expect tab.is_visible("Lines are 2.7% taller. For an optional update, 5% calls for a new name.")
+  expect noted(tab) == ["Line gap: 307 → 367 units", "Line height: 2169 → 2229 units"]
+  tab.click("Go to Customers")
+  tab.click("It arrives by itself, as a web font or a subscription does")
+  expect advice(tab) == "New family name"
+}
+
+test "a baseline that moves inside the same Windows height needs a warning" {
+  tab = compared(Design { ..serif(), windows: [1845, 423] })
+  expect ticks(tab) == ["Line height"]
+  expect advice(tab) == "Update with a warning"
+  expect tab.is_visible("Lines are as tall as before, but text will sit differently in its frame.")
 }
