@@ -1,8 +1,10 @@
+import ../opentype/designs { Design, serif }
 import ../opentype/font_file { read_font_file }
 import ../opentype/made_fonts { file_of, quay, quay_with, words }
 import ../setting/fixtures { small_font }
 import ../setting/font { Pair }
 import ./assessment { assess }
+import ./fields { read_heights }
 
 fn topics_for(new_bytes: [u8], old_bytes: [u8] = file_of(quay())) -> List<Topic> {
   compare_files(Answers {}, read_font_file(old_bytes), read_font_file(new_bytes)).topics
@@ -56,4 +58,92 @@ test "the answers rebuild the new font from the old" (
       expect rebuilt.kern(left, right) == after.font.kern(left, right)
     }
   }
+}
+
+fn answers_for(before: Design, after: Design) -> Answers {
+  compare_files(Answers {}, read_font_file(before.file()), read_font_file(after.file()))
+}
+
+// These are few, so that sets often match, tie, total 0 or differ only in how they're written.
+const few_heights: List<List<Int>> = [
+  [800, -200, 0], [820, -180, 0], [900, -200, 0], [700, -200, 0], [1600, -400, 0],
+  [1600, -400, 150], [1800, -400, 0], [0, 0, 0], [800, -200, -10], [800, 200, 0],
+]
+
+data Choices { hhea: u8, typo: u8, windows: u8, flags: u8 }
+
+fn Choices.design(self) -> Design {
+  Design {
+    ..serif(),
+    hhea: few_heights[@hhea % 10],
+    typo: few_heights[@typo % 10],
+    windows: few_heights[@windows % 10][..2].map(units => units.abs()),
+    prefers_typo: @flags % 2 == 1,
+    has_os2: @flags % 8 != 6,
+  }
+}
+
+// A plain model of the sets that are compared, in their order. One that's missing is empty.
+fn written_sets(design: Design) -> List<List<Int>> {
+  if not design.has_os2 { return [design.hhea, design.hhea, [], []] }
+
+  preferred = if design.prefers_typo { design.typo } else { design.hhea }
+  [preferred, design.hhea, design.typo, design.windows + [0]]
+}
+
+fn lengths(written: [Int]) -> List<Int> {
+  [ascender, descender, line_gap] = written else return []
+  [ascender, descender.abs(), max(0, line_gap)]
+}
+
+fn expect_heights_as_modeled(before: Design, after: Design) {
+  var most: (List<Int>, List<Int>)? = none, largest = -1.0, is_unmeasured = false
+  for at, old_set in written_sets(before) {
+    new_set = written_sets(after)[at]
+    if old_set == new_set { continue }
+
+    (was, now) = (lengths(old_set), lengths(new_set))
+    if was.sum() == 0 or now.sum() == 0 or was == now {
+      is_unmeasured = true
+      continue
+    }
+
+    share = F64((now.sum() - was.sum()).abs()) / F64(was.sum())
+    if share > largest {
+      most = (was, now)
+      largest = share
+    }
+  }
+
+  answers = answers_for(before, after)
+  expect answers.topics.has(:other) == is_unmeasured
+  expect answers.topics.has(:heights) == (most is not none)
+  expect answers.has_typed(:heights) == (most is not none)
+  if most is some((was, now)) {
+    filled = [answers.old_heights, answers.new_heights].map(typed => read_heights(typed, ""))
+    expect filled.flat_map(it => [Int(it.ascender), it.descender, it.line_gap]) == was + now
+  }
+}
+
+test "the heights that changed most are filled in, whatever else changed" (
+  before: Choices,
+  after: Choices,
+  is_wider: Bool,
+) {
+  var design = after.design()
+  if is_wider { design.glyph('Q').width += 1 }
+  expect_heights_as_modeled(before.design(), design)
+}
+
+test "a share counts and not a number of units, and a tie goes to the earliest set" {
+  flags = u8(each(0, 1))
+  before = Choices { hhea: 0, typo: 4, windows: 1, flags }
+  after = Choices {
+    hhea: u8(each(0, 1, 3)),
+    typo: u8(each(4, 5, 6)),
+    windows: u8(each(0, 1, 2)),
+    flags,
+  }
+
+  expect_heights_as_modeled(before.design(), after.design())
 }
