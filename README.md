@@ -29,6 +29,19 @@ The brief sets no limits, so these are a judgment, and they're in site/src/advic
 page is also stricter than the brief, since a change to kerning or line height is never quiet
 either.
 
+## Comparing two files
+
+**Line height.** The page compares the heights that each font asks for (typo if it says so, and
+otherwise hhea), then hhea with hhea, typo with typo, and Windows with Windows, whose line gap is 0.
+Of those that differ, it fills in the one whose total changes by the largest share of its old total,
+or the earliest in a tie. The Line height step names that set, and you can type over it. A set
+that's missing or totals 0 in either file isn't measured, and a difference in it is "Something
+else". So is a set that differs only in a sign, or in a line gap below 0, which counts as 0. A
+Windows descent over 32,768 is filled in, but has to be typed over.
+
+An old file that an earlier version of the page saved still sets the samples. To compare it, you're
+asked to open it again.
+
 ## The rules, and how they're checked
 
 **Line breaks are exact, in whole font units.** It's proved that every word is on one line, in

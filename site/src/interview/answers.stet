@@ -3,6 +3,7 @@ import fields
 import json { Json }
 import ../advice/verdict { Delivery }
 import ../setting/stand_ins { Style }
+import ./comparing_heights { HeightSource }
 
 pub table Topic | takes_room: Bool {
   shapes        | false
@@ -50,6 +51,8 @@ pub data Answers {
   rows: List<Row> = [],
   old_heights: TypedHeights = TypedHeights {},
   new_heights: TypedHeights = TypedHeights {},
+  // Where a comparison took the heights from, though she may have typed over them since.
+  height_source: HeightSource? = none,
   missing_width: Text = "",
   own_text: Text = "",
   delivery: Delivery = :by_choice,

@@ -1,7 +1,9 @@
 // Answers the interview by comparing the old font's file with the new one's.
 import ../opentype/font_file { FontFile }
+import ../opentype/metrics { MetricSet }
 import ../setting/font { Font }
 import ./answers { Answers, Row, Topic }
+import ./comparing_heights { has_unmeasured_heights, largest_change }
 import ./from_file { describe_font, typed_heights }
 import ./spelling { spell, spell_all }
 
@@ -14,6 +16,13 @@ pub fn compare_files(earlier: Answers, before: FontFile, after: FontFile) -> Ans
       or result.topics.has(:removals)
   }
 
+  // Nor is a difference in any set of line heights.
+  claim every set: MetricSet {
+    before.metrics.get(set) == after.metrics.get(set)
+      or result.topics.has(:heights)
+      or result.topics.has(:other)
+  }
+
   var answers = Answers {
     style: earlier.style,
     own_text: earlier.own_text,
@@ -23,7 +32,13 @@ pub fn compare_files(earlier: Answers, before: FontFile, after: FontFile) -> Ans
   describe_font(edit answers, before)
   answers.rows = char_rows(before.font, after.font) + pair_rows(before.font, after.font)
   for at in 0..answers.rows.size { answers.rows[at].id = at + 1 }
-  answers.new_heights = typed_heights(after.font.heights)
+  answers.new_heights = answers.old_heights
+  if largest_change(before.metrics, after.metrics) is some(change) {
+    answers.old_heights = typed_heights(change.before)
+    answers.new_heights = typed_heights(change.after)
+    answers.height_source = change.source
+  }
+
   answers.missing_width = "{after.font.missing_width}"
   answers.added = spell_all(added(before.font, after.font), limit: 40)
   if after.version != before.version { answers.new_version = after.version }
@@ -44,12 +59,14 @@ fn topics(old_file: FontFile, new_file: FontFile) -> List<Topic> {
   }
 
   if not pair_rows(before, after).is_empty() { found.push(:pairs) }
-  if before.heights != after.heights { found.push(:heights) }
+  if largest_change(old_file.metrics, new_file.metrics) is not none { found.push(:heights) }
   if before.widths.any((char, _) => not after.has(char)) { found.push(:removals) }
 
   // A difference that can't be put in a row, such as a wider ligature, mustn't pass as harmless.
   is_explained = found.any(topic => topic.takes_room)
-  if old_file.layout_sum != new_file.layout_sum and not is_explained { found.push(:other) }
+  is_unlisted = (old_file.layout_sum != new_file.layout_sum and not is_explained)
+    or has_unmeasured_heights(old_file.metrics, new_file.metrics)
+  if is_unlisted { found.push(:other) }
   found
 }
 

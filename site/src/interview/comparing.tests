@@ -1,6 +1,7 @@
 import ../opentype/designs { Design, serif }
 import ../opentype/font_file { read_font_file }
 import ../opentype/made_fonts { file_of, quay, quay_with, words }
+import ../opentype/metrics { MetricSets, Metrics }
 import ../setting/fixtures { small_font }
 import ../setting/font { Pair }
 import ./assessment { assess }
@@ -36,7 +37,15 @@ fn file_with(widths: [(u8, u16)], kerns: [(u8, u8, i16)], line_gap: u8) -> FontF
     font.kerning[Pair { left: few_chars[left % 6], right: few_chars[right % 6] }] = units
   }
 
-  FontFile { family: "Quay", version: "1.000", font, outline_sum: 0, layout_sum: 0 }
+  hhea = Metrics { ascender: font.heights.ascender, descender: font.heights.descender, line_gap }
+  FontFile {
+    family: "Quay",
+    version: "1.000",
+    font,
+    metrics: MetricSets { hhea },
+    outline_sum: 0,
+    layout_sum: 0,
+  }
 }
 
 test "the answers rebuild the new font from the old" (

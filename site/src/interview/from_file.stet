@@ -11,8 +11,17 @@ pub fn describe_font(edit answers: Answers, file: FontFile) {
   answers.family = file.family
   answers.version = file.version
   answers.em = "{file.font.em}"
-  answers.old_heights = typed_heights(file.font.heights)
   answers.missing_width = "{file.font.missing_width}"
+
+  // After a comparison, the old heights have to stay in the set that the new ones go with.
+  compared = if answers.height_source is some(source) {
+    file.metrics.measure(source.before)
+  } else {
+    none
+  }
+
+  if compared is none { answers.height_source = none }
+  answers.old_heights = typed_heights(compared else file.font.heights)
 }
 
 pub fn typed_heights(heights: Heights) -> TypedHeights {

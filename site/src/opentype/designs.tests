@@ -21,7 +21,10 @@ pub fn serif() -> Design {
     glyphs.push(Drawing { char, width: if char == 'Q' { 1479 } else { 1024 }, size: 700 + code })
   }
 
-  for width in [1139, 1200] { glyphs.push(Drawing { char: none, width, size: width - 100 }) }
+  for width in [1139, 1200] {
+    glyphs.push(Drawing { char: none, width, size: width - 100 })
+  }
+
   Design { glyphs }
 }
 
@@ -59,7 +62,8 @@ fn Design.cmap(self) -> List<u8> {
     groups.push(words([0, code, 0, code, 0, number]))
   }
 
-  words([0, 1, 3, 10, 0, 12, 12, 0, 0, 0, 0, 0, 0, groups.size]) + groups.sorted().flat_map(it => it)
+  words([0, 1, 3, 10, 0, 12, 12, 0, 0, 0, 0, 0, 0, groups.size])
+    + groups.sorted().flat_map(it => it)
 }
 
 fn Drawing.outline(self) -> List<u8> {

@@ -1,17 +1,28 @@
 // Reads a font's name and measurements from its file.
 import crc
 import json { Json }
-import ../setting/font { Em, Font, Heights, Width }
+import ../setting/font { Em, Font, Width }
 import ./cmap { read_cmap }
 import ./kerning { read_kerning }
+import ./metrics { MetricSets, read_metrics }
 import ./tables {
-  Unreadable, check_format, damaged, find_table, follow, from, int16, part, uint16, uint32,
+  Unreadable, check_format, damaged, find_table, follow, from, part, uint16, uint32,
 }
 
 // The checksums show whether two files differ in ways that a Font doesn't hold.
-pub data FontFile { family: Text, version: Text, font: Font, outline_sum: u32, layout_sum: u32 }
+pub data FontFile {
+  family: Text,
+  version: Text,
+  font: Font,
+  metrics: MetricSets = MetricSets {},
+  outline_sum: u32,
+  layout_sum: u32,
+}
 
 FontFile is Json
+
+// One that an earlier version of the page saved can set samples, but holds too little to compare.
+pub fn FontFile.is_comparable(self) -> Bool { @metrics.hhea is not none }
 
 const outline_tables: [Literal] = ["glyf", "CFF ", "CFF2", "fpgm", "prep", "cvt "]
 
@@ -20,7 +31,6 @@ const layout_tables: [Literal] = [
   "MVAR",
 ]
 
-const use_typo_metrics = 0x80
 const family_name_id = 1
 const typographic_family_name_id = 16
 
@@ -29,6 +39,7 @@ pub fn read_font_file(file: [u8]) -> FontFile fails Unreadable {
   (head, hhea, hmtx) =
     (find_table(file, "head"), find_table(file, "hhea"), find_table(file, "hmtx"))
   glyphs = read_cmap(find_table(file, "cmap"))
+  metrics = read_metrics(hhea, find_table(file, "OS/2"))
 
   var widths = Map<Char, Width>()
   for char, glyph in glyphs { widths[char] = advance(hhea, hmtx, glyph) }
@@ -37,7 +48,7 @@ pub fn read_font_file(file: [u8]) -> FontFile fails Unreadable {
     em: Em.of(uint16(head, 18)) else fail damaged(),
     widths,
     kerning: read_kerning(file, glyphs),
-    heights: read_heights(hhea, find_table(file, "OS/2")),
+    heights: (metrics.get(metrics.preferred) else panic("a preferred set was read")).heights(),
     missing_width: advance(hhea, hmtx, 0),
   }
 
@@ -47,8 +58,9 @@ pub fn read_font_file(file: [u8]) -> FontFile fails Unreadable {
     family,
     version: version(uint32(head, 4)),
     font,
+    metrics,
     outline_sum: checksum(file, outline_tables),
-    layout_sum: layout_sum(file),
+    layout_sum: checksum(file, layout_tables),
   }
 }
 
@@ -58,26 +70,9 @@ fn checksum(file: [u8], tags: [Literal]) -> u32 fails Unreadable {
   sum
 }
 
-// This has all three sets of vertical metrics, since apps don't agree about which to use.
-fn layout_sum(file: [u8]) -> u32 fails Unreadable {
-  os2 = find_table(file, "OS/2")
-  sum = crc.crc32(checksum(file, layout_tables), part(find_table(file, "hhea"), 4, 6))
-  if os2.size >= 78 { crc.crc32(sum, os2[68..78]) } else { sum }
-}
-
 // The glyphs after the last that has its own record all share that one's width.
 fn advance(hhea: [u8], hmtx: [u8], glyph: u16) -> Width fails Unreadable {
   uint16(hmtx, 4 * min(Int(glyph), Int(uint16(hhea, 34)) - 1))
-}
-
-fn read_heights(hhea: [u8], os2: [u8]) -> Heights fails Unreadable {
-  prefers_typo = os2.size >= 74 and (uint16(os2, 62) & use_typo_metrics) != 0
-  metrics = if prefers_typo { from(os2, 68) } else { from(hhea, 4) }
-  Heights {
-    ascender: Int(int16(metrics, 0)).abs(),
-    descender: Int(int16(metrics, 2)).abs(),
-    line_gap: max(0, Int(int16(metrics, 4))),
-  }
 }
 
 // The revision has 16 bits after its binary point.

@@ -1,3 +1,4 @@
+import ../setting/font { Heights }
 import ./made_fonts { file_of, quay, quay_with, words }
 
 test "a font's name, version, widths and heights are read" {

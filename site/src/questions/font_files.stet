@@ -64,6 +64,10 @@ task compare_new_file {
 
 fn compare_with(after: FontFile) {
   before = copy (state.old_file else return)
+  if not before.is_comparable() {
+    return complain("Open the old file again first. The page now reads more of it than it saved.")
+  }
+
   if after.font.em != before.font.em {
     return complain(
       "The new file has {after.font.em} units to the em, but the old has {before.font.em}."

@@ -153,3 +153,92 @@ test "a baseline that moves inside the same Windows height needs a warning" {
   expect advice(tab) == "Update with a warning"
   expect tab.is_visible("Lines are as tall as before, but text will sit differently in its frame.")
 }
+
+fn filled_in(design: Design) -> List<Text> {
+  tab = compared(design)
+  tab.click("Go to Line height")
+  tab.texts(css(".question .alert, .question .hint"))
+}
+
+test "the Line height step names the set that was taken" {
+  (design, set, was, now) = each(
+    (Design { ..serif(), windows: [2225, 443] }, "Windows", "2,268", "2,668"),
+    (
+      Design { ..serif(), hhea: [1855, -443, 87], typo: [1420, -442, 367] },
+      "typo",
+      "2,169",
+      "2,229",
+    ),
+    (Design { ..serif(), hhea: [1855, -443, 87] }, "hhea", "2,355", "2,385"),
+  )
+
+  expect filled_in(design) == [
+    "Filled in from the {set} set, which changed most. You can type over it.",
+    "Old line height: {was} units",
+    "New line height: {now} units",
+  ]
+}
+
+test "both sets are named if only the new file asks for typo" {
+  expect filled_in(Design { ..serif(), prefers_typo: true }) == [
+    "Filled in from the old file’s hhea set and the new file’s typo set, since each asks for a "
+      + "different one. You can type over it.",
+    "Old line height: 2,355 units",
+    "New line height: 2,169 units",
+  ]
+}
+
+test "she can type over the heights that were filled in" {
+  tab = compared(Design { ..serif(), windows: [2225, 443] })
+  tab.click("Go to Line height")
+  tab.type("New ascender", "1850")
+  expect advice(tab) == "Update with a warning"
+  expect noted(tab) == ["Ascender: 1825 → 1850 units", "Line height: 2268 → 2293 units"]
+}
+
+test "a Windows descent that was written as a negative number is pointed out" {
+  tab = compared(Design { ..serif(), windows: [1825, -443] })
+  tab.click("Go to Advice")
+  expect tab.is_visible("The new descender must be from −32,768 to 32,767.")
+}
+
+test "opening the old file again doesn't mix two sets of heights" {
+  tab = compared(Design { ..serif(), typo: [1420, -442, 367] })
+  tab.reload()
+  choose(tab, "Old file", serif().file())
+  tab.click("Go to Advice")
+  expect noted(tab) == ["Line gap: 307 → 367 units", "Line height: 2169 → 2229 units"]
+}
+
+// These are as the page's first version saved them.
+const first_answers = `{"topics":["widths"],"family":"Quay","version":"2.500","em":"1000",`
+  + `"style":"serif","rows":[{"id":1,"topic":"widths","first":"e","second":"","before":"600",`
+  + `"after":"610"}],"old_heights":{"ascender":"800","descender":"-200","line_gap":"90"},`
+  + `"new_heights":{"ascender":"800","descender":"-200","line_gap":"90"},"missing_width":"700",`
+  + `"own_text":"","delivery":"by_choice","redrawn":"","added":"","other":"","new_version":"",`
+  + `"new_family":""}`
+
+const first_file = `{"family":"Quay","version":"2.500","font":{"em":1000,`
+  + `"widths":[[" ",600],["e",600]],"kerning":[],`
+  + `"heights":{"ascender":800,"descender":200,"line_gap":90},"missing_width":700},`
+  + `"outline_sum":0,"layout_sum":1197167824}`
+
+test "what an earlier page saved still opens, but its file has to be read again to compare it" {
+  tab = open_tab("/")
+  tab.store(:local, "answers", first_answers)
+  tab.store(:local, "old-file", first_file)
+  tab.reload()
+  choose(tab, "New file", file_of(quay(last_char: 'z')))
+  expect tab.is_visible(
+    "Open the old file again first. The page now reads more of it than it saved."
+  )
+  expect advice(tab) == "Update with a warning" and noted(tab) == ["Width of e: 600 → 610 units"]
+  tab.click("Go to Font")
+  expect tab.is_visible("Using 2 widths and 0 pairs from Quay 2.500.")
+
+  tab.click("Go to Changes")
+  choose(tab, "Old file", file_of(quay()))
+  choose(tab, "New file", file_of(quay(last_char: 'z')))
+  tab.click("Replace them")
+  expect ticks(tab) == ["Removed characters"]
+}

@@ -1,5 +1,6 @@
 // The steps that ask for old and new measurements.
 import ../interview/answers { TypedHeights }
+import ../interview/comparing_heights { HeightSource }
 import ../interview/fields { read_heights }
 import ../state
 import ./rows { Rows }
@@ -39,6 +40,9 @@ pub view HeightsStep() {
   <p class="muted">
     "Give the vertical metrics in font units. If hhea and OS/2 disagree, use the set that changed most."
   </p>
+  if state.answers.height_source is some(source) {
+    <p class="alert">"Filled in from {describe(source)}. You can type over it."</p>
+  }
   <HeightFields
     version="Old"
     typed={state.answers.old_heights}
@@ -49,6 +53,12 @@ pub view HeightsStep() {
     typed={state.answers.new_heights}
     on.change={state.update(it => it.new_heights = copy value)}
   />
+}
+
+fn describe(source: HeightSource) -> Text {
+  if source.before == source.after { return "the {source.before.label} set, which changed most" }
+  "the old file’s {source.before.label} set and the new file’s {source.after.label} set, "
+    + "since each asks for a different one"
 }
 
 view HeightFields(version: Str, typed: TypedHeights, on.change: TypedHeights) {
