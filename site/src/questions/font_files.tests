@@ -1,6 +1,6 @@
 import test_tabs { BrowserTab, css, open_tab }
 import ../driving { begin }
-import ../opentype/designs { Design, serif }
+import ../opentype/designs { Design, Drawing, serif }
 import ../opentype/made_fonts { file_of, quay, quay_with, words }
 
 with test_tabs
@@ -208,6 +208,34 @@ test "opening the old file again doesn't mix two sets of heights" {
   choose(tab, "Old file", serif().file())
   tab.click("Go to Advice")
   expect noted(tab) == ["Line gap: 307 → 367 units", "Line height: 2169 → 2229 units"]
+}
+
+test "a letter that moves inside its width is a quiet fix" {
+  var design = serif()
+  design.glyph('g').move_right(6)
+  tab = compared(design)
+  expect ticks(tab) == ["Letter shapes"]
+  expect advice(tab) == "Quiet fix" and noted(tab) == ["Redrawn: some outlines"]
+}
+
+test "an added character is a quiet fix, and nothing is said to be redrawn" {
+  var design = serif()
+  design.glyphs.push(Drawing { char: '₿', width: 1024 })
+  tab = compared(design)
+  expect ticks(tab) == ["Added characters"]
+  expect advice(tab) == "Quiet fix"
+  expect tab.texts(css(".caveat"))
+    == ["Text that borrowed an added character from another font may shift."]
+  expect noted(tab) == ["Added: ₿ (text that borrowed these from another font may shift)"]
+}
+
+test "a letter that moves and widens needs a warning" {
+  var design = serif()
+  design.glyph('g').move_right(6)
+  design.glyph('g').width = 1025
+  tab = compared(design)
+  expect ticks(tab) == ["Letter shapes", "Letter widths"]
+  expect advice(tab) == "Update with a warning"
 }
 
 // These are as the page's first version saved them.
