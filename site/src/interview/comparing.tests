@@ -1,4 +1,4 @@
-import ../opentype/designs { Design, serif }
+import ../opentype/designs { Design, Drawing, serif }
 import ../opentype/font_file { read_font_file }
 import ../opentype/made_fonts { file_of, quay, quay_with, words }
 import ../opentype/metrics { MetricSets, Metrics }
@@ -155,4 +155,42 @@ test "a share counts and not a number of units, and a tie goes to the earliest s
   }
 
   expect_heights_as_modeled(before.design(), after.design())
+}
+
+// A place counts back from the last glyph, so that small numbers reach the ligatures.
+type Harmless =
+  | redraw(place: u8)
+  | move(place: u8)
+  | shift_bearing(place: u8)
+  | add(place: u8, width: u16)
+  | repack
+
+fn Harmless.apply(self, edit design: Design) {
+  count = design.glyphs.size
+  match self {
+    :redraw(place) => design.glyphs[count - 1 - place % count].size += 1
+    :move(place) => design.glyphs[count - 1 - place % count].move_right(6)
+    :shift_bearing(place) => design.glyphs[count - 1 - place % count].bearing += 1
+    :add(place, width) => design.glyphs.insert(count - place % count, Drawing {
+      char: Char.of(u32(0x400 + count)),
+      width,
+    })
+    :repack => design.has_long_offsets = true
+  }
+}
+
+test "outlines, side bearings and added characters tick only their own topics" (
+  edits: List<Harmless>,
+  has_vertical_metrics: Bool,
+) {
+  before = Design { ..serif(), has_vertical_metrics }
+  var after = copy before
+
+  // The additions come last, so that each glyph that's redrawn is one that was there before.
+  for change in edits.sorted_by(it => it is :add(_, _)) { change.apply(edit after) }
+
+  var expected = List<Topic>()
+  if edits.any(it => it is :redraw(_) | :move(_) | :shift_bearing(_)) { expected.push(:shapes) }
+  if edits.any(it => it is :add(_, _)) { expected.push(:additions) }
+  expect answers_for(before, after).topics == expected
 }

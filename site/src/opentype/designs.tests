@@ -2,7 +2,7 @@
 import ./made_fonts { file_of, quay, words }
 
 // Its outline is a triangle, which starts at `left` and is `size` units wide and tall.
-pub data Drawing { char: Char?, width: Int, left: Int = 88, bearing: Int = 88, size: Int = 700 }
+pub data Drawing { char: Char?, width: Int, left: Int = 88, bearing: Int = 88, size: Int = 700, height: Int = 2048 }
 
 pub fn Drawing.move_right(edit self, units: Int) {
   @left += units
@@ -16,6 +16,9 @@ pub data Design {
   windows: List<Int> = [1825, 443],
   prefers_typo: Bool = false,
   has_os2: Bool = true,
+  has_vertical_metrics: Bool = false,
+  // An exporter may pad its outlines to four bytes and not two, and give loca 32-bit offsets.
+  has_long_offsets: Bool = false,
 }
 
 // It has Liberation Serif's heights, Q and g. Its glyphs are .notdef, ASCII and two ligatures.
@@ -39,7 +42,8 @@ pub fn Design.glyph(self, char: Char) -> edit Drawing {
 
 pub fn Design.file(self) -> List<u8> {
   var tables = quay()
-  tables["head"] = words([1, 0, 2, 0x8000, 0, 0, 0, 0, 0, 2048] + List.filled(17, 0))
+  tables["head"] = words([1, 0, 2, 0x8000, 0, 0, 0, 0, 0, 2048] + List.filled(15, 0))
+  tables["head"] += words([if @has_long_offsets { 1 } else { 0 }, 0])
   tables["maxp"] = words([0, 0x5000, @glyphs.size])
   tables["hhea"] = words([1, 0] + @hhea + List.filled(12, 0) + [@glyphs.size])
   tables["hmtx"] = @glyphs.flat_map(glyph => words([glyph.width, glyph.bearing]))
@@ -49,15 +53,25 @@ pub fn Design.file(self) -> List<u8> {
     tables["OS/2"] = words(List.filled(31, 0) + [flags, 0, 0] + @typo + @windows)
   }
 
-  var glyf = List<u8>(), loca = words([0])
+  if @has_vertical_metrics {
+    tables["vhea"] = words(List.filled(17, 0) + [@glyphs.size])
+    tables["vmtx"] = @glyphs.flat_map(glyph => words([glyph.height, 1825 - glyph.size]))
+  }
+
+  var glyf = List<u8>(), loca = @offset(0)
   for glyph in @glyphs {
-    glyf += glyph.outline() + [0]
-    loca += words([glyf.size / 2])
+    glyf += glyph.outline()
+    glyf.grow_by(if @has_long_offsets { 3 } else { 1 }, 0)
+    loca += @offset(glyf.size)
   }
 
   tables["glyf"] = glyf
   tables["loca"] = loca
   file_of(tables)
+}
+
+fn Design.offset(self, at: Int) -> List<u8> {
+  if @has_long_offsets { words([0, at]) } else { words([at / 2]) }
 }
 
 fn Design.cmap(self) -> List<u8> {
