@@ -39,6 +39,16 @@ that's missing or totals 0 in either file isn't measured, and a difference in it
 else". So is a set that differs only in a sign, or in a line gap below 0, which counts as 0. A
 Windows descent over 32,768 is filled in, but has to be typed over.
 
+**Glyphs.** Each glyph of the old file is compared with its twin in the new. Another outline or
+side bearing is "Letter shapes", and a new character is just "Added characters". "Something else" is
+ticked if a glyph with no character has another width, or any glyph has another vertical advance.
+
+- Outlines that differ as a whole and can't be compared glyph by glyph still tick "Letter shapes".
+  That goes for an .otf's CFF outlines, even if a character was only added, and for shared hinting.
+  It's also ticked for a composite glyph whose parts were renumbered.
+- A glyph with no character is found by its order, its drawing or its number, and not by its name.
+  If none of those finds them all, as when one is gone, "Something else" is ticked.
+
 An old file that an earlier version of the page saved still sets the samples. To compare it, you're
 asked to open it again.
 

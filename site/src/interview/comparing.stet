@@ -3,6 +3,7 @@ import ../opentype/font_file { FontFile }
 import ../opentype/metrics { MetricSet }
 import ../setting/font { Font }
 import ./answers { Answers, Row, Topic }
+import ./comparing_glyphs { compare_glyphs }
 import ./comparing_heights { has_unmeasured_heights, largest_change }
 import ./from_file { describe_font, typed_heights }
 import ./spelling { spell, spell_all }
@@ -50,9 +51,10 @@ pub fn compare_files(earlier: Answers, before: FontFile, after: FontFile) -> Ans
 fn topics(old_file: FontFile, new_file: FontFile) -> List<Topic> {
   before = old_file.font
   after = new_file.font
+  glyphs = compare_glyphs(old_file.glyphs, new_file.glyphs)
 
   var found = List<Topic>()
-  if old_file.outline_sum != new_file.outline_sum { found.push(:shapes) }
+  if glyphs.is_redrawn or old_file.outline_sum != new_file.outline_sum { found.push(:shapes) }
   if not added(before, after).is_empty() { found.push(:additions) }
   if before.widths.any((char, width) => after.has(char) and after.advance(char) != width) {
     found.push(:widths)
@@ -64,7 +66,8 @@ fn topics(old_file: FontFile, new_file: FontFile) -> List<Topic> {
 
   // A difference that can't be put in a row, such as a wider ligature, mustn't pass as harmless.
   is_explained = found.any(topic => topic.takes_room)
-  is_unlisted = (old_file.layout_sum != new_file.layout_sum and not is_explained)
+  is_unlisted = ((glyphs.is_unlisted or old_file.layout_sum != new_file.layout_sum)
+      and not is_explained)
     or has_unmeasured_heights(old_file.metrics, new_file.metrics)
   if is_unlisted { found.push(:other) }
   found

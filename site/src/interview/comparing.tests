@@ -194,3 +194,46 @@ test "outlines, side bearings and added characters tick only their own topics" (
   if edits.any(it => it is :add(_, _)) { expected.push(:additions) }
   expect answers_for(before, after).topics == expected
 }
+
+test "a ligature that gets a character is only an addition, unless it's wider too" {
+  var design = serif()
+  extra_width = each(0, 1)
+  design.glyphs[96].char = 'ﬁ'
+  design.glyphs[96].width += extra_width
+  match each("alone", "after an inserted character", "with another glyph") {
+    "after an inserted character" =>
+      design.glyphs.insert(each(5, 96), Drawing { char: '₿', width: 1139, size: 50 })
+    "with another glyph" => design.glyphs.push(Drawing { char: none, width: 1200, size: 50 })
+    else => {}
+  }
+
+  expect answers_for(serif(), design).topics
+    == if extra_width == 0 { [:additions] } else { [:additions, :other] }
+}
+
+test "an added character may bring a part that has no character" {
+  var design = serif()
+  place = each(5, 96, 98)
+  design.glyphs.insert(place, Drawing { char: 'ŵ', width: 1024, size: 50 })
+  design.glyphs.insert(place, Drawing { char: none, width: 0, size: 20 })
+  expect answers_for(serif(), design).topics == [:additions]
+}
+
+test "a ligature that's gone is something else" {
+  var design = serif()
+  design.glyphs.remove(each(96, 97))
+  expect answers_for(serif(), design).topics == [:shapes, :other]
+}
+
+test "a side bearing is read where glyphs share a width, and in a font with CFF outlines" {
+  var before = quay()
+  before["CFF "] = "curves".bytes
+  before["hmtx"] += words([0, 0, 0, 0, 0, 0])
+  var after = copy before
+  after["hmtx"][each(3, 359, 361, 371)] = 6
+  expect topics_for(file_of(after), file_of(before)) == [:shapes]
+}
+
+test "vertical metrics that can't be read are compared as a whole" {
+  expect topics_for(quay_with("vmtx", "records")) == [:other]
+}

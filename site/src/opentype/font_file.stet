@@ -3,18 +3,20 @@ import crc
 import json { Json }
 import ../setting/font { Em, Font, Width }
 import ./cmap { read_cmap }
+import ./glyphs { GlyphSet, read_glyphs }
 import ./kerning { read_kerning }
 import ./metrics { MetricSets, read_metrics }
 import ./tables {
   Unreadable, check_format, damaged, find_table, follow, from, part, uint16, uint32,
 }
 
-// The checksums show whether two files differ in ways that a Font doesn't hold.
+// The checksums are of the tables that can only be compared as a whole.
 pub data FontFile {
   family: Text,
   version: Text,
   font: Font,
   metrics: MetricSets = MetricSets {},
+  glyphs: GlyphSet = GlyphSet {},
   outline_sum: u32,
   layout_sum: u32,
 }
@@ -22,12 +24,12 @@ pub data FontFile {
 FontFile is Json
 
 // One that an earlier version of the page saved can set samples, but holds too little to compare.
-pub fn FontFile.is_comparable(self) -> Bool { @metrics.hhea is not none }
+pub fn FontFile.is_comparable(self) -> Bool { not @glyphs.widths.is_empty() }
 
-const outline_tables: [Literal] = ["glyf", "CFF ", "CFF2", "fpgm", "prep", "cvt "]
+const outline_tables: [Literal] = ["CFF ", "CFF2", "fpgm", "prep", "cvt "]
 
 const layout_tables: [Literal] = [
-  "hmtx", "vmtx", "kern", "GDEF", "GPOS", "GSUB", "morx", "kerx", "fvar", "avar", "gvar", "HVAR",
+  "kern", "GDEF", "GPOS", "GSUB", "morx", "kerx", "fvar", "avar", "gvar", "HVAR",
   "MVAR",
 ]
 
@@ -36,31 +38,34 @@ const typographic_family_name_id = 16
 
 pub fn read_font_file(file: [u8]) -> FontFile fails Unreadable {
   check_format(file)
-  (head, hhea, hmtx) =
-    (find_table(file, "head"), find_table(file, "hhea"), find_table(file, "hmtx"))
-  glyphs = read_cmap(find_table(file, "cmap"))
-  metrics = read_metrics(hhea, find_table(file, "OS/2"))
+  head = find_table(file, "head")
+  glyphs = read_glyphs(file, read_cmap(find_table(file, "cmap")))
+  metrics = read_metrics(find_table(file, "hhea"), find_table(file, "OS/2"))
 
   var widths = Map<Char, Width>()
-  for char, glyph in glyphs { widths[char] = advance(hhea, hmtx, glyph) }
+  for char, number in glyphs.numbers { widths[char] = glyphs.widths[number] }
 
   font = Font {
     em: Em.of(uint16(head, 18)) else fail damaged(),
     widths,
-    kerning: read_kerning(file, glyphs),
+    kerning: read_kerning(file, glyphs.numbers),
     heights: (metrics.get(metrics.preferred) else panic("a preferred set was read")).heights(),
-    missing_width: advance(hhea, hmtx, 0),
+    missing_width: glyphs.widths[0],
   }
 
   names = find_table(file, "name")
   family = name(names, typographic_family_name_id) else name(names, family_name_id) else ""
+
+  // Vertical metrics that can't be read glyph by glyph still have to be compared.
+  unread: List<Literal> = if glyphs.heights.is_empty() { ["vmtx"] } else { [] }
   FontFile {
     family,
     version: version(uint32(head, 4)),
     font,
     metrics,
+    glyphs,
     outline_sum: checksum(file, outline_tables),
-    layout_sum: checksum(file, layout_tables),
+    layout_sum: checksum(file, layout_tables + unread),
   }
 }
 
@@ -68,11 +73,6 @@ fn checksum(file: [u8], tags: [Literal]) -> u32 fails Unreadable {
   var sum: u32 = 0
   for tag in tags { sum = crc.crc32(sum, find_table(file, tag)) }
   sum
-}
-
-// The glyphs after the last that has its own record all share that one's width.
-fn advance(hhea: [u8], hmtx: [u8], glyph: u16) -> Width fails Unreadable {
-  uint16(hmtx, 4 * min(Int(glyph), Int(uint16(hhea, 34)) - 1))
 }
 
 // The revision has 16 bits after its binary point.
