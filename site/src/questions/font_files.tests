@@ -238,6 +238,18 @@ test "a letter that moves and widens needs a warning" {
   expect advice(tab) == "Update with a warning"
 }
 
+test "a wider ligature is still reported when a letter is wider too" {
+  var design = serif()
+  design.glyphs[96].width += 200
+  design.glyph('Q').width = 1480
+  tab = compared(design)
+  expect ticks(tab) == ["Letter widths", "Something else"]
+  expect advice(tab) == "Update with a warning"
+  expect tab.has_text(css(".findings"), "Something else changed that this page can’t set")
+  expect noted(tab)
+    == ["Width of Q: 1479 → 1480 units", "Also changed: features that can affect spacing"]
+}
+
 // These are as the page's first version saved them.
 const first_answers = `{"topics":["widths"],"family":"Quay","version":"2.500","em":"1000",`
   + `"style":"serif","rows":[{"id":1,"topic":"widths","first":"e","second":"","before":"600",`
