@@ -1,6 +1,7 @@
+import ../advice/verdict { Verdict }
 import ../opentype/designs { Design, Drawing, serif }
 import ../opentype/font_file { read_font_file }
-import ../opentype/made_fonts { file_of, quay, quay_with, words }
+import ../opentype/made_fonts { file_of, glyph, quay, quay_with, words }
 import ../opentype/metrics { MetricSets, Metrics }
 import ../setting/fixtures { small_font }
 import ../setting/font { Pair }
@@ -236,4 +237,117 @@ test "a side bearing is read where glyphs share a width, and in a font with CFF 
 
 test "vertical metrics that can't be read are compared as a whole" {
   expect topics_for(quay_with("vmtx", "records")) == [:other]
+}
+
+// Each kind of change, and what it ticks when it's the only one.
+table Edit        | topic: Topic {
+  moved_letter    | :shapes
+  new_hinting     | :shapes
+  wider_letter    | :widths
+  kerned_pair     | :pairs
+  taller_lines    | :heights
+  wider_notdef    | :other
+  wider_ligature  | :other
+  taller_glyph    | :other
+  emptied_heights | :other
+  substitution    | :other
+  variation       | :other
+  positioning     | :other
+  unmapped_letter | :removals
+  deleted_letter  | :removals
+  inserted_letter | :additions
+}
+
+fn Edit.apply(self, edit design: Design) {
+  match self {
+    :moved_letter => design.glyph('g').move_right(6)
+    :new_hinting => design.more_tables["prep"] = words([1])
+    :wider_letter => design.glyph('e').width += 5
+    :kerned_pair => design.more_tables["kern"] = kern_table(glyph('A'), glyph('V'))
+    :taller_lines => design.windows[0] += 20
+    :wider_notdef => design.glyphs[0].width += 1
+    :wider_ligature => design.glyphs[97].width += 1
+    :taller_glyph => design.glyph('a').height += 1
+    :emptied_heights => design.typo = [0, 0, 0]
+    :substitution => design.more_tables["GSUB"] = words([1])
+    :variation => design.more_tables["HVAR"] = words([1])
+    :positioning => design.more_tables["GPOS"] = empty_gpos
+    :unmapped_letter => design.glyph('|').char = none
+    :deleted_letter => design.glyphs.retain(it => it.char != '~')
+    :inserted_letter => design.glyphs.insert(90, Drawing { char: '₿', width: 1024, size: 50 })
+  }
+}
+
+const empty_gpos = words([1, 0, 10, 10, 10, 0])
+
+fn kern_table(left: Int, right: Int) -> List<u8> {
+  words([0, 1, 0, 20, 1, 1, 0, 0, 0, left, right, -120])
+}
+
+// Listed pairs are taken to account for other positioning. Nothing else accounts for anything.
+fn expected_topics(edits: [Edit]) -> List<Topic> {
+  counted = edits.filter(it => it != :positioning or not edits.has(:kerned_pair))
+  Topic.all.filter(topic => counted.any(it => it.topic == topic))
+}
+
+fn edited(edits: [Edit]) -> Design {
+  var design = Design { ..serif(), has_vertical_metrics: true }
+  for change in Edit.all {
+    if edits.has(change) { change.apply(edit design) }
+  }
+
+  design
+}
+
+test "no change hides another" {
+  edits = [each(Edit.all), each(Edit.all)]
+  expect answers_for(edited([]), edited(edits)).topics == expected_topics(edits)
+}
+
+test "many changes tick all that each would" (edits: List<Edit>) {
+  expect answers_for(edited([]), edited(edits)).topics == expected_topics(edits)
+}
+
+fn verdict_for(after: Design) -> Verdict {
+  old_font = read_font_file(edited([]).file()).font
+  assess(answers_for(edited([]), after), old_font).verdict else panic("an answer is missing")
+}
+
+test "a wider Q takes nothing out of the reasons" {
+  change = each(Edit.all)
+  var design = edited([change])
+  alone = verdict_for(design)
+  expect (alone.advice == :quiet_fix) == (change.topic is :shapes | :additions)
+
+  design.glyph('Q').width += 1
+  together = verdict_for(design).findings
+  expect together.has(:widths(if change == :wider_letter { 2 } else { 1 }))
+  for finding in alone.findings {
+    if finding is not :widths(_) { expect together.has(finding) }
+  }
+}
+
+test "a wider glyph is ticked among any harmless changes" (edits: List<Harmless>, place: u8) {
+  var design = serif()
+  number = 97 - Int(place % 98)
+  topic: Topic = if design.glyphs[number].char is none { :other } else { :widths }
+  design.glyphs[number].width += 1
+  for change in edits { change.apply(edit design) }
+  expect answers_for(serif(), design).topics.filter(it => it.takes_room) == [topic]
+}
+
+test "listed pairs account for kerning and positioning tables, and for no others" {
+  tag = each("GPOS", "kerx", "GDEF", "GSUB", "morx", "fvar", "avar", "gvar", "HVAR", "MVAR")
+  var design = serif()
+  design.more_tables[tag] = empty_gpos
+  expect answers_for(serif(), design).topics == [:other]
+  Edit.kerned_pair.apply(edit design)
+  expect answers_for(serif(), design).topics
+    == if tag is "GPOS" | "kerx" { [:pairs] } else { [:pairs, :other] }
+}
+
+test "a pair that can't be listed is something else" {
+  var design = serif()
+  design.more_tables["kern"] = kern_table(96, glyph('V'))
+  expect answers_for(serif(), design).topics == [:other]
 }

@@ -19,6 +19,7 @@ pub data Design {
   has_vertical_metrics: Bool = false,
   // An exporter may pad its outlines to four bytes and not two, and give loca 32-bit offsets.
   has_long_offsets: Bool = false,
+  more_tables: Map<Text, List<u8>> = Map(),
 }
 
 // It has Liberation Serif's heights, Q and g. Its glyphs are .notdef, ASCII and two ligatures.
@@ -67,6 +68,7 @@ pub fn Design.file(self) -> List<u8> {
 
   tables["glyf"] = glyf
   tables["loca"] = loca
+  for tag, bytes in @more_tables { tables[tag] = bytes }
   file_of(tables)
 }
 
