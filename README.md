@@ -49,6 +49,11 @@ ticked if a glyph with no character has another width, or any glyph has another 
 - A glyph with no character is found by its order, its drawing or its number, and not by its name.
   If none of those finds them all, as when one is gone, "Something else" is ticked.
 
+**Other data.** Substitution, positioning or variation data that differs is "Something else",
+whatever else changed, and even if it differs only to make room for a new glyph. The one exception is
+that listed pair changes are taken to account for differing kerning and positioning data (kern, kerx
+and GPOS), so they can hide another change in those tables.
+
 An old file that an earlier version of the page saved still sets the samples. To compare it, you're
 asked to open it again.
 
@@ -63,10 +68,16 @@ Cutting text into words, and looking up a width or a pair, are only tested.
 **Removing a character or changing a width is never a quiet fix.** It's proved that while either is
 ticked the advice is never a quiet fix, whatever is typed and however the samples fare. The same goes
 for pairs, line height and "Something else". It's proved that comparing two fonts ticks one of the
-two if any character's width differs or it's gone. And it's proved that after a quiet fix, the two
-versions that the page holds break every text alike in every column. Reading the font files is only
-tested. If you untick something that you've filled in, the page believes you, and says so beside its
-advice.
+two if any character's width differs or it's gone, and ticks "Line height" or "Something else" if the
+hhea, typo or Windows set differs. And it's proved that after a quiet fix, the two versions that the
+page holds break every text alike in every column. Reading the font files is only tested. If you
+untick something that you've filled in, the page believes you, and says so beside its advice.
+
+**A comparison ticks what changed.** Within the limits above, two files that differ only in
+outlines, side bearings or added characters get a quiet fix. Those in which any existing glyph's
+width differs never do. And changing one character's width as well never takes another change out of
+the ticks or the reasons. These are only tested, on generated font files, and so is the choice of
+the heights that changed most.
 
 **Every example really breaks differently.** Each candidate for the notes is set in both versions,
 and dropped unless the lines differ. It's proved that no example gets past that check, and that the
@@ -88,9 +99,8 @@ of Western European characters that was tried. No .otf was at hand, though the s
   differently whatever the other widths are. With the file, they quote lines in a real column.
 - A removed character is set as .notdef, though some apps borrow it from another font. Without the
   file, it's taken to have had no kerning that you didn't list.
-- Kerning is only read for Western European characters, and a variable font only at its default. If
-  two files differ in their layout tables but in nothing that can be listed, "Something else" is
-  ticked. They need the same units per em. WOFF files and collections aren't read.
+- Kerning is only read for Western European characters, and a variable font only at its default.
+  Two files need the same units per em. WOFF files and collections aren't read.
 - A sample that the old version can't set isn't counted. Your own is never quoted in the notes.
 
 ## The code

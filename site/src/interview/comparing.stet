@@ -65,9 +65,10 @@ fn topics(old_file: FontFile, new_file: FontFile) -> List<Topic> {
   if before.widths.any((char, _) => not after.has(char)) { found.push(:removals) }
 
   // A difference that can't be put in a row, such as a wider ligature, mustn't pass as harmless.
-  is_explained = found.any(topic => topic.takes_room)
-  is_unlisted = ((glyphs.is_unlisted or old_file.layout_sum != new_file.layout_sum)
-      and not is_explained)
+  // Listed pairs can't be told apart from the rest of their tables, so they stand for it all.
+  is_unlisted = glyphs.is_unlisted
+    or old_file.layout_sum != new_file.layout_sum
+    or (old_file.positioning_sum != new_file.positioning_sum and not found.has(:pairs))
     or has_unmeasured_heights(old_file.metrics, new_file.metrics)
   if is_unlisted { found.push(:other) }
   found

@@ -220,6 +220,13 @@ test "an added character may bring a part that has no character" {
   expect answers_for(serif(), design).topics == [:additions]
 }
 
+test "an added character isn't taken for a glyph whose old drawing it has" {
+  var design = serif()
+  design.glyphs.insert(96, Drawing { ..design.glyphs[0], char: '□', width: 1024 })
+  design.glyphs[0].size += 1
+  expect answers_for(serif(), design).topics == [:shapes, :additions]
+}
+
 test "a ligature that's gone is something else" {
   var design = serif()
   design.glyphs.remove(each(96, 97))

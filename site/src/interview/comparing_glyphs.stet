@@ -32,16 +32,21 @@ fn twins_by_char(before: GlyphSet, after: GlyphSet) -> List<Twins> {
   twins
 }
 
-// A glyph with no character is known by its order, its drawing or its number. Of the ways that find
-// them all, the one under which fewest were redrawn is taken. Widths have no say, or a changed one
-// could be explained away.
+// A glyph with no character is known by its order or by its number. If both ways find them all, the
+// one under which fewer were redrawn is taken. Widths have no say, or a changed one could be
+// explained away.
 fn twins_without_char(before: GlyphSet, after: GlyphSet, mapped: [Twins]) -> List<Twins>? {
   wanted = without_char(before)
-  drawings = Set.of(wanted.map(number => before.drawings[number]))
-  unclaimed = all_but(after, mapped.map(it => it.after))
 
-  var ways: List<List<Int>> =
-    [without_char(after), unclaimed.filter(number => drawings.has(after.drawings[number]))]
+  // If there are more or fewer than there were, only their drawings tell which are the old ones.
+  var in_order = without_char(after)
+  if in_order.size != wanted.size {
+    drawings = Set.of(wanted.map(number => before.drawings[number]))
+    unclaimed = all_but(after, mapped.map(it => it.after))
+    in_order = unclaimed.filter(number => drawings.has(after.drawings[number]))
+  }
+
+  var ways: List<List<Int>> = [in_order]
   if mapped.all(it => it.before == it.after) {
     ways.push(wanted.filter(number => number < after.drawings.size))
   }

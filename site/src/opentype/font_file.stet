@@ -18,6 +18,7 @@ pub data FontFile {
   metrics: MetricSets = MetricSets {},
   glyphs: GlyphSet = GlyphSet {},
   outline_sum: u32,
+  positioning_sum: u32 = 0,
   layout_sum: u32,
 }
 
@@ -27,11 +28,8 @@ FontFile is Json
 pub fn FontFile.is_comparable(self) -> Bool { not @glyphs.widths.is_empty() }
 
 const outline_tables: [Literal] = ["CFF ", "CFF2", "fpgm", "prep", "cvt "]
-
-const layout_tables: [Literal] = [
-  "kern", "GDEF", "GPOS", "GSUB", "morx", "kerx", "fvar", "avar", "gvar", "HVAR",
-  "MVAR",
-]
+const positioning_tables: [Literal] = ["kern", "kerx", "GPOS"]
+const layout_tables: [Literal] = ["GDEF", "GSUB", "morx", "fvar", "avar", "gvar", "HVAR", "MVAR"]
 
 const family_name_id = 1
 const typographic_family_name_id = 16
@@ -65,6 +63,7 @@ pub fn read_font_file(file: [u8]) -> FontFile fails Unreadable {
     metrics,
     glyphs,
     outline_sum: checksum(file, outline_tables),
+    positioning_sum: checksum(file, positioning_tables),
     layout_sum: checksum(file, layout_tables + unread),
   }
 }
