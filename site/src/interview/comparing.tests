@@ -227,6 +227,16 @@ test "an added character isn't taken for a glyph whose old drawing it has" {
   expect answers_for(serif(), design).topics == [:shapes, :additions]
 }
 
+test "any glyph that hands its character to a new one still has its width compared" {
+  (number, extra_width) = (each(1..96), each(0, 1))
+  var design = serif()
+  design.glyphs.push(Drawing { ..design.glyphs[number], size: 50 })
+  design.glyphs[number].char = none
+  design.glyphs[number].width += extra_width
+  expect answers_for(serif(), design).topics
+    == if extra_width == 0 { [:shapes] } else { [:shapes, :other] }
+}
+
 test "a ligature that's gone is something else" {
   var design = serif()
   design.glyphs.remove(each(96, 97))
