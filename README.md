@@ -47,12 +47,13 @@ ticked if a glyph with no character has another width, or any glyph has another 
   That goes for an .otf's CFF outlines, even if a character was only added, and for shared hinting.
   It's also ticked for a composite glyph whose parts were renumbered.
 - A glyph with no character is found by its order, its drawing or its number, and not by its name.
-  If none of those finds them all, as when one is gone, "Something else" is ticked.
+  If none of those finds them all, as when one is gone, "Something else" is ticked. One that has
+  lost its character counts as a new glyph if it was also redrawn or renumbered.
 
 **Other data.** Substitution, positioning or variation data that differs is "Something else",
-whatever else changed, and even if it differs only to make room for a new glyph. The one exception is
-that listed pair changes are taken to account for differing kerning and positioning data (kern, kerx
-and GPOS), so they can hide another change in those tables.
+whatever else changed, and even if it differs only to make room for a new glyph. The one exception
+is that listed pair changes are taken to account for differing kerning and positioning data (kern,
+kerx and GPOS), so they can hide another change in those tables.
 
 An old file that an earlier version of the page saved still sets the samples. To compare it, you're
 asked to open it again.
@@ -66,12 +67,12 @@ inside it. It's also proved that turning a column's points into units changes no
 Cutting text into words, and looking up a width or a pair, are only tested.
 
 **Removing a character or changing a width is never a quiet fix.** It's proved that while either is
-ticked the advice is never a quiet fix, whatever is typed and however the samples fare. The same goes
-for pairs, line height and "Something else". It's proved that comparing two fonts ticks one of the
-two if any character's width differs or it's gone, and ticks "Line height" or "Something else" if the
-hhea, typo or Windows set differs. And it's proved that after a quiet fix, the two versions that the
-page holds break every text alike in every column. Reading the font files is only tested. If you
-untick something that you've filled in, the page believes you, and says so beside its advice.
+ticked the advice is never a quiet fix, whatever is typed and however the samples fare. The same
+goes for pairs, line height and "Something else". It's proved that comparing two fonts ticks one of
+the two if any character's width differs or it's gone, and ticks "Line height" or "Something else"
+if the hhea, typo or Windows set differs. And it's proved that after a quiet fix, the two versions
+that the page holds break every text alike in every column. Reading the font files is only tested.
+If you untick something that you've filled in, the page believes you, and says so beside its advice.
 
 **A comparison ticks what changed.** Within the limits above, two files that differ only in
 outlines, side bearings or added characters get a quiet fix. Those in which any existing glyph's

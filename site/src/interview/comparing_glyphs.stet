@@ -9,8 +9,9 @@ data Twins { before: Int, after: Int }
 
 pub fn compare_glyphs(before: GlyphSet, after: GlyphSet) -> GlyphChanges {
   mapped = twins_by_char(before, after)
-  unmapped = twins_without_char(before, after, mapped)
+  var unmapped = twins_without_char(before, after, mapped)
     else return GlyphChanges { is_redrawn: before.drawings != after.drawings, is_unlisted: true }
+  unmapped += left_behind(before, after, unmapped)
 
   GlyphChanges {
     is_redrawn: differences(before.drawings, after.drawings, mapped + unmapped) > 0,
@@ -55,6 +56,15 @@ fn twins_without_char(before: GlyphSet, after: GlyphSet, mapped: [Twins]) -> Lis
     .filter(found => found.size == wanted.size)
     .map(found => List.filled_by(found.size, at => Twins { before: wanted[at], after: found[at] }))
     .min_by(twins => differences(before.drawings, after.drawings, twins))
+}
+
+// The glyphs that have lost their characters, but are still in their places.
+fn left_behind(before: GlyphSet, after: GlyphSet, unmapped: [Twins]) -> List<Twins> {
+  claimed = Set.of(unmapped.map(it => it.after))
+  without_char(after)
+    .filter(number => not claimed.has(number))
+    .filter(number => before.drawings.get(number) == after.drawings[number])
+    .map(number => Twins { before: number, after: number })
 }
 
 fn without_char(glyphs: GlyphSet) -> List<Int> {

@@ -2,7 +2,14 @@
 import ./made_fonts { file_of, quay, words }
 
 // Its outline is a triangle, which starts at `left` and is `size` units wide and tall.
-pub data Drawing { char: Char?, width: Int, left: Int = 88, bearing: Int = 88, size: Int = 700, height: Int = 2048 }
+pub data Drawing {
+  char: Char?,
+  width: Int,
+  height: Int = 2048,
+  left: Int = 88,
+  bearing: Int = 88,
+  size: Int = 700,
+}
 
 pub fn Drawing.move_right(edit self, units: Int) {
   @left += units
