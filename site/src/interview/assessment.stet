@@ -1,11 +1,12 @@
 // Goes all the way from the answers to the advice.
 import unicode
-import ../advice/release { Release }
+import ../advice/release { Change, Release }
 import ../advice/samples { samples }
 import ../advice/survey { Sample, Survey }
 import ../advice/verdict { Verdict, judge }
 import ../setting/font { Font }
 import ./answers { Answers }
+import ./meaning { is_given, row_says }
 import ./reading { Problem, read_answers }
 
 pub data Assessment { release: Release, survey: Survey, problems: List<Problem>, verdict: Verdict? }
@@ -21,7 +22,35 @@ pub fn assess(answers: Answers, old_font: Font? = none) -> Assessment {
     }
   }
 
+  // The advice is about two versions that hold every measurement that she gave.
+  claim if result.verdict is not none {
+    every change: Change {
+      if is_given(answers, change) { result.release.holds(change) }
+    }
+  }
+
+  // No change is made up or left out, and no row is passed over because it can't be read.
+  claim if result.verdict is not none {
+    every change: Change {
+      result.release.changes.has(change) == (is_given(answers, change) and change.is_real())
+    }
+  }
+
+  claim if result.verdict is not none {
+    every row in answers.rows {
+      if row.topic is :widths | :pairs | :removals and answers.topics.has(row.topic) {
+        row.is_blank() or (any change: Change { row_says(row, change) })
+      }
+    }
+  }
+
   reading = read_answers(answers, old_font)
+  prove if reading.problems.is_empty() {
+    every entry in reading.entries {
+      every other in reading.entries { not entry.contradicts(other) }
+    }
+  }
+
   release = Release(reading.base, reading.entries)
   survey = Survey(release, own_sample(answers) + samples)
   verdict = if reading.problems.is_empty() {

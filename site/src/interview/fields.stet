@@ -2,11 +2,14 @@
 import ../advice/release { Change }
 import ../setting/font { Em, Heights, Offset, Pair, Width }
 import ./answers { Row, TypedHeights }
+import ./meaning { heights_say, row_says, says }
 import ./spelling { read_char, read_units }
 
 pub data Mistake { message: Text }
 
 pub fn read_row(row: Row) -> Change fails Mistake {
+  claim if succeeds and row.topic is :widths | :pairs | :removals { row_says(row, result) }
+
   char = character(row.first)
   match row.topic {
     :pairs => :spacing(
@@ -21,6 +24,8 @@ pub fn read_row(row: Row) -> Change fails Mistake {
 
 // Font editors disagree about a descender's sign, so either will do.
 pub fn read_heights(typed: TypedHeights, version: Str) -> Heights fails Mistake {
+  claim if succeeds { heights_say(typed, result) and result.total() > 0 }
+
   heights = Heights {
     ascender: read_width(typed.ascender, "{version} ascender"),
     descender: offset(typed.descender, "{version} descender").abs(),
@@ -35,11 +40,15 @@ pub fn read_heights(typed: TypedHeights, version: Str) -> Heights fails Mistake 
 }
 
 pub fn read_em(typed: Str) -> Em fails Mistake {
+  claim if succeeds { says(typed, result) }
+
   Em.of(whole(typed, "units per em"))
     else fail Mistake { message: "An em has from 16 to 16,384 units." }
 }
 
 pub fn read_width(typed: Str, name: Str) -> Width fails Mistake {
+  claim if succeeds { says(typed, result) }
+
   Width.of(whole(typed, name)) else fail Mistake { message: "The {name} must be from 0 to 65,535." }
 }
 

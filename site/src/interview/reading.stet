@@ -5,6 +5,7 @@ import ../setting/stand_ins { stand_in }
 import ./answers { Answers, Topic }
 import ./fields { Mistake, read_em, read_heights, read_row, read_width }
 import ./from_file { check_against }
+import ./meaning { is_given, is_typed, row_says, says, topic_of }
 import ./spelling { read_char }
 import ./steps { Step, step_for }
 
@@ -18,6 +19,9 @@ pub fn read_answers(answers: Answers, old_font: Font?) -> Reading {
   // A change that she has owned up to is never lost, as by leaving its form empty.
   claim if answers.topics.any(topic => topic.takes_room) { result.has_news() }
 
+  // The entries are just what she gave, and no two of them disagree.
+  claim if result.problems.is_empty() { result.lists(answers, answers.topics) }
+
   var problems = List<Problem>()
   if answers.topics.is_empty() {
     problems.push(Problem { step: :changes, message: "Tick at least one kind of change." })
@@ -25,7 +29,9 @@ pub fn read_answers(answers: Answers, old_font: Font?) -> Reading {
 
   base = read_base(answers, old_font, edit problems)
   var reading = Reading { base, entries: [], problems }
-  for topic in answers.topics {
+  for at, topic in answers.topics {
+    invariant if reading.problems.is_empty() { reading.lists(answers, answers.topics[..at]) }
+
     if topic.takes_room { reading.add_topic(answers, old_font, topic) }
   }
 
@@ -34,6 +40,33 @@ pub fn read_answers(answers: Answers, old_font: Font?) -> Reading {
 
 spec fn Reading.has_news(self) -> Bool {
   not @problems.is_empty() or @entries.any(entry => entry.is_real())
+}
+
+pub spec fn Reading.lists(self, answers: Answers, topics: [Topic]) -> Bool {
+  (every change: Change {
+    @entries.has(change) == (topics.has(topic_of(change)) and is_typed(answers, change))
+  }) and (every topic in topics { is_in_order(answers, topic) })
+}
+
+// Each of the topic's rows can be read, no two disagree, and no width is of a removed character.
+pub spec fn is_in_order(answers: Answers, topic: Topic) -> Bool {
+  if topic is not :widths | :pairs | :removals { return true }
+
+  (every row in answers.rows {
+    row.topic != topic or row.is_blank() or (any change: Change { row_says(row, change) })
+  })
+    and (every change: Change {
+      if topic_of(change) == topic and is_typed(answers, change) {
+        (every other: Change {
+          if topic_of(other) == topic and is_typed(answers, other) { not change.contradicts(other) }
+        }) and (if change is :width(char, _, _) { not is_removed(answers, char) })
+      }
+    })
+}
+
+spec fn is_removed(answers: Answers, char: Char) -> Bool {
+  answers.topics.has(:removals)
+    and (any row in answers.rows { row.topic == :removals and read_char(row.first) == char })
 }
 
 fn read_stand_in(answers: Answers, edit problems: List<Problem>) -> Font {
@@ -58,7 +91,16 @@ fn read_base(answers: Answers, old_font: Font?, edit problems: List<Problem>) ->
 }
 
 fn Reading.add_topic(edit self, answers: Answers, old_font: Font?, topic: Topic) {
+  proved require topic.takes_room
   claim @has_news()
+  claim identical(@base, old @base)
+  claim if @problems.is_empty() { (old @problems).is_empty() and is_in_order(answers, topic) }
+  claim if @problems.is_empty() {
+    every change: Change {
+      @entries.has(change)
+        == ((old @entries).has(change) or (topic_of(change) == topic and is_typed(answers, change)))
+    }
+  }
 
   var problems = List<Problem>()
   entries: List<Change> = match topic {
@@ -67,6 +109,7 @@ fn Reading.add_topic(edit self, answers: Answers, old_font: Font?, topic: Topic)
     else => read_rows(answers, old_font, topic, edit problems)
   }
 
+  prove if problems.is_empty() { are_all_typed(entries, answers, topic) }
   if problems.is_empty() and not entries.any(entry => entry.is_real()) {
     message = "Give at least one change here, or untick this under Changes."
     problems.push(Problem { step: step_for(topic), message })
@@ -76,7 +119,15 @@ fn Reading.add_topic(edit self, answers: Answers, old_font: Font?, topic: Topic)
   @problems += problems
 }
 
+spec fn are_all_typed(entries: [Change], answers: Answers, topic: Topic) -> Bool {
+  every change: Change {
+    entries.has(change) == (topic_of(change) == topic and is_typed(answers, change))
+  }
+}
+
 fn read_both_heights(answers: Answers, edit problems: List<Problem>) -> List<Change> {
+  claim if problems.is_empty() { are_all_typed(result, answers, :heights) }
+
   change = Change.heights(
     read_heights(answers.old_heights, "old"),
     read_heights(answers.new_heights, "new"),
@@ -94,9 +145,26 @@ fn read_rows(
   topic: Topic,
   edit problems: List<Problem>,
 ) -> List<Change> {
+  proved require topic is :widths | :pairs | :removals
+  claim if problems.is_empty() { are_all_typed(result, answers, topic) }
+  claim if problems.is_empty() { is_in_order(answers, topic) }
+
   removed = removed_chars(answers)
   var entries = List<Change>(), seen = Set<List<Char>>()
-  for row in answers.rows {
+  for at, row in answers.rows {
+    invariant every entry in entries { topic_of(entry) == topic and is_typed(answers, entry) }
+    invariant every entry in entries { seen.has(entry.chars()) }
+    invariant every entry in entries { not entry.is_disputed(entries) }
+    invariant every entry in entries {
+      if entry is :width(char, _, _) { not removed.has(char) }
+    }
+
+    invariant if problems.is_empty() {
+      every done in answers.rows[..at] {
+        done.topic != topic or done.is_blank() or (any entry in entries { row_says(done, entry) })
+      }
+    }
+
     if row.topic != topic or row.is_blank() { continue }
 
     {
@@ -118,6 +186,10 @@ fn read_rows(
 }
 
 fn removed_chars(answers: Answers) -> Set<Char> {
+  claim every char: Char {
+    if is_removed(answers, char) { result.has(char) }
+  }
+
   if not answers.topics.has(:removals) { return Set() }
   Set.of(answers.rows_of(:removals).filter_map(row => read_char(row.first)))
 }
