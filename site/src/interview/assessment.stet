@@ -4,10 +4,11 @@ import ../advice/release { Change, Release }
 import ../advice/samples { samples }
 import ../advice/survey { Sample, Survey }
 import ../advice/verdict { Verdict, judge }
-import ../setting/font { Font }
+import ../opentype/kerning { is_kerning_read }
+import ../setting/font { Font, Pair }
 import ./answers { Answers }
 import ./meaning { is_given, row_says }
-import ./reading { Problem, read_answers }
+import ./reading { Problem, is_base, read_answers }
 
 pub data Assessment { release: Release, survey: Survey, problems: List<Problem>, verdict: Verdict? }
 
@@ -40,6 +41,28 @@ pub fn assess(answers: Answers, old_font: Font? = none) -> Assessment {
     every row in answers.rows {
       if row.topic is :widths | :pairs | :removals and answers.topics.has(row.topic) {
         row.is_blank() or (any change: Change { row_says(row, change) })
+      }
+    }
+  }
+
+  // All that she didn't give is the old file's, or the stand-in's.
+  claim if result.verdict is not none and read_answers(answers, old_font) returns found {
+    is_base(found.base, answers, old_font)
+      and result.release.is_otherwise(found.base, found.entries)
+      and (every entry in found.entries { is_given(answers, entry) })
+  }
+
+  // Whatever she types, the old version has the widths and pairs that were read from its file.
+  claim if old_font is some(font) and result.verdict is not none {
+    every char: Char {
+      result.release.before.widths.get(char) == font.widths.get(char)
+    }
+  }
+
+  claim if old_font is some(font) and result.verdict is not none {
+    every pair: Pair {
+      if is_kerning_read(pair.left) and is_kerning_read(pair.right) {
+        result.release.before.kern(pair.left, pair.right) == font.kern(pair.left, pair.right)
       }
     }
   }

@@ -54,8 +54,23 @@ fn old_value(font: Font, chars: [Char]) -> Int? {
   }
 }
 
+// The file has its characters, and its old measurement if that was read.
+pub spec fn agrees_with(font: Font, change: Change) -> Bool {
+  match change {
+    :width(char, before, _) | :removal(char, before) => font.widths.get(char) == before
+    :spacing(pair, before, _) => font.widths.has(pair.left)
+      and font.widths.has(pair.right)
+      and (if is_kerning_read(pair.left) and is_kerning_read(pair.right) {
+        font.kern(pair.left, pair.right) == before
+      })
+    :heights(_, _) | :unmeasured => true
+  }
+}
+
 // An example would be untrue if it rested on an old measurement that customers don't have.
 pub fn check_against(font: Font, change: Change) fails Mistake {
+  claim succeeds == agrees_with(font, change)
+
   chars = change.chars()
   if chars.first_where(char => not font.has(char)) is some(char) {
     fail Mistake { message: "The old file has no {spell(char)}." }

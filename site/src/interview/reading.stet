@@ -4,7 +4,7 @@ import ../setting/font { Font }
 import ../setting/stand_ins { stand_in }
 import ./answers { Answers, Topic }
 import ./fields { Mistake, read_em, read_heights, read_row, read_width }
-import ./from_file { check_against }
+import ./from_file { agrees_with, check_against }
 import ./meaning { is_given, is_typed, row_says, says, topic_of }
 import ./spelling { read_char }
 import ./steps { Step, step_for }
@@ -21,6 +21,11 @@ pub fn read_answers(answers: Answers, old_font: Font?) -> Reading {
 
   // The entries are just what she gave, and no two of them disagree.
   claim if result.problems.is_empty() { result.lists(answers, answers.topics) }
+  claim if old_font is some(font) {
+    every entry in result.entries { agrees_with(font, entry) }
+  }
+
+  claim if result.problems.is_empty() { is_base(result.base, answers, old_font) }
 
   var problems = List<Problem>()
   if answers.topics.is_empty() {
@@ -69,6 +74,19 @@ spec fn is_removed(answers: Answers, char: Char) -> Bool {
     and (any row in answers.rows { row.topic == :removals and read_char(row.first) == char })
 }
 
+// It's the old file, or else the stand-in for her style and em. She gives .notdef's width only if
+// characters are removed.
+pub spec fn is_base(base: Font, answers: Answers, old_font: Font?) -> Bool {
+  source = old_font else stand_in(answers.style, base.em)
+  (old_font is not none or says(answers.em, base.em))
+    and identical(base, Font { ..source, missing_width: base.missing_width })
+    and if answers.topics.has(:removals) {
+      says(answers.missing_width, base.missing_width)
+    } else {
+      base.missing_width == source.missing_width
+    }
+}
+
 fn read_stand_in(answers: Answers, edit problems: List<Problem>) -> Font {
   em = read_em(answers.em) catch mistake {
     problems.push(Problem { step: :font, message: mistake.message })
@@ -79,6 +97,8 @@ fn read_stand_in(answers: Answers, edit problems: List<Problem>) -> Font {
 }
 
 fn read_base(answers: Answers, old_font: Font?, edit problems: List<Problem>) -> Font {
+  claim if problems.is_empty() { is_base(result, answers, old_font) }
+
   var base = old_font else read_stand_in(answers, edit problems)
   if answers.topics.has(:removals) {
     base.missing_width = read_width(answers.missing_width, "width of .notdef") catch mistake {
@@ -94,6 +114,10 @@ fn Reading.add_topic(edit self, answers: Answers, old_font: Font?, topic: Topic)
   proved require topic.takes_room
   claim @has_news()
   claim identical(@base, old @base)
+  claim if old_font is some(font) {
+    every entry in @entries { (old @entries).has(entry) or agrees_with(font, entry) }
+  }
+
   claim if @problems.is_empty() { (old @problems).is_empty() and is_in_order(answers, topic) }
   claim if @problems.is_empty() {
     every change: Change {
@@ -148,6 +172,9 @@ fn read_rows(
   proved require topic is :widths | :pairs | :removals
   claim if problems.is_empty() { are_all_typed(result, answers, topic) }
   claim if problems.is_empty() { is_in_order(answers, topic) }
+  claim if old_font is some(font) {
+    every entry in result { agrees_with(font, entry) }
+  }
 
   removed = removed_chars(answers)
   var entries = List<Change>(), seen = Set<List<Char>>()

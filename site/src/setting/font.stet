@@ -23,8 +23,15 @@ pub data Font {
 
 pub fn Font.has(self, char: Char) -> Bool { @widths.has(char) }
 
-pub fn Font.advance(self, char: Char) -> Width { @widths.get(char) else @missing_width }
+pub fn Font.advance(self, char: Char) -> Width {
+  claim result == if @widths.has(char) { @widths[char] } else { @missing_width }
+
+  @widths.get(char) else @missing_width
+}
 
 pub fn Font.kern(self, left: Char, right: Char) -> Offset {
+  spec pair = Pair { left, right }
+  claim result == if @kerning.has(pair) { @kerning[pair] } else { 0 }
+
   @kerning.get(Pair { left, right }) else 0
 }
