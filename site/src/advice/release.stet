@@ -205,5 +205,9 @@ fn drop_lost_pairs(edit after: Font, before: Font) {
 }
 
 pub fn Release.removed(self) -> List<Char> {
+  claim every char: Char {
+    result.has(char) == (any change in @changes { change is :removal(gone, _) and gone == char })
+  }
+
   @changes.filter_map(change => if change is :removal(char, _) { some(char) } else { none })
 }

@@ -74,19 +74,55 @@ pub data Skipped { key title: Text, lacking: List<Char> }
 
 pub data Survey { trials: List<Trial> = [], skipped: List<Skipped> = [] }
 
+spec fn can_set(font: Font, sample: Sample) -> Bool {
+  every char in Paragraph(sample.text).chars { font.widths.has(char) }
+}
+
+spec fn Trial.is_of(self, sample: Sample) -> Bool {
+  @title == sample.title
+    and @paragraph == Paragraph(sample.text)
+    and @is_private == sample.is_private
+}
+
+// It has tried just the samples that the old version can set.
+pub spec fn Survey.is_true_of(self, release: Release, samples: [Sample]) -> Bool {
+  @trials.size + @skipped.size == samples.size
+    and (every trial in @trials { trial.outcomes == sweep(release, trial.paragraph) })
+    and (every trial in @trials {
+      any sample in samples { trial.is_of(sample) and can_set(release.before, sample) }
+    })
+    and (every sample in samples {
+      if can_set(release.before, sample) {
+        any trial in @trials { trial.is_of(sample) }
+      }
+    })
+}
+
 pub fn Survey.new(release: Release, samples: [Sample]) -> Survey {
+  claim result.is_true_of(release, samples)
+
   var survey = Survey {}
-  for sample in samples {
+  for at, sample in samples {
+    invariant survey.trials.size + survey.skipped.size == at
+    invariant every trial in survey.trials { trial.outcomes == sweep(release, trial.paragraph) }
+    invariant every trial in survey.trials {
+      any it in samples { trial.is_of(it) and can_set(release.before, it) }
+    }
+
+    invariant every done in samples[..at] {
+      if can_set(release.before, done) {
+        any trial in survey.trials { trial.is_of(done) }
+      }
+    }
+
     paragraph = Paragraph(sample.text)
     lacking = Set.of(paragraph.chars.filter(char => not release.before.has(char))).keys()
+    prove lacking.is_empty() == can_set(release.before, sample)
     if lacking.is_empty() {
       outcomes = sweep(release, paragraph)
-      survey.trials.push(Trial {
-        title: sample.title,
-        paragraph,
-        outcomes,
-        is_private: sample.is_private,
-      })
+      trial = Trial { title: sample.title, paragraph, outcomes, is_private: sample.is_private }
+      prove trial.outcomes == sweep(release, trial.paragraph) and trial.is_of(sample)
+      survey.trials.push(trial)
     } else {
       survey.skipped.push(Skipped { title: sample.title, lacking })
     }

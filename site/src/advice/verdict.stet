@@ -36,9 +36,46 @@ pub fn Finding.needs_new_name(self, delivery: Delivery) -> Bool {
 
 pub data Verdict { advice: Advice, findings: List<Finding> }
 
+// The table in README.md, with its own copy of the limits and no word of findings.
+pub spec fn calls_for_new_name(changes: [Change], survey: Survey, delivery: Delivery) -> Bool {
+  (reflow_limit, height_limit) = if delivery == :automatic { (15, 2) } else { (30, 5) }
+  moved = survey.trials.sum(trial => trial.outcomes.count(outcome => outcome != :same))
+  layouts = 100 * survey.trials.size
+
+  (not changes.is_empty() and layouts > 0 and moved * 100 >= layouts * reflow_limit)
+    or (any change in changes { change is :removal(char, _) and is_missed(char, survey) })
+    or (any change in changes {
+      change is :heights(before, after)
+        and (after.total() - before.total()).abs() * 100 >= before.total() * height_limit
+    })
+}
+
+spec fn is_missed(char: Char, survey: Survey) -> Bool {
+  is_everyday(char) or (any trial in survey.trials { trial.paragraph.chars.has(char) })
+}
+
+// One of the reasons that she's shown stands for this change.
+pub spec fn mentions(findings: [Finding], change: Change, changes: [Change]) -> Bool {
+  match change {
+    :width(_, _, _) => findings.has(:widths(changes.count(it => it is :width(_, _, _))))
+    :spacing(_, _, _) => findings.has(:pairs(changes.count(it => it is :spacing(_, _, _))))
+    :heights(before, after) => findings.has(:heights(before, after))
+    :removal(char, _) => any found in findings { found.names(char) }
+    :unmeasured => findings.has(:unmeasured)
+  }
+}
+
+spec fn Finding.names(self, char: Char) -> Bool {
+  self is :everyday_removed(chars) | :rare_removed(chars) and chars.has(char)
+}
+
 pub fn judge(release: Release, survey: Survey, delivery: Delivery) -> Verdict {
   // The samples have no say in whether a fix is quiet.
   claim (result.advice == :quiet_fix) == release.changes.is_empty()
+  claim (result.advice == :new_name) == calls_for_new_name(release.changes, survey, delivery)
+
+  // The reasons agree with the advice, and no change hides another.
+  claim every change in release.changes { mentions(result.findings, change, release.changes) }
   claim (result.advice == :new_name) == result.findings.any(found => found.needs_new_name(delivery))
 
   if release.changes.is_empty() { return Verdict { advice: :quiet_fix, findings: [] } }
@@ -63,6 +100,15 @@ pub proof fn quiet_fix_moves_nothing(
 }
 
 fn removals(release: Release, survey: Survey) -> List<Finding> {
+  claim result.any(found => found is :everyday_removed(_))
+    == (any change in release.changes { change is :removal(char, _) and is_missed(char, survey) })
+  claim every found in result { found is :everyday_removed(_) | :rare_removed(_) }
+  claim every change in release.changes {
+    if change is :removal(char, _) {
+      any found in result { found.names(char) }
+    }
+  }
+
   everyday = release.removed().filter(char => is_everyday(char) or survey.uses(char))
   rare = release.removed().filter(char => not everyday.has(char))
 
@@ -84,6 +130,15 @@ fn reflow(survey: Survey) -> List<Finding> {
 }
 
 fn measurements(changes: [Change]) -> List<Finding> {
+  claim every change in changes {
+    change is :removal(_, _) or mentions(result, change, changes)
+  }
+
+  claim every found in result {
+    found is :widths(_) | :pairs(_) | :unmeasured
+      or (found is :heights(before, after) and changes.has(:heights(before, after)))
+  }
+
   widths = changes.count(change => change is :width(_, _, _))
   pairs = changes.count(change => change is :spacing(_, _, _))
 

@@ -47,3 +47,17 @@ test "removing an everyday character, or one that a sample uses, calls for a new
   expect verdict([:removal('¤', 500), :removal(char, 500)])
     == Verdict { advice: :new_name, findings: [:everyday_removed([char]), :rare_removed(['¤'])] }
 }
+
+// The claim on a new name shares `is_everyday` with the code, so every character is tried here.
+test "each letter, digit and everyday mark is everyday, and no other punctuation is" {
+  set_time_limit(120s)
+  marks = "\u{a0}‘’‚‛“”„«»–—…¡¿€£¥"
+  for code in 0..=0x10_ffff {
+    char = Char.of(u32(code)) else continue
+    if unicode.is_letter(char) or 32 <= code < 127 or marks.contains("{char}") {
+      expect is_everyday(char)
+    } else if code < 0x100 or 0x2010 <= code <= 0x203e {
+      expect not is_everyday(char)
+    }
+  }
+}

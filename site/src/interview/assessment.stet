@@ -3,7 +3,7 @@ import unicode
 import ../advice/release { Change, Release }
 import ../advice/samples { samples }
 import ../advice/survey { Sample, Survey }
-import ../advice/verdict { Verdict, judge }
+import ../advice/verdict { Verdict, calls_for_new_name, judge }
 import ../opentype/kerning { is_kerning_read }
 import ../setting/font { Font, Pair }
 import ./answers { Answers }
@@ -21,6 +21,13 @@ pub fn assess(answers: Answers, old_font: Font? = none) -> Assessment {
     every topic in answers.topics {
       topic is not :widths | :removals | :pairs | :heights | :other
     }
+  }
+
+  claim result.survey.is_true_of(result.release, own_sample(answers) + samples)
+  claim if result.verdict is some(verdict) {
+    (verdict.advice == :quiet_fix) == result.release.changes.is_empty()
+      and (verdict.advice == :new_name)
+        == calls_for_new_name(result.release.changes, result.survey, answers.delivery)
   }
 
   // The advice is about two versions that hold every measurement that she gave.
