@@ -1,12 +1,54 @@
 // Answers the interview by comparing the old font's file with the new one's.
+import ../advice/release { Change }
 import ../opentype/font_file { FontFile }
 import ../opentype/metrics { MetricSet }
-import ../setting/font { Font }
+import ../setting/font { Font, Pair }
 import ./answers { Answers, Row, Topic }
 import ./comparing_glyphs { compare_glyphs }
 import ./comparing_heights { has_unmeasured_heights, largest_change }
 import ./from_file { describe_font, typed_heights }
+import ./meaning { topic_of }
 import ./spelling { spell, spell_all }
+
+// It's a difference between the two fonts that belongs in a row.
+pub spec fn differ_by(before: Font, after: Font, change: Change) -> Bool {
+  match change {
+    :width(char, was, now) =>
+      before.widths.get(char) == was and after.widths.get(char) == now and was != now
+    :removal(char, was) => before.widths.get(char) == was and not after.widths.has(char)
+    :spacing(pair, was, now) => has_both(before, pair)
+      and has_both(after, pair)
+      and before.kern(pair.left, pair.right) == was
+      and after.kern(pair.left, pair.right) == now
+      and was != now
+    :heights(_, _) | :unmeasured => false
+  }
+}
+
+pub spec fn has_both(font: Font, pair: Pair) -> Bool {
+  font.widths.has(pair.left) and font.widths.has(pair.right)
+}
+
+pub spec fn is_written(change: Change, row: Row) -> Bool {
+  row.topic == topic_of(change) and match change {
+    :width(char, was, now) =>
+      row.first == spell(char) and row.before == "{was}" and row.after == "{now}"
+    :removal(char, was) => row.first == spell(char) and row.before == "{was}"
+    :spacing(pair, was, now) => row.first == spell(pair.left)
+      and row.second == spell(pair.right)
+      and row.before == "{was}"
+      and row.after == "{now}"
+    :heights(_, _) | :unmeasured => false
+  }
+}
+
+spec fn has_row(rows: [Row], change: Change) -> Bool {
+  any row in rows { is_written(change, row) }
+}
+
+spec fn is_true(row: Row, before: Font, after: Font) -> Bool {
+  any change: Change { differ_by(before, after, change) and is_written(change, row) }
+}
 
 // What the files can't tell, such as who the customers are, is kept from the `earlier` answers.
 pub fn compare_files(earlier: Answers, before: FontFile, after: FontFile) -> Answers {
@@ -24,6 +66,14 @@ pub fn compare_files(earlier: Answers, before: FontFile, after: FontFile) -> Ans
       or result.topics.has(:other)
   }
 
+  // Each difference has a row, and each row is a difference.
+  claim every change: Change {
+    if differ_by(before.font, after.font, change) { has_row(result.rows, change) }
+  }
+
+  claim every row in result.rows { is_true(row, before.font, after.font) }
+  claim ticks_characters(result.topics, before.font, after.font)
+
   var answers = Answers {
     style: earlier.style,
     own_text: earlier.own_text,
@@ -31,8 +81,7 @@ pub fn compare_files(earlier: Answers, before: FontFile, after: FontFile) -> Ans
   }
 
   describe_font(edit answers, before)
-  answers.rows = char_rows(before.font, after.font) + pair_rows(before.font, after.font)
-  for at in 0..answers.rows.size { answers.rows[at].id = at + 1 }
+  answers.rows = numbered_rows(before.font, after.font)
   answers.new_heights = answers.old_heights
   if largest_change(before.metrics, after.metrics) is some(change) {
     answers.old_heights = typed_heights(change.before)
@@ -48,7 +97,28 @@ pub fn compare_files(earlier: Answers, before: FontFile, after: FontFile) -> Ans
   answers
 }
 
+// Each of these is ticked for its own kind of difference, and for nothing else.
+spec fn ticks_characters(ticked: [Topic], before: Font, after: Font) -> Bool {
+  (every change: Change {
+    if differ_by(before, after, change) { ticked.has(topic_of(change)) }
+  })
+    and (if ticked.has(:widths) {
+      any char, width in before.widths { after.widths.has(char) and after.widths[char] != width }
+    })
+    and (if ticked.has(:removals) {
+      any char, _ in before.widths { not after.widths.has(char) }
+    })
+    and (if ticked.has(:pairs) {
+      any change: Change {
+        change is :spacing(_, _, _) and differ_by(before, after, change)
+      }
+    })
+    and ticked.has(:additions) == (any char, _ in after.widths { not before.widths.has(char) })
+}
+
 fn topics(old_file: FontFile, new_file: FontFile) -> List<Topic> {
+  claim ticks_characters(result, old_file.font, new_file.font)
+
   before = old_file.font
   after = new_file.font
   glyphs = compare_glyphs(old_file.glyphs, new_file.glyphs)
@@ -75,12 +145,60 @@ fn topics(old_file: FontFile, new_file: FontFile) -> List<Topic> {
 }
 
 fn added(before: Font, after: Font) -> List<Char> {
+  claim every char: Char {
+    result.has(char) == (after.widths.has(char) and not before.widths.has(char))
+  }
+
+  claim if result.first() is some(char) { after.widths.has(char) and not before.widths.has(char) }
+
   after.widths.keys().filter(char => not before.has(char))
 }
 
+fn numbered_rows(before: Font, after: Font) -> List<Row> {
+  claim every change: Change {
+    if differ_by(before, after, change) { has_row(result, change) }
+  }
+
+  claim every row in result { is_true(row, before, after) }
+
+  var rows = char_rows(before, after) + pair_rows(before, after)
+  spec unnumbered = rows
+  for at in 0..rows.size {
+    invariant rows.size == unnumbered.size
+    invariant every it in 0..rows.size { rows[it] == Row { ..unnumbered[it], id: rows[it].id } }
+
+    rows[at].id = at + 1
+  }
+
+  prove every at in 0..rows.size {
+    every change: Change {
+      is_written(change, rows[at]) == is_written(change, unnumbered[at])
+    }
+  }
+
+  rows
+}
+
 fn char_rows(before: Font, after: Font) -> List<Row> {
+  claim every change: Change {
+    if change is not :spacing(_, _, _) and differ_by(before, after, change) {
+      has_row(result, change)
+    }
+  }
+
+  claim every row in result { is_true(row, before, after) }
+
   var rows = List<Row>()
   for char, width in before.widths {
+    invariant every row in rows { is_true(row, before, after) }
+    invariant every change: Change {
+      if change is :width(done, _, _) | :removal(done, _)
+          and not _rest.has(done)
+          and differ_by(before, after, change) {
+        has_row(rows, change)
+      }
+    }
+
     if after.widths.get(char) == width { continue }
 
     row = Row { id: 0, topic: :removals, first: spell(char), before: "{width}" }
@@ -91,6 +209,13 @@ fn char_rows(before: Font, after: Font) -> List<Row> {
         row
       }
     )
+    spec change: Change = if after.has(char) {
+      :width(char, width, after.advance(char))
+    } else {
+      :removal(char, width)
+    }
+
+    prove differ_by(before, after, change) and is_written(change, rows[rows.size - 1])
   }
 
   rows
@@ -98,12 +223,31 @@ fn char_rows(before: Font, after: Font) -> List<Row> {
 
 // A pair only counts if both versions have both of its characters.
 fn pair_rows(before: Font, after: Font) -> List<Row> {
+  claim every change: Change {
+    if change is :spacing(_, _, _) and differ_by(before, after, change) { has_row(result, change) }
+  }
+
+  claim every row in result { is_true(row, before, after) }
+  claim if result.first() is some(row) { row.topic == :pairs and is_true(row, before, after) }
+
+  pairs = Set.of(before.kerning.keys() + after.kerning.keys())
   var rows = List<Row>()
-  for pair in Set.of(before.kerning.keys() + after.kerning.keys()) {
+  for pair in pairs {
+    invariant every row in rows { row.topic == :pairs and is_true(row, before, after) }
+    invariant every change: Change {
+      if change is :spacing(done, _, _)
+          and not _rest.has(done)
+          and differ_by(before, after, change) {
+        has_row(rows, change)
+      }
+    }
+
     (was, now) = (before.kern(pair.left, pair.right), after.kern(pair.left, pair.right))
     if was != now and [pair.left, pair.right].all(char => before.has(char) and after.has(char)) {
       (first, second) = (spell(pair.left), spell(pair.right))
       rows.push(Row { id: 0, topic: :pairs, first, second, before: "{was}", after: "{now}" })
+      spec change = Change.spacing(pair, was, now)
+      prove differ_by(before, after, change) and is_written(change, rows[rows.size - 1])
     }
   }
 
