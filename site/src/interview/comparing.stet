@@ -5,8 +5,8 @@ import ../opentype/metrics { MetricSet }
 import ../setting/font { Font, Pair }
 import ./answers { Answers, Row, Topic }
 import ./comparing_glyphs { compare_glyphs }
-import ./comparing_heights { has_unmeasured_heights, largest_change }
-import ./from_file { describe_font, typed_heights }
+import ./comparing_heights { HeightChange, has_unmeasured_heights, largest_change }
+import ./from_file { are_written, describe_font, typed_heights }
 import ./meaning { topic_of }
 import ./spelling { spell, spell_all }
 
@@ -74,6 +74,18 @@ pub fn compare_files(earlier: Answers, before: FontFile, after: FontFile) -> Ans
   claim every row in result.rows { is_true(row, before.font, after.font) }
   claim ticks_characters(result.topics, before.font, after.font)
 
+  // The heights that changed most are filled in, and their set is named.
+  claim result.topics.has(:heights)
+    == (any change: HeightChange { change.is_between(before.metrics, after.metrics) })
+  claim if result.topics.has(:heights) {
+    any change: HeightChange {
+      change.is_largest(before.metrics, after.metrics)
+        and result.height_source == change.source
+        and are_written(change.before, result.old_heights)
+        and are_written(change.after, result.new_heights)
+    }
+  }
+
   var answers = Answers {
     style: earlier.style,
     own_text: earlier.own_text,
@@ -118,6 +130,8 @@ spec fn ticks_characters(ticked: [Topic], before: Font, after: Font) -> Bool {
 
 fn topics(old_file: FontFile, new_file: FontFile) -> List<Topic> {
   claim ticks_characters(result, old_file.font, new_file.font)
+  claim result.has(:heights) == (largest_change(old_file.metrics, new_file.metrics) is not none)
+  claim if has_unmeasured_heights(old_file.metrics, new_file.metrics) { result.has(:other) }
 
   before = old_file.font
   after = new_file.font

@@ -17,20 +17,102 @@ fn sources(before: MetricSets, after: MetricSets) -> List<HeightSource> {
   ]
 }
 
+// The place of each source that's compared, in the order that settles a tie.
+spec fn rank(source: HeightSource, before: MetricSets, after: MetricSets) -> Int? {
+  if source.before == before.preferred and source.after == after.preferred { return 0 }
+  match (source.before, source.after) {
+    (:hhea, :hhea) => 1
+    (:typo, :typo) => 2
+    (:windows, :windows) => 3
+    else => none
+  }
+}
+
+pub spec fn HeightChange.is_between(self, before: MetricSets, after: MetricSets) -> Bool {
+  rank(@source, before, after) is not none
+    and before.measure(@source.before) == @before
+    and after.measure(@source.after) == @after
+    and @before != @after
+}
+
+// Its total changes by a larger share than the other's does.
+spec fn HeightChange.exceeds(self, other: HeightChange) -> Bool {
+  opaque
+  (@after.total() - @before.total()).abs() * other.before.total()
+    > (other.after.total() - other.before.total()).abs() * @before.total()
+}
+
+pub spec fn HeightChange.is_largest(self, before: MetricSets, after: MetricSets) -> Bool {
+  @is_between(before, after)
+    and (every other: HeightChange {
+      if other.is_between(before, after) { @beats(other, before, after) }
+    })
+}
+
+spec fn HeightChange.beats(
+  self,
+  other: HeightChange,
+  before: MetricSets,
+  after: MetricSets,
+) -> Bool {
+  is_later = (rank(@source, before, after) else 4) > (rank(other.source, before, after) else 4)
+  not other.exceeds(self) and (if is_later { @exceeds(other) })
+}
+
+proof fn shares_are_ordered(high: HeightChange, middle: HeightChange, low: HeightChange) {
+  claim not high.exceeds(high)
+  claim if high.exceeds(middle) and not low.exceeds(middle) and low.before.total() > 0 {
+    high.exceeds(low) and not low.exceeds(high)
+  }
+}
+
 // Of the sets that differ, the one whose total changes by the largest share of its old total.
 pub fn largest_change(before: MetricSets, after: MetricSets) -> HeightChange? {
+  claim if result is some(change) { change.is_largest(before, after) }
+  claim if result is none {
+    every change: HeightChange { not change.is_between(before, after) }
+  }
+
   var largest: HeightChange? = none
-  for source in sources(before, after) {
+  for at, source in sources(before, after) {
+    invariant if largest is some(it) {
+      it.is_between(before, after) and (rank(it.source, before, after) else 4) < at
+    }
+
+    invariant every other: HeightChange {
+      if other.is_between(before, after) and (rank(other.source, before, after) else 4) < at {
+        largest is some(it) and it.beats(other, before, after)
+      }
+    }
+
     change = measure_change(before, after, source) else continue
     if largest is some(earlier) and not change.outweighs(earlier) { continue }
+    proof shares_are_ordered(change, change, change)
+    prove every other: HeightChange {
+      if largest is some(it) and other.is_between(before, after) and not other.exceeds(it) {
+        change.exceeds(other) and not other.exceeds(change)
+      }
+    } by {
+      shares_are_ordered(change, largest else change, other)
+    }
+
     largest = change
   }
 
   largest
 }
 
+pub spec fn is_unmeasured(source: HeightSource, before: MetricSets, after: MetricSets) -> Bool {
+  (was, now) = (before.measure(source.before), after.measure(source.after))
+  rank(source, before, after) is not none
+    and before.get(source.before) != after.get(source.after)
+    and (was is none or now is none or was == now)
+}
+
 // Whether a set differs in a way that has no size, as when it's missing from one file.
 pub fn has_unmeasured_heights(before: MetricSets, after: MetricSets) -> Bool {
+  claim result == (any source: HeightSource { is_unmeasured(source, before, after) })
+
   sources(before, after).any(source => {
     before.get(source.before) != after.get(source.after)
       and measure_change(before, after, source) is none
@@ -44,6 +126,8 @@ fn measure_change(before: MetricSets, after: MetricSets, source: HeightSource) -
 
 // The shares are multiplied out, so that nothing is rounded.
 fn HeightChange.outweighs(self, other: HeightChange) -> Bool {
+  claim result == @exceeds(other)
+
   @units() * other.before.total() > other.units() * @before.total()
 }
 

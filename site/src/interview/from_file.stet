@@ -24,7 +24,15 @@ pub fn describe_font(edit answers: Answers, file: FontFile) {
   answers.old_heights = typed_heights(compared else file.font.heights)
 }
 
+pub spec fn are_written(heights: Heights, typed: TypedHeights) -> Bool {
+  typed.ascender == "{heights.ascender}"
+    and typed.descender == "{-heights.descender}"
+    and typed.line_gap == "{heights.line_gap}"
+}
+
 pub fn typed_heights(heights: Heights) -> TypedHeights {
+  claim are_written(heights, result)
+
   TypedHeights {
     ascender: "{heights.ascender}",
     descender: "{-heights.descender}",

@@ -27,6 +27,8 @@ pub data MetricSets {
 }
 
 pub fn MetricSets.get(self, set: MetricSet) -> Metrics? {
+  claim result == if set == :hhea { @hhea } else if set == :typo { @typo } else { @windows }
+
   match set {
     :hhea => @hhea
     :typo => @typo
@@ -36,6 +38,14 @@ pub fn MetricSets.get(self, set: MetricSet) -> Metrics? {
 
 // A set that's missing or totals 0 can't be measured.
 pub fn MetricSets.measure(self, set: MetricSet) -> Heights? {
+  claim (result is not none)
+    == (@get(set) is some(it) and (it.ascender != 0 or it.descender != 0 or it.line_gap > 0))
+  claim if result is some(heights) and @get(set) is some(it) {
+    heights.ascender == it.ascender.abs()
+      and heights.descender == it.descender.abs()
+      and heights.line_gap == max(0, it.line_gap)
+  }
+
   heights = (try @get(set)).heights()
   if heights.total() == 0 { none } else { heights }
 }
