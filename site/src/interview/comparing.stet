@@ -4,8 +4,10 @@ import ../opentype/font_file { FontFile }
 import ../opentype/metrics { MetricSet }
 import ../setting/font { Font, Pair }
 import ./answers { Answers, Row, Topic }
-import ./comparing_glyphs { compare_glyphs }
-import ./comparing_heights { HeightChange, has_unmeasured_heights, largest_change }
+import ./comparing_glyphs { compare_glyphs, keeps_bare_widths, keeps_vertical_advances }
+import ./comparing_heights {
+  HeightChange, HeightSource, has_unmeasured_heights, is_unmeasured, largest_change,
+}
 import ./from_file { are_written, describe_font, typed_heights }
 import ./meaning { topic_of }
 import ./spelling { spell, spell_all }
@@ -50,6 +52,13 @@ spec fn is_true(row: Row, before: Font, after: Font) -> Bool {
   any change: Change { differ_by(before, after, change) and is_written(change, row) }
 }
 
+spec fn is_something_else(before: FontFile, after: FontFile, are_pairs_listed: Bool) -> Bool {
+  compare_glyphs(before.glyphs, after.glyphs).is_unlisted
+    or before.layout_sum != after.layout_sum
+    or (before.positioning_sum != after.positioning_sum and not are_pairs_listed)
+    or (any source: HeightSource { is_unmeasured(source, before.metrics, after.metrics) })
+}
+
 // What the files can't tell, such as who the customers are, is kept from the `earlier` answers.
 pub fn compare_files(earlier: Answers, before: FontFile, after: FontFile) -> Answers {
   // A width that changed, or a character that's gone, is never overlooked.
@@ -85,6 +94,11 @@ pub fn compare_files(earlier: Answers, before: FontFile, after: FontFile) -> Ans
         and are_written(change.after, result.new_heights)
     }
   }
+
+  // No other change hides one that has no row, such as a wider ligature.
+  claim result.topics.has(:other) == is_something_else(before, after, result.topics.has(:pairs))
+  claim result.topics.has(:other) or keeps_bare_widths(before.glyphs, after.glyphs)
+  claim result.topics.has(:other) or keeps_vertical_advances(before.glyphs, after.glyphs)
 
   var answers = Answers {
     style: earlier.style,
@@ -131,7 +145,9 @@ spec fn ticks_characters(ticked: [Topic], before: Font, after: Font) -> Bool {
 fn topics(old_file: FontFile, new_file: FontFile) -> List<Topic> {
   claim ticks_characters(result, old_file.font, new_file.font)
   claim result.has(:heights) == (largest_change(old_file.metrics, new_file.metrics) is not none)
-  claim if has_unmeasured_heights(old_file.metrics, new_file.metrics) { result.has(:other) }
+  claim result.has(:other) == is_something_else(old_file, new_file, result.has(:pairs))
+  claim result.has(:other) or keeps_bare_widths(old_file.glyphs, new_file.glyphs)
+  claim result.has(:other) or keeps_vertical_advances(old_file.glyphs, new_file.glyphs)
 
   before = old_file.font
   after = new_file.font

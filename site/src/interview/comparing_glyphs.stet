@@ -7,11 +7,72 @@ pub data GlyphChanges { is_redrawn: Bool, is_unlisted: Bool }
 // One glyph's number in each file.
 data Twins { before: Int, after: Int }
 
+pub spec fn keeps_vertical_advances(before: GlyphSet, after: GlyphSet) -> Bool {
+  every char, number in before.numbers {
+    if after.numbers.get(char) is some(other) {
+      before.heights.get(number) == after.heights.get(other)
+    }
+  }
+}
+
+// The numbers of the glyphs that no character maps to, in order.
+spec fn bare(glyphs: GlyphSet) -> [Int] {
+  range_list(0, glyphs.drawings.size).filter(number => not has_char(glyphs, number))
+}
+
+spec fn has_char(glyphs: GlyphSet, number: Int) -> Bool {
+  any _, mapped in glyphs.numbers { mapped == number }
+}
+
+spec fn are_as_wide(before: GlyphSet, after: GlyphSet, found: [Int]) -> Bool {
+  found.size == bare(before).size
+    and (every at in 0..found.size {
+      before.widths.get(bare(before)[at]) == after.widths.get(found[at])
+    })
+}
+
+spec fn rises(numbers: [Int]) -> Bool {
+  every later in 0..numbers.size {
+    every earlier in 0..later { numbers[earlier] < numbers[later] }
+  }
+}
+
+// Each old glyph with no character has its own glyph in the new file, in order, that's just as
+// wide. If both files have such glyphs at the same numbers, it's the one with its number.
+pub spec fn keeps_bare_widths(before: GlyphSet, after: GlyphSet) -> Bool {
+  any found: List<Int> {
+    may_be_twins(before, after, found) and are_as_wide(before, after, found)
+  }
+}
+
+spec fn may_be_twins(before: GlyphSet, after: GlyphSet, found: [Int]) -> Bool {
+  rises(found)
+    and (if bare(before).size == bare(after).size {
+      found == bare(after) or (found == bare(before) and not is_renumbered(before, after))
+    })
+}
+
+spec fn is_renumbered(before: GlyphSet, after: GlyphSet) -> Bool {
+  any char, number in before.numbers { after.numbers.get(char) is some(other) and other != number }
+}
+
 pub fn compare_glyphs(before: GlyphSet, after: GlyphSet) -> GlyphChanges {
+  claim result.is_unlisted or keeps_bare_widths(before, after)
+  claim result.is_unlisted or keeps_vertical_advances(before, after)
+
   mapped = twins_by_char(before, after)
   var unmapped = twins_without_char(before, after, mapped)
     else return GlyphChanges { is_redrawn: before.drawings != after.drawings, is_unlisted: true }
+  spec matched = unmapped
+  spec found = matched.map(it => it.after)
   unmapped += left_behind(before, after, unmapped)
+  prove every at in 0..found.size {
+    unmapped[at].before == bare(before)[at] and unmapped[at].after == found[at]
+  }
+
+  prove if (every it in unmapped { before.widths.get(it.before) == after.widths.get(it.after) }) {
+    are_as_wide(before, after, found)
+  }
 
   GlyphChanges {
     is_redrawn: differences(before.drawings, after.drawings, mapped + unmapped) > 0,
@@ -21,10 +82,17 @@ pub fn compare_glyphs(before: GlyphSet, after: GlyphSet) -> GlyphChanges {
 }
 
 fn differences<T: Equal + Copy>(before: [T], after: [T], twins: [Twins]) -> Int {
+  claim result >= 0
+    and (result == 0) == (every it in twins { before.get(it.before) == after.get(it.after) })
+
   twins.count(it => before.get(it.before) != after.get(it.after))
 }
 
 fn twins_by_char(before: GlyphSet, after: GlyphSet) -> List<Twins> {
+  claim every char, number in before.numbers {
+    if after.numbers.get(char) is some(other) { result.has(Twins { before: number, after: other }) }
+  }
+
   var twins = List<Twins>()
   for char, number in before.numbers {
     twins.push(Twins { before: number, after: after.numbers.get(char) else continue })
@@ -37,6 +105,17 @@ fn twins_by_char(before: GlyphSet, after: GlyphSet) -> List<Twins> {
 // one under which fewer were redrawn is taken. Widths have no say, or a changed one could be
 // explained away.
 fn twins_without_char(before: GlyphSet, after: GlyphSet, mapped: [Twins]) -> List<Twins>? {
+  proved require if is_renumbered(before, after) {
+    any it in mapped { it.before != it.after }
+  }
+
+  claim if result is some(twins) {
+    twins.size == bare(before).size
+      and (every at in 0..twins.size { twins[at].before == bare(before)[at] })
+  }
+
+  claim if result is some(twins) { may_be_twins(before, after, twins.map(it => it.after)) }
+
   wanted = without_char(before)
 
   // If there are more or fewer than there were, only their drawings tell which are the old ones.
@@ -47,15 +126,27 @@ fn twins_without_char(before: GlyphSet, after: GlyphSet, mapped: [Twins]) -> Lis
     in_order = unclaimed.filter(number => drawings.has(after.drawings[number]))
   }
 
+  prove rises(in_order)
   var ways: List<List<Int>> = [in_order]
   if mapped.all(it => it.before == it.after) {
     ways.push(wanted.filter(number => number < after.drawings.size))
   }
 
+  prove every found in ways {
+    if found.size == wanted.size { may_be_twins(before, after, found) }
+  }
+
   ways
     .filter(found => found.size == wanted.size)
-    .map(found => List.filled_by(found.size, at => Twins { before: wanted[at], after: found[at] }))
+    .map(found => paired(wanted, found))
     .min_by(twins => differences(before.drawings, after.drawings, twins))
+}
+
+fn paired(wanted: [Int], found: [Int]) -> List<Twins> {
+  require wanted.size == found.size
+  claim result.map(it => it.before) == wanted and result.map(it => it.after) == found
+
+  List.filled_by(found.size, at => Twins { before: wanted[at], after: found[at] })
 }
 
 // The glyphs that have lost their characters, but are still in their places.
@@ -68,10 +159,15 @@ fn left_behind(before: GlyphSet, after: GlyphSet, unmapped: [Twins]) -> List<Twi
 }
 
 fn without_char(glyphs: GlyphSet) -> List<Int> {
+  claim result == bare(glyphs) and rises(result)
+
   all_but(glyphs, glyphs.numbers.values().map(number => Int(number)))
 }
 
 fn all_but(glyphs: GlyphSet, numbers: [Int]) -> List<Int> {
+  claim result == range_list(0, glyphs.drawings.size).filter(number => not numbers.has(number))
+  claim rises(result)
+
   left_out = Set.of(numbers)
   List.filled_by(glyphs.drawings.size, number => number).filter(number => not left_out.has(number))
 }
