@@ -59,6 +59,15 @@ pub fn assess(answers: Answers, old_font: Font? = none) -> Assessment {
       and (every entry in found.entries { is_given(answers, entry) })
   }
 
+  // The new version differs from the old file only where she says that it does.
+  claim if old_font is some(font) and result.verdict is not none {
+    keeps_other_widths(result.release, font, answers)
+  }
+
+  claim if old_font is some(font) and result.verdict is not none {
+    keeps_other_pairs(result.release, font, answers)
+  }
+
   // Whatever she types, the old version has the widths and pairs that were read from its file.
   claim if old_font is some(font) and result.verdict is not none {
     every char: Char {
@@ -90,6 +99,22 @@ pub fn assess(answers: Answers, old_font: Font? = none) -> Assessment {
   }
 
   Assessment { release, survey, problems: reading.problems, verdict }
+}
+
+pub spec fn keeps_other_widths(release: Release, font: Font, answers: Answers) -> Bool {
+  every char: Char {
+    release.after.widths.get(char) == font.widths.get(char)
+      or (any change: Change { is_given(answers, change) and change.is_about_char(char) })
+  }
+}
+
+pub spec fn keeps_other_pairs(release: Release, font: Font, answers: Answers) -> Bool {
+  every pair: Pair {
+    if release.after.widths.has(pair.left) and release.after.widths.has(pair.right) {
+      release.after.kerning.get(pair) == font.kerning.get(pair)
+        or (any change: Change { is_given(answers, change) and change.is_about_pair(pair) })
+    }
+  }
 }
 
 // An accent that's typed apart from its letter is set as the accented letter.

@@ -1,0 +1,160 @@
+// Follows a comparison through the form, which holds only text, to the versions that are judged.
+import ../advice/release { Change, Release }
+import ../opentype/font_file { FontFile }
+import ../setting/font { Font, Pair }
+import ./answers { Answers, Row }
+import ./assessment { assess, keeps_other_pairs, keeps_other_widths }
+import ./comparing { compare_files, differ_by, has_both, is_written }
+import ./comparing_heights { HeightChange }
+import ./from_file { are_written }
+import ./meaning { heights_say, is_given, row_says }
+import ./spelling { read_char, read_units, spell }
+
+// This rests on Unicode's tables, so it isn't proved. A test in spelling.stet tries every
+// character.
+spec fn characters_read_back() -> Bool {
+  every char: Char { read_char(spell(char)) == char }
+}
+
+proof fn units_read_back(units: Int) {
+  require -65_535 <= units <= 65_535
+  claim read_units("{units}") == units
+}
+
+proof fn row_reads_back(change: Change, row: Row) {
+  require characters_read_back()
+  claim if is_written(change, row) { row_says(row, change) and not row.is_blank() }
+
+  match change {
+    :width(_, was, now) => {
+      units_read_back(was)
+      units_read_back(now)
+    }
+    :spacing(_, was, now) => {
+      units_read_back(was)
+      units_read_back(now)
+    }
+    :removal(_, was) => units_read_back(was)
+    else => {}
+  }
+}
+
+proof fn gives_the_differences(
+  earlier: Answers,
+  before: FontFile,
+  after: FontFile,
+  answers: Answers,
+) {
+  require characters_read_back()
+  require identical(compare_files(earlier, before, after), answers)
+  claim every change: Change {
+    if change is not :heights(_, _) | :unmeasured {
+      is_given(answers, change) == differ_by(before.font, after.font, change)
+    }
+  }
+
+  prove every row in answers.rows {
+    every change: Change {
+      if is_written(change, row) { row_says(row, change) and not row.is_blank() }
+    }
+  } by {
+    row_reads_back(change, row)
+  }
+}
+
+spec fn holds_the_differences(
+  answers: Answers,
+  release: Release,
+  before: Font,
+  after: Font,
+) -> Bool {
+  (every change: Change {
+    if is_given(answers, change) { release.holds(change) }
+  })
+    and (every change: Change {
+      if change is not :heights(_, _) | :unmeasured {
+        is_given(answers, change) == differ_by(before, after, change)
+      }
+    })
+}
+
+proof fn rebuilds_widths(answers: Answers, release: Release, before: Font, after: Font) {
+  require holds_the_differences(answers, release, before, after)
+  require keeps_other_widths(release, before, answers)
+  claim every char, _ in before.widths { release.after.widths.get(char) == after.widths.get(char) }
+
+  prove every char, width in before.widths {
+    if after.widths.get(char) is some(now) {
+      now == width or is_given(answers, :width(char, width, now))
+    } else {
+      is_given(answers, :removal(char, width))
+    }
+  }
+}
+
+proof fn rebuilds_pairs(answers: Answers, release: Release, before: Font, after: Font) {
+  require holds_the_differences(answers, release, before, after)
+  require keeps_other_pairs(release, before, answers)
+  require every char, _ in before.widths {
+    release.after.widths.get(char) == after.widths.get(char)
+  }
+
+  claim every pair: Pair {
+    if has_both(before, pair) and has_both(after, pair) {
+      release.after.kern(pair.left, pair.right) == after.kern(pair.left, pair.right)
+    }
+  }
+
+  prove every pair: Pair {
+    (was, now) = (before.kern(pair.left, pair.right), after.kern(pair.left, pair.right))
+    if has_both(before, pair) and has_both(after, pair) {
+      was == now or is_given(answers, :spacing(pair, was, now))
+    }
+  }
+}
+
+// The harm to rule out: advice and examples that are about some other font than the new file.
+pub proof fn judges_the_new_file(
+  earlier: Answers,
+  before: FontFile,
+  after: FontFile,
+  answers: Answers,
+  release: Release,
+) {
+  require characters_read_back()
+  require identical(compare_files(earlier, before, after), answers)
+  require assess(answers, before.font).verdict is not none
+  require identical(assess(answers, before.font).release, release)
+  claim every char, _ in before.font.widths {
+    release.after.widths.get(char) == after.font.widths.get(char)
+  }
+
+  claim every pair: Pair {
+    if has_both(before.font, pair) and has_both(after.font, pair) {
+      release.after.kern(pair.left, pair.right) == after.font.kern(pair.left, pair.right)
+    }
+  }
+
+  claim if answers.topics.has(:heights) {
+    any change: HeightChange {
+      change.is_largest(before.metrics, after.metrics)
+        and release.before.heights == change.before
+        and release.after.heights == change.after
+    }
+  }
+
+  gives_the_differences(earlier, before, after, answers)
+  rebuilds_widths(answers, release, before.font, after.font)
+  rebuilds_pairs(answers, release, before.font, after.font)
+  prove every units in -65_535..=65_535 { read_units("{units}") == units } by {
+    units_read_back(units)
+  }
+
+  prove every change: HeightChange {
+    if answers.topics.has(:heights)
+        and are_written(change.before, answers.old_heights)
+        and are_written(change.after, answers.new_heights) {
+      is_given(answers, :heights(change.before, change.after))
+    }
+  }
+}
