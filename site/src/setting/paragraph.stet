@@ -9,11 +9,42 @@ pub type Paragraph { pub readonly chars: List<Char>, pub readonly words: List<Wo
     every earlier in 0..later { @words[earlier].end <= @words[later].start }
   }
 
-// Each run of spaces, tabs and newlines becomes one space. A word ends at a space, or after a dash.
+// Each run of spaces, tabs and newlines becomes one space.
 pub fn Paragraph.new(text: Str) -> Paragraph {
-  chars = chars_of(text.words().list().join(" "))
+  cut_into_words(chars_of(text.words().list().join(" ")))
+}
+
+// A line may end before a space, or after a dash that no dash or digit follows.
+pub spec fn may_break_after(chars: [Char], at: Int) -> Bool {
+  char = chars.get(at) else return false
+  next = chars.get(at + 1) else ' '
+  char != ' '
+    and (next == ' ' or (char is '-' | '–' | '—' and next is not '-' | '–' | '—' | '0'..='9'))
+}
+
+pub spec fn is_whole_word(word: Word, chars: [Char]) -> Bool {
+  word.end <= chars.size
+    and (every at in word.start..word.end {
+      chars[at] != ' ' and may_break_after(chars, at) == (at == word.end - 1)
+    })
+}
+
+pub fn cut_into_words(take chars: List<Char>) -> Paragraph {
+  claim result.chars == chars
+  claim every word in result.words { is_whole_word(word, result.chars) }
+  claim every at in 0..result.chars.size {
+    result.chars[at] == ' ' or (any word in result.words { word.start <= at < word.end })
+  }
+
   var words = List<Word>(), start = 0
   for at, char in chars {
+    invariant 0 <= start <= at
+    invariant every word in words { word.end <= start and is_whole_word(word, chars) }
+    invariant every open in start..at { chars[open] != ' ' and not may_break_after(chars, open) }
+    invariant every done in 0..start {
+      chars[done] == ' ' or (any word in words { word.start <= done < word.end })
+    }
+
     if char == ' ' {
       start = at + 1
     } else if ends_word(char, chars.get(at + 1) else ' ') {
