@@ -1,8 +1,9 @@
 // Finds the examples for the release notes. The searches only propose, and `check` decides.
+import unicode
 import ../setting/font { Font }
 import ../setting/lines { Line, set_lines }
 import ../setting/measuring { measure_chars }
-import ../setting/paragraph { Paragraph, text_of }
+import ../setting/paragraph { Paragraph, cut_into_words }
 import ./release { Change, Release }
 import ./survey { Column, Survey, Trial, measure, set_in }
 
@@ -87,7 +88,7 @@ fn phrases(release: Release, survey: Survey) -> List<Paragraph> {
     .flat_map(trial => phrases_in(trial.paragraph))
     .filter(phrase => phrase.chars.all(char => release.after.has(char)))
 
-  var found = release.changes.flat_map(test_strings)
+  var found = release.changes.flat_map(change => test_strings(release, change))
   if quoted.max_by(phrase => growth(release, phrase).abs()) is some(best) { found.insert(0, best) }
   found
 }
@@ -102,10 +103,21 @@ fn phrases_in(paragraph: Paragraph) -> List<Paragraph> {
 }
 
 // There are two lengths, since a change to the space could cancel out in either one.
-fn test_strings(change: Change) -> List<Paragraph> {
-  word = text_of(change.chars().filter(char => char != ' '))
-  [Paragraph("{word} {word}"), Paragraph("{word}{word} {word}")]
+fn test_strings(release: Release, change: Change) -> List<Paragraph> {
+  word = test_word(release, change)
+  if word.is_empty() { return [] }
+  [two_words(word, word), two_words(word + word, word)]
 }
+
+// A changed space needs a letter on each side of it.
+fn test_word(release: Release, change: Change) -> List<Char> {
+  if change.chars() != [' '] { return change.chars().filter(char => not char.is_space()) }
+
+  letter = release.after.widths.keys().first_where(char => unicode.is_letter(char)) else return []
+  [letter]
+}
+
+fn two_words(first: [Char], second: [Char]) -> Paragraph { cut_into_words(first + [' '] + second) }
 
 // A frame that's `depth` units deep holds a different number of lines in each version.
 pub data PageBreak { depth: Int, before: Int, after: Int }

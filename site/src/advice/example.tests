@@ -81,3 +81,9 @@ test "a page breaks elsewhere when the line height changes, however little" {
   expect find_page_break(shorter) == PageBreak { depth: 40_000, before: 33, after: 40 }
   expect find_page_break(Release(small_font(), [])) is none
 }
+
+// A font of capitals only, or of another script, can set none of the samples.
+test "a changed space gets an example even if no sample can be set" {
+  expect shown(example([:width(' ', 250, 260)], "α β")) == "a a → a/a"
+  expect shown(example([:removal(' ', 250)], each("α β", "b b"))) == "a a → a/a"
+}
