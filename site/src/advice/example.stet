@@ -1,11 +1,11 @@
 // Finds the examples for the release notes. The searches only propose, and `check` decides.
 import unicode
-import ../setting/font { Font }
+import ../setting/font { Font, Pair }
 import ../setting/lines { Line, set_lines }
-import ../setting/measuring { measure_chars }
-import ../setting/paragraph { Paragraph, cut_into_words }
+import ../setting/measuring { measure_chars, run_width, words_width }
+import ../setting/paragraph { Paragraph, cut_into_words, may_break_after }
 import ./release { Change, Release }
-import ./survey { Column, Survey, Trial, measure, set_in }
+import ./survey { Column, Survey, Trial, measure, points, set_in, type_size }
 
 const frame_lines = 40
 
@@ -26,10 +26,34 @@ pub spec fn Example.is_true_of(self, release: Release) -> Bool {
     and @after == set_lines(release.after, @text, room)
 }
 
+// No line ends at it, or just after it.
+spec fn is_plain(char: Char) -> Bool { not char.is_space() and char is not '-' | '–' | '—' }
+
+spec fn step(font: Font, left: Char, right: Char) -> Int {
+  font.kern(left, right) + font.advance(right)
+}
+
+// A run of its character or its pair, as in "eeee" or "ToTo", takes other room than it did.
+pub spec fn shows_in_a_run(change: Change, release: Release) -> Bool {
+  (before, after) = (release.before, release.after)
+  match change {
+    :width(char, _, _) | :removal(char, _) =>
+      is_plain(char) and step(before, char, char) != step(after, char, char)
+    :spacing(Pair { left, right }, _, _) => is_plain(left)
+      and is_plain(right)
+      and step(before, left, right) + step(before, right, left)
+        != step(after, left, right) + step(after, right, left)
+    :heights(_, _) | :unmeasured => false
+  }
+}
+
 // `is_known` says whether the page has a character's true width and pairs. An example in a column
 // needs them all. One in a snug frame depends only on the changes, so it holds whatever they are.
 pub fn find_example(release: Release, survey: Survey, is_known: fn(Char) -> Bool) -> Example? {
   claim if result is some(example) { example.is_true_of(release) }
+  claim every change in release.changes {
+    if shows_in_a_run(change, release) { result is not none }
+  }
 
   for trial in survey.trials {
     if trial.is_private or not trial.paragraph.chars.all(is_known) { continue }
@@ -43,16 +67,43 @@ pub fn find_example(release: Release, survey: Survey, is_known: fn(Char) -> Bool
   none
 }
 
+spec fn is_two_words(text: Paragraph) -> Bool {
+  text.words.size == 2 and text.words[0].start == 0 and text.words[1].end == text.chars.size
+}
+
+spec fn whole_width(font: Font, text: Paragraph) -> Int {
+  run_width(font, text.chars, 0, text.chars.size)
+}
+
+// A frame that just holds two words in one version can't hold them in the other.
+spec fn must_break(release: Release, text: Paragraph) -> Bool {
+  is_two_words(text) and whole_width(release.before, text) != whole_width(release.after, text)
+}
+
 fn check(release: Release, text: Paragraph, frame: Frame) -> Example? {
+  claim if frame == :snug and must_break(release, text) { result is not none }
   claim if result is some(example) { example.is_true_of(release) }
 
   room = frame_measure(release, text, frame)
   before = set_lines(release.before, text, room)
   after = set_lines(release.after, text, room)
+  prove if is_two_words(text) {
+    (before[0].last == 1) == (words_width(release.before, text, 0, 1) <= room)
+  }
+
+  prove if is_two_words(text) {
+    (after[0].last == 1) == (words_width(release.after, text, 0, 1) <= room)
+  }
+
   if before == after { none } else { Example { text, frame, before, after } }
 }
 
 fn frame_measure(release: Release, text: Paragraph, frame: Frame) -> Int {
+  claim match frame {
+    :column(column) => result == points(column) * release.before.em / type_size
+    :snug => result == min(whole_width(release.before, text), whole_width(release.after, text))
+  }
+
   match frame {
     :column(column) => measure(release.before, column)
     :snug => min(length(release.before, text), length(release.after, text))
@@ -60,11 +111,15 @@ fn frame_measure(release: Release, text: Paragraph, frame: Frame) -> Int {
 }
 
 fn length(font: Font, text: Paragraph) -> Int {
+  claim result == whole_width(font, text)
+
   measure_chars(font, text.chars).last()?.right else 0
 }
 
 // How many units longer the text is in the new version, on one line.
 pub fn growth(release: Release, text: Paragraph) -> Int {
+  claim result == whole_width(release.after, text) - whole_width(release.before, text)
+
   length(release.after, text) - length(release.before, text)
 }
 
@@ -83,6 +138,12 @@ fn line_after(lines: [Line], at: Int) -> Line { lines[min(at + 1, lines.size - 1
 // The phrase of the samples that changes most, and then some that are made for the purpose.
 // A removed character loses pairs that the page may not know, so it's never quoted inside a word.
 fn phrases(release: Release, survey: Survey) -> List<Paragraph> {
+  claim every change in release.changes {
+    if shows_in_a_run(change, release) {
+      any text in result { must_break(release, text) }
+    }
+  }
+
   quoted = survey.trials
     .filter(trial => not trial.is_private)
     .flat_map(trial => phrases_in(trial.paragraph))
@@ -104,20 +165,75 @@ fn phrases_in(paragraph: Paragraph) -> List<Paragraph> {
 
 // There are two lengths, since a change to the space could cancel out in either one.
 fn test_strings(release: Release, change: Change) -> List<Paragraph> {
+  claim if shows_in_a_run(change, release) {
+    any text in result { must_break(release, text) }
+  }
+
   word = test_word(release, change)
   if word.is_empty() { return [] }
-  [two_words(word, word), two_words(word + word, word)]
+  (short, long) = (two_words(word, word), two_words(word + word, word))
+  proof one_more_word(release.before, word, short.chars, long.chars)
+  proof one_more_word(release.after, word, short.chars, long.chars)
+  prove if shows_in_a_run(change, release) {
+    must_break(release, short) or must_break(release, long)
+  }
+
+  [short, long]
+}
+
+proof fn one_more_word(font: Font, word: [Char], short: [Char], long: [Char]) {
+  require short == word + [' '] + word and long == word + word + [' '] + word
+
+  spec more = run_width(font, long, 0, long.size) - run_width(font, short, 0, short.size)
+  claim if word is [char] { more == step(font, char, char) }
+  claim if word is [left, right] { more == step(font, left, right) + step(font, right, left) }
 }
 
 // A changed space needs a letter on each side of it.
 fn test_word(release: Release, change: Change) -> List<Char> {
+  claim if shows_in_a_run(change, release) { result == change.chars() }
+
   if change.chars() != [' '] { return change.chars().filter(char => not char.is_space()) }
 
   letter = release.after.widths.keys().first_where(char => unicode.is_letter(char)) else return []
   [letter]
 }
 
-fn two_words(first: [Char], second: [Char]) -> Paragraph { cut_into_words(first + [' '] + second) }
+fn two_words(first: [Char], second: [Char]) -> Paragraph {
+  spec are_plain = (every char in first { is_plain(char) })
+    and (every char in second { is_plain(char) })
+    and not first.is_empty()
+    and not second.is_empty()
+  claim result.chars == first + [' '] + second
+  claim if are_plain { is_two_words(result) }
+
+  text = cut_into_words(first + [' '] + second)
+  prove if are_plain {
+    every at in 0..text.chars.size {
+      if at == first.size { text.chars[at] == ' ' } else { is_plain(text.chars[at]) }
+    }
+  }
+
+  prove if are_plain {
+    every word in text.words {
+      may_break_after(text.chars, word.end - 1)
+        and (word.end == first.size or word.end == text.chars.size)
+    }
+  }
+
+  prove if are_plain and text.words.size > 2 {
+    text.words[0].end < text.words[1].end < text.words[2].end
+  }
+
+  prove if are_plain { text.words.size <= 2 }
+  prove if are_plain {
+    text.chars[0] != ' '
+      and text.chars[text.chars.size - 1] != ' '
+      and text.chars[first.size] == ' '
+  }
+
+  text
+}
 
 // A frame that's `depth` units deep holds a different number of lines in each version.
 pub data PageBreak { depth: Int, before: Int, after: Int }
@@ -128,6 +244,12 @@ pub fn find_page_break(release: Release) -> PageBreak? {
       and holds(found.depth, found.before, release.before)
       and holds(found.depth, found.after, release.after)
   }
+
+  // There's one whenever lines are taller or shorter, however little.
+  claim (result is not none)
+    == (release.before.heights.total() != release.after.heights.total()
+      and release.before.heights.total() > 0
+      and release.after.heights.total() > 0)
 
   (before, after) = (release.before.heights.total(), release.after.heights.total())
   if before == after or min(before, after) == 0 { return none }
