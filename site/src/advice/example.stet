@@ -55,6 +55,14 @@ pub fn find_example(release: Release, survey: Survey, is_known: fn(Char) -> Bool
     if shows_in_a_run(change, release) { result is not none }
   }
 
+  claim if result is some(example) and example.frame != :snug {
+    any trial in survey.trials {
+      not trial.is_private
+        and not trial.paragraph.chars.is_empty()
+        and (every char in trial.paragraph.chars { is_known(char) })
+    }
+  }
+
   for trial in survey.trials {
     if trial.is_private or not trial.paragraph.chars.all(is_known) { continue }
     if excerpt(release, trial) is some(example) { return example }
@@ -125,6 +133,10 @@ pub fn growth(release: Release, text: Paragraph) -> Int {
 
 // The first line of a sample that ends somewhere new, and the line after it.
 fn excerpt(release: Release, trial: Trial) -> Example? {
+  claim if result is some(example) {
+    example.is_true_of(release) and not trial.paragraph.chars.is_empty()
+  }
+
   column = trial.telling_column()
   before = set_in(release.before, trial.paragraph, column)
   after = set_in(release.after, trial.paragraph, column)

@@ -1,17 +1,87 @@
 // Drafts the release notes, as plain text for the font's customers.
-import ../advice/example { Example, PageBreak, find_page_break, growth }
+import ../advice/example {
+  Example, PageBreak, find_example, find_page_break, growth, shows_in_a_run,
+}
 import ../advice/release { Change, Release }
-import ../advice/survey { points, type_size }
+import ../advice/survey { Survey, points, type_size }
 import ../advice/verdict { Advice }
 import ../interview/answers { Answers }
 import ../interview/spelling { signed, spell, spell_all }
+import ../opentype/kerning { is_kerning_read }
 import ../setting/font { Heights }
 import ../setting/lines { Line }
 import ./names { Names, names }
 
 const most_listed = 12
 
-pub fn draft(answers: Answers, release: Release, advice: Advice, example: Example?) -> Text {
+pub data Notes { text: Text, example: Example? }
+
+// `has_file` says whether the old version's measurements come from its file.
+pub fn write_notes(
+  answers: Answers,
+  release: Release,
+  survey: Survey,
+  advice: Advice,
+  has_file: Bool,
+) -> Notes {
+  // The example that's printed is one that was checked against this release.
+  claim result.text.bytes.ends_with(examples(result.example, release, names(answers, advice)))
+  claim if result.example is some(found) { found.is_true_of(release) }
+  claim every change in release.changes {
+    if shows_in_a_run(change, release) { result.example is not none }
+  }
+
+  // Customers are never shown a column that was set in stand-in widths.
+  claim if result.example is some(found) { has_file or found.frame == :snug }
+
+  example = find_example(release, survey, char => has_file and is_kerning_read(char))
+  Notes { text: draft(answers, release, advice, example), example }
+}
+
+// What the notes have to end with.
+spec fn examples(example: Example?, release: Release, called: Names) -> [u8] {
+  lines = if example is some(found) {
+    "\n\n".bytes + both_settings(found, release, called)
+  } else {
+    "".bytes
+  }
+
+  pages = if find_page_break(release) is some(found) {
+    "\n\n".bytes + both_counts(found, called)
+  } else {
+    "".bytes
+  }
+
+  lines + pages
+}
+
+spec fn both_settings(example: Example, release: Release, called: Names) -> [u8] {
+  "Example\n{describe_frame(example, release)}, without hyphenation or ligatures:\n\n".bytes
+    + "{called.before}\n".bytes
+    + setting(example, example.before)
+    + "\n\n{called.after}\n".bytes
+    + setting(example, example.after)
+}
+
+spec fn setting(example: Example, lines: [Line]) -> [u8] {
+  last = lines.last() else return []
+  printed = "    {example.text.quote(last.first, last.last)}".bytes
+  if lines.size == 1 {
+    printed
+  } else {
+    setting(example, lines[..lines.size - 1]) + "\n".bytes + printed
+  }
+}
+
+spec fn both_counts(found: PageBreak, called: Names) -> [u8] {
+  "Example of a page break\nWhere the font sets the line spacing, a frame that holds ".bytes
+    + "{found.before} lines of {called.before} can hold {found.after} of {called.after}.".bytes
+}
+
+fn draft(answers: Answers, release: Release, advice: Advice, example: Example?) -> Text {
+  proved require if example is some(found) { found.is_true_of(release) }
+  claim result.bytes.ends_with(examples(example, release, names(answers, advice)))
+
   called = names(answers, advice)
   var parts: List<Text> = [called.after, opening(advice, called), what_changed(answers, release)]
   if example is some(found) { parts.push(line_break(found, release, called)) }
@@ -90,6 +160,8 @@ fn height_changes(before: Heights, after: Heights) -> List<Text> {
 }
 
 fn line_break(example: Example, release: Release, called: Names) -> Text {
+  claim result.bytes == both_settings(example, release, called)
+
   """
     Example
     {describe_frame(example, release)}, without hyphenation or ligatures:
@@ -103,6 +175,14 @@ fn line_break(example: Example, release: Release, called: Names) -> Text {
 }
 
 fn describe_frame(example: Example, release: Release) -> Text {
+  spec more = growth(release, example.text)
+  claim match example.frame {
+    :column(column) => result.starts_with("At {type_size} pt in a {points(column)} pt column")
+    :snug => result.starts_with(
+      "These words are {more.abs().with_noun("unit", "units")} {if more > 0 { "longer" } else { "shorter" }}"
+    )
+  }
+
   if example.frame is :column(column) {
     return "At {type_size} pt in a {points(column)} pt column, flush left"
   }
@@ -115,6 +195,8 @@ fn describe_frame(example: Example, release: Release) -> Text {
 }
 
 fn indented(example: Example, lines: [Line]) -> Text {
+  claim result.bytes == setting(example, lines)
+
   lines.map(line => "    {example.text.quote(line.first, line.last)}").join("\n")
 }
 

@@ -1,13 +1,12 @@
-import ../advice/example { find_example }
 import ../advice/survey { Sample, Survey }
 import ../setting/fixtures { small_font }
 import ../setting/font { Pair }
 
 fn notes(advice: Advice, changes: [Change], text: Str = "", is_exact: Bool = false) -> Text {
   release = Release(small_font(), changes)
-  example =
-    find_example(release, Survey(release, [Sample { title: "Sample", text }]), _ => is_exact)
-  draft(Answers { topics: [:shapes], family: "Quay", redrawn: "a b" }, release, advice, example)
+  answers = Answers { topics: [:shapes], family: "Quay", redrawn: "a b" }
+  survey = Survey(release, [Sample { title: "Sample", text }])
+  write_notes(answers, release, survey, advice, is_exact).text
 }
 
 test "a quiet fix has no warning and no example" {

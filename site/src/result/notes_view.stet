@@ -2,35 +2,29 @@
 import browser
 import icons { Icon }
 import widgets/toasts
-import ../advice/example { find_example }
 import ../advice/verdict { Advice }
 import ../notes/names { is_reused, suggestion }
-import ../notes/notes { draft }
-import ../opentype/kerning { is_kerning_read }
+import ../notes/notes { write_notes }
 import ../state
 
 pub view NotesView(advice: Advice) {
   live has_file = state.old_file is not none
-  live example = find_example(
-    state.assessment.release,
-    state.assessment.survey,
-    char => @has_file and is_kerning_read(char),
-  )
-  live text = draft(state.answers, state.assessment.release, advice, @example)
+  live draft =
+    write_notes(state.answers, state.assessment.release, state.assessment.survey, advice, @has_file)
 
   <section class="sheet notes">
     <div class="stack">
       <h2>"Release notes"</h2>
       <NameField advice={advice}/>
       <div class="row">
-        <button class="primary" on.click={copy_notes(@text)}>
+        <button class="primary" on.click={copy_notes(@draft.text)}>
           <Icon name={icons.clipboard}/>"Copy"
         </button>
-        <button on.click={Files.download(File([@text], "release-notes.txt"))}>
+        <button on.click={Files.download(File([@draft.text], "release-notes.txt"))}>
           <Icon name={icons.download}/>"Download"
         </button>
       </div>
-      if @example is some(example) and example.frame == :snug {
+      if @draft.example is some(example) and example.frame == :snug {
         <p class="hint">
           "The example rests only on the measurements that you gave, so it holds in your real font."
           if not @has_file {
@@ -39,7 +33,7 @@ pub view NotesView(advice: Advice) {
         </p>
       }
     </div>
-    <pre class="draft">{@text}</pre>
+    <pre class="draft">{@draft.text}</pre>
   </section>
 }
 

@@ -65,16 +65,26 @@ fn is_dash(char: Char) -> Bool { char is '-' | '–' | '—' }
 
 // The words from `first` to `last`, with the spaces between them.
 pub fn Paragraph.quote(self, first: Int, last: Int) -> Text {
+  claim spells(result, @chars[@words[first].start..@words[last].end])
+
   text_of(@chars[@words[first].start..@words[last].end])
 }
 
+pub spec fn spells(text: Str, chars: [Char]) -> Bool {
+  utf8_chars(text) == chars.map(char => Int(char))
+}
+
 pub fn chars_of(text: Str) -> List<Char> {
+  claim spells(text, result)
+
   var chars = List<Char>()
   for char in text.chars { chars.push(char) }
   chars
 }
 
 pub fn text_of(chars: [Char]) -> Text {
+  claim spells(result, chars)
+
   var text = ""
   for char in chars { text.push_char(char) }
   text
