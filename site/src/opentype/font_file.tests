@@ -1,5 +1,7 @@
 import ../setting/font { Heights }
 import ./made_fonts { file_of, quay, quay_with, words }
+import ./metrics { Metrics }
+import ./real_fonts { by_harfbuzz, real_font }
 
 test "a font's name, version, widths and heights are read" {
   file = read_font_file(file_of(quay(e_width: 444)))
@@ -42,4 +44,35 @@ test "damage never causes a panic" (damage: List<(u16, u8)>) {
   var file = file_of(quay())
   for (at, byte) in damage { file[at % file.size] = byte }
   _ = read_font_file(file) catch _ { return }
+}
+
+fn expect_as_in_harfbuzz(file_name: Str) {
+  font = read_font_file(real_font(file_name)).font
+  expected = by_harfbuzz(file_name)
+  expect expected.widths.size == 113 and expected.kerning.size > 200
+  expect (font.widths.size, font.kerning.size) == (expected.widths.size, expected.kerning.size)
+  for char, width in expected.widths { expect font.has(char) and font.advance(char) == width }
+  for pair, units in expected.kerning { expect font.kern(pair.left, pair.right) == units }
+}
+
+test "a real font's widths and pairs are those that HarfBuzz sets" {
+  expect_as_in_harfbuzz(each("harbor.ttf", "wharf.otf", "wharf-heavier.otf"))
+}
+
+test "a real .ttf's name, heights and glyphs are read" {
+  file = read_font_file(real_font("harbor.ttf"))
+  expect (file.family, file.version, file.font.em) == ("Harbor Test", "2.370", 2048)
+  expect file.glyphs.widths.size == 143
+  expect file.metrics == MetricSets {
+    hhea: Metrics { ascender: 1901, descender: -483, line_gap: 0 },
+    typo: Metrics { ascender: 1556, descender: -492, line_gap: 410 },
+    windows: Metrics { ascender: 1901, descender: 483, line_gap: 0 },
+  }
+}
+
+test "an .otf's name, heights and glyphs are read" {
+  file = read_font_file(real_font("wharf.otf"))
+  expect (file.family, file.version, file.font.em) == ("Wharf Test", "4.005", 1000)
+  expect file.glyphs.widths.size == 187
+  expect file.font.heights == Heights { ascender: 1036, descender: 335, line_gap: 0 }
 }
