@@ -3,6 +3,7 @@ import ../opentype/designs { Design, Drawing, serif }
 import ../opentype/font_file { read_font_file }
 import ../opentype/made_fonts { file_of, glyph, quay, quay_with, words }
 import ../opentype/metrics { MetricSets, Metrics }
+import ../opentype/real_fonts { real_font, tables_of }
 import ../setting/fixtures { small_font }
 import ../setting/font { Pair }
 import ./assessment { assess }
@@ -367,4 +368,30 @@ test "a pair that can't be listed is something else" {
   var design = serif()
   design.more_tables["kern"] = kern_table(96, glyph('V'))
   expect answers_for(serif(), design).topics == [:other]
+}
+
+test "in a real font, any wider glyph takes room, and a moved one doesn't" {
+  set_time_limit(120s)
+  name = each("harbor.ttf", "wharf.otf")
+
+  // Reading its kerning would take most of the time.
+  var tables = tables_of(name)
+  tables.swap_remove("GPOS")
+  before = read_font_file(file_of(tables))
+  for number in 0..Int(tables["hhea"].be16(34) else panic("no count of widths")) {
+    var wider = copy tables, moved = copy tables
+    wider["hmtx"][4 * number + 1] +%= 1
+    moved["hmtx"][4 * number + 3] +%= 1
+    topic: Topic = if before.glyphs.numbers.values().has(u16(number)) { :widths } else { :other }
+    expect compare_files(Answers {}, before, read_font_file(file_of(wider))).topics == [topic]
+    expect compare_files(Answers {}, before, read_font_file(file_of(moved))).topics == [:shapes]
+  }
+}
+
+test "a real font whose outlines alone differ has only new shapes" {
+  (name, tag) = each(("harbor.ttf", "glyf"), ("wharf.otf", "CFF "))
+  var tables = tables_of(name)
+  expect topics_for(file_of(tables), real_font(name)) == []
+  tables[tag][5000] +%= 1
+  expect topics_for(file_of(tables), real_font(name)) == [:shapes]
 }

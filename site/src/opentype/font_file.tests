@@ -1,7 +1,7 @@
 import ../setting/font { Heights }
 import ./made_fonts { file_of, quay, quay_with, words }
 import ./metrics { Metrics }
-import ./real_fonts { by_harfbuzz, real_font }
+import ./real_fonts { by_harfbuzz, real_font, tables_of }
 
 test "a font's name, version, widths and heights are read" {
   file = read_font_file(file_of(quay(e_width: 444)))
@@ -75,4 +75,19 @@ test "an .otf's name, heights and glyphs are read" {
   expect (file.family, file.version, file.font.em) == ("Wharf Test", "4.005", 1000)
   expect file.glyphs.widths.size == 187
   expect file.font.heights == Heights { ascender: 1036, descender: 335, line_gap: 0 }
+}
+
+test "damage to a real font's tables never causes a panic" (
+  is_otf: Bool,
+  damage: List<(u8, u16, u8)>,
+) {
+  set_time_limit(120s)
+  var tables = tables_of(if is_otf { "wharf.otf" } else { "harbor.ttf" })
+  tags = tables.keys()
+  for (choice, at, byte) in damage {
+    edit bytes = tables[tags[choice % tags.size]]
+    bytes[at % bytes.size] = byte
+  }
+
+  _ = read_font_file(file_of(tables)) catch _ { return }
 }

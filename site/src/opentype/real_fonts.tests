@@ -8,6 +8,18 @@ pub fn real_font(name: Str) -> List<u8> {
   panic("no such file")
 }
 
+// For a test to edit, and put together again by `file_of`.
+pub fn tables_of(name: Str) -> Map<Text, List<u8>> {
+  file = real_font(name)
+  var tables = Map<Text, List<u8>>()
+  for record in file[12..12 + 16 * Int(file[5])].chunks(16) {
+    (some(start), some(size)) = (record.be32(8), record.be32(12)) else panic("a short record")
+    tables[record[..4].utf8_lossy()] = file[start..start + size]
+  }
+
+  tables
+}
+
 pub data Measured { widths: Map<Char, Int> = Map(), kerning: Map<Pair, Int> = Map() }
 
 pub fn by_harfbuzz(name: Str) -> Measured {

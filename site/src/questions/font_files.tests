@@ -2,6 +2,8 @@ import test_tabs { BrowserTab, css, open_tab }
 import ../driving { begin }
 import ../opentype/designs { Design, Drawing, serif }
 import ../opentype/made_fonts { file_of, quay, quay_with, words }
+import ../opentype/real_fonts { Measured, by_harfbuzz, real_font }
+import ../setting/font { Pair }
 
 with test_tabs
 
@@ -281,4 +283,48 @@ test "what an earlier page saved still opens, but its file has to be read again 
   choose(tab, "New file", file_of(quay(last_char: 'z')))
   tab.click("Replace them")
   expect ticks(tab) == ["Removed characters"]
+}
+
+// Sets text without any of the page's code. It has to be text that breaks only at spaces.
+fn typeset(text: Str, font: Measured, measure: Int) -> List<Text> {
+  var lines = List<Text>()
+  for word in text.words() {
+    if lines.last() is some(line) and width_of("{line} {word}", font) <= measure {
+      lines[lines.size - 1].add(" {word}")
+    } else {
+      lines.push(word)
+    }
+  }
+
+  lines
+}
+
+fn width_of(text: Str, font: Measured) -> Int {
+  var width = 0, previous: Char? = none
+  for right in text.chars {
+    width += font.widths[right]
+    if previous is some(left) { width += font.kerning.get(Pair { left, right }) else 0 }
+    previous = right
+  }
+
+  width
+}
+
+test "the example for two .otf files breaks as printed, by HarfBuzz's measurements" {
+  set_time_limit(120s)
+  tab = open_tab("/")
+  choose(tab, "Old file", real_font("wharf.otf"))
+  choose(tab, "New file", real_font("wharf-heavier.otf"))
+  tab.click("Go to Advice")
+  expect tab.is_visible("Give it a new family name.")
+  tab.click("Copy")
+
+  example = (tab.copied() else "").cut_text("Example\nAt 10 pt in a ").1 else panic("no example")
+  [frame, before, after] = example.split_text("\n\n").list() else panic("not two settings")
+  measure = 100 * (frame.cut(' ').0.to_int() else panic("no column"))
+  printed = [before, after].map(setting => setting.lines()[1..].map(line => Text(line.trim())))
+  text = printed[0].join(" ")
+  expect printed[0] != printed[1]
+  expect printed[0] == typeset(text, by_harfbuzz("wharf.otf"), measure)
+  expect printed[1] == typeset(text, by_harfbuzz("wharf-heavier.otf"), measure)
 }
