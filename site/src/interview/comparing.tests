@@ -355,7 +355,10 @@ test "a wider glyph is ticked among any harmless changes" (edits: List<Harmless>
 }
 
 test "listed pairs account for kerning and positioning tables, and for no others" {
-  tag = each("GPOS", "kerx", "GDEF", "GSUB", "morx", "fvar", "avar", "gvar", "HVAR", "MVAR")
+  tag = each([
+    "GPOS", "kerx", "GDEF", "GSUB", "morx", "fvar", "avar", "gvar", "HVAR", "MVAR", "VVAR", "cvar",
+    "mort", "trak", "BASE", "JSTF", "MATH",
+  ])
   var design = serif()
   design.more_tables[tag] = empty_gpos
   expect answers_for(serif(), design).topics == [:other]
