@@ -4,7 +4,9 @@ import ../opentype/font_file { FontFile }
 import ../opentype/metrics { MetricSet }
 import ../setting/font { Font, Pair }
 import ./answers { Answers, Row, Topic }
-import ./comparing_glyphs { compare_glyphs, keeps_bare_widths, keeps_vertical_advances }
+import ./comparing_glyphs {
+  compare_glyphs, keeps_bare_widths, keeps_vertical_advances, take_the_same_room,
+}
 import ./comparing_heights {
   HeightChange, HeightSource, has_unmeasured_heights, is_unmeasured, largest_change,
 }
@@ -59,6 +61,14 @@ spec fn is_something_else(before: FontFile, after: FontFile, are_pairs_listed: B
     or (any source: HeightSource { is_unmeasured(source, before.metrics, after.metrics) })
 }
 
+spec fn is_only_redrawn(before: FontFile, after: FontFile) -> Bool {
+  identical(before.font, after.font)
+    and before.metrics == after.metrics
+    and take_the_same_room(before.glyphs, after.glyphs)
+    and before.layout_sum == after.layout_sum
+    and before.positioning_sum == after.positioning_sum
+}
+
 // What the files can't tell, such as who the customers are, is kept from the `earlier` answers.
 pub fn compare_files(earlier: Answers, before: FontFile, after: FontFile) -> Answers {
   // A width that changed, or a character that's gone, is never overlooked.
@@ -99,6 +109,11 @@ pub fn compare_files(earlier: Answers, before: FontFile, after: FontFile) -> Ans
   claim result.topics.has(:other) == is_something_else(before, after, result.topics.has(:pairs))
   claim result.topics.has(:other) or keeps_bare_widths(before.glyphs, after.glyphs)
   claim result.topics.has(:other) or keeps_vertical_advances(before.glyphs, after.glyphs)
+
+  // Redrawing alone never ticks a topic that would call for a warning.
+  claim if is_only_redrawn(before, after) {
+    every topic in result.topics { topic == :shapes }
+  }
 
   var answers = Answers {
     style: earlier.style,

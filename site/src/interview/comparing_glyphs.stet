@@ -56,9 +56,16 @@ spec fn is_renumbered(before: GlyphSet, after: GlyphSet) -> Bool {
   any char, number in before.numbers { after.numbers.get(char) is some(other) and other != number }
 }
 
+// They may differ in their drawings, and in nothing else.
+pub spec fn take_the_same_room(before: GlyphSet, after: GlyphSet) -> Bool {
+  before.drawings.size == after.drawings.size
+    and identical(after, GlyphSet { ..before, drawings: after.drawings })
+}
+
 pub fn compare_glyphs(before: GlyphSet, after: GlyphSet) -> GlyphChanges {
   claim result.is_unlisted or keeps_bare_widths(before, after)
   claim result.is_unlisted or keeps_vertical_advances(before, after)
+  claim if take_the_same_room(before, after) { not result.is_unlisted }
 
   mapped = twins_by_char(before, after)
   var unmapped = twins_without_char(before, after, mapped)
@@ -93,6 +100,10 @@ fn twins_by_char(before: GlyphSet, after: GlyphSet) -> List<Twins> {
     if after.numbers.get(char) is some(other) { result.has(Twins { before: number, after: other }) }
   }
 
+  claim if take_the_same_room(before, after) {
+    every it in result { it.before == it.after }
+  }
+
   var twins = List<Twins>()
   for char, number in before.numbers {
     twins.push(Twins { before: number, after: after.numbers.get(char) else continue })
@@ -115,11 +126,15 @@ fn twins_without_char(before: GlyphSet, after: GlyphSet, mapped: [Twins]) -> Lis
   }
 
   claim if result is some(twins) { may_be_twins(before, after, twins.map(it => it.after)) }
+  claim if take_the_same_room(before, after) {
+    result is some(twins) and (every it in twins { it.before == it.after })
+  }
 
   wanted = without_char(before)
 
   // If there are more or fewer than there were, only their drawings tell which are the old ones.
   var in_order = without_char(after)
+  prove if take_the_same_room(before, after) { in_order == wanted }
   if in_order.size != wanted.size {
     drawings = Set.of(wanted.map(number => before.drawings[number]))
     unclaimed = all_but(after, mapped.map(it => it.after))

@@ -31,7 +31,10 @@ const outline_tables: [Literal] = ["CFF ", "CFF2", "fpgm", "prep", "cvt "]
 const positioning_tables: [Literal] = ["kern", "kerx", "GPOS"]
 
 // A saved file's checksum depends on this order, so a new tag goes at the end.
-const layout_tables: [Literal] = ["GDEF", "GSUB", "morx", "fvar", "avar", "gvar", "HVAR", "MVAR", "VVAR", "cvar", "mort", "trak", "BASE", "JSTF", "MATH"]
+const layout_tables: [Literal] = [
+  "GDEF", "GSUB", "morx", "fvar", "avar", "gvar", "HVAR", "MVAR", "VVAR", "cvar", "mort", "trak",
+  "BASE", "JSTF", "MATH",
+]
 
 const family_name_id = 1
 const typographic_family_name_id = 16

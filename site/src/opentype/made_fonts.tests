@@ -31,7 +31,10 @@ pub fn file_of(tables: Map<Text, List<u8>>) -> List<u8> {
   var directory = words([1, 0, tables.size, 0, 0, 0]), contents = List<u8>()
   for tag, bytes in tables {
     directory.extend(tag)
-    for number in [0, 12 + 16 * tables.size + contents.size, bytes.size] { directory.put_be32(u32(number)) }
+    for number in [0, 12 + 16 * tables.size + contents.size, bytes.size] {
+      directory.put_be32(u32(number))
+    }
+
     contents.extend(bytes)
   }
 

@@ -4,7 +4,10 @@ import ../setting/font { Pair }
 const files = embed "real_fonts/"
 
 pub fn real_font(name: Str) -> List<u8> {
-  for (listed, bytes) in files { if listed == name { return bytes } }
+  for (listed, bytes) in files {
+    if listed == name { return bytes }
+  }
+
   panic("no such file")
 }
 
