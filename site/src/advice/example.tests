@@ -87,3 +87,23 @@ test "a changed space gets an example even if no sample can be set" {
   expect shown(example([:width(' ', 250, 260)], "α β")) == "a a → a/a"
   expect shown(example([:removal(' ', 250)], each("α β", "b b"))) == "a a → a/a"
 }
+
+// The claim that an example is found leaves out spaces and dashes.
+test "any one change gets an example, even of a space or a dash" {
+  (left, right): (Char, Char) = (each('a', '-', ' '), each('b', '-', ' '))
+  (width, kern, step) = (small_font().advance(left), small_font().kern(left, right), each(-1, 1))
+  expect example([:width(left, width, width + step)], "") is not none
+  expect example([:removal(left, width)], "") is not none
+
+  // Two spaces are never set together.
+  respaced = example([:spacing(Pair { left, right }, kern, kern + step)], "")
+  expect (respaced is none) == (left == ' ' and right == ' ')
+}
+
+test "a private sample isn't quoted, even if its widths are known" {
+  is_exact = each(false, true)
+  release = Release(small_font(), [:width('a', 500, 520)])
+  survey = Survey(release, [Sample { title: "Hers", text: "bab ".repeat(30), is_private: true }])
+  expect survey.moved() > 0
+  expect shown(find_example(release, survey, _ => is_exact)) == "a a → a/a"
+}
