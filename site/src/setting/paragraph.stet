@@ -11,6 +11,8 @@ pub type Paragraph { pub readonly chars: List<Char>, pub readonly words: List<Wo
 
 // Each run of spaces, tabs and newlines becomes one space.
 pub fn Paragraph.new(text: Str) -> Paragraph {
+  claim result.is_cut_at_breaks()
+
   cut_into_words(chars_of(text.words().list().join(" ")))
 }
 
@@ -22,19 +24,24 @@ pub spec fn may_break_after(chars: [Char], at: Int) -> Bool {
     and (next == ' ' or (char is '-' | '–' | '—' and next is not '-' | '–' | '—' | '0'..='9'))
 }
 
-pub spec fn is_whole_word(word: Word, chars: [Char]) -> Bool {
+spec fn is_whole_word(word: Word, chars: [Char]) -> Bool {
   word.end <= chars.size
     and (every at in word.start..word.end {
       chars[at] != ' ' and may_break_after(chars, at) == (at == word.end - 1)
     })
 }
 
+// Every character but a space is in a word, and a word ends just where a line may.
+pub spec fn Paragraph.is_cut_at_breaks(self) -> Bool {
+  (every word in @words { is_whole_word(word, @chars) })
+    and (every at in 0..@chars.size {
+      @chars[at] == ' ' or (any word in @words { word.start <= at < word.end })
+    })
+}
+
 pub fn cut_into_words(take chars: List<Char>) -> Paragraph {
   claim result.chars == chars
-  claim every word in result.words { is_whole_word(word, result.chars) }
-  claim every at in 0..result.chars.size {
-    result.chars[at] == ' ' or (any word in result.words { word.start <= at < word.end })
-  }
+  claim result.is_cut_at_breaks()
 
   var words = List<Word>(), start = 0
   for at, char in chars {
