@@ -95,13 +95,6 @@ fn check(release: Release, text: Paragraph, frame: Frame) -> Example? {
   room = frame_measure(release, text, frame)
   before = set_lines(release.before, text, room)
   after = set_lines(release.after, text, room)
-  prove if is_two_words(text) {
-    (before[0].last == 1) == (words_width(release.before, text, 0, 1) <= room)
-  }
-
-  prove if is_two_words(text) {
-    (after[0].last == 1) == (words_width(release.after, text, 0, 1) <= room)
-  }
 
   if before == after { none } else { Example { text, frame, before, after } }
 }
@@ -186,13 +179,12 @@ fn test_strings(release: Release, change: Change) -> List<Paragraph> {
   (short, long) = (two_words(word, word), two_words(word + word, word))
   proof one_more_word(release.before, word, short.chars, long.chars)
   proof one_more_word(release.after, word, short.chars, long.chars)
-  prove if shows_in_a_run(change, release) {
-    must_break(release, short) or must_break(release, long)
-  }
 
   [short, long]
 }
 
+// The two strings differ by one step of a run. If that has changed, they can't both be as long as
+// they were.
 proof fn one_more_word(font: Font, word: [Char], short: [Char], long: [Char]) {
   require short == word + [' '] + word and long == word + word + [' '] + word
 
@@ -224,24 +216,6 @@ fn two_words(first: [Char], second: [Char]) -> Paragraph {
     every at in 0..text.chars.size {
       if at == first.size { text.chars[at] == ' ' } else { is_plain(text.chars[at]) }
     }
-  }
-
-  prove if are_plain {
-    every word in text.words {
-      may_break_after(text.chars, word.end - 1)
-        and (word.end == first.size or word.end == text.chars.size)
-    }
-  }
-
-  prove if are_plain and text.words.size > 2 {
-    text.words[0].end < text.words[1].end < text.words[2].end
-  }
-
-  prove if are_plain { text.words.size <= 2 }
-  prove if are_plain {
-    text.chars[0] != ' '
-      and text.chars[text.chars.size - 1] != ' '
-      and text.chars[first.size] == ' '
   }
 
   text

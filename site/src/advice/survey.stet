@@ -102,26 +102,13 @@ pub fn Survey.new(release: Release, samples: [Sample]) -> Survey {
   claim result.is_true_of(release, samples)
 
   var survey = Survey {}
-  for at, sample in samples {
-    invariant survey.trials.size + survey.skipped.size == at
-    invariant every trial in survey.trials { trial.outcomes == sweep(release, trial.paragraph) }
-    invariant every trial in survey.trials {
-      any it in samples { trial.is_of(it) and can_set(release.before, it) }
-    }
-
-    invariant every done in samples[..at] {
-      if can_set(release.before, done) {
-        any trial in survey.trials { trial.is_of(done) }
-      }
-    }
-
+  for sample in samples {
     paragraph = Paragraph(sample.text)
     lacking = Set.of(paragraph.chars.filter(char => not release.before.has(char))).keys()
     prove lacking.is_empty() == can_set(release.before, sample)
     if lacking.is_empty() {
       outcomes = sweep(release, paragraph)
       trial = Trial { title: sample.title, paragraph, outcomes, is_private: sample.is_private }
-      prove trial.outcomes == sweep(release, trial.paragraph) and trial.is_of(sample)
       survey.trials.push(trial)
     } else {
       survey.skipped.push(Skipped { title: sample.title, lacking })

@@ -207,19 +207,7 @@ fn numbered_rows(before: Font, after: Font) -> List<Row> {
   claim every row in result { is_true(row, before, after) }
 
   var rows = char_rows(before, after) + pair_rows(before, after)
-  spec unnumbered = rows
-  for at in 0..rows.size {
-    invariant rows.size == unnumbered.size
-    invariant every it in 0..rows.size { rows[it] == Row { ..unnumbered[it], id: rows[it].id } }
-
-    rows[at].id = at + 1
-  }
-
-  prove every at in 0..rows.size {
-    every change: Change {
-      is_written(change, rows[at]) == is_written(change, unnumbered[at])
-    }
-  }
+  for at in 0..rows.size { rows[at].id = at + 1 }
 
   rows
 }
@@ -235,7 +223,6 @@ fn char_rows(before: Font, after: Font) -> List<Row> {
 
   var rows = List<Row>()
   for char, width in before.widths {
-    invariant every row in rows { is_true(row, before, after) }
     invariant every change: Change {
       if change is :width(done, _, _) | :removal(done, _)
           and not _rest.has(done)

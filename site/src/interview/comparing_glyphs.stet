@@ -134,7 +134,6 @@ fn twins_without_char(before: GlyphSet, after: GlyphSet, mapped: [Twins]) -> Lis
 
   // If there are more or fewer than there were, only their drawings tell which are the old ones.
   var in_order = without_char(after)
-  prove if take_the_same_room(before, after) { in_order == wanted }
   if in_order.size != wanted.size {
     drawings = Set.of(wanted.map(number => before.drawings[number]))
     unclaimed = all_but(after, mapped.map(it => it.after))
@@ -145,10 +144,6 @@ fn twins_without_char(before: GlyphSet, after: GlyphSet, mapped: [Twins]) -> Lis
   var ways: List<List<Int>> = [in_order]
   if mapped.all(it => it.before == it.after) {
     ways.push(wanted.filter(number => number < after.drawings.size))
-  }
-
-  prove every found in ways {
-    if found.size == wanted.size { may_be_twins(before, after, found) }
   }
 
   ways

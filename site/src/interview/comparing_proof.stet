@@ -25,17 +25,8 @@ proof fn row_reads_back(change: Change, row: Row) {
   require characters_read_back()
   claim if is_written(change, row) { row_says(row, change) and not row.is_blank() }
 
-  match change {
-    :width(_, was, now) => {
-      units_read_back(was)
-      units_read_back(now)
-    }
-    :spacing(_, was, now) => {
-      units_read_back(was)
-      units_read_back(now)
-    }
-    :removal(_, was) => units_read_back(was)
-    else => {}
+  prove every units in -65_535..=65_535 { read_units("{units}") == units } by {
+    units_read_back(units)
   }
 }
 

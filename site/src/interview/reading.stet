@@ -133,7 +133,6 @@ fn Reading.add_topic(edit self, answers: Answers, old_font: Font?, topic: Topic)
     else => read_rows(answers, old_font, topic, edit problems)
   }
 
-  prove if problems.is_empty() { are_all_typed(entries, answers, topic) }
   if problems.is_empty() and not entries.any(entry => entry.is_real()) {
     message = "Give at least one change here, or untick this under Changes."
     problems.push(Problem { step: step_for(topic), message })

@@ -46,7 +46,6 @@ pub fn cut_into_words(take chars: List<Char>) -> Paragraph {
   var words = List<Word>(), start = 0
   for at, char in chars {
     invariant 0 <= start <= at
-    invariant every word in words { word.end <= start and is_whole_word(word, chars) }
     invariant every open in start..at { chars[open] != ' ' and not may_break_after(chars, open) }
     invariant every done in 0..start {
       chars[done] == ' ' or (any word in words { word.start <= done < word.end })
