@@ -56,7 +56,8 @@ is that listed pair changes are taken to account for differing kerning and posit
 kerx and GPOS), so they can hide another change in those tables.
 
 An old file that an earlier version of the page saved still sets the samples. To compare it, you're
-asked to open it again.
+asked to open it again. One that was saved before the page compared trak, BASE, JSTF, MATH, mort,
+VVAR and cvar, and has any of those, ticks "Something else" until you open it again.
 
 ## The rules, and how they're checked
 
@@ -64,32 +65,71 @@ asked to open it again.
 order, that no line of several words is wider than its column, and that no line ends before a word
 that would have fitted. A line's width there is the sum of its characters' widths and of the pairs
 inside it. It's also proved that turning a column's points into units changes no such comparison.
-Cutting text into words, and looking up a width or a pair, are only tested.
+And it's proved that a word ends just at a space or after a dash, and that each width and pair is
+looked up in its version. Making one space of a run of spaces and newlines is only tested.
+
+**The two versions are the ones that you described.** Whenever there's advice, it's proved that they
+hold every width, pair, height and removal that you typed under a ticked topic, old in the old and
+new in the new, and that no row was passed over. All else is the old file's or the stand-in's, but
+for the width that you give .notdef, and a removed character's pairs, which go with it. Nothing that
+you type can change an old width or pair that was read from the file. Reading one typed character or
+number is only tested, and so are the stand-in widths, and that a correct form is accepted.
 
 **Removing a character or changing a width is never a quiet fix.** It's proved that while either is
 ticked the advice is never a quiet fix, whatever is typed and however the samples fare. The same
-goes for pairs, line height and "Something else". It's proved that comparing two fonts ticks one of
-the two if any character's width differs or it's gone, and ticks "Line height" or "Something else"
-if the hhea, typo or Windows set differs. And it's proved that after a quiet fix, the two versions
-that the page holds break every text alike in every column. Reading the font files is only tested.
-If you untick something that you've filled in, the page believes you, and says so beside its advice.
+goes for pairs, line height and "Something else". And it's proved that after a quiet fix, the two
+versions that the page holds break every text alike in every column. If you untick something that
+you've filled in, the page believes you, and says so beside its advice.
 
-**A comparison ticks what changed.** Within the limits above, two files that differ only in
-outlines, side bearings or added characters get a quiet fix. Those in which any existing glyph's
-width differs never do. And changing one character's width as well never takes another change out of
-the ticks or the reasons. These are only tested, on generated font files, and so is the choice of
-the heights that changed most.
+**A new name is advised just when the table says.** That's proved from the changes, the layouts and
+the table's numbers. So is that the layouts are those of every sample that the old version can set,
+and that every change that takes up room has a reason. Which characters are everyday ones is only
+tested, on every letter in Unicode, and so are the reason about reflow and all the reasons' wording.
+
+**A comparison fills in what changed.** Starting from what was read from the two files, it's proved
+that:
+
+- Widths, pairs, removed and added characters, and line height are each ticked just when they
+  differ. Each changed width or pair and each removal has a row with its true numbers, and there are
+  no other rows. The heights are those that changed most, with ties settled as above.
+- If there's advice on those answers, the new version has those heights, and the new file's widths
+  and pairs for the old file's characters. This takes for granted that a character reads back as
+  it's spelled in a row, which a test tries for every character.
+- "Something else" is ticked, whatever else changed, for heights that differ and can't be measured,
+  a character's vertical advance, or other data whose checksum differs, with the exception above.
+- Unless it's ticked, the old glyphs with no character have twins in the new file, in the same order
+  and just as wide. If both files have such glyphs at the same numbers, those are the twins.
+- Two files that differ only in their drawings tick nothing but "Letter shapes".
+
+These are only tested, on generated and real fonts: that the right twin is found once glyphs have
+been added, renumbered or have lost their characters, the vertical advance of a glyph with no
+character, that "Letter shapes" is ticked, that added characters are quiet, and that the form
+accepts what was filled in.
 
 **Every example really breaks differently.** Each candidate for the notes is set in both versions,
-and dropped unless the lines differ. It's proved that no example gets past that check, and that the
-frame in an example of a page break holds the two different numbers of lines that it says. These are
-only tested: that an example is found at all, that the two versions are built rightly from your
-answers, the notes' wording, and the example on the first screen. If none is found, the notes have
-none. The proof sheet can also show a column that survives, and says that it does.
+and dropped unless the lines differ. It's proved that no example gets past that check, that the
+notes print its very lines, each setting under its own version's name, and that without the old file
+it's never one in a column. It's proved that an example of a page break is printed whenever the line
+height differs, and that its frame holds the two different numbers of lines that it says.
 
-The limits in the table, the totals, the drawings and all the controls are only tested. The font
-reader was also compared once, by hand, with HarfBuzz on 38 TrueType fonts, and agreed on each pair
-of Western European characters that was tried. No .otf was at hand, though the same tables are read.
+It's also proved that an example is found whenever a run of a listed character or pair, as in "eeee"
+or "ToTo", takes other room than it did. For spaces and dashes that's only tested. If none is found,
+as when changes cancel out, the notes have none. These are only tested too: that a two-word example
+holds whatever the other widths are, that your own text is never quoted, the versions' names, the
+rest of the notes' wording, and the example on the first screen. The proof sheet can also show a
+column that survives, and says that it does.
+
+**Reading font files is only tested.** Besides made-up fonts, the tests read cuts of DejaVu Serif
+and of two weights of Source Serif 4, damage them, and compare every width and pair with HarfBuzz's.
+One sets the notes' example again by HarfBuzz's measurements. The two Source Serif cuts are .otf
+files with Adobe's widths and kerning, but a script made their CFF outlines from TrueType ones. **No
+.otf straight from a font editor has been tried,** since none was at hand. The reader was also
+compared once, by hand, with HarfBuzz on 63 TrueType fonts, and agreed on the widths and pairs of
+the Western European characters that were tried.
+
+No proof covers the screens, so the totals, the drawings and all the controls are only tested. A
+claim says nothing about a call that panics. Indexes and sums that aren't proved safe are checked at
+run time.
 
 ## What it takes for granted
 
@@ -108,7 +148,9 @@ of Western European characters that was tried. No .otf was at hand, though the s
 
 In site/src, setting/ measures and breaks text, advice/ judges a release and finds examples,
 interview/ reads the answers, opentype/ reads font files and notes/ writes the notes. None of those
-has vars or views. The screens are in questions/, proofing/ and result/.
+has vars or views. The screens are in questions/, proofing/ and result/. Only proofs use
+interview/meaning.stet and interview/comparing_proof.stet, and opentype/real_fonts/ has the tests'
+fonts and their licenses.
 
 The page uses Stet's look, data table, tabs, dialog, toasts, file button and icons. It leaves out
 extra/diff_view, which compares wording and can't draw boxes to scale, and the data table's grid,
