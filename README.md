@@ -89,9 +89,9 @@ tested, on every letter in Unicode, and so are the reason about reflow and all t
 **A comparison fills in what changed.** Starting from what was read from the two files, it's proved
 that:
 
-- Widths, pairs, removed and added characters, and line height are each ticked just when they
-  differ. Each changed width or pair and each removal has a row with its true numbers, and there are
-  no other rows. The heights are those that changed most, with ties settled as above.
+- Widths, pairs, removed and added characters, and heights that can be measured are each ticked just
+  when they differ. Each changed width or pair and each removal has a row with its true numbers, and
+  there are no other rows. The heights are those that changed most, with ties settled as above.
 - If there's advice on those answers, the new version has those heights, and the new file's widths
   and pairs for the old file's characters. This takes for granted that a character reads back as
   it's spelled in a row, which a test tries for every character.
@@ -110,7 +110,8 @@ accepts what was filled in.
 and dropped unless the lines differ. It's proved that no example gets past that check, that the
 notes print its very lines, each setting under its own version's name, and that without the old file
 it's never one in a column. It's proved that an example of a page break is printed whenever the line
-height differs, and that its frame holds the two different numbers of lines that it says.
+height differs and neither is 0, and that its frame holds the two different numbers of lines that it
+says.
 
 It's also proved that an example is found whenever a run of a listed character or pair, as in "eeee"
 or "ToTo", takes other room than it did. For spaces and dashes that's only tested. If none is found,

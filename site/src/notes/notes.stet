@@ -176,11 +176,10 @@ fn line_break(example: Example, release: Release, called: Names) -> Text {
 
 fn describe_frame(example: Example, release: Release) -> Text {
   spec more = growth(release, example.text)
+  spec way = if more > 0 { "longer" } else { "shorter" }
   claim match example.frame {
     :column(column) => result.starts_with("At {type_size} pt in a {points(column)} pt column")
-    :snug => result.starts_with(
-      "These words are {more.abs().with_noun("unit", "units")} {if more > 0 { "longer" } else { "shorter" }}"
-    )
+    :snug => result.starts_with("These words are {more.abs().with_noun("unit", "units")} {way}")
   }
 
   if example.frame is :column(column) {
