@@ -398,3 +398,27 @@ test "a real font whose outlines alone differ has only new shapes" {
   tables[tag][5000] +%= 1
   expect topics_for(file_of(tables), real_font(name)) == [:shapes]
 }
+
+// The page doesn't read what's in the table, so any bytes stand for rules that name its glyphs.
+fn with_rules(tag: Str) -> Design {
+  var design = serif()
+  design.more_tables[tag] = empty_gpos
+  design
+}
+
+test "a wider ligature is something else, though a copy of the old one is kept" {
+  var design = with_rules("GSUB")
+  design.glyphs.push(design.glyphs[97])
+  design.glyphs[97].width += 200
+  design.glyphs[97].size += 200
+  expect answers_for(with_rules("GSUB"), design).topics.has(:other)
+}
+
+test "a ligature that hands its character to a copy, and is drawn wider, is something else" {
+  var before = with_rules("GSUB")
+  before.glyphs[96].char = 'ﬁ'
+  var after = copy before
+  after.glyphs.push(after.glyphs[96])
+  after.glyphs[96] = Drawing { char: none, width: 1339, size: 1239 }
+  expect answers_for(before, after).topics.has(:other)
+}
