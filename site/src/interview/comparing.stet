@@ -5,7 +5,8 @@ import ../opentype/metrics { MetricSet }
 import ../setting/font { Font, Pair }
 import ./answers { Answers, Row, Topic }
 import ./comparing_glyphs {
-  compare_glyphs, keeps_bare_widths, keeps_vertical_advances, take_the_same_room,
+  compare_glyphs, keeps_bare_widths, keeps_numbered_widths, keeps_vertical_advances,
+  take_the_same_room,
 }
 import ./comparing_heights {
   HeightChange, HeightSource, has_unmeasured_heights, is_unmeasured, largest_change,
@@ -61,6 +62,12 @@ spec fn is_something_else(before: FontFile, after: FontFile, are_pairs_listed: B
     or (any source: HeightSource { is_unmeasured(source, before.metrics, after.metrics) })
 }
 
+// The old file has substitution or positioning data that the new one hasn't changed.
+spec fn has_same_rules(before: FontFile, after: FontFile) -> Bool {
+  (before.layout_sum != 0 and before.layout_sum == after.layout_sum)
+    or (before.positioning_sum != 0 and before.positioning_sum == after.positioning_sum)
+}
+
 spec fn is_only_redrawn(before: FontFile, after: FontFile) -> Bool {
   identical(before.font, after.font)
     and before.metrics == after.metrics
@@ -109,6 +116,12 @@ pub fn compare_files(earlier: Answers, before: FontFile, after: FontFile) -> Ans
   claim result.topics.has(:other) == is_something_else(before, after, result.topics.has(:pairs))
   claim result.topics.has(:other) or keeps_bare_widths(before.glyphs, after.glyphs)
   claim result.topics.has(:other) or keeps_vertical_advances(before.glyphs, after.glyphs)
+
+  // Nor does a copy of a glyph hide that the one which is set has another width.
+  claim result.topics.has(:other) or before.font.missing_width == after.font.missing_width
+  claim if has_same_rules(before, after) {
+    result.topics.has(:other) or keeps_numbered_widths(before.glyphs, after.glyphs)
+  }
 
   // Redrawing alone never ticks a topic that would call for a warning.
   claim if is_only_redrawn(before, after) {

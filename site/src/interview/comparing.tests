@@ -422,3 +422,43 @@ test "a ligature that hands its character to a copy, and is drawn wider, is some
   after.glyphs[96] = Drawing { char: none, width: 1339, size: 1239 }
   expect answers_for(before, after).topics.has(:other)
 }
+
+// These leave every old glyph at its number, as a font's unchanged rules need them to.
+type InPlace = redraw(place: u8) | widen(place: u8) | keep_a_copy(place: u8) | hand_over(place: u8)
+
+fn InPlace.apply(self, edit design: Design) {
+  match self {
+    :redraw(place) => design.glyphs[97 - place % 98].size += 1
+    :widen(place) => design.glyphs[97 - place % 98].width += 1
+    :keep_a_copy(place) =>
+      design.glyphs.push(Drawing { ..design.glyphs[97 - place % 98], char: none })
+    :hand_over(place) => {
+      design.glyphs.push(design.glyphs[97 - place % 98])
+      design.glyphs[97 - place % 98].char = none
+    }
+  }
+}
+
+// A rule may name any old glyph, so each has to keep its width, and the character that leads to it.
+fn expect_quiet_just_if_rules_hold(edits: [InPlace], tag: Str) {
+  before = with_rules(tag)
+  var after = copy before
+  for change in edits { change.apply(edit after) }
+
+  rules_hold = after.glyphs[..98].map(it => (it.char, it.width))
+    == before.glyphs.map(it => (it.char, it.width))
+  expect answers_for(before, after).topics.all(it => not it.takes_room) == rules_hold
+}
+
+test "a release is quiet just if each glyph that a rule may name takes the same room" (
+  edits: List<InPlace>,
+  is_kerning: Bool,
+) {
+  expect_quiet_just_if_rules_hold(edits, if is_kerning { "GPOS" } else { "GSUB" })
+}
+
+test "so is one that does up to three things to one glyph" {
+  place = u8(each(0, 1, 2, 50, 97))
+  kinds: List<InPlace> = [:redraw(place), :widen(place), :keep_a_copy(place), :hand_over(place)]
+  expect_quiet_just_if_rules_hold([each(kinds), each(kinds), each(kinds)], "GSUB")
+}

@@ -56,6 +56,15 @@ spec fn is_renumbered(before: GlyphSet, after: GlyphSet) -> Bool {
   any char, number in before.numbers { after.numbers.get(char) is some(other) and other != number }
 }
 
+// A glyph that only a rule can lead to, in either file, is as wide as the other file's glyph with
+// its number.
+pub spec fn keeps_numbered_widths(before: GlyphSet, after: GlyphSet) -> Bool {
+  every number in 0..min(before.drawings.size, after.drawings.size) {
+    (has_char(before, number) and has_char(after, number))
+      or before.widths.get(number) == after.widths.get(number)
+  }
+}
+
 // They may differ in their drawings, and in nothing else.
 pub spec fn take_the_same_room(before: GlyphSet, after: GlyphSet) -> Bool {
   before.drawings.size == after.drawings.size
