@@ -49,6 +49,11 @@ ticked if a glyph with no character has another width, or any glyph has another 
 - A glyph with no character is found by its order, its drawing or its number, and not by its name.
   If none of those finds them all, as when one is gone, "Something else" is ticked. One that has
   lost its character counts as a new glyph if it was also redrawn or renumbered.
+- Substitution and positioning rules name glyphs by number. So if the font has any that haven't
+  changed, each file's glyphs with no character are also compared with the other's at their numbers.
+  "Something else" is ticked if those take other room, or if a character has moved to a glyph that's
+  out of the old order. The page doesn't read which glyphs the rules name, so inserting a character
+  ahead of a glyph with no character can tick it too.
 
 **Other data.** Substitution, positioning or variation data that differs is "Something else",
 whatever else changed, and even if it differs only to make room for a new glyph. The one exception
@@ -99,12 +104,14 @@ that:
   a character's vertical advance, or other data whose checksum differs, with the exception above.
 - Unless it's ticked, the old glyphs with no character have twins in the new file, in the same order
   and just as wide. If both files have such glyphs at the same numbers, those are the twins.
+  Otherwise a twin may be a copy, so it's also proved that .notdef is as wide as it was, and that
+  under unchanged rules so is the glyph at each number where one of the files has no character.
 - Two files that differ only in their drawings tick nothing but "Letter shapes".
 
 These are only tested, on generated and real fonts: that the right twin is found once glyphs have
 been added, renumbered or have lost their characters, the vertical advance of a glyph with no
-character, that "Letter shapes" is ticked, that added characters are quiet, and that the form
-accepts what was filled in.
+character, that characters keep their order, that "Letter shapes" is ticked, that added characters
+are quiet, and that the form accepts what was filled in.
 
 **Every example really breaks differently.** Each candidate for the notes is set in both versions,
 and dropped unless the lines differ. It's proved that no example gets past that check, that the

@@ -6,7 +6,7 @@ import ../setting/font { Font, Pair }
 import ./answers { Answers, Row, Topic }
 import ./comparing_glyphs {
   compare_glyphs, keeps_bare_widths, keeps_numbered_widths, keeps_vertical_advances,
-  take_the_same_room,
+  take_the_same_room, upsets_rules,
 }
 import ./comparing_heights {
   HeightChange, HeightSource, has_unmeasured_heights, is_unmeasured, largest_change,
@@ -57,13 +57,15 @@ spec fn is_true(row: Row, before: Font, after: Font) -> Bool {
 
 spec fn is_something_else(before: FontFile, after: FontFile, are_pairs_listed: Bool) -> Bool {
   compare_glyphs(before.glyphs, after.glyphs).is_unlisted
+    or before.font.missing_width != after.font.missing_width
+    or (has_same_rules(before, after) and upsets_rules(before.glyphs, after.glyphs))
     or before.layout_sum != after.layout_sum
     or (before.positioning_sum != after.positioning_sum and not are_pairs_listed)
     or (any source: HeightSource { is_unmeasured(source, before.metrics, after.metrics) })
 }
 
 // The old file has substitution or positioning data that the new one hasn't changed.
-spec fn has_same_rules(before: FontFile, after: FontFile) -> Bool {
+fn has_same_rules(before: FontFile, after: FontFile) -> Bool {
   (before.layout_sum != 0 and before.layout_sum == after.layout_sum)
     or (before.positioning_sum != 0 and before.positioning_sum == after.positioning_sum)
 }
@@ -195,6 +197,8 @@ fn topics(old_file: FontFile, new_file: FontFile) -> List<Topic> {
   // A difference that can't be put in a row, such as a wider ligature, mustn't pass as harmless.
   // Listed pairs can't be told apart from the rest of their tables, so they stand for it all.
   is_unlisted = glyphs.is_unlisted
+    or before.missing_width != after.missing_width
+    or (has_same_rules(old_file, new_file) and upsets_rules(old_file.glyphs, new_file.glyphs))
     or old_file.layout_sum != new_file.layout_sum
     or (old_file.positioning_sum != new_file.positioning_sum and not found.has(:pairs))
     or has_unmeasured_heights(old_file.metrics, new_file.metrics)

@@ -462,3 +462,32 @@ test "so is one that does up to three things to one glyph" {
   kinds: List<InPlace> = [:redraw(place), :widen(place), :keep_a_copy(place), :hand_over(place)]
   expect_quiet_just_if_rules_hold([each(kinds), each(kinds), each(kinds)], "GSUB")
 }
+
+test "an added character is quiet under unchanged rules, if it moves only other characters up" {
+  var before = with_rules(each("GSUB", "GPOS"))
+  before.glyphs.push(Drawing { char: '™', width: 2000 })
+  var after = copy before
+  after.glyphs.insert(each(98, 99), Drawing { char: '₿', width: 1024, size: 50 })
+  expect answers_for(before, after).topics == [:additions]
+}
+
+test "a letter that shared a glyph, and now has its own, has left its kerning behind" {
+  before = read_font_file(with_rules("GPOS").file())
+  var design = with_rules("GPOS")
+  design.glyphs.push(Drawing { ..design.glyph('A'), char: 'А' })
+  after = read_font_file(design.file())
+
+  // The old file draws the Cyrillic letter with the Latin one's glyph.
+  var shared = FontFile { ..before, font: after.font }
+  shared.glyphs.numbers['А'] = before.glyphs.numbers['A']
+  expect compare_files(Answers {}, shared, after).topics == [:other]
+}
+
+test "a copy of .notdef doesn't hide a wider one, even in a font with no rules" {
+  var before = serif()
+  before.glyphs.truncate(96)
+  var after = copy before
+  after.glyphs.push(after.glyphs[0])
+  after.glyphs[0] = Drawing { char: none, width: 1600, size: 1400 }
+  expect answers_for(before, after).topics.has(:other)
+}

@@ -97,6 +97,36 @@ pub fn compare_glyphs(before: GlyphSet, after: GlyphSet) -> GlyphChanges {
   }
 }
 
+// Substitution and positioning rules name glyphs by number, so a glyph that only a rule can lead to
+// is compared with the one at its number, whichever looks like it. Characters may move up to make
+// room for new ones, but one that leaves its place among the others leaves its rules behind.
+pub fn upsets_rules(before: GlyphSet, after: GlyphSet) -> Bool {
+  claim result or keeps_numbered_widths(before, after)
+  claim if take_the_same_room(before, after) { not result }
+
+  shared = min(before.drawings.size, after.drawings.size)
+  numbers = (without_char(before) + without_char(after)).filter(number => number < shared)
+  pinned = paired(numbers, numbers)
+  differences(before.widths, after.widths, pinned) > 0
+    or differences(before.heights, after.heights, pinned) > 0
+    or not keep_their_order(twins_by_char(before, after) + pinned)
+}
+
+// No glyph is split in two, merged with another or moved past one.
+fn keep_their_order(twins: [Twins]) -> Bool {
+  if twins.all(it => it.before == it.after) { return true }
+
+  in_order = twins.sorted_by(it => (it.before, it.after))
+  for at in 1..in_order.size {
+    (earlier, later) = (in_order[at - 1], in_order[at])
+    if earlier != later and (earlier.before == later.before or earlier.after >= later.after) {
+      return false
+    }
+  }
+
+  true
+}
+
 fn differences<T: Equal + Copy>(before: [T], after: [T], twins: [Twins]) -> Int {
   claim result >= 0
     and (result == 0) == (every it in twins { before.get(it.before) == after.get(it.after) })
