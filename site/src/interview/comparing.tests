@@ -491,3 +491,21 @@ test "a copy of .notdef doesn't hide a wider one, even in a font with no rules" 
   after.glyphs[0] = Drawing { char: none, width: 1600, size: 1400 }
   expect answers_for(before, after).topics.has(:other)
 }
+
+// A cmap in which "0" and a variation selector lead to this glyph, if there is one.
+fn with_variant(number: Int?) -> List<u8> {
+  var tables = tables_of("harbor.ttf")
+  cmap = tables["cmap"]
+  usual = cmap[Int(cmap.be32(8) else panic("no subtable"))..]
+  variants = words([14, 0, 30, 0, 1]) + [0, 0xfe, 0] + words([0, 0, 0, 21, 0, 1]) + [0, 0, '0']
+  if number is some(it) {
+    tables["cmap"] = words([0, 2, 0, 3, 0, 50, 0, 5, 0, 20]) + variants + words([it]) + usual
+  }
+
+  file_of(tables)
+}
+
+test "a variation sequence that's gone, or leads to another glyph, is something else" {
+  expect topics_for(with_variant(5), with_variant(5)) == []
+  expect topics_for(with_variant(each(none, some(6))), with_variant(5)) == [:other]
+}
