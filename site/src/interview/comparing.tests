@@ -509,3 +509,21 @@ test "a variation sequence that's gone, or leads to another glyph, is something 
   expect topics_for(with_variant(5), with_variant(5)) == []
   expect topics_for(with_variant(each(none, some(6))), with_variant(5)) == [:other]
 }
+
+// The tables of OpenType, Apple and Graphite that aren't read, by what a difference in one means.
+const unread_tables: List<(List<Topic>, Text)> = [
+  ([:other], "GDEF GSUB BASE JSTF MATH fvar avar gvar cvar HVAR MVAR VVAR"),
+  ([:other], "morx mort kerx trak ankr bsln just opbd Silf Glat Sill Feat"),
+  ([:shapes], "CFF CFF2 VARC fpgm prep cvt COLR CPAL SVG sbix CBDT EBDT"),
+  ([], "post DSIG STAT meta PCLT FFTM gasp hdmx LTSH VDMX"),
+]
+
+test "a table that draws glyphs ticks the shapes, and one that places them ticks something else" {
+  for (expected, tags) in unread_tables {
+    missed = tags.words().list().filter(tag => {
+      topics_for(quay_with(tag.pad_end(4), "new"), quay_with(tag.pad_end(4), "old")) != expected
+    })
+
+    expect missed == []
+  }
+}
