@@ -44,8 +44,8 @@ side bearing is "Letter shapes", and a new character is just "Added characters".
 ticked if a glyph with no character has another width, or any glyph has another vertical advance.
 
 - Outlines that differ as a whole and can't be compared glyph by glyph still tick "Letter shapes".
-  That goes for an .otf's CFF outlines, even if a character was only added, and for shared hinting.
-  It's also ticked for a composite glyph whose parts were renumbered.
+  That goes for an .otf's CFF outlines, even if a character was only added, for shared hinting, and
+  for color and bitmap glyphs. It's also ticked for a composite glyph whose parts were renumbered.
 - A glyph with no character is found by its order, its drawing or its number, and not by its name.
   If none of those finds them all, as when one is gone, "Something else" is ticked. One that has
   lost its character counts as a new glyph if it was also redrawn or renumbered.
@@ -58,11 +58,12 @@ ticked if a glyph with no character has another width, or any glyph has another 
 **Other data.** Substitution, positioning or variation data that differs is "Something else",
 whatever else changed, and even if it differs only to make room for a new glyph. The one exception
 is that listed pair changes are taken to account for differing kerning and positioning data (kern,
-kerx and GPOS), so they can hide another change in those tables.
+kerx and GPOS), so they can hide another change in those tables. Variation sequences count as
+substitutions, and Apple's and Graphite's tables are compared as OpenType's are.
 
 An old file that an earlier version of the page saved still sets the samples. To compare it, you're
-asked to open it again. One that was saved before the page compared trak, BASE, JSTF, MATH, mort,
-VVAR and cvar, and has any of those, ticks "Something else" until you open it again.
+asked to open it again. If it has a kind of data that the page didn't compare then, a comparison
+can be wrong about "Something else" or "Letter shapes" until you do.
 
 ## The rules, and how they're checked
 

@@ -1,7 +1,7 @@
 // Reads the cmap table, which says which glyph draws each character.
 must only panic explicitly
 
-import ./tables { Unreadable, damaged, from, uint16, uint32 }
+import ./tables { Unreadable, damaged, from, part, uint16, uint32 }
 
 pub type Glyphs = Map<Char, u16>
 
@@ -11,6 +11,12 @@ pub fn read_cmap(cmap: [u8]) -> Glyphs fails Unreadable {
   if unicode_subtable(cmap, 12) is some(subtable) { return read_groups(subtable) }
   if unicode_subtable(cmap, 4) is some(subtable) { return read_segments(subtable) }
   fail Unreadable { reason: "It has no Unicode characters." }
+}
+
+// The subtable that gives a character another glyph when a selector follows it, if there is one.
+pub fn variation_sequences(cmap: [u8]) -> [u8] fails Unreadable {
+  subtable = unicode_subtable(cmap, 14) else return cmap[..0]
+  part(subtable, 0, uint32(subtable, 2))
 }
 
 fn unicode_subtable(cmap: [u8], format: Int) -> [u8]? fails Unreadable {

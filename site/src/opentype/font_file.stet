@@ -2,7 +2,7 @@
 import crc
 import json { Json }
 import ../setting/font { Em, Font, Width }
-import ./cmap { read_cmap }
+import ./cmap { read_cmap, variation_sequences }
 import ./glyphs { GlyphSet, read_glyphs }
 import ./kerning { read_kerning }
 import ./metrics { MetricSets, read_metrics }
@@ -27,13 +27,16 @@ FontFile is Json
 // One that an earlier version of the page saved can set samples, but holds too little to compare.
 pub fn FontFile.is_comparable(self) -> Bool { not @glyphs.widths.is_empty() }
 
-const outline_tables: [Literal] = ["CFF ", "CFF2", "fpgm", "prep", "cvt "]
+// A saved file's checksums depend on the order of these, so a new tag goes at the end.
+const outline_tables: [Literal] = [
+  "CFF ", "CFF2", "fpgm", "prep", "cvt ", "VARC", "COLR", "CPAL", "SVG ", "sbix", "CBDT", "EBDT",
+]
+
 const positioning_tables: [Literal] = ["kern", "kerx", "GPOS"]
 
-// A saved file's checksum depends on this order, so a new tag goes at the end.
 const layout_tables: [Literal] = [
   "GDEF", "GSUB", "morx", "fvar", "avar", "gvar", "HVAR", "MVAR", "VVAR", "cvar", "mort", "trak",
-  "BASE", "JSTF", "MATH",
+  "BASE", "JSTF", "MATH", "ankr", "bsln", "just", "opbd", "Silf", "Glat", "Sill", "Feat",
 ]
 
 const family_name_id = 1
@@ -42,7 +45,8 @@ const typographic_family_name_id = 16
 pub fn read_font_file(file: [u8]) -> FontFile fails Unreadable {
   check_format(file)
   head = find_table(file, "head")
-  glyphs = read_glyphs(file, read_cmap(find_table(file, "cmap")))
+  cmap = find_table(file, "cmap")
+  glyphs = read_glyphs(file, read_cmap(cmap))
   metrics = read_metrics(find_table(file, "hhea"), find_table(file, "OS/2"))
 
   var widths = Map<Char, Width>()
@@ -69,7 +73,7 @@ pub fn read_font_file(file: [u8]) -> FontFile fails Unreadable {
     glyphs,
     outline_sum: checksum(file, outline_tables),
     positioning_sum: checksum(file, positioning_tables),
-    layout_sum: checksum(file, layout_tables + unread),
+    layout_sum: crc.crc32(checksum(file, layout_tables + unread), variation_sequences(cmap)),
   }
 }
 
