@@ -328,3 +328,18 @@ test "the example for two .otf files breaks as printed, by HarfBuzz's measuremen
   expect printed[0] == typeset(text, by_harfbuzz("wharf.otf"), measure)
   expect printed[1] == typeset(text, by_harfbuzz("wharf-heavier.otf"), measure)
 }
+
+test "a comparison with the wrong old file gives no advice about the right one" {
+  tab = with_both_files(quay_with("glyf", "curves"))
+  choose(tab, "Old file", file_of(quay(e_width: 500)))
+  expect advice(tab) == ""
+  expect tab.is_visible(
+    "These answers were filled in for another old file. Open the new file again, or start over."
+  )
+
+  tab.click("Open Changes")
+  choose(tab, "New file", quay_with("glyf", "curves"))
+  tab.click("Replace them")
+  expect ticks(tab) == ["Letter shapes", "Letter widths"]
+  expect advice(tab) == "New family name"
+}
