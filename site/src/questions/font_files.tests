@@ -343,3 +343,36 @@ test "a comparison with the wrong old file gives no advice about the right one" 
   expect ticks(tab) == ["Letter shapes", "Letter widths"]
   expect advice(tab) == "New family name"
 }
+
+// The notes, or nothing if there's no advice.
+fn draft(tab: BrowserTab) -> Text {
+  tab.click("Go to Advice")
+  tab.texts(css(".draft")).join("")
+}
+
+// The first is the one that's compared, and each of the others differs from it in one way.
+fn old_files() -> List<List<u8>> {
+  [
+    file_of(quay()),
+    file_of(quay(e_width: 500)),
+    file_of(quay(last_char: 'z')),
+    quay_with("GSUB", "rules"),
+    quay_with("OS/2", words(List.filled(39, 1))),
+  ]
+}
+
+test "whichever old files she opens afterward, a comparison only advises on its own" {
+  set_time_limit(120s)
+  files = old_files()
+  tab = with_both_files(quay_with("glyf", "curves"))
+  first_draft = draft(tab)
+  expect first_draft.contains("A maintenance update")
+
+  for number in [each(0..files.size), each(0, 3)] {
+    tab.click("Go to Font")
+    tab.click("Forget this file")
+    choose(tab, "Open the old file", files[number])
+    tab.reload()
+    expect draft(tab) == if number == 0 { first_draft } else { "" }
+  }
+}
