@@ -61,6 +61,9 @@ is that listed pair changes are taken to account for differing kerning and posit
 kerx and GPOS), so they can hide another change in those tables. Variation sequences count as
 substitutions, and Apple's and Graphite's tables are compared as OpenType's are.
 
+If you open a different old file after a comparison, there's no advice until you open the new file
+again, go back to the first old file, or start over.
+
 An old file that an earlier version of the page saved still sets the samples. To compare it, you're
 asked to open it again. If it has a kind of data that the page didn't compare then, a comparison
 can be wrong about "Something else" or "Letter shapes" until you do.
@@ -108,6 +111,8 @@ that:
   Otherwise a twin may be a copy, so it's also proved that .notdef is as wide as it was, and that
   under unchanged rules so is the glyph at each number where one of the files has no character.
 - Two files that differ only in their drawings tick nothing but "Letter shapes".
+- There's no advice while the answers name one old file as opened and another as compared. Telling
+  files apart, by a checksum, is only tested.
 
 These are only tested, on generated and real fonts: that the right twin is found once glyphs have
 been added, renumbered or have lost their characters, the vertical advance of a glyph with no

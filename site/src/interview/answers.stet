@@ -56,6 +56,9 @@ pub data Answers {
   missing_width: Text = "",
   own_text: Text = "",
   delivery: Delivery = :by_choice,
+  // The fingerprints of the old file that she opened last, and of the one that was compared.
+  opened_file: u32? = none,
+  compared_file: u32? = none,
   // These are only for the release notes.
   redrawn: Text = "",
   added: Text = "",
@@ -65,6 +68,11 @@ pub data Answers {
 }
 
 Answers is Json
+
+// A comparison filled them in, and she has opened another old file since.
+pub fn Answers.are_outdated(self) -> Bool {
+  @compared_file is not none and @compared_file != @opened_file
+}
 
 pub fn Answers.rows_of(self, topic: Topic) -> List<Row> { @rows.filter(row => row.topic == topic) }
 

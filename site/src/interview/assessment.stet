@@ -16,6 +16,11 @@ pub fn assess(answers: Answers, old_font: Font? = none) -> Assessment {
   // No advice is given on answers that are incomplete, and it's always given on the rest.
   claim (result.verdict is not none) == result.problems.is_empty()
 
+  // Nor is it given on a comparison with some other old file.
+  claim if answers.compared_file is some(compared) and result.verdict is not none {
+    answers.opened_file == compared
+  }
+
   // Whatever else she types, once she has said that she changed one of these, it's no quiet fix.
   claim if result.verdict is some(verdict) and verdict.advice == :quiet_fix {
     every topic in answers.topics {

@@ -137,6 +137,7 @@ pub fn compare_files(earlier: Answers, before: FontFile, after: FontFile) -> Ans
   }
 
   describe_font(edit answers, before)
+  answers.compared_file = answers.opened_file
   answers.rows = numbered_rows(before.font, after.font)
   answers.new_heights = answers.old_heights
   if largest_change(before.metrics, after.metrics) is some(change) {

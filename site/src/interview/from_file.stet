@@ -8,6 +8,7 @@ import ./fields { Mistake }
 import ./spelling { read_char, spell }
 
 pub fn describe_font(edit answers: Answers, file: FontFile) {
+  answers.opened_file = file.fingerprint()
   answers.family = file.family
   answers.version = file.version
   answers.em = "{file.font.em}"

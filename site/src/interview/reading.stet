@@ -19,6 +19,8 @@ pub fn read_answers(answers: Answers, old_font: Font?) -> Reading {
   // A change that she has owned up to is never lost, as by leaving its form empty.
   claim if answers.topics.any(topic => topic.takes_room) { result.has_news() }
 
+  claim if answers.are_outdated() { not result.problems.is_empty() }
+
   // The entries are just what she gave, and no two of them disagree.
   claim if result.problems.is_empty() { result.lists(answers, answers.topics) }
   claim if old_font is some(font) {
@@ -30,6 +32,12 @@ pub fn read_answers(answers: Answers, old_font: Font?) -> Reading {
   var problems = List<Problem>()
   if answers.topics.is_empty() {
     problems.push(Problem { step: :changes, message: "Tick at least one kind of change." })
+  }
+
+  if answers.are_outdated() {
+    message =
+      "These answers were filled in for another old file. Open the new file again, or start over."
+    problems.push(Problem { step: :changes, message })
   }
 
   base = read_base(answers, old_font, edit problems)

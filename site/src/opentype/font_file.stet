@@ -27,6 +27,9 @@ FontFile is Json
 // One that an earlier version of the page saved can set samples, but holds too little to compare.
 pub fn FontFile.is_comparable(self) -> Bool { not @glyphs.widths.is_empty() }
 
+// It differs if anything that was read from the file does.
+pub fn FontFile.fingerprint(self) -> u32 { crc.crc32(0, json.encode(self)) }
+
 // A saved file's checksums depend on the order of these, so a new tag goes at the end.
 const outline_tables: [Literal] = [
   "CFF ", "CFF2", "fpgm", "prep", "cvt ", "VARC", "COLR", "CPAL", "SVG ", "sbix", "CBDT", "EBDT",
