@@ -376,3 +376,35 @@ test "whichever old files she opens afterward, a comparison only advises on its 
     expect draft(tab) == if number == 0 { first_draft } else { "" }
   }
 }
+
+test "opening the old file keeps the heights that she typed" {
+  tab = begin(["Line height"], "Line height")
+  for (version, ascender) in [("Old", "1825"), ("New", "1845")] {
+    tab.type("{version} ascender", ascender)
+    tab.type("{version} descender", "443")
+  }
+
+  tab.click("Go to Font")
+  choose(tab, "Open the old file", serif().file())
+  tab.click("Go to Advice")
+  expect noted(tab) == ["Ascender: 1825 → 1845 units", "Line height: 2268 → 2288 units"]
+}
+
+test "opening the old file again keeps the new file's .notdef" {
+  var design = serif()
+  design.glyph('|').char = none
+  design.glyphs[0].width = 500
+  tab = compared(design)
+  choose(tab, "Old file", serif().file())
+  expect draft(tab).contains("These words are 1,048 units shorter")
+}
+
+test "a comparison asks before it replaces rows, even if they're unticked" {
+  tab = begin(["Letter widths"], "Widths")
+  tab.type("Character 1", "e")
+  tab.click("Go to Changes")
+  tab.click("Letter widths")
+  choose(tab, "Old file", file_of(quay()))
+  choose(tab, "New file", file_of(quay()))
+  expect tab.is_visible("Replace your answers with what the files show?")
+}
