@@ -8,6 +8,23 @@ import ./fields { Mistake }
 import ./spelling { read_char, spell }
 
 pub fn describe_font(edit answers: Answers, file: FontFile) {
+  // It names the font, and touches nothing else but the two answers that it can fill in.
+  claim identical(answers, Answers {
+    ..old answers,
+    opened_file: answers.opened_file,
+    family: file.family,
+    version: file.version,
+    em: answers.em,
+    old_heights: answers.old_heights,
+    missing_width: answers.missing_width,
+  })
+
+  // It never fills in one that she has typed.
+  claim if (old answers).opened_file is none {
+    ((old answers).old_heights == TypedHeights {} or answers.old_heights == old answers.old_heights)
+      and ((old answers).missing_width == "" or answers.missing_width == old answers.missing_width)
+  }
+
   answers.opened_file = file.fingerprint()
   answers.family = file.family
   answers.version = file.version

@@ -408,3 +408,24 @@ test "a comparison asks before it replaces rows, even if they're unticked" {
   choose(tab, "New file", file_of(quay()))
   expect tab.is_visible("Replace your answers with what the files show?")
 }
+
+test "a comparison asks before it replaces any answer" {
+  (topic, step, field) = each(
+    ("Letter shapes", "Font", "Released version"),
+    ("Letter shapes", "Font", "What did you redraw?"),
+    ("Letter shapes", "Advice", "New version"),
+    ("Line height", "Line height", "Old ascender"),
+    ("Pair spacing", "Pairs", "Left 1"),
+    ("Removed characters", "Removed", "Width of .notdef"),
+  )
+
+  tab = open_tab("/")
+  choose(tab, "Old file", file_of(quay()))
+  tab.click(topic)
+  tab.click("Go to {step}")
+  tab.type(field, "7")
+  tab.click("Go to Changes")
+  tab.click(topic)
+  choose(tab, "New file", file_of(quay()))
+  expect tab.is_visible("Replace your answers with what the files show?")
+}
