@@ -81,8 +81,10 @@ looked up in its version. Making one space of a run of spaces and newlines is on
 hold every width, pair, height and removal that you typed under a ticked topic, old in the old and
 new in the new, and that no row was passed over. All else is the old file's or the stand-in's, but
 for the width that you give .notdef, and a removed character's pairs, which go with it. Nothing that
-you type can change an old width or pair that was read from the file. Reading one typed character or
-number is only tested, and so are the stand-in widths, and that a correct form is accepted.
+you type can change an old width or pair that was read from the file. Opening that file sets the
+family, version and em, and leaves every other answer that you typed as it is. Reading one typed
+character or number is only tested, and so are the stand-in widths, that a correct form is accepted,
+and that a comparison asks before it replaces your answers.
 
 **Removing a character or changing a width is never a quiet fix.** It's proved that while either is
 ticked the advice is never a quiet fix, whatever is typed and however the samples fare. The same

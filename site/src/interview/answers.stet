@@ -42,6 +42,9 @@ pub fn Row.is_blank(self) -> Bool { self == Row { id: @id, topic: @topic } }
 
 pub data TypedHeights { ascender: Text = "", descender: Text = "", line_gap: Text = "0" }
 
+// What the old file filled in, or else blanks. An answer that differs from this is her own.
+pub data Prefilled { old_heights: TypedHeights = TypedHeights {}, missing_width: Text = "" }
+
 pub data Answers {
   topics: List<Topic> = [],
   family: Text = "",
@@ -59,6 +62,7 @@ pub data Answers {
   // The fingerprints of the old file that she opened last, and of the one that was compared.
   opened_file: u32? = none,
   compared_file: u32? = none,
+  prefilled: Prefilled = Prefilled {},
   // These are only for the release notes.
   redrawn: Text = "",
   added: Text = "",

@@ -11,7 +11,7 @@ import ./comparing_glyphs {
 import ./comparing_heights {
   HeightChange, HeightSource, has_unmeasured_heights, is_unmeasured, largest_change,
 }
-import ./from_file { are_written, describe_font, typed_heights }
+import ./from_file { are_written, blank_answers, typed_heights }
 import ./meaning { topic_of }
 import ./spelling { spell, spell_all }
 
@@ -78,7 +78,6 @@ spec fn is_only_redrawn(before: FontFile, after: FontFile) -> Bool {
     and before.positioning_sum == after.positioning_sum
 }
 
-// What the files can't tell, such as who the customers are, is kept from the `earlier` answers.
 pub fn compare_files(earlier: Answers, before: FontFile, after: FontFile) -> Answers {
   // A width that changed, or a character that's gone, is never overlooked.
   claim every char, width in before.font.widths {
@@ -130,13 +129,7 @@ pub fn compare_files(earlier: Answers, before: FontFile, after: FontFile) -> Ans
     every topic in result.topics { topic == :shapes }
   }
 
-  var answers = Answers {
-    style: earlier.style,
-    own_text: earlier.own_text,
-    delivery: earlier.delivery,
-  }
-
-  describe_font(edit answers, before)
+  var answers = blank_answers(earlier, before)
   answers.compared_file = answers.opened_file
   answers.rows = numbered_rows(before.font, after.font)
   answers.new_heights = answers.old_heights

@@ -3,7 +3,7 @@ import ../advice/release { Change }
 import ../opentype/font_file { FontFile }
 import ../opentype/kerning { is_kerning_read }
 import ../setting/font { Font, Heights }
-import ./answers { Answers, Row, TypedHeights }
+import ./answers { Answers, Prefilled, Row, TypedHeights }
 import ./fields { Mistake }
 import ./spelling { read_char, spell }
 
@@ -17,29 +17,41 @@ pub fn describe_font(edit answers: Answers, file: FontFile) {
     em: answers.em,
     old_heights: answers.old_heights,
     missing_width: answers.missing_width,
+    prefilled: answers.prefilled,
   })
 
   // It never fills in one that she has typed.
-  claim if (old answers).opened_file is none {
-    ((old answers).old_heights == TypedHeights {} or answers.old_heights == old answers.old_heights)
-      and ((old answers).missing_width == "" or answers.missing_width == old answers.missing_width)
-  }
+  spec was = old answers
+  claim was.old_heights == was.prefilled.old_heights or answers.old_heights == was.old_heights
+  claim was.missing_width == was.prefilled.missing_width
+    or answers.missing_width == was.missing_width
 
   answers.opened_file = file.fingerprint()
   answers.family = file.family
   answers.version = file.version
   answers.em = "{file.font.em}"
-  answers.missing_width = "{file.font.missing_width}"
 
-  // After a comparison, the old heights have to stay in the set that the new ones go with.
-  compared = if answers.height_source is some(source) {
-    file.metrics.measure(source.before)
-  } else {
-    none
+  fresh = Prefilled {
+    old_heights: typed_heights(file.font.heights),
+    missing_width: "{file.font.missing_width}",
   }
 
-  if compared is none { answers.height_source = none }
-  answers.old_heights = typed_heights(compared else file.font.heights)
+  earlier = replace(edit answers.prefilled, fresh)
+  if answers.old_heights == earlier.old_heights { answers.old_heights = fresh.old_heights }
+  if answers.missing_width == earlier.missing_width { answers.missing_width = fresh.missing_width }
+}
+
+// All that there is to say before a comparison. What the files can't tell, such as who the
+// customers are, is kept from the `earlier` answers.
+pub fn blank_answers(earlier: Answers, old_file: FontFile) -> Answers {
+  var answers = Answers {
+    style: earlier.style,
+    own_text: earlier.own_text,
+    delivery: earlier.delivery,
+  }
+
+  describe_font(edit answers, old_file)
+  answers
 }
 
 pub spec fn are_written(heights: Heights, typed: TypedHeights) -> Bool {

@@ -4,6 +4,7 @@ import uploads
 import widgets/dialog
 import widgets/toasts
 import ../interview/comparing { compare_files }
+import ../interview/from_file { blank_answers }
 import ../opentype/font_file { FontFile, read_font_file }
 import ../state
 
@@ -74,7 +75,7 @@ fn compare_with(after: FontFile) {
     )
   }
 
-  if not state.answers.topics.is_empty() {
+  if state.answers != blank_answers(state.answers, before) {
     question = "Replace your answers with what the files show?"
     if not await dialog.confirm(question, accept: "Replace them", is_destructive: true) { return }
   }

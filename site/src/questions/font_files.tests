@@ -429,3 +429,13 @@ test "a comparison asks before it replaces any answer" {
   choose(tab, "New file", file_of(quay()))
   expect tab.is_visible("Replace your answers with what the files show?")
 }
+
+test "a second old file replaces what the first one filled in" {
+  tab = begin(["Line height", "Removed characters"], "Changes")
+  choose(tab, "Old file", file_of(quay()))
+  choose(tab, "Old file", serif().file())
+  tab.click("Go to Line height")
+  expect tab.value("Old ascender") == "1825"
+  tab.click("Go to Removed")
+  expect tab.value("Width of .notdef") == "1593"
+}
