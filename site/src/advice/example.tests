@@ -107,3 +107,19 @@ test "a private sample isn't quoted, even if its widths are known" {
   expect survey.moved() > 0
   expect shown(find_example(release, survey, _ => is_exact)) == "a a → a/a"
 }
+
+// HarfBuzz sets the first three alike, however wide the font says that they are.
+test "a character that apps give no width makes no example" {
+  char: Char = each('\u{ad}', '\u{200b}', '\u{301}', '\u{0}')
+  expect shown(example([each(Change.width(char, 300, 0), :removal(char, 300))], "a b")) == "none"
+}
+
+test "it doesn't take the place of an example that's true" {
+  found = example([:width('\u{ad}', 300, 0), :width('¤', 500, 510)], "a b")
+  expect shown(found) == "¤ ¤ → ¤/¤"
+}
+
+test "a changed no-break space gets an example, between letters" {
+  found = example([:width('\u{a0}', 300, 250)], "a b")
+  expect shown(found) == "a\u{a0}a/a\u{a0}a → a\u{a0}a a\u{a0}a"
+}
