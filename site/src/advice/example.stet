@@ -19,6 +19,17 @@ pub type Example {
   pub readonly after: List<Line>,
 }
   claim @before != @after
+  // Otherwise the lines would differ here, and not in a customer's document.
+  claim every char in @text.chars { is_set_at_its_width(char) }
+
+// Apps hide controls and the likes of the soft hyphen, and put an accent over what comes before it,
+// whatever width the font gives them.
+fn is_set_at_its_width(char: Char) -> Bool {
+  char is ' '..='~'
+    or (unicode.category(char) is not :control | :format | :line_separator | :paragraph_separator
+      and unicode.mark_category(char) is none
+      and not unicode.is_default_ignorable(char))
+}
 
 pub spec fn Example.is_true_of(self, release: Release) -> Bool {
   room = frame_measure(release, @text, @frame)
