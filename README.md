@@ -129,11 +129,14 @@ height differs and neither is 0, and that its frame holds the two different numb
 says.
 
 It's also proved that an example is found whenever a run of a listed character or pair, as in "eeee"
-or "ToTo", takes other room than it did. For spaces and dashes that's only tested. If none is found,
-as when changes cancel out, the notes have none. These are only tested too: that a two-word example
-holds whatever the other widths are, that your own text is never quoted, the versions' names, the
-rest of the notes' wording, and the example on the first screen. The proof sheet can also show a
-column that survives, and says that it does.
+or "ToTo", takes other room than it did. For the space, the no-break space and dashes that's only
+tested. Accents that stand alone, controls and invisible characters such as the soft hyphen are left
+out, since apps ignore their widths, and it's proved that no example has one. Spaces such as the thin
+space get no example either. If none is found, as when changes cancel out, the notes have none.
+
+These are only tested too: that a two-word example holds whatever the other widths are, that your
+own text is never quoted, the versions' names, the rest of the notes' wording, and the example on the
+first screen. The proof sheet can also show a column that survives, and says that it does.
 
 **Reading font files is only tested.** Besides made-up fonts, the tests read cuts of DejaVu Serif
 and of two weights of Source Serif 4, damage them, and compare every width and pair with HarfBuzz's.

@@ -37,8 +37,10 @@ pub spec fn Example.is_true_of(self, release: Release) -> Bool {
     and @after == set_lines(release.after, @text, room)
 }
 
-// No line ends at it, or just after it.
-spec fn is_plain(char: Char) -> Bool { not char.is_space() and char is not '-' | '–' | '—' }
+// It takes room, and no line ends at it or just after it.
+spec fn is_plain(char: Char) -> Bool {
+  is_set_at_its_width(char) and not char.is_space() and char is not '-' | '–' | '—'
+}
 
 spec fn step(font: Font, left: Char, right: Char) -> Int {
   font.kern(left, right) + font.advance(right)
@@ -96,12 +98,16 @@ spec fn whole_width(font: Font, text: Paragraph) -> Int {
 
 // A frame that just holds two words in one version can't hold them in the other.
 spec fn must_break(release: Release, text: Paragraph) -> Bool {
-  is_two_words(text) and whole_width(release.before, text) != whole_width(release.after, text)
+  is_two_words(text)
+    and (every char in text.chars { is_set_at_its_width(char) })
+    and whole_width(release.before, text) != whole_width(release.after, text)
 }
 
 fn check(release: Release, text: Paragraph, frame: Frame) -> Example? {
   claim if frame == :snug and must_break(release, text) { result is not none }
   claim if result is some(example) { example.is_true_of(release) }
+
+  if not text.chars.all(is_set_at_its_width) { return none }
 
   room = frame_measure(release, text, frame)
   before = set_lines(release.before, text, room)
@@ -204,15 +210,19 @@ proof fn one_more_word(font: Font, word: [Char], short: [Char], long: [Char]) {
   claim if word is [left, right] { more == step(font, left, right) + step(font, right, left) }
 }
 
-// A changed space needs a letter on each side of it.
+// A changed space needs a letter on each side of it. Other spaces than these are left out, since
+// apps break lines at them and the page doesn't.
 fn test_word(release: Release, change: Change) -> List<Char> {
   claim if shows_in_a_run(change, release) { result == change.chars() }
 
-  if change.chars() != [' '] { return change.chars().filter(char => not char.is_space()) }
+  word = change.chars().filter(char => not char.is_space() or is_no_break_space(char))
+  if change.chars() != [' '] and not word.any(is_no_break_space) { return word }
 
   letter = release.after.widths.keys().first_where(char => unicode.is_letter(char)) else return []
-  [letter]
+  if word.is_empty() { [letter] } else { [letter] + word + [letter] }
 }
+
+fn is_no_break_space(char: Char) -> Bool { char is '\u{a0}' | '\u{2007}' | '\u{202f}' }
 
 fn two_words(first: [Char], second: [Char]) -> Paragraph {
   spec are_plain = (every char in first { is_plain(char) })
@@ -220,7 +230,9 @@ fn two_words(first: [Char], second: [Char]) -> Paragraph {
     and not first.is_empty()
     and not second.is_empty()
   claim result.chars == first + [' '] + second
-  claim if are_plain { is_two_words(result) }
+  claim if are_plain {
+    is_two_words(result) and result.chars.all(is_set_at_its_width)
+  }
 
   text = cut_into_words(first + [' '] + second)
   prove if are_plain {

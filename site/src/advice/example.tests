@@ -90,14 +90,15 @@ test "a changed space gets an example even if no sample can be set" {
 
 // The claim that an example is found leaves out spaces and dashes.
 test "any one change gets an example, even of a space or a dash" {
-  (left, right): (Char, Char) = (each('a', '-', ' '), each('b', '-', ' '))
-  (width, kern, step) = (small_font().advance(left), small_font().kern(left, right), each(-1, 1))
+  (left, right): (Char, Char) = (each('a', '-', ' ', '\u{a0}'), each('b', '-', ' ', '\u{a0}'))
+  width = small_font().widths.get(left) else 250
+  (kern, step) = (small_font().kern(left, right), each(-1, 1))
   expect example([:width(left, width, width + step)], "") is not none
   expect example([:removal(left, width)], "") is not none
 
-  // Two spaces are never set together.
+  // The word space is never set beside another space.
   respaced = example([:spacing(Pair { left, right }, kern, kern + step)], "")
-  expect (respaced is none) == (left == ' ' and right == ' ')
+  expect (respaced is none) == ([left, right].has(' ') and left.is_space() and right.is_space())
 }
 
 test "a private sample isn't quoted, even if its widths are known" {
