@@ -60,3 +60,12 @@ test "removals and heights are listed, however many widths come first" {
   expect text.contains("- Line gap: 200 → 300 units\n- Line height: 1200 → 1300 units\n")
   expect text.ends_with("holds 40 lines of Quay 1.000 can hold 36 of Quay Next.")
 }
+
+// Liberation Serif kerns its A against the space. With that, "A A" gets longer here, not shorter.
+test "the example of a removed character says what it takes for granted" {
+  text = notes(:new_name, [:removal('A', 722)])
+  expect text.contains("These words are 44 units shorter")
+  expect text.contains(
+    "without hyphenation, ligatures or kerning, and with an empty box for a removed character:"
+  )
+}

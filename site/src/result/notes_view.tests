@@ -42,3 +42,15 @@ test "a customer's text is never quoted, even if it would make the best example"
   tab.click("See the advice")
   expect tab.has_text(css(".draft"), "56 units longer") and not tab.has_text(css(".draft"), "zzz")
 }
+
+test "she isn't promised that the example of a removed character holds in her real font" {
+  tab = begin(["Removed characters"], "Removed")
+  tab.type("Character 1", "A")
+  tab.type("Old width 1", "722")
+  tab.type("Width of .notdef", "700")
+  tab.click("Go to Advice")
+  expect tab.texts(css(".notes .hint")) == [
+    "The example has a removed character, and counts only the kerning that the page knows it had. "
+      + "For one in a whole column, open the old font’s file under Font.",
+  ]
+}
