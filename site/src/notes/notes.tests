@@ -69,3 +69,31 @@ test "the example of a removed character says what it takes for granted" {
     "without hyphenation, ligatures or kerning, and with an empty box for a removed character:"
   )
 }
+
+// How much longer "x x" gets, if it's set as the notes say. `kerns` are those between x and the
+// space in each version, which the page wasn't told.
+fn true_growth(text: Str, widths: (Int, Int), kerns: (Int, Int)) -> Int {
+  is_kerned = not text.contains("or kerning")
+  2 * (widths.1 - widths.0) + if is_kerned { kerns.1 - kerns.0 } else { 0 }
+}
+
+fn expect_to_hold(change: Change, widths: (Int, Int), kerns: (Int, Int), is_exact: Bool) {
+  text = notes(:warning, [change], is_exact: is_exact)
+  units = true_growth(text, widths, kerns)
+  way = if units > 0 { "longer" } else { "shorter" }
+  expect text.contains("These words are {units.abs().with_noun("unit", "units")} {way}")
+}
+
+test "set as the notes say, an example holds whatever kerning the page doesn't know" (
+  width: u8,
+  old_kern: i8,
+  new_kern: i8,
+) {
+  was = 701 + Int(width)
+  for (char, is_exact) in [('A', false), ('Ж', false), ('Ж', true)] {
+    expect_to_hold(:removal(char, was), (was, 700), (old_kern, 0), is_exact)
+  }
+
+  // Two files can differ in pairs that aren't read.
+  expect_to_hold(:width('Ж', was, 700), (was, 700), (old_kern, new_kern), true)
+}
