@@ -157,8 +157,10 @@ run time.
 - Without the old font's file, typical widths stand in for those that you don't give, so the
   samples are an estimate. The notes then use two words in a frame that just holds them, which break
   differently whatever the other widths are. With the file, they quote lines in a real column.
-- A removed character is set as .notdef, though some apps borrow it from another font. Without the
-  file, it's taken to have had no kerning that you didn't list.
+- A removed character is set as .notdef, though some apps borrow it from another font, so an example
+  that has one says so. It's taken to have had no kerning that wasn't listed or read. An example
+  with such a character, or one whose kerning isn't read, says to turn kerning off, unless it counts
+  a pair that the page does know. Then a pair that you didn't list can still spoil it.
 - Kerning is only read for Western European characters, and a variable font only at its default.
   Two files need the same units per em. WOFF files and collections aren't read.
 - A sample that the old version can't set isn't counted. Your own is never quoted in the notes.

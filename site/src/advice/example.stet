@@ -37,6 +37,19 @@ pub spec fn Example.is_true_of(self, release: Release) -> Bool {
     and @after == set_lines(release.after, @text, room)
 }
 
+pub fn Example.has_removed_char(self, release: Release) -> Bool {
+  @text.chars.any(char => release.before.has(char) and not release.after.has(char))
+}
+
+pub fn Example.is_kerned(self, release: Release) -> Bool {
+  for at in 1..@text.chars.size {
+    (left, right) = (@text.chars[at - 1], @text.chars[at])
+    if release.before.kern(left, right) != 0 or release.after.kern(left, right) != 0 { return true }
+  }
+
+  false
+}
+
 // It takes room, and no line ends at it or just after it.
 spec fn is_plain(char: Char) -> Bool {
   is_set_at_its_width(char) and not char.is_space() and char is not '-' | '–' | '—'

@@ -56,7 +56,7 @@ spec fn examples(example: Example?, release: Release, called: Names) -> [u8] {
 }
 
 spec fn both_settings(example: Example, release: Release, called: Names) -> [u8] {
-  "Example\n{describe_frame(example, release)}, without hyphenation or ligatures:\n\n".bytes
+  "Example\n{describe_frame(example, release)}, {conditions(example, release)}:\n\n".bytes
     + "{called.before}\n".bytes
     + setting(example, example.before)
     + "\n\n{called.after}\n".bytes
@@ -164,7 +164,7 @@ fn line_break(example: Example, release: Release, called: Names) -> Text {
 
   """
     Example
-    {describe_frame(example, release)}, without hyphenation or ligatures:
+    {describe_frame(example, release)}, {conditions(example, release)}:
 
     {called.before}
     {indented(example, example.before)}
@@ -191,6 +191,20 @@ fn describe_frame(example: Example, release: Release) -> Text {
   direction = if units > 0 { "longer" } else { "shorter" }
   holds = if units > 0 { "just held them" } else { "now just holds them" }
   "These words are {amount} {direction}, at {release.before.em} to the em. In a frame that {holds}"
+}
+
+// How a customer has to set the example. A removed character, or one whose kerning isn't read, may
+// have pairs that the page doesn't know, and with kerning off those can't spoil it.
+fn conditions(example: Example, release: Release) -> Text {
+  has_box = example.has_removed_char(release)
+  may_lack_pairs = has_box or not example.text.chars.all(is_kerning_read)
+  without = if may_lack_pairs and not example.is_kerned(release) {
+    "without hyphenation, ligatures or kerning"
+  } else {
+    "without hyphenation or ligatures"
+  }
+
+  if has_box { "{without}, and with an empty box for a removed character" } else { without }
 }
 
 fn indented(example: Example, lines: [Line]) -> Text {

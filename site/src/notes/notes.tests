@@ -97,3 +97,10 @@ test "set as the notes say, an example holds whatever kerning the page doesn't k
   // Two files can differ in pairs that aren't read.
   expect_to_hold(:width('Ж', was, 700), (was, 700), (old_kern, new_kern), true)
 }
+
+test "an example that counts a pair doesn't ask for kerning to be off" {
+  expect notes(:new_name, [:removal('b', 600)]).contains(
+    "230 units longer, at 1000 to the em. In a frame that just held them, without hyphenation or "
+      + "ligatures, and with an empty box for a removed character:"
+  )
+}

@@ -26,7 +26,11 @@ pub view NotesView(advice: Advice) {
       </div>
       if @draft.example is some(example) and example.frame == :snug {
         <p class="hint">
-          "The example rests only on the measurements that you gave, so it holds in your real font."
+          if example.has_removed_char(state.assessment.release) {
+            "The example has a removed character, and counts only the kerning that the page knows it had."
+          } else {
+            "The example rests only on the measurements that you gave, so it holds in your real font."
+          }
           if not @has_file {
             " For one in a whole column, open the old font’s file under Font."
           }
