@@ -439,3 +439,14 @@ test "a second old file replaces what the first one filled in" {
   tab.click("Go to Removed")
   expect tab.value("Width of .notdef") == "1593"
 }
+
+test "the advice says so if she unticks a wider ligature that the files showed" {
+  var design = serif()
+  design.glyph('g').move_right(6)
+  design.glyphs[96].width += 200
+  tab = compared(design)
+  tab.click("Something else")
+  expect advice(tab) == "Quiet fix"
+  expect tab.texts(css(".caveat"))
+    == ["You entered other changes and then unticked them. This only holds if they’re undone."]
+}
