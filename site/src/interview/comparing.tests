@@ -527,3 +527,10 @@ test "a table that draws glyphs ticks the shapes, and one that places them ticks
     expect missed == []
   }
 }
+
+test "whatever takes room is still on record once it's unticked" (edits: List<Edit>) {
+  var answers = answers_for(edited([]), edited(edits))
+  ticked = answers.topics.filter(topic => topic.takes_room)
+  for topic in Topic.all { answers.tick(topic, false) }
+  expect Topic.all.filter(topic => answers.has_typed(topic)) == ticked
+}
