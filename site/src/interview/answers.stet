@@ -73,6 +73,9 @@ pub data Answers {
 
 Answers is Json
 
+// What else changed, where nobody has said.
+pub const unnamed_change = "features that can affect spacing"
+
 // A comparison filled them in, and she has opened another old file since.
 pub fn Answers.are_outdated(self) -> Bool {
   @compared_file is not none and @compared_file != @opened_file
@@ -80,12 +83,14 @@ pub fn Answers.are_outdated(self) -> Bool {
 
 pub fn Answers.rows_of(self, topic: Topic) -> List<Row> { @rows.filter(row => row.topic == topic) }
 
+// She or a comparison has filled in a change of this kind that takes room.
 pub fn Answers.has_typed(self, topic: Topic) -> Bool {
-  if topic == :heights {
-    return @new_heights != TypedHeights {} and @new_heights != @old_heights
+  match topic {
+    :widths | :pairs | :removals => @rows.any(row => row.topic == topic and not row.is_blank())
+    :heights => @new_heights != TypedHeights {} and @new_heights != @old_heights
+    :other => not @other.is_blank()
+    :shapes | :additions => false
   }
-
-  @rows.any(row => row.topic == topic and not row.is_blank())
 }
 
 // A row's place in its own table, counting from 1.

@@ -3,7 +3,7 @@ import ../advice/release { Change }
 import ../opentype/font_file { FontFile }
 import ../opentype/metrics { MetricSet }
 import ../setting/font { Font, Pair }
-import ./answers { Answers, Row, Topic }
+import ./answers { Answers, Row, Topic, unnamed_change }
 import ./comparing_glyphs {
   compare_glyphs, keeps_bare_widths, keeps_numbered_widths, keeps_vertical_advances,
   take_the_same_room, upsets_rules,
@@ -144,6 +144,7 @@ pub fn compare_files(earlier: Answers, before: FontFile, after: FontFile) -> Ans
   if after.version != before.version { answers.new_version = after.version }
   if after.family != before.family { answers.new_family = after.family }
   answers.topics = topics(before, after)
+  if answers.topics.has(:other) { answers.other = unnamed_change }
   answers
 }
 

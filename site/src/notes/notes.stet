@@ -5,7 +5,7 @@ import ../advice/example {
 import ../advice/release { Change, Release }
 import ../advice/survey { Survey, points, type_size }
 import ../advice/verdict { Advice }
-import ../interview/answers { Answers }
+import ../interview/answers { Answers, unnamed_change }
 import ../interview/spelling { signed, spell, spell_all }
 import ../opentype/kerning { is_kerning_read }
 import ../setting/font { Heights }
@@ -129,7 +129,7 @@ fn what_changed(answers: Answers, release: Release) -> Text {
 
   items += height_changes(release.before.heights, release.after.heights)
   if answers.topics.has(:other) {
-    items.push("Also changed: {or_else(answers.other, "features that can affect spacing")}")
+    items.push("Also changed: {or_else(answers.other, unnamed_change)}")
   }
 
   "What changed\n- {items.join("\n- ")}"

@@ -45,9 +45,8 @@ pub fn caveats(answers: Answers) -> List<Text> {
   var found = List<Text>()
   for topic in Topic.all {
     if answers.has_typed(topic) and not answers.topics.has(topic) {
-      found.push(
-        "You entered {topic.name} and then unticked them. This only holds if they’re undone."
-      )
+      changes = if topic == :other { "other changes" } else { topic.name }
+      found.push("You entered {changes} and then unticked them. This only holds if they’re undone.")
     }
   }
 
