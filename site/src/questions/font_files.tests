@@ -1,7 +1,7 @@
 import test_tabs { BrowserTab, css, open_tab }
 import ../driving { begin }
 import ../opentype/designs { Design, Drawing, serif }
-import ../opentype/made_fonts { file_of, quay, quay_with, words }
+import ../opentype/made_fonts { file_of, glyph, quay, quay_with, words }
 import ../opentype/real_fonts { Measured, by_harfbuzz, real_font }
 import ../setting/font { Pair }
 
@@ -449,4 +449,23 @@ test "the advice says so if she unticks a wider ligature that the files showed" 
   expect advice(tab) == "Quiet fix"
   expect tab.texts(css(".caveat"))
     == ["You entered other changes and then unticked them. This only holds if they’re undone."]
+}
+
+fn with_kerned_old_file() -> BrowserTab {
+  var design = serif()
+  design.glyphs.push(Drawing { char: 'Ж', width: 1800 })
+  design.more_tables["kern"] = words([0, 1, 0, 20, 1, 1, 0, 0, 0, glyph('A'), glyph('U'), -120])
+  tab = begin(["Pair spacing"], "Changes")
+  choose(tab, "Old file", design.file())
+  tab.click("Go to Pairs")
+  tab
+}
+
+test "a pair that's typed by its code doesn't keep the spacing of its first letter" {
+  tab = with_kerned_old_file()
+  tab.type("Left 1", "A")
+  tab.type("Right 1", "U")
+  expect tab.value("Old 1") == "-120"
+  tab.type("Right 1", "U+0416")
+  expect tab.value("Old 1") == ""
 }
