@@ -469,3 +469,28 @@ test "a pair that's typed by its code doesn't keep the spacing of its first lett
   tab.type("Right 1", "U+0416")
   expect tab.value("Old 1") == ""
 }
+
+test "an old spacing is the file's for the pair that's there now, or else what she typed" {
+  set_time_limit(120s)
+  tab = with_kerned_old_file()
+  typed = each("", "7")
+  tab.type("Old 1", typed)
+  var left = "", right = "", was_read = false
+  for (field, text) in [
+    ("Left 1", "Ж"), ("Right 1", "U"), ("Left 1", "A"), ("Left 1", ""), ("Left 1", "V"),
+    ("Right 1", "Ж"), ("Left 1", "A"), ("Right 1", "U"), ("Left 1", "Ж"),
+  ] {
+    tab.type(field, text)
+    if field == "Left 1" { left = text } else { right = text }
+    is_read = left is "A" | "V" and right == "U"
+    was_read = was_read or is_read
+    expect tab.value("Old 1")
+      == if is_read {
+        if left == "A" { "-120" } else { "0" }
+      } else if was_read {
+        ""
+      } else {
+        typed
+      }
+  }
+}
