@@ -3,7 +3,7 @@ import ../advice/release { Change }
 import ../opentype/font_file { FontFile }
 import ../opentype/kerning { is_kerning_read }
 import ../setting/font { Font, Heights }
-import ./answers { Answers, Prefilled, Row, TypedHeights }
+import ./answers { Answers, Cell, Prefilled, Row, TypedHeights }
 import ./fields { Mistake }
 import ./spelling { read_char, spell }
 
@@ -70,17 +70,21 @@ pub fn typed_heights(heights: Heights) -> TypedHeights {
   }
 }
 
-pub fn fill_in_old_value(edit answers: Answers, row_id: Int, font: Font) {
+// The old measurement that the file gave goes with the characters that it was for.
+pub fn retype_char(edit answers: Answers, row_id: Int, cell: Cell, text: Str, font: Font) {
   for edit row in answers.rows {
-    if row.id == row_id and chars_in(row) is some(chars) and old_value(font, chars) is some(units) {
-      row.before = "{units}"
-    }
+    if row.id != row_id { continue }
+
+    if filled_in(row, font) == row.before { row.before = "" }
+    row.cell(cell) = text
+    if filled_in(row, font) is some(units) { row.before = units }
   }
 }
 
-fn chars_in(row: Row) -> List<Char>? {
-  first = try read_char(row.first)
-  if row.topic == :pairs { [first, try read_char(row.second)] } else { [first] }
+fn filled_in(row: Row, font: Font) -> Text? {
+  var chars: List<Char> = [try read_char(row.first)]
+  if row.topic == :pairs { chars.push(try read_char(row.second)) }
+  "{try old_value(font, chars)}"
 }
 
 // A character's width or a pair's spacing, if that was read from the file.

@@ -3,7 +3,7 @@ import icons { Icon }
 import extra/data_table { Column }
 import ../interview/answers { Cell, Row, Topic }
 import ../interview/fields { read_row }
-import ../interview/from_file { fill_in_old_value }
+import ../interview/from_file { retype_char }
 import ../interview/spelling { signed }
 import ../navigation
 import ../state
@@ -72,9 +72,10 @@ pub view Rows(topic: Topic, label: Str, add_label: Str) {
 }
 
 fn type_in(row_id: Int, cell: Cell, text: Str) {
-  state.update(it => it.type_in(row_id, cell, text))
   if cell is :first | :second and state.old_file is some(file) {
-    state.update(it => fill_in_old_value(edit it, row_id, file.font))
+    state.update(it => retype_char(edit it, row_id, cell, text, file.font))
+  } else {
+    state.update(it => it.type_in(row_id, cell, text))
   }
 }
 
