@@ -494,3 +494,18 @@ test "an old spacing is the file's for the pair that's there now, or else what s
       }
   }
 }
+
+test "she's only sent to Customers if that step is asked" {
+  topic = each("Something else", "Line height")
+  tab = begin([topic], "Changes")
+  choose(tab, "Old file", file_of(quay(last_char: 'Z')))
+  if topic == "Line height" {
+    tab.click("Go to Line height")
+    tab.type("New ascender", "810")
+    tab.type("New descender", "200")
+  }
+
+  tab.click("Go to Advice")
+  expect tab.has_text(css(".findings"), "No sample could be set, so reflow wasn’t measured.")
+  expect tab.has_text(css(".findings"), "under Customers") == tab.is_visible("Go to Customers")
+}
