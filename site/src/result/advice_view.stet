@@ -3,6 +3,7 @@ import ../advice/survey { Survey }
 import ../advice/verdict { Advice, Verdict }
 import ../interview/answers { Answers }
 import ../interview/reading { Problem }
+import ../interview/steps { steps }
 import ../navigation
 import ./wording
 
@@ -35,7 +36,8 @@ pub view AdviceView(verdict: Verdict, survey: Survey, answers: Answers) {
         <li>"No character was removed."</li>
       } else if survey.layouts() == 0 {
         <li>
-          "No sample could be set, so reflow wasn’t measured. Add your own text under Customers."
+          "No sample could be set, so reflow wasn’t measured."
+          if steps(answers).has(:customers) { " Add your own text under Customers." }
         </li>
       } else if survey.moved() == 0 {
         <li>"The samples keep their line breaks, but that’s no promise for other documents."</li>
