@@ -457,7 +457,11 @@ test "a release is quiet just if each glyph that a rule may name takes the same 
   expect_quiet_just_if_rules_hold(edits, if is_kerning { "GPOS" } else { "GSUB" })
 }
 
-test "so is one that does up to three things to one glyph" {
+test "a copy of one ligature isn't taken for another that was redrawn" {
+  expect_quiet_just_if_rules_hold([:keep_a_copy(1), :redraw(0)], "GSUB")
+}
+
+test "the rules decide whether any three edits of one glyph are quiet" {
   place = u8(each(0, 1, 2, 50, 97))
   kinds: List<InPlace> = [:redraw(place), :widen(place), :keep_a_copy(place), :hand_over(place)]
   expect_quiet_just_if_rules_hold([each(kinds), each(kinds), each(kinds)], "GSUB")
