@@ -174,9 +174,11 @@ fn twins_without_char(before: GlyphSet, after: GlyphSet, mapped: [Twins]) -> Lis
   // If there are more or fewer than there were, only their drawings tell which are the old ones.
   var in_order = without_char(after)
   if in_order.size != wanted.size {
-    drawings = Set.of(wanted.map(number => before.drawings[number]))
+    old_drawings = wanted.map(number => before.drawings[number])
+    drawings = Set.of(old_drawings)
     unclaimed = all_but(after, mapped.map(it => it.after))
     in_order = unclaimed.filter(number => drawings.has(after.drawings[number]))
+    if in_order.map(number => after.drawings[number]) != old_drawings { in_order.clear() }
   }
 
   prove rises(in_order)
