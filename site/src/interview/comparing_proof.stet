@@ -104,6 +104,21 @@ proof fn rebuilds_pairs(answers: Answers, release: Release, before: Font, after:
   }
 }
 
+proof fn rebuilds_heights(answers: Answers, release: Release, change: HeightChange) {
+  spec typed = Change.heights(change.before, change.after)
+
+  require if is_given(answers, typed) { release.holds(typed) }
+  require answers.topics.has(:heights)
+  require are_written(change.before, answers.old_heights)
+  require are_written(change.after, answers.new_heights)
+
+  claim release.before.heights == change.before and release.after.heights == change.after
+
+  prove every units in -65_535..=65_535 { read_units("{units}") == units } by {
+    units_read_back(units)
+  }
+}
+
 // The harm to rule out: advice and examples that are about some other font than the new file.
 pub proof fn judges_the_new_file(
   earlier: Answers,
@@ -137,15 +152,13 @@ pub proof fn judges_the_new_file(
   gives_the_differences(earlier, before, after, answers)
   rebuilds_widths(answers, release, before.font, after.font)
   rebuilds_pairs(answers, release, before.font, after.font)
-  prove every units in -65_535..=65_535 { read_units("{units}") == units } by {
-    units_read_back(units)
-  }
-
   prove every change: HeightChange {
     if answers.topics.has(:heights)
         and are_written(change.before, answers.old_heights)
         and are_written(change.after, answers.new_heights) {
-      is_given(answers, :heights(change.before, change.after))
+      release.before.heights == change.before and release.after.heights == change.after
     }
+  } by {
+    rebuilds_heights(answers, release, change)
   }
 }
