@@ -17,6 +17,24 @@ It's written in Stet, whose pages are experimental. It has only been tried in Ch
     stet prove          # proves the claims
     stet release        # writes the site to site/dist
 
+## Open questions for the owner
+
+The spec is silent on these, so the page does what each one's first sentence says.
+
+1. **Your own text counts as a fifth of the layouts,** even if it's too short to break. An e of 478
+   units in place of 444 calls for a new name, with 33.2% of the layouts, but after you type "Annual
+   report" that's 26.6% and only a warning. It could be allowed only to make the advice graver.
+2. **A new file with another family name can be a quiet fix,** and the notes use the old name, though
+   it won't install as an update. The page could refuse the pair, or warn.
+3. **Listed pairs stand for all changes to kerning,** so one changed Latin pair keeps a large change
+   to Cyrillic pairs out of the reasons and the notes. It's never quiet. Reading all pairs would show it.
+4. **Only Western punctuation is everyday,** so removing 。 is a warning, where removing a full stop
+   calls for a new name. Each script's common marks could count.
+5. **Hinted widths aren't compared** (hdmx, LTSH and VDMX), so new hinting is quiet, though it can move
+   breaks in old Windows apps. Comparing them would warn of most new hinting.
+6. **A Windows descent over 32,768 has to be typed over,** and there's no advice until it is. It's
+   nearly always a negative number by mistake, and could be read as one.
+
 ## The advice
 
 | Advice | When |
@@ -157,6 +175,7 @@ run time.
 - Without the old font's file, typical widths stand in for those that you don't give, so the
   samples are an estimate. The notes then use two words in a frame that just holds them, which break
   differently whatever the other widths are. With the file, they quote lines in a real column.
+- Letters don't join, so an example of an Arabic pair may not hold.
 - A removed character is set as .notdef, though some apps borrow it from another font, so an example
   that has one says so. It's taken to have had no kerning that wasn't listed or read. An example
   with such a character, or one whose kerning isn't read, says to turn kerning off, unless it counts
