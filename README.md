@@ -71,7 +71,8 @@ ticked if a glyph with no character has another width, or any glyph has another 
   changed, each file's glyphs with no character are also compared with the other's at their numbers.
   "Something else" is ticked if those take other room, or if a character has moved to a glyph that's
   out of the old order. The page doesn't read which glyphs the rules name, so inserting a character
-  ahead of a glyph with no character can tick it too.
+  ahead of a glyph with no character can tick it too. A glyph that gets a new character, and hands
+  its old one to a glyph that's inserted just after it, still looks like an addition.
 
 **Other data.** Substitution, positioning or variation data that differs is "Something else",
 whatever else changed, and even if it differs only to make room for a new glyph. The one exception
@@ -107,8 +108,8 @@ and that a comparison asks before it replaces your answers.
 **Removing a character or changing a width is never a quiet fix.** It's proved that while either is
 ticked the advice is never a quiet fix, whatever is typed and however the samples fare. The same
 goes for pairs, line height and "Something else". And it's proved that after a quiet fix, the two
-versions that the page holds break every text alike in every column. If you untick something that
-you've filled in, the page believes you, and says so beside its advice.
+versions that the page holds break every text alike in every column. If you untick one of those after
+it's filled in, the page believes you, and says so beside its advice.
 
 **A new name is advised just when the table says.** That's proved from the changes, the layouts and
 the table's numbers. So is that the layouts are those of every sample that the old version can set,
@@ -149,12 +150,13 @@ says.
 It's also proved that an example is found whenever a run of a listed character or pair, as in "eeee"
 or "ToTo", takes other room than it did. For the space, the no-break space and dashes that's only
 tested. Accents that stand alone, controls and invisible characters such as the soft hyphen are left
-out, since apps ignore their widths, and it's proved that no example has one. Spaces such as the thin
-space get no example either. If none is found, as when changes cancel out, the notes have none.
+out, since apps ignore their widths, and it's proved that no example has one. Spaces such as the
+thin space get no example either. If none is found, as when changes cancel out, the notes have none.
 
-These are only tested too: that a two-word example holds whatever the other widths are, that your
-own text is never quoted, the versions' names, the rest of the notes' wording, and the example on the
-first screen. The proof sheet can also show a column that survives, and says that it does.
+These are only tested too: which characters are left out, that a two-word example holds whatever the
+other widths are, that your own text is never quoted, the versions' names, the rest of the notes'
+wording, and the example on the first screen. The proof sheet can also show a column that survives,
+and says that it does.
 
 **Reading font files is only tested.** Besides made-up fonts, the tests read cuts of DejaVu Serif
 and of two weights of Source Serif 4, damage them, and compare every width and pair with HarfBuzz's.
@@ -175,7 +177,7 @@ run time.
 - Without the old font's file, typical widths stand in for those that you don't give, so the
   samples are an estimate. The notes then use two words in a frame that just holds them, which break
   differently whatever the other widths are. With the file, they quote lines in a real column.
-- Letters don't join, so an example of an Arabic pair may not hold.
+- Letters don't join, so an example of an Arabic pair may not hold in an app that joins them.
 - A removed character is set as .notdef, though some apps borrow it from another font, so an example
   that has one says so. It's taken to have had no kerning that wasn't listed or read. An example
   with such a character, or one whose kerning isn't read, says to turn kerning off, unless it counts
