@@ -1,4 +1,4 @@
-import test_tabs { css }
+import test_tabs { BrowserTab, css }
 import ../driving { begin, type_width }
 
 with test_tabs
@@ -70,4 +70,42 @@ test "the advice says so if it leaves out widths that she entered" {
   tab.click("Go to Advice")
   expect tab.texts(css(".caveat"))
     == ["You entered widths and then unticked them. This only holds if they’re undone."]
+}
+
+fn add_paragraph(tab: BrowserTab, text: Str) {
+  tab.click("Go to Customers")
+  tab.type("A paragraph from a customer’s document", text)
+  tab.click("See the advice")
+}
+
+test "two words of her own don't dilute the samples" {
+  tab = begin(["Letter widths"], "Widths")
+  type_width(tab, 1, "e", "444", "478")
+  add_paragraph(tab, "Annual report")
+  expect tab.texts(css(".figures dd")) == ["500", "133", "21"]
+  expect tab.texts(css("h1")) == ["Give it a new family name."]
+  expect tab.texts(css(".findings .grave")) == [
+    "Breaks move in 33.2% of the layouts, leaving out your text. "
+      + "For an optional update, 30% calls for a new name.",
+  ]
+}
+
+test "her own text can make the advice graver" {
+  tab = begin(["Letter widths"], "Widths")
+  type_width(tab, 1, "e", "444", "470")
+  tab.click("Go to Advice")
+  expect tab.texts(css("h1")) == ["Ship an update, with a warning."]
+  expect tab.has_text(css(".findings"), "Breaks move in 25.7% of the layouts. For")
+
+  add_paragraph(
+    tab,
+    "The referee deemed these seven eager teenagers the best we have ever seen here. Between "
+      + "September and December they entered eleven events, where they exceeded every expected "
+      + "speed. Nevertheless, the selectors were never eager to see them leave.",
+  )
+
+  expect tab.texts(css(".figures dd")) == ["500", "150", "30"]
+  expect tab.texts(css("h1")) == ["Give it a new family name."]
+  expect tab.texts(css(".findings .grave"))
+    == ["Breaks move in 30% of the layouts. For an optional update, 30% calls for a new name."]
 }
