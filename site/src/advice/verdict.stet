@@ -4,7 +4,7 @@ import ../setting/font { Heights }
 import ../setting/lines { set_lines }
 import ../setting/paragraph { Paragraph }
 import ./release { Change, Release }
-import ./survey { Survey }
+import ./survey { Survey, Trial }
 
 pub type Advice = quiet_fix | warning | new_name
 
@@ -97,6 +97,19 @@ pub proof fn quiet_fix_moves_nothing(
   claim set_lines(release.before, text, measure) == set_lines(release.after, text, measure)
   claim release.before.heights == release.after.heights
   claim every char: Char { release.before.has(char) == release.after.has(char) }
+}
+
+// Another: she adds a paragraph of her own, and is told that less will do.
+pub proof fn own_text_is_never_milder(
+  release: Release,
+  without: Survey,
+  hers: Trial,
+  survey: Survey,
+  delivery: Delivery,
+) {
+  require without.trials.all(trial => not trial.is_private)
+  require hers.is_private and survey.trials == [hers] + without.trials
+  claim Int(judge(release, survey, delivery).advice) >= Int(judge(release, without, delivery).advice)
 }
 
 fn removals(release: Release, survey: Survey) -> List<Finding> {

@@ -61,3 +61,22 @@ test "a character can't both have a new width and be gone" {
 
   expect problems(answers) == ["widths 1: Row 1: This one is also listed as removed."]
 }
+
+// The widths lie around both limits on reflow, and her text is any part of a sample.
+test "a paragraph of her own never makes the advice milder" (
+  growth: u8,
+  start: u8,
+  size: u8,
+  is_automatic: Bool,
+) {
+  answers = Answers {
+    topics: [:widths],
+    rows: [width(1, "e", "444", "{455 + Int(growth % 32)}")],
+    delivery: if is_automatic { :automatic } else { :by_choice },
+  }
+
+  own_text = samples[3].text[start..].first_bytes(size)
+  (some(without), some(hers)) =
+    (advice(answers), advice(Answers { ..answers, own_text })) else panic("an answer is missing")
+  expect Int(hers) >= Int(without)
+}
