@@ -21,9 +21,6 @@ It's written in Stet, whose pages are experimental. It has only been tried in Ch
 
 The spec is silent on these, so the page does what each one's first sentence says.
 
-1. **Your own text counts as a fifth of the layouts,** even if it's too short to break. An e of 478
-   units in place of 444 calls for a new name, with 33.2% of the layouts, but after you type "Annual
-   report" that's 26.6% and only a warning. It could be allowed only to make the advice graver.
 2. **A new file with another family name can be a quiet fix,** and the notes use the old name, though
    it won't install as an update. The page could refuse the pair, or warn.
 3. **Listed pairs stand for all changes to kerning,** so one changed Latin pair keeps a large change
@@ -42,6 +39,10 @@ The spec is silent on these, so the page does what each one's first sentence say
 | Quiet fix | Only shapes were redrawn, or characters added. |
 | New family name | A letter, a digit, everyday punctuation or any character that a sample uses is gone. Or breaks move in at least 30% of the sample layouts. Or the line height changes by at least 5%. If updates arrive automatically, those limits are 15% and 2%. |
 | Update with a warning | Any other change that takes up room, even by one unit. |
+
+Your own text can only make the advice graver. The share that's held against the limit is that of all
+the layouts or that of the built-in samples alone, whichever is larger. The reason gives that share,
+and says so if it leaves out your text. The three figures count every layout.
 
 The brief sets no limits, so these are a judgment, and they're in site/src/advice/verdict.stet. The
 page is also stricter than the brief, since a change to kerning or line height is never quiet
@@ -113,7 +114,8 @@ it's filled in, the page believes you, and says so beside its advice.
 
 **A new name is advised just when the table says.** That's proved from the changes, the layouts and
 the table's numbers. So is that the layouts are those of every sample that the old version can set,
-and that every change that takes up room has a reason. Which characters are everyday ones is only
+and that every change that takes up room has a reason. It's proved that adding your text's layouts
+to the others never makes the advice milder. That typing it changes nothing else is only tested. Which characters are everyday ones is only
 tested, on every letter in Unicode, and so are the reason about reflow and all the reasons' wording.
 
 **A comparison fills in what changed.** Starting from what was read from the two files, it's proved

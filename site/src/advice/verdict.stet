@@ -21,13 +21,13 @@ pub type Finding =
   | widths(count: Int)
   | pairs(count: Int)
   | heights(before: Heights, after: Heights)
-  | reflow(moved: Int, layouts: Int)
+  | reflow(moved: Int, layouts: Int, leaves_out_own_text: Bool)
   | unmeasured
 
 pub fn Finding.needs_new_name(self, delivery: Delivery) -> Bool {
   match self {
     :everyday_removed(_) => true
-    :reflow(moved, layouts) => moved * 100 >= layouts * delivery.reflow_limit
+    :reflow(moved, layouts, _) => moved * 100 >= layouts * delivery.reflow_limit
     :heights(before, after) =>
       (after.total() - before.total()).abs() * 100 >= before.total() * delivery.height_limit
     :rare_removed(_) | :widths(_) | :pairs(_) | :unmeasured => false
@@ -39,15 +39,21 @@ pub data Verdict { advice: Advice, findings: List<Finding> }
 // The table in README.md, with its own copy of the limits and no word of findings.
 pub spec fn calls_for_new_name(changes: [Change], survey: Survey, delivery: Delivery) -> Bool {
   (reflow_limit, height_limit) = if delivery == :automatic { (15, 2) } else { (30, 5) }
-  moved = survey.trials.sum(trial => trial.outcomes.count(outcome => outcome != :same))
-  layouts = 100 * survey.trials.size
+  built_in = survey.trials.filter(trial => not trial.is_private)
 
-  (not changes.is_empty() and layouts > 0 and moved * 100 >= layouts * reflow_limit)
+  (not changes.is_empty() and reaches(survey.trials, reflow_limit))
+    or (not changes.is_empty() and reaches(built_in, reflow_limit))
     or (any change in changes { change is :removal(char, _) and is_missed(char, survey) })
     or (any change in changes {
       change is :heights(before, after)
         and (after.total() - before.total()).abs() * 100 >= before.total() * height_limit
     })
+}
+
+spec fn reaches(trials: [Trial], limit: Int) -> Bool {
+  moved = trials.sum(trial => trial.outcomes.count(outcome => outcome != :same))
+  layouts = 100 * trials.size
+  layouts > 0 and moved * 100 >= layouts * limit
 }
 
 spec fn is_missed(char: Char, survey: Survey) -> Bool {
@@ -109,7 +115,8 @@ pub proof fn own_text_is_never_milder(
 ) {
   require without.trials.all(trial => not trial.is_private)
   require hers.is_private and survey.trials == [hers] + without.trials
-  claim Int(judge(release, survey, delivery).advice) >= Int(judge(release, without, delivery).advice)
+  claim Int(judge(release, survey, delivery).advice)
+    >= Int(judge(release, without, delivery).advice)
 }
 
 fn removals(release: Release, survey: Survey) -> List<Finding> {
@@ -138,8 +145,33 @@ fn is_everyday(char: Char) -> Bool {
     or char is '€' | '£' | '¥'
 }
 
+// Her text may be too short to break at all, so it's left out if it would make the share smaller.
 fn reflow(survey: Survey) -> List<Finding> {
-  if survey.moved() == 0 { [] } else { [:reflow(survey.moved(), survey.layouts())] }
+  spec samples = survey.trials.filter(trial => not trial.is_private)
+  claim every found in result { found is :reflow(_, _, _) }
+  claim every delivery: Delivery {
+    result.any(found => found.needs_new_name(delivery))
+      == (reaches(survey.trials, delivery.reflow_limit) or reaches(samples, delivery.reflow_limit))
+  }
+
+  if survey.moved() == 0 { return [] }
+
+  built_in = Survey { trials: survey.trials.filter(trial => not trial.is_private) }
+  proof larger_share_reaches(survey.moved(), survey.layouts(), built_in.moved(), built_in.layouts())
+  proof larger_share_reaches(built_in.moved(), built_in.layouts(), survey.moved(), survey.layouts())
+  if built_in.moved() * survey.layouts() > survey.moved() * built_in.layouts() {
+    [:reflow(built_in.moved(), built_in.layouts(), true)]
+  } else {
+    [:reflow(survey.moved(), survey.layouts(), false)]
+  }
+}
+
+proof fn larger_share_reaches(part: Int, whole: Int, larger_part: Int, larger_whole: Int) {
+  claim if whole > 0 and larger_whole > 0 and larger_part * whole >= part * larger_whole {
+    every limit in [15, 30] {
+      if part * 100 >= whole * limit { larger_part * 100 >= larger_whole * limit }
+    }
+  }
 }
 
 fn measurements(changes: [Change]) -> List<Finding> {

@@ -2,11 +2,14 @@ import ../setting/fixtures { small_font }
 import ../setting/font { Pair, Width }
 import ./survey { Outcome, Trial }
 
+fn trial(moved: Int, is_private: Bool = false) -> Trial {
+  outcomes = List.filled_by(100, at => if at < moved { Outcome.moved } else { Outcome.same })
+  Trial { title: "Sample", paragraph: Paragraph("¶ a"), outcomes, is_private }
+}
+
 // The verdict, if a sample with a pilcrow in it moves in this many of its hundred columns.
 fn verdict(changes: [Change], moved: Int = 0, delivery: Delivery = :by_choice) -> Verdict {
-  outcomes = List.filled_by(100, at => if at < moved { Outcome.moved } else { Outcome.same })
-  survey = Survey { trials: [Trial { title: "Sample", paragraph: Paragraph("¶ a"), outcomes }] }
-  judge(Release(small_font(), changes), survey, delivery)
+  judge(Release(small_font(), changes), Survey { trials: [trial(moved)] }, delivery)
 }
 
 fn heights(ascender: Width, descender: Width) -> Change {
@@ -32,6 +35,14 @@ test "reflow calls for a new name from 30% of the layouts, or 15% if it's automa
   expect verdict([wider], moved: 30).advice == :new_name
   expect verdict([wider], moved: 14, delivery: :automatic).advice == :warning
   expect verdict([wider], moved: 15, delivery: :automatic).advice == :new_name
+}
+
+test "her text is left out of the share only if that makes it larger" {
+  hers = trial(20, is_private: true)
+  expect reflow(Survey { trials: [hers, trial(21)] }) == [:reflow(21, 100, true)]
+  expect reflow(Survey { trials: [hers, trial(20)] }) == [:reflow(40, 200, false)]
+  expect reflow(Survey { trials: [hers, trial(0)] }) == [:reflow(20, 200, false)]
+  expect reflow(Survey { trials: [hers] }) == [:reflow(20, 100, false)]
 }
 
 test "line height calls for a new name from 5% either way, or 2% if it's automatic" {

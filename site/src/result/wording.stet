@@ -33,8 +33,11 @@ pub fn explain(finding: Finding, delivery: Delivery) -> Text {
     :pairs(count) => "You respaced {count.with_noun("pair", "pairs")}. "
       + "Wherever kerning is on, that changes a line’s length."
     :heights(before, after) => explain_heights(before, after, delivery)
-    :reflow(moved, layouts) => "Breaks move in {percent(moved, layouts)} of the layouts. "
-      + limit(delivery.reflow_limit, delivery)
+    :reflow(moved, layouts, leaves_out_own_text) => {
+      aside = if leaves_out_own_text { ", leaving out your text" } else { "" }
+      "Breaks move in {percent(moved, layouts)} of the layouts{aside}. "
+        + limit(delivery.reflow_limit, delivery)
+    }
     :unmeasured =>
       "Something else changed that this page can’t set, so it can’t be called harmless."
   }
