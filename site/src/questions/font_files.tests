@@ -509,3 +509,15 @@ test "she's only sent to Customers if that step is asked" {
   expect tab.has_text(css(".findings"), "No sample could be set, so reflow wasn’t measured.")
   expect tab.has_text(css(".findings"), "under Customers") == tab.is_visible("Go to Customers")
 }
+
+test "losing the Arabic comma calls for a new name, and losing the dagger for a warning" {
+  (char, expected, harm) = each(
+    ('،', "New family name", "Ordinary text would be left with holes"),
+    ('†', "Update with a warning", "The occasional document would be left with a hole"),
+  )
+
+  var design = serif()
+  design.glyphs.push(Drawing { char, width: 661 })
+  tab = with_both_files(serif().file(), design.file())
+  expect advice(tab) == expected and tab.is_visible("{harm} where it uses {char}")
+}
