@@ -59,15 +59,28 @@ test "removing an everyday character, or one that a sample uses, calls for a new
     == Verdict { advice: :new_name, findings: [:everyday_removed([char]), :rare_removed(['¤'])] }
 }
 
+// Connectors such as the underscore count as parts of words.
+fn is_separating(char: Char) -> Bool {
+  category = unicode.category(char)
+  category.label.starts_with("P") and category != :connector_punctuation
+}
+
 // The claim on a new name shares `is_everyday` with the code, so every character is tried here.
 test "each letter, digit and everyday mark is everyday, and no other punctuation is" {
   set_time_limit(120s)
   marks = "\u{a0}‘’‚‛“”„«»–—…¡¿€£¥"
+  other_scripts = [
+    0x589, 0x5be, 0x60c, 0x61b, 0x61f, 0x6d4, 0x964, 0xf0b, 0x104b, 0x1362, 0x17d4, 0x3001, 0x3002,
+    0x300c, 0x300d, 0xff01, 0xff08, 0xff09, 0xff0c, 0xff1a, 0xff1b, 0xff1f,
+  ]
   for code in 0..=0x10_ffff {
     char = Char.of(u32(code)) else continue
-    if unicode.is_letter(char) or 32 <= code < 127 or marks.contains("{char}") {
+    if unicode.is_letter(char)
+        or 32 <= code < 127
+        or marks.contains("{char}")
+        or other_scripts.has(code) {
       expect is_everyday(char)
-    } else if code < 0x100 or 0x2010 <= code <= 0x203e {
+    } else if code < 0x100 or 0x2010 <= code <= 0x203e or is_separating(char) {
       expect not is_everyday(char)
     }
   }
