@@ -25,8 +25,6 @@ The spec is silent on these, so the page does what each one's first sentence say
    it won't install as an update. The page could refuse the pair, or warn.
 3. **Listed pairs stand for all changes to kerning,** so one changed Latin pair keeps a large change
    to Cyrillic pairs out of the reasons and the notes. It's never quiet. Reading all pairs would show it.
-4. **Only Western punctuation is everyday,** so removing 。 is a warning, where removing a full stop
-   calls for a new name. Each script's common marks could count.
 5. **Hinted widths aren't compared** (hdmx, LTSH and VDMX), so new hinting is quiet, though it can move
    breaks in old Windows apps. Comparing them would warn of most new hinting.
 6. **A Windows descent over 32,768 has to be typed over,** and there's no advice until it is. It's
@@ -43,6 +41,9 @@ The spec is silent on these, so the page does what each one's first sentence say
 Your own text can only make the advice graver. The share that's held against the limit is that of all
 the layouts or that of the built-in samples alone, whichever is larger. The reason gives that share,
 and says so if it leaves out your text. The three figures count every layout.
+
+Everyday punctuation is the common Western marks, and U+0589, 05BE, 060C, 061B, 061F, 06D4, 0964,
+0F0B, 104B, 1362, 17D4, 3001, 3002, 300C, 300D, FF01, FF08, FF09, FF0C, FF1A, FF1B and FF1F.
 
 The brief sets no limits, so these are a judgment, and they're in site/src/advice/verdict.stet. The
 page is also stricter than the brief, since a change to kerning or line height is never quiet
@@ -116,7 +117,7 @@ it's filled in, the page believes you, and says so beside its advice.
 the table's numbers. So is that the layouts are those of every sample that the old version can set,
 and that every change that takes up room has a reason. It's proved that adding your text's layouts
 to the others never makes the advice milder. That typing it changes nothing else is only tested. Which characters are everyday ones is only
-tested, on every letter in Unicode, and so are the reason about reflow and all the reasons' wording.
+tested, on every letter and punctuation mark in Unicode, and so are the reason about reflow and all the reasons' wording.
 
 **A comparison fills in what changed.** Starting from what was read from the two files, it's proved
 that:

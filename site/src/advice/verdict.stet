@@ -143,6 +143,10 @@ fn is_everyday(char: Char) -> Bool {
   unicode.is_word_char(char)
     or char is ' '..='~' | '\u{a0}' | '‘'..='„' | '«' | '»' | '–' | '—' | '…' | '¡' | '¿'
     or char is '€' | '£' | '¥'
+    // Armenian, Hebrew and Arabic, and then Devanagari, Tibetan, Myanmar, Ethiopic and Khmer.
+    or char is '\u{589}' | '\u{5be}' | '\u{60c}' | '\u{61b}' | '\u{61f}' | '\u{6d4}'
+    or char is '\u{964}' | '\u{f0b}' | '\u{104b}' | '\u{1362}' | '\u{17d4}'
+    or char is '、' | '。' | '「' | '」' | '！' | '（' | '）' | '，' | '：' | '；' | '？'
 }
 
 // Her text may be too short to break at all, so it's left out if it would make the share smaller.
