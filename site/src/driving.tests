@@ -14,3 +14,10 @@ pub fn type_width(tab: BrowserTab, row: Int, char: Str, before: Str, after: Str)
   tab.type("Old width {row}", before)
   tab.type("New width {row}", after)
 }
+
+pub fn type_pair(tab: BrowserTab, left: Str, right: Str, before: Str, after: Str) {
+  tab.type("Left 1", left)
+  tab.type("Right 1", right)
+  tab.type("Old 1", before)
+  tab.type("New 1", after)
+}

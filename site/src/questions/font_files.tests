@@ -1,5 +1,5 @@
 import test_tabs { BrowserTab, css, open_tab }
-import ../driving { begin }
+import ../driving { begin, type_pair, type_width }
 import ../opentype/designs { Design, Drawing, serif }
 import ../opentype/made_fonts { file_of, glyph, quay, quay_with, words }
 import ../opentype/real_fonts { Measured, by_harfbuzz, real_font }
@@ -520,4 +520,28 @@ test "losing the Arabic comma calls for a new name, and losing the dagger for a 
   design.glyphs.push(Drawing { char, width: 661 })
   tab = with_both_files(serif().file(), design.file())
   expect advice(tab) == expected and tab.is_visible("{harm} where it uses {char}")
+}
+
+// Its two Arabic letters are as wide as DejaVu Sans's.
+fn with_arabic_file(topic: Str, step: Str) -> BrowserTab {
+  var design = serif()
+  design.glyphs += [Drawing { char: 'ا', width: 569 }, Drawing { char: 'ب', width: 1928 }]
+  tab = begin([topic], "Changes")
+  choose(tab, "Old file", design.file())
+  tab.click("Go to {step}")
+  tab
+}
+
+test "an Arabic pair is listed, but gets no example in which its letters would join" {
+  tab = with_arabic_file("Pair spacing", "Pairs")
+  type_pair(tab, "ب", "ا", "0", "−80")
+  expect advice(tab) == "Update with a warning"
+  expect noted(tab) == ["Spacing of ب ا: 0 → −80 units"]
+  expect not draft(tab).contains("Example")
+}
+
+test "a wider Arabic letter gets an example in which it stands alone" {
+  tab = with_arabic_file("Letter widths", "Widths")
+  type_width(tab, 1, "ب", "1928", "2028")
+  expect draft(tab).contains("These words are 200 units longer") and draft(tab).contains("ب ب")
 }
