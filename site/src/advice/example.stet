@@ -21,6 +21,7 @@ pub type Example {
   claim @before != @after
   // Otherwise the lines would differ here, and not in a customer's document.
   claim every char in @text.chars { is_set_at_its_width(char) }
+  claim stand_apart(@text.chars)
 
 // Apps hide controls and the likes of the soft hyphen, and put an accent over what comes before it,
 // whatever width the font gives them.
@@ -29,6 +30,24 @@ fn is_set_at_its_width(char: Char) -> Bool {
     or (unicode.category(char) is not :control | :format | :line_separator | :paragraph_separator
       and unicode.mark_category(char) is none
       and not unicode.is_default_ignorable(char))
+}
+
+const joining_scripts: List<unicode.Script> = [
+  :arabic, :syriac, :nko, :mandaic, :mongolian, :phags_pa, :manichaean, :psalter_pahlavi, :adlam,
+  :hanifi_rohingya, :sogdian, :old_uyghur, :chorasmian,
+]
+
+// Beside another of its kind, it may become a glyph that the page hasn't measured. Some old
+// numerals join as letters do, and so do the tatweel and two Mongolian marks.
+fn is_joining(char: Char) -> Bool {
+  char is '\u{640}' | '\u{1807}' | '\u{180a}'
+    or (char is not ' '..='~'
+      and joining_scripts.has(unicode.script(char))
+      and (unicode.is_letter(char) or unicode.category(char) == :other_number))
+}
+
+spec fn stand_apart(chars: [Char]) -> Bool {
+  every at in 1..chars.size { not (is_joining(chars[at - 1]) and is_joining(chars[at])) }
 }
 
 pub spec fn Example.is_true_of(self, release: Release) -> Bool {

@@ -124,3 +124,37 @@ test "a changed no-break space gets an example, between letters" {
   found = example([:width('\u{a0}', 300, 250)], "a b")
   expect shown(found) == "a\u{a0}a/a\u{a0}a → a\u{a0}a a\u{a0}a"
 }
+
+// The ranges whose Joining_Type is D, R, L or C in Unicode 14, but for the invisible joiner.
+const joining_ranges = [
+  (0x620, 0x620), (0x622, 0x64a), (0x66e, 0x66f), (0x671, 0x673), (0x675, 0x6d3), (0x6d5, 0x6d5),
+  (0x6ee, 0x6ef), (0x6fa, 0x6fc), (0x6ff, 0x6ff), (0x710, 0x710), (0x712, 0x72f), (0x74d, 0x77f),
+  (0x7ca, 0x7ea), (0x7fa, 0x7fa), (0x840, 0x858), (0x860, 0x860), (0x862, 0x865), (0x867, 0x86a),
+  (0x870, 0x886), (0x889, 0x88e), (0x8a0, 0x8ac), (0x8ae, 0x8c8), (0x1807, 0x1807),
+  (0x180a, 0x180a), (0x1820, 0x1878), (0x1887, 0x18a8), (0x18aa, 0x18aa), (0xa840, 0xa872),
+  (0x10ac0, 0x10ac5), (0x10ac7, 0x10ac7), (0x10ac9, 0x10aca), (0x10acd, 0x10ae1),
+  (0x10ae4, 0x10ae4), (0x10aeb, 0x10aef), (0x10b80, 0x10b91), (0x10ba9, 0x10bae),
+  (0x10d00, 0x10d23), (0x10f30, 0x10f44), (0x10f51, 0x10f54), (0x10f70, 0x10f81),
+  (0x10fb0, 0x10fb0), (0x10fb2, 0x10fb6), (0x10fb8, 0x10fbf), (0x10fc1, 0x10fc4),
+  (0x10fc9, 0x10fcb), (0x1e900, 0x1e943),
+]
+
+// The claim on an example shares `is_joining` with the code, so Unicode's own list is tried here.
+test "a character that joins is only ever shown alone" {
+  for (first, last) in joining_ranges {
+    for code in first..=last {
+      char = Char.of(u32(code)) else panic("not a character")
+      wider = Change.width(char, 500, 510)
+      expect shown(example([wider], "")) == "{char} {char} → {char}/{char}"
+      expect example([:spacing(Pair { left: char, right: char }, 0, 5)], "") is none
+
+      // Only two of them side by side would show this, since the space cancels it out.
+      expect shown(example([wider, :width(' ', 250, 230)], "")) == "a/a → a a"
+    }
+  }
+}
+
+test "a pair still gets an example if one of its characters doesn't join" {
+  (left, right): (Char, Char) = each(('ب', '،'), ('a', 'ب'), ('١', '٢'), ('א', 'ב'))
+  expect example([:spacing(Pair { left, right }, 0, 5)], "") is not none
+}
