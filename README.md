@@ -154,9 +154,11 @@ It's also proved that an example is found whenever a run of a listed character o
 or "ToTo", takes other room than it did. For the space, the no-break space and dashes that's only
 tested. Accents that stand alone, controls and invisible characters such as the soft hyphen are left
 out, since apps ignore their widths, and it's proved that no example has one. Spaces such as the
-thin space get no example either. If none is found, as when changes cancel out, the notes have none.
+thin space get no example either. It's proved that no example has two letters of a joining script,
+such as Arabic, side by side. So a pair of them gets none, and one of them is shown as two words,
+which is proved to be found whenever those take other room. If none is found, as when changes cancel out, the notes have none.
 
-These are only tested too: which characters are left out, that a two-word example holds whatever the
+These are only tested too: which characters are left out or join, that a two-word example holds whatever the
 other widths are, that your own text is never quoted, the versions' names, the rest of the notes'
 wording, and the example on the first screen. The proof sheet can also show a column that survives,
 and says that it does.
@@ -180,7 +182,7 @@ run time.
 - Without the old font's file, typical widths stand in for those that you don't give, so the
   samples are an estimate. The notes then use two words in a frame that just holds them, which break
   differently whatever the other widths are. With the file, they quote lines in a real column.
-- Letters don't join, so an example of an Arabic pair may not hold in an app that joins them.
+- Letters don't join in the samples, so your own text in a script such as Arabic is an estimate.
 - A removed character is set as .notdef, though some apps borrow it from another font, so an example
   that has one says so. It's taken to have had no kerning that wasn't listed or read. An example
   with such a character, or one whose kerning isn't read, says to turn kerning off, unless it counts

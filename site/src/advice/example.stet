@@ -78,14 +78,24 @@ spec fn step(font: Font, left: Char, right: Char) -> Int {
   font.kern(left, right) + font.advance(right)
 }
 
-// A run of its character or its pair, as in "eeee" or "ToTo", takes other room than it did.
+spec fn width_of_two(font: Font, char: Char) -> Int {
+  font.advance(char) + step(font, char, ' ') + step(font, ' ', char)
+}
+
+// A run of its character or its pair, as in "eeee" or "ToTo", takes other room than it did. A
+// character that joins has no run, so two of it with a space between them stand for one.
 pub spec fn shows_in_a_run(change: Change, release: Release) -> Bool {
   (before, after) = (release.before, release.after)
   match change {
-    :width(char, _, _) | :removal(char, _) =>
-      is_plain(char) and step(before, char, char) != step(after, char, char)
+    :width(char, _, _) | :removal(char, _) => is_plain(char)
+      and if is_joining(char) {
+        width_of_two(before, char) != width_of_two(after, char)
+      } else {
+        step(before, char, char) != step(after, char, char)
+      }
     :spacing(Pair { left, right }, _, _) => is_plain(left)
       and is_plain(right)
+      and not (is_joining(left) and is_joining(right))
       and step(before, left, right) + step(before, right, left)
         != step(after, left, right) + step(after, right, left)
     :heights(_, _) | :unmeasured => false
@@ -132,6 +142,7 @@ spec fn whole_width(font: Font, text: Paragraph) -> Int {
 spec fn must_break(release: Release, text: Paragraph) -> Bool {
   is_two_words(text)
     and (every char in text.chars { is_set_at_its_width(char) })
+    and stand_apart(text.chars)
     and whole_width(release.before, text) != whole_width(release.after, text)
 }
 
@@ -140,12 +151,18 @@ fn check(release: Release, text: Paragraph, frame: Frame) -> Example? {
   claim if result is some(example) { example.is_true_of(release) }
 
   if not text.chars.all(is_set_at_its_width) { return none }
+  if pairs_in(text).any(pair => is_joining(pair.left) and is_joining(pair.right)) { return none }
 
   room = frame_measure(release, text, frame)
   before = set_lines(release.before, text, room)
   after = set_lines(release.after, text, room)
 
   if before == after { none } else { Example { text, frame, before, after } }
+}
+
+fn pairs_in(text: Paragraph) -> List<Pair> {
+  chars = text.chars
+  List.filled_by(max(0, chars.size - 1), at => Pair { left: chars[at], right: chars[at + 1] })
 }
 
 fn frame_measure(release: Release, text: Paragraph, frame: Frame) -> Int {
@@ -238,6 +255,10 @@ proof fn one_more_word(font: Font, word: [Char], short: [Char], long: [Char]) {
   require short == word + [' '] + word and long == word + word + [' '] + word
 
   spec more = run_width(font, long, 0, long.size) - run_width(font, short, 0, short.size)
+  claim if word is [char] {
+    run_width(font, short, 0, short.size) == width_of_two(font, char)
+  }
+
   claim if word is [char] { more == step(font, char, char) }
   claim if word is [left, right] { more == step(font, left, right) + step(font, right, left) }
 }
