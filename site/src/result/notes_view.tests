@@ -1,5 +1,5 @@
 import test_tabs { css }
-import ../driving { begin, type_width }
+import ../driving { begin, type_pair, type_width }
 
 with test_tabs
 
@@ -53,4 +53,17 @@ test "she isn't promised that the example of a removed character holds in her re
     "The example has a removed character, and counts only the kerning that the page knows it had. "
       + "For one in a whole column, open the old font’s file under Font.",
   ]
+}
+
+test "one listed pair of a removed character makes no example" {
+  tab = begin(["Removed characters", "Pair spacing"], "Removed")
+  tab.type("Character 1", "A")
+  tab.type("Old width 1", "722")
+  tab.type("Width of .notdef", "680")
+  tab.click("Go to Pairs")
+  type_pair(tab, "A", "space", "−55", "0")
+  tab.click("Go to Advice")
+  expect tab.texts(css("h1")) == ["Give it a new family name."]
+  expect tab.has_text(css(".draft"), "Spacing of A space: −55 → 0 units")
+  expect not tab.has_text(css(".draft"), "Example")
 }
