@@ -69,6 +69,22 @@ pub fn Example.is_kerned(self, release: Release) -> Bool {
   false
 }
 
+// A removed character loses all its pairs, so to count one, the page has to know them all. The old
+// version's kerning has an entry for each pair that was listed, even as 0.
+pub spec fn guesses_no_pair(release: Release, chars: [Char], is_known: fn(Char) -> Bool) -> Bool {
+  (every char in chars { not release.before.has(char) or release.after.has(char) })
+    or (every at in 1..chars.size { is_unkerned(release, chars[at - 1], chars[at]) })
+    or (every at in 1..chars.size { is_told(release, chars[at - 1], chars[at], is_known) })
+}
+
+spec fn is_unkerned(release: Release, left: Char, right: Char) -> Bool {
+  release.before.kern(left, right) == 0 and release.after.kern(left, right) == 0
+}
+
+spec fn is_told(release: Release, left: Char, right: Char, is_known: fn(Char) -> Bool) -> Bool {
+  release.before.kerning.has(Pair { left, right }) or (is_known(left) and is_known(right))
+}
+
 // It takes room, and no line ends at it or just after it.
 spec fn is_plain(char: Char) -> Bool {
   is_set_at_its_width(char) and not char.is_space() and char is not '-' | '–' | '—'
@@ -106,6 +122,7 @@ pub spec fn shows_in_a_run(change: Change, release: Release) -> Bool {
 // needs them all. One in a snug frame depends only on the changes, so it holds whatever they are.
 pub fn find_example(release: Release, survey: Survey, is_known: fn(Char) -> Bool) -> Example? {
   claim if result is some(example) { example.is_true_of(release) }
+  claim if result is some(example) { guesses_no_pair(release, example.text.chars, is_known) }
   claim every change in release.changes {
     if shows_in_a_run(change, release) { result is not none }
   }

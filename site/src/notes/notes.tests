@@ -98,6 +98,30 @@ test "set as the notes say, an example holds whatever kerning the page doesn't k
   expect_to_hold(:width('Ж', was, 700), (was, 700), (old_kern, new_kern), true)
 }
 
+// The real font kerns all three pairs of a removed x and the space, and she lists any of them.
+test "set as the notes say, a removed character's example holds whichever pairs are listed" {
+  char: Char = each('A', 'Ж')
+  real = [(char, ' ', each(0, -55)), (' ', char, each(0, -40)), (char, char, each(0, 15))]
+  var changes: List<Change> = [:removal(char, 722)]
+  for (left, right, units) in real {
+    if each(false, true) { changes.push(:spacing(Pair { left, right }, units, 0)) }
+  }
+
+  release = Release(small_font(), changes)
+  written = write_notes(Answers {}, release, Survey {}, :new_name, char == 'Ж')
+  if written.example is some(example) {
+    text = example.text.quote(0, 1)
+    is_kerned = not written.text.contains("or kerning")
+    lost = real.sum(((left, right, units)) => {
+      if is_kerned and text.contains("{left}{right}") { units } else { 0 }
+    })
+
+    expect growth(release, example.text) == (700 - 722) * (example.text.chars.size - 1) - lost
+  } else {
+    expect 1 < changes.size < 4
+  }
+}
+
 test "an example that counts a pair doesn't ask for kerning to be off" {
   expect notes(:new_name, [:removal('b', 600)]).contains(
     "230 units longer, at 1000 to the em. In a frame that just held them, without hyphenation or "
