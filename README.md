@@ -158,6 +158,10 @@ thin space get no example either. It's proved that no example has two letters of
 such as Arabic, side by side. So a pair of them gets none, and one of them is shown as two words,
 which is proved to be found whenever those take other room. If none is found, as when changes cancel out, the notes have none.
 
+It's proved that an example with a removed character either counts no pair and says to turn kerning
+off, or has only pairs that were listed or read. So if some of that character's kerning is known and
+some isn't, there may be no example.
+
 These are only tested too: which characters are left out or join, that a two-word example holds whatever the
 other widths are, that your own text is never quoted, the versions' names, the rest of the notes'
 wording, and the example on the first screen. The proof sheet can also show a column that survives,
@@ -184,9 +188,9 @@ run time.
   differently whatever the other widths are. With the file, they quote lines in a real column.
 - Letters don't join in the samples, so your own text in a script such as Arabic is an estimate.
 - A removed character is set as .notdef, though some apps borrow it from another font, so an example
-  that has one says so. It's taken to have had no kerning that wasn't listed or read. An example
+  that has one says so. In the samples, it has had no kerning that wasn't listed or read. An example
   with such a character, or one whose kerning isn't read, says to turn kerning off, unless it counts
-  a pair that the page does know. Then a pair that you didn't list can still spoil it.
+  a pair that the page does know.
 - Kerning is only read for Western European characters, and a variable font only at its default.
   Two files need the same units per em. WOFF files and collections aren't read.
 - A sample that the old version can't set isn't counted. Your own is never quoted in the notes.

@@ -61,12 +61,19 @@ pub fn Example.has_removed_char(self, release: Release) -> Bool {
 }
 
 pub fn Example.is_kerned(self, release: Release) -> Bool {
-  for at in 1..@text.chars.size {
-    (left, right) = (@text.chars[at - 1], @text.chars[at])
-    if release.before.kern(left, right) != 0 or release.after.kern(left, right) != 0 { return true }
-  }
+  pairs_in(@text).any(pair => {
+    release.before.kern(pair.left, pair.right) != 0
+      or release.after.kern(pair.left, pair.right) != 0
+  })
+}
 
-  false
+// One that counts no pair is set with kerning off, so no other pair can spoil it.
+fn Example.guesses_a_pair(self, release: Release, is_known: fn(Char) -> Bool) -> Bool {
+  claim result == not guesses_no_pair(release, @text.chars, is_known)
+
+  @has_removed_char(release) and @is_kerned(release) and not pairs_in(@text).all(pair => {
+    release.before.kerning.has(pair) or (is_known(pair.left) and is_known(pair.right))
+  })
 }
 
 // A removed character loses all its pairs, so to count one, the page has to know them all. The old
@@ -118,13 +125,27 @@ pub spec fn shows_in_a_run(change: Change, release: Release) -> Bool {
   }
 }
 
+// However its characters and the space are strung together, there's no pair to guess at.
+pub spec fn needs_no_guess(change: Change, release: Release, is_known: fn(Char) -> Bool) -> Bool {
+  chars = change.chars() + [' ']
+  (every char in chars { not release.before.has(char) or release.after.has(char) })
+    or (every left in chars {
+      every right in chars { is_unkerned(release, left, right) }
+    })
+    or (every left in chars {
+      every right in chars { is_told(release, left, right, is_known) }
+    })
+}
+
 // `is_known` says whether the page has a character's true width and pairs. An example in a column
 // needs them all. One in a snug frame depends only on the changes, so it holds whatever they are.
 pub fn find_example(release: Release, survey: Survey, is_known: fn(Char) -> Bool) -> Example? {
   claim if result is some(example) { example.is_true_of(release) }
   claim if result is some(example) { guesses_no_pair(release, example.text.chars, is_known) }
   claim every change in release.changes {
-    if shows_in_a_run(change, release) { result is not none }
+    if shows_in_a_run(change, release) and needs_no_guess(change, release, is_known) {
+      result is not none
+    }
   }
 
   claim if result is some(example) and example.frame != :snug {
@@ -137,11 +158,26 @@ pub fn find_example(release: Release, survey: Survey, is_known: fn(Char) -> Bool
 
   for trial in survey.trials {
     if trial.is_private or not trial.paragraph.chars.all(is_known) { continue }
-    if excerpt(release, trial) is some(example) { return example }
+    example = excerpt(release, trial) else continue
+    if not example.guesses_a_pair(release, is_known) { return example }
   }
 
-  for phrase in phrases(release, survey) {
-    if check(release, phrase, :snug) is some(example) { return example }
+  candidates = phrases(release, survey)
+  for at, phrase in candidates {
+    invariant every done in candidates[..at] {
+      not (must_break(release, done) and guesses_no_pair(release, done.chars, is_known))
+    }
+
+    example = check(release, phrase, :snug) else continue
+    if not example.guesses_a_pair(release, is_known) { return example }
+  }
+
+  prove every change in release.changes {
+    every text in candidates {
+      if is_made_for(change, text) and needs_no_guess(change, release, is_known) {
+        guesses_no_pair(release, text.chars, is_known)
+      }
+    }
   }
 
   none
@@ -163,9 +199,13 @@ spec fn must_break(release: Release, text: Paragraph) -> Bool {
     and whole_width(release.before, text) != whole_width(release.after, text)
 }
 
+spec fn is_made_for(change: Change, text: Paragraph) -> Bool {
+  every char in text.chars { char == ' ' or change.chars().has(char) }
+}
+
 fn check(release: Release, text: Paragraph, frame: Frame) -> Example? {
   claim if frame == :snug and must_break(release, text) { result is not none }
-  claim if result is some(example) { example.is_true_of(release) }
+  claim if result is some(example) { example.is_true_of(release) and example.text == text }
 
   if not text.chars.all(is_set_at_its_width) { return none }
   if pairs_in(text).any(pair => is_joining(pair.left) and is_joining(pair.right)) { return none }
@@ -228,7 +268,7 @@ fn line_after(lines: [Line], at: Int) -> Line { lines[min(at + 1, lines.size - 1
 fn phrases(release: Release, survey: Survey) -> List<Paragraph> {
   claim every change in release.changes {
     if shows_in_a_run(change, release) {
-      any text in result { must_break(release, text) }
+      any text in result { must_break(release, text) and is_made_for(change, text) }
     }
   }
 
@@ -254,7 +294,7 @@ fn phrases_in(paragraph: Paragraph) -> List<Paragraph> {
 // There are two lengths, since a change to the space could cancel out in either one.
 fn test_strings(release: Release, change: Change) -> List<Paragraph> {
   claim if shows_in_a_run(change, release) {
-    any text in result { must_break(release, text) }
+    any text in result { must_break(release, text) and is_made_for(change, text) }
   }
 
   word = test_word(release, change)

@@ -33,8 +33,17 @@ test "with stand-in widths, it's the phrase that changes most, in a snug frame" 
 test "a change that no sample shows gets a string of its own" {
   expect shown(example([:width('¤', 500, 510)], "a b a b")) == "¤ ¤ → ¤/¤"
   expect shown(example([:spacing(Pair { left: 'b', right: 'a' }, 0, 5)], "")) == "ba ba → ba/ba"
-  expect shown(example([:removal('b', 600)], "ab ab ab ab")) == "b b → b/b"
+  expect shown(example([:removal('a', 500)], "ab ab ab ab")) == "a a → a/a"
   expect shown(example([:width('a', 500, 502), :width(' ', 250, 246)], "")) == "aa a → aa/a"
+}
+
+// The small font kerns b against the space.
+test "a removed character's pairs are only counted if all those in the example are known" {
+  removal = Change.removal('b', 600)
+  expect example([removal], "ab ab ab ab") is none
+  expect shown(example([removal], "", is_exact: true)) == "b b → b/b"
+  expect shown(example([removal, :spacing(Pair { left: ' ', right: 'b' }, 0, 0)], ""))
+    == "b b → b/b"
 }
 
 test "there's no example if no line can move" {

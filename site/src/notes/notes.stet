@@ -1,6 +1,7 @@
 // Drafts the release notes, as plain text for the font's customers.
 import ../advice/example {
-  Example, PageBreak, find_example, find_page_break, growth, shows_in_a_run,
+  Example, PageBreak, find_example, find_page_break, growth, guesses_no_pair, needs_no_guess,
+  shows_in_a_run,
 }
 import ../advice/release { Change, Release }
 import ../advice/survey { Survey, points, type_size }
@@ -28,7 +29,14 @@ pub fn write_notes(
   claim result.text.bytes.ends_with(examples(result.example, release, names(answers, advice)))
   claim if result.example is some(found) { found.is_true_of(release) }
   claim every change in release.changes {
-    if shows_in_a_run(change, release) { result.example is not none }
+    if shows_in_a_run(change, release)
+        and needs_no_guess(change, release, char => has_file and is_kerning_read(char)) {
+      result.example is not none
+    }
+  }
+
+  claim if result.example is some(found) {
+    guesses_no_pair(release, found.text.chars, char => has_file and is_kerning_read(char))
   }
 
   // Customers are never shown a column that was set in stand-in widths.
@@ -196,6 +204,10 @@ fn describe_frame(example: Example, release: Release) -> Text {
 // How a customer has to set the example. A removed character, or one whose kerning isn't read, may
 // have pairs that the page doesn't know, and with kerning off those can't spoil it.
 fn conditions(example: Example, release: Release) -> Text {
+  claim if example.has_removed_char(release) and not example.is_kerned(release) {
+    result.starts_with("without hyphenation, ligatures or kerning")
+  }
+
   has_box = example.has_removed_char(release)
   may_lack_pairs = has_box or not example.text.chars.all(is_kerning_read)
   without = if may_lack_pairs and not example.is_kerned(release) {

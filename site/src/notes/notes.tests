@@ -123,7 +123,7 @@ test "set as the notes say, a removed character's example holds whichever pairs 
 }
 
 test "an example that counts a pair doesn't ask for kerning to be off" {
-  expect notes(:new_name, [:removal('b', 600)]).contains(
+  expect notes(:new_name, [:removal('b', 600)], is_exact: true).contains(
     "230 units longer, at 1000 to the em. In a frame that just held them, without hyphenation or "
       + "ligatures, and with an empty box for a removed character:"
   )
