@@ -1,5 +1,5 @@
 // A font that a test can edit as its designer would, and then export as a TrueType file.
-import ./made_fonts { file_of, quay, words }
+import ./made_fonts { file_of, name_table, quay, words }
 
 // Its outline is a triangle, which starts at `left` and is `size` units wide and tall.
 pub data Drawing {
@@ -18,6 +18,7 @@ pub fn Drawing.move_right(edit self, units: Int) {
 
 pub data Design {
   glyphs: List<Drawing>,
+  family: Text = "Quay",
   hhea: List<Int> = [1825, -443, 87],
   typo: List<Int> = [1420, -442, 307],
   windows: List<Int> = [1825, 443],
@@ -56,6 +57,7 @@ pub fn Design.file(self) -> List<u8> {
   tables["hhea"] = words([1, 0] + @hhea + List.filled(12, 0) + [@glyphs.size])
   tables["hmtx"] = @glyphs.flat_map(glyph => words([glyph.width, glyph.bearing]))
   tables["cmap"] = @cmap()
+  tables["name"] = name_table(@family)
   if @has_os2 {
     flags = if @prefers_typo { 0x80 } else { 0 }
     tables["OS/2"] = words(List.filled(31, 0) + [flags, 0, 0] + @typo + @windows)

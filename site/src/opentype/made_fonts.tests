@@ -16,15 +16,19 @@ pub fn quay(e_width: Int = 600, last_char: Char = '~') -> Map<Text, List<u8>> {
   widths =
     List.filled_by(90, at => if at == 0 { 700 } else if at == glyph('e') { e_width } else { 600 })
   segments = words([4, 32, 0, 4, 0, 0, 0, Int(last_char), 0xffff, 0, 32, 0xffff, -31, 1, 0, 0])
-  family = words(chars_of("Quay").map(char => Int(char)))
 
   Map.of_pairs([
     ("head", words([1, 0, 2, 0x8000]) + zeros(10) + words([1000])),
     ("hhea", words([1, 0, 800, -200, 90]) + zeros(24) + words([widths.size])),
     ("hmtx", widths.flat_map(width => words([width, 0]))),
     ("cmap", words([0, 1, 3, 1, 0, 12]) + segments),
-    ("name", words([0, 1, 18, 3, 1, 0x409, 1, family.size, 0]) + family),
+    ("name", name_table("Quay")),
   ])
+}
+
+pub fn name_table(family: Str) -> List<u8> {
+  name = words(chars_of(family).map(char => Int(char)))
+  words([0, 1, 18, 3, 1, 0x409, 1, name.size, 0]) + name
 }
 
 pub fn file_of(tables: Map<Text, List<u8>>) -> List<u8> {

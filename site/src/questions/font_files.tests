@@ -545,3 +545,30 @@ test "a wider Arabic letter gets an example in which it stands alone" {
   type_width(tab, 1, "ب", "1928", "2028")
   expect draft(tab).contains("These words are 200 units longer") and draft(tab).contains("ب ب")
 }
+
+fn serif_named(family: Str, e_width: Int) -> Design {
+  var design = Design { ..serif(), family }
+  design.glyph('e').width = e_width
+  design
+}
+
+const lost_file = "The browser didn’t keep the old file that you opened last. Open it again."
+
+test "a reload doesn't bring back the old file that she had replaced" {
+  tab = begin(["Letter widths"], "Changes")
+  choose(tab, "Old file", serif_named("Liberation Serif", 909).file())
+  tab.set_storage_full(true)
+  choose(tab, "Old file", serif_named("DejaVu Serif", 1212).file())
+  tab.set_storage_full(false)
+  tab.click("Go to Widths")
+  type_width(tab, 1, "e", "1212", "1213")
+  tab.reload()
+  expect (tab.value("Old width 1"), tab.value("New width 1")) == ("1212", "1213")
+  expect advice(tab) == "Update with a warning"
+  expect draft(tab).starts_with("DejaVu Serif 2.600") and not draft(tab).contains("pt column")
+  expect tab.is_visible(lost_file)
+
+  tab.click("Go to Font")
+  choose(tab, "Open the old file", serif_named("DejaVu Serif", 1212).file())
+  expect draft(tab).contains("Width of e: 1212 → 1213 units") and not tab.is_visible(lost_file)
+}
