@@ -85,6 +85,10 @@ substitutions, and Apple's and Graphite's tables are compared as OpenType's are.
 If you open a different old file after a comparison, there's no advice until you open the new file
 again, go back to the first old file, or start over.
 
+A saved old file that isn't the one that your answers say was opened last counts as forgotten, and so
+does one that the browser had no room for. Your answers stay, and the page asks you to open it again.
+If it had no room for the answers either, a reload brings back the earlier answers, with no file.
+
 An old file that an earlier version of the page saved still sets the samples. To compare it, you're
 asked to open it again. If it has a kind of data that the page didn't compare then, a comparison
 can be wrong about "Something else" or "Letter shapes" until you do.
@@ -136,7 +140,7 @@ that:
   under unchanged rules so is the glyph at each number where one of the files has no character.
 - Two files that differ only in their drawings tick nothing but "Letter shapes".
 - There's no advice while the answers name one old file as opened and another as compared. Telling
-  files apart, by a checksum, is only tested.
+  files apart, by a checksum, is only tested, and so is that the page drops any other saved file.
 
 These are only tested, on generated and real fonts: that the right twin is found once glyphs have
 been added, renumbered or have lost their characters, the vertical advance of a glyph with no

@@ -5,6 +5,7 @@ import widgets/toasts
 import ./interview/answers { Answers }
 import ./navigation { StepList }
 import ./proofing/proof_sheet { ProofSheet }
+import ./questions/font_files { LostFile }
 import ./questions/question { Question }
 import ./result/advice_view { AdviceView, Unfinished }
 import ./result/notes_view { NotesView }
@@ -23,6 +24,7 @@ view Page() {
       </button>
     </header>
     <main class="screen">
+      if state.has_lost_file { <LostFile/> }
       match navigation.step {
         :changes => {
           <Welcome/>

@@ -41,6 +41,18 @@ pub fn describe_font(edit answers: Answers, file: FontFile) {
   if answers.missing_width == earlier.missing_width { answers.missing_width = fresh.missing_width }
 }
 
+// The answers and the file are saved apart, so the file may be left from before. Answers that an
+// earlier page saved don't say which was `opened`.
+pub fn last_opened(opened: u32?, saved: FontFile?) -> FontFile? {
+  claim (result is not none)
+    == (saved is some(file) and (opened is none or opened == file.fingerprint()))
+  claim result is none or identical(result, saved)
+
+  file = try saved
+  if opened is some(fingerprint) and fingerprint != file.fingerprint() { return none }
+  file
+}
+
 // All that there is to say before a comparison. What the files can't tell, such as who the
 // customers are, is kept from the `earlier` answers.
 pub fn blank_answers(earlier: Answers, old_file: FontFile) -> Answers {

@@ -70,6 +70,13 @@ test "a real .ttf's name, heights and glyphs are read" {
   }
 }
 
+// Saved answers hold this number. If it changed, their old file would count as forgotten.
+test "a file's fingerprint is what earlier pages saved, and survives being saved" {
+  file = read_font_file(real_font("harbor.ttf"))
+  expect file.fingerprint() == 1_628_651_005
+  expect json.decode<FontFile>(json.encode(file)).fingerprint() == file.fingerprint()
+}
+
 test "an .otf's name, heights and glyphs are read" {
   file = read_font_file(real_font("wharf.otf"))
   expect (file.family, file.version, file.font.em) == ("Wharf Test", "4.005", 1000)

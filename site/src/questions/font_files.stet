@@ -24,6 +24,16 @@ pub view OldFileButton(label: Str) {
   </uploads.FileButton>
 }
 
+pub view LostFile() {
+  <div class="alert warning row" role="alert">
+    <span>"The browser didn’t keep the old file that you opened last. Open it again."</span>
+    <OldFileButton label="Open it again"/>
+    <button type="button" class="ghost small" on.click={state.forget_old_file()}>
+      "Go on without it"
+    </button>
+  </div>
+}
+
 pub view CompareFiles() {
   <div class="file-box">
     <p class="hint">"Or answer from two .ttf or .otf files:"</p>
@@ -78,6 +88,10 @@ fn compare_with(after: FontFile) {
   if state.answers != blank_answers(state.answers, before) {
     question = "Replace your answers with what the files show?"
     if not await dialog.confirm(question, accept: "Replace them", is_destructive: true) { return }
+  }
+
+  if state.old_file?.fingerprint() != before.fingerprint() {
+    return complain("The old file was changed in another tab. Open the new file again.")
   }
 
   state.update(it => it = compare_files(it, before, after))

@@ -25,7 +25,9 @@ test "the old file names the font, and is kept until she forgets it" {
   expect tab.is_visible("Using 95 widths and 0 pairs from Quay 2.500.")
   expect tab.is_disabled("Units per em")
   tab.click("Forget this file")
-  expect not tab.is_disabled("Units per em")
+  expect not tab.is_disabled("Units per em") and not tab.is_visible(lost_file)
+  tab.reload()
+  expect not tab.is_disabled("Units per em") and not tab.is_visible(lost_file)
 }
 
 test "an old width is filled in from the file, and can't contradict it" {
@@ -568,8 +570,7 @@ test "a reload doesn't bring back the old file that she had replaced" {
   expect draft(tab).starts_with("DejaVu Serif 2.600") and not draft(tab).contains("pt column")
   expect tab.is_visible(lost_file)
 
-  tab.click("Go to Font")
-  choose(tab, "Open the old file", serif_named("DejaVu Serif", 1212).file())
+  choose(tab, "Open it again", serif_named("DejaVu Serif", 1212).file())
   expect draft(tab).contains("Width of e: 1212 → 1213 units") and not tab.is_visible(lost_file)
 }
 
@@ -608,6 +609,19 @@ test "a saved file is only used if the answers name it, however it got there" {
   if each(false, true) { tab.reload() }
   expect tab.is_visible(lost_file) and tab.is_disabled("New file")
   expect file_in_use(tab) == ""
+  tab.click("Go on without it")
+  expect not tab.is_visible(lost_file)
+}
+
+test "starting over forgets the old file, even if the storage is full" {
+  tab = with_old_file()
+  tab.set_storage_full(true)
+  tab.click("Start over")
+  tab.click("Clear them")
+  tab.set_storage_full(false)
+  tab.click("Letter shapes")
+  tab.reload()
+  expect file_in_use(tab) == "" and not tab.is_visible(lost_file)
 }
 
 test "a comparison doesn't go on with an old file that another tab has replaced" {
