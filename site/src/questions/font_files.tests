@@ -633,3 +633,35 @@ test "a comparison doesn't go on with an old file that another tab has replaced"
   expect ticks(first) == ["Letter widths"]
   expect file_in_use(second) == "Jetty 2.500."
 }
+
+// The new file has a redrawn g, and the old one an e of 909.
+fn compared_with_names(old_family: Str, new_family: Str, e_width: Int) -> BrowserTab {
+  var design = serif_named(new_family, e_width)
+  design.glyph('g').size += 1
+  with_both_files(design.file(), serif_named(old_family, 909).file())
+}
+
+fn caveats(tab: BrowserTab) -> List<Text> { tab.texts(css(".caveat")) }
+
+const needs_the_old_name = "The new file is named “Liberation Trial”, but the old one is "
+  + "“Liberation Serif”. To install as an update, the new file needs the old name."
+
+const needs_renaming =
+  "The new file is named “Liberation Serif”, as the old one is, so it still " + "needs renaming."
+
+test "a caveat says if the files' names don't suit the advice, whatever she types" {
+  set_time_limit(120s)
+  (family, e_width, expected, said): (Str, Int, Str, List<Text>) = each(
+    ("Liberation Trial", 909, "Quiet fix", [needs_the_old_name]),
+    ("Liberation Serif", 1009, "New family name", [needs_renaming]),
+    ("Liberation Trial", 1009, "New family name", []),
+  )
+
+  tab = compared_with_names("Liberation Serif", family, e_width)
+  expect advice(tab) == expected and caveats(tab) == said
+  for typed in ["Liberation Serif", "Jetty"] {
+    tab.type(if e_width == 909 { "New version" } else { "New family name" }, typed)
+    tab.reload()
+    expect caveats(tab) == said
+  }
+}
