@@ -665,3 +665,37 @@ test "a caveat says if the files' names don't suit the advice, whatever she type
     expect caveats(tab) == said
   }
 }
+
+test "under each advice, names are only spoken of if both files have one and it doesn't suit" {
+  set_time_limit(120s)
+  (old_family, new_family, are_same): (Str, Str, Bool?) = each(
+    ("Quay", "Quay Text", some(false)),
+    ("Étier", "éTIER", some(true)),
+    ("", "Quay", none),
+    ("Quay", " ", none),
+    ("", "", none),
+  )
+
+  (e_width, expected) =
+    each((909, "Quiet fix"), (910, "Update with a warning"), (1009, "New family name"))
+  tab = compared_with_names(old_family, new_family, e_width)
+
+  // The names are the files' own, and not the one that she gives the notes.
+  tab.click("Go to Font")
+  tab.type("Family name", "Quay Text")
+  expect advice(tab) == expected
+
+  is_update = expected != "New family name"
+  said = caveats(tab).join(" ")
+  expect said.contains("needs the old name") == (is_update and are_same == false)
+  expect said.contains("still needs renaming") == (not is_update and are_same == true)
+  expect caveats(tab).size == if are_same == not is_update { 1 } else { 0 }
+}
+
+test "a typed interview has no caveat about names, even with the old file" {
+  tab = with_old_file()
+  tab.type("Family name", each("Quay", "Jetty"))
+  tab.click("Continue")
+  type_width(tab, 1, "e", "600", each("601", "700"))
+  expect advice(tab) != "" and caveats(tab) == []
+}
