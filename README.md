@@ -21,8 +21,6 @@ It's written in Stet, whose pages are experimental. It has only been tried in Ch
 
 The spec is silent on these, so the page does what each one's first sentence says.
 
-2. **A new file with another family name can be a quiet fix,** and the notes use the old name, though
-   it won't install as an update. The page could refuse the pair, or warn.
 3. **Listed pairs stand for all changes to kerning,** so one changed Latin pair keeps a large change
    to Cyrillic pairs out of the reasons and the notes. It's never quiet. Reading all pairs would show it.
 5. **Hinted widths aren't compared** (hdmx, LTSH and VDMX), so new hinting is quiet, though it can move
@@ -50,6 +48,11 @@ page is also stricter than the brief, since a change to kerning or line height i
 either.
 
 ## Comparing two files
+
+**Names.** If the files' family names differ and the advice is an update of either kind, a caveat
+gives both, and says that the new file needs the old name. If they're the same and the advice is a
+new name, it says that the file still needs renaming. Case is ignored, and nothing is said if either
+file has no name for Windows in US English. The advice and the notes are the same either way.
 
 **Line height.** The page compares the heights that each font asks for (typo if it says so, and
 otherwise hhea), then hhea with hhea, typo with typo, and Windows with Windows, whose line gap is 0.
@@ -89,7 +92,8 @@ A saved old file that isn't the one that your answers say was opened last counts
 does one that the browser had no room for. Your answers stay, and the page asks you to open it again.
 If it had no room for the answers either, a reload brings back the earlier answers, with no file.
 
-An old file that an earlier version of the page saved still sets the samples. To compare it, you're
+A comparison that an earlier version of the page saved has no caveat about names until you compare
+again. An old file that an earlier version of the page saved still sets the samples. To compare it, you're
 asked to open it again. If it has a kind of data that the page didn't compare then, a comparison
 can be wrong about "Something else" or "Letter shapes" until you do.
 

@@ -45,6 +45,9 @@ pub data TypedHeights { ascender: Text = "", descender: Text = "", line_gap: Tex
 // What the old file filled in, or else blanks. An answer that differs from this is her own.
 pub data Prefilled { old_heights: TypedHeights = TypedHeights {}, missing_width: Text = "" }
 
+// The family names in the two files. One is blank if its file has none.
+pub data Families { before: Text = "", after: Text = "" }
+
 pub data Answers {
   topics: List<Topic> = [],
   family: Text = "",
@@ -63,6 +66,8 @@ pub data Answers {
   opened_file: u32? = none,
   compared_file: u32? = none,
   prefilled: Prefilled = Prefilled {},
+  // What a comparison found, which she can't type over.
+  compared_families: Families = Families {},
   // These are only for the release notes.
   redrawn: Text = "",
   added: Text = "",

@@ -3,7 +3,7 @@ import ../advice/release { Change }
 import ../opentype/font_file { FontFile }
 import ../opentype/metrics { MetricSet }
 import ../setting/font { Font, Pair }
-import ./answers { Answers, Row, Topic, unnamed_change }
+import ./answers { Answers, Families, Row, Topic, unnamed_change }
 import ./comparing_glyphs {
   compare_glyphs, keeps_bare_widths, keeps_numbered_widths, keeps_vertical_advances,
   take_the_same_room, upsets_rules,
@@ -129,8 +129,11 @@ pub fn compare_files(earlier: Answers, before: FontFile, after: FontFile) -> Ans
     every topic in result.topics { topic == :shapes }
   }
 
+  claim result.compared_families == Families { before: before.family, after: after.family }
+
   var answers = blank_answers(earlier, before)
   answers.compared_file = answers.opened_file
+  answers.compared_families = Families { before: before.family, after: after.family }
   answers.rows = numbered_rows(before.font, after.font)
   answers.new_heights = answers.old_heights
   if largest_change(before.metrics, after.metrics) is some(change) {

@@ -42,7 +42,7 @@ pub view AdviceView(verdict: Verdict, survey: Survey, answers: Answers) {
       } else if survey.moved() == 0 {
         <li>"The samples keep their line breaks, but that’s no promise for other documents."</li>
       }
-      for caveat in wording.caveats(answers) { <li class="caveat">{caveat}</li> }
+      for caveat in wording.caveats(answers, verdict.advice) { <li class="caveat">{caveat}</li> }
     </ul>
   </section>
 }

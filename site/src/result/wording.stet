@@ -1,6 +1,7 @@
 // The words for the advice and its reasons.
+import unicode
 import ../advice/verdict { Advice, Delivery, Finding }
-import ../interview/answers { Answers, Topic }
+import ../interview/answers { Answers, Families, Topic }
 import ../interview/spelling { spell_all }
 import ../setting/font { Heights }
 
@@ -44,8 +45,9 @@ pub fn explain(finding: Finding, delivery: Delivery) -> Text {
 }
 
 // What the advice takes for granted.
-pub fn caveats(answers: Answers) -> List<Text> {
+pub fn caveats(answers: Answers, advice: Advice) -> List<Text> {
   var found = List<Text>()
+  if naming_caveat(answers.compared_families, advice) is some(caveat) { found.push(caveat) }
   for topic in Topic.all {
     if answers.has_typed(topic) and not answers.topics.has(topic) {
       changes = if topic == :other { "other changes" } else { topic.name }
@@ -58,6 +60,22 @@ pub fn caveats(answers: Answers) -> List<Text> {
   }
 
   found
+}
+
+// It's the name in the file that decides whether a font replaces the old one or installs beside it.
+fn naming_caveat(families: Families, advice: Advice) -> Text? {
+  (before, after) = (unicode.trim(families.before), unicode.trim(families.after))
+  if before.is_empty() or after.is_empty() { return none }
+
+  are_same = unicode.name_key(before) == unicode.name_key(after)
+  match advice {
+    :quiet_fix | :warning if not are_same =>
+      "The new file is named “{after}”, but the old one is “{before}”. "
+        + "To install as an update, the new file needs the old name."
+    :new_name if are_same =>
+      "The new file is named “{after}”, as the old one is, so it still needs renaming."
+    else => none
+  }
 }
 
 fn explain_heights(before: Heights, after: Heights, delivery: Delivery) -> Text {
