@@ -699,3 +699,32 @@ test "a typed interview has no caveat about names, even with the old file" {
   type_width(tab, 1, "e", "600", each("601", "700"))
   expect advice(tab) != "" and caveats(tab) == []
 }
+
+// It kerns A V, and the Russian Г А, whose glyphs are 98 and 99.
+fn kerned(latin: Int, russian: Int) -> List<u8> {
+  var design = serif()
+  design.glyphs += [Drawing { char: 'Г', width: 1184 }, Drawing { char: 'А', width: 1479 }]
+  design.more_tables["kern"] =
+    words([0, 1, 0, 26, 1, 2, 0, 0, 0, glyph('A'), glyph('V'), latin, 98, 99, russian])
+  design.file()
+}
+
+const only_western = "Only Western European pairs were compared, and others may have changed too."
+
+test "pairs from a comparison aren't passed off as a full list" {
+  tab = with_both_files(kerned(-263, -20), kerned(-264, -200))
+  tab.reload()
+  expect advice(tab) == "Update with a warning" and caveats(tab) == [only_western]
+  expect noted(tab) == ["Spacing of A V: −264 → −263 units", only_western]
+}
+
+test "a pair that she types herself isn't said to be compared" {
+  tab = open_tab("/")
+  choose(tab, "Old file", kerned(-264, -200))
+  if each(false, true) { choose(tab, "New file", kerned(-264, -200)) }
+  tab.click("Pair spacing")
+  tab.click("Go to Pairs")
+  type_pair(tab, "A", "V", "-264", "-263")
+  expect advice(tab) == "Update with a warning" and caveats(tab) == []
+  expect noted(tab) == ["Spacing of A V: −264 → −263 units"]
+}
