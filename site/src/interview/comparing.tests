@@ -1,9 +1,11 @@
 import ../advice/verdict { Verdict }
+import ../notes/notes { write_notes }
 import ../opentype/designs { Design, Drawing, serif }
 import ../opentype/font_file { read_font_file }
 import ../opentype/made_fonts { file_of, glyph, quay, quay_with, words }
 import ../opentype/metrics { MetricSets, Metrics }
 import ../opentype/real_fonts { real_font, tables_of }
+import ../result/wording { caveats }
 import ../setting/fixtures { small_font }
 import ../setting/font { Pair }
 import ./assessment { assess }
@@ -537,4 +539,27 @@ test "whatever takes room is still on record once it's unticked" (edits: List<Ed
   ticked = answers.topics.filter(topic => topic.takes_room)
   for topic in Topic.all { answers.tick(topic, false) }
   expect Topic.all.filter(topic => answers.has_typed(topic)) == ticked
+}
+
+// Whether the advice and the notes each say which pairs were compared.
+fn own_up(answers: Answers) -> (Bool, Bool) {
+  assessment = assess(answers, read_font_file(edited([]).file()).font)
+  advice = assessment.verdict?.advice else panic("an answer is missing")
+  notes = write_notes(answers, assessment.release, assessment.survey, advice, true)
+  said = "Only Western European pairs were compared"
+  (caveats(answers, advice).any(it => it.contains(said)), notes.text.contains(said))
+}
+
+// With many wider letters, the notes' list is cut short before it gets to the pair.
+test "whatever else changed, both own up just when the comparison lists pairs" (
+  edits: List<Edit>,
+  has_many_widths: Bool,
+) {
+  var design = edited(edits + [:moved_letter])
+  if has_many_widths {
+    for number in 1..20 { design.glyphs[number].width += 1 }
+  }
+
+  is_listed = edits.has(:kerned_pair)
+  expect own_up(answers_for(edited([]), design)) == (is_listed, is_listed)
 }
