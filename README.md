@@ -21,8 +21,6 @@ It's written in Stet, whose pages are experimental. It has only been tried in Ch
 
 The spec is silent on these, so the page does what each one's first sentence says.
 
-3. **Listed pairs stand for all changes to kerning,** so one changed Latin pair keeps a large change
-   to Cyrillic pairs out of the reasons and the notes. It's never quiet. Reading all pairs would show it.
 5. **Hinted widths aren't compared** (hdmx, LTSH and VDMX), so new hinting is quiet, though it can move
    breaks in old Windows apps. Comparing them would warn of most new hinting.
 6. **A Windows descent over 32,768 has to be typed over,** and there's no advice until it is. It's
@@ -84,6 +82,10 @@ whatever else changed, and even if it differs only to make room for a new glyph.
 is that listed pair changes are taken to account for differing kerning and positioning data (kern,
 kerx and GPOS), so they can hide another change in those tables. Variation sequences count as
 substitutions, and Apple's and Graphite's tables are compared as OpenType's are.
+
+**Pairs.** Whenever a comparison lists pairs, the advice and the notes both say that only Western
+European pairs were compared, and that others may have changed too. If you untick the pairs, the
+notes leave that out along with them, and the advice still says it.
 
 If you open a different old file after a comparison, there's no advice until you open the new file
 again, go back to the first old file, or start over.

@@ -68,6 +68,7 @@ pub data Answers {
   prefilled: Prefilled = Prefilled {},
   // What a comparison found, which she can't type over.
   compared_families: Families = Families {},
+  found_pairs: Bool? = none,
   // These are only for the release notes.
   redrawn: Text = "",
   added: Text = "",
@@ -80,6 +81,14 @@ Answers is Json
 
 // What else changed, where nobody has said.
 pub const unnamed_change = "features that can affect spacing"
+
+pub const partial_kerning =
+  "Only Western European pairs were compared, and others may have changed too."
+
+// An earlier page didn't save what it found, so any pairs after its comparison are taken for that.
+pub fn Answers.has_compared_pairs(self) -> Bool {
+  @found_pairs else (@compared_file is not none and @has_typed(:pairs))
+}
 
 // A comparison filled them in, and she has opened another old file since.
 pub fn Answers.are_outdated(self) -> Bool {

@@ -130,6 +130,7 @@ pub fn compare_files(earlier: Answers, before: FontFile, after: FontFile) -> Ans
   }
 
   claim result.compared_families == Families { before: before.family, after: after.family }
+  claim result.has_compared_pairs() == result.topics.has(:pairs)
 
   var answers = blank_answers(earlier, before)
   answers.compared_file = answers.opened_file
@@ -147,6 +148,7 @@ pub fn compare_files(earlier: Answers, before: FontFile, after: FontFile) -> Ans
   if after.version != before.version { answers.new_version = after.version }
   if after.family != before.family { answers.new_family = after.family }
   answers.topics = topics(before, after)
+  answers.found_pairs = answers.topics.has(:pairs)
   if answers.topics.has(:other) { answers.other = unnamed_change }
   answers
 }

@@ -563,3 +563,15 @@ test "whatever else changed, both own up just when the comparison lists pairs" (
   is_listed = edits.has(:kerned_pair)
   expect own_up(answers_for(edited([]), design)) == (is_listed, is_listed)
 }
+
+test "a comparison that an earlier page saved owns up too" {
+  change = each(Edit.kerned_pair, Edit.wider_letter)
+  answers = Answers { ..answers_for(edited([]), edited([change])), found_pairs: none }
+  expect own_up(answers) == (change == :kerned_pair, change == :kerned_pair)
+}
+
+test "if she unticks the pairs, the notes believe her, and the advice still owns up" {
+  var answers = answers_for(edited([]), edited([:kerned_pair, :moved_letter]))
+  answers.tick(:pairs, false)
+  expect own_up(answers) == (true, false)
+}

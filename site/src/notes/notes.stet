@@ -6,7 +6,7 @@ import ../advice/example {
 import ../advice/release { Change, Release }
 import ../advice/survey { Survey, points, type_size }
 import ../advice/verdict { Advice }
-import ../interview/answers { Answers, unnamed_change }
+import ../interview/answers { Answers, partial_kerning, unnamed_change }
 import ../interview/spelling { signed, spell, spell_all }
 import ../opentype/kerning { is_kerning_read }
 import ../setting/font { Heights }
@@ -135,6 +135,7 @@ fn what_changed(answers: Answers, release: Release) -> Text {
     items.push("And {measurements.size - most_listed} more in widths or pair spacing")
   }
 
+  if answers.topics.has(:pairs) and answers.has_compared_pairs() { items.push(partial_kerning) }
   items += height_changes(release.before.heights, release.after.heights)
   if answers.topics.has(:other) {
     items.push("Also changed: {or_else(answers.other, unnamed_change)}")

@@ -1,7 +1,7 @@
 // The words for the advice and its reasons.
 import unicode
 import ../advice/verdict { Advice, Delivery, Finding }
-import ../interview/answers { Answers, Families, Topic }
+import ../interview/answers { Answers, Families, Topic, partial_kerning }
 import ../interview/spelling { spell_all }
 import ../setting/font { Heights }
 
@@ -55,6 +55,9 @@ pub fn caveats(answers: Answers, advice: Advice) -> List<Text> {
     }
   }
 
+  // Undoing the pairs that she was shown wouldn't undo the others, so this stays if they're
+  // unticked.
+  if answers.has_compared_pairs() { found.push(partial_kerning) }
   if answers.topics.has(:additions) {
     found.push("Text that borrowed an added character from another font may shift.")
   }
