@@ -3,6 +3,7 @@ import ../notes/notes { write_notes }
 import ../opentype/designs { Design, Drawing, serif }
 import ../opentype/font_file { read_font_file }
 import ../opentype/made_fonts { file_of, glyph, quay, quay_with, words }
+import ../opentype/made_rules { kern_table }
 import ../opentype/metrics { MetricSets, Metrics }
 import ../opentype/real_fonts { real_font, tables_of }
 import ../result/wording { caveats }
@@ -299,10 +300,6 @@ fn Edit.apply(self, edit design: Design) {
 }
 
 const empty_gpos = words([1, 0, 10, 10, 10, 0])
-
-fn kern_table(left: Int, right: Int) -> List<u8> {
-  words([0, 1, 0, 20, 1, 1, 0, 0, 0, left, right, -120])
-}
 
 // Listed pairs are taken to account for other positioning. Nothing else accounts for anything.
 fn expected_topics(edits: [Edit]) -> List<Topic> {

@@ -2,6 +2,7 @@ import test_tabs { BrowserTab, css, open_tab }
 import ../driving { begin, type_pair, type_width }
 import ../opentype/designs { Design, Drawing, serif }
 import ../opentype/made_fonts { file_of, glyph, quay, quay_with, words }
+import ../opentype/made_rules { adjustment_table, class_table, kern_table, ligature_table }
 import ../opentype/real_fonts { Measured, by_harfbuzz, real_font }
 import ../setting/font { Pair }
 
@@ -727,4 +728,33 @@ test "a pair that she types herself isn't said to be compared" {
   type_pair(tab, "A", "V", "-264", "-263")
   expect advice(tab) == "Update with a warning" and caveats(tab) == []
   expect noted(tab) == ["Spacing of A V: −264 → −263 units"]
+}
+
+// Its last glyph, number 98, has no character.
+fn with_spare_glyph(ligature: Int) -> Design {
+  var design = serif()
+  design.glyphs.push(Drawing { char: none, width: 700, size: 500 })
+  design.more_tables = Map.of_pairs([
+    ("GSUB", ligature_table(ligature)),
+    ("GPOS", adjustment_table(97)),
+    ("GDEF", class_table(97)),
+    ("kern", kern_table(glyph('A'), glyph('V'))),
+  ])
+
+  design
+}
+
+test "a character that's added ahead of a glyph that no rule names is a quiet fix" {
+  (ligature, last_width, is_quiet) = each((96, 700, true), (96, 701, false), (98, 700, false))
+  var design = with_spare_glyph(ligature)
+  design.glyphs[98].width = last_width
+  design.glyphs.insert(98, Drawing { char: '₿', width: 1024 })
+
+  tab = open_tab("/")
+  choose(tab, "Old file", with_spare_glyph(ligature).file())
+  tab.reload()
+  choose(tab, "New file", design.file())
+  expect ticks(tab)
+    == if is_quiet { ["Added characters"] } else { ["Added characters", "Something else"] }
+  expect advice(tab) == if is_quiet { "Quiet fix" } else { "Update with a warning" }
 }
