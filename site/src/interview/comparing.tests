@@ -3,7 +3,7 @@ import ../notes/notes { write_notes }
 import ../opentype/designs { Design, Drawing, serif }
 import ../opentype/font_file { read_font_file }
 import ../opentype/made_fonts { file_of, glyph, quay, quay_with, words }
-import ../opentype/made_rules { kern_table }
+import ../opentype/made_rules { adjustment_table, class_table, kern_table, ligature_table }
 import ../opentype/metrics { MetricSets, Metrics }
 import ../opentype/real_fonts { real_font, tables_of }
 import ../result/wording { caveats }
@@ -571,4 +571,88 @@ test "if she unticks the pairs, the notes believe her, and the advice still owns
   var answers = answers_for(edited([]), edited([:kerned_pair, :moved_letter]))
   answers.tick(:pairs, false)
   expect own_up(answers) == (true, false)
+}
+
+// Each names its glyph, and none that comes after the ASCII ones.
+fn naming(kind: u8, number: Int) -> (Text, List<u8>) {
+  match kind % 4 {
+    0 => ("GSUB", ligature_table(number))
+    1 => ("GPOS", adjustment_table(number))
+    2 => ("GDEF", class_table(number))
+    else => ("kern", kern_table(glyph('A'), number))
+  }
+}
+
+// Glyphs 96 to 101 are as wide as each other, and each has a character or none.
+fn with_tail(has_chars: u8, rules: [(Text, List<u8>)]) -> Design {
+  var design = Design { ..serif(), more_tables: Map.of_pairs(rules), has_vertical_metrics: true }
+  design.glyphs.truncate(96)
+  for at in 0..6 {
+    char = if (has_chars >> at) % 2 == 1 { Char.of(u32(0x400 + at)) } else { none }
+    design.glyphs.push(Drawing { char, width: 1139, size: 100 + at })
+  }
+
+  design
+}
+
+test "an added character is quiet just if no rule names a glyph that it moves" (
+  has_chars: u8,
+  rules: [(u8, u8); 2],
+  place: u8,
+  is_as_wide: Bool,
+  brings_a_part: Bool,
+) {
+  named = [96 + Int(rules[0].1 % 6), 96 + Int(rules[1].1 % 6)]
+  before =
+    with_tail(has_chars, [naming(rules[0].0 % 2, named[0]), naming(2 + rules[1].0 % 2, named[1])])
+  at = 96 + Int(place % 7)
+  var after = copy before
+  after.glyphs.insert(at, Drawing {
+    char: '₿',
+    width: if is_as_wide { 1139 } else { 1024 },
+    size: 50,
+  })
+
+  if brings_a_part {
+    after.glyphs.insert(at, Drawing { char: none, width: 0, size: 20 })
+  }
+
+  expect answers_for(before, after).topics
+    == if named.all(number => number < at) { [:additions] } else { [:additions, :other] }
+}
+
+// The ligature is whichever glyph the unchanged rule leads to, however the others were shuffled.
+fn expect_no_quiet_ligature(has_chars: u8, ligature: Int, edits: [(u8, u8)]) {
+  before = with_tail(has_chars, [("GSUB", ligature_table(ligature))])
+  var after = copy before
+  for step, (kind, place) in edits {
+    at = 96 + Int(place) % (after.glyphs.size - 96)
+    char = Char.of(u32(0x500 + step))
+    match kind % 6 {
+      0 => after.glyphs.insert(at, Drawing { char, width: 1300 })
+      1 => after.glyphs.insert(at, Drawing { char: none, width: 1300 })
+      2 => after.glyphs.push(Drawing { char, width: 1300 })
+      3 => after.glyphs.push(Drawing { ..after.glyphs[at], char: none })
+      4 => after.glyphs[at] = Drawing { char: after.glyphs[at].char else char, width: 1300 }
+      else => after.glyphs.swap(at, ligature)
+    }
+  }
+
+  if after.glyphs[ligature].width != before.glyphs[ligature].width {
+    expect answers_for(before, after).topics.any(topic => topic.takes_room)
+  }
+}
+
+test "a wider ligature is never quiet, among any additions and moves" (
+  has_chars: u8,
+  ligature: u8,
+  edits: List<(u8, u8)>,
+) {
+  for count in 1..=min(edits.size, 5) {
+    expect_no_quiet_ligature(has_chars, 96 + Int(ligature % 6), edits[..count])
+  }
+}
+
+test "a ligature with a character of its own isn't quiet once a wider glyph has its number" {
+  expect_no_quiet_ligature(0xff, 101, [(0, 5)])
 }
