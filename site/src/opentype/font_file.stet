@@ -6,6 +6,7 @@ import ./cmap { read_cmap, variation_sequences }
 import ./glyphs { GlyphSet, read_glyphs }
 import ./kerning { read_kerning }
 import ./metrics { MetricSets, read_metrics }
+import ./named_glyphs { NamedGlyphs, named_in_layout, named_in_positioning }
 import ./tables {
   Unreadable, check_format, damaged, find_table, follow, from, part, uint16, uint32,
 }
@@ -20,9 +21,16 @@ pub data FontFile {
   outline_sum: u32,
   positioning_sum: u32 = 0,
   layout_sum: u32,
+  // The glyphs that the tables in each of those two sums name. They only matter if the sum is the
+  // same in both files, so the new file's will do, and they aren't saved.
+  positioned: NamedGlyphs = NamedGlyphs {},
+  laid_out: NamedGlyphs = NamedGlyphs {},
 }
 
-FontFile is Json
+FontFile is Json {
+  skip positioned
+  skip laid_out
+}
 
 // One that an earlier version of the page saved can set samples, but holds too little to compare.
 pub fn FontFile.is_comparable(self) -> Bool { not @glyphs.widths.is_empty() }
@@ -77,7 +85,29 @@ pub fn read_font_file(file: [u8]) -> FontFile fails Unreadable {
     outline_sum: checksum(file, outline_tables),
     positioning_sum: checksum(file, positioning_tables),
     layout_sum: crc.crc32(checksum(file, layout_tables + unread), variation_sequences(cmap)),
+    positioned: positioned(file),
+    laid_out: laid_out(file, layout_tables + unread),
   }
+}
+
+// A file whose rules can't be followed is still used, as one whose rules may name any glyph.
+fn positioned(file: [u8]) -> NamedGlyphs fails Unreadable {
+  (kern, gpos) = (find_table(file, "kern"), find_table(file, "GPOS"))
+  var named = named_in_positioning(kern, gpos) catch _ { return NamedGlyphs {} }
+  if has_others(file, positioning_tables, ["kern", "GPOS"]) { named.is_complete = false }
+  named
+}
+
+fn laid_out(file: [u8], tags: [Literal]) -> NamedGlyphs fails Unreadable {
+  (gdef, gsub) = (find_table(file, "GDEF"), find_table(file, "GSUB"))
+  var named = named_in_layout(gdef, gsub) catch _ { return NamedGlyphs {} }
+  has_sequences = not variation_sequences(find_table(file, "cmap")).is_empty()
+  if has_sequences or has_others(file, tags, ["GDEF", "GSUB"]) { named.is_complete = false }
+  named
+}
+
+fn has_others(file: [u8], tags: [Literal], known: [Literal]) -> Bool fails Unreadable {
+  tags.any(tag => not known.has(tag) and not find_table(file, tag).is_empty())
 }
 
 fn checksum(file: [u8], tags: [Literal]) -> u32 fails Unreadable {

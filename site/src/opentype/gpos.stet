@@ -89,7 +89,7 @@ fn add_class_pairs(edit kerns: Kerns, subtable: [u8], wanted: [u16]) fails Unrea
 }
 
 // A pair has a record of values for each glyph, with a number for each flag in that one's format.
-fn values_size(subtable: [u8]) -> Int fails Unreadable {
+pub fn values_size(subtable: [u8]) -> Int fails Unreadable {
   record_size(uint16(subtable, 4)) + record_size(uint16(subtable, 6))
 }
 
