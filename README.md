@@ -73,9 +73,16 @@ ticked if a glyph with no character has another width, or any glyph has another 
 - Substitution and positioning rules name glyphs by number. So if the font has any that haven't
   changed, each file's glyphs with no character are also compared with the other's at their numbers.
   "Something else" is ticked if those take other room, or if a character has moved to a glyph that's
-  out of the old order. The page doesn't read which glyphs the rules name, so inserting a character
-  ahead of a glyph with no character can tick it too. A glyph that gets a new character, and hands
-  its old one to a glyph that's inserted just after it, still looks like an addition.
+  out of the old order.
+- An added character may move other glyphs, and is still quiet if the unchanged rules name none of
+  them, by its old number or its new one. If it pushes up one that they do name, "Something else" is
+  ticked. The page reads which glyphs GSUB, GPOS, GDEF and kern name.
+- It can't tell which glyphs are named by MATH, BASE, JSTF, variation data, variation sequences,
+  Apple's and Graphite's tables, or a vmtx that it can't read. Nor can it for one of those four tables
+  that's damaged, is in a format that it doesn't know (as is any kern but a list of pairs), or takes
+  over 20 million steps to read. In such a font, inserting a character ahead of a glyph with no
+  character can tick "Something else". One that moves only other characters up still looks like an
+  addition, unless a table that was read names one of them.
 
 **Other data.** Substitution, positioning or variation data that differs is "Something else",
 whatever else changed, and even if it differs only to make room for a new glyph. The one exception
@@ -143,15 +150,17 @@ that:
 - Unless it's ticked, the old glyphs with no character have twins in the new file, in the same order
   and just as wide. If both files have such glyphs at the same numbers, those are the twins.
   Otherwise a twin may be a copy, so it's also proved that .notdef is as wide as it was, and that
-  under unchanged rules so is the glyph at each number where one of the files has no character.
+  under unchanged rules so is the glyph at each number where one of the files has no character. If a
+  character was added, that leaves out the numbers that the rules are known not to name.
 - Two files that differ only in their drawings tick nothing but "Letter shapes".
 - There's no advice while the answers name one old file as opened and another as compared. Telling
   files apart, by a checksum, is only tested, and so is that the page drops any other saved file.
 
 These are only tested, on generated and real fonts: that the right twin is found once glyphs have
 been added, renumbered or have lost their characters, the vertical advance of a glyph with no
-character, that characters keep their order, that "Letter shapes" is ticked, that added characters
-are quiet, and that the form accepts what was filled in.
+character, that characters keep their order, that "Letter shapes" is ticked, which glyphs the rules
+name, that added characters are quiet just if they move none of those, the caveats about names and
+pairs, and that the form accepts what was filled in.
 
 **Every example really breaks differently.** Each candidate for the notes is set in both versions,
 and dropped unless the lines differ. It's proved that no example gets past that check, that the

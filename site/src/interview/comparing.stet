@@ -58,16 +58,20 @@ spec fn is_true(row: Row, before: Font, after: Font) -> Bool {
 spec fn is_something_else(before: FontFile, after: FontFile, are_pairs_listed: Bool) -> Bool {
   compare_glyphs(before.glyphs, after.glyphs).is_unlisted
     or before.font.missing_width != after.font.missing_width
-    or (has_same_rules(before, after) and upsets_rules(before.glyphs, after.glyphs))
+    or upsets_same_rules(before, after)
     or before.layout_sum != after.layout_sum
     or (before.positioning_sum != after.positioning_sum and not are_pairs_listed)
     or (any source: HeightSource { is_unmeasured(source, before.metrics, after.metrics) })
 }
 
-// The old file has substitution or positioning data that the new one hasn't changed.
-fn has_same_rules(before: FontFile, after: FontFile) -> Bool {
-  (before.layout_sum != 0 and before.layout_sum == after.layout_sum)
-    or (before.positioning_sum != 0 and before.positioning_sum == after.positioning_sum)
+// The old file has such data, and the new one hasn't changed it.
+fn is_unchanged(old_sum: u32, new_sum: u32) -> Bool { old_sum != 0 and old_sum == new_sum }
+
+fn upsets_same_rules(before: FontFile, after: FontFile) -> Bool {
+  (is_unchanged(before.layout_sum, after.layout_sum)
+      and upsets_rules(before.glyphs, after.glyphs, after.laid_out))
+    or (is_unchanged(before.positioning_sum, after.positioning_sum)
+      and upsets_rules(before.glyphs, after.glyphs, after.positioned))
 }
 
 spec fn is_only_redrawn(before: FontFile, after: FontFile) -> Bool {
@@ -120,8 +124,13 @@ pub fn compare_files(earlier: Answers, before: FontFile, after: FontFile) -> Ans
 
   // Nor does a copy of a glyph hide that the one which is set has another width.
   claim result.topics.has(:other) or before.font.missing_width == after.font.missing_width
-  claim if has_same_rules(before, after) {
-    result.topics.has(:other) or keeps_numbered_widths(before.glyphs, after.glyphs)
+  claim if is_unchanged(before.layout_sum, after.layout_sum) {
+    result.topics.has(:other) or keeps_numbered_widths(before.glyphs, after.glyphs, after.laid_out)
+  }
+
+  claim if is_unchanged(before.positioning_sum, after.positioning_sum) {
+    result.topics.has(:other)
+      or keeps_numbered_widths(before.glyphs, after.glyphs, after.positioned)
   }
 
   // Redrawing alone never ticks a topic that would call for a warning.
@@ -198,7 +207,7 @@ fn topics(old_file: FontFile, new_file: FontFile) -> List<Topic> {
   // Listed pairs can't be told apart from the rest of their tables, so they stand for it all.
   is_unlisted = glyphs.is_unlisted
     or before.missing_width != after.missing_width
-    or (has_same_rules(old_file, new_file) and upsets_rules(old_file.glyphs, new_file.glyphs))
+    or upsets_same_rules(old_file, new_file)
     or old_file.layout_sum != new_file.layout_sum
     or (old_file.positioning_sum != new_file.positioning_sum and not found.has(:pairs))
     or has_unmeasured_heights(old_file.metrics, new_file.metrics)

@@ -398,7 +398,7 @@ test "a real font whose outlines alone differ has only new shapes" {
   expect topics_for(file_of(tables), real_font(name)) == [:shapes]
 }
 
-// The page doesn't read what's in the table, so any bytes stand for rules that name its glyphs.
+// Unless a character is added, the page doesn't ask which glyphs the table names.
 fn with_rules(tag: Str) -> Design {
   var design = serif()
   design.more_tables[tag] = empty_gpos
@@ -655,4 +655,19 @@ test "a wider ligature is never quiet, among any additions and moves" (
 
 test "a ligature with a character of its own isn't quiet once a wider glyph has its number" {
   expect_no_quiet_ligature(0xff, 101, [(0, 5)])
+}
+
+test "data whose glyphs aren't read may name the one that an added character moved" {
+  before = with_rules(each("MATH", "BASE", "morx", "kerx"))
+  var after = copy before
+  after.glyphs.insert(97, Drawing { char: '₿', width: 1024, size: 50 })
+  expect answers_for(before, after).topics == [:additions, :other]
+}
+
+test "an added character doesn't make a spare copy pass for a ligature that moved" {
+  before = with_tail(0, [("GSUB", ligature_table(101))])
+  var after = copy before
+  after.glyphs += [after.glyphs[101], Drawing { char: '₿', width: 1024, size: 50 }]
+  after.glyphs[101].size += 1
+  expect answers_for(before, after).topics == [:additions]
 }

@@ -1,5 +1,6 @@
 // Finds each of the old file's glyphs in the new file, where it may have another number.
 import ../opentype/glyphs { GlyphSet }
+import ../opentype/named_glyphs { NamedGlyphs }
 
 // `is_unlisted` says that a glyph may take other room than it did, in a way that no row can show.
 pub data GlyphChanges { is_redrawn: Bool, is_unlisted: Bool }
@@ -58,11 +59,19 @@ spec fn is_renumbered(before: GlyphSet, after: GlyphSet) -> Bool {
 
 // A glyph that only a rule can lead to, in either file, is as wide as the other file's glyph with
 // its number.
-pub spec fn keeps_numbered_widths(before: GlyphSet, after: GlyphSet) -> Bool {
+pub spec fn keeps_numbered_widths(before: GlyphSet, after: GlyphSet, named: NamedGlyphs) -> Bool {
   every number in 0..min(before.drawings.size, after.drawings.size) {
     (has_char(before, number) and has_char(after, number))
       or before.widths.get(number) == after.widths.get(number)
+      or is_vacant(number, before, after, named)
   }
+}
+
+// A character was added, and the rules are known not to name this number.
+spec fn is_vacant(number: Int, before: GlyphSet, after: GlyphSet, named: NamedGlyphs) -> Bool {
+  (any char, _ in after.numbers { not before.numbers.has(char) })
+    and named.is_complete
+    and not named.has(number)
 }
 
 // They may differ in their drawings, and in nothing else.
@@ -100,16 +109,40 @@ pub fn compare_glyphs(before: GlyphSet, after: GlyphSet) -> GlyphChanges {
 // Substitution and positioning rules name glyphs by number, so a glyph that only a rule can lead to
 // is compared with the one at its number, whichever looks like it. Characters may move up to make
 // room for new ones, but one that leaves its place among the others leaves its rules behind.
-pub fn upsets_rules(before: GlyphSet, after: GlyphSet) -> Bool {
-  claim result or keeps_numbered_widths(before, after)
+pub fn upsets_rules(before: GlyphSet, after: GlyphSet, named: NamedGlyphs) -> Bool {
+  claim result or keeps_numbered_widths(before, after, named)
   claim if take_the_same_room(before, after) { not result }
 
+  excused = free_to_move(before, after, named) else return true
   shared = min(before.drawings.size, after.drawings.size)
-  numbers = (without_char(before) + without_char(after)).filter(number => number < shared)
+  numbers = (without_char(before) + without_char(after))
+    .filter(number => number < shared and not excused.has(number))
   pinned = paired(numbers, numbers)
+  mapped = twins_by_char(before, after).filter(it => not excused.has(it.before))
   differences(before.widths, after.widths, pinned) > 0
     or differences(before.heights, after.heights, pinned) > 0
-    or not keep_their_order(twins_by_char(before, after) + pinned)
+    or not keep_their_order(mapped + pinned)
+}
+
+// If a character was added, and the rules are known to name none of the glyphs that moved, these are
+// their old numbers. It's none if a new character has pushed one that the rules do name.
+fn free_to_move(before: GlyphSet, after: GlyphSet, named: NamedGlyphs) -> Set<Int>? {
+  claim if result is some(numbers) {
+    every number in numbers { is_vacant(number, before, after, named) }
+  }
+
+  claim if take_the_same_room(before, after) { result is not none }
+
+  added = after.numbers.keys().filter(char => not before.numbers.has(char))
+  first_added = added.map(char => after.numbers[char]).min() else return Set<Int>()
+  mapped = twins_by_char(before, after)
+  moved = (mapped + (twins_without_char(before, after, mapped) else []))
+    .filter(it => it.before != it.after)
+  missed = moved.filter(it => named.has(it.before) or named.has(it.after))
+
+  // One that's ahead of every new character wasn't pushed there, and its twin may be just a copy.
+  if missed.any(it => it.after > first_added) { return none }
+  if named.is_complete and missed.is_empty() { Set.of(moved.map(it => it.before)) } else { Set<Int>() }
 }
 
 // No glyph is split in two, merged with another or moved past one.
