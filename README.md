@@ -17,15 +17,6 @@ It's written in Stet, whose pages are experimental. It has only been tried in Ch
     stet prove          # proves the claims
     stet release        # writes the site to site/dist
 
-## Open questions for the owner
-
-The spec is silent on these, so the page does what each one's first sentence says.
-
-5. **Hinted widths aren't compared** (hdmx, LTSH and VDMX), so new hinting is quiet, though it can move
-   breaks in old Windows apps. Comparing them would warn of most new hinting.
-6. **A Windows descent over 32,768 has to be typed over,** and there's no advice until it is. It's
-   nearly always a negative number by mistake, and could be read as one.
-
 ## The advice
 
 | Advice | When |
@@ -34,9 +25,9 @@ The spec is silent on these, so the page does what each one's first sentence say
 | New family name | A letter, a digit, everyday punctuation or any character that a sample uses is gone. Or breaks move in at least 30% of the sample layouts. Or the line height changes by at least 5%. If updates arrive automatically, those limits are 15% and 2%. |
 | Update with a warning | Any other change that takes up room, even by one unit. |
 
-Your own text can only make the advice graver. The share that's held against the limit is that of all
-the layouts or that of the built-in samples alone, whichever is larger. The reason gives that share,
-and says so if it leaves out your text. The three figures count every layout.
+Your own text can only make the advice graver. The share that's held against the limit is that of
+all the layouts or that of the built-in samples alone, whichever is larger. The reason gives that
+share, and says so if it leaves out your text. The three figures count every layout.
 
 Everyday punctuation is the common Western marks, and U+0589, 05BE, 060C, 061B, 061F, 06D4, 0964,
 0F0B, 104B, 1362, 17D4, 3001, 3002, 300C, 300D, FF01, FF08, FF09, FF0C, FF1A, FF1B and FF1F.
@@ -58,7 +49,8 @@ Of those that differ, it fills in the one whose total changes by the largest sha
 or the earliest in a tie. The Line height step names that set, and you can type over it. A set
 that's missing or totals 0 in either file isn't measured, and a difference in it is "Something
 else". So is a set that differs only in a sign, or in a line gap below 0, which counts as 0. A
-Windows descent over 32,768 is filled in, but has to be typed over.
+Windows descent over 32,768 is filled in, but has to be typed over, and there's no advice until it
+is.
 
 **Glyphs.** Each glyph of the old file is compared with its twin in the new. Another outline or
 side bearing is "Letter shapes", and a new character is just "Added characters". "Something else" is
@@ -78,11 +70,11 @@ ticked if a glyph with no character has another width, or any glyph has another 
   them, by its old number or its new one. If it pushes up one that they do name, "Something else" is
   ticked. The page reads which glyphs GSUB, GPOS, GDEF and kern name.
 - It can't tell which glyphs are named by MATH, BASE, JSTF, variation data, variation sequences,
-  Apple's and Graphite's tables, or a vmtx that it can't read. Nor can it for one of those four tables
-  that's damaged, is in a format that it doesn't know (as is any kern but a list of pairs), or takes
-  over 20 million steps to read. In such a font, inserting a character ahead of a glyph with no
-  character can tick "Something else". One that moves only other characters up still looks like an
-  addition, unless a table that was read names one of them.
+  Apple's and Graphite's tables, or a vmtx that it can't read. Nor can it for one of those four
+  tables that's damaged, is in a format that it doesn't know (as is any kern but a list of pairs),
+  or takes over 20 million steps to read. In such a font, inserting a character ahead of a glyph
+  with no character can tick "Something else". One that moves only other characters up still looks
+  like an addition, unless a table that was read names one of them.
 
 **Other data.** Substitution, positioning or variation data that differs is "Something else",
 whatever else changed, and even if it differs only to make room for a new glyph. The one exception
@@ -97,14 +89,16 @@ notes leave that out along with them, and the advice still says it.
 If you open a different old file after a comparison, there's no advice until you open the new file
 again, go back to the first old file, or start over.
 
-A saved old file that isn't the one that your answers say was opened last counts as forgotten, and so
-does one that the browser had no room for. Your answers stay, and the page asks you to open it again.
-If it had no room for the answers either, a reload brings back the earlier answers, with no file.
+A saved old file that isn't the one that your answers say was opened last counts as forgotten, and
+so does one that the browser had no room for. Your answers stay, and the page asks you to open it
+again. If it had no room for the answers either, a reload brings back the earlier answers, with no
+file.
 
 A comparison that an earlier version of the page saved has no caveat about names until you compare
-again. An old file that an earlier version of the page saved still sets the samples. To compare it, you're
-asked to open it again. If it has a kind of data that the page didn't compare then, a comparison
-can be wrong about "Something else" or "Letter shapes" until you do.
+again, and any pairs in it are taken to be the comparison's. An old file that an earlier version of
+the page saved still sets the samples. To compare it, you're asked to open it again. If it has a
+kind of data that the page didn't compare then, a comparison can be wrong about "Something else" or
+"Letter shapes" until you do.
 
 ## The rules, and how they're checked
 
@@ -127,14 +121,15 @@ and that a comparison asks before it replaces your answers.
 **Removing a character or changing a width is never a quiet fix.** It's proved that while either is
 ticked the advice is never a quiet fix, whatever is typed and however the samples fare. The same
 goes for pairs, line height and "Something else". And it's proved that after a quiet fix, the two
-versions that the page holds break every text alike in every column. If you untick one of those after
-it's filled in, the page believes you, and says so beside its advice.
+versions that the page holds break every text alike in every column. If you untick one of those
+after it's filled in, the page believes you, and says so beside its advice.
 
 **A new name is advised just when the table says.** That's proved from the changes, the layouts and
 the table's numbers. So is that the layouts are those of every sample that the old version can set,
 and that every change that takes up room has a reason. It's proved that adding your text's layouts
-to the others never makes the advice milder. That typing it changes nothing else is only tested. Which characters are everyday ones is only
-tested, on every letter and punctuation mark in Unicode, and so are the reason about reflow and all the reasons' wording.
+to the others never makes the advice milder. That typing it changes nothing else is only tested.
+Which characters are everyday ones is only tested, on every letter and punctuation mark in Unicode,
+and so are the reason about reflow and all the reasons' wording.
 
 **A comparison fills in what changed.** Starting from what was read from the two files, it's proved
 that:
@@ -170,21 +165,22 @@ height differs and neither is 0, and that its frame holds the two different numb
 says.
 
 It's also proved that an example is found whenever a run of a listed character or pair, as in "eeee"
-or "ToTo", takes other room than it did. For the space, the no-break space and dashes that's only
-tested. Accents that stand alone, controls and invisible characters such as the soft hyphen are left
-out, since apps ignore their widths, and it's proved that no example has one. Spaces such as the
-thin space get no example either. It's proved that no example has two letters of a joining script,
-such as Arabic, side by side. So a pair of them gets none, and one of them is shown as two words,
-which is proved to be found whenever those take other room. If none is found, as when changes cancel out, the notes have none.
+or "ToTo", takes other room than it did, apart from the two kinds in the next paragraph. For the
+space, the no-break space and dashes that's only tested. Accents that stand alone, controls and
+invisible characters such as the soft hyphen are left out, since apps ignore their widths, and it's
+proved that no example has one. Spaces such as the thin space get no example either. If none is
+found, as when changes cancel out, the notes have none.
 
-It's proved that an example with a removed character either counts no pair and says to turn kerning
-off, or has only pairs that were listed or read. So if some of that character's kerning is known and
-some isn't, there may be no example.
+It's proved that no example has two letters of a joining script, such as Arabic, side by side. So a
+pair of them gets none, and one such letter gets an example whenever two of it, with a space
+between, take other room. It's also proved that an example with a removed character either counts no
+pair and says to turn kerning off, or has only pairs that were listed or read. So if some of that
+character's kerning is known and some isn't, there may be no example.
 
-These are only tested too: which characters are left out or join, that a two-word example holds whatever the
-other widths are, that your own text is never quoted, the versions' names, the rest of the notes'
-wording, and the example on the first screen. The proof sheet can also show a column that survives,
-and says that it does.
+These are only tested too: which characters are left out or join, that a two-word example holds
+whatever the other widths are, that your own text is never quoted, the versions' names, the rest of
+the notes' wording, and the example on the first screen. The proof sheet can also show a column that
+survives, and says that it does.
 
 **Reading font files is only tested.** Besides made-up fonts, the tests read cuts of DejaVu Serif
 and of two weights of Source Serif 4, damage them, and compare every width and pair with HarfBuzz's.
@@ -192,7 +188,8 @@ One sets the notes' example again by HarfBuzz's measurements. The two Source Ser
 files with Adobe's widths and kerning, but a script made their CFF outlines from TrueType ones. **No
 .otf straight from a font editor has been tried,** since none was at hand. The reader was also
 compared once, by hand, with HarfBuzz on 63 TrueType fonts, and agreed on the widths and pairs of
-the Western European characters that were tried.
+the Western European characters that were tried. The glyphs that the rules name were compared with
+HarfBuzz's in the same way on 13 fonts.
 
 No proof covers the screens, so the totals, the drawings and all the controls are only tested. A
 claim says nothing about a call that panics. Indexes and sums that aren't proved safe are checked at
@@ -212,6 +209,8 @@ run time.
   a pair that the page does know.
 - Kerning is only read for Western European characters, and a variable font only at its default.
   Two files need the same units per em. WOFF files and collections aren't read.
+- Hinted widths (hdmx, LTSH and VDMX) aren't compared, so new hinting is quiet, though it can move
+  breaks in old Windows apps.
 - A sample that the old version can't set isn't counted. Your own is never quoted in the notes.
 
 ## The code
