@@ -115,8 +115,9 @@ pub fn upsets_rules(before: GlyphSet, after: GlyphSet, named: NamedGlyphs) -> Bo
 
   excused = free_to_move(before, after, named) else return true
   shared = min(before.drawings.size, after.drawings.size)
-  numbers = (without_char(before) + without_char(after))
-    .filter(number => number < shared and not excused.has(number))
+  numbers = (without_char(before) + without_char(after)).filter(
+    number => number < shared and not excused.has(number)
+  )
   pinned = paired(numbers, numbers)
   mapped = twins_by_char(before, after).filter(it => not excused.has(it.before))
   differences(before.widths, after.widths, pinned) > 0
@@ -124,8 +125,8 @@ pub fn upsets_rules(before: GlyphSet, after: GlyphSet, named: NamedGlyphs) -> Bo
     or not keep_their_order(mapped + pinned)
 }
 
-// If a character was added, and the rules are known to name none of the glyphs that moved, these are
-// their old numbers. It's none if a new character has pushed one that the rules do name.
+// If a character was added, and the rules are known to name none of the glyphs that moved, these
+// are their old numbers. It's none if a new character has pushed one that the rules do name.
 fn free_to_move(before: GlyphSet, after: GlyphSet, named: NamedGlyphs) -> Set<Int>? {
   claim if result is some(numbers) {
     every number in numbers { is_vacant(number, before, after, named) }
@@ -136,13 +137,18 @@ fn free_to_move(before: GlyphSet, after: GlyphSet, named: NamedGlyphs) -> Set<In
   added = after.numbers.keys().filter(char => not before.numbers.has(char))
   first_added = added.map(char => after.numbers[char]).min() else return Set<Int>()
   mapped = twins_by_char(before, after)
-  moved = (mapped + (twins_without_char(before, after, mapped) else []))
-    .filter(it => it.before != it.after)
+  moved = (mapped + (twins_without_char(before, after, mapped) else [])).filter(
+    it => it.before != it.after
+  )
   missed = moved.filter(it => named.has(it.before) or named.has(it.after))
 
   // One that's ahead of every new character wasn't pushed there, and its twin may be just a copy.
   if missed.any(it => it.after > first_added) { return none }
-  if named.is_complete and missed.is_empty() { Set.of(moved.map(it => it.before)) } else { Set<Int>() }
+  if named.is_complete and missed.is_empty() {
+    Set.of(moved.map(it => it.before))
+  } else {
+    Set<Int>()
+  }
 }
 
 // No glyph is split in two, merged with another or moved past one.
