@@ -5,6 +5,7 @@ customers' documents, advises a quiet fix, an update with a warning or a new fam
 the release notes. It runs in the browser, keeps your answers there, and sends nothing anywhere.
 
 1. Tick what changed. Or open the old and the new .ttf or .otf, and the page fills in the answers.
+   Open several on either side, and it advises on the whole family.
 2. Give the old and new measurements that it asks for. As you type, it sets four paragraphs (and one
    of yours) as measured boxes, in both versions and in 100 column widths. Drag along the strip to
    see any of them.
@@ -99,6 +100,44 @@ again, and any pairs in it are taken to be the comparison's. An old file that an
 the page saved still sets the samples. To compare it, you're asked to open it again. If it has a
 kind of data that the page didn't compare then, a comparison can be wrong about "Something else" or
 "Letter shapes" until you do.
+
+## A whole family
+
+**Files.** Choose up to 24 old files and up to 24 new ones, or drop them on their buttons. A choice
+replaces that side. If either side has several, it's a family, and there's no advice without both.
+Styles are matched by the style names in the files (the typographic one, if there is one), ignoring
+case, spaces and hyphens. A style goes by its old file's spelling. A choice is refused whole, and
+changes nothing, if it has too many files, if one can't be read or has no style name for Windows in
+US English, if two are the same style, if the old files' family names differ, or if a style's two
+files have different ems. Old files of another family than the one that was compared aren't held to
+its new files' ems, since you could then never move on to them.
+
+**Styles.** Each matched style is compared as two files are, and has its own ticks, measurements and
+descriptions. The family name, the new name or version, the delivery and your paragraph are shared.
+A missing or wrong answer in any style holds up the advice.
+
+| A style that | Gets |
+|-|-|
+| has both files | the advice that it would get alone. With nothing ticked, it's unchanged |
+| has no new file | a new name if you say that it's dropped. Or you say that it ships unchanged |
+| has no old file | a quiet fix, or a warning if its OS/2 or head table marks it as bold or italic |
+
+**Advice.** The family gets the gravest of its styles' advice, and none if nothing changed. Shares
+are never pooled. The table has the gravest first, then most layouts that break differently, then by
+name, and an unchanged style ranks with a quiet fix. The caveats about names go by the family's
+advice, and cover added styles and those that ship unchanged.
+
+**Notes.** The family's old version is the highest of its old files'. A comparison fills in the new
+version if the highest of the new files' is above that, and the new name if all the renamed files
+agree on one. A new version that any old style already has isn't used. There's one example of line
+breaks and one of a page break, each from the first style in the table that has one, and under that
+style's name and old version.
+
+**Keeping it.** A reload keeps the family. If the browser had no room for some old files, the page
+names those styles, and there's no advice until you open all the old files again, which keeps your
+answers. If it had no room for a style's answers, there's none until you open the new files again.
+Other old files than those that were compared hold up the advice, even if there's just one. A new
+comparison asks before it replaces your answers, including which styles are dropped.
 
 ## The rules, and how they're checked
 
