@@ -11,10 +11,15 @@ import ./tables {
   Unreadable, check_format, damaged, find_table, follow, from, part, uint16, uint32,
 }
 
+// Which of its family's styles a file is. The name is blank if it has none.
+pub data Face { name: Text, is_bold_or_italic: Bool }
+
 // The checksums are of the tables that can only be compared as a whole.
 pub data FontFile {
   family: Text,
   version: Text,
+  // It's none if an earlier version of the page saved the file.
+  face: Face? = none,
   font: Font,
   metrics: MetricSets = MetricSets {},
   glyphs: GlyphSet = GlyphSet {},
@@ -35,8 +40,11 @@ FontFile is Json {
 // One that an earlier version of the page saved can set samples, but holds too little to compare.
 pub fn FontFile.is_comparable(self) -> Bool { not @glyphs.widths.is_empty() }
 
-// It differs if anything that was read from the file does.
-pub fn FontFile.fingerprint(self) -> u32 { crc.crc32(0, json.encode(self)) }
+// It differs if anything that was read from the file does, but for the face, which the fingerprints
+// in saved answers don't cover.
+pub fn FontFile.fingerprint(self) -> u32 {
+  crc.crc32(0, json.encode(FontFile { ..self, face: none }))
+}
 
 // A saved file's checksums depend on the order of these, so a new tag goes at the end.
 const outline_tables: [Literal] = [
@@ -51,7 +59,13 @@ const layout_tables: [Literal] = [
 ]
 
 const family_name_id = 1
+const style_name_id = 2
 const typographic_family_name_id = 16
+const typographic_style_name_id = 17
+
+// The bits for bold and italic in OS/2's fsSelection, and in head's macStyle.
+const selection_marks = 0x21
+const mac_style_marks = 0x3
 
 pub fn read_font_file(file: [u8]) -> FontFile fails Unreadable {
   check_format(file)
@@ -79,6 +93,7 @@ pub fn read_font_file(file: [u8]) -> FontFile fails Unreadable {
   FontFile {
     family,
     version: version(uint32(head, 4)),
+    face: read_face(names, head, find_table(file, "OS/2")),
     font,
     metrics,
     glyphs,
@@ -87,6 +102,19 @@ pub fn read_font_file(file: [u8]) -> FontFile fails Unreadable {
     layout_sum: crc.crc32(checksum(file, layout_tables + unread), variation_sequences(cmap)),
     positioned: positioned(file),
     laid_out: laid_out(file, layout_tables + unread),
+  }
+}
+
+// Only a family needs a style's name, so a file in which that's damaged can still be used alone.
+fn read_face(names: [u8], head: [u8], os2: [u8]) -> Face {
+  found = [typographic_style_name_id, style_name_id]
+    .filter_map(id => name(names, id) catch _ { none })
+    .first_where(it => not it.is_blank())
+
+  Face {
+    name: (found else "").trim(),
+    is_bold_or_italic: ((os2.be16(62) else 0) & selection_marks) != 0
+      or ((head.be16(44) else 0) & mac_style_marks) != 0,
   }
 }
 

@@ -1,5 +1,5 @@
 import ../setting/font { Heights }
-import ./made_fonts { file_of, quay, quay_with, words }
+import ./made_fonts { file_of, name_table, quay, quay_with, words }
 import ./metrics { Metrics }
 import ./real_fonts { by_harfbuzz, real_font, tables_of }
 
@@ -16,6 +16,32 @@ test "OS/2's heights are used only if the font asks for that" {
   os2 = words(List.filled(31, 0) + [flags, 0, 0, 750, -250, 300])
   total = read_font_file(quay_with("OS/2", os2)).font.heights.total()
   expect total == if flags == 0 { 1090 } else { 1300 }
+}
+
+fn style_name(names: [u8]) -> Text? { read_font_file(quay_with("name", names)).face?.name }
+
+test "the typographic style name is used if there is one" {
+  expect style_name(name_table([(2, "Bold"), (17, "Condensed Bold")])) == "Condensed Bold"
+  expect style_name(name_table([(2, "Bold "), (17, " ")])) == "Bold"
+  expect style_name(name_table([(1, "Quay")])) == ""
+}
+
+test "a file whose style name is damaged is still read" {
+  names = name_table([(1, "Quay"), (2, "Bold")])
+  expect style_name(names[..names.size - 2]) == ""
+}
+
+test "either OS/2 or head can mark a file as bold or italic" {
+  (bit, is_in_os2) = (each(0..16), each(false, true))
+  var tables = quay()
+  if is_in_os2 {
+    tables["OS/2"] = words(List.filled(31, 0) + [1 << bit] + List.filled(7, 1))
+  } else {
+    tables["head"] += words(List.filled(12, 0) + [1 << bit])
+  }
+
+  expect read_font_file(file_of(tables)).face?.is_bold_or_italic
+    == (bit == 0 or bit == if is_in_os2 { 5 } else { 1 })
 }
 
 test "a cmap may list its glyphs one by one" {
@@ -62,6 +88,7 @@ test "a real font's widths and pairs are those that HarfBuzz sets" {
 test "a real .ttf's name, heights and glyphs are read" {
   file = read_font_file(real_font("harbor.ttf"))
   expect (file.family, file.version, file.font.em) == ("Harbor Test", "2.370", 2048)
+  expect file.face == Face { name: "Regular", is_bold_or_italic: false }
   expect file.glyphs.widths.size == 143
   expect file.metrics == MetricSets {
     hhea: Metrics { ascender: 1901, descender: -483, line_gap: 0 },

@@ -22,13 +22,20 @@ pub fn quay(e_width: Int = 600, last_char: Char = '~') -> Map<Text, List<u8>> {
     ("hhea", words([1, 0, 800, -200, 90]) + zeros(24) + words([widths.size])),
     ("hmtx", widths.flat_map(width => words([width, 0]))),
     ("cmap", words([0, 1, 3, 1, 0, 12]) + segments),
-    ("name", name_table("Quay")),
+    ("name", name_table([(1, "Quay")])),
   ])
 }
 
-pub fn name_table(family: Str) -> List<u8> {
-  name = words(chars_of(family).map(char => Int(char)))
-  words([0, 1, 18, 3, 1, 0x409, 1, name.size, 0]) + name
+// Each name comes with its id.
+pub fn name_table(names: [(Int, Str)]) -> List<u8> {
+  var records = words([0, names.size, 6 + 12 * names.size]), strings = List<u8>()
+  for (id, text) in names {
+    name = words(chars_of(text).map(char => Int(char)))
+    records += words([3, 1, 0x409, id, name.size, strings.size])
+    strings += name
+  }
+
+  records + strings
 }
 
 pub fn file_of(tables: Map<Text, List<u8>>) -> List<u8> {

@@ -1,0 +1,69 @@
+// Which files a family's release has. The files and each style's answers are large, so they're kept
+// apart from this, which says what there has to be.
+import unicode
+import ../opentype/font_file { FontFile }
+import ../setting/font { Em }
+
+pub data Label {
+  style: Text,
+  is_bold_or_italic: Bool = false,
+  family: Text,
+  version: Text,
+  em: Em,
+  fingerprint: u32,
+}
+
+// The old files or the new ones, each under its `style_key`.
+pub type Side = Map<Text, Label>
+
+// What she says of an old style that has no new file.
+pub type Fate = dropped | kept
+
+pub data Roster {
+  // The old files that she opened last.
+  opened: Side,
+  // The files that were compared. Both are empty until then.
+  before: Side = Map(),
+  after: Side = Map(),
+  fates: Map<Text, Fate> = Map(),
+}
+
+pub fn style_key(name: Str) -> Text {
+  var kept = ""
+  for char in name.chars {
+    if not char.is_space() and char is not '-' | '\u{2010}' | '\u{2011}' { kept.push_char(char) }
+  }
+
+  unicode.name_key(kept)
+}
+
+// It's none if the file has no style name.
+pub fn label_of(file: FontFile) -> Label? {
+  face = try file.face
+  if style_key(face.name).is_empty() { return none }
+
+  Label {
+    style: face.name,
+    is_bold_or_italic: face.is_bold_or_italic,
+    family: file.family,
+    version: file.version,
+    em: file.font.em,
+    fingerprint: file.fingerprint(),
+  }
+}
+
+pub fn is_same_family(one: Str, other: Str) -> Bool {
+  unicode.name_key(one) == unicode.name_key(other)
+}
+
+// The old files' names may differ in case, and the order that they came in mustn't choose.
+pub fn family_name(side: Side) -> Text { side.values().map(it => it.family).min() else "" }
+
+pub fn highest_version(side: Side) -> Text {
+  side.values().map(it => it.version).max_by(it => (it.size, Text(it))) else ""
+}
+
+expect ["Bold Italic", "BoldItalic", "bold-ITALIC", " Bold\u{a0}\u{2010}Italic"]
+  .all(name => style_key(name) == "bolditalic")
+
+expect style_key("Étroit") == style_key("e\u{301}troit") and style_key("Étroit") != "etroit"
