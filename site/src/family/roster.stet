@@ -28,6 +28,11 @@ pub data Roster {
   fates: Map<Text, Fate> = Map(),
 }
 
+// What's kept is filed under its files' fingerprints, so it's never taken for another release's.
+pub fn Label.file_key(self) -> Text { "{@fingerprint} {@style}" }
+
+pub fn answers_key(before: Label, after: Label) -> Text { "{after.fingerprint} {before.file_key()}" }
+
 pub fn style_key(name: Str) -> Text {
   var kept = ""
   for char in name.chars {
@@ -59,8 +64,13 @@ pub fn is_same_family(one: Str, other: Str) -> Bool {
 // The old files' names may differ in case, and the order that they came in mustn't choose.
 pub fn family_name(side: Side) -> Text { side.values().map(it => it.family).min() else "" }
 
+// A file's version always has three places, so a longer one is higher.
+fn version_order(version: Str) -> (Int, Text) { (version.size, version) }
+
+pub fn is_later(version: Str, other: Str) -> Bool { version_order(version) > version_order(other) }
+
 pub fn highest_version(side: Side) -> Text {
-  side.values().map(it => it.version).max_by(it => (it.size, Text(it))) else ""
+  side.values().map(it => it.version).max_by(it => version_order(it)) else ""
 }
 
 expect ["Bold Italic", "BoldItalic", "bold-ITALIC", " Bold\u{a0}\u{2010}Italic"]

@@ -2,6 +2,7 @@
 import fields
 import json { Json }
 import ../advice/verdict { Delivery }
+import ../family/roster { Roster }
 import ../setting/stand_ins { Style }
 import ./comparing_heights { HeightSource }
 
@@ -75,6 +76,8 @@ pub data Answers {
   other: Text = "",
   new_version: Text = "",
   new_family: Text = "",
+  // With a roster, these answers give just what a family's styles share, and each has its own.
+  roster: Roster? = none,
 }
 
 Answers is Json

@@ -21,6 +21,8 @@ pub data Design {
   family: Text = "Quay",
   style: Text = "",
   em: Int = 2048,
+  thousandths: Int = 2500,
+  is_bold_or_italic: Bool = false,
   hhea: List<Int> = [1825, -443, 87],
   typo: List<Int> = [1420, -442, 307],
   windows: List<Int> = [1825, 443],
@@ -53,7 +55,8 @@ pub fn Design.glyph(self, char: Char) -> edit Drawing {
 
 pub fn Design.file(self) -> List<u8> {
   var tables = quay()
-  tables["head"] = words([1, 0, 2, 0x8000, 0, 0, 0, 0, 0, @em] + List.filled(15, 0))
+  revision = @thousandths * 0x1_0000 / 1000
+  tables["head"] = words([1, 0, revision >> 16, revision, 0, 0, 0, 0, 0, @em] + List.filled(15, 0))
   tables["head"] += words([if @has_long_offsets { 1 } else { 0 }, 0])
   tables["maxp"] = words([0, 0x5000, @glyphs.size])
   tables["hhea"] = words([1, 0] + @hhea + List.filled(12, 0) + [@glyphs.size])
@@ -61,7 +64,7 @@ pub fn Design.file(self) -> List<u8> {
   tables["cmap"] = @cmap()
   tables["name"] = name_table([(1, @family), (2, @style)])
   if @has_os2 {
-    flags = if @prefers_typo { 0x80 } else { 0 }
+    flags = (if @prefers_typo { 0x80 } else { 0 }) + (if @is_bold_or_italic { 1 } else { 0 })
     tables["OS/2"] = words(List.filled(31, 0) + [flags, 0, 0] + @typo + @windows)
   }
 

@@ -5,6 +5,8 @@ make.py cut these from real fonts, and renamed them. Each .txt has HarfBuzz's me
 - harbor.ttf is from DejaVu Serif 2.37.
 - wharf.otf and wharf-heavier.otf are from Source Serif 4 Regular and Semibold. Those were TrueType
   files, so the script redrew their outlines as CFF.
+- The four liberation-serif files have no fonts beside them. They're what make.py's `measurements`
+  gives for Liberation Serif 1.070, and the tests make up fonts that measure the same.
 
 ## DejaVu's license
 

@@ -1,0 +1,55 @@
+import ../interview/from_file { blank_answers }
+import ../opentype/designs { Design }
+import ./choosing { new_side, old_side }
+import ./families { bolder_e, chosen, four_styles, liberation }
+
+fn side_of(designs: [Design]) -> Side { new_side(chosen(designs), Map()) }
+
+test "each matched style is compared with its own old file" {
+  (old_files, new_files) = (chosen(four_styles()), chosen(bolder_e()[..3]))
+  (before, after) = (old_side(old_files, none), new_side(new_files, Map()))
+  shared = compare_sides(Answers {}, before, after)
+  found = compare_styles(shared, by_file_key(old_files, before), by_file_key(new_files, after))
+
+  expect found.size == 3
+  for (style, old_at, new_at) in [("regular", 0, 1), ("bold", 2, 2), ("bolditalic", 3, 0)] {
+    expect found[answers_key(before[style], after[style])]
+      == compare_files(Answers {}, old_files[old_at].font, new_files[new_at].font)
+  }
+}
+
+test "the new version is filled in if it's above every old one" {
+  (thousandths, filled) = each((1080, ""), (2000, ""), (2001, "2.001"), (10_000, "10.000"))
+  before = side_of([liberation("Bold"), Design { ..liberation("Italic"), thousandths: 2000 }])
+  after = side_of([Design { ..liberation("Bold"), thousandths }, liberation("Regular")])
+  shared = compare_sides(Answers { new_version: "7" }, before, after)
+  expect (shared.version, shared.new_version) == ("2.000", filled)
+}
+
+test "the new name is filled in if the renamed files agree" {
+  (family, filled) = each(("liberation serif", "Jetty"), ("", "Jetty"), ("Wharf", ""))
+  after = side_of([
+    Design { ..liberation("Bold"), family: "Jetty" },
+    Design { ..liberation("Italic"), family },
+  ])
+  expect compare_sides(Answers {}, side_of(four_styles()), after).new_family == filled
+}
+
+test "only what she typed or compared counts as her own answers" {
+  opened = side_of(four_styles())
+  var shared = each(Answers {}, blank_answers(Answers {}, chosen([liberation("Bold")])[0].font))
+  shared.own_text = "Dear Sir"
+  open_old_side(edit shared, opened)
+  expect not has_own_answers(shared, opened)
+  expect has_own_answers(Answers { ..shared, family: "Jetty" }, opened)
+  expect has_own_answers(Answers { ..shared, topics: [:shapes] }, opened)
+  expect has_own_answers(compare_sides(shared, opened, opened), opened)
+}
+
+test "the same old files change nothing, in whatever order" {
+  opened = side_of(four_styles())
+  earlier = Answers { ..compare_sides(Answers {}, opened, opened), family: "Jetty" }
+  var shared = copy earlier
+  open_old_side(edit shared, side_of(four_styles().reversed()))
+  expect shared == earlier
+}
