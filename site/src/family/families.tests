@@ -1,9 +1,12 @@
 // Families for the tests. Their fonts are made up, but measure as Liberation Serif 1.070 does.
+import ../interview/answers { Answers }
 import ../opentype/designs { Design, Drawing }
 import ../opentype/font_file { read_font_file }
 import ../opentype/made_fonts { words }
 import ../opentype/real_fonts { by_harfbuzz }
-import ./choosing { Chosen }
+import ./choosing { Chosen, new_side, old_side }
+import ./family { Family }
+import ./opening { by_file_key, compare_sides, compare_styles }
 
 pub fn liberation(style: Str) -> Design {
   measured = by_harfbuzz("liberation-serif-{style.replace(" ", "").lower_ascii()}")
@@ -62,4 +65,15 @@ pub fn roomier_e() -> List<Design> {
 
 pub fn chosen(designs: [Design]) -> List<Chosen> {
   designs.map(design => Chosen { file_name: "a.ttf", font: read_font_file(design.file()) })
+}
+
+// The shared answers and the family, just after a comparison.
+pub fn compared(old_designs: [Design], new_designs: [Design]) -> (Answers, Family) {
+  (old_chosen, new_chosen) = (chosen(old_designs), chosen(new_designs))
+  before = old_side(old_chosen, none)
+  after = new_side(new_chosen, before)
+  shared = compare_sides(Answers {}, before, after)
+  old_files = by_file_key(old_chosen, before)
+  answers = compare_styles(shared, old_files, by_file_key(new_chosen, after))
+  (shared, Family { roster: shared.roster else panic("no roster"), old_files, answers })
 }

@@ -1,6 +1,7 @@
 // Which files a family's release has. The files and each style's answers are large, so they're kept
 // apart from this, which says what there has to be.
 import unicode
+import ../interview/spelling { list_names }
 import ../opentype/font_file { FontFile }
 import ../setting/font { Em }
 
@@ -32,6 +33,27 @@ pub data Roster {
 pub fn Label.file_key(self) -> Text { "{@fingerprint} {@style}" }
 
 pub fn answers_key(before: Label, after: Label) -> Text { "{after.fingerprint} {before.file_key()}" }
+
+pub fn Roster.answers_key(self, style: Str) -> Text? {
+  answers_key(try @before.get(style), try @after.get(style))
+}
+
+// The keys of the styles, in the order of their names.
+pub fn in_order(side: Side) -> List<Text> {
+  side.keys().sorted_by(style => unicode.name_key(side[style].style))
+}
+
+pub fn Roster.matched(self) -> List<Text> { in_order(@before).filter(style => @after.has(style)) }
+
+pub fn Roster.missing(self) -> List<Text> {
+  in_order(@before).filter(style => not @after.has(style))
+}
+
+pub fn Roster.added(self) -> List<Text> { in_order(@after).filter(style => not @before.has(style)) }
+
+pub fn names_of(side: Side, styles: [Text]) -> Text {
+  list_names(styles.map(style => side[style].style))
+}
 
 pub fn style_key(name: Str) -> Text {
   var kept = ""

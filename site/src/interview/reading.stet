@@ -9,7 +9,8 @@ import ./meaning { is_given, is_typed, row_says, says, topic_of }
 import ./spelling { read_char }
 import ./steps { Step, step_for }
 
-pub data Problem { step: Step, message: Text, row_id: Int? = none }
+// `style` is the key of the style that it's in, if the answers are a family's.
+pub data Problem { step: Step, message: Text, row_id: Int? = none, style: Text? = none }
 
 // `base` and `entries` have all that could be read, so there's something to draw while she types.
 pub data Reading { base: Font, entries: List<Change>, problems: List<Problem> }

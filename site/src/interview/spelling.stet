@@ -28,6 +28,12 @@ pub fn spell_all(chars: [Char], limit: Size = 12) -> Text {
   if chars.size > limit { "{spelled} and {chars.size - limit} more" } else { spelled }
 }
 
+// As in "Bold, Italic and Regular".
+pub fn list_names(names: [Text]) -> Text {
+  if names.size < 2 { return names.join("") }
+  "{names[..names.size - 1].join(", ")} and {names[names.size - 1]}"
+}
+
 // A type designer may well type a true minus sign.
 pub fn read_units(typed: Str) -> Int? { typed.trim().replace("−", "-").to_int() }
 
