@@ -1,6 +1,7 @@
 // What the two versions are called.
 import unicode
 import ../advice/verdict { Advice }
+import ../family/roster { Label }
 import ../interview/answers { Answers }
 
 // A font's version is a decimal with three places.
@@ -13,6 +14,14 @@ pub fn names(answers: Answers, advice: Advice) -> Names {
   choice = choice(answers, advice) else suggestion(answers, advice)
   after = if advice == :new_name { choice } else { "{family(answers)} {choice}" }
   Names { before: before.trim(), after }
+}
+
+// One of a family's styles, which has an old version of its own.
+pub fn style_names(shared: Answers, advice: Advice, label: Label) -> Names {
+  style = "{family(shared)} {label.style}"
+  choice = choice(shared, advice) else suggestion(shared, advice)
+  after = if advice == :new_name { "{choice} {label.style}" } else { "{style} {choice}" }
+  Names { before: "{style} {label.version}", after }
 }
 
 pub fn family(answers: Answers) -> Text {
@@ -43,5 +52,7 @@ pub fn is_reused(answers: Answers, advice: Advice) -> Bool {
     return unicode.name_key(answers.new_family.trim()) == unicode.name_key(family(answers))
   }
 
-  not answers.version.is_blank() and answers.new_version.trim() == answers.version.trim()
+  typed = answers.new_version.trim()
+  (not answers.version.is_blank() and typed == answers.version.trim())
+    or (answers.roster is some(roster) and roster.before.any((_, it) => it.version == typed))
 }

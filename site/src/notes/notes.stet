@@ -63,7 +63,7 @@ spec fn examples(example: Example?, release: Release, called: Names) -> [u8] {
   lines + pages
 }
 
-spec fn both_settings(example: Example, release: Release, called: Names) -> [u8] {
+pub spec fn both_settings(example: Example, release: Release, called: Names) -> [u8] {
   "Example\n{describe_frame(example, release)}, {conditions(example, release)}:\n\n".bytes
     + "{called.before}\n".bytes
     + setting(example, example.before)
@@ -81,7 +81,7 @@ spec fn setting(example: Example, lines: [Line]) -> [u8] {
   }
 }
 
-spec fn both_counts(found: PageBreak, called: Names) -> [u8] {
+pub spec fn both_counts(found: PageBreak, called: Names) -> [u8] {
   "Example of a page break\nWhere the font sets the line spacing, a frame that holds ".bytes
     + "{found.before} lines of {called.before} can hold {found.after} of {called.after}.".bytes
 }
@@ -91,13 +91,17 @@ fn draft(answers: Answers, release: Release, advice: Advice, example: Example?) 
   claim result.bytes.ends_with(examples(example, release, names(answers, advice)))
 
   called = names(answers, advice)
-  var parts: List<Text> = [called.after, opening(advice, called), what_changed(answers, release)]
+  var parts: List<Text> = [
+    called.after,
+    opening(advice, called),
+    "What changed\n{list_changes(answers, release)}",
+  ]
   if example is some(found) { parts.push(line_break(found, release, called)) }
   if find_page_break(release) is some(found) { parts.push(page_break(found, called)) }
   parts.join("\n\n")
 }
 
-fn opening(advice: Advice, called: Names) -> Text {
+pub fn opening(advice: Advice, called: Names) -> Text {
   match advice {
     :quiet_fix =>
       "A maintenance update. No width, pair spacing or line height has changed, so text that's set "
@@ -111,7 +115,7 @@ fn opening(advice: Advice, called: Names) -> Text {
   }
 }
 
-fn what_changed(answers: Answers, release: Release) -> Text {
+pub fn list_changes(answers: Answers, release: Release) -> Text {
   var items = List<Text>()
   if answers.topics.has(:shapes) {
     items.push("Redrawn: {or_else(answers.redrawn, "some outlines")}")
@@ -141,7 +145,7 @@ fn what_changed(answers: Answers, release: Release) -> Text {
     items.push("Also changed: {or_else(answers.other, unnamed_change)}")
   }
 
-  "What changed\n- {items.join("\n- ")}"
+  "- {items.join("\n- ")}"
 }
 
 fn or_else(typed: Str, fallback: Str) -> Text {
@@ -168,7 +172,7 @@ fn height_changes(before: Heights, after: Heights) -> List<Text> {
     .map(((name, was, now)) => "{name}: {was} → {now} units")
 }
 
-fn line_break(example: Example, release: Release, called: Names) -> Text {
+pub fn line_break(example: Example, release: Release, called: Names) -> Text {
   claim result.bytes == both_settings(example, release, called)
 
   """
@@ -226,7 +230,7 @@ fn indented(example: Example, lines: [Line]) -> Text {
   lines.map(line => "    {example.text.quote(line.first, line.last)}").join("\n")
 }
 
-fn page_break(found: PageBreak, called: Names) -> Text {
+pub fn page_break(found: PageBreak, called: Names) -> Text {
   "Example of a page break\nWhere the font sets the line spacing, a frame that holds "
     + "{found.before} lines of {called.before} can hold {found.after} of {called.after}."
 }

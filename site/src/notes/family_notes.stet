@@ -1,0 +1,86 @@
+// Drafts one set of release notes for a whole family.
+import ../advice/example { Example, PageBreak, find_example, find_page_break }
+import ../advice/release { Release }
+import ../family/judging { FamilyVerdict, JudgedStyle }
+import ../family/roster { Label }
+import ../interview/answers { Answers }
+import ../interview/spelling { list_names }
+import ../opentype/kerning { is_kerning_read }
+import ./names { names, style_names }
+import ./notes { line_break, list_changes, opening, page_break }
+
+// An example, and the style that it's set in.
+pub data StyleExample { label: Label, release: Release, example: Example }
+
+pub data FamilyNotes { text: Text, example: StyleExample? }
+
+pub fn write_family_notes(shared: Answers, verdict: FamilyVerdict) -> FamilyNotes {
+  (advice, styles) = (verdict.advice, verdict.styles)
+  called = names(shared, advice)
+  var parts: List<Text> = [called.after, opening(advice, called), what_changed(styles)]
+  example = first_example(styles)
+  if example is some(found) {
+    parts.push(line_break(found.example, found.release, style_names(shared, advice, found.label)))
+  }
+
+  if first_page_break(styles) is some((label, found)) {
+    parts.push(page_break(found, style_names(shared, advice, label)))
+  }
+
+  FamilyNotes { text: parts.join("\n\n"), example }
+}
+
+fn what_changed(styles: [JudgedStyle]) -> Text {
+  var sections: List<Text> = ["What changed"]
+  for style in styles {
+    if style.status == :changed and style.compared is some(it) {
+      sections.push("{style.label.style}\n{list_changes(it.answers, it.assessment.release)}")
+    }
+  }
+
+  others = [
+    named(styles.filter(it => it.status == :dropped), "Dropped"),
+    named(
+      styles.filter(it => it.status == :added and it.label.is_bold_or_italic),
+      "Added",
+      " (apps that faked such a style will switch to the real one, so that text may reflow)",
+    ),
+    named(styles.filter(it => it.status == :added and not it.label.is_bold_or_italic), "Added"),
+    named(styles.filter(it => it.status is :unchanged | :kept), "Unchanged"),
+  ].filter_map(line => line)
+  if not others.is_empty() { sections.push(others.join("\n")) }
+  sections.join("\n\n")
+}
+
+fn named(styles: [JudgedStyle], heading: Str, aside: Str = "") -> Text? {
+  if styles.is_empty() { return none }
+
+  noun = if styles.size == 1 { "style" } else { "styles" }
+  "{heading} {noun}: {list_names(styles.map(it => it.label.style))}{aside}"
+}
+
+fn first_example(styles: [JudgedStyle]) -> StyleExample? {
+  for style in styles {
+    if example_of(style) is some(found) { return found }
+  }
+
+  none
+}
+
+// A family always has its old files, so the kerning is known wherever it's read.
+fn example_of(style: JudgedStyle) -> StyleExample? {
+  if style.status != :changed { return none }
+
+  assessment = (try style.compared).assessment
+  example = try find_example(assessment.release, assessment.survey, is_kerning_read)
+  StyleExample { label: style.label, release: assessment.release, example }
+}
+
+fn first_page_break(styles: [JudgedStyle]) -> (Label, PageBreak)? {
+  for style in styles {
+    compared = style.compared else continue
+    if find_page_break(compared.assessment.release) is some(found) { return (style.label, found) }
+  }
+
+  none
+}
