@@ -5,7 +5,7 @@ import widgets/toasts
 import ./interview/answers { Answers }
 import ./navigation { StepList }
 import ./proofing/proof_sheet { ProofSheet }
-import ./questions/font_files { LostFile }
+import ./questions/font_files { LostFiles }
 import ./questions/question { Question }
 import ./result/advice_view { AdviceView, Unfinished }
 import ./result/notes_view { NotesView }
@@ -24,17 +24,10 @@ view Page() {
       </button>
     </header>
     <main class="screen">
-      if state.has_lost_file { <LostFile/> }
-      match navigation.step {
-        :changes => {
-          <Welcome/>
-          <Question step={:changes}/>
-        }
-        :verdict => <Result/>
-        else => <div class="beside">
-          <Question key={navigation.step.name} step={navigation.step}/>
-          <Proof/>
-        </div>
+      if state.is_loading {
+        <p class="muted" role="status">"Opening your family…"</p>
+      } else {
+        <Screen/>
       }
     </main>
     <dialog.ConfirmDialog/>
@@ -42,8 +35,25 @@ view Page() {
   </div>
 }
 
+view Screen() {
+  <LostFiles/>
+  match navigation.step {
+    :changes => {
+      <Welcome/>
+      <Question step={:changes}/>
+    }
+    :verdict => <Result/>
+    else => <div class="beside">
+      <Question key={navigation.step.name} step={navigation.step}/>
+      if state.roster is none or state.style is not none { <Proof/> }
+    </div>
+  }
+}
+
 view Result() {
-  if state.assessment.verdict is some(verdict) {
+  if state.family_assessment is some(assessed) {
+    if assessed.verdict is none { <Unfinished problems={assessed.problems}/> }
+  } else if state.assessment.verdict is some(verdict) {
     <AdviceView verdict={verdict} survey={state.assessment.survey} answers={state.answers}/>
     <Proof/>
     <NotesView advice={verdict.advice}/>
@@ -54,6 +64,7 @@ view Result() {
 
 view Proof() {
   <ProofSheet
+    key={state.style else ""}
     release={state.assessment.release}
     survey={state.assessment.survey}
     style={state.answers.style}

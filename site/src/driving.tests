@@ -1,5 +1,7 @@
 // Steps that the page tests share.
 import test_tabs { BrowserTab, open_tab }
+import ./family/families { four_styles }
+import ./opentype/designs { Design }
 
 // Ticks these kinds of change, and goes to a step.
 pub fn begin(topics: [Str], step: Str) -> BrowserTab {
@@ -20,4 +22,22 @@ pub fn type_pair(tab: BrowserTab, left: Str, right: Str, before: Str, after: Str
   tab.type("Right 1", right)
   tab.type("Old 1", before)
   tab.type("New 1", after)
+}
+
+// The files are called a.ttf, b.ttf and so on. A test can only choose several by dropping them.
+pub fn choose_files(tab: BrowserTab, button: Str, files: [List<u8>]) {
+  names = List.filled_by(files.size, at => "{Char('a' + u8(at))}.ttf")
+  for at, name in names { tab.add_file(name, "font/ttf", files[at]) }
+  tab.drop_files(button, names.map(name => name[..]))
+}
+
+pub fn choose_fonts(tab: BrowserTab, button: Str, designs: [Design]) {
+  choose_files(tab, button, designs.map(design => design.file()))
+}
+
+pub fn with_family(new_designs: [Design], old_designs: [Design] = four_styles()) -> BrowserTab {
+  tab = open_tab("/")
+  choose_fonts(tab, "Old file", old_designs)
+  choose_fonts(tab, "New file", new_designs)
+  tab
 }

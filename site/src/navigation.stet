@@ -1,10 +1,19 @@
 // Which step is showing. That's in the address, so the browser's Back button goes back a step.
 import icons { Icon }
 import router
+import ./family/judging { in_style }
+import ./interview/answers { Answers }
+import ./interview/reading { Problem }
 import ./interview/steps { Step, steps }
 import ./state
 
-live asked = steps(state.answers)
+// A family is asked each step that any of its styles calls for.
+pub live asked = if state.family is some(family) {
+  steps(Answers { topics: state.styles.flat_map(style => family.topics_of(style)) })
+} else {
+  steps(state.answers)
+}
+
 live wanted = Step.from_name(router.query("step") else "") else Step.changes
 live position = @asked.find(@wanted) else 0
 
@@ -13,14 +22,47 @@ pub live step = @asked[@position]
 // Nobody is scolded for a field that she hasn't reached, so problems wait until she tries to go on.
 var checked_step: Step? = none
 
-pub live problems =
-  state.assessment.problems.filter(it => it.step == @step and @checked_step == @step)
+pub live problems = if @checked_step == @step {
+  shown_problems().filter(it => it.step == @step)
+} else {
+  []
+}
 
-pub action go_to(target: Step, shows_problems: Bool = false) {
+// In a family, they're its own and the showing style's, which needn't have anything ticked.
+fn shown_problems() -> List<Problem> {
+  family = state.family else return state.assessment.problems
+  var found = family.problems()
+  if state.style is some(style) and family.is_changed(style) {
+    found += state.assessment.problems.map(it => in_style(it, style, family.roster.before[style]))
+  }
+
+  found
+}
+
+pub fn show_style(style: Str) { router.replace("?step={@step.name}&style={style}") }
+
+// The advice opens on the gravest style, and a question on one that it's about.
+fn style_for(target: Step) -> Text? {
+  family = try state.family
+  if target == :verdict and state.family_assessment?.verdict is some(verdict) {
+    return verdict.styles.first_where(it => it.compared is not none)?.style
+  }
+
+  ([try state.style] + state.styles).first_where(
+    style => steps(Answers { topics: family.topics_of(style) }).has(target)
+  )
+}
+
+pub action go_to(target: Step, shows_problems: Bool = false, style: Text? = none) {
   restart if running
 
   @checked_step = if shows_problems { some(target) } else { none }
-  router.push("?step={target.name}")
+  if (style else style_for(target)) is some(shown) {
+    router.push("?step={target.name}&style={shown}")
+  } else {
+    router.push("?step={target.name}")
+  }
+
   await next_draw()
   Window.focus("question")
   Window.scroll_to("top")

@@ -1,7 +1,13 @@
 // The interview so far. It's kept in the browser, so a reload loses nothing.
+import router
 import storage
+import ./family/family { Family }
+import ./family/judging { assess_family }
+import ./family/opening { compare_sides, compare_styles, leave_family, open_old_side }
+import ./family/roster { Side }
 import ./interview/answers { Answers }
 import ./interview/assessment { assess }
+import ./interview/comparing { compare_files }
 import ./interview/from_file { describe_font, last_opened }
 import ./opentype/font_file { FontFile }
 
@@ -9,27 +15,106 @@ const file_key = "old-file"
 
 live saved = storage.slot("answers", Answers {})
 live saved_file = storage.slot<FontFile?>(file_key, none)
-live opened_file = @answers.opened_file
 
-pub live answers = @saved.value
-pub live old_file = last_opened(@opened_file, @saved_file.value)
+// A family's would overflow the slots, and typing in one style mustn't save all the others again.
+live family_files = storage.records<FontFile>("family-files")
+live style_answers = storage.records<Answers>("style-answers")
+
+// The whole interview, or in a family, what its styles share.
+pub live shared = @saved.value
+
+// These stand apart so that typing any other shared answer doesn't judge every style again.
+live opened_file = @shared.opened_file
+live own_text = @shared.own_text
+live delivery = @shared.delivery
+pub live roster = if @shared.roster?.opened.is_empty() == false { @shared.roster } else { none }
+
+pub live family = @roster.map(roster => Family {
+  roster,
+  old_files: @family_files.all,
+  answers: @style_answers.all,
+  own_text: @own_text,
+  delivery: @delivery,
+})
+
+pub live family_assessment = @family.map(it => assess_family(it))
+
+pub live is_loading =
+  @roster is not none and (@family_files.is_loading or @style_answers.is_loading)
+
+// The styles that she can switch between, and the one that's showing, which is in the address.
+pub live styles: List<Text> = @family.map(it => it.answered()) else []
+live wanted_style = router.query("style")
+pub live style: Text? = @styles.first_where(it => it == @wanted_style) else @styles.first()
+
+// In a family, these are the showing style's.
+pub live answers = if @roster is none { @shared } else { shown_answers() else Answers {} }
+pub live old_file = if @roster is none { @lone_file } else { shown_file() }
 pub live assessment = assess(@answers, @old_file?.font)
 
-// A file that she chose to forget leaves a saved none, and one that couldn't be saved doesn't.
-pub live has_lost_file =
-  @opened_file is not none and @old_file is none and @saved_file.found is not some(none)
+live lone_file = last_opened(@opened_file, @saved_file.value)
 
-pub fn update(change: pure fn(edit Answers)) { @saved.change(change) }
+// A file that she chose to forget leaves a saved none, and one that couldn't be saved doesn't.
+pub live has_lost_file = @roster is none
+  and @opened_file is not none
+  and @lone_file is none
+  and @saved_file.found is not some(none)
+
+fn shown_answers() -> Answers? { (try @family).answers_of(try @style) }
+
+fn shown_file() -> FontFile? { (try @family).old_file(try @style) }
+
+// The old files that she opened last, or none of them if any is lost.
+pub fn old_files() -> List<FontFile> {
+  if @family is some(family) { return family.opened_files() }
+  if @lone_file is some(file) { [file] } else { [] }
+}
+
+// In a family, it changes the showing style's answers.
+pub fn update(change: pure fn(edit Answers)) {
+  if @roster is none { return @saved.change(change) }
+  if @style is some(style) and @roster?.answers_key(style) is some(name) {
+    @style_answers.change(name, change)
+  }
+}
+
+pub fn update_shared(change: pure fn(edit Answers)) { @saved.change(change) }
 
 pub fn start_with(fresh: Answers) {
   @saved.set(fresh)
   forget_old_file()
+  keep_files(Map())
+  keep_answers(Map())
 }
 
 pub fn use_old_file(file: FontFile) {
   erase_saved_file()
-  update(it => describe_font(edit it, file))
+  keep_files(Map())
+  @saved.change(it => {
+    leave_family(edit it)
+    describe_font(edit it, file)
+  })
+
   @saved_file.set(copy file)
+}
+
+pub fn use_comparison(before: FontFile, after: FontFile) {
+  if @roster is not none { use_old_file(before) }
+  @saved.change(it => it = compare_files(it, before, after))
+  keep_answers(Map())
+}
+
+// The files are under their `file_key`s.
+pub fn use_old_side(opened: Side, files: Map<Text, FontFile>) {
+  forget_old_file()
+  @saved.change(it => open_old_side(edit it, opened))
+  keep_files(files)
+}
+
+pub fn use_new_side(after: Side, files: Map<Text, FontFile>) {
+  before = copy (@roster?.opened else panic("the old side comes first"))
+  @saved.change(it => it = compare_sides(it, before, after))
+  keep_answers(compare_styles(@shared, @family_files.all, files))
 }
 
 pub fn forget_old_file() {
@@ -39,3 +124,13 @@ pub fn forget_old_file() {
 
 // This works even if the storage is full, so a save that fails can't leave the earlier file there.
 fn erase_saved_file() { _ = Storage.set(:local, file_key, none) }
+
+fn keep_files(files: Map<Text, FontFile>) {
+  for name in @family_files.all.keys() + @family_files.unreadable { @family_files.remove(name) }
+  for name, file in files { @family_files.set(name, file) }
+}
+
+fn keep_answers(all: Map<Text, Answers>) {
+  for name in @style_answers.all.keys() + @style_answers.unreadable { @style_answers.remove(name) }
+  for name, answers in all { @style_answers.set(name, answers) }
+}

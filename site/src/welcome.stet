@@ -53,7 +53,7 @@ action show_case(answers: Answers) {
   skip if running
 
   has_own_work =
-    state.answers != Answers {} and not worked_cases.any(case => case.answers == state.answers)
+    state.shared != Answers {} and not worked_cases.any(case => case.answers == state.shared)
   if has_own_work
       and not await dialog.confirm(
         "Replace your answers with this case?",

@@ -13,7 +13,8 @@ pub fn liberation(style: Str) -> Design {
   glyphs = [Drawing { char: none, width: 1593 }]
     + measured.widths.map((char, width) => Drawing { char, width })
   numbers = Map.of(List.filled_by(glyphs.size, at => at), at => (glyphs[at].char, at))
-  pairs = measured.kerning.map((pair, units) => words([numbers[pair.left], numbers[pair.right], units]))
+  pairs =
+    measured.kerning.map((pair, units) => words([numbers[pair.left], numbers[pair.right], units]))
   kern = words([0, 1, 0, 14 + 6 * pairs.size, 1, pairs.size, 0, 0, 0]) + pairs.flat_map(it => it)
 
   Design {

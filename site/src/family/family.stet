@@ -1,6 +1,6 @@
 // All that the advice on a family rests on, and what's missing from it.
 import ../advice/verdict { Delivery }
-import ../interview/answers { Answers }
+import ../interview/answers { Answers, Topic }
 import ../interview/reading { Problem }
 import ../opentype/font_file { FontFile }
 import ./roster { Roster, Side, in_order, names_of }
@@ -14,10 +14,13 @@ pub data Family {
   delivery: Delivery = :by_choice,
 }
 
+fn Family.own_answers(self, style: Str) -> read Answers? {
+  @answers.get(try @roster.answers_key(style))
+}
+
 // The answers that a matched style is judged on.
 pub fn Family.answers_of(self, style: Str) -> Answers? {
-  own = try @answers.get(try @roster.answers_key(style))
-  Answers { ..own, own_text: @own_text, delivery: @delivery }
+  Answers { ..(try @own_answers(style)), own_text: @own_text, delivery: @delivery }
 }
 
 // The old file that a style was compared with.
@@ -31,10 +34,20 @@ pub fn Family.lost(self) -> List<Text> {
   in_order(opened).filter(style => not @old_files.has(opened[style].file_key()))
 }
 
-pub fn Family.is_changed(self, style: Str) -> Bool {
-  own = @answers.get(@roster.answers_key(style) else return false) else return false
-  not own.topics.is_empty()
+// The old files that she opened last, or none of them if any is lost.
+pub fn Family.opened_files(self) -> List<FontFile> {
+  if not @lost().is_empty() { return [] }
+  @roster.opened.map((_, label) => @old_files[label.file_key()])
 }
+
+// The matched styles whose answers are at hand.
+pub fn Family.answered(self) -> List<Text> {
+  @roster.matched().filter(style => @own_answers(style) is not none)
+}
+
+pub fn Family.topics_of(self, style: Str) -> List<Topic> { @own_answers(style)?.topics else [] }
+
+pub fn Family.is_changed(self, style: Str) -> Bool { not @topics_of(style).is_empty() }
 
 // What holds up the advice, apart from any one style's measurements.
 pub fn Family.problems(self) -> List<Problem> {
@@ -63,7 +76,7 @@ pub fn lost_message(opened: Side, lost: [Text]) -> Text {
 
 fn Family.unanswered(self) -> List<Text> {
   var messages = List<Text>()
-  forgotten = @roster.matched().filter(style => @answers_of(style) is none)
+  forgotten = @roster.matched().filter(style => @own_answers(style) is none)
   if not forgotten.is_empty() {
     names = names_of(@roster.before, forgotten)
     messages.push("The browser didn’t keep your answers for {names}. Open the new files again.")

@@ -16,6 +16,13 @@ pub fn open_old_side(edit shared: Answers, opened: Side) {
   shared.version = highest_version(opened)
 }
 
+// She has opened one old file, for one new one. The family's comparison is put aside, in case that
+// was a slip, and holds up the advice as any comparison with another old file does.
+pub fn leave_family(edit shared: Answers) {
+  roster = shared.roster else return
+  shared.roster = if roster.after.is_empty() { none } else { Roster { ..roster, opened: Map() } }
+}
+
 // What the files can't tell, such as who the customers are, is kept from the `earlier` answers.
 fn blank_shared(earlier: Answers, opened: Side) -> Answers {
   Answers {

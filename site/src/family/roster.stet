@@ -21,7 +21,7 @@ pub type Side = Map<Text, Label>
 pub type Fate = dropped | kept
 
 pub data Roster {
-  // The old files that she opened last.
+  // The old files that she opened last. It's empty if she has left the family for one file.
   opened: Side,
   // The files that were compared. Both are empty until then.
   before: Side = Map(),
@@ -32,7 +32,9 @@ pub data Roster {
 // What's kept is filed under its files' fingerprints, so it's never taken for another release's.
 pub fn Label.file_key(self) -> Text { "{@fingerprint} {@style}" }
 
-pub fn answers_key(before: Label, after: Label) -> Text { "{after.fingerprint} {before.file_key()}" }
+pub fn answers_key(before: Label, after: Label) -> Text {
+  "{after.fingerprint} {before.file_key()}"
+}
 
 pub fn Roster.answers_key(self, style: Str) -> Text? {
   answers_key(try @before.get(style), try @after.get(style))
@@ -95,7 +97,8 @@ pub fn highest_version(side: Side) -> Text {
   side.values().map(it => it.version).max_by(it => version_order(it)) else ""
 }
 
-expect ["Bold Italic", "BoldItalic", "bold-ITALIC", " Bold\u{a0}\u{2010}Italic"]
-  .all(name => style_key(name) == "bolditalic")
+expect ["Bold Italic", "BoldItalic", "bold-ITALIC", " Bold\u{a0}\u{2010}Italic"].all(
+  name => style_key(name) == "bolditalic"
+)
 
 expect style_key("Étroit") == style_key("e\u{301}troit") and style_key("Étroit") != "etroit"

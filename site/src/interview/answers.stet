@@ -93,9 +93,10 @@ pub fn Answers.has_compared_pairs(self) -> Bool {
   @found_pairs else (@compared_file is not none and @has_typed(:pairs))
 }
 
-// A comparison filled them in, and she has opened another old file since.
+// A comparison filled them in, and she has opened another old file since. A family's shared answers
+// are only read as one font's once she has.
 pub fn Answers.are_outdated(self) -> Bool {
-  @compared_file is not none and @compared_file != @opened_file
+  @roster is not none or (@compared_file is not none and @compared_file != @opened_file)
 }
 
 pub fn Answers.rows_of(self, topic: Topic) -> List<Row> { @rows.filter(row => row.topic == topic) }

@@ -1,6 +1,7 @@
 // The first question, whose answer decides which others are asked.
 import ../interview/answers { Topic }
 import ../state
+import ./family_styles { FamilyStyles }
 import ./font_files { CompareFiles }
 
 // Each topic's emblem, title and hint.
@@ -15,9 +16,13 @@ table card(topic: Topic) -> (Str, Str, Str) {
 }
 
 pub view ChangesStep() {
-  <p class="muted">"Tick all that apply. You’ll only be asked about those."</p>
+  live has_topics = state.roster is none or state.style is not none
+
+  if @has_topics {
+    <p class="muted">"Tick all that apply. You’ll only be asked about those."</p>
+  }
   <div class="topics">
-    for topic in Topic.all {
+    for topic in Topic.all.filter(_ => @has_topics) {
       (emblem, title, hint) = card(topic)
       <label class="topic">
         <span class="emblem emblem-{topic.name}" aria-hidden="true"><span>{emblem}</span></span>
@@ -32,4 +37,5 @@ pub view ChangesStep() {
     }
     <CompareFiles/>
   </div>
+  if state.family is some(family) { <FamilyStyles family={family}/> }
 }

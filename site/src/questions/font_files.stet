@@ -3,81 +3,110 @@ import icons { Icon }
 import uploads
 import widgets/dialog
 import widgets/toasts
-import ../interview/comparing { compare_files }
+import ../family/choosing { Chosen, Refusal, check_count, new_side, old_side, refusal }
+import ../family/family { lost_message }
+import ../family/opening { by_file_key, has_own_answers }
+import ../family/roster { Side, label_of, style_key }
 import ../interview/from_file { blank_answers }
+import ../navigation
 import ../opentype/font_file { FontFile, read_font_file }
 import ../state
 
 const font_types = ".ttf,.otf"
+const open_again = "Open the old file again first. The page now reads more of it than it saved."
 
-// The new font, from when it's read until it has been compared.
-var new_file: FontFile? = none
+// The new fonts, from when they're read until they've been compared.
+var new_files: List<Chosen> = []
 
-pub view OldFileButton(label: Str) {
-  <uploads.FileButton
-    class="small"
-    accept={font_types}
-    multiple={false}
-    on.files={for file in value { open_old(file) }}
-  >
-    <Icon name={if state.old_file is none { icons.file_up } else { icons.check }}/>{label}
-  </uploads.FileButton>
+live has_old_files = not state.old_files().is_empty()
+
+view FontsButton(children: view(), is_disabled: Bool = false, on.files: List<File>) {
+  <uploads.DropZone class="font-drop" on.files={if not is_disabled { on.files(value) }}>
+    <uploads.FileButton
+      class="small"
+      accept={font_types}
+      disabled={is_disabled}
+      on.files={on.files(value)}
+    >
+      children()
+    </uploads.FileButton>
+  </uploads.DropZone>
 }
 
-pub view LostFile() {
-  <div class="alert warning row" role="alert">
-    <span>"The browser didn’t keep the old file that you opened last. Open it again."</span>
-    <OldFileButton label="Open it again"/>
-    <button type="button" class="ghost small" on.click={state.forget_old_file()}>
-      "Go on without it"
-    </button>
-  </div>
+pub view OldFileButton(label: Str) {
+  <FontsButton on.files={open_old(value)}>
+    <Icon name={if @has_old_files { icons.check } else { icons.file_up }}/>{label}
+  </FontsButton>
+}
+
+pub view LostFiles() {
+  if state.has_lost_file {
+    <div class="alert warning row" role="alert">
+      <span>"The browser didn’t keep the old file that you opened last. Open it again."</span>
+      <OldFileButton label="Open it again"/>
+      <button type="button" class="ghost small" on.click={state.forget_old_file()}>
+        "Go on without it"
+      </button>
+    </div>
+  } else if state.family is some(family) and not family.lost().is_empty() {
+    <div class="alert warning row" role="alert">
+      <span>{lost_message(family.roster.opened, family.lost())}</span>
+      <OldFileButton label="Open them again"/>
+    </div>
+  }
 }
 
 pub view CompareFiles() {
   <div class="file-box">
-    <p class="hint">"Or answer from two .ttf or .otf files:"</p>
+    <p class="hint">"Or answer from .ttf or .otf files, for one style or a whole family:"</p>
     <div class="row">
       <OldFileButton label="Old file"/>
-      <uploads.FileButton
-        class="small"
-        accept={font_types}
-        multiple={false}
-        disabled={state.old_file is none}
-        on.files={for file in value { open_new(file) }}
-      >
+      <FontsButton is_disabled={not @has_old_files} on.files={open_new(value)}>
         <Icon name={icons.file_up}/>"New file"
-      </uploads.FileButton>
+      </FontsButton>
     </div>
   </div>
 }
 
-action open_old(file: File) {
+action open_old(files: List<File>) {
   queue if running
 
-  state.use_old_file(await read(file) else return)
+  use_old(await read_all(files)) catch refused { complain(refused.message) }
 }
 
-action open_new(file: File) {
+fn use_old(files: [Chosen]) fails Refusal {
+  if files.is_empty() { return }
+
+  earlier = copy state.shared.roster
+  if files is [only] and (earlier?.after.size else 0) <= 1 { return state.use_old_file(only.font) }
+
+  opened = old_side(files, earlier)
+  state.use_old_side(opened, by_file_key(files, opened))
+}
+
+action open_new(files: List<File>) {
   queue if running
 
-  @new_file = await read(file) else return
+  @new_files = await read_all(files) catch refused { return complain(refused.message) }
 }
 
 // The action can't ask the question itself. A FileButton replaces its field after each choice, and
 // `confirm` declines when the field that it was called from has gone.
-task compare_new_file {
-  run while @new_file is not none
+task compare_new_files {
+  run while not @new_files.is_empty()
 
-  await compare_with(copy (@new_file else return))
-  @new_file = none
+  (old_files, files) = (state.old_files(), copy @new_files)
+  if old_files is [before] and files is [after] {
+    await compare_two(before, after.font)
+  } else if not old_files.is_empty() {
+    await compare_family(old_files, files) catch refused { complain(refused.message) }
+  }
+
+  @new_files = []
 }
 
-fn compare_with(after: FontFile) {
-  before = copy (state.old_file else return)
-  if not before.is_comparable() {
-    return complain("Open the old file again first. The page now reads more of it than it saved.")
-  }
+fn compare_two(before: FontFile, after: FontFile) {
+  if not before.is_comparable() { return complain(open_again) }
 
   if after.font.em != before.font.em {
     return complain(
@@ -85,16 +114,13 @@ fn compare_with(after: FontFile) {
     )
   }
 
-  if state.answers != blank_answers(state.answers, before) {
-    question = "Replace your answers with what the files show?"
-    if not await dialog.confirm(question, accept: "Replace them", is_destructive: true) { return }
-  }
+  if state.shared != blank_answers(state.shared, before) and not await may_replace() { return }
 
-  if state.old_file?.fingerprint() != before.fingerprint() {
+  if not (state.old_files() is [only] and only.fingerprint() == before.fingerprint()) {
     return complain("The old file was changed in another tab. Open the new file again.")
   }
 
-  state.update(it => it = compare_files(it, before, after))
+  state.use_comparison(before, after)
   toasts.show(
     if state.answers.topics.is_empty() {
       "No difference was found between the two files."
@@ -104,15 +130,59 @@ fn compare_with(after: FontFile) {
   )
 }
 
-// Tells her why, if it returns none.
-fn read(file: File) -> FontFile? {
-  bytes = await Files.read_bytes(file) else return refuse(file, "The browser couldn’t open it.")
-  read_font_file(bytes) catch error { refuse(file, error.reason) }
+fn compare_family(old_files: [FontFile], files: [Chosen]) fails Refusal {
+  before = opened_side()
+  after = new_side(files, before)
+  if has_own_answers(state.shared, before) and not await may_replace() { return }
+
+  if not @has_old_files or opened_side() != before {
+    return complain("The old files were changed in another tab. Open the new files again.")
+  }
+
+  if state.roster is none {
+    state.use_old_side(before, Map.of(before.values(), label => (label.file_key(), old_files[0])))
+  }
+
+  state.use_new_side(after, by_file_key(files, after))
+  changed = state.styles.first_where(style => state.family?.is_changed(style) == true)
+  if changed is some(style) { navigation.show_style(style) }
+  toasts.show(
+    if changed is none {
+      "No difference was found in any style that has both files."
+    } else {
+      "Each style’s differences are ticked and filled in. Continue to check them."
+    }
+  )
 }
 
-fn refuse(file: File, reason: Str) -> FontFile? {
-  complain("{Files.name(file)} can’t be used. {reason}")
-  none
+// An old file that she opened alone becomes a family's when she opens several new ones.
+fn opened_side() -> Side fails Refusal {
+  if state.roster is some(roster) { return roster.opened }
+
+  file = state.old_file else panic("an old file is open")
+  if file.face is none { fail Refusal { message: open_again } }
+  label = label_of(file)
+    else fail refusal("The old file, {file.family} {file.version},", "It has no style name.")
+  Map.of_pairs([(style_key(label.style), label)])
+}
+
+fn may_replace() -> Bool {
+  question = "Replace your answers with what the files show?"
+  await dialog.confirm(question, accept: "Replace them", is_destructive: true)
+}
+
+fn read_all(files: [File]) -> List<Chosen> fails Refusal {
+  check_count(files.size)
+  var chosen = List<Chosen>()
+  for file in files {
+    file_name = Files.name(file)
+    bytes =
+      await Files.read_bytes(file) else fail refusal(file_name, "The browser couldn’t open it.")
+    font = read_font_file(bytes) catch error { fail refusal(file_name, error.reason) }
+    chosen.push(Chosen { file_name, font })
+  }
+
+  chosen
 }
 
 fn complain(message: Str) { toasts.show(message, kind: :error, duration: 10s) }

@@ -11,16 +11,20 @@ pub view FontStep() {
       "Family name"
       <input
         placeholder="Untitled"
-        value={@answers.family}
-        on.input={state.update(it => it.family = copy value)}
+        value={state.shared.family}
+        on.input={state.update_shared(it => it.family = copy value)}
       />
     </label>
     <label>
       "Released version"
-      <input value={@answers.version} on.input={state.update(it => it.version = copy value)}/>
+      <input
+        disabled={state.roster is not none}
+        value={if state.style is none { state.shared.version } else { @answers.version }}
+        on.input={state.update(it => it.version = copy value)}
+      />
     </label>
   </div>
-  <MeasurementFields/>
+  if state.roster is none or state.style is not none { <MeasurementFields/> }
   if @answers.topics.has(:shapes) {
     <label>
       "What did you redraw?"
@@ -59,7 +63,7 @@ view MeasurementFields() {
       "Units per em"
       <input
         inputmode="numeric"
-        disabled={state.old_file is not none}
+        disabled={state.old_file is not none or state.roster is not none}
         value={state.answers.em}
         on.input={state.update(it => it.em = copy value)}
       />
@@ -77,9 +81,13 @@ view MeasurementFields() {
         "Using {file.font.widths.size.with_noun("width", "widths")} and "
         "{file.font.kerning.size.with_noun("pair", "pairs")} from {file.family} {file.version}."
       </p>
-      <button type="button" class="small" on.click={state.forget_old_file()}>
-        "Forget this file"
-      </button>
+      if state.roster is none {
+        <button type="button" class="small" on.click={state.forget_old_file()}>
+          "Forget this file"
+        </button>
+      }
+    } else if state.roster is not none {
+      <p class="hint">"Typical widths stand in until you open this family’s old files again."</p>
     } else {
       <p class="hint">
         "Typical widths for that style stand in for any that you don’t give. To use your own, open "

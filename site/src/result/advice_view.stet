@@ -55,7 +55,10 @@ pub view Unfinished(problems: List<Problem>) {
       for at, problem in problems key at {
         <li>
           <div>{problem.message}</div>
-          <button class="small" on.click={navigation.go_to(problem.step, shows_problems: true)}>
+          <button
+            class="small"
+            on.click={navigation.go_to(problem.step, shows_problems: true, style: problem.style)}
+          >
             "Open {problem.step.label}"
           </button>
         </li>
