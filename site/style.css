@@ -69,3 +69,19 @@ h1, h2, h3 { font-family: var(--font-heading); font-weight: 500; }
 .question .rows th { background: var(--sheet); }
 .question .rows :is(td, th) { padding-inline: .3rem; }
 .question .rows input { width: 100%; min-width: 2.6rem; padding-inline: .45rem; }
+
+.sheet .style-table :is(tr, th) { --row-background: var(--sheet); background: var(--row-background); }
+.sheet .style-table tr:has([aria-current="true"]) { --row-background: var(--paper); }
+.sheet .style-table :is(td, th, th *, .link) { white-space: normal; }
+.sheet .style-table th { vertical-align: bottom; padding-block: .35rem; }
+.sheet .style-table .link { text-align: start; }
+
+/* Five narrow columns can be compared at a glance, where 24 cards can't. */
+@media (max-width: 40rem) {
+  .sheet .style-table table { table-layout: fixed; width: 100%; }
+  .sheet .style-table :is(td, th) { padding: .35rem .15rem; font-size: .82rem; line-height: 1.25; overflow-wrap: anywhere; }
+  .sheet .style-table th { font-size: .68rem; }
+  .sheet .style-table th:nth-child(1) { width: 26%; }
+  .sheet .style-table th:nth-child(2) { width: 28%; }
+  .sheet .style-table th:nth-child(4) { width: 19%; }
+}

@@ -8,7 +8,8 @@ import ./proofing/proof_sheet { ProofSheet }
 import ./questions/font_files { LostFiles }
 import ./questions/question { Question }
 import ./result/advice_view { AdviceView, Unfinished }
-import ./result/notes_view { NotesView }
+import ./result/family_view { FamilyView }
+import ./result/notes_view { FamilyNotesView, NotesView }
 import ./state
 import ./welcome { Welcome }
 
@@ -51,8 +52,14 @@ view Screen() {
 }
 
 view Result() {
-  if state.family_assessment is some(assessed) {
-    if assessed.verdict is none { <Unfinished problems={assessed.problems}/> }
+  if state.family is some(family) and state.family_assessment is some(assessed) {
+    if assessed.verdict is some(verdict) {
+      <FamilyView verdict={verdict} family={family}/>
+      if state.style is not none { <Proof/> }
+      <FamilyNotesView verdict={verdict}/>
+    } else {
+      <Unfinished problems={assessed.problems}/>
+    }
   } else if state.assessment.verdict is some(verdict) {
     <AdviceView verdict={verdict} survey={state.assessment.survey} answers={state.answers}/>
     <Proof/>

@@ -1,5 +1,5 @@
 // Steps that the page tests share.
-import test_tabs { BrowserTab, open_tab }
+import test_tabs { BrowserTab, css, open_tab }
 import ./family/families { four_styles }
 import ./opentype/designs { Design }
 
@@ -40,4 +40,19 @@ pub fn with_family(new_designs: [Design], old_designs: [Design] = four_styles())
   choose_fonts(tab, "Old file", old_designs)
   choose_fonts(tab, "New file", new_designs)
   tab
+}
+
+// The advice, or nothing if there's none.
+pub fn advice(tab: BrowserTab) -> Text {
+  tab.click("Go to Advice")
+  tab.texts(css(".scale [aria-current=true]")).join("")
+}
+
+pub fn style_table(tab: BrowserTab) -> List<Text> {
+  tab.texts(css(".style-table tbody td")).chunks(5).map(row => Text(row.join("|").trim()))
+}
+
+pub fn notes(tab: BrowserTab) -> Text {
+  tab.click("Copy")
+  tab.copied() else ""
 }

@@ -55,6 +55,8 @@ h1 {
   background: var(--changed);
 }
 
+#style-reasons { outline: none; }
+
 .unfinished { justify-self: center; width: min(100%, 42rem); }
 
 @media (max-width: 52rem) {

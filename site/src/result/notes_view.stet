@@ -2,7 +2,11 @@
 import browser
 import icons { Icon }
 import widgets/toasts
+import ../advice/example { Example }
+import ../advice/release { Release }
 import ../advice/verdict { Advice }
+import ../family/judging { FamilyVerdict }
+import ../notes/family_notes { write_family_notes }
 import ../notes/names { is_reused, suggestion }
 import ../notes/notes { write_notes }
 import ../state
@@ -12,45 +16,67 @@ pub view NotesView(advice: Advice) {
   live draft =
     write_notes(state.answers, state.assessment.release, state.assessment.survey, advice, @has_file)
 
+  <Draft advice={advice} text={@draft.text}>
+    if @draft.example is some(example) {
+      <ExampleHint example={example} release={state.assessment.release} has_file={@has_file}/>
+    }
+  </Draft>
+}
+
+pub view FamilyNotesView(verdict: FamilyVerdict) {
+  live draft = write_family_notes(state.shared, verdict)
+
+  <Draft advice={verdict.advice} text={@draft.text}>
+    if @draft.example is some(found) {
+      <ExampleHint example={found.example} release={found.release} has_file={true}/>
+    }
+  </Draft>
+}
+
+view Draft(advice: Advice, text: Text, children: view()) {
   <section class="sheet notes">
     <div class="stack">
       <h2>"Release notes"</h2>
       <NameField advice={advice}/>
       <div class="row">
-        <button class="primary" on.click={copy_notes(@draft.text)}>
+        <button class="primary" on.click={copy_notes(text)}>
           <Icon name={icons.clipboard}/>"Copy"
         </button>
-        <button on.click={Files.download(File([@draft.text], "release-notes.txt"))}>
+        <button on.click={Files.download(File([text], "release-notes.txt"))}>
           <Icon name={icons.download}/>"Download"
         </button>
       </div>
-      if @draft.example is some(example) and example.frame == :snug {
-        <p class="hint">
-          if example.has_removed_char(state.assessment.release) {
-            "The example has a removed character, and counts only the kerning that the page knows it had."
-          } else {
-            "The example rests only on the measurements that you gave, so it holds in your real font."
-          }
-          if not @has_file {
-            " For one in a whole column, open the old font’s file under Font."
-          }
-        </p>
-      }
+      children()
     </div>
-    <pre class="draft">{@draft.text}</pre>
+    <pre class="draft">{text}</pre>
   </section>
 }
 
+view ExampleHint(example: Example, release: Release, has_file: Bool) {
+  if example.frame == :snug {
+    <p class="hint">
+      if example.has_removed_char(release) {
+        "The example has a removed character, and counts only the kerning that the page knows it had."
+      } else {
+        "The example rests only on the measurements that you gave, so it holds in your real font."
+      }
+      if not has_file {
+        " For one in a whole column, open the old font’s file under Font."
+      }
+    </p>
+  }
+}
+
 view NameField(advice: Advice) {
-  live suggested = suggestion(state.answers, advice)
+  live suggested = suggestion(state.shared, advice)
 
   if advice == :new_name {
     <label>
       "New family name"
       <input
         placeholder={@suggested}
-        value={state.answers.new_family}
-        on.input={state.update(it => it.new_family = copy value)}
+        value={state.shared.new_family}
+        on.input={state.update_shared(it => it.new_family = copy value)}
       />
     </label>
   } else {
@@ -58,12 +84,12 @@ view NameField(advice: Advice) {
       "New version"
       <input
         placeholder={@suggested}
-        value={state.answers.new_version}
-        on.input={state.update(it => it.new_version = copy value)}
+        value={state.shared.new_version}
+        on.input={state.update_shared(it => it.new_version = copy value)}
       />
     </label>
   }
-  if is_reused(state.answers, advice) {
+  if is_reused(state.shared, advice) {
     <p class="alert warning" role="alert">
       "That’s the same as the old one, so the notes say {@suggested}."
     </p>

@@ -48,6 +48,12 @@ pub fn explain(finding: Finding, delivery: Delivery) -> Text {
 pub fn caveats(answers: Answers, advice: Advice) -> List<Text> {
   var found = List<Text>()
   if naming_caveat(answers.compared_families, advice) is some(caveat) { found.push(caveat) }
+  found + own_caveats(answers)
+}
+
+// Those that don't depend on the advice.
+pub fn own_caveats(answers: Answers) -> List<Text> {
+  var found = List<Text>()
   for topic in Topic.all {
     if answers.has_typed(topic) and not answers.topics.has(topic) {
       changes = if topic == :other { "other changes" } else { topic.name }
