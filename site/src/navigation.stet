@@ -53,11 +53,17 @@ fn style_for(target: Step) -> Text? {
   )
 }
 
-pub action go_to(target: Step, shows_problems: Bool = false, style: Text? = none) {
+// The row that she's being taken to, until its table has shown it.
+pub var wanted_row: Int? = none
+
+pub fn reach_row() { @wanted_row = none }
+
+// It shows the problem that she's going there to mend, if there is one.
+pub action go_to(target: Step, problem: Problem? = none) {
   restart if running
 
-  @checked_step = if shows_problems { some(target) } else { none }
-  if (style else style_for(target)) is some(shown) {
+  @checked_step = problem?.step
+  if (problem?.style else style_for(target)) is some(shown) {
     router.push("?step={target.name}&style={shown}")
   } else {
     router.push("?step={target.name}")
@@ -66,6 +72,7 @@ pub action go_to(target: Step, shows_problems: Bool = false, style: Text? = none
   await next_draw()
   Window.focus("question")
   Window.scroll_to("top")
+  if problem?.style is not none { @wanted_row = problem?.row_id }
 }
 
 pub fn go_on() {

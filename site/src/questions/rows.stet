@@ -38,6 +38,18 @@ pub view Rows(topic: Topic, label: Str, add_label: Str) {
     @table.show(@table.shown_query.with_page(@table.page_count))
   }
 
+  task show_wanted_row {
+    run while navigation.wanted_row is some(id)
+
+    if @rows.find_where(row => row.id == id) is some(at) and @table.page_size is some(size) {
+      @table.show(@table.shown_query.with_page(at / size + 1))
+      await next_draw()
+      Window.focus("first-{id}")
+    }
+
+    navigation.reach_row()
+  }
+
   <data_table.Table table={@table} label={label} cards={false} class="rows">
     view cell(row, field) {
       number = state.answers.number_of(row)
@@ -52,6 +64,7 @@ pub view Rows(topic: Topic, label: Str, add_label: Str) {
           <Icon name={icons.x}/>
         </button>
         else => <input
+          id={if field == "first" { "first-{row.id}" }}
           aria-label="{@table.column_for(field)?.label else ""} {number}"
           aria-invalid={navigation.problems.any(problem => problem.row_id == row.id)}
           autocapitalize="none"

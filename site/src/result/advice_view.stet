@@ -100,7 +100,7 @@ pub view Unfinished(problems: List<Problem>) {
           <div>{problem.message}</div>
           <button
             class="small"
-            on.click={navigation.go_to(problem.step, shows_problems: true, style: problem.style)}
+            on.click={navigation.go_to(problem.step, problem)}
           >
             "Open {problem.step.label}"
           </button>

@@ -167,3 +167,41 @@ test "a family's advice fits a phone" {
 
   expect not tab.overflows_horizontally(css(".style-table"))
 }
+
+test "a wrong answer in one style holds up the advice, and leaves the others alone" {
+  tab = with_family(roomier_e())
+  tab.click("Go to Widths")
+  tab.type("Style", "Italic")
+  tab.type("New width 1", "9x")
+  tab.type("Style", "Regular")
+  expect advice(tab) == ""
+  expect tab.texts(css(".unfinished li div"))
+    == ["Italic: Row 1: The new width must be a whole number."]
+  tab.click("Open Widths")
+  expect (tab.value("Style"), tab.value("New width 1")) == ("italic", "9x")
+  expect tab.is_focused("Character 1") and tab.attribute("New width 1", "aria-invalid") == "true"
+
+  tab.click("Go to Changes")
+  tab.click("Letter widths")
+  for _ in 0..2 {
+    expect advice(tab) == "Update with a warning"
+    expect style_table(tab)[0] == "Regular|Update with a warning|400|90|15"
+    expect caveats(tab)
+      == ["Italic: You entered widths and then unticked them. This only holds if they’re undone."]
+    tab.click("Go to Widths")
+    expect (tab.value("Style"), tab.value("New width 1")) == ("regular", "949")
+    tab.reload()
+  }
+}
+
+test "she's taken to a wrong row that's on a later page of its table" {
+  var respaced = liberation("Italic")
+  for edit glyph in respaced.glyphs[1..=30] { glyph.width += 1 }
+  tab = with_family([respaced], [liberation("Italic"), liberation("Bold")])
+  tab.click("Go to Widths")
+  tab.click("Add a character")
+  tab.type("Character 31", "z")
+  tab.click("Go to Advice")
+  tab.click("Open Widths")
+  expect tab.is_focused("Character 31") and tab.is_visible("Italic: Row 31: Give the new width.")
+}
