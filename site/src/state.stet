@@ -13,6 +13,11 @@ import ./opentype/font_file { FontFile }
 
 const file_key = "old-file"
 
+// A browser that refuses all access never finishes.
+const longest_erasing = 2s
+
+pub var is_erasing = false
+
 live saved = storage.slot("answers", Answers {})
 live saved_file = storage.slot<FontFile?>(file_key, none)
 
@@ -106,15 +111,33 @@ pub fn use_comparison(before: FontFile, after: FontFile) {
 
 // The files are under their `file_key`s.
 pub fn use_old_side(opened: Side, files: Map<Text, FontFile>) {
+  if @roster is not none and @roster?.opened != opened {
+    keep_files(Map())
+    await finish_erasing(() => @family_files.is_saved)
+  }
+
   forget_old_file()
   @saved.change(it => open_old_side(edit it, opened))
   keep_files(files)
 }
 
-pub fn use_new_side(after: Side, files: Map<Text, FontFile>) {
-  before = copy (@roster?.opened else panic("the old side comes first"))
+pub fn use_new_side(before: Side, after: Side, files: Map<Text, FontFile>) {
+  found = compare_styles(compare_sides(@shared, before, after), @family_files.all, files)
+  if not @style_answers.all.is_empty() {
+    keep_answers(Map())
+    await finish_erasing(() => @style_answers.is_saved)
+  }
+
   @saved.change(it => it = compare_sides(it, before, after))
-  keep_answers(compare_styles(@shared, @family_files.all, files))
+  keep_answers(found)
+}
+
+// Records that change together are saved all or none. So what she has replaced is erased first, or
+// with a full storage, a reload would bring back the advice on it.
+fn finish_erasing(is_done: fn() -> Bool) {
+  @is_erasing = true
+  on_exit(() => @is_erasing = false)
+  await race(() => await until is_done(), () => await sleep(longest_erasing))
 }
 
 pub fn forget_old_file() {

@@ -48,7 +48,7 @@ pub view LostFiles() {
         "Go on without it"
       </button>
     </div>
-  } else if state.family is some(family) and not family.lost().is_empty() {
+  } else if state.family is some(family) and not family.lost().is_empty() and not state.is_erasing {
     <div class="alert warning row" role="alert">
       <span>{lost_message(family.roster.opened, family.lost())}</span>
       <OldFileButton label="Open them again"/>
@@ -71,7 +71,7 @@ pub view CompareFiles() {
 action open_old(files: List<File>) {
   queue if running
 
-  use_old(await read_all(files)) catch refused { complain(refused.message) }
+  await use_old(await read_all(files)) catch refused { complain(refused.message) }
 }
 
 fn use_old(files: [Chosen]) fails Refusal {
@@ -81,7 +81,7 @@ fn use_old(files: [Chosen]) fails Refusal {
   if files is [only] and (earlier?.after.size else 0) <= 1 { return state.use_old_file(only.font) }
 
   opened = old_side(files, earlier)
-  state.use_old_side(opened, by_file_key(files, opened))
+  await state.use_old_side(opened, by_file_key(files, opened))
 }
 
 action open_new(files: List<File>) {
@@ -140,10 +140,10 @@ fn compare_family(old_files: [FontFile], files: [Chosen]) fails Refusal {
   }
 
   if state.roster is none {
-    state.use_old_side(before, Map.of(before.values(), label => (label.file_key(), old_files[0])))
+    await state.use_old_side(before, Map.of(before.values(), label => (label.file_key(), old_files[0])))
   }
 
-  state.use_new_side(after, by_file_key(files, after))
+  await state.use_new_side(before, after, by_file_key(files, after))
   changed = state.styles.first_where(style => state.family?.is_changed(style) == true)
   if changed is some(style) { navigation.show_style(style) }
   toasts.show(
