@@ -3,7 +3,7 @@ import ../advice/verdict { Delivery }
 import ../interview/answers { Answers, Topic }
 import ../interview/reading { Problem }
 import ../opentype/font_file { FontFile }
-import ./roster { Roster, Side, in_order, names_of }
+import ./roster { Roster, Side, answers_key, in_order, names_of }
 
 // The browser may have lost any of the files or answers, and may still have some of other releases.
 pub data Family {
@@ -30,6 +30,10 @@ pub fn Family.old_file(self, style: Str) -> read FontFile? {
 
 // The styles whose old files the browser didn't keep.
 pub fn Family.lost(self) -> List<Text> {
+  claim if result.is_empty() {
+    every _, label in @roster.opened { @old_files.has(label.file_key()) }
+  }
+
   opened = @roster.opened
   in_order(opened).filter(style => not @old_files.has(opened[style].file_key()))
 }
@@ -49,8 +53,27 @@ pub fn Family.topics_of(self, style: Str) -> List<Topic> { @own_answers(style)?.
 
 pub fn Family.is_changed(self, style: Str) -> Bool { not @topics_of(style).is_empty() }
 
+spec fn Family.is_answered(self) -> Bool {
+  every style, label in @roster.before {
+    if @roster.after.get(style) is some(after) {
+      @answers.has(answers_key(label, after))
+    } else {
+      @roster.fates.has(style)
+    }
+  }
+}
+
+// The old files that she opened last were compared and are at hand, and each is answered for.
+pub spec fn Family.is_complete(self) -> Bool {
+  @roster.opened == @roster.before
+    and @is_answered()
+    and (every _, label in @roster.opened { @old_files.has(label.file_key()) })
+}
+
 // What holds up the advice, apart from any one style's measurements.
 pub fn Family.problems(self) -> List<Problem> {
+  claim if result.is_empty() { @is_complete() }
+
   var messages = List<Text>()
   lost = @lost()
   if not lost.is_empty() { messages.push(lost_message(@roster.opened, lost)) }
@@ -75,8 +98,16 @@ pub fn lost_message(opened: Side, lost: [Text]) -> Text {
 }
 
 fn Family.unanswered(self) -> List<Text> {
+  claim if result.is_empty() { @is_answered() }
+
   var messages = List<Text>()
   forgotten = @roster.matched().filter(style => @own_answers(style) is none)
+  prove if forgotten.is_empty() {
+    every style, _ in @roster.before {
+      not @roster.after.has(style) or @own_answers(style) is not none
+    }
+  }
+
   if not forgotten.is_empty() {
     names = names_of(@roster.before, forgotten)
     messages.push("The browser didn’t keep your answers for {names}. Open the new files again.")

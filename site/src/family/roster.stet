@@ -42,10 +42,18 @@ pub fn Roster.answers_key(self, style: Str) -> Text? {
 
 // The keys of the styles, in the order of their names.
 pub fn in_order(side: Side) -> List<Text> {
+  claim every style: Text { result.has(style) == side.has(style) }
+
   side.keys().sorted_by(style => unicode.name_key(side[style].style))
 }
 
-pub fn Roster.matched(self) -> List<Text> { in_order(@before).filter(style => @after.has(style)) }
+pub fn Roster.matched(self) -> List<Text> {
+  claim every style: Text {
+    result.has(style) == (@before.has(style) and @after.has(style))
+  }
+
+  in_order(@before).filter(style => @after.has(style))
+}
 
 pub fn Roster.missing(self) -> List<Text> {
   in_order(@before).filter(style => not @after.has(style))

@@ -1,20 +1,65 @@
 // Drafts one set of release notes for a whole family.
-import ../advice/example { Example, PageBreak, find_example, find_page_break }
+import ../advice/example { Example, PageBreak, find_example, find_page_break, guesses_no_pair }
 import ../advice/release { Release }
+import ../advice/verdict { Advice }
 import ../family/judging { FamilyVerdict, JudgedStyle }
 import ../family/roster { Label }
 import ../interview/answers { Answers }
 import ../interview/spelling { list_names }
 import ../opentype/kerning { is_kerning_read }
 import ./names { names, style_names }
-import ./notes { line_break, list_changes, opening, page_break }
+import ./notes { both_counts, both_settings, line_break, list_changes, opening, page_break }
 
 // An example, and the style that it's set in.
 pub data StyleExample { label: Label, release: Release, example: Example }
 
-pub data FamilyNotes { text: Text, example: StyleExample? }
+pub data FamilyNotes { text: Text, example: StyleExample?, page_break: (Label, PageBreak)? }
+
+// It's the style with this label, and these are its two versions.
+spec fn is_set_as(style: JudgedStyle, label: Label, release: Release) -> Bool {
+  style.label == label and style.compared is some(it) and identical(it.assessment.release, release)
+}
+
+spec fn breaks_a_page(style: JudgedStyle, label: Label, found: PageBreak) -> Bool {
+  style.label == label
+    and style.compared is some(it)
+    and find_page_break(it.assessment.release) == found
+}
+
+// What the notes have to end with.
+spec fn examples(draft: FamilyNotes, shared: Answers, advice: Advice) -> [u8] {
+  lines = if draft.example is some(found) {
+    "\n\n".bytes
+      + both_settings(found.example, found.release, style_names(shared, advice, found.label))
+  } else {
+    "".bytes
+  }
+
+  pages = if draft.page_break is some((label, found)) {
+    "\n\n".bytes + both_counts(found, style_names(shared, advice, label))
+  } else {
+    "".bytes
+  }
+
+  lines + pages
+}
 
 pub fn write_family_notes(shared: Answers, verdict: FamilyVerdict) -> FamilyNotes {
+  // Each example is printed under the name of a style in which it really breaks differently.
+  claim result.text.bytes.ends_with(examples(result, shared, verdict.advice))
+  claim if result.example is some(found) {
+    found.example.is_true_of(found.release)
+      and (any style in verdict.styles { is_set_as(style, found.label, found.release) })
+  }
+
+  claim if result.page_break is some((label, found)) {
+    any style in verdict.styles { breaks_a_page(style, label, found) }
+  }
+
+  claim if result.example is some(found) {
+    guesses_no_pair(found.release, found.example.text.chars, is_kerning_read)
+  }
+
   (advice, styles) = (verdict.advice, verdict.styles)
   called = names(shared, advice)
   var parts: List<Text> = [called.after, opening(advice, called), what_changed(styles)]
@@ -23,11 +68,12 @@ pub fn write_family_notes(shared: Answers, verdict: FamilyVerdict) -> FamilyNote
     parts.push(line_break(found.example, found.release, style_names(shared, advice, found.label)))
   }
 
-  if first_page_break(styles) is some((label, found)) {
+  pages = first_page_break(styles)
+  if pages is some((label, found)) {
     parts.push(page_break(found, style_names(shared, advice, label)))
   }
 
-  FamilyNotes { text: parts.join("\n\n"), example }
+  FamilyNotes { text: parts.join("\n\n"), example, page_break: pages }
 }
 
 fn what_changed(styles: [JudgedStyle]) -> Text {

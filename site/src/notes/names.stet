@@ -18,6 +18,8 @@ pub fn names(answers: Answers, advice: Advice) -> Names {
 
 // One of a family's styles, which has an old version of its own.
 pub fn style_names(shared: Answers, advice: Advice, label: Label) -> Names {
+  claim result.before == "{family(shared)} {label.style} {label.version}"
+
   style = "{family(shared)} {label.style}"
   choice = choice(shared, advice) else suggestion(shared, advice)
   after = if advice == :new_name { "{choice} {label.style}" } else { "{style} {choice}" }

@@ -140,7 +140,10 @@ fn compare_family(old_files: [FontFile], files: [Chosen]) fails Refusal {
   }
 
   if state.roster is none {
-    await state.use_old_side(before, Map.of(before.values(), label => (label.file_key(), old_files[0])))
+    await state.use_old_side(
+      before,
+      Map.of(before.values(), label => (label.file_key(), old_files[0])),
+    )
   }
 
   await state.use_new_side(before, after, by_file_key(files, after))

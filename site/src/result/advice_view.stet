@@ -98,10 +98,7 @@ pub view Unfinished(problems: List<Problem>) {
       for at, problem in problems key at {
         <li>
           <div>{problem.message}</div>
-          <button
-            class="small"
-            on.click={navigation.go_to(problem.step, problem)}
-          >
+          <button class="small" on.click={navigation.go_to(problem.step, problem)}>
             "Open {problem.step.label}"
           </button>
         </li>
