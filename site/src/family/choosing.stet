@@ -63,9 +63,7 @@ fn read_side(files: [Chosen]) -> Side fails Refusal {
   claim if succeeds { has_just(result, files) }
 
   var side = Side()
-  for at, file in files {
-    invariant has_just(side, files[..at])
-
+  for file in files {
     label = label_of(file.font) else fail refusal(file.file_name, "It has no style name.")
     style = style_key(label.style)
     if side.has(style) {

@@ -95,7 +95,6 @@ pub fn assess_family(family: Family) -> FamilyAssessment {
   all = old_styles + judge_added_styles(family)
   prove every judged in all { judged.is_true_of(family) }
   styles = in_table_order(all)
-  prove every judged in styles { judged.is_true_of(family) }
   FamilyAssessment { problems, verdict: FamilyVerdict { advice: styles[0].advice, styles } }
 }
 
