@@ -133,8 +133,8 @@ pub fn list_changes(answers: Answers, release: Release) -> Text {
     items.push("Removed: {spelled} (now set as an empty box, or in another font)")
   }
 
-  measurements = release.changes.filter_map(measurement)
-  items += measurements[..min(most_listed, measurements.size)]
+  measurements = release.changes.filter(change => change is :width(_, _, _) | :spacing(_, _, _))
+  items += measurements[..min(most_listed, measurements.size)].filter_map(measurement)
   if measurements.size > most_listed {
     items.push("And {measurements.size - most_listed} more in widths or pair spacing")
   }
