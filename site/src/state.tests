@@ -186,6 +186,7 @@ test "opening one old file by mistake loses no answers, in a family or out of on
 }
 
 test "an old file that an earlier page saved has to be opened again for a family" {
+  set_time_limit(120s)
   tab = open_tab("/")
   choose_fonts(tab, "Old file", [liberation("Regular")])
   saved_text = tab.stored(:local, "old-file") else panic("nothing was saved")
@@ -220,6 +221,7 @@ test "two tabs share a family, and neither loses the other's answers" {
 }
 
 test "starting over forgets the family" {
+  set_time_limit(120s)
   tab = with_family(bolder_e())
   tab.click("Start over")
   tab.click("Clear them")

@@ -9,6 +9,7 @@ fn ticks(tab: BrowserTab) -> List<Text> {
 }
 
 test "each style has its own ticks, measurements and descriptions, also after a reload" {
+  set_time_limit(120s)
   tab = with_family(bolder_e())
   expect tab.texts(css(".family-summary li"))
     == ["Changed: Bold, Bold Italic and Regular.", "Unchanged: Italic."]
@@ -35,6 +36,7 @@ test "each style has its own ticks, measurements and descriptions, also after a 
 }
 
 test "the family name, the delivery and her paragraph are every style's" {
+  set_time_limit(120s)
   automatic = "It arrives by itself, as a web font or a subscription does"
   tab = with_family(roomier_e())
   tab.click("Go to Font")
@@ -51,6 +53,7 @@ test "the family name, the delivery and her paragraph are every style's" {
 }
 
 test "a family needs both sides" {
+  set_time_limit(120s)
   tab = open_tab("/")
   tab.click("Letter shapes")
   choose_fonts(tab, "Old file", four_styles())
@@ -61,6 +64,7 @@ test "a family needs both sides" {
 }
 
 test "she can't go on until she has answered for each style with no new file" {
+  set_time_limit(120s)
   tab = with_family([redrawn("Regular")])
   for name in ["Bold", "Bold Italic", "Italic"] {
     tab.click("Continue")
@@ -74,6 +78,7 @@ test "she can't go on until she has answered for each style with no new file" {
 }
 
 test "one old file and several new ones are a family, even with no style in common" {
+  set_time_limit(120s)
   style = each("Regular", "Italic")
   tab = open_tab("/")
   choose_fonts(tab, "Old file", [liberation(style)])

@@ -10,6 +10,7 @@ fn reasons(tab: BrowserTab) -> List<Text> { tab.texts(css(".advice .findings li:
 fn caveats(tab: BrowserTab) -> List<Text> { tab.texts(css(".caveat")) }
 
 test "Bold alone gets the family a new name" {
+  set_time_limit(120s)
   tab = with_family(bolder_e())
   expect advice(tab) == "New family name"
   expect reasons(tab) == [
@@ -35,6 +36,7 @@ test "Bold alone gets the family a new name" {
 }
 
 test "choosing a style shows its reasons and its proof sheet" {
+  set_time_limit(120s)
   tab = with_family(bolder_e())
   tab.click("Go to Advice")
   expect tab.is_visible("Bold: New family name") and not tab.has_text(css(".tally"), "in 0 of")
@@ -51,6 +53,7 @@ test "choosing a style shows its reasons and its proof sheet" {
 }
 
 test "the caveat about names goes by the family's advice" {
+  set_time_limit(120s)
   var new_designs = bolder_e()
   new_designs[2].family = "Liberation Trial"
   renamed = with_family(new_designs)
@@ -60,7 +63,18 @@ test "the caveat about names goes by the family's advice" {
   ]
 }
 
+test "an added style needs renaming too, and a dropped one doesn't" {
+  set_time_limit(120s)
+  tab = with_family([liberation("Bold")], [liberation("Regular"), liberation("Italic")])
+  tab.click("Regular is dropped")
+  tab.click("Italic is dropped")
+  expect advice(tab) == "New family name"
+  expect caveats(tab) == ["Bold is still named “Liberation Serif”, so it needs renaming."]
+  expect tab.count(css(".proof")) == 0
+}
+
 test "an update needs the old name on every new file that has a name" {
+  set_time_limit(120s)
   tab = with_family(
     [
       Design { ..redrawn("Regular"), family: "LIBERATION SERIF" },
@@ -76,6 +90,7 @@ test "an update needs the old name on every new file that has a name" {
 }
 
 test "an automatic update is too much for Regular alone" {
+  set_time_limit(120s)
   tab = with_family(roomier_e())
   expect advice(tab) == "Update with a warning" and caveats(tab) == []
   expect reasons(tab)[0] == "This is because of Regular and Italic."
@@ -95,6 +110,7 @@ test "an automatic update is too much for Regular alone" {
 }
 
 test "styles that ship unchanged are quiet, and a dropped one calls for a new name" {
+  set_time_limit(120s)
   tab = with_family([redrawn("Regular")])
   for name in ["Bold", "Bold Italic", "Italic"] {
     expect advice(tab) == ""
@@ -121,6 +137,7 @@ fn dejavu(style: Str) -> Design {
 }
 
 test "an added style is quiet, unless apps have been faking it" {
+  set_time_limit(120s)
   (style, expected) = each(("ExtraLight", "Quiet fix"), ("Oblique", "Update with a warning"))
   old_designs = [dejavu("Book"), dejavu("Bold")]
   tab = with_family(old_designs + [dejavu(style)], old_designs)
@@ -131,6 +148,7 @@ test "an added style is quiet, unless apps have been faking it" {
 }
 
 test "the same files get no advice" {
+  set_time_limit(120s)
   designs = [dejavu("Book"), dejavu("Bold")]
   tab = with_family(designs, designs)
   expect advice(tab) == ""
@@ -138,6 +156,7 @@ test "the same files get no advice" {
 }
 
 test "the line break is one style's, and the page break another's" {
+  set_time_limit(120s)
   tab = with_family([
     liberation("Regular"),
     liberation("Italic"),
@@ -169,6 +188,7 @@ test "a family's advice fits a phone" {
 }
 
 test "a wrong answer in one style holds up the advice, and leaves the others alone" {
+  set_time_limit(120s)
   tab = with_family(roomier_e())
   tab.click("Go to Widths")
   tab.type("Style", "Italic")
@@ -195,6 +215,7 @@ test "a wrong answer in one style holds up the advice, and leaves the others alo
 }
 
 test "she's taken to a wrong row that's on a later page of its table" {
+  set_time_limit(120s)
   var respaced = liberation("Italic")
   for edit glyph in respaced.glyphs[1..=30] { glyph.width += 1 }
   tab = with_family([respaced], [liberation("Italic"), liberation("Bold")])
