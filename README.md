@@ -14,7 +14,7 @@ the release notes. It runs in the browser, keeps your answers there, and sends n
 It's written in Stet, whose pages are experimental. It has only been tried in Chromium.
 
     stet run --watch    # serves the page, with Node 22.15 or later
-    stet test           # runs the tests, a few of them in Chromium
+    stet test           # runs the tests, some of them in Chromium
     stet prove          # proves the claims
     stet release        # writes the site to site/dist
 
@@ -124,20 +124,24 @@ A missing or wrong answer in any style holds up the advice.
 
 **Advice.** The family gets the gravest of its styles' advice, and none if nothing changed. Shares
 are never pooled. The table has the gravest first, then most layouts that break differently, then by
-name, and an unchanged style ranks with a quiet fix. The caveats about names go by the family's
-advice, and cover added styles and those that ship unchanged.
+name, and an unchanged style ranks with a quiet fix. The reason names every style that decided it,
+and gives the findings of the first three that were compared. Choose a style for the rest. The
+caveats about names go by the family's advice, and cover added styles and those that ship unchanged.
 
-**Notes.** The family's old version is the highest of its old files'. A comparison fills in the new
-version if the highest of the new files' is above that, and the new name if all the renamed files
-agree on one. A new version that any old style already has isn't used. There's one example of line
-breaks and one of a page break, each from the first style in the table that has one, and under that
-style's name and old version.
+**Notes.** The family's old version is the highest of its old files', and you can't type over those.
+A comparison fills in the new version if the highest of the new files' is above that, and the new
+name if all the renamed files agree on one. A new version that any old style already has isn't used.
+There's one example of line breaks and one of a page break, each from the first style in the table
+that has one, and under that style's name and old version.
 
 **Keeping it.** A reload keeps the family. If the browser had no room for some old files, the page
 names those styles, and there's no advice until you open all the old files again, which keeps your
 answers. If it had no room for a style's answers, there's none until you open the new files again.
-Other old files than those that were compared hold up the advice, even if there's just one. A new
-comparison asks before it replaces your answers, including which styles are dropped.
+If it couldn't save anything, a reload brings back the earlier answers, without the files or the
+comparison that you replaced. Other old files than those that were compared hold up the advice, even
+if there's just one, until you go back to the first or compare again. A new comparison asks before
+it replaces your answers, including which styles are dropped. An old file that an earlier version of
+the page saved has to be opened again to be part of a family.
 
 ## The rules, and how they're checked
 
@@ -221,6 +225,24 @@ whatever the other widths are, that your own text is never quoted, the versions'
 the notes' wording, and the example on the first screen. The proof sheet can also show a column that
 survives, and says that it does.
 
+**A family's advice is never milder than any of its styles', and leaves no old style out.** Whenever
+there's advice on a family, it's proved that the old files that you opened last are the ones that
+were compared, and that none is lost. It's proved that every old and every added style has a row,
+that each row's advice is what the table of styles above says, with a matched style judged on its
+own old file and answers as one font is, and that the family's is the gravest row's. After a quiet
+fix, no style is dropped, and none has a change ticked that takes room. It's also proved that an
+accepted choice has each of its files under that file's own style, and nothing else.
+
+It's proved that each example in a family's notes is true of a style in the table, and is printed
+with that style's name and old version over its old lines or beside its old count.
+
+These are only tested: how style names are read and matched, the marks for bold and italic, the
+other refusals, that each style's answers are filled in from its own two files, that a complete
+family gets advice, the order of the table, that an example is the first that there is, the reasons,
+caveats and the rest of the notes, and all that's saved. The tests' families are made-up fonts with
+Liberation Serif's widths and pairs. Speed was measured by hand: with 24 styles of DejaVu Sans, a
+keystroke took about as long as with one.
+
 **Reading font files is only tested.** Besides made-up fonts, the tests read cuts of DejaVu Serif
 and of two weights of Source Serif 4, damage them, and compare every width and pair with HarfBuzz's.
 One sets the notes' example again by HarfBuzz's measurements. The two Source Serif cuts are .otf
@@ -255,11 +277,12 @@ run time.
 ## The code
 
 In site/src, setting/ measures and breaks text, advice/ judges a release and finds examples,
-interview/ reads the answers, opentype/ reads font files and notes/ writes the notes. None of those
-has vars or views. The screens are in questions/, proofing/ and result/. Only proofs use
-interview/meaning.stet and interview/comparing_proof.stet, and opentype/real_fonts/ has the tests'
-fonts and their licenses.
+interview/ reads the answers, family/ matches and judges a family's styles, opentype/ reads font
+files and notes/ writes the notes. None of those has vars or views. The screens are in questions/,
+proofing/ and result/. Only proofs use interview/meaning.stet and interview/comparing_proof.stet,
+and opentype/real_fonts/ has the tests' fonts and their licenses.
 
-The page uses Stet's look, data table, tabs, dialog, toasts, file button and icons. It leaves out
-extra/diff_view, which compares wording and can't draw boxes to scale, and the data table's grid,
-whose cells don't look like fields to someone who has just two rows to type.
+The page uses Stet's look, data table, tabs, dialog, toasts, file button, drop zone and icons. It
+leaves out extra/diff_view, which compares wording and can't draw boxes to scale, and the data
+table's grid, whose cells don't look like fields to someone who has just two rows to type. Styles
+are switched by a plain select, since 24 tabs don't fit a phone, and a combobox would ask for typing.
