@@ -9,7 +9,7 @@ the release notes. It runs in the browser, keeps your answers there, and sends n
 2. Give the old and new measurements that it asks for. As you type, it sets four paragraphs (and one
    of yours) as measured boxes, in both versions and in 100 column widths. Drag along the strip to
    see any of them.
-3. Read the advice and its reasons, and copy or download the notes.
+3. Read the advice and its reasons, and copy or download the notes. You can choose their example.
 
 It's written in Stet, whose pages are experimental. It has only been tried in Chromium.
 
@@ -132,7 +132,7 @@ caveats about names go by the family's advice, and cover added styles and those 
 A comparison fills in the new version if the highest of the new files' is above that, and the new
 name if all the renamed files agree on one. A new version that any old style already has isn't used.
 There's one example of line breaks and one of a page break, each from the first style in the table
-that has one, and under that style's name and old version.
+that has one, unless you choose the line breaks'. Each is under its style's name and old version.
 
 **Keeping it.** A reload keeps the family. If the browser had no room for some old files, the page
 names those styles, and there's no advice until you open all the old files again, which keeps your
@@ -142,6 +142,23 @@ comparison that you replaced. Other old files than those that were compared hold
 if there's just one, until you go back to the first or compare again. A new comparison asks before
 it replaces your answers, including which styles are dropped. An old file that an earlier version of
 the page saved has to be opened again to be part of a family.
+
+## Choosing the notes' example
+
+On the Advice step, "Use in the notes" makes the proof sheet's sample and column the notes' example
+of line breaks, and in a family its style too. Nothing else in the notes or the advice changes. The
+page says what you chose beside the notes, and "Let the page choose" brings back its own example.
+
+Your choice is held to the rules for every example. So the button is off, and says why, for a column
+in which no break moves, for your own text, and without the old font's file.
+
+The choice is saved with your answers, and the example follows your latest measurements and names.
+If an edit makes it break alike in both versions, or the old file is gone or can't set that sample,
+the notes are as if you hadn't chosen, and the page says why. The choice is kept, and is used again
+as soon as it can be. Starting over, a worked case or a new comparison forgets it.
+
+The draft never wraps an example's lines. Where they don't fit, as on a phone, they scroll sideways
+by themselves.
 
 ## The rules, and how they're checked
 
