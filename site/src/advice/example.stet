@@ -157,9 +157,8 @@ pub fn find_example(release: Release, survey: Survey, is_known: fn(Char) -> Bool
   }
 
   for trial in survey.trials {
-    if trial.is_private or not trial.paragraph.chars.all(is_known) { continue }
-    example = excerpt(release, trial) else continue
-    if not example.guesses_a_pair(release, is_known) { return example }
+    example = quote(release, trial, trial.telling_column(), is_known) catch _ { continue }
+    return example
   }
 
   candidates = phrases(release, survey)
@@ -181,6 +180,33 @@ pub fn find_example(release: Release, survey: Survey, is_known: fn(Char) -> Bool
   }
 
   none
+}
+
+// The example that she picked on the proof sheet. In a family, `style` is that style's key.
+pub data Choice { sample: Text, column: Column, style: Text? = none }
+
+// Why a sample in a column can't be the example.
+pub type Obstacle = skipped | private | estimated | unmoved
+
+pub fn chosen_example(
+  release: Release,
+  survey: Survey,
+  choice: Choice,
+  is_known: fn(Char) -> Bool,
+) -> Example fails Obstacle {
+  trial = survey.trials.first_where(it => it.title == choice.sample) else fail Obstacle.skipped
+  quote(release, trial, choice.column, is_known)
+}
+
+// Every example in a column comes from here, whoever chose it.
+fn quote(release: Release, trial: Trial, column: Column, is_known: fn(Char) -> Bool) -> Example
+    fails Obstacle {
+  if trial.is_private { fail Obstacle.private }
+  if not trial.paragraph.chars.all(is_known) { fail Obstacle.estimated }
+
+  example = excerpt(release, trial, column) else fail Obstacle.unmoved
+  if example.guesses_a_pair(release, is_known) { fail Obstacle.estimated }
+  example
 }
 
 spec fn is_two_words(text: Paragraph) -> Bool {
@@ -248,12 +274,11 @@ pub fn growth(release: Release, text: Paragraph) -> Int {
 }
 
 // The first line of a sample that ends somewhere new, and the line after it.
-fn excerpt(release: Release, trial: Trial) -> Example? {
+fn excerpt(release: Release, trial: Trial, column: Column) -> Example? {
   claim if result is some(example) {
     example.is_true_of(release) and not trial.paragraph.chars.is_empty()
   }
 
-  column = trial.telling_column()
   before = set_in(release.before, trial.paragraph, column)
   after = set_in(release.after, trial.paragraph, column)
   at = try before.find_where(line => not after.has(line))
