@@ -31,6 +31,7 @@ fn blank_shared(earlier: Answers, opened: Side) -> Answers {
     style: earlier.style,
     own_text: earlier.own_text,
     delivery: earlier.delivery,
+    example_choice: none,
     roster: Roster { opened },
   }
 }

@@ -1,6 +1,7 @@
 // What the designer has said, just as she typed it, so that a half-filled form can be saved.
 import fields
 import json { Json }
+import ../advice/example { Choice }
 import ../advice/verdict { Delivery }
 import ../family/roster { Roster }
 import ../setting/stand_ins { Style }
@@ -76,6 +77,7 @@ pub data Answers {
   other: Text = "",
   new_version: Text = "",
   new_family: Text = "",
+  example_choice: Choice? = none,
   // With a roster, these answers give just what a family's styles share, and each has its own.
   roster: Roster? = none,
 }

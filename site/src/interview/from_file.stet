@@ -60,6 +60,7 @@ pub fn blank_answers(earlier: Answers, old_file: FontFile) -> Answers {
     style: earlier.style,
     own_text: earlier.own_text,
     delivery: earlier.delivery,
+    example_choice: none,
   }
 
   describe_font(edit answers, old_file)

@@ -1,5 +1,7 @@
 // Drafts one set of release notes for a whole family.
-import ../advice/example { Example, PageBreak, find_example, find_page_break, guesses_no_pair }
+import ../advice/example {
+  Choice, Example, Obstacle, PageBreak, find_example, find_page_break, guesses_no_pair,
+}
 import ../advice/release { Release }
 import ../advice/verdict { Advice }
 import ../family/judging { FamilyVerdict, JudgedStyle }
@@ -8,12 +10,20 @@ import ../interview/answers { Answers }
 import ../interview/spelling { list_names }
 import ../opentype/kerning { is_kerning_read }
 import ./names { names, style_names }
-import ./notes { both_counts, both_settings, line_break, list_changes, opening, page_break }
+import ./notes {
+  both_counts, both_settings, line_break, list_changes, opening, page_break, quote_choice,
+}
 
 // An example, and the style that it's set in.
 pub data StyleExample { label: Label, release: Release, example: Example }
 
-pub data FamilyNotes { text: Text, example: StyleExample?, page_break: (Label, PageBreak)? }
+// There's an `obstacle` if she chose an example that can't be used now, so the page chose instead.
+pub data FamilyNotes {
+  text: Text,
+  example: StyleExample?,
+  page_break: (Label, PageBreak)?,
+  obstacle: Obstacle?,
+}
 
 // It's the style with this label, and these are its two versions.
 spec fn is_set_as(style: JudgedStyle, label: Label, release: Release) -> Bool {
@@ -63,7 +73,15 @@ pub fn write_family_notes(shared: Answers, verdict: FamilyVerdict) -> FamilyNote
   (advice, styles) = (verdict.advice, verdict.styles)
   called = names(shared, advice)
   var parts: List<Text> = [called.after, opening(advice, called), what_changed(styles)]
-  example = first_example(styles)
+  var chosen: StyleExample? = none, obstacle: Obstacle? = none
+  if shared.example_choice is some(choice) {
+    chosen = some(quote_in_style(styles, choice)) catch found {
+      obstacle = found
+      none
+    }
+  }
+
+  example = chosen else first_example(styles)
   if example is some(found) {
     parts.push(line_break(found.example, found.release, style_names(shared, advice, found.label)))
   }
@@ -73,7 +91,7 @@ pub fn write_family_notes(shared: Answers, verdict: FamilyVerdict) -> FamilyNote
     parts.push(page_break(found, style_names(shared, advice, label)))
   }
 
-  FamilyNotes { text: parts.join("\n\n"), example, page_break: pages }
+  FamilyNotes { text: parts.join("\n\n"), example, page_break: pages, obstacle }
 }
 
 fn what_changed(styles: [JudgedStyle]) -> Text {
@@ -103,6 +121,13 @@ fn named(styles: [JudgedStyle], heading: Str, aside: Str = "") -> Text? {
 
   noun = if styles.size == 1 { "style" } else { "styles" }
   "{heading} {noun}: {list_names(styles.map(it => it.label.style))}{aside}"
+}
+
+fn quote_in_style(styles: [JudgedStyle], choice: Choice) -> StyleExample fails Obstacle {
+  style = styles.first_where(it => it.style == choice.style) else fail Obstacle.skipped
+  assessment = style.compared?.assessment else fail Obstacle.skipped
+  example = quote_choice(assessment.release, assessment.survey, choice, true)
+  StyleExample { label: style.label, release: assessment.release, example }
 }
 
 fn first_example(styles: [JudgedStyle]) -> StyleExample? {

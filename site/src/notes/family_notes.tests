@@ -10,12 +10,13 @@ fn draft(
   old_designs: [Design] = four_styles(),
   italic: Fate = :kept,
   new_version: Str = "",
+  choice: Choice? = none,
 ) -> Text {
   (shared, compared_family) = compared(old_designs, new_designs)
   var family = copy compared_family
   family.roster.fates = Map.of_pairs([("italic", italic), ("bold", :kept), ("bolditalic", :kept)])
   verdict = assess_family(family).verdict else panic("no advice")
-  write_family_notes(Answers { ..shared, new_version }, verdict).text
+  write_family_notes(Answers { ..shared, new_version, example_choice: choice }, verdict).text
 }
 
 test "each style's changes are under its name, and the example is the gravest style's" {
@@ -108,4 +109,29 @@ test "the two examples may be from two styles, each with its own old version" {
   expect text.ends_with(
     "40 lines of Liberation Serif Bold 1.020 can hold 39 of Liberation Serif Bold 1.300."
   )
+}
+
+test "a chosen example is under its own style's name and old version" {
+  old_designs = [liberation("Regular"), Design { ..liberation("Italic"), thousandths: 1020 }]
+  choice = Choice { sample: "Report", column: 24, style: "italic" }
+  (head, _) = draft(roomier_e()[..2], old_designs).cut_text("Example\n")
+  expect draft(roomier_e()[..2], old_designs, choice: choice) == head + """
+    Example
+    At 10 pt in a 168 pt column, flush left, without hyphenation or ligatures:
+
+    Liberation Serif Italic 1.020
+        flow fell by a fifth, while temperature rose
+        in all but two of the shaded reaches.
+
+    Liberation Serif Italic 1.100
+        flow fell by a fifth, while temperature
+        rose in all but two of the shaded reaches.
+    """
+}
+
+test "a choice in a style where nothing moves is never quoted from another style" {
+  style: Text? = each(some("bold"), some("bolditalic"), some("light"), none)
+  choice = Choice { sample: "Contract", column: 15, style }
+  expect draft(roomier_e()[..3], choice: choice) == draft(roomier_e()[..3])
+  expect draft(roomier_e()[..3], choice: Choice { ..choice, style: "regular" }).contains("150 pt")
 }

@@ -1,7 +1,7 @@
 // Drafts the release notes, as plain text for the font's customers.
 import ../advice/example {
-  Example, PageBreak, find_example, find_page_break, growth, guesses_no_pair, needs_no_guess,
-  shows_in_a_run,
+  Choice, Example, Obstacle, PageBreak, chosen_example, find_example, find_page_break, growth,
+  guesses_no_pair, needs_no_guess, shows_in_a_run,
 }
 import ../advice/release { Change, Release }
 import ../advice/survey { Survey, points, type_size }
@@ -15,7 +15,8 @@ import ./names { Names, names }
 
 const most_listed = 12
 
-pub data Notes { text: Text, example: Example? }
+// There's an `obstacle` if she chose an example that can't be used now, so the page chose instead.
+pub data Notes { text: Text, example: Example?, obstacle: Obstacle? }
 
 // `has_file` says whether the old version's measurements come from its file.
 pub fn write_notes(
@@ -42,8 +43,21 @@ pub fn write_notes(
   // Customers are never shown a column that was set in stand-in widths.
   claim if result.example is some(found) { has_file or found.frame == :snug }
 
-  example = find_example(release, survey, char => has_file and is_kerning_read(char))
-  Notes { text: draft(answers, release, advice, example), example }
+  var chosen: Example? = none, obstacle: Obstacle? = none
+  if answers.example_choice is some(choice) {
+    chosen = some(quote_choice(release, survey, choice, has_file)) catch found {
+      obstacle = found
+      none
+    }
+  }
+
+  example = chosen else find_example(release, survey, char => has_file and is_kerning_read(char))
+  Notes { text: draft(answers, release, advice, example), example, obstacle }
+}
+
+pub fn quote_choice(release: Release, survey: Survey, choice: Choice, has_file: Bool) -> Example
+    fails Obstacle {
+  chosen_example(release, survey, choice, char => has_file and is_kerning_read(char))
 }
 
 // What the notes have to end with.

@@ -128,3 +128,32 @@ test "an example that counts a pair doesn't ask for kerning to be off" {
       + "ligatures, and with an empty box for a removed character:"
   )
 }
+
+test "a choice replaces the example, unless it can't be used" {
+  // 17 a's break in 128 pt, and 18 in 136 pt.
+  release = Release(small_font(), [:width('a', 500, 520)])
+  survey = Survey(release, [
+    Sample { title: "Hers", text: "a ".repeat(18), is_private: true },
+    Sample { title: "First", text: "a ".repeat(17) },
+    Sample { title: "Second", text: "a ".repeat(18) },
+  ])
+
+  (sample, column, has_file, obstacle): (Str, Int, Bool, Obstacle?) = each(
+    ("Second", 8, true, none),
+    ("Second", 9, true, some(Obstacle.unmoved)),
+    ("Second", 8, false, some(Obstacle.estimated)),
+    ("Hers", 8, true, some(Obstacle.private)),
+    ("Third", 8, true, some(Obstacle.skipped)),
+  )
+
+  own = write_notes(Answers {}, release, survey, :warning, has_file)
+  answers = Answers { example_choice: Choice { sample, column } }
+  written = write_notes(answers, release, survey, :warning, has_file)
+  expect own.obstacle is none and written.obstacle == obstacle
+  expect written.text
+    == if obstacle is none {
+      own.text.replace("128 pt", "136 pt").replace("    a a", "    a a a")
+    } else {
+      own.text
+    }
+}
