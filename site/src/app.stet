@@ -8,6 +8,7 @@ import ./proofing/proof_sheet { ProofSheet }
 import ./questions/font_files { LostFiles }
 import ./questions/question { Question }
 import ./result/advice_view { AdviceView, Unfinished }
+import ./result/choice_view { UseInNotes }
 import ./result/family_view { FamilyView }
 import ./result/notes_view { FamilyNotesView, NotesView }
 import ./state
@@ -76,7 +77,11 @@ view Proof() {
     survey={state.assessment.survey}
     style={state.answers.style}
     has_file={state.old_file is not none}
-  />
+  >
+    view footer(sample, column) {
+      if navigation.step == :verdict { <UseInNotes sample={sample} column={column}/> }
+    }
+  </ProofSheet>
 }
 
 action start_over() {

@@ -1,6 +1,6 @@
 // Steps that the page tests share.
 import test_tabs { BrowserTab, css, open_tab }
-import ./family/families { four_styles }
+import ./family/families { four_styles, liberation, widened }
 import ./opentype/designs { Design }
 
 // Ticks these kinds of change, and goes to a step.
@@ -39,6 +39,13 @@ pub fn with_family(new_designs: [Design], old_designs: [Design] = four_styles())
   tab = open_tab("/")
   choose_fonts(tab, "Old file", old_designs)
   choose_fonts(tab, "New file", new_designs)
+  tab
+}
+
+// The Advice step for Liberation Serif Regular alone, whose e goes from 909 to 949.
+pub fn with_wider_e() -> BrowserTab {
+  tab = with_family([widened("Regular", 'e', 909, 949)], [liberation("Regular")])
+  tab.click("Go to Advice")
   tab
 }
 

@@ -7,7 +7,14 @@ import ../setting/stand_ins { Style }
 import ./galley { Galley }
 import ./galley_view { GalleyView }
 
-pub view ProofSheet(release: Release, survey: Survey, style: Style, has_file: Bool) {
+// `footer` is drawn under the two versions, with the title of the sample and the column.
+pub view ProofSheet(
+  release: Release,
+  survey: Survey,
+  style: Style,
+  has_file: Bool,
+  footer: view(Text, Column),
+) {
   var chosen_title: Text? = none
 
   // Until she picks a sample, the sheet shows the first one that moves.
@@ -27,7 +34,9 @@ pub view ProofSheet(release: Release, survey: Survey, style: Style, has_file: Bo
         view label(title) { {title} }
       </tabs.Tabs>
       <tabs.Panel id="samples">
-        <Comparison key={trial.title} release={release} trial={trial} style={style}/>
+        <Comparison key={trial.title} release={release} trial={trial} style={style}>
+          view footer(column) { footer(trial.title, column) }
+        </Comparison>
       </tabs.Panel>
       <ul class="legend">
         <li class="is-changed">"Changed"</li>
@@ -51,7 +60,7 @@ pub view ProofSheet(release: Release, survey: Survey, style: Style, has_file: Bo
   </section>
 }
 
-view Comparison(release: Release, trial: Trial, style: Style) {
+view Comparison(release: Release, trial: Trial, style: Style, footer: view(Column)) {
   var chosen_column: Column? = none
 
   live column = @chosen_column else trial.telling_column()
@@ -73,6 +82,7 @@ view Comparison(release: Release, trial: Trial, style: Style) {
       <GalleyView galley={@before} title="Old" style={style}/>
       <GalleyView galley={@after} title="New" style={style}/>
     </div>
+    footer(@column)
   </div>
 }
 

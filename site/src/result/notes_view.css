@@ -3,6 +3,7 @@
   grid-template-columns: 17rem minmax(0, 1fr);
   gap: 1.25rem 2.5rem;
   align-items: start;
+  outline: none;
 }
 
 .draft {

@@ -10,6 +10,7 @@ import ../notes/family_notes { write_family_notes }
 import ../notes/names { is_reused, suggestion }
 import ../notes/notes { write_notes }
 import ../state
+import ./choice_view { ChosenExample }
 
 pub view NotesView(advice: Advice) {
   live has_file = state.old_file is not none
@@ -17,6 +18,7 @@ pub view NotesView(advice: Advice) {
     write_notes(state.answers, state.assessment.release, state.assessment.survey, advice, @has_file)
 
   <Draft advice={advice} text={@draft.text}>
+    <ChosenExample obstacle={@draft.obstacle}/>
     if @draft.example is some(example) {
       <ExampleHint example={example} release={state.assessment.release} has_file={@has_file}/>
     }
@@ -27,6 +29,7 @@ pub view FamilyNotesView(verdict: FamilyVerdict) {
   live draft = write_family_notes(state.shared, verdict)
 
   <Draft advice={verdict.advice} text={@draft.text}>
+    <ChosenExample obstacle={@draft.obstacle}/>
     if @draft.example is some(found) {
       <ExampleHint example={found.example} release={found.release} has_file={true}/>
     }
@@ -34,7 +37,8 @@ pub view FamilyNotesView(verdict: FamilyVerdict) {
 }
 
 view Draft(advice: Advice, text: Text, children: view()) {
-  <section class="sheet notes">
+  // It takes the focus when "Let the page choose" goes.
+  <section class="sheet notes" tabindex="-1">
     <div class="stack">
       <h2>"Release notes"</h2>
       <NameField advice={advice}/>

@@ -1,0 +1,2 @@
+.chosen-example { --gap: .5rem; overflow-wrap: anywhere; }
+.chosen-example button { align-self: start; justify-self: start; }
