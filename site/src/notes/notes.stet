@@ -248,3 +248,25 @@ pub fn page_break(found: PageBreak, called: Names) -> Text {
   "Example of a page break\nWhere the font sets the line spacing, a frame that holds "
     + "{found.before} lines of {called.before} can hold {found.after} of {called.after}."
 }
+
+// A stretch of the notes. One that `is_setting` is an example's lines in one version.
+pub data Passage { text: Text, is_setting: Bool }
+
+// Only an example's lines are indented. The newlines around them go with the other passages.
+pub fn passages(notes: Str) -> List<Passage> {
+  var found = List<Passage>(), open = Passage { text: "", is_setting: false }
+  for at, line in notes.split('\n').list() {
+    (newline, is_setting) = (if at == 0 { "" } else { "\n" }, line.starts_with("    "))
+    if is_setting == open.is_setting {
+      open.text.add("{newline}{line}")
+    } else if is_setting {
+      found.push(Passage { ..open, text: "{open.text}{newline}" })
+      open = Passage { text: line, is_setting }
+    } else {
+      found.push(open)
+      open = Passage { text: "{newline}{line}", is_setting }
+    }
+  }
+
+  found + [open]
+}

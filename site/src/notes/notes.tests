@@ -157,3 +157,18 @@ test "a choice replaces the example, unless it can't be used" {
       own.text
     }
 }
+
+test "each version's lines are a passage of their own" {
+  expect passages("Quay 1\n    a b\n\nQuay 2\n    a\n    b\n\nPages")
+      .map(it => (it.text, it.is_setting))
+    == [
+      ("Quay 1\n", false), ("    a b", true), ("\n\nQuay 2\n", false), ("    a\n    b", true),
+      ("\n\nPages", false),
+    ]
+}
+
+test "the passages make up the notes" (lines: List<(Bool, Text)>) {
+  text =
+    lines.map(((is_indented, line)) => if is_indented { "    {line}" } else { line }).join("\n")
+  expect passages(text).map(it => it.text).join("") == text
+}

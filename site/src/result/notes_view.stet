@@ -8,7 +8,7 @@ import ../advice/verdict { Advice }
 import ../family/judging { FamilyVerdict }
 import ../notes/family_notes { write_family_notes }
 import ../notes/names { is_reused, suggestion }
-import ../notes/notes { write_notes }
+import ../notes/notes { passages, write_notes }
 import ../state
 import ./choice_view { ChosenExample }
 
@@ -52,7 +52,15 @@ view Draft(advice: Advice, text: Text, children: view()) {
       </div>
       children()
     </div>
-    <pre class="draft">{text}</pre>
+    <pre class="draft">
+      for at, passage in passages(text) key at {
+        if passage.is_setting {
+          <span class="setting" tabindex="0">{passage.text}</span>
+        } else {
+          {passage.text}
+        }
+      }
+    </pre>
   </section>
 }
 

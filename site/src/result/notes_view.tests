@@ -1,5 +1,5 @@
 import test_tabs { css }
-import ../driving { begin, type_pair, type_width }
+import ../driving { begin, type_pair, type_width, with_wider_e }
 
 with test_tabs
 
@@ -66,4 +66,20 @@ test "one listed pair of a removed character makes no example" {
   expect tab.texts(css("h1")) == ["Give it a new family name."]
   expect tab.has_text(css(".draft"), "Spacing of A space: −55 → 0 units")
   expect not tab.has_text(css(".draft"), "Example")
+}
+
+test "on a phone each of the example's lines stays one line, and only they scroll sideways" {
+  set_time_limit(120s)
+  tab = with_wider_e()
+  tab.resize(360, 800)
+  expect tab.has_text(css(".draft"), "At 10 pt in a 230 pt column")
+  [before, after] = tab.bounding_boxes(css(".draft .setting")) else panic("not two settings")
+
+  // Both have a scrollbar, or neither has.
+  line = after.height - before.height
+  expect 15.0 < line < 30.0
+  expect ((before.height / line).floor(), (after.height / line).floor()) == (2.0, 3.0)
+  expect tab.overflows_horizontally(css(".draft .setting"))
+  expect not tab.overflows_horizontally(css(".draft"))
+    and not tab.overflows_horizontally(css("html"))
 }
