@@ -188,12 +188,33 @@ pub data Choice { sample: Text, column: Column, style: Text? = none }
 // Why a sample in a column can't be the example.
 pub type Obstacle = skipped | private | estimated | unmoved
 
+// Its words are a stretch of this paragraph's.
+spec fn Example.quotes(self, paragraph: Paragraph) -> Bool {
+  any first in 0..paragraph.words.size {
+    any last in first..paragraph.words.size { @text == Paragraph(paragraph.quote(first, last)) }
+  }
+}
+
+// It's from the sample and the column that she chose, and that isn't her own text.
+pub spec fn Example.follows(self, choice: Choice, survey: Survey) -> Bool {
+  @frame == :column(choice.column)
+    and (any trial in survey.trials {
+      trial.title == choice.sample and not trial.is_private and @quotes(trial.paragraph)
+    })
+}
+
 pub fn chosen_example(
   release: Release,
   survey: Survey,
   choice: Choice,
   is_known: fn(Char) -> Bool,
 ) -> Example fails Obstacle {
+  claim if succeeds {
+    result.is_true_of(release) and result.follows(choice, survey)
+  }
+
+  claim if succeeds { guesses_no_pair(release, result.text.chars, is_known) }
+
   trial = survey.trials.first_where(it => it.title == choice.sample) else fail Obstacle.skipped
   quote(release, trial, choice.column, is_known)
 }
@@ -201,6 +222,17 @@ pub fn chosen_example(
 // Every example in a column comes from here, whoever chose it.
 fn quote(release: Release, trial: Trial, column: Column, is_known: fn(Char) -> Bool) -> Example
     fails Obstacle {
+  claim if succeeds {
+    result.is_true_of(release) and result.frame == :column(column)
+  }
+
+  claim if succeeds { result.quotes(trial.paragraph) and not trial.is_private }
+  claim if succeeds { guesses_no_pair(release, result.text.chars, is_known) }
+  claim if succeeds {
+    not trial.paragraph.chars.is_empty()
+      and (every char in trial.paragraph.chars { is_known(char) })
+  }
+
   if trial.is_private { fail Obstacle.private }
   if not trial.paragraph.chars.all(is_known) { fail Obstacle.estimated }
 
@@ -231,7 +263,9 @@ spec fn is_made_for(change: Change, text: Paragraph) -> Bool {
 
 fn check(release: Release, text: Paragraph, frame: Frame) -> Example? {
   claim if frame == :snug and must_break(release, text) { result is not none }
-  claim if result is some(example) { example.is_true_of(release) and example.text == text }
+  claim if result is some(example) {
+    example.is_true_of(release) and example.text == text and example.frame == frame
+  }
 
   if not text.chars.all(is_set_at_its_width) { return none }
   if pairs_in(text).any(pair => is_joining(pair.left) and is_joining(pair.right)) { return none }
@@ -277,6 +311,10 @@ pub fn growth(release: Release, text: Paragraph) -> Int {
 fn excerpt(release: Release, trial: Trial, column: Column) -> Example? {
   claim if result is some(example) {
     example.is_true_of(release) and not trial.paragraph.chars.is_empty()
+  }
+
+  claim if result is some(example) {
+    example.frame == :column(column) and example.quotes(trial.paragraph)
   }
 
   before = set_in(release.before, trial.paragraph, column)

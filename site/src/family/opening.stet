@@ -51,6 +51,7 @@ pub fn has_own_answers(shared: Answers, opened: Side) -> Bool {
 
 pub fn compare_sides(earlier: Answers, before: Side, after: Side) -> Answers {
   claim result.roster == Roster { opened: before, before, after }
+  claim result.example_choice is none
 
   var shared = blank_shared(earlier, before)
   shared.roster = Roster { opened: before, before, after }

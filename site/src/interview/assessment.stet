@@ -1,5 +1,6 @@
 // Goes all the way from the answers to the advice.
 import unicode
+import ../advice/example { Choice }
 import ../advice/release { Change, Release }
 import ../advice/samples { samples }
 import ../advice/survey { Sample, Survey }
@@ -104,6 +105,14 @@ pub fn assess(answers: Answers, old_font: Font? = none) -> Assessment {
   }
 
   Assessment { release, survey, problems: reading.problems, verdict }
+}
+
+// Her choice of an example changes neither the advice nor the figures.
+pub proof fn ignores_the_choice(answers: Answers, old_font: Font?, choice: Choice?) {
+  claim identical(
+    assess(Answers { ..answers, example_choice: choice }, old_font),
+    assess(answers, old_font),
+  )
 }
 
 pub spec fn keeps_other_widths(release: Release, font: Font, answers: Answers) -> Bool {

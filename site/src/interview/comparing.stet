@@ -140,6 +140,7 @@ pub fn compare_files(earlier: Answers, before: FontFile, after: FontFile) -> Ans
 
   claim result.compared_families == Families { before: before.family, after: after.family }
   claim result.has_compared_pairs() == result.topics.has(:pairs)
+  claim result.example_choice is none
 
   var answers = blank_answers(earlier, before)
   answers.compared_file = answers.opened_file

@@ -30,6 +30,13 @@ spec fn is_set_as(style: JudgedStyle, label: Label, release: Release) -> Bool {
   style.label == label and style.compared is some(it) and identical(it.assessment.release, release)
 }
 
+spec fn is_as_chosen(found: StyleExample, style: JudgedStyle, choice: Choice) -> Bool {
+  style.style == choice.style
+    and is_set_as(style, found.label, found.release)
+    and style.compared is some(it)
+    and found.example.follows(choice, it.assessment.survey)
+}
+
 spec fn breaks_a_page(style: JudgedStyle, label: Label, found: PageBreak) -> Bool {
   style.label == label
     and style.compared is some(it)
@@ -70,9 +77,27 @@ pub fn write_family_notes(shared: Answers, verdict: FamilyVerdict) -> FamilyNote
     guesses_no_pair(found.release, found.example.text.chars, is_kerning_read)
   }
 
+  // All but the example of line breaks is what it would be if she hadn't chosen.
+  spec unchosen = Answers { ..shared, example_choice: none }
+  claim result.text.bytes
+    == preamble(unchosen, verdict).bytes + examples(result, unchosen, verdict.advice)
+  claim result.page_break == first_page_break(verdict.styles)
+
+  // The example is hers, or else it's the page's own, and she's told.
+  claim if shared.example_choice is some(choice) and result.obstacle is none {
+    result.example is some(found)
+      and (any style in verdict.styles { is_as_chosen(found, style, choice) })
+  } else {
+    identical(result.example, first_example(verdict.styles))
+  }
+
+  claim (result.obstacle is none)
+    == (if shared.example_choice is some(choice) {
+      quote_in_style(verdict.styles, choice) succeeds
+    })
+
   (advice, styles) = (verdict.advice, verdict.styles)
-  called = names(shared, advice)
-  var parts: List<Text> = [called.after, opening(advice, called), what_changed(styles)]
+  var parts: List<Text> = [preamble(shared, verdict)]
   var chosen: StyleExample? = none, obstacle: Obstacle? = none
   if shared.example_choice is some(choice) {
     chosen = some(quote_in_style(styles, choice)) catch found {
@@ -92,6 +117,12 @@ pub fn write_family_notes(shared: Answers, verdict: FamilyVerdict) -> FamilyNote
   }
 
   FamilyNotes { text: parts.join("\n\n"), example, page_break: pages, obstacle }
+}
+
+// All that comes before the examples.
+fn preamble(shared: Answers, verdict: FamilyVerdict) -> Text {
+  called = names(shared, verdict.advice)
+  "{called.after}\n\n{opening(verdict.advice, called)}\n\n{what_changed(verdict.styles)}"
 }
 
 fn what_changed(styles: [JudgedStyle]) -> Text {

@@ -43,6 +43,24 @@ pub fn write_notes(
   // Customers are never shown a column that was set in stand-in widths.
   claim if result.example is some(found) { has_file or found.frame == :snug }
 
+  // All but the example of line breaks is what it would be if she hadn't chosen.
+  spec unchosen = Answers { ..answers, example_choice: none }
+  claim result.text.bytes
+    == preamble(unchosen, release, advice).bytes
+      + examples(result.example, release, names(unchosen, advice))
+
+  // The example is hers, or else it's the page's own, and she's told.
+  claim if answers.example_choice is some(choice) and result.obstacle is none {
+    result.example is some(found) and found.follows(choice, survey)
+  } else {
+    result.example == own_example(release, survey, has_file)
+  }
+
+  claim (result.obstacle is none)
+    == (if answers.example_choice is some(choice) {
+      quote_choice(release, survey, choice, has_file) succeeds
+    })
+
   var chosen: Example? = none, obstacle: Obstacle? = none
   if answers.example_choice is some(choice) {
     chosen = some(quote_choice(release, survey, choice, has_file)) catch found {
@@ -51,8 +69,12 @@ pub fn write_notes(
     }
   }
 
-  example = chosen else find_example(release, survey, char => has_file and is_kerning_read(char))
+  example = chosen else own_example(release, survey, has_file)
   Notes { text: draft(answers, release, advice, example), example, obstacle }
+}
+
+fn own_example(release: Release, survey: Survey, has_file: Bool) -> Example? {
+  find_example(release, survey, char => has_file and is_kerning_read(char))
 }
 
 pub fn quote_choice(release: Release, survey: Survey, choice: Choice, has_file: Bool) -> Example
@@ -102,17 +124,20 @@ pub spec fn both_counts(found: PageBreak, called: Names) -> [u8] {
 
 fn draft(answers: Answers, release: Release, advice: Advice, example: Example?) -> Text {
   proved require if example is some(found) { found.is_true_of(release) }
-  claim result.bytes.ends_with(examples(example, release, names(answers, advice)))
+  claim result.bytes
+    == preamble(answers, release, advice).bytes + examples(example, release, names(answers, advice))
 
   called = names(answers, advice)
-  var parts: List<Text> = [
-    called.after,
-    opening(advice, called),
-    "What changed\n{list_changes(answers, release)}",
-  ]
+  var parts: List<Text> = [preamble(answers, release, advice)]
   if example is some(found) { parts.push(line_break(found, release, called)) }
   if find_page_break(release) is some(found) { parts.push(page_break(found, called)) }
   parts.join("\n\n")
+}
+
+// All that comes before the examples.
+fn preamble(answers: Answers, release: Release, advice: Advice) -> Text {
+  called = names(answers, advice)
+  "{called.after}\n\n{opening(advice, called)}\n\nWhat changed\n{list_changes(answers, release)}"
 }
 
 pub fn opening(advice: Advice, called: Names) -> Text {
