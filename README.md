@@ -238,9 +238,20 @@ pair and says to turn kerning off, or has only pairs that were listed or read. S
 character's kerning is known and some isn't, there may be no example.
 
 These are only tested too: which characters are left out or join, that a two-word example holds
-whatever the other widths are, that your own text is never quoted, the versions' names, the rest of
-the notes' wording, and the example on the first screen. The proof sheet can also show a column that
-survives, and says that it does.
+whatever the other widths are, that the page never picks your own text, the versions' names, the
+rest of the notes' wording, and the example on the first screen. The proof sheet can also show a
+column that survives, and says that it does.
+
+**Choosing an example changes nothing else.** All that's proved of examples above holds for yours.
+It's also proved, for one font and for a family, that the rest of the notes are the same text as
+without a choice, and that with no choice, or one that can't be used, the example is the page's own.
+One that's used quotes the sample that you chose, in your column and style, and never a sample
+that's marked as your own text. It's proved that one font's advice and figures don't depend on the
+choice, and that a comparison forgets it. A family's advice isn't given the choice at all.
+
+These are only tested: that every column in which a break moves can be chosen, which of its lines
+are quoted, that the page's own example is the one that it was before, the buttons, saving the
+choice, that starting over or a worked case forgets it, and the lines on a phone.
 
 **A family's advice is never milder than any of its styles', and leaves no old style out.** Whenever
 there's advice on a family, it's proved that the old files that you opened last are the ones that
@@ -303,3 +314,4 @@ The page uses Stet's look, data table, tabs, dialog, toasts, file button, drop z
 leaves out extra/diff_view, which compares wording and can't draw boxes to scale, and the data
 table's grid, whose cells don't look like fields to someone who has just two rows to type. Styles
 are switched by a plain select, since 24 tabs don't fit a phone, and a combobox would ask for typing.
+The draft isn't an extra/code_view, which wraps either all of its lines or none.
