@@ -162,114 +162,141 @@ by themselves.
 
 ## The rules, and how they're checked
 
-**Line breaks are exact, in whole font units.** It's proved that every word is on one line, in
-order, that no line of several words is wider than its column, and that no line ends before a word
-that would have fitted. A line's width there is the sum of its characters' widths and of the pairs
-inside it. It's also proved that turning a column's points into units changes no such comparison.
-And it's proved that a word ends just at a space or after a dash, and that each width and pair is
-looked up in its version. Making one space of a run of spaces and newlines is only tested.
+Three limits apply to all the proofs:
 
-**The two versions are the ones that you described.** Whenever there's advice, it's proved that they
-hold every width, pair, height and removal that you typed under a ticked topic, old in the old and
-new in the new, and that no row was passed over. All else is the old file's or the stand-in's, but
-for the width that you give .notdef, and a removed character's pairs, which go with it. Nothing that
-you type can change an old width or pair that was read from the file. Opening that file sets the
-family, version and em, and leaves every other answer that you typed as it is. Reading one typed
-character or number is only tested, and so are the stand-in widths, that a correct form is accepted,
-and that a comparison asks before it replaces your answers.
+- They're about text as the page sets it: from left to right, in the measurements that it holds.
+  "What it takes for granted", below, says how an app may differ.
+- They don't cover the screens or what's saved. So the totals, the drawings, the controls and a
+  reload are only tested. So is keeping track of which files you opened and compared.
+- They say nothing about a step that stops with an error, as when a check on an index or a sum
+  fails.
+
+**Line breaks are exact, in whole font units.** It's proved that:
+
+- Every word is on one line, in order, and a word ends just at a space or after a dash.
+- No line of several words is wider than its column, and no line ends before a word that would have
+  fitted. Turning the column's points into units changes neither.
+- A line's width is the sum of its characters' widths and of the pairs inside it, in that version.
+
+Making one space of a run of spaces and newlines is only tested.
+
+**The two versions are the ones that you described.** Whenever there's advice, it's proved that:
+
+- They hold every width, pair, height and removal that's in the form under a ticked topic, and no
+  row was passed over.
+- All else is the old file's or the stand-in's, but for the width that you give .notdef, and a
+  removed character's pairs, which go with it.
+- Nothing that you type can change an old width or pair that was read from the file.
+
+Opening an old file sets the family, version and em, and should leave your other answers alone.
+That's proved for all but the old line heights and the width of .notdef. Those are replaced if they
+match what the previous old file would have filled in, even if you typed them or a comparison did.
+**So check them if you open the wrong old file and go back** (bug 1 in REVIEWS.md).
+
+Only tested: reading one typed character or number, the stand-in widths, that a correct form is
+accepted, and that a comparison asks before it replaces your answers.
 
 **Removing a character or changing a width is never a quiet fix.** It's proved that while either is
 ticked the advice is never a quiet fix, whatever is typed and however the samples fare. The same
 goes for pairs, line height and "Something else". And it's proved that after a quiet fix, the two
-versions that the page holds break every text alike in every column. If you untick one of those
-after it's filled in, the page believes you, and says so beside its advice.
+versions that the page holds break every text alike in every column.
 
-**A new name is advised just when the table says.** That's proved from the changes, the layouts and
-the table's numbers. So is that the layouts are those of every sample that the old version can set,
-and that every change that takes up room has a reason. It's proved that adding your text's layouts
-to the others never makes the advice milder. That typing it changes nothing else is only tested.
-Which characters are everyday ones is only tested, on every letter and punctuation mark in Unicode,
-and so are the reason about reflow and all the reasons' wording.
+If you untick one of those topics, the page believes you, even after a comparison. It says so beside
+its advice, unless you've also deleted what was filled in.
 
-**A comparison fills in what changed.** Starting from what was read from the two files, it's proved
-that:
+**A new name is advised just when the table says.** That's proved, and so is that:
+
+- The layouts are those of every built-in sample that the old version can set.
+- Every change that takes up room has a reason.
+- Adding your text's layouts to the others never makes the advice milder.
+
+Only tested: which characters are everyday ones, the reason about reflow, and the reasons' wording.
+So is that your text is tried, is kept apart from the built-in samples, and changes nothing else.
+
+**A comparison fills in what changed.** The proofs start from what was read from the two files, so
+"pairs" here means Western European pairs. They end at the answers as the comparison leaves them,
+before you edit any or open another old file. It's proved that:
 
 - Widths, pairs, removed and added characters, and heights that can be measured are each ticked just
   when they differ. Each changed width or pair and each removal has a row with its true numbers, and
   there are no other rows. The heights are those that changed most, with ties settled as above.
-- If there's advice on those answers, the new version has those heights, and the new file's widths
-  and pairs for the old file's characters. This takes for granted that a character reads back as
-  it's spelled in a row, which a test tries for every character.
-- "Something else" is ticked, whatever else changed, for heights that differ and can't be measured,
-  a character's vertical advance, or other data whose checksum differs, with the exception above.
-- Unless it's ticked, the old glyphs with no character have twins in the new file, in the same order
-  and just as wide. If both files have such glyphs at the same numbers, those are the twins.
-  Otherwise a twin may be a copy, so it's also proved that .notdef is as wide as it was, and that
-  under unchanged rules so is the glyph at each number where one of the files has no character. If a
-  character was added, that leaves out the numbers that the rules are known not to name.
+- The advice is about a new version with those heights, and with the new file's widths and pairs for
+  the old file's characters. This takes for granted that a character reads back as it's spelled in a
+  row, which a test tries for every character.
+- "Something else" is ticked for a change to .notdef's width, to a character's vertical advance, to
+  heights that can't be measured, or to the checksum of other data. No other change hides these,
+  except that listed pairs account for kerning and positioning data.
+- Unless "Something else" is ticked, each old glyph with no character, such as a ligature, has a
+  twin in the new file that's just as wide. If the font has rules and they're unchanged, the glyph at
+  its old number is as wide too, unless a character was added and no rule names that number.
 - Two files that differ only in their drawings tick nothing but "Letter shapes".
-- There's no advice while the answers name one old file as opened and another as compared. Telling
-  files apart, by a checksum, is only tested, and so is that the page drops any other saved file.
 
-These are only tested, on generated and real fonts: that the right twin is found once glyphs have
-been added, renumbered or have lost their characters, the vertical advance of a glyph with no
-character, that characters keep their order, that "Letter shapes" is ticked, which glyphs the rules
-name, that added characters are quiet just if they move none of those, the caveats about names and
-pairs, and that the form accepts what was filled in.
+It's also proved that there's no advice while the page's record says that you've opened another old
+file than the one that was compared.
 
-**Every example really breaks differently.** Each candidate for the notes is set in both versions,
-and dropped unless the lines differ. It's proved that no example gets past that check, that the
-notes print its very lines, each setting under its own version's name, and that without the old file
-it's never one in a column. It's proved that an example of a page break is printed whenever the line
-height differs and neither is 0, and that its frame holds the two different numbers of lines that it
-says.
+Only tested, on generated and real fonts: that the right twin is found once glyphs have been added,
+renumbered or have lost their characters, the vertical advance of a glyph with no character, that
+characters keep their order, that "Letter shapes" is ticked, which glyphs the rules name, that added
+characters are quiet just if they move none of those, that the new .notdef's width is filled in, the
+caveats about names and pairs, and that the form accepts what was filled in.
 
-It's also proved that an example is found whenever a run of a listed character or pair, as in "eeee"
-or "ToTo", takes other room than it did, apart from the two kinds in the next paragraph. For the
-space, the no-break space and dashes that's only tested. Accents that stand alone, controls and
-invisible characters such as the soft hyphen are left out, since apps ignore their widths, and it's
-proved that no example has one. Spaces such as the thin space get no example either. If none is
-found, as when changes cancel out, the notes have none.
+**Every example really breaks differently.** The page sets each candidate in both versions, and
+drops it unless the lines differ. **The example for a pair in a right-to-left script, such as
+Hebrew, can still be false** (bug 2 in REVIEWS.md). It's proved that:
 
-It's proved that no example has two letters of a joining script, such as Arabic, side by side. So a
-pair of them gets none, and one such letter gets an example whenever two of it, with a space
-between, take other room. It's also proved that an example with a removed character either counts no
-pair and says to turn kerning off, or has only pairs that were listed or read. So if some of that
-character's kerning is known and some isn't, there may be no example.
+- No example gets past that check, and the notes print its very lines, each under its own version.
+- Without the old file, an example is never one in a column.
+- No example has a character whose width apps ignore, such as an accent alone or a soft hyphen.
+- No example has two letters of a joining script, such as Arabic, side by side.
+- An example with a removed character either counts no pair and says to turn kerning off, or has
+  only pairs that were listed or read.
+- An example of a page break has the two different numbers of lines that its frame really holds.
 
-These are only tested too: which characters are left out or join, that a two-word example holds
-whatever the other widths are, that the page never picks your own text, the versions' names, the
-rest of the notes' wording, and the example on the first screen. The proof sheet can also show a
-column that survives, and says that it does.
+For one font, it's also proved that the notes have an example of a page break whenever the line
+height differs, and one of line breaks whenever a run of a listed character or pair, as in "eeee" or
+"ToTo", takes other room than it did. For a letter that joins, the run is two of it with a space
+between. There may be no example if the rules above forbid it, if changes cancel out, or for a
+special space such as the thin space.
+
+Only tested: that a family's notes have an example when they should, that a changed space, no-break
+space or dash gets one, which characters are ignored or join, that a two-word example holds whatever
+the other widths are, that your own text is never quoted, the versions' names, the rest of the
+notes' wording, and the example on the first screen. The proof sheet can also show a column that
+survives, and says that it does.
 
 **Choosing an example changes nothing else.** All that's proved of examples above holds for yours.
-It's also proved, for one font and for a family, that the rest of the notes are the same text as
-without a choice, and that with no choice, or one that can't be used, the example is the page's own.
-One that's used quotes the sample that you chose, in your column and style, and never a sample
-that's marked as your own text. It's proved that one font's advice and figures don't depend on the
-choice, and that a comparison forgets it. A family's advice isn't given the choice at all.
+It's also proved, for one font and for a family, that:
 
-These are only tested: that every column in which a break moves can be chosen, which of its lines
-are quoted, that the page's own example is the one that it was before, the buttons, saving the
-choice, that starting over or a worked case forgets it, and the lines on a phone.
+- The rest of the notes are the same text as without a choice.
+- A choice that's used quotes your chosen sample, in your column and style. With no choice, or one
+  that can't be used, the example is the page's own.
+- A comparison forgets the choice.
+
+It's proved that one font's advice and figures don't depend on the choice. A family's advice isn't
+given the choice at all.
+
+Only tested: that every column in which a break moves can be chosen, which of its lines are quoted,
+which example the page picks by itself, that starting over or a worked case forgets the choice, and
+the lines on a phone.
 
 **A family's advice is never milder than any of its styles', and leaves no old style out.** Whenever
-there's advice on a family, it's proved that the old files that you opened last are the ones that
-were compared, and that none is lost. It's proved that every old and every added style has a row,
-that each row's advice is what the table of styles above says, with a matched style judged on its
-own old file and answers as one font is, and that the family's is the gravest row's. After a quiet
-fix, no style is dropped, and none has a change ticked that takes room. It's also proved that an
-accepted choice has each of its files under that file's own style, and nothing else.
+there's advice on a family, it's proved that:
 
-It's proved that each example in a family's notes is true of a style in the table, and is printed
-with that style's name and old version over its old lines or beside its old count.
+- By the page's record, the old files that you opened last are the ones that were compared, and none
+  is lost. Each file that's accepted goes under its own style.
+- Every old and every added style has a row, with the advice that the table of styles above gives. A
+  matched style is judged on its own old file and answers, as one font is.
+- The family's advice is the gravest row's. After a quiet fix, no style is dropped, and none has a
+  change ticked that takes room.
+- Each example in the notes is true of a style in the table, and is printed with that style's name
+  and old version.
 
-These are only tested: how style names are read and matched, the marks for bold and italic, the
-other refusals, that each style's answers are filled in from its own two files, that a complete
-family gets advice, the order of the table, that an example is the first that there is, the reasons,
-caveats and the rest of the notes, and all that's saved. The tests' families are made-up fonts with
-Liberation Serif's widths and pairs. Speed was measured by hand: with 24 styles of DejaVu Sans, a
-keystroke took about as long as with one.
+Only tested: how style names are read and matched, the marks for bold and italic, which choices of
+files are refused, that each style's answers are filled in from its own two files, that a complete
+family gets advice, the order of the table, which style an example comes from, and the reasons,
+caveats and the rest of the notes. The tests' families are made-up fonts with Liberation Serif's
+widths and pairs. Speed was measured by hand: with 24 styles of DejaVu Sans, a keystroke took about
+as long as with one.
 
 **Reading font files is only tested.** Besides made-up fonts, the tests read cuts of DejaVu Serif
 and of two weights of Source Serif 4, damage them, and compare every width and pair with HarfBuzz's.
@@ -280,10 +307,6 @@ compared once, by hand, with HarfBuzz on 63 TrueType fonts, and agreed on the wi
 the Western European characters that were tried. The glyphs that the rules name were compared with
 HarfBuzz's in the same way on 13 fonts.
 
-No proof covers the screens, so the totals, the drawings and all the controls are only tested. A
-claim says nothing about a call that panics. Indexes and sums that aren't proved safe are checked at
-run time.
-
 ## What it takes for granted
 
 - Text is flush left, and each line takes all the words that fit, as in a word processor. Lines
@@ -291,7 +314,8 @@ run time.
 - Without the old font's file, typical widths stand in for those that you don't give, so the
   samples are an estimate. The notes then use two words in a frame that just holds them, which break
   differently whatever the other widths are. With the file, they quote lines in a real column.
-- Letters don't join in the samples, so your own text in a script such as Arabic is an estimate.
+- Text runs from left to right and its letters don't join, so your own text in a script such as
+  Hebrew or Arabic is an estimate.
 - A removed character is set as .notdef, though some apps borrow it from another font, so an example
   that has one says so. In the samples, it has had no kerning that wasn't listed or read. An example
   with such a character, or one whose kerning isn't read, says to turn kerning off, unless it counts
