@@ -70,3 +70,76 @@ and the last.
 7. **With a full storage, a reload brings back a comparison that she replaced.** For one font, a new
    family name went back to the earlier new file's quiet fix. The page says that it couldn't save,
    but nothing after the reload. README.md rules this out only for a family.
+
+## 2027-01-08, a second review, at a4db554
+
+The code is the same as above, so bugs 1 and 2 and that list stand, and the numbers go on from
+theirs. I drove the released page in Chromium, and looked where the first review didn't.
+
+- I inserted, swapped, copied and remapped glyphs at random, in 170 pairs of files. The page found
+  nothing that takes room in 42, and HarfBuzz agreed on all of those.
+- I saved a comparison with each of six earlier versions of the page, and a family with the last.
+  Today's page gave the same advice and notes.
+- I chose every column that moves, for one changed width in each of three fonts, and had Chromium
+  lay out those 208 examples in the real files. All broke differently, and 206 just as printed.
+- I tried variable fonts, 200 files with damaged tables, blocked storage, odd characters in her own
+  text, and typing and deleting rows across the table's pages. Nothing panicked or was lost.
+- I didn't try other browsers, a Windows app, or an .otf or variable font from a font editor. My
+  variable fonts were Liberation Serif with fvar and HVAR added.
+
+### Bugs
+
+**3. A character that's gone from the Windows character map alone is a quiet fix.** The old file is
+Liberation Serif Regular 1.070, whose cmap has a Unicode subtable (0, 3) and a Windows one (3, 1).
+In the new file, shift g inside its width, and take é out of (3, 1) but leave it in (0, 3). That's
+an easy slip when a font is edited as TTX, which lists each subtable separately.
+
+- Right: anything but a quiet fix, since SPEC.md says that removing a character is never one.
+  HarfBuzz sets the new file's é as .notdef, and Chromium takes it from another font. With é gone
+  from the whole cmap, the page advises a new name. README.md names no such limit.
+- Seen: only "Letter shapes" is ticked. The page says "Ship it as a quiet fix" and "No character was
+  removed", with no caveat, and the notes say that text keeps its line breaks.
+
+**4. After a large font is cut down, typing its new name takes minutes.** The old file is Liberation
+Serif with blank glyphs added for 30,000 Chinese characters, and the new one keeps 3,000 of those.
+Compare them, and on the Advice step type "Liberation Serif Lite" under "New family name".
+
+- Right: a few seconds in all, since the name changes no measurement. With 27,000 widths changed in
+  place of the removals, the same 21 keys take 9 s under "New version".
+- Seen: 110 s, with the page frozen for 5 s at each key. A key in her own paragraph takes 3.5 s.
+  With 13,000 removed, the name takes 31 s, and with DejaVu Sans cut down to Latin, 6 s.
+
+**5. No line breaks after a dash that a digit follows, so an example can print the wrong lines.**
+This one is small. In Liberation Serif Regular, let e go from 909 to 949, and use the Menu at 286 pt
+in the notes.
+
+- Right: the new version ends "Belgian pralines, 4– / 9 pm.", as Chromium sets it. That line takes
+  58,367 of the column's 58,572 units. README.md says that lines break after dashes, and calls it
+  proved that no line ends before a word that would have fitted. It makes no exception for digits,
+  though the claim does.
+- Seen: "Belgian pralines, / 4–9 pm.". The two versions do still break differently.
+
+### For the owner to decide
+
+Each of these was seen, and may be deliberate. README.md names the limits behind 9 and 11.
+
+8. **Swapping the old and the new file makes a removal a quiet fix.** Version 2.000 lacks é, and is
+   opened as the old file, with 1.070 as the new. The advice is a quiet fix that adds é, and nothing
+   points out that the version went down. One font's notes are headed 1.070. A family's are headed
+   2.001, which hides the slip.
+9. **Turning "use typo metrics" on or off can be a quiet fix.** DejaVu Math TeX Gyre's hhea and typo
+   sets both total 1,200, and its Windows set 4,266. With the bit cleared and g shifted, the notes
+   say that no line height has changed. An app that uses the Windows set unless the bit is on would
+   set lines 3.5 times as tall. I had none to try.
+10. **One font's notes never name its style.** For Liberation Serif Bold, with e 40 wider, the example
+    is under "Liberation Serif 1.070". A customer who sets it in the Regular finds that it breaks
+    alike, even if the Regular's e grew as much.
+11. **A change to a variable font's other weights can't call for a new name.** With e 300 wider at
+    the Bold end alone, the advice is a warning, and says "The samples keep their line breaks". The
+    same 300 in a static font moves 82% of the layouts. Dropping the Bold instance is a warning too,
+    where a family's dropped style is a new name. The page never says that it set only the default.
+12. **A character whose outline is deleted is a quiet fix.** With € left blank at its old width, the
+    page says "No character was removed", though every price loses its sign.
+13. **Changes to the rest of OS/2 go unseen.** A Bold that's now marked as a regular of weight 400 is
+    a quiet fix. So is a font whose superscripts went from 70% of the em's width to 100%, and whose
+    embedding is now forbidden.
