@@ -14,6 +14,8 @@ pub fn made_map(design: Design, platform: Int, encoding: Int, format: Int = 4) -
   map
 }
 
+pub fn MadeMap.id(self) -> (Int, Int) { (@platform, @encoding) }
+
 pub fn MadeMap.could_hold(self, char: Char) -> Bool {
   @format >= 8 or Int(char) < if @format == 0 { 0x100 } else { 0x1_0000 }
 }
