@@ -44,6 +44,20 @@ gives both, and says that the new file needs the old name. If they're the same a
 new name, it says that the file still needs renaming. Case is ignored, and nothing is said if either
 file has no name for Windows in US English. The advice and the notes are the same either way.
 
+**Character maps.** A file can have several Unicode maps, and apps don't all read the same one. A
+character is removed if all the old file's maps have it and one of the new file's doesn't, counting
+only the maps whose format could hold it. The page sets text by a file's main map (the first in
+format 12, or else in format 4), so what that one loses or widens gets a row too. Any other
+character that a map loses, or gives a glyph of another width, is "Something else".
+
+- Maps that disagree alike in both files are no change. Nor is dropping a map that another repeats,
+  unless browsers then turn to a third that lacks one of its characters or gives it another width.
+  The page doesn't know of apps that need one particular map to be there.
+- Any app may turn to a map that's added, so that's compared with each of the old ones.
+- A map other than the main one may give a character another glyph of the same width unseen.
+- If a map is damaged, is there twice or is in format 2 or 8, any difference in the whole cmap is
+  "Something else".
+
 **Line height.** The page compares the heights that each font asks for (typo if it says so, and
 otherwise hhea), then hhea with hhea, typo with typo, and Windows with Windows, whose line gap is 0.
 Of those that differ, it fills in the one whose total changes by the largest share of its old total,
@@ -97,9 +111,7 @@ file.
 
 A comparison that an earlier version of the page saved has no caveat about names until you compare
 again, and any pairs in it are taken to be the comparison's. An old file that an earlier version of
-the page saved still sets the samples. To compare it, you're asked to open it again. If it has a
-kind of data that the page didn't compare then, a comparison can be wrong about "Something else" or
-"Letter shapes" until you do.
+the page saved still sets the samples. To compare it, you're asked to open it again.
 
 ## A whole family
 

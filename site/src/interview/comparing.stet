@@ -11,6 +11,7 @@ import ./comparing_glyphs {
 import ./comparing_heights {
   HeightChange, HeightSource, has_unmeasured_heights, is_unmeasured, largest_change,
 }
+import ./comparing_maps { has_unlisted_loss, is_removed, keeps_every_map, settle_maps }
 import ./from_file { are_written, blank_answers, typed_heights }
 import ./meaning { topic_of }
 import ./spelling { spell, spell_all }
@@ -58,6 +59,7 @@ spec fn is_true(row: Row, before: Font, after: Font) -> Bool {
 spec fn is_something_else(before: FontFile, after: FontFile, are_pairs_listed: Bool) -> Bool {
   compare_glyphs(before.glyphs, after.glyphs).is_unlisted
     or before.font.missing_width != after.font.missing_width
+    or has_unlisted_loss(before, after)
     or upsets_same_rules(before, after)
     or before.layout_sum != after.layout_sum
     or (before.positioning_sum != after.positioning_sum and not are_pairs_listed)
@@ -77,12 +79,23 @@ fn upsets_same_rules(before: FontFile, after: FontFile) -> Bool {
 spec fn is_only_redrawn(before: FontFile, after: FontFile) -> Bool {
   identical(before.font, after.font)
     and before.metrics == after.metrics
+    and identical(before.maps, after.maps)
     and take_the_same_room(before.glyphs, after.glyphs)
     and before.layout_sum == after.layout_sum
     and before.positioning_sum == after.positioning_sum
 }
 
-pub fn compare_files(earlier: Answers, before: FontFile, after: FontFile) -> Answers {
+pub fn compare_files(earlier: Answers, before: FontFile, new_file: FontFile) -> Answers {
+  spec after = settle_maps(before, new_file)
+
+  // Whichever map an app reads, it doesn't quietly lose a character or find it at another width.
+  claim result.topics.any(topic => topic.takes_room) or keeps_every_map(before, new_file)
+  claim every char, width in before.font.widths {
+    if is_removed(before, new_file, char) {
+      result.topics.has(:removals) and has_row(result.rows, :removal(char, width))
+    }
+  }
+
   // A width that changed, or a character that's gone, is never overlooked.
   claim every char, width in before.font.widths {
     after.font.widths.get(char) == width
@@ -134,7 +147,7 @@ pub fn compare_files(earlier: Answers, before: FontFile, after: FontFile) -> Ans
   }
 
   // Redrawing alone never ticks a topic that would call for a warning.
-  claim if is_only_redrawn(before, after) {
+  claim if is_only_redrawn(before, new_file) {
     every topic in result.topics { topic == :shapes }
   }
 
@@ -142,22 +155,23 @@ pub fn compare_files(earlier: Answers, before: FontFile, after: FontFile) -> Ans
   claim result.has_compared_pairs() == result.topics.has(:pairs)
   claim result.example_choice is none
 
+  settled = settle_maps(before, new_file)
   var answers = blank_answers(earlier, before)
   answers.compared_file = answers.opened_file
-  answers.compared_families = Families { before: before.family, after: after.family }
-  answers.rows = numbered_rows(before.font, after.font)
+  answers.compared_families = Families { before: before.family, after: settled.family }
+  answers.rows = numbered_rows(before.font, settled.font)
   answers.new_heights = answers.old_heights
-  if largest_change(before.metrics, after.metrics) is some(change) {
+  if largest_change(before.metrics, settled.metrics) is some(change) {
     answers.old_heights = typed_heights(change.before)
     answers.new_heights = typed_heights(change.after)
     answers.height_source = change.source
   }
 
-  answers.missing_width = "{after.font.missing_width}"
-  answers.added = spell_all(added(before.font, after.font), limit: 40)
-  if after.version != before.version { answers.new_version = after.version }
-  if after.family != before.family { answers.new_family = after.family }
-  answers.topics = topics(before, after)
+  answers.missing_width = "{settled.font.missing_width}"
+  answers.added = spell_all(added(before.font, settled.font), limit: 40)
+  if settled.version != before.version { answers.new_version = settled.version }
+  if settled.family != before.family { answers.new_family = settled.family }
+  answers.topics = topics(before, settled)
   answers.found_pairs = answers.topics.has(:pairs)
   if answers.topics.has(:other) { answers.other = unnamed_change }
   answers
@@ -208,6 +222,7 @@ fn topics(old_file: FontFile, new_file: FontFile) -> List<Topic> {
   // Listed pairs can't be told apart from the rest of their tables, so they stand for it all.
   is_unlisted = glyphs.is_unlisted
     or before.missing_width != after.missing_width
+    or has_unlisted_loss(old_file, new_file)
     or upsets_same_rules(old_file, new_file)
     or old_file.layout_sum != new_file.layout_sum
     or (old_file.positioning_sum != new_file.positioning_sum and not found.has(:pairs))

@@ -1,3 +1,4 @@
+import json
 import test_tabs { css, open_tab }
 import ../driving { advice, choose_fonts, notes, style_table, with_family }
 import ../family/families { liberation, redrawn }
@@ -11,9 +12,14 @@ import ./comparing { compare_files }
 test "a character that's gone from either map alone is removed" with test_tabs {
   set_time_limit(120s)
   (unicode_lacks, windows_lacks): (Char?, Char?) = each((none, some('é')), (some('é'), none))
+  var before = liberation("Regular"), after = redrawn("Regular")
+
+  // The figures depend on .notdef, which is this wide in the real font.
+  before.glyphs[0].width = 748
+  after.glyphs[0].width = 748
   tab = with_family(
-    [with_two_maps(redrawn("Regular"), unicode_lacks, windows_lacks)],
-    [with_two_maps(liberation("Regular"), none, none)],
+    [with_two_maps(after, unicode_lacks, windows_lacks)],
+    [with_two_maps(before, none, none)],
   )
 
   expect tab.is_checked("Removed characters") and not tab.is_checked("Something else")
@@ -47,6 +53,32 @@ test "maps that disagree alike, or a dropped map that another repeats, are quiet
   choose_fonts(tab, "New file", [new_design])
   expect advice(tab) == "Quiet fix"
   expect notes(tab).ends_with("What changed\n- Redrawn: some outlines")
+}
+
+test "an old file that differs in just one map is another old file" with test_tabs {
+  set_time_limit(120s)
+  slipped_design = with_two_maps(liberation("Regular"), none, 'é')
+  tab = with_family([slipped_design], [with_two_maps(liberation("Regular"), none, none)])
+  choose_fonts(tab, "Old file", [slipped_design])
+  expect advice(tab) == ""
+}
+
+test "an old file that was saved without its maps has to be opened again" with test_tabs {
+  set_time_limit(120s)
+  tab = open_tab("/")
+  choose_fonts(tab, "Old file", [liberation("Regular")])
+  saved = json.decode<FontFile>(tab.stored(:local, "old-file") else panic("nothing was saved"))
+  tab.store(:local, "old-file", json.encode(FontFile { ..saved, maps: none }))
+  tab.reload()
+  new_designs = each([redrawn("Regular")].list(), [redrawn("Regular"), liberation("Bold")].list())
+  choose_fonts(tab, "New file", new_designs)
+  expect tab.is_visible(
+    "Open the old file again first. The page now reads more of it than it saved."
+  )
+
+  choose_fonts(tab, "Old file", [liberation("Regular")])
+  choose_fonts(tab, "New file", new_designs)
+  expect advice(tab) == if new_designs.size == 1 { "Quiet fix" } else { "Update with a warning" }
 }
 
 const few_chars: List<Char> = ['é', 'Ж', '😀']

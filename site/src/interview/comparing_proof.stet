@@ -6,6 +6,7 @@ import ./answers { Answers, Row }
 import ./assessment { assess, keeps_other_pairs, keeps_other_widths }
 import ./comparing { compare_files, differ_by, has_both, is_written }
 import ./comparing_heights { HeightChange }
+import ./comparing_maps { settle_maps }
 import ./from_file { are_written }
 import ./meaning { heights_say, is_given, row_says }
 import ./spelling { read_char, read_units, spell }
@@ -40,7 +41,7 @@ proof fn gives_the_differences(
   require identical(compare_files(earlier, before, after), answers)
   claim every change: Change {
     if change is not :heights(_, _) | :unmeasured {
-      is_given(answers, change) == differ_by(before.font, after.font, change)
+      is_given(answers, change) == differ_by(before.font, settle_maps(before, after).font, change)
     }
   }
 
@@ -123,14 +124,17 @@ proof fn rebuilds_heights(answers: Answers, release: Release, change: HeightChan
 pub proof fn judges_the_new_file(
   earlier: Answers,
   before: FontFile,
-  after: FontFile,
+  new_file: FontFile,
   answers: Answers,
   release: Release,
 ) {
+  spec after = settle_maps(before, new_file)
+
   require characters_read_back()
-  require identical(compare_files(earlier, before, after), answers)
+  require identical(compare_files(earlier, before, new_file), answers)
   require assess(answers, before.font).verdict is not none
   require identical(assess(answers, before.font).release, release)
+
   claim every char, _ in before.font.widths {
     release.after.widths.get(char) == after.font.widths.get(char)
   }
@@ -149,7 +153,7 @@ pub proof fn judges_the_new_file(
     }
   }
 
-  gives_the_differences(earlier, before, after, answers)
+  gives_the_differences(earlier, before, new_file, answers)
   rebuilds_widths(answers, release, before.font, after.font)
   rebuilds_pairs(answers, release, before.font, after.font)
   prove every change: HeightChange {

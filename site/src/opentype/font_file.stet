@@ -2,7 +2,7 @@
 import crc
 import json { Json }
 import ../setting/font { Em, Font, Width }
-import ./cmap { read_cmap, variation_sequences }
+import ./cmap { CharMaps, MapKind, read_cmap, read_maps, variation_sequences }
 import ./glyphs { GlyphSet, read_glyphs }
 import ./kerning { read_kerning }
 import ./metrics { MetricSets, read_metrics }
@@ -23,6 +23,8 @@ pub data FontFile {
   font: Font,
   metrics: MetricSets = MetricSets {},
   glyphs: GlyphSet = GlyphSet {},
+  // It's none if an earlier version of the page saved the file.
+  maps: CharMaps? = none,
   outline_sum: u32,
   positioning_sum: u32 = 0,
   layout_sum: u32,
@@ -38,12 +40,29 @@ FontFile is Json {
 }
 
 // One that an earlier version of the page saved can set samples, but holds too little to compare.
-pub fn FontFile.is_comparable(self) -> Bool { not @glyphs.widths.is_empty() }
+pub fn FontFile.is_comparable(self) -> Bool { @maps is not none }
 
-// It differs if anything that was read from the file does, but for the face, which the fingerprints
-// in saved answers don't cover.
+// It differs if anything that was read from the file does, but for the face and for maps that all
+// agree, which the fingerprints in saved answers don't cover.
 pub fn FontFile.fingerprint(self) -> u32 {
-  crc.crc32(0, json.encode(FontFile { ..self, face: none }))
+  maps = if @maps?.disputed.is_empty() == true { none } else { @maps }
+  crc.crc32(0, json.encode(FontFile { ..self, face: none, maps }))
+}
+
+pub fn FontFile.has_map(self, kind: MapKind) -> Bool {
+  @maps is some(maps) and maps.last_codes.has(kind)
+}
+
+pub fn FontFile.could_hold(self, kind: MapKind, char: Char) -> Bool {
+  @maps is some(maps) and maps.could_hold(kind, char)
+}
+
+// It's none if an app that reads this map can't find the character.
+pub fn FontFile.width_in(self, kind: MapKind, char: Char) -> Width? {
+  if not @could_hold(kind, char) { return none }
+
+  glyphs = (try @maps).disputed.get(char) else return @font.widths.get(char)
+  Width(try @glyphs.widths.get(try glyphs.get(kind)))
 }
 
 // A saved file's checksums depend on the order of these, so a new tag goes at the end.
@@ -72,6 +91,7 @@ pub fn read_font_file(file: [u8]) -> FontFile fails Unreadable {
   head = find_table(file, "head")
   cmap = find_table(file, "cmap")
   glyphs = read_glyphs(file, read_cmap(cmap))
+  (maps, are_maps_read) = read_maps(cmap, glyphs.numbers)
   metrics = read_metrics(find_table(file, "hhea"), find_table(file, "OS/2"))
 
   var widths = Map<Char, Width>()
@@ -88,8 +108,11 @@ pub fn read_font_file(file: [u8]) -> FontFile fails Unreadable {
   names = find_table(file, "name")
   family = name(names, typographic_family_name_id) else name(names, family_name_id) else ""
 
-  // Vertical metrics that can't be read glyph by glyph still have to be compared.
-  unread: List<Literal> = if glyphs.heights.is_empty() { ["vmtx"] } else { [] }
+  // Vertical metrics and maps that can't be read glyph by glyph still have to be compared.
+  var unread = List<Literal>()
+  if glyphs.heights.is_empty() { unread.push("vmtx") }
+  if not are_maps_read { unread.push("cmap") }
+
   FontFile {
     family,
     version: version(uint32(head, 4)),
@@ -97,6 +120,7 @@ pub fn read_font_file(file: [u8]) -> FontFile fails Unreadable {
     font,
     metrics,
     glyphs,
+    maps,
     outline_sum: checksum(file, outline_tables),
     positioning_sum: checksum(file, positioning_tables),
     layout_sum: crc.crc32(checksum(file, layout_tables + unread), variation_sequences(cmap)),

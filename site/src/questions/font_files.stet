@@ -131,6 +131,8 @@ fn compare_two(before: FontFile, after: FontFile) {
 }
 
 fn compare_family(old_files: [FontFile], files: [Chosen]) fails Refusal {
+  if not old_files.all(file => file.is_comparable()) { return complain(open_again) }
+
   before = opened_side()
   after = new_side(files, before)
   if has_own_answers(state.shared, before) and not await may_replace() { return }
