@@ -44,6 +44,11 @@ gives both, and says that the new file needs the old name. If they're the same a
 new name, it says that the file still needs renaming. Case is ignored, and nothing is said if either
 file has no name for Windows in US English. The advice and the notes are the same either way.
 
+If the advice is an update and the family names don't differ, the page also compares the menu name,
+the two style names and the PostScript name (name IDs 1, 2, 17 and 6), in the same way. A file with
+no ID 17 goes by its ID 2 there. A caveat gives the old and the new of each that differs, and says
+that documents may lose the font unless the new file has the old one.
+
 **Character maps.** A file can have several Unicode maps, and apps don't all read the same one. A
 character is removed if all the old file's maps have it and one of the new file's doesn't, counting
 only the maps whose format could hold it. The page sets text by a file's main map (the first in
@@ -102,16 +107,18 @@ European pairs were compared, and that others may have changed too. If you untic
 notes leave that out along with them, and the advice still says it.
 
 If you open a different old file after a comparison, there's no advice until you open the new file
-again, go back to the first old file, or start over.
+again, go back to the first old file, or start over. One that differs only in those four names counts
+as the same file, and the caveats stay those of the comparison.
 
 A saved old file that isn't the one that your answers say was opened last counts as forgotten, and
 so does one that the browser had no room for. Your answers stay, and the page asks you to open it
 again. If it had no room for the answers either, a reload brings back the earlier answers, with no
 file.
 
-A comparison that an earlier version of the page saved has no caveat about names until you compare
-again, and any pairs in it are taken to be the comparison's. An old file that an earlier version of
-the page saved still sets the samples. To compare it, you're asked to open it again.
+A comparison that an earlier version of the page saved has only what that version found until you
+compare again, so it may miss a map, a name or a height. Any pairs in it are taken to be the
+comparison's. An old file that an earlier version of the page saved still sets the samples. To
+compare it, you're asked to open it again.
 
 ## A whole family
 
@@ -138,7 +145,8 @@ A missing or wrong answer in any style holds up the advice.
 are never pooled. The table has the gravest first, then most layouts that break differently, then by
 name, and an unchanged style ranks with a quiet fix. The reason names every style that decided it,
 and gives the findings of the first three that were compared. Choose a style for the rest. The
-caveats about names go by the family's advice, and cover added styles and those that ship unchanged.
+caveats about names go by the family's advice. The one about the family name covers added styles and
+those that ship unchanged, and the others name the style whose two files differ.
 
 **Notes.** The family's old version is the highest of its old files', and you can't type over those.
 A comparison fills in the new version if the highest of the new files' is above that, and the new

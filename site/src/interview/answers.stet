@@ -6,6 +6,7 @@ import ../advice/verdict { Delivery }
 import ../family/roster { Roster }
 import ../setting/stand_ins { Style }
 import ./comparing_heights { HeightSource }
+import ./comparing_names { Rename }
 
 pub table Topic | takes_room: Bool {
   shapes        | false
@@ -70,6 +71,7 @@ pub data Answers {
   prefilled: Prefilled = Prefilled {},
   // What a comparison found, which she can't type over.
   compared_families: Families = Families {},
+  renames: List<Rename> = [],
   found_pairs: Bool? = none,
   // These are only for the release notes.
   redrawn: Text = "",

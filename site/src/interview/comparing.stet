@@ -12,6 +12,7 @@ import ./comparing_heights {
   HeightChange, HeightSource, has_unmeasured_heights, is_unmeasured, largest_change,
 }
 import ./comparing_maps { has_unlisted_loss, is_removed, keeps_every_map, settle_maps }
+import ./comparing_names { renames }
 import ./from_file { are_written, blank_answers, typed_heights }
 import ./meaning { topic_of }
 import ./spelling { spell, spell_all }
@@ -159,6 +160,7 @@ pub fn compare_files(earlier: Answers, before: FontFile, new_file: FontFile) -> 
   var answers = blank_answers(earlier, before)
   answers.compared_file = answers.opened_file
   answers.compared_families = Families { before: before.family, after: settled.family }
+  answers.renames = renames(before, settled)
   answers.rows = numbered_rows(before.font, settled.font)
   answers.new_heights = answers.old_heights
   if largest_change(before.metrics, settled.metrics) is some(change) {

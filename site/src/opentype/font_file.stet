@@ -14,17 +14,20 @@ import ./tables {
 // Which of its family's styles a file is. The name is blank if it has none.
 pub data Face { name: Text, is_bold_or_italic: Bool }
 
+// Name IDs 1, 2 and 6. One that the file lacks is blank.
+pub data FontNames { menu: Text, style: Text, postscript: Text }
+
 // The checksums are of the tables that can only be compared as a whole.
 pub data FontFile {
   family: Text,
   version: Text,
-  // It's none if an earlier version of the page saved the file.
+  // These three may be none if an earlier version of the page saved the file.
   face: Face? = none,
+  names: FontNames? = none,
+  maps: CharMaps? = none,
   font: Font,
   metrics: MetricSets = MetricSets {},
   glyphs: GlyphSet = GlyphSet {},
-  // It's none if an earlier version of the page saved the file.
-  maps: CharMaps? = none,
   outline_sum: u32,
   positioning_sum: u32 = 0,
   layout_sum: u32,
@@ -40,13 +43,13 @@ FontFile is Json {
 }
 
 // One that an earlier version of the page saved can set samples, but holds too little to compare.
-pub fn FontFile.is_comparable(self) -> Bool { @maps is not none }
+pub fn FontFile.is_comparable(self) -> Bool { @names is not none and @maps is not none }
 
-// It differs if anything that was read from the file does, but for the face and for maps that all
-// agree, which the fingerprints in saved answers don't cover.
+// It differs if anything that was read from the file does, but for the face, the names and maps
+// that all agree, which the fingerprints in saved answers don't cover.
 pub fn FontFile.fingerprint(self) -> u32 {
   maps = if @maps?.disputed.is_empty() == true { none } else { @maps }
-  crc.crc32(0, json.encode(FontFile { ..self, face: none, maps }))
+  crc.crc32(0, json.encode(FontFile { ..self, face: none, names: none, maps }))
 }
 
 pub fn FontFile.has_map(self, kind: MapKind) -> Bool {
@@ -79,6 +82,7 @@ const layout_tables: [Literal] = [
 
 const family_name_id = 1
 const style_name_id = 2
+const postscript_name_id = 6
 const typographic_family_name_id = 16
 const typographic_style_name_id = 17
 
@@ -117,10 +121,15 @@ pub fn read_font_file(file: [u8]) -> FontFile fails Unreadable {
     family,
     version: version(uint32(head, 4)),
     face: read_face(names, head, find_table(file, "OS/2")),
+    names: FontNames {
+      menu: name_or_blank(names, family_name_id),
+      style: name_or_blank(names, style_name_id),
+      postscript: name_or_blank(names, postscript_name_id),
+    },
+    maps,
     font,
     metrics,
     glyphs,
-    maps,
     outline_sum: checksum(file, outline_tables),
     positioning_sum: checksum(file, positioning_tables),
     layout_sum: crc.crc32(checksum(file, layout_tables + unread), variation_sequences(cmap)),
@@ -129,14 +138,19 @@ pub fn read_font_file(file: [u8]) -> FontFile fails Unreadable {
   }
 }
 
-// Only a family needs a style's name, so a file in which that's damaged can still be used alone.
+// A file in which one of these names is damaged can still be used.
+fn name_or_blank(names: [u8], id: Int) -> Text {
+  found = name(names, id) catch _ { none }
+  (found else "").trim()
+}
+
 fn read_face(names: [u8], head: [u8], os2: [u8]) -> Face {
   found = [typographic_style_name_id, style_name_id]
-    .filter_map(id => name(names, id) catch _ { none })
+    .map(id => name_or_blank(names, id))
     .first_where(it => not it.is_blank())
 
   Face {
-    name: (found else "").trim(),
+    name: found else "",
     is_bold_or_italic: ((os2.be16(62) else 0) & selection_marks) != 0
       or ((head.be16(44) else 0) & mac_style_marks) != 0,
   }

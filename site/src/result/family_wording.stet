@@ -43,7 +43,11 @@ pub fn caveats(verdict: FamilyVerdict, roster: Roster) -> List<Text> {
   var found = List<Text>()
   if naming_caveat(verdict, roster) is some(caveat) { found.push(caveat) }
   found + by_style(verdict.styles, it => {
-    if it.compared is some(compared) { wording.own_caveats(compared.answers) } else { [] }
+    if it.compared is some(compared) {
+      wording.own_caveats(compared.answers, verdict.advice)
+    } else {
+      []
+    }
   })
 }
 

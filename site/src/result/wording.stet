@@ -2,6 +2,7 @@
 import unicode
 import ../advice/verdict { Advice, Delivery, Finding }
 import ../interview/answers { Answers, Families, Topic, partial_kerning }
+import ../interview/comparing_names { names_differ }
 import ../interview/spelling { spell_all }
 import ../setting/font { Heights }
 
@@ -48,12 +49,20 @@ pub fn explain(finding: Finding, delivery: Delivery) -> Text {
 pub fn caveats(answers: Answers, advice: Advice) -> List<Text> {
   var found = List<Text>()
   if naming_caveat(answers.compared_families, advice) is some(caveat) { found.push(caveat) }
-  found + own_caveats(answers)
+  found + own_caveats(answers, advice)
 }
 
-// Those that don't depend on the advice.
-pub fn own_caveats(answers: Answers) -> List<Text> {
+// Those that each of a family's styles has for itself. The `advice` is the family's.
+pub fn own_caveats(answers: Answers, advice: Advice) -> List<Text> {
   var found = List<Text>()
+  families = answers.compared_families
+  if advice != :new_name and not names_differ(families.before, families.after) {
+    found += answers.renames.map(it => {
+      "The {it.kind.label} was “{it.before}”, and is now “{it.after}”. "
+        + "Documents may lose the font unless the new file has the old name."
+    })
+  }
+
   for topic in Topic.all {
     if answers.has_typed(topic) and not answers.topics.has(topic) {
       changes = if topic == :other { "other changes" } else { topic.name }
@@ -76,7 +85,7 @@ fn naming_caveat(families: Families, advice: Advice) -> Text? {
   (before, after) = (unicode.trim(families.before), unicode.trim(families.after))
   if before.is_empty() or after.is_empty() { return none }
 
-  are_same = unicode.name_key(before) == unicode.name_key(after)
+  are_same = not names_differ(before, after)
   match advice {
     :quiet_fix | :warning if not are_same =>
       "The new file is named “{after}”, but the old one is “{before}”. "
