@@ -193,6 +193,49 @@ test "both sets are named if only the new file asks for typo" {
   ]
 }
 
+// The new file has a redrawn g, and "use typo metrics" the other way.
+fn with_flipped_bit(before: Design) -> BrowserTab {
+  var after = Design { ..before, prefers_typo: not before.prefers_typo }
+  after.glyph('g').move_right(6)
+  with_both_files(after.file(), before.file())
+}
+
+test "turning off the typo metrics gives Windows apps the Windows heights" {
+  set = [792, -208, 200].list()
+  tab = with_flipped_bit(Design {
+    ..serif(),
+    hhea: set,
+    typo: set,
+    windows: [2408, 1858],
+    prefers_typo: true,
+  })
+
+  expect ticks(tab) == ["Letter shapes", "Line height"]
+  expect advice(tab) == "New family name" and noted(tab).has("Line height: 1200 → 4266 units")
+  expect tab.is_visible("Lines are 255.5% taller. For an optional update, 5% calls for a new name.")
+  tab.click("Go to Line height")
+  expect tab.texts(css(".question .alert")) == [
+    "Filled in from the old file’s typo set and the new file’s Windows set, since many Windows apps "
+      + "take typo only if “use typo metrics” is on. You can type over it.",
+  ]
+}
+
+test "turning them on gives Windows apps the line gap" {
+  tab = with_flipped_bit(Design { ..serif(), typo: [1825, -443, 87] })
+  expect ticks(tab) == ["Letter shapes", "Line height"]
+  expect advice(tab) == "Update with a warning" and noted(tab).has("Line height: 2268 → 2355 units")
+  expect tab.is_visible("Lines are 3.8% taller. For an optional update, 5% calls for a new name.")
+  tab.click("Go to Customers")
+  tab.click("It arrives by itself, as a web font or a subscription does")
+  expect advice(tab) == "New family name"
+}
+
+test "it's a quiet fix if every app gets the heights that it did" {
+  (set, prefers_typo) = ([1825, -443, 0].list(), each(false, true))
+  tab = with_flipped_bit(Design { ..serif(), hhea: set, typo: set, prefers_typo })
+  expect ticks(tab) == ["Letter shapes"] and advice(tab) == "Quiet fix"
+}
+
 test "she can type over the heights that were filled in" {
   tab = compared(Design { ..serif(), windows: [2225, 443] })
   tab.click("Go to Line height")
