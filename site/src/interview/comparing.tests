@@ -99,10 +99,17 @@ fn Choices.design(self) -> Design {
 
 // A plain model of the sets that are compared, in their order. One that's missing is empty.
 fn written_sets(design: Design) -> List<List<Int>> {
-  if not design.has_os2 { return [design.hhea, design.hhea, [], []] }
+  if not design.has_os2 { return [design.hhea, design.hhea, [], [], []] }
 
   preferred = if design.prefers_typo { design.typo } else { design.hhea }
-  [preferred, design.hhea, design.typo, design.windows + [0]]
+  windows = [design.windows[0], -design.windows[1], 0].list()
+  [
+    preferred,
+    design.hhea,
+    design.typo,
+    windows,
+    if design.prefers_typo { design.typo } else { windows },
+  ]
 }
 
 fn lengths(written: [Int]) -> List<Int> {
@@ -160,6 +167,13 @@ test "a share counts and not a number of units, and a tie goes to the earliest s
   }
 
   expect_heights_as_modeled(before.design(), after.design())
+}
+
+test "the heights that Windows apps take come last in a tie" {
+  before = Choices { hhea: u8(each(0, 1)), typo: u8(each(0, 2, 3)), windows: 0, flags: 0 }
+  after = Choices { ..before, hhea: u8(each(0, 1, 3)), windows: u8(each(0, 2, 3)), flags: 1 }
+  expect_heights_as_modeled(before.design(), after.design())
+  expect_heights_as_modeled(after.design(), before.design())
 }
 
 // A place counts back from the last glyph, so that small numbers reach the ligatures.

@@ -119,6 +119,23 @@ pub fn has_unmeasured_heights(before: MetricSets, after: MetricSets) -> Bool {
   })
 }
 
+// The ways in which apps choose a font's heights.
+pub type App = always(MetricSet) | as_asked | windows_unless_typo
+
+spec fn App.takes(self, sets: MetricSets) -> Heights? {
+  sets.measure(match self {
+    :always(set) => set
+    :as_asked => sets.preferred
+    :windows_unless_typo => if sets.preferred == :typo { :typo } else { :windows }
+  })
+}
+
+// The harm to rule out: some app sets its lines at other heights, and nothing is found.
+pub proof fn no_app_is_overlooked(before: MetricSets, after: MetricSets, app: App) {
+  require largest_change(before, after) is none and not has_unmeasured_heights(before, after)
+  claim app.takes(before) == app.takes(after)
+}
+
 fn measure_change(before: MetricSets, after: MetricSets, source: HeightSource) -> HeightChange? {
   (was, now) = (try before.measure(source.before), try after.measure(source.after))
   if was == now { none } else { HeightChange { source, before: was, after: now } }
