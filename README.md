@@ -65,6 +65,7 @@ character that a map loses, or gives a glyph of another width, is "Something els
 
 **Line height.** The page compares the heights that each font asks for (typo if it says so, and
 otherwise hhea), then hhea with hhea, typo with typo, and Windows with Windows, whose line gap is 0.
+Last come the heights that many Windows apps take (typo if the font says so, and otherwise Windows).
 Of those that differ, it fills in the one whose total changes by the largest share of its old total,
 or the earliest in a tie. The Line height step names that set, and you can type over it. A set
 that's missing or totals 0 in either file isn't measured, and a difference in it is "Something

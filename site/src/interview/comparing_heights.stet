@@ -14,6 +14,7 @@ fn sources(before: MetricSets, after: MetricSets) -> List<HeightSource> {
     HeightSource { before: :hhea, after: :hhea },
     HeightSource { before: :typo, after: :typo },
     HeightSource { before: :windows, after: :windows },
+    HeightSource { before: before.in_windows_apps(), after: after.in_windows_apps() },
   ]
 }
 
@@ -24,6 +25,8 @@ spec fn rank(source: HeightSource, before: MetricSets, after: MetricSets) -> Int
     (:hhea, :hhea) => 1
     (:typo, :typo) => 2
     (:windows, :windows) => 3
+    (:typo, :windows) if before.preferred == :typo and after.preferred != :typo => 4
+    (:windows, :typo) if before.preferred != :typo and after.preferred == :typo => 4
     else => none
   }
 }
@@ -55,7 +58,7 @@ spec fn HeightChange.beats(
   before: MetricSets,
   after: MetricSets,
 ) -> Bool {
-  is_later = (rank(@source, before, after) else 4) > (rank(other.source, before, after) else 4)
+  is_later = (rank(@source, before, after) else 5) > (rank(other.source, before, after) else 5)
   not other.exceeds(self) and (if is_later { @exceeds(other) })
 }
 
@@ -76,11 +79,11 @@ pub fn largest_change(before: MetricSets, after: MetricSets) -> HeightChange? {
   var largest: HeightChange? = none
   for at, source in sources(before, after) {
     invariant if largest is some(it) {
-      it.is_between(before, after) and (rank(it.source, before, after) else 4) < at
+      it.is_between(before, after) and (rank(it.source, before, after) else 5) < at
     }
 
     invariant every other: HeightChange {
-      if other.is_between(before, after) and (rank(other.source, before, after) else 4) < at {
+      if other.is_between(before, after) and (rank(other.source, before, after) else 5) < at {
         largest is some(it) and it.beats(other, before, after)
       }
     }
@@ -105,7 +108,7 @@ pub fn largest_change(before: MetricSets, after: MetricSets) -> HeightChange? {
 pub spec fn is_unmeasured(source: HeightSource, before: MetricSets, after: MetricSets) -> Bool {
   (was, now) = (before.measure(source.before), after.measure(source.after))
   rank(source, before, after) is not none
-    and before.get(source.before) != after.get(source.after)
+    and before.signed(source.before) != after.signed(source.after)
     and (was is none or now is none or was == now)
 }
 
@@ -114,7 +117,7 @@ pub fn has_unmeasured_heights(before: MetricSets, after: MetricSets) -> Bool {
   claim result == (any source: HeightSource { is_unmeasured(source, before, after) })
 
   sources(before, after).any(source => {
-    before.get(source.before) != after.get(source.after)
+    before.signed(source.before) != after.signed(source.after)
       and measure_change(before, after, source) is none
   })
 }
@@ -122,18 +125,24 @@ pub fn has_unmeasured_heights(before: MetricSets, after: MetricSets) -> Bool {
 // The ways in which apps choose a font's heights.
 pub type App = always(MetricSet) | as_asked | windows_unless_typo
 
-spec fn App.takes(self, sets: MetricSets) -> Heights? {
-  sets.measure(match self {
+spec fn App.choose(self, sets: MetricSets) -> MetricSet {
+  match self {
     :always(set) => set
     :as_asked => sets.preferred
     :windows_unless_typo => if sets.preferred == :typo { :typo } else { :windows }
-  })
+  }
 }
 
 // The harm to rule out: some app sets its lines at other heights, and nothing is found.
 pub proof fn no_app_is_overlooked(before: MetricSets, after: MetricSets, app: App) {
   require largest_change(before, after) is none and not has_unmeasured_heights(before, after)
-  claim app.takes(before) == app.takes(after)
+  claim before.measure(app.choose(before)) == after.measure(app.choose(after))
+
+  source = HeightSource { before: app.choose(before), after: app.choose(after) }
+  prove rank(source, before, after) is not none and not is_unmeasured(source, before, after)
+  if before.measure(source.before) is some(was) and after.measure(source.after) is some(now) {
+    prove not HeightChange { source, before: was, after: now }.is_between(before, after)
+  }
 }
 
 fn measure_change(before: MetricSets, after: MetricSets, source: HeightSource) -> HeightChange? {

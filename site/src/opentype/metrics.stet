@@ -36,6 +36,17 @@ pub fn MetricSets.get(self, set: MetricSet) -> Metrics? {
   }
 }
 
+// The set that many Windows apps use.
+pub fn MetricSets.in_windows_apps(self) -> MetricSet {
+  if @preferred == :typo { :typo } else { :windows }
+}
+
+// A set's three numbers, to compare with another's. Only Windows writes a depth as positive.
+pub fn MetricSets.signed(self, set: MetricSet) -> (Int, Int, Int)? {
+  Metrics { ascender, descender, line_gap } = try @get(set)
+  (ascender, if set == :windows { -descender } else { descender }, line_gap)
+}
+
 // A set that's missing or totals 0 can't be measured.
 pub fn MetricSets.measure(self, set: MetricSet) -> Heights? {
   claim (result is not none)

@@ -57,8 +57,14 @@ pub view HeightsStep() {
 
 fn describe(source: HeightSource) -> Text {
   if source.before == source.after { return "the {source.before.label} set, which changed most" }
-  "the old file’s {source.before.label} set and the new file’s {source.after.label} set, "
-    + "since each asks for a different one"
+
+  reason = if source.before == :windows or source.after == :windows {
+    "many Windows apps take typo only if “use typo metrics” is on"
+  } else {
+    "each asks for a different one"
+  }
+
+  "the old file’s {source.before.label} set and the new file’s {source.after.label} set, since {reason}"
 }
 
 view HeightFields(version: Str, typed: TypedHeights, on.change: TypedHeights) {
