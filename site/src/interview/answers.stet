@@ -45,6 +45,20 @@ pub fn Row.is_blank(self) -> Bool { self == Row { id: @id, topic: @topic } }
 
 pub data TypedHeights { ascender: Text = "", descender: Text = "", line_gap: Text = "0" }
 
+pub table Height | label: Str {
+  ascender       | "ascender"
+  descender      | "descender"
+  line_gap       | "line gap"
+}
+
+pub fn TypedHeights.field(self, height: Height) -> edit Text {
+  match height {
+    :ascender => @ascender
+    :descender => @descender
+    :line_gap => @line_gap
+  }
+}
+
 // What the old file filled in, or else blanks. An answer that differs from this is her own.
 pub data Prefilled { old_heights: TypedHeights = TypedHeights {}, missing_width: Text = "" }
 

@@ -3,9 +3,19 @@ import ../advice/release { Change }
 import ../opentype/font_file { FontFile }
 import ../opentype/kerning { is_kerning_read }
 import ../setting/font { Font, Heights }
-import ./answers { Answers, Cell, Prefilled, Row, TypedHeights }
+import ./answers { Answers, Cell, Height, Prefilled, Row, TypedHeights }
 import ./fields { Mistake }
 import ./spelling { read_char, spell }
+
+// She typed it, or a comparison filled it in.
+spec fn owns_height(answers: Answers, height: Height) -> Bool {
+  answers.compared_file is not none
+    or answers.old_heights.field(height) != answers.prefilled.old_heights.field(height)
+}
+
+spec fn owns_missing_width(answers: Answers) -> Bool {
+  answers.compared_file is not none or answers.missing_width != answers.prefilled.missing_width
+}
 
 pub fn describe_font(edit answers: Answers, file: FontFile) {
   // It names the font, and touches nothing else but the two answers that it can fill in.
@@ -20,11 +30,18 @@ pub fn describe_font(edit answers: Answers, file: FontFile) {
     prefilled: answers.prefilled,
   })
 
-  // It never fills in one that she has typed.
+  // It never fills in one of her own. Nor can the next file, since that's still her own afterward.
   spec was = old answers
-  claim was.old_heights == was.prefilled.old_heights or answers.old_heights == was.old_heights
-  claim was.missing_width == was.prefilled.missing_width
-    or answers.missing_width == was.missing_width
+  claim every height: Height {
+    if owns_height(was, height) {
+      answers.old_heights.field(height) == was.old_heights.field(height)
+        and owns_height(answers, height)
+    }
+  }
+
+  claim if owns_missing_width(was) {
+    answers.missing_width == was.missing_width and owns_missing_width(answers)
+  }
 
   answers.opened_file = file.fingerprint()
   answers.family = file.family
