@@ -107,6 +107,11 @@ substitutions, and Apple's and Graphite's tables are compared as OpenType's are.
 European pairs were compared, and that others may have changed too. If you untick the pairs, the
 notes leave that out along with them, and the advice still says it.
 
+Opening an old file sets the family, version and em. It also fills in each old line height and the
+width of .notdef, unless you typed that one or a comparison filled it in. If you begin on the old
+heights before you open any file, all three count as yours. In answers that an earlier version of the
+page saved, one that you typed counts as the file's if it's the same.
+
 If you open a different old file after a comparison, there's no advice until you open the new file
 again, go back to the first old file, or start over. One that differs only in those four names counts
 as the same file, and the caveats stay those of the comparison.
@@ -209,10 +214,10 @@ Making one space of a run of spaces and newlines is only tested.
   removed character's pairs, which go with it.
 - Nothing that you type can change an old width or pair that was read from the file.
 
-Opening an old file sets the family, version and em, and should leave your other answers alone.
-That's proved for all but the old line heights and the width of .notdef. Those are replaced if they
-match what the previous old file would have filled in, even if you typed them or a comparison did.
-**So check them if you open the wrong old file and go back** (bug 1 in REVIEWS.md).
+**Opening another old file changes none of your measurements.** It's proved that a height or a width
+of .notdef is yours once you type it or compare two files, and that no number of old files can then
+replace it. Opening one touches no other answer but the family, version and em. That the fields
+record your typing, and that a family's styles keep their answers, is only tested.
 
 Only tested: reading one typed character or number, the stand-in widths, that a correct form is
 accepted, and that a comparison asks before it replaces your answers.

@@ -59,7 +59,8 @@ pub fn TypedHeights.field(self, height: Height) -> edit Text {
   }
 }
 
-// What the old file filled in, or else blanks. An answer that differs from this is her own.
+// What an old file filled in, or else blanks. An answer that differs from this is her own, so one
+// goes blank again if she types the same.
 pub data Prefilled { old_heights: TypedHeights = TypedHeights {}, missing_width: Text = "" }
 
 // The family names in the two files. One is blank if its file has none.

@@ -154,7 +154,7 @@ pub fn compare_files(earlier: Answers, before: FontFile, new_file: FontFile) -> 
 
   claim result.compared_families == Families { before: before.family, after: after.family }
   claim result.has_compared_pairs() == result.topics.has(:pairs)
-  claim result.example_choice is none
+  claim result.example_choice is none and result.compared_file is not none
 
   settled = settle_maps(before, new_file)
   var answers = blank_answers(earlier, before)

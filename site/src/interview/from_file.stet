@@ -43,19 +43,72 @@ pub fn describe_font(edit answers: Answers, file: FontFile) {
     answers.missing_width == was.missing_width and owns_missing_width(answers)
   }
 
+  // It does fill in the others, unless she began on the heights before she opened a file.
+  claim every height: Height {
+    if not owns_height(was, height) and not has_typed_heights_first(was) {
+      answers.old_heights.field(height) == typed_heights(file.font.heights).field(height)
+    }
+  }
+
+  claim owns_missing_width(was) or answers.missing_width == "{file.font.missing_width}"
+
   answers.opened_file = file.fingerprint()
   answers.family = file.family
   answers.version = file.version
   answers.em = "{file.font.em}"
+  if answers.compared_file is not none { return }
 
-  fresh = Prefilled {
-    old_heights: typed_heights(file.font.heights),
-    missing_width: "{file.font.missing_width}",
+  refill(
+    edit answers.missing_width,
+    edit answers.prefilled.missing_width,
+    "{file.font.missing_width}",
+  )
+  if has_typed_heights_first(answers) { return }
+
+  fresh = typed_heights(file.font.heights)
+  edit typed = answers.old_heights
+  edit prefilled = answers.prefilled.old_heights
+  refill(edit typed.ascender, edit prefilled.ascender, fresh.ascender)
+  refill(edit typed.descender, edit prefilled.descender, fresh.descender)
+  refill(edit typed.line_gap, edit prefilled.line_gap, fresh.line_gap)
+}
+
+// No file has filled any in, so the three are hers as a set.
+fn has_typed_heights_first(answers: Answers) -> Bool {
+  answers.prefilled.old_heights == TypedHeights {} and answers.old_heights != TypedHeights {}
+}
+
+// If the answer is hers, both are left, so that it can't come to match what some file has.
+fn refill(edit answer: Text, edit prefilled: Text, fresh: Str) {
+  if answer != prefilled { return }
+
+  answer = fresh
+  prefilled = fresh
+}
+
+pub fn type_old_height(edit answers: Answers, height: Height, text: Str) {
+  claim answers.old_heights.field(height) == text and (text == "" or owns_height(answers, height))
+  claim every other: Height {
+    other == height or owns_height(answers, other) == owns_height(old answers, other)
   }
 
-  earlier = replace(edit answers.prefilled, fresh)
-  if answers.old_heights == earlier.old_heights { answers.old_heights = fresh.old_heights }
-  if answers.missing_width == earlier.missing_width { answers.missing_width = fresh.missing_width }
+  type_over(
+    edit answers.old_heights.field(height),
+    edit answers.prefilled.old_heights.field(height),
+    text,
+  )
+}
+
+pub fn type_missing_width(edit answers: Answers, text: Str) {
+  claim answers.missing_width == text and (text == "" or owns_missing_width(answers))
+
+  type_over(edit answers.missing_width, edit answers.prefilled.missing_width, text)
+}
+
+// What she types is hers, even if the file had filled in the same.
+fn type_over(edit answer: Text, edit prefilled: Text, text: Str) {
+  answer = text
+  if prefilled == text { prefilled = "" }
 }
 
 // The answers and the file are saved apart, so the file may be left from before. Answers that an

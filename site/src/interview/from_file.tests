@@ -1,6 +1,6 @@
 // What opening another old file does to her answers.
 import test_tabs { BrowserTab, open_tab }
-import ../driving { advice, choose_fonts, notes, with_family }
+import ../driving { advice, begin, choose_fonts, notes, with_family }
 import ../family/families { liberation }
 import ../opentype/designs { Design, Drawing }
 
@@ -55,4 +55,58 @@ test "so does the new width of .notdef, whether it was compared or typed" {
   expect advice(tab) == "Update with a warning" and notes(tab).contains("are 752 units longer")
   expect notes(tab).ends_with("1.070\n    † †\n\nLiberation Serif 1.100\n    †\n    †")
   expect_to_outlast_a_slip(tab, [with_notdef(1400)], [before])
+}
+
+const fillable = [
+  ("Line height", "Old ascender"), ("Line height", "Old descender"),
+  ("Line height", "Old line gap"), ("Removed", "Width of .notdef"),
+]
+
+// Each has a file that measures so.
+const measurements: List<List<Text>> = [
+  ["1825", "-443", "87", "748"],
+  ["1900", "-500", "0", "1400"],
+  ["800", "-200", "90", "700"],
+]
+
+fn open_measured(tab: BrowserTab, number: Int) {
+  units = measurements[number].map(it => it.to_int() else panic("not a number"))
+  glyphs: List<Drawing> = [Drawing { char: none, width: units[3] }]
+  tab.add_file("old.ttf", "font/ttf", Design { glyphs, hhea: units[..3] }.file())
+  tab.click("Go to Changes")
+  tab.type("Old file", "old.ttf")
+}
+
+fn shown(tab: BrowserTab) -> List<Text> {
+  fillable.map(((step, field)) => {
+    tab.click("Go to {step}")
+    tab.value(field)
+  })
+}
+
+test "what she types stays, even if a file has the same, and the rest follows the file" {
+  set_time_limit(120s)
+  tab = begin(["Line height", "Removed characters"], "Changes")
+  open_measured(tab, 0)
+  at = each(0..4)
+  typed = measurements[each(0, 1)][at]
+  tab.click("Go to {fillable[at].0}")
+  tab.type(fillable[at].1, typed)
+  for number in [1, 2, 0] {
+    open_measured(tab, number)
+    var expected = copy measurements[number]
+    expected[at] = typed
+    expect shown(tab) == expected
+  }
+}
+
+test "heights that she typed before opening any file stay as a set" {
+  set_time_limit(120s)
+  tab = begin(["Line height", "Removed characters"], "Line height")
+  tab.type("Old ascender", "1900")
+  tab.type("Old descender", "-500")
+  for number in [1, 2, 0] {
+    open_measured(tab, number)
+    expect shown(tab) == ["1900", "-500", "0", measurements[number][3]]
+  }
 }

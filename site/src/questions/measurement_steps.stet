@@ -1,7 +1,8 @@
 // The steps that ask for old and new measurements.
-import ../interview/answers { TypedHeights }
+import ../interview/answers { Height, TypedHeights }
 import ../interview/comparing_heights { HeightSource }
 import ../interview/fields { read_heights }
+import ../interview/from_file { type_missing_width, type_old_height }
 import ../state
 import ./rows { Rows }
 
@@ -27,7 +28,7 @@ pub view RemovalsStep() {
     <input
       inputmode="numeric"
       value={state.answers.missing_width}
-      on.input={state.update(it => it.missing_width = copy value)}
+      on.input={state.update(it => type_missing_width(edit it, value))}
     />
   </label>
   <p class="hint">
@@ -46,12 +47,12 @@ pub view HeightsStep() {
   <HeightFields
     version="Old"
     typed={state.answers.old_heights}
-    on.change={state.update(it => it.old_heights = copy value)}
+    on.change={state.update(it => type_old_height(edit it, value.0, value.1))}
   />
   <HeightFields
     version="New"
     typed={state.answers.new_heights}
-    on.change={state.update(it => it.new_heights = copy value)}
+    on.change={state.update(it => it.new_heights.field(value.0) = copy value.1)}
   />
 }
 
@@ -67,29 +68,14 @@ fn describe(source: HeightSource) -> Text {
   "the old file’s {source.before.label} set and the new file’s {source.after.label} set, since {reason}"
 }
 
-view HeightFields(version: Str, typed: TypedHeights, on.change: TypedHeights) {
+view HeightFields(version: Str, typed: TypedHeights, on.change: (Height, Text)) {
   <div class="fields">
-    <label>
-      "{version} ascender"
-      <input
-        value={typed.ascender}
-        on.input={on.change(TypedHeights { ..typed, ascender: value })}
-      />
-    </label>
-    <label>
-      "{version} descender"
-      <input
-        value={typed.descender}
-        on.input={on.change(TypedHeights { ..typed, descender: value })}
-      />
-    </label>
-    <label>
-      "{version} line gap"
-      <input
-        value={typed.line_gap}
-        on.input={on.change(TypedHeights { ..typed, line_gap: value })}
-      />
-    </label>
+    for height in Height.all {
+      <label>
+        "{version} {height.label}"
+        <input value={typed.field(height)} on.input={on.change((height, value))}/>
+      </label>
+    }
   </div>
   <p class="hint">"{version} line height: {total(typed)}"</p>
 }
