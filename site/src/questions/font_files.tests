@@ -1,5 +1,5 @@
 import test_tabs { BrowserTab, css, open_tab }
-import ../driving { begin, type_pair, type_width }
+import ../driving { begin, notes, type_pair, type_width }
 import ../opentype/designs { Design, Drawing, serif }
 import ../opentype/made_fonts { file_of, glyph, quay, quay_with, words }
 import ../opentype/made_rules { adjustment_table, class_table, kern_table, ligature_table }
@@ -590,6 +590,34 @@ test "a wider Arabic letter gets an example in which it stands alone" {
   tab = with_arabic_file("Letter widths", "Widths")
   type_width(tab, 1, "ب", "1928", "2028")
   expect draft(tab).contains("These words are 200 units longer") and draft(tab).contains("ب ب")
+}
+
+// Its alef and bet are as wide as DejaVu Sans's.
+fn with_hebrew(topic: Str, step: Str, has_file: Bool) -> BrowserTab {
+  var design = serif()
+  design.glyphs += [
+    Drawing { char: '\u{5d0}', width: 1369 },
+    Drawing { char: '\u{5d1}', width: 1184 },
+  ]
+  tab = begin([topic], "Changes")
+  if has_file { choose(tab, "Old file", design.file()) }
+  tab.click("Go to {step}")
+  tab
+}
+
+test "a Hebrew pair is listed, but gets no example that would be set the other way round" {
+  tab = with_hebrew("Pair spacing", "Pairs", each(true, false))
+  type_pair(tab, "U+05D0", "U+05D1", "0", "−80")
+  expect advice(tab) == "Update with a warning"
+  expect noted(tab) == ["Spacing of \u{5d0} \u{5d1}: 0 → −80 units"]
+  expect not draft(tab).contains("Example")
+}
+
+test "a wider Hebrew letter gets an example" {
+  tab = with_hebrew("Letter widths", "Widths", each(true, false))
+  type_width(tab, 1, "U+05D0", "1369", "1469")
+  expect draft(tab).contains("These words are 200 units longer")
+  expect notes(tab).contains("\n    \u{5d0} \u{5d0}\n")
 }
 
 fn serif_named(family: Str, e_width: Int) -> Design {
