@@ -50,10 +50,25 @@ spec fn stand_apart(chars: [Char]) -> Bool {
   every at in 1..chars.size { not (is_joining(chars[at - 1]) and is_joining(chars[at])) }
 }
 
+// The blocks that Unicode keeps for scripts that run from right to left.
+fn is_right_to_left(char: Char) -> Bool {
+  char is '\u{590}'..='\u{8ff}' | '\u{fb1d}'..='\u{fdff}' | '\u{fe70}'..='\u{feff}'
+    or char is '\u{10800}'..='\u{10fff}' | '\u{1e800}'..='\u{1efff}'
+}
+
+// The page sets text from left to right. If an app would turn it round, it either counts no pair,
+// or is just one letter and spaces, and so has the same pairs both ways.
+spec fn holds_both_ways(release: Release, chars: [Char]) -> Bool {
+  (every char in chars { not is_right_to_left(char) })
+    or (every at in 1..chars.size { is_unkerned(release, chars[at - 1], chars[at]) })
+    or (unicode.is_letter(chars[0]) and (every char in chars { char == chars[0] or char == ' ' }))
+}
+
 pub spec fn Example.is_true_of(self, release: Release) -> Bool {
   room = frame_measure(release, @text, @frame)
   @before == set_lines(release.before, @text, room)
     and @after == set_lines(release.after, @text, room)
+    and holds_both_ways(release, @text.chars)
 }
 
 pub fn Example.has_removed_char(self, release: Release) -> Bool {

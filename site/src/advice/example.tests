@@ -1,5 +1,5 @@
 import ../setting/fixtures { small_font }
-import ../setting/font { Heights, Pair }
+import ../setting/font { Heights, Pair, Width }
 import ../setting/stand_ins { stand_in }
 import ./samples { samples }
 import ./survey { Sample, column_count }
@@ -223,4 +223,68 @@ test "a character that joins is only ever shown alone" {
 test "a pair still gets an example if one of its characters doesn't join" {
   (left, right): (Char, Char) = each(('ب', '،'), ('a', 'ب'), ('١', '٢'), ('א', 'ב'))
   expect example([:spacing(Pair { left, right }, 0, 5)], "") is not none
+}
+
+const mixed_chars: List<Char> = ['\u{5d0}', '\u{5d1}', 'a', '.', ' ', '\u{a0}']
+
+// As an app sets it, with Left and Right as they're seen. It doesn't kern where the direction
+// turns.
+fn width_as_seen(font: Font, chars: [Char]) -> Int {
+  is_hebrew = chars.map(char => unicode.script(char) == :hebrew)
+  is_mixed = is_hebrew.has(true) and chars.has('a')
+  seen: List<Char> = if is_hebrew.has(true) and not is_mixed { chars.reversed() } else { chars }
+  var width = seen.sum(char => Int(font.advance(char)))
+  for at in 1..seen.size {
+    if not is_mixed or is_hebrew[at - 1] == is_hebrew[at] {
+      width += font.kern(seen[at - 1], seen[at])
+    }
+  }
+
+  width
+}
+
+test "an example grows by what it says, whichever way it runs, and a wider letter gets one" (
+  pairs: List<(u8, u8, i8)>,
+  wider: u8?,
+) {
+  var changes = List<Change>()
+  for (left, right, units) in pairs[..min(3, pairs.size)] {
+    changes.push(
+      :spacing(Pair { left: mixed_chars[left % 6], right: mixed_chars[right % 6] }, 0, units)
+    )
+  }
+
+  if wider is some(letter) { changes.push(:width(mixed_chars[letter % 2], 1369, 1969)) }
+  font = Font {
+    ..small_font(),
+    widths: Map.of(mixed_chars, char => (char, Width(1369))),
+    kerning: Map(),
+  }
+
+  release = Release(font, changes)
+  found = find_example(release, Survey(release, []), _ => false)
+  expect wider is none or found is not none
+  if found is some(it) {
+    expect growth(release, it.text)
+      == width_as_seen(release.after, it.text.chars) - width_as_seen(release.before, it.text.chars)
+  }
+}
+
+const right_to_left_scripts =
+  "Adlm Arab Armi Avst Chrs Cprt Elym Gara Hatr Hebr Hung Khar Lydi Mand "
+    + "Mani Mend Merc Mero Narb Nbat Nkoo Orkh Ougr Palm Phli Phlp Phnx Prti Rohg Samr Sarb Sidt Sogd "
+    + "Sogo Syrc Thaa Yezi"
+
+// The claim shares `is_right_to_left` with the code, so the scripts are tried here by their names.
+test "no character of a right-to-left script gets an example of a pair" {
+  set_time_limit(120s)
+  for script in right_to_left_scripts.words() {
+    bounds = unicode.property_ranges(script) else panic("no such script")
+    for range in bounds.chunks(2) {
+      for code in range[0]..=range[1] {
+        left = Char.of(u32(code)) else panic("not a character")
+        expect example([:spacing(Pair { left, right: '.' }, 0, 5)], "") is none
+      }
+    }
+  }
 }
