@@ -267,13 +267,14 @@ characters are quiet just if they move none of those, that the new .notdef's wid
 caveats about names and pairs, and that the form accepts what was filled in.
 
 **Every example really breaks differently.** The page sets each candidate in both versions, and
-drops it unless the lines differ. **The example for a pair in a right-to-left script, such as
-Hebrew, can still be false** (bug 2 in REVIEWS.md). It's proved that:
+drops it unless the lines differ. It's proved that:
 
 - No example gets past that check, and the notes print its very lines, each under its own version.
 - Without the old file, an example is never one in a column.
 - No example has a character whose width apps ignore, such as an accent alone or a soft hyphen.
 - No example has two letters of a joining script, such as Arabic, side by side.
+- No example rests on a pair in a right-to-left script, such as Hebrew, unless it's just one letter
+  and spaces, and so has the same pairs both ways.
 - An example with a removed character either counts no pair and says to turn kerning off, or has
   only pairs that were listed or read.
 - An example of a page break has the two different numbers of lines that its frame really holds.
@@ -282,10 +283,11 @@ For one font, it's also proved that the notes have an example of a page break wh
 height differs, and one of line breaks whenever a run of a listed character or pair, as in "eeee" or
 "ToTo", takes other room than it did. For a letter that joins, the run is two of it with a space
 between. There may be no example if the rules above forbid it, if changes cancel out, or for a
-special space such as the thin space.
+special space such as the thin space. So a pair in a right-to-left script is listed and advised on,
+but seldom gets an example, while a changed width of one of its letters does.
 
 Only tested: that a family's notes have an example when they should, that a changed space, no-break
-space or dash gets one, which characters are ignored or join, that a two-word example holds whatever
+space or dash gets one, which characters are ignored, join or run from right to left, that a two-word example holds whatever
 the other widths are, that your own text is never quoted, the versions' names, the rest of the
 notes' wording, and the example on the first screen. The proof sheet can also show a column that
 survives, and says that it does.
@@ -341,7 +343,7 @@ HarfBuzz's in the same way on 13 fonts.
   samples are an estimate. The notes then use two words in a frame that just holds them, which break
   differently whatever the other widths are. With the file, they quote lines in a real column.
 - Text runs from left to right and its letters don't join, so your own text in a script such as
-  Hebrew or Arabic is an estimate.
+  Hebrew or Arabic is an estimate. A pair's Left and Right are as you see them, in any script.
 - A removed character is set as .notdef, though some apps borrow it from another font, so an example
   that has one says so. In the samples, it has had no kerning that wasn't listed or read. An example
   with such a character, or one whose kerning isn't read, says to turn kerning off, unless it counts

@@ -75,8 +75,10 @@ pub fn Example.has_removed_char(self, release: Release) -> Bool {
   @text.chars.any(char => release.before.has(char) and not release.after.has(char))
 }
 
-pub fn Example.is_kerned(self, release: Release) -> Bool {
-  pairs_in(@text).any(pair => {
+pub fn Example.is_kerned(self, release: Release) -> Bool { counts_a_pair(release, @text) }
+
+fn counts_a_pair(release: Release, text: Paragraph) -> Bool {
+  pairs_in(text).any(pair => {
     release.before.kern(pair.left, pair.right) != 0
       or release.after.kern(pair.left, pair.right) != 0
   })
@@ -126,6 +128,7 @@ pub spec fn shows_in_a_run(change: Change, release: Release) -> Bool {
   (before, after) = (release.before, release.after)
   match change {
     :width(char, _, _) | :removal(char, _) => is_plain(char)
+      and (unicode.is_letter(char) or holds_both_ways(release, [char, char, ' ', char]))
       and if is_joining(char) {
         width_of_two(before, char) != width_of_two(after, char)
       } else {
@@ -134,6 +137,7 @@ pub spec fn shows_in_a_run(change: Change, release: Release) -> Bool {
     :spacing(Pair { left, right }, _, _) => is_plain(left)
       and is_plain(right)
       and not (is_joining(left) and is_joining(right))
+      and not (is_right_to_left(left) or is_right_to_left(right))
       and step(before, left, right) + step(before, right, left)
         != step(after, left, right) + step(after, right, left)
     :heights(_, _) | :unmeasured => false
@@ -269,6 +273,7 @@ spec fn must_break(release: Release, text: Paragraph) -> Bool {
   is_two_words(text)
     and (every char in text.chars { is_set_at_its_width(char) })
     and stand_apart(text.chars)
+    and holds_both_ways(release, text.chars)
     and whole_width(release.before, text) != whole_width(release.after, text)
 }
 
@@ -284,12 +289,22 @@ fn check(release: Release, text: Paragraph, frame: Frame) -> Example? {
 
   if not text.chars.all(is_set_at_its_width) { return none }
   if pairs_in(text).any(pair => is_joining(pair.left) and is_joining(pair.right)) { return none }
+  if rests_on_a_turned_pair(release, text) { return none }
 
   room = frame_measure(release, text, frame)
   before = set_lines(release.before, text, room)
   after = set_lines(release.after, text, room)
 
   if before == after { none } else { Example { text, frame, before, after } }
+}
+
+fn rests_on_a_turned_pair(release: Release, text: Paragraph) -> Bool {
+  claim result == not holds_both_ways(release, text.chars)
+
+  chars = text.chars
+  chars.any(is_right_to_left)
+    and counts_a_pair(release, text)
+    and not (unicode.is_letter(chars[0]) and chars.all(char => char == chars[0] or char == ' '))
 }
 
 fn pairs_in(text: Paragraph) -> List<Pair> {

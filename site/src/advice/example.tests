@@ -221,8 +221,16 @@ test "a character that joins is only ever shown alone" {
 }
 
 test "a pair still gets an example if one of its characters doesn't join" {
-  (left, right): (Char, Char) = each(('ب', '،'), ('a', 'ب'), ('١', '٢'), ('א', 'ב'))
+  // These are Mongolian, which joins and doesn't run from right to left.
+  (left, right): (Char, Char) =
+    each(('\u{1820}', '\u{1802}'), ('a', '\u{1820}'), ('\u{1811}', '\u{1812}'))
   expect example([:spacing(Pair { left, right }, 0, 5)], "") is not none
+}
+
+test "a right-to-left pair gets none, unless its example reads the same both ways" {
+  (left, right): (Char, Char) = each(('ب', '،'), ('a', 'ب'), ('١', '٢'), ('א', 'ב'), ('١', ' '))
+  expect example([:spacing(Pair { left, right }, 0, 5)], "") is none
+  expect shown(example([:spacing(Pair { left: 'א', right: ' ' }, 0, 5)], "")) == "א א → א/א"
 }
 
 const mixed_chars: List<Char> = ['\u{5d0}', '\u{5d1}', 'a', '.', ' ', '\u{a0}']
