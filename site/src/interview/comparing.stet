@@ -11,7 +11,7 @@ import ./comparing_glyphs {
 import ./comparing_heights {
   HeightChange, HeightSource, has_unmeasured_heights, is_unmeasured, largest_change,
 }
-import ./comparing_maps { has_unlisted_loss, is_removed, keeps_every_map, settle_maps }
+import ./comparing_maps { has_unlisted_loss, settle_maps }
 import ./comparing_names { renames }
 import ./from_file { are_written, blank_answers, typed_heights }
 import ./meaning { topic_of }
@@ -49,7 +49,7 @@ pub spec fn is_written(change: Change, row: Row) -> Bool {
   }
 }
 
-spec fn has_row(rows: [Row], change: Change) -> Bool {
+pub spec fn has_row(rows: [Row], change: Change) -> Bool {
   any row in rows { is_written(change, row) }
 }
 
@@ -88,14 +88,6 @@ spec fn is_only_redrawn(before: FontFile, after: FontFile) -> Bool {
 
 pub fn compare_files(earlier: Answers, before: FontFile, new_file: FontFile) -> Answers {
   spec after = settle_maps(before, new_file)
-
-  // Whichever map an app reads, it doesn't quietly lose a character or find it at another width.
-  claim result.topics.any(topic => topic.takes_room) or keeps_every_map(before, new_file)
-  claim every char, width in before.font.widths {
-    if is_removed(before, new_file, char) {
-      result.topics.has(:removals) and has_row(result.rows, :removal(char, width))
-    }
-  }
 
   // A width that changed, or a character that's gone, is never overlooked.
   claim every char, width in before.font.widths {

@@ -4,9 +4,9 @@ import ../opentype/font_file { FontFile }
 import ../setting/font { Font, Pair }
 import ./answers { Answers, Row }
 import ./assessment { assess, keeps_other_pairs, keeps_other_widths }
-import ./comparing { compare_files, differ_by, has_both, is_written }
+import ./comparing { compare_files, differ_by, has_both, has_row, is_written }
 import ./comparing_heights { HeightChange }
-import ./comparing_maps { settle_maps }
+import ./comparing_maps { is_removed, keeps_every_map, settle_maps, settling_hides_no_loss }
 import ./from_file { are_written }
 import ./meaning { heights_say, is_given, row_says }
 import ./spelling { read_char, read_units, spell }
@@ -164,5 +164,29 @@ pub proof fn judges_the_new_file(
     }
   } by {
     rebuilds_heights(answers, release, change)
+  }
+}
+
+// Another: an app can't find a character, or finds it at another width, after a quiet fix.
+pub proof fn no_map_loses_quietly(
+  earlier: Answers,
+  before: FontFile,
+  after: FontFile,
+  answers: Answers,
+) {
+  require identical(compare_files(earlier, before, after), answers)
+  claim answers.topics.any(topic => topic.takes_room) or keeps_every_map(before, after)
+  claim every char, width in before.font.widths {
+    if is_removed(before, after, char) {
+      answers.topics.has(:removals) and has_row(answers.rows, :removal(char, width))
+    }
+  }
+
+  settled = settle_maps(before, after)
+  settling_hides_no_loss(before, after, settled)
+  prove every char, width in before.font.widths {
+    if is_removed(before, after, char) {
+      differ_by(before.font, settled.font, :removal(char, width))
+    }
   }
 }
