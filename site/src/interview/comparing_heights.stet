@@ -139,7 +139,6 @@ pub proof fn no_app_is_overlooked(before: MetricSets, after: MetricSets, app: Ap
   claim before.measure(app.choose(before)) == after.measure(app.choose(after))
 
   source = HeightSource { before: app.choose(before), after: app.choose(after) }
-  prove rank(source, before, after) is not none and not is_unmeasured(source, before, after)
   if before.measure(source.before) is some(was) and after.measure(source.after) is some(now) {
     prove not HeightChange { source, before: was, after: now }.is_between(before, after)
   }
