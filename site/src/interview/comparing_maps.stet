@@ -95,7 +95,7 @@ pub fn settle_maps(before: FontFile, after: FontFile) -> FontFile {
       restored.add(char)
       if after.width_in(kind, char) is some(width) {
         widths[char] = width
-        numbers[char] = (after.maps else panic("they disagree")).disputed[char][kind]
+        numbers[char] = (after.maps else panic("they disagree")).disputed[char][Int(kind)]
       } else {
         widths.swap_remove(char)
         numbers.swap_remove(char)

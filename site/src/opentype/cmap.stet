@@ -21,8 +21,9 @@ pub table MapKind | platform: Int | encoding: Int {
 pub data CharMaps {
   // Each map that's there, with the highest code that its format could hold.
   last_codes: Map<MapKind, Int> = Map(),
-  // The characters that they disagree about, with the glyph in each map that has one.
-  disputed: Map<Char, Map<MapKind, u16>> = Map(),
+  // The characters that they disagree about, with a glyph or 0 for each MapKind. That's a plain
+  // list because a large font can have tens of thousands, and they have to fit in the storage.
+  disputed: Map<Char, List<u16>> = Map(),
 }
 
 pub fn CharMaps.could_hold(self, kind: MapKind, char: Char) -> Bool {
@@ -86,18 +87,12 @@ pub fn read_maps(cmap: [u8], main: Glyphs) -> (CharMaps, Bool) fails Unreadable 
   for kind, glyphs in found {
     for char in main.keys() + glyphs.keys() {
       if maps.could_hold(kind, char) and glyphs.get(char) != main.get(char) {
-        maps.disputed[char] = glyphs_for(char, found)
+        maps.disputed[char] = MapKind.all.map(it => found.get(it)?.get(char) else 0)
       }
     }
   }
 
   (maps, are_all_read)
-}
-
-fn glyphs_for(char: Char, maps: Map<MapKind, Glyphs>) -> Map<MapKind, u16> {
-  var found = Map<MapKind, u16>()
-  for kind, glyphs in maps { found[kind] = glyphs.get(char) else continue }
-  found
 }
 
 // Its glyphs, and the highest code that its format could hold.

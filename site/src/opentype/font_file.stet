@@ -65,7 +65,8 @@ pub fn FontFile.width_in(self, kind: MapKind, char: Char) -> Width? {
   if not @could_hold(kind, char) { return none }
 
   glyphs = (try @maps).disputed.get(char) else return @font.widths.get(char)
-  Width(try @glyphs.widths.get(try glyphs.get(kind)))
+  number = try glyphs.get(Int(kind))
+  if number == 0 { none } else { Width(try @glyphs.widths.get(number)) }
 }
 
 // A saved file's checksums depend on the order of these, so a new tag goes at the end.
