@@ -65,7 +65,8 @@ fn describe(source: HeightSource) -> Text {
     "each asks for a different one"
   }
 
-  "the old file’s {source.before.label} set and the new file’s {source.after.label} set, since {reason}"
+  "the old file’s {source.before.label} set and the new file’s {source.after.label} set, "
+    + "since {reason}"
 }
 
 view HeightFields(version: Str, typed: TypedHeights, on.change: (Height, Text)) {
