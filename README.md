@@ -109,17 +109,18 @@ notes leave that out along with them, and the advice still says it.
 
 Opening an old file sets the family, version and em. It also fills in each old line height and the
 width of .notdef, unless you typed that one or a comparison filled it in. If you begin on the old
-heights before you open any file, all three count as yours. In answers that an earlier version of the
-page saved, one that you typed counts as the file's if it's the same.
+heights before you open any file, all three count as yours. In answers that an earlier version of
+the page saved, one that you typed counts as the file's if it's the same.
 
 If you open a different old file after a comparison, there's no advice until you open the new file
-again, go back to the first old file, or start over. One that differs only in those four names counts
-as the same file, and the caveats stay those of the comparison.
+again, go back to the first old file, or start over. One that differs only in those four names
+counts as the same file, and the caveats stay those of the comparison.
 
 A saved old file that isn't the one that your answers say was opened last counts as forgotten, and
 so does one that the browser had no room for. Your answers stay, and the page asks you to open it
 again. If it had no room for the answers either, a reload brings back the earlier answers, with no
-file.
+file. For one font, a full storage can also bring back a comparison that you replaced, with its
+advice. The page says that it couldn't save, but nothing after the reload.
 
 A comparison that an earlier version of the page saved has only what that version found until you
 compare again, so it may miss a map, a name or a height. Any pairs in it are taken to be the
@@ -199,7 +200,8 @@ Three limits apply to all the proofs:
 
 **Line breaks are exact, in whole font units.** It's proved that:
 
-- Every word is on one line, in order, and a word ends just at a space or after a dash.
+- Every word is on one line, in order, and a word ends just at a space, or after a dash that no
+  digit or other dash follows.
 - No line of several words is wider than its column, and no line ends before a word that would have
   fitted. Turning the column's points into units changes neither.
 - A line's width is the sum of its characters' widths and of the pairs inside it, in that version.
@@ -227,8 +229,9 @@ ticked the advice is never a quiet fix, whatever is typed and however the sample
 goes for pairs, line height and "Something else". And it's proved that after a quiet fix, the two
 versions that the page holds break every text alike in every column.
 
-If you untick one of those topics, the page believes you, even after a comparison. It says so beside
-its advice, unless you've also deleted what was filled in.
+If you untick one of those topics, the page believes you, even after a comparison, so a changed
+width can end as a quiet fix. It says so beside its advice, unless you've also deleted what was
+filled in.
 
 **A new name is advised just when the table says.** That's proved, and so is that:
 
@@ -241,8 +244,14 @@ So is that your text is tried, is kept apart from the built-in samples, and chan
 
 **A comparison fills in what changed.** The proofs start from what was read from the two files, so
 "pairs" here means Western European pairs. They end at the answers as the comparison leaves them,
-before you edit any or open another old file. It's proved that:
+before you edit any. The new file's widths and pairs are those of its main map, less what's removed.
+If both files' maps disagree about a character, and some new one gives it the old width, it counts
+as unchanged in the rows. It's proved that:
 
+- A character of the old main map is listed as removed if all the old maps have it and a new one
+  lacks it. And unless a topic that takes room is ticked, each old map still gives all its
+  characters at their widths, or is gone and another map does.
+- Whichever of the five ways an app chooses its line heights, a difference in them is found.
 - Widths, pairs, removed and added characters, and heights that can be measured are each ticked just
   when they differ. Each changed width or pair and each removal has a row with its true numbers, and
   there are no other rows. The heights are those that changed most, with ties settled as above.
@@ -253,18 +262,20 @@ before you edit any or open another old file. It's proved that:
   heights that can't be measured, or to the checksum of other data. No other change hides these,
   except that listed pairs account for kerning and positioning data.
 - Unless "Something else" is ticked, each old glyph with no character, such as a ligature, has a
-  twin in the new file that's just as wide. If the font has rules and they're unchanged, the glyph at
-  its old number is as wide too, unless a character was added and no rule names that number.
+  twin in the new file that's just as wide. If the font has rules and they're unchanged, the glyph
+  at its old number is as wide too, unless a character was added and no rule names that number.
 - Two files that differ only in their drawings tick nothing but "Letter shapes".
 
 It's also proved that there's no advice while the page's record says that you've opened another old
 file than the one that was compared.
 
-Only tested, on generated and real fonts: that the right twin is found once glyphs have been added,
-renumbered or have lost their characters, the vertical advance of a glyph with no character, that
-characters keep their order, that "Letter shapes" is ticked, which glyphs the rules name, that added
-characters are quiet just if they move none of those, that the new .notdef's width is filled in, the
-caveats about names and pairs, and that the form accepts what was filled in.
+Only tested, on generated and real fonts: what each map holds, what's lost by turning to a map
+that's added or to a browser's next one, that dropping a repeated map is no change, that the right
+twin is found once glyphs have been added, renumbered or have lost their characters, the vertical
+advance of a glyph with no character, that characters keep their order, that "Letter shapes" is
+ticked, which glyphs the rules name, that added characters are quiet just if they move none of
+those, that the new .notdef's width is filled in, the caveats about names and pairs, and that the
+form accepts what was filled in.
 
 **Every example really breaks differently.** The page sets each candidate in both versions, and
 drops it unless the lines differ. It's proved that:
@@ -287,10 +298,10 @@ special space such as the thin space. So a pair in a right-to-left script is lis
 but seldom gets an example, while a changed width of one of its letters does.
 
 Only tested: that a family's notes have an example when they should, that a changed space, no-break
-space or dash gets one, which characters are ignored, join or run from right to left, that a two-word example holds whatever
-the other widths are, that your own text is never quoted, the versions' names, the rest of the
-notes' wording, and the example on the first screen. The proof sheet can also show a column that
-survives, and says that it does.
+space or dash gets one, which characters are ignored, join or run from right to left, that a
+two-word example holds whatever the other widths are, that your own text is never quoted, the
+versions' names, the rest of the notes' wording, and the example on the first screen. The proof
+sheet can also show a column that survives, and says that it does.
 
 **Choosing an example changes nothing else.** All that's proved of examples above holds for yours.
 It's also proved, for one font and for a family, that:
@@ -338,21 +349,39 @@ HarfBuzz's in the same way on 13 fonts.
 ## What it takes for granted
 
 - Text is flush left, and each line takes all the words that fit, as in a word processor. Lines
-  break at spaces and after dashes. There's no hyphenation, and no ligatures or contextual kerning.
+  break at spaces and after dashes. No line ends after a dash that a digit follows, as in "4–9",
+  though a browser's may, so an example with one can be printed on other lines than an app sets.
+- There's no hyphenation, and no ligatures or contextual kerning. So a font's contextual kerning can
+  make an example false, and the notes only rule out the other two.
+- Text with no spaces or dashes, such as Chinese, is set as one line, and so is said to keep its
+  breaks.
+- The built-in samples are in Latin letters, with lowercase. So wider letters in another script, or
+  in a font of capitals, can hardly call for a new name, even with a paragraph of your own.
 - Without the old font's file, typical widths stand in for those that you don't give, so the
   samples are an estimate. The notes then use two words in a frame that just holds them, which break
   differently whatever the other widths are. With the file, they quote lines in a real column.
 - Text runs from left to right and its letters don't join, so your own text in a script such as
-  Hebrew or Arabic is an estimate. A pair's Left and Right are as you see them, in any script.
+  Hebrew or Arabic is an estimate. A pair's Left and Right are as you see them, in any script. The
+  notes are plain text, so a line of their list that has such a letter is shown partly reversed.
 - A removed character is set as .notdef, though some apps borrow it from another font, so an example
   that has one says so. In the samples, it has had no kerning that wasn't listed or read. An example
   with such a character, or one whose kerning isn't read, says to turn kerning off, unless it counts
   a pair that the page does know.
-- Kerning is only read for Western European characters, and a variable font only at its default.
-  Two files need the same units per em. WOFF files and collections aren't read.
+- Kerning is only read for Western European characters, so other pairs are never listed or counted.
+- A variable font is only set at its default, and the page doesn't say so. A change to its other
+  weights, or a dropped instance, gets a warning at most.
+- Two files need the same units per em. WOFF files and collections aren't read.
+- The old file is whichever you open as that. If you swap the two, a removal looks like an addition
+  and is a quiet fix, and nothing points out that the version went down.
+- A character whose outline is deleted, but that keeps its width, counts as redrawn and not removed.
+- Of OS/2, only the line heights and "use typo metrics" are compared. So a change to a weight, to
+  the marks for bold and italic, to superscripts or to the right to embed is quiet.
 - Hinted widths (hdmx, LTSH and VDMX) aren't compared, so new hinting is quiet, though it can move
   breaks in old Windows apps.
 - A sample that the old version can't set isn't counted. Your own is never quoted in the notes.
+- One font's notes never name its style, so an example for the Bold may not hold in the Regular.
+- With thousands of characters removed, typing on the Advice step is slow. With 27,000, each key
+  took about 5 seconds.
 
 ## The code
 
@@ -365,5 +394,5 @@ and opentype/real_fonts/ has the tests' fonts and their licenses.
 The page uses Stet's look, data table, tabs, dialog, toasts, file button, drop zone and icons. It
 leaves out extra/diff_view, which compares wording and can't draw boxes to scale, and the data
 table's grid, whose cells don't look like fields to someone who has just two rows to type. Styles
-are switched by a plain select, since 24 tabs don't fit a phone, and a combobox would ask for typing.
-The draft isn't an extra/code_view, which wraps either all of its lines or none.
+are switched by a plain select, since 24 tabs don't fit a phone, and a combobox would ask for
+typing. The draft isn't an extra/code_view, which wraps either all of its lines or none.
