@@ -246,7 +246,7 @@ So is that your text is tried, is kept apart from the built-in samples, and chan
 "pairs" here means Western European pairs. They end at the answers as the comparison leaves them,
 before you edit any. The new file's widths and pairs are those of its main map, less what's removed.
 If both files' maps disagree about a character, and some new one gives it the old width, it counts
-as unchanged in the rows. It's proved that:
+as unchanged in the rows. Nor is one added if each map that has it had it before. It's proved that:
 
 - A character of the old main map is listed as removed if all the old maps have it and a new one
   lacks it. And unless a topic that takes room is ticked, each old map still gives all its

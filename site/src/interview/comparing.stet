@@ -11,7 +11,7 @@ import ./comparing_glyphs {
 import ./comparing_heights {
   HeightChange, HeightSource, has_unmeasured_heights, is_unmeasured, largest_change,
 }
-import ./comparing_maps { has_unlisted_loss, settle_maps }
+import ./comparing_maps { has_unlisted_loss, is_added, settle_maps }
 import ./comparing_names { renames }
 import ./from_file { are_written, blank_answers, typed_heights }
 import ./meaning { topic_of }
@@ -110,6 +110,7 @@ pub fn compare_files(earlier: Answers, before: FontFile, new_file: FontFile) -> 
 
   claim every row in result.rows { is_true(row, before.font, after.font) }
   claim ticks_characters(result.topics, before.font, after.font)
+  claim result.topics.has(:additions) == (any char: Char { is_added(before, after, char) })
 
   // The heights that changed most are filled in, and their set is named.
   claim result.topics.has(:heights)
@@ -162,7 +163,7 @@ pub fn compare_files(earlier: Answers, before: FontFile, new_file: FontFile) -> 
   }
 
   answers.missing_width = "{settled.font.missing_width}"
-  answers.added = spell_all(added(before.font, settled.font), limit: 40)
+  answers.added = spell_all(added(before, settled), limit: 40)
   if settled.version != before.version { answers.new_version = settled.version }
   if settled.family != before.family { answers.new_family = settled.family }
   answers.topics = topics(before, settled)
@@ -187,11 +188,11 @@ spec fn ticks_characters(ticked: [Topic], before: Font, after: Font) -> Bool {
         change is :spacing(_, _, _) and differ_by(before, after, change)
       }
     })
-    and ticked.has(:additions) == (any char, _ in after.widths { not before.widths.has(char) })
 }
 
 fn topics(old_file: FontFile, new_file: FontFile) -> List<Topic> {
   claim ticks_characters(result, old_file.font, new_file.font)
+  claim result.has(:additions) == (any char: Char { is_added(old_file, new_file, char) })
   claim result.has(:heights) == (largest_change(old_file.metrics, new_file.metrics) is not none)
   claim result.has(:other) == is_something_else(old_file, new_file, result.has(:pairs))
   claim result.has(:other) or keeps_bare_widths(old_file.glyphs, new_file.glyphs)
@@ -203,7 +204,7 @@ fn topics(old_file: FontFile, new_file: FontFile) -> List<Topic> {
 
   var found = List<Topic>()
   if glyphs.is_redrawn or old_file.outline_sum != new_file.outline_sum { found.push(:shapes) }
-  if not added(before, after).is_empty() { found.push(:additions) }
+  if not added(old_file, new_file).is_empty() { found.push(:additions) }
   if before.widths.any((char, width) => after.has(char) and after.advance(char) != width) {
     found.push(:widths)
   }
@@ -225,14 +226,11 @@ fn topics(old_file: FontFile, new_file: FontFile) -> List<Topic> {
   found
 }
 
-fn added(before: Font, after: Font) -> List<Char> {
-  claim every char: Char {
-    result.has(char) == (after.widths.has(char) and not before.widths.has(char))
-  }
+fn added(before: FontFile, after: FontFile) -> List<Char> {
+  claim every char: Char { result.has(char) == is_added(before, after, char) }
+  claim if result.first() is some(char) { is_added(before, after, char) }
 
-  claim if result.first() is some(char) { after.widths.has(char) and not before.widths.has(char) }
-
-  after.widths.keys().filter(char => not before.has(char))
+  after.font.widths.keys().filter(char => is_added(before, after, char))
 }
 
 fn numbered_rows(before: Font, after: Font) -> List<Row> {

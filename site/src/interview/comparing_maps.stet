@@ -9,6 +9,16 @@ pub fn is_removed(before: FontFile, after: FontFile, char: Char) -> Bool {
   before.font.has(char) and not is_missing(before, char) and is_missing(after, char)
 }
 
+// The main map has gained it, and isn't just one that had it all along.
+pub fn is_added(before: FontFile, after: FontFile, char: Char) -> Bool {
+  after.font.has(char)
+    and not before.font.has(char)
+    and (not is_disputed(before, char)
+      or MapKind.all.any(
+        kind => before.width_in(kind, char) is none and after.width_in(kind, char) is not none
+      ))
+}
+
 fn is_missing(file: FontFile, char: Char) -> Bool {
   claim result == (any kind: MapKind {
     file.could_hold(kind, char) and file.width_in(kind, char) is none
@@ -93,13 +103,8 @@ pub fn settle_maps(before: FontFile, after: FontFile) -> FontFile {
       widths.swap_remove(char)
     } else if map_like_the_old(before, after, char) is some(kind) {
       restored.add(char)
-      if after.width_in(kind, char) is some(width) {
-        widths[char] = width
-        numbers[char] = (after.maps else panic("they disagree")).disputed[char][Int(kind)]
-      } else {
-        widths.swap_remove(char)
-        numbers.swap_remove(char)
-      }
+      widths[char] = before.font.widths[char]
+      numbers[char] = (after.maps else panic("they disagree")).disputed[char][Int(kind)]
     }
   }
 
@@ -128,12 +133,10 @@ pub fn settle_maps(before: FontFile, after: FontFile) -> FontFile {
 // If the old maps disagreed too, a character may seem to change just because the main map is
 // another one now. Then this is a new map that gives it as the old main one did.
 fn map_like_the_old(before: FontFile, after: FontFile, char: Char) -> MapKind? {
-  was = before.font.widths.get(char)
+  was = try before.font.widths.get(char)
   if not is_disputed(before, char) or after.font.widths.get(char) == was { return none }
 
-  MapKind.all.first_where(
-    kind => after.could_hold(kind, char) and after.width_in(kind, char) == was
-  )
+  MapKind.all.first_where(kind => after.width_in(kind, char) == was)
 }
 
 // An app that goes from the one map to the other finds each character at the width that it had.

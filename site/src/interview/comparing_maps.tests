@@ -203,6 +203,12 @@ test "whichever maps lack é or have a wider one, any that another repeats can b
   }
 }
 
+test "an emoji isn't added by dropping the one map that lacked it, but is by mending that map" {
+  before = [whole_map(1).without('😀'), whole_map(2), whole_map(3)]
+  expect compared(before, before[1..]).topics == []
+  expect compared(before, all_four()[1..]).topics == [:additions]
+}
+
 test "a map in any format is read, and only counts for the characters that it could hold" {
   format = each(0, 4, 6, 10, 12, 13)
   second = made_map(with_spares(), 0, 3, format)
