@@ -1,6 +1,8 @@
 // What choosing a family's files replaces, and what the browser keeps of it.
 import test_tabs { BrowserTab, css, open_tab }
-import ./driving { advice, choose_files, choose_fonts, notes, style_table, with_family }
+import ./driving {
+  advice, choose_again, choose_files, choose_fonts, notes, style_table, with_family, with_one_font,
+}
 import ./family/families { bolder_e, four_styles, liberation, redrawn, roomier_e, widened }
 import ./opentype/designs { Design }
 
@@ -16,11 +18,6 @@ const bolder_table: List<Text> = [
 fn problems(tab: BrowserTab) -> List<Text> {
   tab.click("Go to Advice")
   tab.texts(css(".unfinished li div"))
-}
-
-fn choose_again(tab: BrowserTab, button: Str, designs: [Design]) {
-  tab.click("Go to Changes")
-  choose_fonts(tab, button, designs)
 }
 
 // Regular, Italic, Bold and Bold Italic, with another file in place of one.
@@ -167,7 +164,7 @@ test "one old file and one new one are no longer a family" {
 
 test "opening one old file by mistake loses no answers, in a family or out of one" {
   set_time_limit(120s)
-  tab = with_family([redrawn("Regular")], [liberation("Regular")])
+  tab = with_one_font(redrawn("Regular"), liberation("Regular"))
   choose_again(tab, "Old file", four_styles())
   expect advice(tab) == ""
   choose_again(tab, "Old file", [liberation("Regular")])

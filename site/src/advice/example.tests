@@ -45,7 +45,8 @@ test "she can choose a column, but not one that would make an untrue or a privat
   expect choose(wider, Sample { ..sample, text: "α β" }, 8) fails :skipped
 }
 
-// The ticket's words, applied to the whole paragraph as the proof sheet sets it.
+// A slow model on the whole paragraph, as the proof sheet sets it. An example runs from the first
+// line that differs to the end of the next one, in whichever version that reaches further.
 fn from_the_sheet(release: Release, text: Paragraph, column: Column) -> Text {
   (before, after) = (set_in(release.before, text, column), set_in(release.after, text, column))
   if before == after { return "none" }

@@ -94,7 +94,8 @@ test "there's no advice without the files and answers that the roster names" {
 
 type Plan = absent | same | redrawn | wider(by: u8) | kept | dropped | added
 
-// Its advice comes from the interview for two files, and from the ticket's words.
+// A matched style's advice comes from the interview for two files, and any other's from the table
+// of styles in README.md.
 test "a family agrees with its styles, taken one at a time" (
   plans: (Plan, Plan, Plan, Plan),
   delivery: Delivery,

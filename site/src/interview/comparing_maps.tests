@@ -1,6 +1,6 @@
 import json
 import test_tabs { css, open_tab }
-import ../driving { advice, choose_fonts, notes, style_table, with_family }
+import ../driving { advice, choose_fonts, notes, style_table, with_one_font }
 import ../family/families { liberation, redrawn }
 import ../opentype/designs { Design, Drawing }
 import ../opentype/font_file { read_font_file }
@@ -17,9 +17,9 @@ test "a character that's gone from either map alone is removed" with test_tabs {
   // The figures depend on .notdef, which is this wide in the real font.
   before.glyphs[0].width = 748
   after.glyphs[0].width = 748
-  tab = with_family(
-    [with_two_maps(after, unicode_lacks, windows_lacks)],
-    [with_two_maps(before, none, none)],
+  tab = with_one_font(
+    with_two_maps(after, unicode_lacks, windows_lacks),
+    with_two_maps(before, none, none),
   )
 
   expect tab.is_checked("Removed characters") and not tab.is_checked("Something else")
@@ -58,7 +58,7 @@ test "maps that disagree alike, or a dropped map that another repeats, are quiet
 test "an old file that differs in just one map is another old file" with test_tabs {
   set_time_limit(120s)
   slipped_design = with_two_maps(liberation("Regular"), none, 'é')
-  tab = with_family([slipped_design], [with_two_maps(liberation("Regular"), none, none)])
+  tab = with_one_font(slipped_design, with_two_maps(liberation("Regular"), none, none))
   choose_fonts(tab, "Old file", [slipped_design])
   expect advice(tab) == ""
 }
@@ -140,7 +140,8 @@ fn read_by_browsers(maps: [MadeMap]) -> MadeMap {
   maps.min_by(it => [(3, 10), (0, 4), (3, 1), (0, 3)].find(it.id()) else 4) else panic("no map")
 }
 
-// The ticket's words, applied to the maps as they were made.
+// A slow model on the maps as they were made. A character is removed if all the old maps have it
+// and a new one lacks it, no app loses one quietly, and dropping a repeated map is no change.
 fn expect_as_apps_find(before: [MadeMap], after: [MadeMap]) {
   answers = compared(before, after)
   removed = answers.rows_of(:removals).map(row => row.first)

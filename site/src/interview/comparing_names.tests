@@ -1,12 +1,12 @@
 import test_tabs { BrowserTab, css }
 import unicode
 import ../advice/verdict { Advice }
-import ../driving { advice, notes, with_family }
+import ../driving { advice, caveats, notes, with_family, with_one_font }
 import ../family/families { liberation, redrawn, widened }
 import ../opentype/designs { Design }
 import ../opentype/font_file { read_font_file }
 import ../opentype/made_fonts { name_table, quay_with }
-import ../result/wording { caveats }
+import ../result/wording
 import ./answers { Answers }
 import ./comparing { compare_files }
 
@@ -15,20 +15,18 @@ fn named(take design: Design, names: [(Int, Str)]) -> Design {
   design
 }
 
-fn shown_caveats(tab: BrowserTab) -> List<Text> { tab.texts(css(".caveat")) }
-
 const may_lose = "Documents may lose the font unless the new file has the old"
 
 test "a changed menu name gets a caveat, and the same advice and notes" with test_tabs {
   set_time_limit(120s)
-  tab = with_family(
-    [named(redrawn("Regular"), [(1, "DejaVu Sans ExtraLight"), (16, "DejaVu Sans")])],
-    [named(liberation("Regular"), [(1, "DejaVu Sans Light"), (16, "DejaVu Sans")])],
+  tab = with_one_font(
+    named(redrawn("Regular"), [(1, "DejaVu Sans ExtraLight"), (16, "DejaVu Sans")]),
+    named(liberation("Regular"), [(1, "DejaVu Sans Light"), (16, "DejaVu Sans")]),
   )
 
   for _ in 0..2 {
     expect advice(tab) == "Quiet fix"
-    expect shown_caveats(tab) == [
+    expect caveats(tab) == [
       "The menu name was “DejaVu Sans Light”, and is now “DejaVu Sans ExtraLight”. {may_lose} name.",
     ]
 
@@ -47,12 +45,12 @@ test "a changed style name gets one, unless only its case has changed" with test
     ("BOOK", []),
   )
 
-  tab = with_family(
-    [named(redrawn("Regular"), [(1, "DejaVu Sans"), (2, style), (17, style)])],
-    [named(liberation("Regular"), [(1, "DejaVu Sans"), (2, "Book"), (17, "Book")])],
+  tab = with_one_font(
+    named(redrawn("Regular"), [(1, "DejaVu Sans"), (2, style), (17, style)]),
+    named(liberation("Regular"), [(1, "DejaVu Sans"), (2, "Book"), (17, "Book")]),
   )
 
-  expect advice(tab) == "Quiet fix" and shown_caveats(tab) == said
+  expect advice(tab) == "Quiet fix" and caveats(tab) == said
 }
 
 fn bold(design: Design, postscript_name: Str) -> Design {
@@ -81,7 +79,7 @@ test "in a family, the caveat names its style and goes by the family's advice" w
   )
 
   for _ in 0..2 {
-    expect advice(tab) == expected and shown_caveats(tab) == [said]
+    expect advice(tab) == expected and caveats(tab) == [said]
     tab.reload()
   }
 }
@@ -112,7 +110,7 @@ test "an update's caveats give each name that documents ask for, just if it has 
     read_font_file(quay_with("name", name_table(names.map((id, name) => (id, name[..])))))
   })
 
-  said = caveats(compare_files(Answers {}, files[0], files[1]), shipped_as)
+  said = wording.caveats(compare_files(Answers {}, files[0], files[1]), shipped_as)
     .filter(it => it.contains(may_lose))
   are_agreed = not differ(before.get(16) else before.get(1), after.get(16) else after.get(1))
   changed = [(1, 1), (2, 2), (17, 2), (6, 6)]

@@ -1,20 +1,15 @@
 // What opening another old file does to her answers.
 import test_tabs { BrowserTab, open_tab }
-import ../driving { advice, begin, choose_fonts, notes, with_family }
+import ../driving { advice, begin, choose_again, choose_fonts, notes }
 import ../family/families { liberation }
 import ../opentype/designs { Design, Drawing }
 
 with test_tabs
 
-fn open_old(tab: BrowserTab, designs: [Design]) {
-  tab.click("Go to Changes")
-  choose_fonts(tab, "Old file", designs)
-}
-
 fn expect_to_outlast_a_slip(tab: BrowserTab, wrong: [Design], right: [Design]) {
   (first_advice, first_notes) = (advice(tab), notes(tab))
-  open_old(tab, wrong)
-  open_old(tab, right)
+  choose_again(tab, "Old file", wrong)
+  choose_again(tab, "Old file", right)
   for _ in 0..2 {
     expect advice(tab) == first_advice and notes(tab) == first_notes
     tab.reload()
@@ -26,7 +21,9 @@ test "a comparison's heights outlast opening the new file as the old one" {
   others = each(List<Design>(), [liberation("Bold")].list())
   before = [liberation("Regular")] + others
   after = [Design { ..liberation("Regular"), hhea: [1825, -443, 0], windows: [1975, 443] }] + others
-  tab = with_family(after, before)
+  tab = open_tab("/")
+  choose_fonts(tab, "Old file", before)
+  choose_fonts(tab, "New file", after)
   expect advice(tab) == "New family name" and notes(tab).contains("Line height: 2268 → 2418 units")
   expect_to_outlast_a_slip(tab, after, before)
 }
@@ -42,7 +39,7 @@ test "so does the new width of .notdef, whether it was compared or typed" {
   var before = with_notdef(748)
   before.glyphs.push(Drawing { char: '†', width: 1024 })
   tab = open_tab("/")
-  open_old(tab, [before])
+  choose_again(tab, "Old file", [before])
   if each(true, false) {
     choose_fonts(tab, "New file", [with_notdef(1400)])
   } else {
@@ -72,9 +69,7 @@ const measurements: List<List<Text>> = [
 fn open_measured(tab: BrowserTab, number: Int) {
   units = measurements[number].map(it => it.to_int() else panic("not a number"))
   glyphs: List<Drawing> = [Drawing { char: none, width: units[3] }]
-  tab.add_file("old.ttf", "font/ttf", Design { glyphs, hhea: units[..3] }.file())
-  tab.click("Go to Changes")
-  tab.type("Old file", "old.ttf")
+  choose_again(tab, "Old file", [Design { glyphs, hhea: units[..3] }])
 }
 
 fn shown(tab: BrowserTab) -> List<Text> {

@@ -1,12 +1,8 @@
 import test_tabs { BrowserTab, css, open_tab }
-import ../driving { choose_fonts, with_family }
+import ../driving { choose_fonts, ticks, with_family }
 import ../family/families { bolder_e, four_styles, liberation, redrawn, roomier_e }
 
 with test_tabs
-
-fn ticks(tab: BrowserTab) -> List<Text> {
-  tab.texts(css(".topic b")).filter(title => tab.is_checked(title))
-}
 
 test "each style has its own ticks, measurements and descriptions, also after a reload" {
   set_time_limit(120s)

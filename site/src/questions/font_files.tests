@@ -1,5 +1,8 @@
 import test_tabs { BrowserTab, css, open_tab }
-import ../driving { begin, notes, type_pair, type_width }
+import ../driving {
+  advice, against_quay, against_serif, begin, caveats, choose_file, draft, noted, notes, ticks,
+  type_pair, type_width, with_one_font,
+}
 import ../opentype/designs { Design, Drawing, serif }
 import ../opentype/made_fonts { file_of, glyph, quay, quay_with, words }
 import ../opentype/made_rules { adjustment_table, class_table, kern_table, ligature_table }
@@ -8,14 +11,9 @@ import ../setting/font { Pair }
 
 with test_tabs
 
-fn choose(tab: BrowserTab, button: Str, bytes: [u8]) {
-  tab.add_file("quay.ttf", "font/ttf", bytes)
-  tab.type(button, "quay.ttf")
-}
-
 fn with_old_file() -> BrowserTab {
   tab = begin(["Letter widths"], "Font")
-  choose(tab, "Open the old file", file_of(quay()))
+  choose_file(tab, "Open the old file", file_of(quay()))
   tab
 }
 
@@ -67,24 +65,28 @@ test "with the file, the notes quote lines in a column" {
     """)
 }
 
+test "a file can be dropped on its button" {
+  set_time_limit(120s)
+  tab = open_tab("/")
+  for (button, e_width) in [("Old file", 600), ("New file", 610)] {
+    tab.add_file("quay.ttf", "font/ttf", file_of(quay(e_width: e_width)))
+    tab.drop_files(button, ["quay.ttf"])
+  }
+
+  tab.reload()
+  expect ticks(tab) == ["Letter widths"] and advice(tab) == "Update with a warning"
+}
+
 test "a file that isn't a font is refused, and changes nothing" {
   tab = begin(["Letter widths"], "Font")
   tab.type("Family name", "Jetty")
-  choose(tab, "Open the old file", "Dear Sir")
-  expect tab.is_visible("quay.ttf can’t be used. It isn’t a single .ttf or .otf font.")
+  choose_file(tab, "Open the old file", "Dear Sir")
+  expect tab.is_visible("a.ttf can’t be used. It isn’t a single .ttf or .otf font.")
   expect tab.value("Family name") == "Jetty"
 }
 
-fn with_both_files(new_bytes: [u8], old_bytes: [u8] = file_of(quay())) -> BrowserTab {
-  tab = open_tab("/")
-  expect tab.is_disabled("New file")
-  choose(tab, "Old file", old_bytes)
-  choose(tab, "New file", new_bytes)
-  tab
-}
-
 test "two files answer the whole interview" {
-  tab = with_both_files(file_of(quay(e_width: 610, last_char: '}')))
+  tab = against_quay(file_of(quay(e_width: 610, last_char: '}')))
   tab.click("Go to Widths")
   expect tab.value("Character 1") == "e" and tab.texts(css(".difference")) == ["+10"]
   tab.click("Go to Advice")
@@ -93,42 +95,25 @@ test "two files answer the whole interview" {
 }
 
 test "a second comparison asks before it replaces the first" {
-  tab = with_both_files(file_of(quay(e_width: 610)))
-  choose(tab, "New file", file_of(quay()))
+  tab = against_quay(file_of(quay(e_width: 610)))
+  choose_file(tab, "New file", file_of(quay()))
   tab.click("Cancel")
   expect tab.is_checked("Letter widths")
-  choose(tab, "New file", file_of(quay()))
+  choose_file(tab, "New file", file_of(quay()))
   tab.click("Replace them")
   expect not tab.is_checked("Letter widths")
   expect tab.is_visible("No difference was found between the two files.")
 }
 
 test "files with different ems aren't compared" {
-  tab = with_both_files(quay_with("head", words(List.filled(10, 2048))))
+  tab = against_quay(quay_with("head", words(List.filled(10, 2048))))
   expect tab.is_visible("The new file has 2048 units to the em, but the old has 1000.")
-}
-
-fn compared(design: Design) -> BrowserTab { with_both_files(design.file(), serif().file()) }
-
-fn ticks(tab: BrowserTab) -> List<Text> {
-  tab.texts(css(".topic b")).filter(title => tab.is_checked(title))
-}
-
-fn advice(tab: BrowserTab) -> Text {
-  tab.click("Go to Advice")
-  tab.texts(css(".scale [aria-current=true]")).join("")
-}
-
-// The list under "What changed" in the notes.
-fn noted(tab: BrowserTab) -> List<Text> {
-  tab.click("Copy")
-  (tab.copied() else "").lines().filter(line => line.starts_with("- ")).map(line => "{line[2..]}")
 }
 
 test "a taller Windows ascent calls for a new name, though a width changed too" {
   var design = Design { ..serif(), windows: [2225, 443] }
   design.glyph('Q').width = 1480
-  tab = compared(design)
+  tab = against_serif(design)
   expect ticks(tab) == ["Letter widths", "Line height"]
   expect advice(tab) == "New family name"
   expect tab.is_visible("Lines are 17.6% taller. For an optional update, 5% calls for a new name.")
@@ -142,7 +127,7 @@ test "a taller Windows ascent calls for a new name, though a width changed too" 
 }
 
 test "of two sets of heights, the one that changed most is weighed" {
-  tab = compared(Design { ..serif(), hhea: [1855, -443, 87], typo: [1420, -442, 367] })
+  tab = against_serif(Design { ..serif(), hhea: [1855, -443, 87], typo: [1420, -442, 367] })
   expect ticks(tab) == ["Line height"]
   expect advice(tab) == "Update with a warning"
   expect tab.is_visible("Lines are 2.7% taller. For an optional update, 5% calls for a new name.")
@@ -153,14 +138,14 @@ test "of two sets of heights, the one that changed most is weighed" {
 }
 
 test "a baseline that moves inside the same Windows height needs a warning" {
-  tab = compared(Design { ..serif(), windows: [1845, 423] })
+  tab = against_serif(Design { ..serif(), windows: [1845, 423] })
   expect ticks(tab) == ["Line height"]
   expect advice(tab) == "Update with a warning"
   expect tab.is_visible("Lines are as tall as before, but text will sit differently in its frame.")
 }
 
 fn filled_in(design: Design) -> List<Text> {
-  tab = compared(design)
+  tab = against_serif(design)
   tab.click("Go to Line height")
   tab.texts(css(".question .alert, .question .hint"))
 }
@@ -197,7 +182,7 @@ test "both sets are named if only the new file asks for typo" {
 fn with_flipped_bit(before: Design) -> BrowserTab {
   var after = Design { ..before, prefers_typo: not before.prefers_typo }
   after.glyph('g').move_right(6)
-  with_both_files(after.file(), before.file())
+  with_one_font(after, before)
 }
 
 test "turning off the typo metrics gives Windows apps the Windows heights" {
@@ -237,7 +222,7 @@ test "it's a quiet fix if every app gets the heights that it did" {
 }
 
 test "she can type over the heights that were filled in" {
-  tab = compared(Design { ..serif(), windows: [2225, 443] })
+  tab = against_serif(Design { ..serif(), windows: [2225, 443] })
   tab.click("Go to Line height")
   tab.type("New ascender", "1850")
   expect advice(tab) == "Update with a warning"
@@ -245,15 +230,15 @@ test "she can type over the heights that were filled in" {
 }
 
 test "a Windows descent that was written as a negative number is pointed out" {
-  tab = compared(Design { ..serif(), windows: [1825, -443] })
+  tab = against_serif(Design { ..serif(), windows: [1825, -443] })
   tab.click("Go to Advice")
   expect tab.is_visible("The new descender must be from −32,768 to 32,767.")
 }
 
 test "opening the old file again doesn't mix two sets of heights" {
-  tab = compared(Design { ..serif(), typo: [1420, -442, 367] })
+  tab = against_serif(Design { ..serif(), typo: [1420, -442, 367] })
   tab.reload()
-  choose(tab, "Old file", serif().file())
+  choose_file(tab, "Old file", serif().file())
   tab.click("Go to Advice")
   expect noted(tab) == ["Line gap: 307 → 367 units", "Line height: 2169 → 2229 units"]
 }
@@ -261,7 +246,7 @@ test "opening the old file again doesn't mix two sets of heights" {
 test "a letter that moves inside its width is a quiet fix" {
   var design = serif()
   design.glyph('g').move_right(6)
-  tab = compared(design)
+  tab = against_serif(design)
   expect ticks(tab) == ["Letter shapes"]
   expect advice(tab) == "Quiet fix" and noted(tab) == ["Redrawn: some outlines"]
 }
@@ -269,11 +254,10 @@ test "a letter that moves inside its width is a quiet fix" {
 test "an added character is a quiet fix, and nothing is said to be redrawn" {
   var design = serif()
   design.glyphs.push(Drawing { char: '₿', width: 1024 })
-  tab = compared(design)
+  tab = against_serif(design)
   expect ticks(tab) == ["Added characters"]
   expect advice(tab) == "Quiet fix"
-  expect tab.texts(css(".caveat"))
-    == ["Text that borrowed an added character from another font may shift."]
+  expect caveats(tab) == ["Text that borrowed an added character from another font may shift."]
   expect noted(tab) == ["Added: ₿ (text that borrowed these from another font may shift)"]
 }
 
@@ -281,7 +265,7 @@ test "a letter that moves and widens needs a warning" {
   var design = serif()
   design.glyph('g').move_right(6)
   design.glyph('g').width = 1025
-  tab = compared(design)
+  tab = against_serif(design)
   expect ticks(tab) == ["Letter shapes", "Letter widths"]
   expect advice(tab) == "Update with a warning"
 }
@@ -290,7 +274,7 @@ test "a wider ligature is still reported when a letter is wider too" {
   var design = serif()
   design.glyphs[96].width += 200
   design.glyph('Q').width = 1480
-  tab = compared(design)
+  tab = against_serif(design)
   expect ticks(tab) == ["Letter widths", "Something else"]
   expect advice(tab) == "Update with a warning"
   expect tab.has_text(css(".findings"), "Something else changed that this page can’t set")
@@ -316,7 +300,7 @@ test "what an earlier page saved still opens, but its file has to be read again 
   tab.store(:local, "answers", first_answers)
   tab.store(:local, "old-file", first_file)
   tab.reload()
-  choose(tab, "New file", file_of(quay(last_char: 'z')))
+  choose_file(tab, "New file", file_of(quay(last_char: 'z')))
   expect tab.is_visible(
     "Open the old file again first. The page now reads more of it than it saved."
   )
@@ -325,8 +309,8 @@ test "what an earlier page saved still opens, but its file has to be read again 
   expect tab.is_visible("Using 2 widths and 0 pairs from Quay 2.500.")
 
   tab.click("Go to Changes")
-  choose(tab, "Old file", file_of(quay()))
-  choose(tab, "New file", file_of(quay(last_char: 'z')))
+  choose_file(tab, "Old file", file_of(quay()))
+  choose_file(tab, "New file", file_of(quay(last_char: 'z')))
   tab.click("Replace them")
   expect ticks(tab) == ["Removed characters"]
 }
@@ -359,8 +343,8 @@ fn width_of(text: Str, font: Measured) -> Int {
 test "the example for two .otf files breaks as printed, by HarfBuzz's measurements" {
   set_time_limit(120s)
   tab = open_tab("/")
-  choose(tab, "Old file", real_font("wharf.otf"))
-  choose(tab, "New file", real_font("wharf-heavier.otf"))
+  choose_file(tab, "Old file", real_font("wharf.otf"))
+  choose_file(tab, "New file", real_font("wharf-heavier.otf"))
   tab.click("Go to Advice")
   expect tab.is_visible("Give it a new family name.")
   tab.click("Copy")
@@ -376,24 +360,18 @@ test "the example for two .otf files breaks as printed, by HarfBuzz's measuremen
 }
 
 test "a comparison with the wrong old file gives no advice about the right one" {
-  tab = with_both_files(quay_with("glyf", "curves"))
-  choose(tab, "Old file", file_of(quay(e_width: 500)))
+  tab = against_quay(quay_with("glyf", "curves"))
+  choose_file(tab, "Old file", file_of(quay(e_width: 500)))
   expect advice(tab) == ""
   expect tab.is_visible(
     "These answers were filled in for another old file. Open the new file again, or start over."
   )
 
   tab.click("Open Changes")
-  choose(tab, "New file", quay_with("glyf", "curves"))
+  choose_file(tab, "New file", quay_with("glyf", "curves"))
   tab.click("Replace them")
   expect ticks(tab) == ["Letter shapes", "Letter widths"]
   expect advice(tab) == "New family name"
-}
-
-// The notes, or nothing if there's no advice.
-fn draft(tab: BrowserTab) -> Text {
-  tab.click("Go to Advice")
-  tab.texts(css(".draft")).join("")
 }
 
 // The first is the one that's compared, and each of the others differs from it in one way.
@@ -410,14 +388,14 @@ fn old_files() -> List<List<u8>> {
 test "whichever old files she opens afterward, a comparison only advises on its own" {
   set_time_limit(120s)
   files = old_files()
-  tab = with_both_files(quay_with("glyf", "curves"))
+  tab = against_quay(quay_with("glyf", "curves"))
   first_draft = draft(tab)
   expect first_draft.contains("A maintenance update")
 
   for number in [each(0..files.size), each(0, 3)] {
     tab.click("Go to Font")
     tab.click("Forget this file")
-    choose(tab, "Open the old file", files[number])
+    choose_file(tab, "Open the old file", files[number])
     tab.reload()
     expect draft(tab) == if number == 0 { first_draft } else { "" }
   }
@@ -431,7 +409,7 @@ test "opening the old file keeps the heights that she typed" {
   }
 
   tab.click("Go to Font")
-  choose(tab, "Open the old file", serif().file())
+  choose_file(tab, "Open the old file", serif().file())
   tab.click("Go to Advice")
   expect noted(tab) == ["Ascender: 1825 → 1845 units", "Line height: 2268 → 2288 units"]
 }
@@ -440,8 +418,8 @@ test "opening the old file again keeps the new file's .notdef" {
   var design = serif()
   design.glyph('|').char = none
   design.glyphs[0].width = 500
-  tab = compared(design)
-  choose(tab, "Old file", serif().file())
+  tab = against_serif(design)
+  choose_file(tab, "Old file", serif().file())
   expect draft(tab).contains("These words are 1,048 units shorter")
 }
 
@@ -450,8 +428,8 @@ test "a comparison asks before it replaces rows, even if they're unticked" {
   tab.type("Character 1", "e")
   tab.click("Go to Changes")
   tab.click("Letter widths")
-  choose(tab, "Old file", file_of(quay()))
-  choose(tab, "New file", file_of(quay()))
+  choose_file(tab, "Old file", file_of(quay()))
+  choose_file(tab, "New file", file_of(quay()))
   expect tab.is_visible("Replace your answers with what the files show?")
 }
 
@@ -466,20 +444,20 @@ test "a comparison asks before it replaces any answer" {
   )
 
   tab = open_tab("/")
-  choose(tab, "Old file", file_of(quay()))
+  choose_file(tab, "Old file", file_of(quay()))
   tab.click(topic)
   tab.click("Go to {step}")
   tab.type(field, "7")
   tab.click("Go to Changes")
   tab.click(topic)
-  choose(tab, "New file", file_of(quay()))
+  choose_file(tab, "New file", file_of(quay()))
   expect tab.is_visible("Replace your answers with what the files show?")
 }
 
 test "a second old file replaces what the first one filled in" {
   tab = begin(["Line height", "Removed characters"], "Changes")
-  choose(tab, "Old file", file_of(quay()))
-  choose(tab, "Old file", serif().file())
+  choose_file(tab, "Old file", file_of(quay()))
+  choose_file(tab, "Old file", serif().file())
   tab.click("Go to Line height")
   expect tab.value("Old ascender") == "1825"
   tab.click("Go to Removed")
@@ -490,10 +468,10 @@ test "the advice says so if she unticks a wider ligature that the files showed" 
   var design = serif()
   design.glyph('g').move_right(6)
   design.glyphs[96].width += 200
-  tab = compared(design)
+  tab = against_serif(design)
   tab.click("Something else")
   expect advice(tab) == "Quiet fix"
-  expect tab.texts(css(".caveat"))
+  expect caveats(tab)
     == ["You entered other changes and then unticked them. This only holds if they’re undone."]
 }
 
@@ -502,7 +480,7 @@ fn with_kerned_old_file() -> BrowserTab {
   design.glyphs.push(Drawing { char: 'Ж', width: 1800 })
   design.more_tables["kern"] = words([0, 1, 0, 20, 1, 1, 0, 0, 0, glyph('A'), glyph('U'), -120])
   tab = begin(["Pair spacing"], "Changes")
-  choose(tab, "Old file", design.file())
+  choose_file(tab, "Old file", design.file())
   tab.click("Go to Pairs")
   tab
 }
@@ -544,7 +522,7 @@ test "an old spacing is the file's for the pair that's there now, or else what s
 test "she's only sent to Customers if that step is asked" {
   topic = each("Something else", "Line height")
   tab = begin([topic], "Changes")
-  choose(tab, "Old file", file_of(quay(last_char: 'Z')))
+  choose_file(tab, "Old file", file_of(quay(last_char: 'Z')))
   if topic == "Line height" {
     tab.click("Go to Line height")
     tab.type("New ascender", "810")
@@ -564,22 +542,33 @@ test "losing the Arabic comma calls for a new name, and losing the dagger for a 
 
   var design = serif()
   design.glyphs.push(Drawing { char, width: 661 })
-  tab = with_both_files(serif().file(), design.file())
+  tab = with_one_font(serif(), design)
   expect advice(tab) == expected and tab.is_visible("{harm} where it uses {char}")
 }
 
-// Its two Arabic letters are as wide as DejaVu Sans's.
-fn with_arabic_file(topic: Str, step: Str) -> BrowserTab {
+// These letters are as wide as DejaVu Sans's.
+const arabic: List<Drawing> = [
+  Drawing { char: 'ا', width: 569 },
+  Drawing { char: 'ب', width: 1928 },
+]
+
+const hebrew: List<Drawing> = [
+  Drawing { char: '\u{5d0}', width: 1369 },
+  Drawing { char: '\u{5d1}', width: 1184 },
+]
+
+// The old file has these letters too, if she opens it.
+fn with_letters(letters: [Drawing], topic: Str, step: Str, has_file: Bool = true) -> BrowserTab {
   var design = serif()
-  design.glyphs += [Drawing { char: 'ا', width: 569 }, Drawing { char: 'ب', width: 1928 }]
+  design.glyphs += letters
   tab = begin([topic], "Changes")
-  choose(tab, "Old file", design.file())
+  if has_file { choose_file(tab, "Old file", design.file()) }
   tab.click("Go to {step}")
   tab
 }
 
 test "an Arabic pair is listed, but gets no example in which its letters would join" {
-  tab = with_arabic_file("Pair spacing", "Pairs")
+  tab = with_letters(arabic, "Pair spacing", "Pairs")
   type_pair(tab, "ب", "ا", "0", "−80")
   expect advice(tab) == "Update with a warning"
   expect noted(tab) == ["Spacing of ب ا: 0 → −80 units"]
@@ -587,26 +576,13 @@ test "an Arabic pair is listed, but gets no example in which its letters would j
 }
 
 test "a wider Arabic letter gets an example in which it stands alone" {
-  tab = with_arabic_file("Letter widths", "Widths")
+  tab = with_letters(arabic, "Letter widths", "Widths")
   type_width(tab, 1, "ب", "1928", "2028")
   expect draft(tab).contains("These words are 200 units longer") and draft(tab).contains("ب ب")
 }
 
-// Its alef and bet are as wide as DejaVu Sans's.
-fn with_hebrew(topic: Str, step: Str, has_file: Bool) -> BrowserTab {
-  var design = serif()
-  design.glyphs += [
-    Drawing { char: '\u{5d0}', width: 1369 },
-    Drawing { char: '\u{5d1}', width: 1184 },
-  ]
-  tab = begin([topic], "Changes")
-  if has_file { choose(tab, "Old file", design.file()) }
-  tab.click("Go to {step}")
-  tab
-}
-
 test "a Hebrew pair is listed, but gets no example that would be set the other way round" {
-  tab = with_hebrew("Pair spacing", "Pairs", each(true, false))
+  tab = with_letters(hebrew, "Pair spacing", "Pairs", has_file: each(true, false))
   type_pair(tab, "U+05D0", "U+05D1", "0", "−80")
   expect advice(tab) == "Update with a warning"
   expect noted(tab) == ["Spacing of \u{5d0} \u{5d1}: 0 → −80 units"]
@@ -614,7 +590,7 @@ test "a Hebrew pair is listed, but gets no example that would be set the other w
 }
 
 test "a wider Hebrew letter gets an example" {
-  tab = with_hebrew("Letter widths", "Widths", each(true, false))
+  tab = with_letters(hebrew, "Letter widths", "Widths", has_file: each(true, false))
   type_width(tab, 1, "U+05D0", "1369", "1469")
   expect draft(tab).contains("These words are 200 units longer")
   expect notes(tab).contains("\n    \u{5d0} \u{5d0}\n")
@@ -630,9 +606,9 @@ const lost_file = "The browser didn’t keep the old file that you opened last. 
 
 test "a reload doesn't bring back the old file that she had replaced" {
   tab = begin(["Letter widths"], "Changes")
-  choose(tab, "Old file", serif_named("Liberation Serif", 909).file())
+  choose_file(tab, "Old file", serif_named("Liberation Serif", 909).file())
   tab.set_storage_full(true)
-  choose(tab, "Old file", serif_named("DejaVu Serif", 1212).file())
+  choose_file(tab, "Old file", serif_named("DejaVu Serif", 1212).file())
   tab.set_storage_full(false)
   tab.click("Go to Widths")
   type_width(tab, 1, "e", "1212", "1213")
@@ -642,7 +618,7 @@ test "a reload doesn't bring back the old file that she had replaced" {
   expect draft(tab).starts_with("DejaVu Serif 2.600") and not draft(tab).contains("pt column")
   expect tab.is_visible(lost_file)
 
-  choose(tab, "Open it again", serif_named("DejaVu Serif", 1212).file())
+  choose_file(tab, "Open it again", serif_named("DejaVu Serif", 1212).file())
   expect draft(tab).contains("Width of e: 1212 → 1213 units") and not tab.is_visible(lost_file)
 }
 
@@ -660,7 +636,7 @@ test "whichever saves fail, the only old file in use is the one that she opened 
     is_full = each(false, true)
     tab.set_storage_full(is_full)
     tab.click("Go to Changes")
-    choose(tab, "Old file", serif_named(family, 909).file())
+    choose_file(tab, "Old file", serif_named(family, 909).file())
     expect file_in_use(tab) == "{family} 2.500."
   }
 
@@ -674,9 +650,9 @@ test "whichever saves fail, the only old file in use is the one that she opened 
 
 test "a saved file is only used if the answers name it, however it got there" {
   tab = begin(["Letter shapes"], "Changes")
-  choose(tab, "Old file", serif_named("Quay", 909).file())
+  choose_file(tab, "Old file", serif_named("Quay", 909).file())
   stale = tab.stored(:local, "old-file") else panic("nothing was saved")
-  choose(tab, "Old file", serif_named("Quay", 910).file())
+  choose_file(tab, "Old file", serif_named("Quay", 910).file())
   tab.store(:local, "old-file", stale)
   if each(false, true) { tab.reload() }
   expect tab.is_visible(lost_file) and tab.is_disabled("New file")
@@ -698,9 +674,9 @@ test "starting over forgets the old file, even if the storage is full" {
 
 test "a comparison doesn't go on with an old file that another tab has replaced" {
   (first, second) = (begin(["Letter widths"], "Changes"), open_tab("/"))
-  choose(first, "Old file", file_of(quay()))
-  choose(first, "New file", quay_with("glyf", "curves"))
-  choose(second, "Old file", serif_named("Jetty", 909).file())
+  choose_file(first, "Old file", file_of(quay()))
+  choose_file(first, "New file", quay_with("glyf", "curves"))
+  choose_file(second, "Old file", serif_named("Jetty", 909).file())
   first.click("Replace them")
   expect ticks(first) == ["Letter widths"]
   expect file_in_use(second) == "Jetty 2.500."
@@ -710,10 +686,8 @@ test "a comparison doesn't go on with an old file that another tab has replaced"
 fn compared_with_names(old_family: Str, new_family: Str, e_width: Int) -> BrowserTab {
   var design = serif_named(new_family, e_width)
   design.glyph('g').size += 1
-  with_both_files(design.file(), serif_named(old_family, 909).file())
+  with_one_font(design, serif_named(old_family, 909))
 }
-
-fn caveats(tab: BrowserTab) -> List<Text> { tab.texts(css(".caveat")) }
 
 const needs_the_old_name = "The new file is named “Liberation Trial”, but the old one is "
   + "“Liberation Serif”. To install as an update, the new file needs the old name."
@@ -773,18 +747,18 @@ test "a typed interview has no caveat about names, even with the old file" {
 }
 
 // It kerns A V, and the Russian Г А, whose glyphs are 98 and 99.
-fn kerned(latin: Int, russian: Int) -> List<u8> {
+fn kerned(latin: Int, russian: Int) -> Design {
   var design = serif()
   design.glyphs += [Drawing { char: 'Г', width: 1184 }, Drawing { char: 'А', width: 1479 }]
   design.more_tables["kern"] =
     words([0, 1, 0, 26, 1, 2, 0, 0, 0, glyph('A'), glyph('V'), latin, 98, 99, russian])
-  design.file()
+  design
 }
 
 const only_western = "Only Western European pairs were compared, and others may have changed too."
 
 test "pairs from a comparison aren't passed off as a full list" {
-  tab = with_both_files(kerned(-263, -20), kerned(-264, -200))
+  tab = with_one_font(kerned(-263, -20), kerned(-264, -200))
   tab.reload()
   expect advice(tab) == "Update with a warning" and caveats(tab) == [only_western]
   expect noted(tab) == ["Spacing of A V: −264 → −263 units", only_western]
@@ -792,8 +766,8 @@ test "pairs from a comparison aren't passed off as a full list" {
 
 test "a pair that she types herself isn't said to be compared" {
   tab = open_tab("/")
-  choose(tab, "Old file", kerned(-264, -200))
-  if each(false, true) { choose(tab, "New file", kerned(-264, -200)) }
+  choose_file(tab, "Old file", kerned(-264, -200).file())
+  if each(false, true) { choose_file(tab, "New file", kerned(-264, -200).file()) }
   tab.click("Pair spacing")
   tab.click("Go to Pairs")
   type_pair(tab, "A", "V", "-264", "-263")
@@ -822,9 +796,9 @@ test "a character that's added ahead of a glyph that no rule names is a quiet fi
   design.glyphs.insert(98, Drawing { char: '₿', width: 1024 })
 
   tab = open_tab("/")
-  choose(tab, "Old file", with_spare_glyph(ligature).file())
+  choose_file(tab, "Old file", with_spare_glyph(ligature).file())
   tab.reload()
-  choose(tab, "New file", design.file())
+  choose_file(tab, "New file", design.file())
   expect ticks(tab)
     == if is_quiet { ["Added characters"] } else { ["Added characters", "Something else"] }
   expect advice(tab) == if is_quiet { "Quiet fix" } else { "Update with a warning" }

@@ -1,5 +1,5 @@
 import test_tabs { BrowserTab, css }
-import ../driving { begin, type_width }
+import ../driving { begin, caveats, type_width }
 
 with test_tabs
 
@@ -68,7 +68,7 @@ test "the advice says so if it leaves out widths that she entered" {
   tab.click("Go to Changes")
   tab.click("Letter widths")
   tab.click("Go to Advice")
-  expect tab.texts(css(".caveat"))
+  expect caveats(tab)
     == ["You entered widths and then unticked them. This only holds if they’re undone."]
 }
 

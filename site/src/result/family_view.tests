@@ -1,13 +1,11 @@
 import test_tabs { BrowserTab, css }
-import ../driving { advice, notes, style_table, with_family }
+import ../driving { advice, caveats, notes, style_table, with_family }
 import ../family/families { bolder_e, liberation, redrawn, roomier_e, widened }
 import ../opentype/designs { Design }
 
 with test_tabs
 
 fn reasons(tab: BrowserTab) -> List<Text> { tab.texts(css(".advice .findings li:not(.caveat)")) }
-
-fn caveats(tab: BrowserTab) -> List<Text> { tab.texts(css(".caveat")) }
 
 test "Bold alone gets the family a new name" {
   set_time_limit(120s)
