@@ -1,6 +1,6 @@
 import json
 import test_tabs { css, open_tab }
-import ../driving { advice, choose_fonts, notes, style_table, with_one_font }
+import ../page_tests/driving { advice, choose_fonts, notes, style_table, with_one_font }
 import ../family/families { liberation, redrawn }
 import ../opentype/designs { Design, Drawing }
 import ../opentype/font_file { read_font_file }

@@ -1,7 +1,7 @@
 import test_tabs { BrowserTab, css }
 import unicode
 import ../advice/verdict { Advice }
-import ../driving { advice, caveats, notes, with_family, with_one_font }
+import ../page_tests/driving { advice, caveats, notes, with_family, with_one_font }
 import ../family/families { liberation, redrawn, widened }
 import ../opentype/designs { Design }
 import ../opentype/font_file { read_font_file }

@@ -3,8 +3,8 @@ import test_tabs { BrowserTab, css, open_tab }
 import ./driving {
   advice, choose_again, choose_files, choose_fonts, notes, style_table, with_family, with_one_font,
 }
-import ./family/families { bolder_e, four_styles, liberation, redrawn, roomier_e, widened }
-import ./opentype/designs { Design }
+import ../family/families { bolder_e, four_styles, liberation, redrawn, roomier_e, widened }
+import ../opentype/designs { Design }
 
 with test_tabs
 

@@ -1,5 +1,6 @@
+// The proof sheet, and what it draws.
 import test_tabs { BrowserTab, css }
-import ../driving { begin, type_width }
+import ./driving { begin, type_width }
 
 with test_tabs
 

@@ -1,5 +1,6 @@
+// Opening one old file, and what it fills in and checks.
 import test_tabs { BrowserTab, css, open_tab }
-import ../driving {
+import ./driving {
   advice, against_quay, against_serif, begin, caveats, choose_file, draft, noted, notes, ticks,
   type_pair, type_width, with_one_font,
 }

@@ -1,3 +1,4 @@
+// The first screen, and moving from step to step.
 import test_tabs { css, open_tab }
 
 with test_tabs

@@ -1,5 +1,6 @@
+// The advice on a family, with its reasons, caveats and table.
 import test_tabs { BrowserTab, css }
-import ../driving { advice, caveats, notes, style_table, with_family }
+import ./driving { advice, caveats, notes, style_table, with_family }
 import ../family/families { bolder_e, liberation, redrawn, roomier_e, widened }
 import ../opentype/designs { Design }
 

@@ -1,5 +1,6 @@
+// The draft of the release notes.
 import test_tabs { css }
-import ../driving { begin, type_pair, type_width, with_wider_e }
+import ./driving { begin, type_pair, type_width, with_wider_e }
 
 with test_tabs
 

@@ -1,5 +1,6 @@
+// Switching between a family's styles, and answering for each.
 import test_tabs { BrowserTab, css, open_tab }
-import ../driving { choose_fonts, ticks, with_family }
+import ./driving { choose_fonts, ticks, with_family }
 import ../family/families { bolder_e, four_styles, liberation, redrawn, roomier_e }
 
 with test_tabs

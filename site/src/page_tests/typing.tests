@@ -1,5 +1,6 @@
+// Typing rows and heights.
 import test_tabs { css }
-import ../driving { begin, type_width }
+import ./driving { begin, type_width }
 
 with test_tabs
 

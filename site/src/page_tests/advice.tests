@@ -1,5 +1,6 @@
+// The advice on one font that she has described by typing.
 import test_tabs { BrowserTab, css }
-import ../driving { begin, caveats, type_width }
+import ./driving { begin, caveats, type_width }
 
 with test_tabs
 

@@ -1,6 +1,6 @@
 // What opening another old file does to her answers.
 import test_tabs { BrowserTab, open_tab }
-import ../driving { advice, begin, choose_again, choose_fonts, notes }
+import ./driving { advice, begin, choose_again, choose_fonts, notes }
 import ../family/families { liberation }
 import ../opentype/designs { Design, Drawing }
 

@@ -1,8 +1,8 @@
 // Steps that the page tests share.
 import test_tabs { BrowserTab, css, open_tab }
-import ./family/families { four_styles, liberation, widened }
-import ./opentype/designs { Design, serif }
-import ./opentype/made_fonts { file_of, quay }
+import ../family/families { four_styles, liberation, widened }
+import ../opentype/designs { Design, serif }
+import ../opentype/made_fonts { file_of, quay }
 
 // Ticks these kinds of change, and goes to a step.
 pub fn begin(topics: [Str], step: Str) -> BrowserTab {

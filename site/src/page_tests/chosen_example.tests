@@ -1,5 +1,6 @@
+// Choosing the notes' example.
 import test_tabs { BrowserTab, css, open_tab }
-import ../driving { advice, choose_fonts, notes, style_table, with_family, with_wider_e }
+import ./driving { advice, choose_fonts, notes, style_table, with_family, with_wider_e }
 import ../family/families { liberation, roomier_e, widened }
 import ../opentype/designs { Design }
 
