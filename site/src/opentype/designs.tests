@@ -105,3 +105,9 @@ fn Drawing.outline(self) -> List<u8> {
   header = words([1, @left, 0, @left + @size, @size, 2, 0])
   header + [1, 1, 1] + words([@left, @size, 0, 0, 0, @size])
 }
+
+pub fn serif_named(family: Str, e_width: Int) -> Design {
+  var design = Design { ..serif(), family }
+  design.glyph('e').width = e_width
+  design
+}

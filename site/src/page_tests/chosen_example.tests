@@ -1,24 +1,14 @@
 // Choosing the notes' example.
 import test_tabs { BrowserTab, css, open_tab }
-import ./driving { advice, choose_fonts, notes, style_table, with_family, with_wider_e }
 import ../family/families { liberation, roomier_e, widened }
 import ../opentype/designs { Design }
+import ./driving {
+  advice, choice, choose_fonts, look_at, notes, style_table, use_example, with_family, with_wider_e,
+}
 
 with test_tabs
 
 const novel_heading = "At 10 pt in a 230 pt column"
-
-fn look_at(tab: BrowserTab, sample: Str, width: Int) {
-  tab.click(sample)
-  tab.type("Column width", "{(width - 120) / 2}")
-}
-
-fn use_example(tab: BrowserTab, sample: Str, width: Int) {
-  look_at(tab, sample, width)
-  tab.click("Use in the notes")
-}
-
-fn choice(tab: BrowserTab) -> List<Text> { tab.texts(css(".chosen-example b")) }
 
 // The notes, with another example of line breaks in place of theirs. A slash ends a line.
 fn with_example(text: Str, width: Int, before: (Str, Str), after: (Str, Str)) -> Text {
@@ -249,19 +239,6 @@ test "a choice that stops being true is set aside, and comes back" {
   choose_fonts(tab, "Old file", [liberation("Regular")])
   tab.click("Go to Advice")
   expect notes(tab) == with_contract(first)
-}
-
-test "answers that were saved before she could choose have the page's example" {
-  set_time_limit(120s)
-  tab = with_wider_e()
-  first = notes(tab)
-  use_example(tab, "Contract", 150)
-  saved = tab.stored(:local, "answers") else panic("nothing was saved")
-  field = `,"example_choice":{"sample":"Contract","column":15}`
-  expect saved.contains(field)
-  tab.store(:local, "answers", saved.replace(field, ""))
-  tab.reload()
-  expect notes(tab) == first and choice(tab) == []
 }
 
 test "two tabs share one choice, and neither loses the other's answers" {

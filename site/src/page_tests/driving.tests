@@ -110,3 +110,32 @@ pub fn draft(tab: BrowserTab) -> Text {
   tab.click("Go to Advice")
   tab.texts(css(".draft")).join("")
 }
+
+// The Font step, with Quay as the old file and "Letter widths" ticked.
+pub fn with_old_file() -> BrowserTab {
+  tab = begin(["Letter widths"], "Font")
+  choose_file(tab, "Open the old file", file_of(quay()))
+  tab
+}
+
+pub const lost_file = "The browser didn’t keep the old file that you opened last. Open it again."
+
+// What the Advice step says is missing.
+pub fn problems(tab: BrowserTab) -> List<Text> {
+  tab.click("Go to Advice")
+  tab.texts(css(".unfinished li div"))
+}
+
+// Shows this sample on the proof sheet, in a column that's `width` points wide.
+pub fn look_at(tab: BrowserTab, sample: Str, width: Int) {
+  tab.click(sample)
+  tab.type("Column width", "{(width - 120) / 2}")
+}
+
+pub fn use_example(tab: BrowserTab, sample: Str, width: Int) {
+  look_at(tab, sample, width)
+  tab.click("Use in the notes")
+}
+
+// What the page says that she chose for the notes.
+pub fn choice(tab: BrowserTab) -> List<Text> { tab.texts(css(".chosen-example b")) }

@@ -1,10 +1,11 @@
 // What choosing a family's files replaces, and what the browser keeps of it.
-import test_tabs { BrowserTab, css, open_tab }
-import ./driving {
-  advice, choose_again, choose_files, choose_fonts, notes, style_table, with_family, with_one_font,
-}
+import test_tabs { open_tab }
 import ../family/families { bolder_e, four_styles, liberation, redrawn, roomier_e, widened }
 import ../opentype/designs { Design }
+import ./driving {
+  advice, choose_again, choose_files, choose_fonts, notes, problems, style_table, with_family,
+  with_one_font,
+}
 
 with test_tabs
 
@@ -14,11 +15,6 @@ const bolder_table: List<Text> = [
   "Italic|Unchanged|400|0|0",
   "Regular|Quiet fix|400|0|0",
 ]
-
-fn problems(tab: BrowserTab) -> List<Text> {
-  tab.click("Go to Advice")
-  tab.texts(css(".unfinished li div"))
-}
 
 // Regular, Italic, Bold and Bold Italic, with another file in place of one.
 fn replacing(at: Int, file: [u8]) -> List<List<u8>> {
@@ -180,23 +176,6 @@ test "opening one old file by mistake loses no answers, in a family or out of on
   expect advice(tab) == ""
   choose_again(tab, "Old file", two)
   expect advice(tab) == "New family name"
-}
-
-test "an old file that an earlier page saved has to be opened again for a family" {
-  set_time_limit(120s)
-  tab = open_tab("/")
-  choose_fonts(tab, "Old file", [liberation("Regular")])
-  saved_text = tab.stored(:local, "old-file") else panic("nothing was saved")
-  face = `"face":{"name":"Regular","is_bold_or_italic":false},`
-  expect saved_text.contains(face)
-  tab.store(:local, "old-file", saved_text.replace(face, ""))
-  tab.reload()
-  choose_fonts(tab, "New file", bolder_e())
-  expect tab.is_visible(
-    "Open the old file again first. The page now reads more of it than it saved."
-  )
-  choose_fonts(tab, "New file", [redrawn("Regular")])
-  expect advice(tab) == "Quiet fix"
 }
 
 test "two tabs share a family, and neither loses the other's answers" {

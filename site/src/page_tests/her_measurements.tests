@@ -1,8 +1,11 @@
 // What opening another old file does to her answers.
 import test_tabs { BrowserTab, open_tab }
-import ./driving { advice, begin, choose_again, choose_fonts, notes }
 import ../family/families { liberation }
-import ../opentype/designs { Design, Drawing }
+import ../opentype/designs { Design, Drawing, serif }
+import ../opentype/made_fonts { file_of, quay }
+import ./driving {
+  advice, against_serif, begin, choose_again, choose_file, choose_fonts, draft, noted, notes,
+}
 
 with test_tabs
 
@@ -104,4 +107,36 @@ test "heights that she typed before opening any file stay as a set" {
     open_measured(tab, number)
     expect shown(tab) == ["1900", "-500", "0", measurements[number][3]]
   }
+}
+
+test "opening the old file keeps the heights that she typed" {
+  tab = begin(["Line height"], "Line height")
+  for (version, ascender) in [("Old", "1825"), ("New", "1845")] {
+    tab.type("{version} ascender", ascender)
+    tab.type("{version} descender", "443")
+  }
+
+  tab.click("Go to Font")
+  choose_file(tab, "Open the old file", serif().file())
+  tab.click("Go to Advice")
+  expect noted(tab) == ["Ascender: 1825 → 1845 units", "Line height: 2268 → 2288 units"]
+}
+
+test "opening the old file again keeps the new file's .notdef" {
+  var design = serif()
+  design.glyph('|').char = none
+  design.glyphs[0].width = 500
+  tab = against_serif(design)
+  choose_file(tab, "Old file", serif().file())
+  expect draft(tab).contains("These words are 1,048 units shorter")
+}
+
+test "a second old file replaces what the first one filled in" {
+  tab = begin(["Line height", "Removed characters"], "Changes")
+  choose_file(tab, "Old file", file_of(quay()))
+  choose_file(tab, "Old file", serif().file())
+  tab.click("Go to Line height")
+  expect tab.value("Old ascender") == "1825"
+  tab.click("Go to Removed")
+  expect tab.value("Width of .notdef") == "1593"
 }
