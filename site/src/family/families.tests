@@ -2,7 +2,7 @@
 import ../interview/answers { Answers }
 import ../opentype/designs { Design, Drawing }
 import ../opentype/font_file { read_font_file }
-import ../opentype/made_fonts { words }
+import ../opentype/made_fonts { name_table, words }
 import ../opentype/real_fonts { by_harfbuzz }
 import ./choosing { Chosen, new_side, old_side }
 import ./family { Family }
@@ -77,4 +77,14 @@ pub fn compared(old_designs: [Design], new_designs: [Design]) -> (Answers, Famil
   old_files = by_file_key(old_chosen, before)
   answers = compare_styles(shared, old_files, by_file_key(new_chosen, after))
   (shared, Family { roster: shared.roster else panic("no roster"), old_files, answers })
+}
+
+// Its name table has just these names, each with its ID.
+pub fn named(take design: Design, names: [(Int, Str)]) -> Design {
+  design.more_tables["name"] = name_table(names)
+  design
+}
+
+pub fn with_postscript_name(design: Design, name: Str) -> Design {
+  named(design, [(1, design.family), (2, design.style), (6, name)])
 }

@@ -2,7 +2,7 @@
 import test_tabs { css, open_tab }
 import ../family/families { liberation, redrawn }
 import ../opentype/made_maps { made_map, with_maps, with_two_maps }
-import ./driving { advice, choose_fonts, notes, style_table, with_one_font }
+import ./driving { advice, choose_fonts, notes, style_table, ticks, with_one_font }
 
 with test_tabs
 
@@ -58,4 +58,17 @@ test "an old file that differs in just one map is another old file" {
   tab = with_one_font(slipped_design, with_two_maps(liberation("Regular"), none, none))
   choose_fonts(tab, "Old file", [slipped_design])
   expect advice(tab) == ""
+}
+
+test "a wider glyph in the Windows map alone is something else, and has no example" {
+  design = liberation("Regular")
+  var windows = made_map(design, 3, 1)
+  windows.glyphs['é'] = windows.glyphs['o']
+  tab = with_one_font(
+    with_maps(design, [made_map(design, 0, 3), windows]),
+    with_two_maps(design, none, none),
+  )
+
+  expect ticks(tab) == ["Something else"] and advice(tab) == "Update with a warning"
+  expect tab.texts(css(".figures dd")) == ["400", "0", "0"] and not notes(tab).contains("Example")
 }

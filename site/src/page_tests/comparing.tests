@@ -243,3 +243,14 @@ test "the example for two .otf files breaks as printed, by HarfBuzz's measuremen
   expect printed[0] == typeset(text, by_harfbuzz("wharf.otf"), measure)
   expect printed[1] == typeset(text, by_harfbuzz("wharf-heavier.otf"), measure)
 }
+
+test "the notes list the first 40 added characters, and count the rest" {
+  letters = List.filled_by(45, at => Char.of(u32(0x410 + at)) else panic("not a character"))
+  var design = serif()
+  design.glyphs += letters.map(char => Drawing { char, width: 1024 })
+  tab = against_serif(design)
+  expect ticks(tab) == ["Added characters"] and advice(tab) == "Quiet fix"
+  listed = letters[..40].map(char => "{char}").join(" ")
+  expect noted(tab)
+    == ["Added: {listed} and 5 more (text that borrowed these from another font may shift)"]
+}

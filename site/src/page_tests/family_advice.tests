@@ -1,8 +1,8 @@
 // The advice on a family, with its reasons, caveats and table.
 import test_tabs { BrowserTab, css }
-import ./driving { advice, caveats, notes, style_table, with_family }
-import ../family/families { bolder_e, liberation, redrawn, roomier_e, widened }
+import ../family/families { bolder_e, four_styles, liberation, redrawn, roomier_e, widened }
 import ../opentype/designs { Design }
+import ./driving { advice, caveats, notes, style_table, with_family }
 
 with test_tabs
 
@@ -224,4 +224,17 @@ test "she's taken to a wrong row that's on a later page of its table" {
   tab.click("Go to Advice")
   tab.click("Open Widths")
   expect tab.is_focused("Character 31") and tab.is_visible("Italic: Row 31: Give the new width.")
+}
+
+test "every deciding style is named, but only the first three are explained" {
+  set_time_limit(120s)
+  tab = with_family(four_styles().map(design => widened(design.style, 'e', 909, 1009)))
+  expect advice(tab) == "New family name"
+  expect reasons(tab)
+    == ["This is because of Italic, Regular, Bold and Bold Italic."]
+      + [("Italic", "47"), ("Regular", "44"), ("Bold", "43.2")].map(((style, share)) => {
+        "{style}: Breaks move in {share}% of the layouts. For an optional update, 30% calls for a new name."
+      })
+
+  expect style_table(tab)[3] == "Bold Italic|New family name|400|166|35"
 }

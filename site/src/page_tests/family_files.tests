@@ -3,8 +3,8 @@ import test_tabs { open_tab }
 import ../family/families { bolder_e, four_styles, liberation, redrawn, roomier_e, widened }
 import ../opentype/designs { Design }
 import ./driving {
-  advice, choose_again, choose_files, choose_fonts, notes, problems, style_table, with_family,
-  with_one_font,
+  advice, choose_again, choose_files, choose_fonts, notes, problems, style_table, ticks,
+  with_family, with_one_font,
 }
 
 with test_tabs
@@ -220,4 +220,18 @@ test "random use never breaks a family" {
   tab.click("Italic ships unchanged")
   tab.click("Go to Advice")
   tab.run_random_steps(40)
+}
+
+test "an old file with no style name can't begin a family, but can be compared with one file" {
+  set_time_limit(120s)
+  tab = with_family(
+    [redrawn("Regular"), redrawn("Bold")],
+    [Design { ..liberation("Regular"), style: "" }],
+  )
+  expect tab.is_visible(
+    "The old file, Liberation Serif 1.070, can’t be used. It has no style name."
+  )
+  expect ticks(tab) == []
+  choose_fonts(tab, "New file", [redrawn("Regular")])
+  expect advice(tab) == "Quiet fix"
 }

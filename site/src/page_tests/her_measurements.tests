@@ -140,3 +140,22 @@ test "a second old file replaces what the first one filled in" {
   tab.click("Go to Removed")
   expect tab.value("Width of .notdef") == "1593"
 }
+
+test "a height that she typed just as the file had it is still hers after a reload" {
+  set_time_limit(120s)
+  tab = begin(["Line height"], "Changes")
+  choose_fonts(tab, "Old file", [liberation("Regular")])
+  tab.click("Go to Line height")
+  for (field, text) in [
+    ("Old ascender", "1825"), ("New ascender", "1845"), ("New descender", "443"),
+    ("New line gap", "87"),
+  ] {
+    tab.type(field, text)
+  }
+
+  tab.reload()
+  choose_again(tab, "Old file", [Design { ..liberation("Regular"), hhea: [1901, -483, 0] }])
+  tab.click("Go to Line height")
+  expect fillable[..3].map(((_, field)) => tab.value(field)) == ["1825", "-483", "0"]
+  expect advice(tab) == "Update with a warning" and noted(tab).has("Line height: 2308 → 2375 units")
+}

@@ -1,8 +1,7 @@
 // The caveats about the names in the files.
 import test_tabs { BrowserTab }
-import ../family/families { liberation, redrawn, widened }
+import ../family/families { liberation, named, redrawn, widened, with_postscript_name }
 import ../opentype/designs { Design, serif_named }
-import ../opentype/made_fonts { name_table }
 import ./driving { advice, caveats, notes, type_width, with_family, with_old_file, with_one_font }
 
 with test_tabs
@@ -73,11 +72,6 @@ test "a typed interview has no caveat about names, even with the old file" {
 
 const may_lose = "Documents may lose the font unless the new file has the old"
 
-fn named(take design: Design, names: [(Int, Str)]) -> Design {
-  design.more_tables["name"] = name_table(names)
-  design
-}
-
 test "a changed menu name gets a caveat, and the same advice and notes" {
   set_time_limit(120s)
   tab = with_one_font(
@@ -114,10 +108,6 @@ test "a changed style name gets one, unless only its case has changed" {
   expect advice(tab) == "Quiet fix" and caveats(tab) == said
 }
 
-fn bold(design: Design, postscript_name: Str) -> Design {
-  named(design, [(1, "Liberation Serif"), (2, "Bold"), (6, postscript_name)])
-}
-
 test "in a family, the caveat names its style and goes by the family's advice" {
   set_time_limit(120s)
   (e_width, expected, said) = each(
@@ -135,12 +125,58 @@ test "in a family, the caveat names its style and goes by the family's advice" {
   )
 
   tab = with_family(
-    [widened("Regular", 'e', 909, e_width), bold(redrawn("Bold"), "LiberationSerif-Bd")],
-    [liberation("Regular"), bold(liberation("Bold"), "LiberationSerif-Bold")],
+    [
+      widened("Regular", 'e', 909, e_width),
+      with_postscript_name(redrawn("Bold"), "LiberationSerif-Bd"),
+    ],
+    [liberation("Regular"), with_postscript_name(liberation("Bold"), "LiberationSerif-Bold")],
   )
 
   for _ in 0..2 {
     expect advice(tab) == expected and caveats(tab) == [said]
     tab.reload()
   }
+}
+
+const postscript_caveat =
+  "The PostScript name was “LiberationSerif”, and is now “LiberationSerif-Roman”. {may_lose} name."
+
+test "the style name's caveat comes first, and another family name's replaces them all" {
+  (family, style, postscript, said): (Str, Str, Str, List<Text>) = each(
+    (
+      "Liberation Serif",
+      "Roman",
+      "LiberationSerif-Roman",
+      ["The style name was “Regular”, and is now “Roman”. {may_lose} name.", postscript_caveat],
+    ),
+    ("Liberation Trial", "Roman", "LiberationSerif-Roman", [needs_the_old_name]),
+    ("Liberation Serif ", "Regular", "LiberationSerif", []),
+  )
+
+  tab = with_one_font(
+    with_postscript_name(Design { ..redrawn("Regular"), family, style }, postscript),
+    with_postscript_name(liberation("Regular"), "LiberationSerif"),
+  )
+
+  expect advice(tab) == "Quiet fix" and caveats(tab) == said
+}
+
+test "a style with another family name gets only that caveat, and the other styles keep theirs" {
+  set_time_limit(120s)
+  tab = with_family(
+    [
+      with_postscript_name(redrawn("Regular"), "LiberationSerif-Roman"),
+      with_postscript_name(Design { ..redrawn("Bold"), family: "Liberation Trial" }, "Trial-Bold"),
+    ],
+    [
+      with_postscript_name(liberation("Regular"), "LiberationSerif"),
+      with_postscript_name(liberation("Bold"), "LiberationSerif-Bold"),
+    ],
+  )
+
+  expect advice(tab) == "Quiet fix"
+  expect caveats(tab) == [
+    "Bold is not named “Liberation Serif”. To install as an update, it needs the old name.",
+    "Regular: {postscript_caveat}",
+  ]
 }

@@ -1,11 +1,12 @@
 // What earlier versions of the page saved.
 import json
-import test_tabs { open_tab }
-import ../family/families { bolder_e, liberation, redrawn }
+import test_tabs { BrowserTab, css, open_tab }
+import ../family/families { bolder_e, liberation, redrawn, with_postscript_name }
 import ../opentype/font_file { FontFile }
 import ../opentype/made_fonts { file_of, quay }
 import ./driving {
-  advice, choice, choose_file, choose_fonts, noted, notes, ticks, use_example, with_wider_e,
+  advice, caveats, choice, choose_again, choose_file, choose_fonts, draft, noted, notes,
+  style_table, ticks, use_example, with_wider_e,
 }
 
 with test_tabs
@@ -89,4 +90,73 @@ test "answers that were saved before she could choose have the page's example" {
   tab.store(:local, "answers", saved.replace(field, ""))
   tab.reload()
   expect notes(tab) == first and choice(tab) == []
+}
+
+// These are all that the page saved in January 2027, with a kind, a key and a text on each line.
+// Regular's e went from 909 to 949, and its PostScript name changed. She chose the Contract at
+// 150 pt and typed a new version. In the family, Bold ships unchanged.
+const one_font_save: [u8] = embed "saves/one-font.txt"
+const family_save: [u8] = embed "saves/family.txt"
+
+fn restored(save: [u8]) -> BrowserTab {
+  tab = open_tab("/")
+  for line in save.utf8_lossy().lines() {
+    [kind, name, text] = line.split('\t').list() else panic("not a saved text")
+    if kind == "slot" { tab.store(:local, name, text) } else { tab.store_file(name, text.bytes) }
+  }
+
+  tab.reload()
+  tab
+}
+
+test "a saved comparison opens with its advice, caveat, example and old files" {
+  set_time_limit(120s)
+  is_family = each(false, true)
+  tab = restored(if is_family { family_save } else { one_font_save })
+  (prefix, name) = if is_family {
+    ("Regular: ", "Liberation Serif Regular")
+  } else {
+    ("", "Liberation Serif")
+  }
+
+  for _ in 0..2 {
+    expect advice(tab) == "Update with a warning" and tab.count(css(".alert")) == 0
+    if is_family {
+      expect style_table(tab)
+        == ["Regular|Update with a warning|400|90|15", "Bold|Ships unchanged|||"]
+    } else {
+      expect tab.texts(css(".figures dd")) == ["400", "90", "15"]
+    }
+
+    expect caveats(tab) == [
+      "{prefix}The PostScript name was “LiberationSerif”, and is now “LiberationSerif-Roman”. "
+        + "Documents may lose the font unless the new file has the old name.",
+    ]
+
+    expect notes(tab).starts_with("Liberation Serif 2.000\n")
+    expect notes(tab).contains("\n{name} 1.070\n    § 14. The Tenant shall pay £2,350 (or\n")
+    expect notes(tab).contains("\n{name} 2.000\n    § 14. The Tenant shall pay £2,350\n")
+
+    // This has today's page save the answers.
+    for version in ["3", "2.000"] { tab.type("New version", version) }
+    tab.reload()
+  }
+}
+
+test "its old files can be compared as they are, and are the same files if she opens them again" {
+  set_time_limit(120s)
+  is_family = each(false, true)
+  tab = restored(if is_family { family_save } else { one_font_save })
+  first = draft(tab)
+  if each(false, true) {
+    regular = with_postscript_name(liberation("Regular"), "LiberationSerif")
+    choose_again(tab, "Old file", [regular, liberation("Bold")][..if is_family { 2 } else { 1 }])
+    expect draft(tab) == first
+  }
+
+  choose_again(tab, "New file", [with_postscript_name(redrawn("Regular"), "Quay")])
+  tab.click("Replace them")
+  if is_family { tab.click("Bold ships unchanged") }
+  expect advice(tab) == "Quiet fix" and caveats(tab).size == 1
+  expect caveats(tab)[0].contains("The PostScript name was “LiberationSerif”, and is now “Quay”.")
 }
