@@ -75,7 +75,7 @@ view Proof() {
     key={state.style else ""}
     release={state.assessment.release}
     survey={state.assessment.survey}
-    style={state.answers.style}
+    genre={state.answers.genre}
     has_file={state.old_file is not none}
   >
     view footer(sample, column) {

@@ -4,11 +4,11 @@ import ./advice/release { Release }
 import ./interview/answers { Answers }
 import ./interview/worked_cases { worked_cases }
 import ./navigation
-import ./state
 import ./proofing/galley { Galley }
 import ./proofing/galley_view { GalleyView }
 import ./setting/paragraph { Paragraph }
 import ./setting/stand_ins { stand_in }
+import ./state
 
 const motto =
   "Redraw one letter, and somewhere a book that was finished last week needs one more line."
@@ -36,13 +36,13 @@ pub view Welcome() {
       <GalleyView
         galley={Galley(@release, :before, Paragraph(motto), column)}
         title="With an e of 444 units"
-        style={:serif}
+        genre={:serif}
         is_cropped={true}
       />
       <GalleyView
         galley={Galley(@release, :after, Paragraph(motto), column)}
         title="With an e of 464"
-        style={:serif}
+        genre={:serif}
         is_cropped={true}
       />
     </div>

@@ -4,7 +4,7 @@ import ./roster { Label, Roster, Side, family_name, is_same_family, label_of, st
 
 pub const most_files = 24
 
-pub data Chosen { file_name: Text, font: FontFile }
+pub data PickedFile { file_name: Text, font_file: FontFile }
 pub data Refusal { message: Text }
 
 pub fn refusal(file_name: Str, reason: Str) -> Refusal {
@@ -18,15 +18,15 @@ pub fn check_count(count: Int) fails Refusal {
 }
 
 // Each file is there under its own style, and nothing else is.
-pub spec fn has_just(side: Side, files: [Chosen]) -> Bool {
+pub spec fn has_just(side: Side, files: [PickedFile]) -> Bool {
   side.size == files.size
     and (every file in files {
-      label_of(file.font) is some(label) and side.get(style_key(label.style)) == label
+      label_of(file.font_file) is some(label) and side.get(style_key(label.style)) == label
     })
 }
 
 // `earlier` is the family that's open, if there is one.
-pub fn old_side(files: [Chosen], earlier: Roster?) -> Side fails Refusal {
+pub fn old_side(files: [PickedFile], earlier: Roster?) -> Side fails Refusal {
   claim if succeeds { has_just(result, files) }
 
   side = read_side(files)
@@ -50,7 +50,7 @@ pub fn old_side(files: [Chosen], earlier: Roster?) -> Side fails Refusal {
   side
 }
 
-pub fn new_side(files: [Chosen], opened: Side) -> Side fails Refusal {
+pub fn new_side(files: [PickedFile], opened: Side) -> Side fails Refusal {
   claim if succeeds { has_just(result, files) }
 
   side = read_side(files)
@@ -59,12 +59,12 @@ pub fn new_side(files: [Chosen], opened: Side) -> Side fails Refusal {
 }
 
 // The labels are in the files' order.
-fn read_side(files: [Chosen]) -> Side fails Refusal {
+fn read_side(files: [PickedFile]) -> Side fails Refusal {
   claim if succeeds { has_just(result, files) }
 
   var side = Side()
   for file in files {
-    label = label_of(file.font) else fail refusal(file.file_name, "It has no style name.")
+    label = label_of(file.font_file) else fail refusal(file.file_name, "It has no style name.")
     style = style_key(label.style)
     if side.has(style) {
       twin = files[side.keys().find(style) else panic("it has that key")]
@@ -77,7 +77,7 @@ fn read_side(files: [Chosen]) -> Side fails Refusal {
   side
 }
 
-fn check_ems(files: [Chosen], labels: [Label], others: Side, their_age: Str) fails Refusal {
+fn check_ems(files: [PickedFile], labels: [Label], others: Side, their_age: Str) fails Refusal {
   for at, label in labels {
     other = others.get(style_key(label.style)) else continue
     if other.em != label.em {

@@ -2,8 +2,11 @@ import ../opentype/designs { Design, serif }
 import ../opentype/font_file { read_font_file }
 import ./roster { highest_version }
 
-fn file(file_name: Str, style: Str, family: Str = "Quay", em: Int = 2048) -> Chosen {
-  Chosen { file_name, font: read_font_file(Design { ..serif(), family, style, em }.file()) }
+fn file(file_name: Str, style: Str, family: Str = "Quay", em: Int = 2048) -> PickedFile {
+  PickedFile {
+    file_name,
+    font_file: read_font_file(Design { ..serif(), family, style, em }.file()),
+  }
 }
 
 test "styles go by the names in the files" {

@@ -4,7 +4,7 @@ import ../opentype/designs { Design, Drawing }
 import ../opentype/font_file { read_font_file }
 import ../opentype/made_fonts { name_table, words }
 import ../opentype/real_fonts { by_harfbuzz }
-import ./choosing { Chosen, new_side, old_side }
+import ./choosing { PickedFile, new_side, old_side }
 import ./family { Family }
 import ./opening { by_file_key, compare_sides, compare_styles }
 
@@ -64,18 +64,18 @@ pub fn roomier_e() -> List<Design> {
   ]
 }
 
-pub fn chosen(designs: [Design]) -> List<Chosen> {
-  designs.map(design => Chosen { file_name: "a.ttf", font: read_font_file(design.file()) })
+pub fn picked(designs: [Design]) -> List<PickedFile> {
+  designs.map(design => PickedFile { file_name: "a.ttf", font_file: read_font_file(design.file()) })
 }
 
 // The shared answers and the family, just after a comparison.
 pub fn compared(old_designs: [Design], new_designs: [Design]) -> (Answers, Family) {
-  (old_chosen, new_chosen) = (chosen(old_designs), chosen(new_designs))
-  before = old_side(old_chosen, none)
-  after = new_side(new_chosen, before)
+  (old_picked, new_picked) = (picked(old_designs), picked(new_designs))
+  before = old_side(old_picked, none)
+  after = new_side(new_picked, before)
   shared = compare_sides(Answers {}, before, after)
-  old_files = by_file_key(old_chosen, before)
-  answers = compare_styles(shared, old_files, by_file_key(new_chosen, after))
+  old_files = by_file_key(old_picked, before)
+  answers = compare_styles(shared, old_files, by_file_key(new_picked, after))
   (shared, Family { roster: shared.roster else panic("no roster"), old_files, answers })
 }
 

@@ -59,7 +59,7 @@ pub spec fn JudgedStyle.is_true_of(self, family: Family) -> Bool {
     and (family.roster.opened.get(@style) else family.roster.after.get(@style)) == @label
 }
 
-spec fn has_row(styles: [JudgedStyle], style: Str) -> Bool {
+spec fn is_judged(styles: [JudgedStyle], style: Str) -> Bool {
   any judged in styles { judged.style == style }
 }
 
@@ -74,8 +74,8 @@ pub fn assess_family(family: Family) -> FamilyAssessment {
 
   // Every style has a row, and every row is as that style would be judged alone.
   claim if result.verdict is some(verdict) {
-    (every style, _ in family.roster.opened { has_row(verdict.styles, style) })
-      and (every style, _ in family.roster.after { has_row(verdict.styles, style) })
+    (every style, _ in family.roster.opened { is_judged(verdict.styles, style) })
+      and (every style, _ in family.roster.after { is_judged(verdict.styles, style) })
   }
 
   claim if result.verdict is some(verdict) {
@@ -131,7 +131,7 @@ fn in_table_order(take styles: List<JudgedStyle>) -> List<JudgedStyle> {
 
 fn judge_added_styles(family: Family) -> List<JudgedStyle> {
   claim every style, _ in family.roster.after {
-    family.roster.before.has(style) or has_row(result, style)
+    family.roster.before.has(style) or is_judged(result, style)
   }
 
   claim if family.is_complete() {
@@ -152,7 +152,7 @@ fn judge_old_styles(family: Family, edit problems: List<Problem>) -> List<Judged
   }
 
   claim if family.is_complete() and problems.is_empty() {
-    every style, _ in family.roster.before { has_row(result, style) }
+    every style, _ in family.roster.before { is_judged(result, style) }
   }
 
   var styles = List<JudgedStyle>()
@@ -163,7 +163,7 @@ fn judge_old_styles(family: Family, edit problems: List<Problem>) -> List<Judged
     }
 
     invariant if family.is_complete() and problems.is_empty() {
-      every done in keys[..at] { has_row(styles, done) }
+      every done in keys[..at] { is_judged(styles, done) }
     }
 
     if judge_old(family, style, edit problems) is some(judged) { styles.push(judged) }

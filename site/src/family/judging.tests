@@ -1,7 +1,7 @@
 import ../advice/verdict { Delivery }
 import ../interview/comparing { compare_files }
 import ../opentype/designs { Design }
-import ./families { bolder_e, chosen, compared, four_styles, redrawn, roomier_e }
+import ./families { bolder_e, compared, four_styles, picked, redrawn, roomier_e }
 import ./roster { Fate, Roster, style_key }
 
 fn family_of(new_designs: [Design]) -> Family { compared(four_styles(), new_designs).1 }
@@ -120,7 +120,7 @@ test "a family agrees with its styles, taken one at a time" (
       :dropped => (2, 0)
       :added => (if before.style == "Regular" { 0 } else { 1 }, 0)
       :redrawn | :wider(_) => {
-        files = chosen([before, after]).map(it => it.font)
+        files = picked([before, after]).map(it => it.font_file)
         alone = assess(compare_files(Answers { delivery }, files[0], files[1]), files[0].font)
         (Int(alone.verdict?.advice else panic("no advice")), alone.survey.moved())
       }

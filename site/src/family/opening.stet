@@ -2,9 +2,9 @@
 import ../interview/answers { Answers }
 import ../interview/comparing { compare_files }
 import ../opentype/font_file { FontFile }
-import ./choosing { Chosen }
+import ./choosing { PickedFile }
 import ./roster {
-  Roster, Side, answers_key, family_name, highest_version, is_same_family, is_later,
+  Roster, Side, answers_key, family_name, highest_version, is_later, is_same_family,
 }
 
 // The same files again leave even a name that she typed.
@@ -28,7 +28,7 @@ fn blank_shared(earlier: Answers, opened: Side) -> Answers {
   Answers {
     family: family_name(opened),
     version: highest_version(opened),
-    style: earlier.style,
+    genre: earlier.genre,
     own_text: earlier.own_text,
     delivery: earlier.delivery,
     example_choice: none,
@@ -81,15 +81,15 @@ pub fn compare_styles(
     after = roster.after.get(style) else continue
     (old_file, new_file) = (old_files[before.file_key()], new_files[after.file_key()])
     found[answers_key(before, after)] =
-      compare_files(Answers { style: shared.style }, old_file, new_file)
+      compare_files(Answers { genre: shared.genre }, old_file, new_file)
   }
 
   found
 }
 
 // `side` is what `files` were accepted as.
-pub fn by_file_key(files: [Chosen], side: Side) -> Map<Text, FontFile> {
+pub fn by_file_key(files: [PickedFile], side: Side) -> Map<Text, FontFile> {
   var found = Map<Text, FontFile>()
-  for at, label in side.values() { found[label.file_key()] = files[at].font }
+  for at, label in side.values() { found[label.file_key()] = files[at].font_file }
   found
 }

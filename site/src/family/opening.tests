@@ -1,12 +1,12 @@
 import ../interview/from_file { blank_answers }
 import ../opentype/designs { Design }
 import ./choosing { new_side, old_side }
-import ./families { bolder_e, chosen, four_styles, liberation }
+import ./families { bolder_e, four_styles, liberation, picked }
 
-fn side_of(designs: [Design]) -> Side { new_side(chosen(designs), Map()) }
+fn side_of(designs: [Design]) -> Side { new_side(picked(designs), Map()) }
 
 test "each matched style is compared with its own old file" {
-  (old_files, new_files) = (chosen(four_styles()), chosen(bolder_e()[..3]))
+  (old_files, new_files) = (picked(four_styles()), picked(bolder_e()[..3]))
   (before, after) = (old_side(old_files, none), new_side(new_files, Map()))
   shared = compare_sides(Answers {}, before, after)
   found = compare_styles(shared, by_file_key(old_files, before), by_file_key(new_files, after))
@@ -14,7 +14,7 @@ test "each matched style is compared with its own old file" {
   expect found.size == 3
   for (style, old_at, new_at) in [("regular", 0, 1), ("bold", 2, 2), ("bolditalic", 3, 0)] {
     expect found[answers_key(before[style], after[style])]
-      == compare_files(Answers {}, old_files[old_at].font, new_files[new_at].font)
+      == compare_files(Answers {}, old_files[old_at].font_file, new_files[new_at].font_file)
   }
 }
 
@@ -37,7 +37,8 @@ test "the new name is filled in if the renamed files agree" {
 
 test "only what she typed or compared counts as her own answers" {
   opened = side_of(four_styles())
-  var shared = each(Answers {}, blank_answers(Answers {}, chosen([liberation("Bold")])[0].font))
+  var shared =
+    each(Answers {}, blank_answers(Answers {}, picked([liberation("Bold")])[0].font_file))
   shared.own_text = "Dear Sir"
   open_old_side(edit shared, opened)
   expect not has_own_answers(shared, opened)

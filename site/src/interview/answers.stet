@@ -4,7 +4,7 @@ import json { Json }
 import ../advice/example { Choice }
 import ../advice/verdict { Delivery }
 import ../family/roster { Roster }
-import ../setting/stand_ins { Style }
+import ../setting/stand_ins { Genre }
 import ./comparing_heights { HeightSource }
 import ./comparing_names { Rename }
 
@@ -71,7 +71,7 @@ pub data Answers {
   family: Text = "",
   version: Text = "1.000",
   em: Text = "1000",
-  style: Style = :serif,
+  genre: Genre = :serif,
   rows: List<Row> = [],
   old_heights: TypedHeights = TypedHeights {},
   new_heights: TypedHeights = TypedHeights {},
@@ -99,7 +99,7 @@ pub data Answers {
   roster: Roster? = none,
 }
 
-Answers is Json
+Answers is Json { genre as "style" }
 
 // What else changed, where nobody has said.
 pub const unnamed_change = "features that can affect spacing"

@@ -3,7 +3,7 @@ import ../advice/release { Change }
 import ../opentype/font_file { FontFile }
 import ../opentype/kerning { is_kerning_read }
 import ../setting/font { Font, Heights }
-import ./answers { Answers, Cell, Height, Prefilled, Row, TypedHeights }
+import ./answers { Answers, Cell, Height, Row, TypedHeights }
 import ./fields { Mistake }
 import ./spelling { read_char, spell }
 
@@ -127,7 +127,7 @@ pub fn last_opened(opened: u32?, saved: FontFile?) -> FontFile? {
 // customers are, is kept from the `earlier` answers.
 pub fn blank_answers(earlier: Answers, old_file: FontFile) -> Answers {
   var answers = Answers {
-    style: earlier.style,
+    genre: earlier.genre,
     own_text: earlier.own_text,
     delivery: earlier.delivery,
     example_choice: none,

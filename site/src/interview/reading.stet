@@ -5,7 +5,7 @@ import ../setting/stand_ins { stand_in }
 import ./answers { Answers, Topic }
 import ./fields { Mistake, read_em, read_heights, read_row, read_width }
 import ./from_file { agrees_with, check_against }
-import ./meaning { is_given, is_typed, row_says, says, topic_of }
+import ./meaning { is_typed, row_says, says, topic_of }
 import ./spelling { read_char }
 import ./steps { Step, step_for }
 
@@ -73,20 +73,20 @@ pub spec fn is_in_order(answers: Answers, topic: Topic) -> Bool {
       if topic_of(change) == topic and is_typed(answers, change) {
         (every other: Change {
           if topic_of(other) == topic and is_typed(answers, other) { not change.contradicts(other) }
-        }) and (if change is :width(char, _, _) { not is_removed(answers, char) })
+        }) and (if change is :width(char, _, _) { not is_listed_as_removed(answers, char) })
       }
     })
 }
 
-spec fn is_removed(answers: Answers, char: Char) -> Bool {
+spec fn is_listed_as_removed(answers: Answers, char: Char) -> Bool {
   answers.topics.has(:removals)
     and (any row in answers.rows { row.topic == :removals and read_char(row.first) == char })
 }
 
-// It's the old file, or else the stand-in for her style and em. She gives .notdef's width only if
+// It's the old file, or else the stand-in for her genre and em. She gives .notdef's width only if
 // characters are removed.
 pub spec fn is_base(base: Font, answers: Answers, old_font: Font?) -> Bool {
-  source = old_font else stand_in(answers.style, base.em)
+  source = old_font else stand_in(answers.genre, base.em)
   (old_font is not none or says(answers.em, base.em))
     and identical(base, Font { ..source, missing_width: base.missing_width })
     and if answers.topics.has(:removals) {
@@ -102,7 +102,7 @@ fn read_stand_in(answers: Answers, edit problems: List<Problem>) -> Font {
     1000
   }
 
-  stand_in(answers.style, em)
+  stand_in(answers.genre, em)
 }
 
 fn read_base(answers: Answers, old_font: Font?, edit problems: List<Problem>) -> Font {
@@ -222,7 +222,7 @@ fn read_rows(
 
 fn removed_chars(answers: Answers) -> Set<Char> {
   claim every char: Char {
-    if is_removed(answers, char) { result.has(char) }
+    if is_listed_as_removed(answers, char) { result.has(char) }
   }
 
   if not answers.topics.has(:removals) { return Set() }

@@ -26,7 +26,7 @@ const overhaul = Answers {
   topics: [:widths, :heights, :removals],
   family: "Tramway Sans",
   version: "1.400",
-  style: :sans,
+  genre: :sans,
   rows: [
     Row { id: 1, topic: :widths, first: "a", before: "556", after: "584" },
     Row { id: 2, topic: :widths, first: "l", before: "222", after: "270" },

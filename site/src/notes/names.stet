@@ -11,8 +11,8 @@ pub data Names { before: Text, after: Text }
 
 pub fn names(answers: Answers, advice: Advice) -> Names {
   before = "{family(answers)} {answers.version.trim()}"
-  choice = choice(answers, advice) else suggestion(answers, advice)
-  after = if advice == :new_name { choice } else { "{family(answers)} {choice}" }
+  given = her_own(answers, advice) else suggestion(answers, advice)
+  after = if advice == :new_name { given } else { "{family(answers)} {given}" }
   Names { before: before.trim(), after }
 }
 
@@ -21,8 +21,8 @@ pub fn style_names(shared: Answers, advice: Advice, label: Label) -> Names {
   claim result.before == "{family(shared)} {label.style} {label.version}"
 
   style = "{family(shared)} {label.style}"
-  choice = choice(shared, advice) else suggestion(shared, advice)
-  after = if advice == :new_name { "{choice} {label.style}" } else { "{style} {choice}" }
+  given = her_own(shared, advice) else suggestion(shared, advice)
+  after = if advice == :new_name { "{given} {label.style}" } else { "{style} {given}" }
   Names { before: "{style} {label.version}", after }
 }
 
@@ -44,7 +44,7 @@ fn next_version(version: Str, step: Int) -> Text? {
 }
 
 // Her own name or version is only used if it tells the two releases apart.
-fn choice(answers: Answers, advice: Advice) -> Text? {
+fn her_own(answers: Answers, advice: Advice) -> Text? {
   typed = if advice == :new_name { answers.new_family.trim() } else { answers.new_version.trim() }
   if typed.is_empty() or is_reused(answers, advice) { none } else { typed }
 }

@@ -3,7 +3,8 @@ must only panic explicitly
 
 import ./tables { Unreadable, damaged, from, part, uint16, uint32 }
 
-pub type Glyphs = Map<Char, u16>
+// Which glyph draws each character, by its number.
+pub type CharMap = Map<Char, u16>
 
 // The Unicode maps that a cmap may have. A browser reads the first of these that's there.
 pub table MapKind | platform: Int | encoding: Int {
@@ -33,7 +34,7 @@ pub fn CharMaps.could_hold(self, kind: MapKind, char: Char) -> Bool {
 const last_code = 0x10_ffff
 
 // The main map, which the page sets text by.
-pub fn read_cmap(cmap: [u8]) -> Glyphs fails Unreadable {
+pub fn read_cmap(cmap: [u8]) -> CharMap fails Unreadable {
   if unicode_subtable(cmap, 12) is some(subtable) { return read_groups(subtable) }
   if unicode_subtable(cmap, 4) is some(subtable) { return read_segments(subtable) }
   fail Unreadable { reason: "It has no Unicode characters." }
@@ -60,9 +61,9 @@ fn is_unicode(record: [u8]) -> Bool fails Unreadable {
 }
 
 // Also says whether every map was read. One that's damaged, unknown or there twice is left out.
-pub fn read_maps(cmap: [u8], main: Glyphs) -> (CharMaps, Bool) fails Unreadable {
+pub fn read_maps(cmap: [u8], main: CharMap) -> (CharMaps, Bool) fails Unreadable {
   var maps = CharMaps {}
-  var found = Map<MapKind, Glyphs>()
+  var found = Map<MapKind, CharMap>()
   var tried = Set<MapKind>()
   var are_all_read = true
   for number in 0..Int(uint16(cmap, 2)) {
@@ -76,17 +77,17 @@ pub fn read_maps(cmap: [u8], main: Glyphs) -> (CharMaps, Bool) fails Unreadable 
         else fail damaged()
       if not tried.add(kind) { fail damaged() }
 
-      (glyphs, last) = read_map(subtable)
-      found[kind] = glyphs
+      (map, last) = read_map(subtable)
+      found[kind] = map
       maps.last_codes[kind] = last
     } catch _ {
       are_all_read = false
     }
   }
 
-  for kind, glyphs in found {
-    for char in main.keys() + glyphs.keys() {
-      if maps.could_hold(kind, char) and glyphs.get(char) != main.get(char) {
+  for kind, map in found {
+    for char in main.keys() + map.keys() {
+      if maps.could_hold(kind, char) and map.get(char) != main.get(char) {
         maps.disputed[char] = MapKind.all.map(it => found.get(it)?.get(char) else 0)
       }
     }
@@ -95,8 +96,8 @@ pub fn read_maps(cmap: [u8], main: Glyphs) -> (CharMaps, Bool) fails Unreadable 
   (maps, are_all_read)
 }
 
-// Its glyphs, and the highest code that its format could hold.
-fn read_map(subtable: [u8]) -> (Glyphs, Int) fails Unreadable {
+// The map, and the highest code that its format could hold.
+fn read_map(subtable: [u8]) -> (CharMap, Int) fails Unreadable {
   match uint16(subtable, 0) {
     0 => (read_list(0, part(subtable, 6, 256), 1), 0xff)
     4 => (read_segments(subtable), 0xffff)
@@ -114,21 +115,21 @@ fn read_map(subtable: [u8]) -> (Glyphs, Int) fails Unreadable {
 }
 
 // There's a glyph of `size` bytes for each code from the `first` on.
-fn read_list(first: u32, listed: [u8], size: Int) -> Glyphs fails Unreadable {
+fn read_list(first: u32, listed: [u8], size: Int) -> CharMap fails Unreadable {
   require size is 1 | 2
 
-  var glyphs = Glyphs()
+  var map = CharMap()
   for at in 0..listed.size / size {
-    add(edit glyphs, at + first, if size == 1 { listed[at] } else { uint16(listed, 2 * at) })
+    add(edit map, at + first, if size == 1 { listed[at] } else { uint16(listed, 2 * at) })
   }
 
-  glyphs
+  map
 }
 
 // In these formats, no code is read twice, so a damaged file can't keep the page busy.
-fn read_segments(subtable: [u8]) -> Glyphs fails Unreadable {
+fn read_segments(subtable: [u8]) -> CharMap fails Unreadable {
   array_size = Int(uint16(subtable, 6))
-  var glyphs = Glyphs(), next_code = 0
+  var map = CharMap(), next_code = 0
   for at in 0..array_size by 2 {
     last = Int(uint16(subtable, 14 + at))
     first = Int(uint16(subtable, 16 + array_size + at))
@@ -137,33 +138,33 @@ fn read_segments(subtable: [u8]) -> Glyphs fails Unreadable {
     offset = Int(uint16(pointer, 0))
     for code in max(first, next_code)..=last {
       listed = if offset == 0 { u16(code) } else { uint16(pointer, offset + 2 * (code - first)) }
-      if offset == 0 or listed != 0 { add(edit glyphs, code, listed +% delta) }
+      if offset == 0 or listed != 0 { add(edit map, code, listed +% delta) }
     }
 
     next_code = max(next_code, last + 1)
   }
 
-  glyphs
+  map
 }
 
-fn read_groups(subtable: [u8]) -> Glyphs fails Unreadable {
+fn read_groups(subtable: [u8]) -> CharMap fails Unreadable {
   has_one_glyph_each = uint16(subtable, 0) == 13
-  var glyphs = Glyphs(), next_code = 0
+  var map = CharMap(), next_code = 0
   for number in 0..Int(uint32(subtable, 12)) {
     group = from(subtable, 16 + 12 * number)
     (first, last) = (Int(uint32(group, 0)), min(Int(uint32(group, 4)), last_code))
     for code in max(first, next_code)..=last {
       step = if has_one_glyph_each { 0 } else { code - first }
-      add(edit glyphs, code, u16.of(step + uint32(group, 8)) else fail damaged())
+      add(edit map, code, u16.of(step + uint32(group, 8)) else fail damaged())
     }
 
     next_code = max(next_code, last + 1)
   }
 
-  glyphs
+  map
 }
 
 // Glyph 0 is .notdef, which means that the font lacks the character.
-fn add(edit glyphs: Glyphs, code: Int, glyph: u16) {
-  if glyph != 0 and Char.of(u32.wrap(code)) is some(char) { glyphs[char] = glyph }
+fn add(edit map: CharMap, code: Int, glyph: u16) {
+  if glyph != 0 and Char.of(u32.wrap(code)) is some(char) { map[char] = glyph }
 }

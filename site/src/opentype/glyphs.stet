@@ -1,11 +1,11 @@
 // Reads each glyph by itself, so that the room that it takes can be told from its drawing.
 import crc
-import ./cmap { Glyphs }
+import ./cmap { CharMap }
 import ./tables { Unreadable, damaged, find_table, uint16 }
 
 // The lists are in the order of the glyphs' numbers.
 pub data GlyphSet {
-  numbers: Glyphs = Map(),
+  numbers: CharMap = Map(),
   widths: List<u16> = [],
   // The advances in vertical text. It's empty if the font has none that can be read.
   heights: List<u16> = [],
@@ -13,7 +13,7 @@ pub data GlyphSet {
   drawings: List<u32> = [],
 }
 
-pub fn read_glyphs(file: [u8], numbers: Glyphs) -> GlyphSet fails Unreadable {
+pub fn read_glyphs(file: [u8], numbers: CharMap) -> GlyphSet fails Unreadable {
   hhea = find_table(file, "hhea")
   declared = find_table(file, "maxp").be16(4) else uint16(hhea, 34)
   count = max(Int(declared), Int(numbers.values().max() else 0) + 1)

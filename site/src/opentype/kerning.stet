@@ -1,6 +1,6 @@
 // Reads a font's pair spacing, from GPOS or else from the older kern table.
 import ../setting/font { Offset, Pair }
-import ./cmap { Glyphs }
+import ./cmap { CharMap }
 import ./gpos { Kerns, kerning_lookups, read_lookup }
 import ./tables { Unreadable, damaged, find_table, from, int16, uint16 }
 
@@ -9,10 +9,10 @@ pub fn is_kerning_read(char: Char) -> Bool {
   char is ' '..='ÿ' | 'Œ' | 'œ' | '–' | '—' | '‘'..='…' | '€'
 }
 
-pub fn read_kerning(file: [u8], glyphs: Glyphs) -> Map<Pair, Offset> fails Unreadable {
+pub fn read_kerning(file: [u8], map: CharMap) -> Map<Pair, Offset> fails Unreadable {
   // Several characters may share a glyph, as the space and the no-break space often do.
   var chars = Map<u16, List<Char>>()
-  for char, glyph in glyphs {
+  for char, glyph in map {
     if is_kerning_read(char) { chars.get_or_insert(glyph, []).push(char) }
   }
 

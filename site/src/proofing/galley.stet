@@ -6,7 +6,7 @@ import ../setting/lines { Line }
 import ../setting/measuring { measure_chars }
 import ../setting/paragraph { Paragraph }
 
-pub type Side = before | after
+pub type BeforeOrAfter = before | after
 pub type Mark = plain | changed | missing
 
 // Lengths are in font units, from the column's left edge.
@@ -14,9 +14,14 @@ pub data Sort { char: Char, left: Int, width: Int, mark: Mark, has_moved: Bool }
 pub data SetLine { text: Text, width: Int, sorts: List<Sort>, ends_elsewhere: Bool }
 pub data Galley { em: Em, heights: Heights, measure: Int, lines: List<SetLine> }
 
-pub fn Galley.new(release: Release, side: Side, paragraph: Paragraph, column: Column) -> Galley {
-  font = if side == :before { release.before } else { release.after }
-  other = if side == :before { release.after } else { release.before }
+pub fn Galley.new(
+  release: Release,
+  version: BeforeOrAfter,
+  paragraph: Paragraph,
+  column: Column,
+) -> Galley {
+  font = if version == :before { release.before } else { release.after }
+  other = if version == :before { release.after } else { release.before }
   other_lines = set_in(other, paragraph, column)
 
   var lines = List<SetLine>()

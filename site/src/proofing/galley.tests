@@ -2,12 +2,12 @@ import ../advice/release { Change }
 import ../setting/fixtures { small_font }
 import ../setting/font { Pair }
 
-fn galley(change: Change, side: Side, text: Str) -> Galley {
-  Galley(Release(small_font(), [change]), side, Paragraph(text), 0)
+fn galley(change: Change, version: BeforeOrAfter, text: Str) -> Galley {
+  Galley(Release(small_font(), [change]), version, Paragraph(text), 0)
 }
 
-fn marks(change: Change, side: Side) -> List<Mark> {
-  galley(change, side, "aab").lines[0].sorts.map(sort => sort.mark)
+fn marks(change: Change, version: BeforeOrAfter) -> List<Mark> {
+  galley(change, version, "aab").lines[0].sorts.map(sort => sort.mark)
 }
 
 test "each box is as wide as its character, and a tight pair overlaps" {

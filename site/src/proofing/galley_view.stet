@@ -1,5 +1,5 @@
 // Draws one version of a paragraph as measured boxes. The drawing has 1,000 units to the em.
-import ../setting/stand_ins { Style }
+import ../setting/stand_ins { Genre }
 import ./galley { Galley, SetLine }
 
 const em = 1000
@@ -12,12 +12,12 @@ const margin = 3200
 
 fn scaled(galley: Galley, units: Int) -> Int { units * em / galley.em }
 
-pub view GalleyView(galley: Galley, title: Str, style: Style, is_cropped: Bool = false) {
+pub view GalleyView(galley: Galley, title: Str, genre: Genre, is_cropped: Bool = false) {
   live edge = scaled(galley, galley.measure)
   live width = margin + if is_cropped { @edge } else { max(@edge, least_room) }
   live height = max(em, scaled(galley, galley.heights.total() * galley.lines.size))
 
-  <figure class="galley face-{style.name}">
+  <figure class="galley face-{genre.name}">
     <figcaption>
       <b>{title}</b><span>{galley.lines.size.with_noun("line", "lines")}</span>
     </figcaption>

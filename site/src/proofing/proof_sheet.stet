@@ -3,7 +3,7 @@ import widgets/tabs
 import ../advice/release { Release }
 import ../advice/survey { Column, Survey, Trial, column_count, points, type_size }
 import ../interview/spelling { spell_all }
-import ../setting/stand_ins { Style }
+import ../setting/stand_ins { Genre }
 import ./galley { Galley }
 import ./galley_view { GalleyView }
 
@@ -11,7 +11,7 @@ import ./galley_view { GalleyView }
 pub view ProofSheet(
   release: Release,
   survey: Survey,
-  style: Style,
+  genre: Genre,
   has_file: Bool,
   footer: view(Text, Column),
 ) {
@@ -34,7 +34,7 @@ pub view ProofSheet(
         view label(title) { {title} }
       </tabs.Tabs>
       <tabs.Panel id="samples">
-        <Comparison key={trial.title} release={release} trial={trial} style={style}>
+        <Comparison key={trial.title} release={release} trial={trial} genre={genre}>
           view footer(column) { footer(trial.title, column) }
         </Comparison>
       </tabs.Panel>
@@ -60,7 +60,7 @@ pub view ProofSheet(
   </section>
 }
 
-view Comparison(release: Release, trial: Trial, style: Style, footer: view(Column)) {
+view Comparison(release: Release, trial: Trial, genre: Genre, footer: view(Column)) {
   var chosen_column: Column? = none
 
   live column = @chosen_column else trial.telling_column()
@@ -79,8 +79,8 @@ view Comparison(release: Release, trial: Trial, style: Style, footer: view(Colum
     </div>
     <p class="outcome" role="status">{describe(@before, @after)}</p>
     <div class="galleys">
-      <GalleyView galley={@before} title="Old" style={style}/>
-      <GalleyView galley={@after} title="New" style={style}/>
+      <GalleyView galley={@before} title="Old" genre={genre}/>
+      <GalleyView galley={@after} title="New" genre={genre}/>
     </div>
     footer(@column)
   </div>

@@ -3,7 +3,7 @@ import icons { Icon }
 import uploads
 import widgets/dialog
 import widgets/toasts
-import ../family/choosing { Chosen, Refusal, check_count, new_side, old_side, refusal }
+import ../family/choosing { PickedFile, Refusal, check_count, new_side, old_side, refusal }
 import ../family/family { lost_message }
 import ../family/opening { by_file_key, has_own_answers }
 import ../family/roster { Side, label_of, style_key }
@@ -16,7 +16,7 @@ const font_types = ".ttf,.otf"
 const open_again = "Open the old file again first. The page now reads more of it than it saved."
 
 // The new fonts, from when they're read until they've been compared.
-var new_files: List<Chosen> = []
+var new_files: List<PickedFile> = []
 
 live has_old_files = not state.old_files().is_empty()
 
@@ -74,11 +74,13 @@ action open_old(files: List<File>) {
   await use_old(await read_all(files)) catch refused { complain(refused.message) }
 }
 
-fn use_old(files: [Chosen]) fails Refusal {
+fn use_old(files: [PickedFile]) fails Refusal {
   if files.is_empty() { return }
 
   earlier = copy state.shared.roster
-  if files is [only] and (earlier?.after.size else 0) <= 1 { return state.use_old_file(only.font) }
+  if files is [only] and (earlier?.after.size else 0) <= 1 {
+    return state.use_old_file(only.font_file)
+  }
 
   opened = old_side(files, earlier)
   await state.use_old_side(opened, by_file_key(files, opened))
@@ -97,7 +99,7 @@ task compare_new_files {
 
   (old_files, files) = (state.old_files(), copy @new_files)
   if old_files is [before] and files is [after] {
-    await compare_two(before, after.font)
+    await compare_two(before, after.font_file)
   } else if not old_files.is_empty() {
     await compare_family(old_files, files) catch refused { complain(refused.message) }
   }
@@ -130,7 +132,7 @@ fn compare_two(before: FontFile, after: FontFile) {
   )
 }
 
-fn compare_family(old_files: [FontFile], files: [Chosen]) fails Refusal {
+fn compare_family(old_files: [FontFile], files: [PickedFile]) fails Refusal {
   if not old_files.all(file => file.is_comparable()) { return complain(open_again) }
 
   before = opened_side()
@@ -176,18 +178,18 @@ fn may_replace() -> Bool {
   await dialog.confirm(question, accept: "Replace them", is_destructive: true)
 }
 
-fn read_all(files: [File]) -> List<Chosen> fails Refusal {
+fn read_all(files: [File]) -> List<PickedFile> fails Refusal {
   check_count(files.size)
-  var chosen = List<Chosen>()
+  var picked = List<PickedFile>()
   for file in files {
     file_name = Files.name(file)
     bytes =
       await Files.read_bytes(file) else fail refusal(file_name, "The browser couldn’t open it.")
-    font = read_font_file(bytes) catch error { fail refusal(file_name, error.reason) }
-    chosen.push(Chosen { file_name, font })
+    font_file = read_font_file(bytes) catch error { fail refusal(file_name, error.reason) }
+    picked.push(PickedFile { file_name, font_file })
   }
 
-  chosen
+  picked
 }
 
 fn complain(message: Str) { toasts.show(message, kind: :error, duration: 10s) }

@@ -1,5 +1,5 @@
 // Asks about the font that customers have, and for the words that the release notes need.
-import ../setting/stand_ins { Style }
+import ../setting/stand_ins { Genre }
 import ../state
 import ./font_files { OldFileButton }
 
@@ -70,8 +70,8 @@ view MeasurementFields() {
     </label>
     <label>
       "Closest style"
-      <select value={state.answers.style} on.change={state.update(it => it.style = value)}>
-        for style in Style.all { <option value={style.name}>{style.label}</option> }
+      <select value={state.answers.genre} on.change={state.update(it => it.genre = value)}>
+        for genre in Genre.all { <option value={genre.name}>{genre.label}</option> }
       </select>
     </label>
   </div>

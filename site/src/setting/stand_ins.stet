@@ -2,7 +2,8 @@
 // proportions of Times, Helvetica and Courier, in thousandths of an em.
 import ./font { Em, Font, Heights, Width }
 
-pub table Style | label: Str {
+// The form asks for this as the “closest style”. In the code, a style is one of a family's.
+pub table Genre | label: Str {
   serif         | "Serif"
   sans          | "Sans serif"
   mono          | "Monospaced"
@@ -62,11 +63,11 @@ const sans_widths: List<(Int, Text)> = [
   (1015, "@"),
 ]
 
-pub fn stand_in(style: Style, em: Em) -> Font {
+pub fn stand_in(genre: Genre, em: Em) -> Font {
   var widths = Map<Char, Width>()
-  for (width, chars) in if style == :sans { sans_widths } else { serif_widths } {
+  for (width, chars) in if genre == :sans { sans_widths } else { serif_widths } {
     for char in chars.chars {
-      widths[char] = scale(if style == :mono { 600 } else { width }, em)
+      widths[char] = scale(if genre == :mono { 600 } else { width }, em)
     }
   }
 
