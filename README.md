@@ -388,7 +388,7 @@ HarfBuzz's in the same way on 13 fonts.
 In site/src, setting/ measures and breaks text, advice/ judges a release and finds examples,
 interview/ reads the answers, family/ matches and judges a family's styles, opentype/ reads font
 files and notes/ writes the notes. None of those has vars or views. The screens are in questions/,
-proofing/ and result/. Only proofs use interview/meaning.stet and interview/comparing_proof.stet,
+proofing/ and result/. Only proofs use interview/meaning.stet and comparison/whole_proof.stet,
 and opentype/real_fonts/ has the tests' fonts and their licenses.
 
 The page uses Stet's look, data table, tabs, dialog, toasts, file button, drop zone and icons. It

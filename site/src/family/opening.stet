@@ -1,11 +1,11 @@
 // Answers the interview for a family, from its old files and its new ones.
 import ../interview/answers { Answers }
-import ../interview/comparing { compare_files }
 import ../opentype/font_file { FontFile }
 import ./choosing { PickedFile }
 import ./roster {
   Roster, Side, answers_key, family_name, highest_version, is_later, is_same_family,
 }
+import ../comparison/files as comparing { compare_files }
 
 // The same files again leave even a name that she typed.
 pub fn open_old_side(edit shared: Answers, opened: Side) {

@@ -3,10 +3,10 @@ import fields
 import json { Json }
 import ../advice/example { Choice }
 import ../advice/verdict { Delivery }
+import ../comparison/line_heights { HeightSource }
+import ../comparison/renames { Rename }
 import ../family/roster { Roster }
 import ../setting/stand_ins { Genre }
-import ./comparing_heights { HeightSource }
-import ./comparing_names { Rename }
 
 pub table Topic | takes_room: Bool {
   shapes        | false

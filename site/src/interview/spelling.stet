@@ -53,7 +53,7 @@ expect ["−40", " 12 ", "1.5", "1,000", ""].map(read_units)
 
 expect [-1200, 0, 5].map(signed) == ["−1,200", "0", "+5"]
 
-// The proof in comparing_proof.stet takes this for granted, so it has to cover them all.
+// The proof in comparison/whole_proof.stet takes this for granted, so it has to cover them all.
 test "every character that's spelled reads back" {
   set_time_limit(120s)
   for code in 0..=0x10_ffff {

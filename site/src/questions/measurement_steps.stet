@@ -1,6 +1,6 @@
 // The steps that ask for old and new measurements.
+import ../comparison/line_heights { HeightSource }
 import ../interview/answers { Height, TypedHeights }
-import ../interview/comparing_heights { HeightSource }
 import ../interview/fields { read_heights }
 import ../interview/from_file { type_missing_width, type_old_height }
 import ../state

@@ -1,8 +1,8 @@
 // The words for the advice and its reasons.
 import unicode
 import ../advice/verdict { Advice, Delivery, Finding }
+import ../comparison/renames { names_differ }
 import ../interview/answers { Answers, Families, Topic, partial_kerning }
-import ../interview/comparing_names { names_differ }
 import ../interview/spelling { spell_all }
 import ../setting/font { Heights }
 

@@ -1,4 +1,6 @@
 import ../advice/verdict { Verdict }
+import ../interview/assessment { assess }
+import ../interview/fields { read_heights }
 import ../notes/notes { write_notes }
 import ../opentype/designs { Design, Drawing, serif }
 import ../opentype/font_file { read_font_file }
@@ -9,8 +11,6 @@ import ../opentype/real_fonts { real_font, tables_of }
 import ../result/wording { caveats }
 import ../setting/fixtures { small_font }
 import ../setting/font { Pair }
-import ./assessment { assess }
-import ./fields { read_heights }
 
 fn topics_for(new_bytes: [u8], old_bytes: [u8] = file_of(quay())) -> List<Topic> {
   compare_files(Answers {}, read_font_file(old_bytes), read_font_file(new_bytes)).topics

@@ -1,15 +1,15 @@
 // Follows a comparison through the form, which holds only text, to the versions that are judged.
 import ../advice/release { Change, Release }
+import ../comparison/char_maps { is_removed, keeps_every_map, settle_maps, settling_hides_no_loss }
+import ../comparison/files { compare_files, differ_by, has_both, has_row, is_written }
+import ../comparison/line_heights { HeightChange }
+import ../interview/answers { Answers, Row }
+import ../interview/assessment { assess, keeps_other_pairs, keeps_other_widths }
+import ../interview/from_file { are_written }
+import ../interview/meaning { is_given, row_says }
+import ../interview/spelling { read_char, read_units, spell }
 import ../opentype/font_file { FontFile }
 import ../setting/font { Font, Pair }
-import ./answers { Answers, Row }
-import ./assessment { assess, keeps_other_pairs, keeps_other_widths }
-import ./comparing { compare_files, differ_by, has_both, has_row, is_written }
-import ./comparing_heights { HeightChange }
-import ./comparing_maps { is_removed, keeps_every_map, settle_maps, settling_hides_no_loss }
-import ./from_file { are_written }
-import ./meaning { heights_say, is_given, row_says }
-import ./spelling { read_char, read_units, spell }
 
 // This rests on Unicode's tables, so it isn't proved. A test in spelling.stet tries every
 // character.

@@ -1,21 +1,21 @@
 // Answers the interview by comparing the old font's file with the new one's.
 import ../advice/release { Change }
+import ../interview/answers { Answers, Families, Row, Topic, unnamed_change }
+import ../interview/from_file { are_written, blank_answers, typed_heights }
+import ../interview/meaning { topic_of }
+import ../interview/spelling { spell, spell_all }
 import ../opentype/font_file { FontFile }
 import ../opentype/metrics { MetricSet }
 import ../setting/font { Font, Pair }
-import ./answers { Answers, Families, Row, Topic, unnamed_change }
-import ./comparing_glyphs {
+import ./char_maps { has_unlisted_loss, is_added, settle_maps }
+import ./line_heights {
+  HeightChange, HeightSource, has_unmeasured_heights, is_unmeasured, largest_change,
+}
+import ./renames { renames }
+import ./twin_glyphs {
   compare_glyphs, keeps_bare_widths, keeps_numbered_widths, keeps_vertical_advances,
   take_the_same_room, upsets_rules,
 }
-import ./comparing_heights {
-  HeightChange, HeightSource, has_unmeasured_heights, is_unmeasured, largest_change,
-}
-import ./comparing_maps { has_unlisted_loss, is_added, settle_maps }
-import ./comparing_names { renames }
-import ./from_file { are_written, blank_answers, typed_heights }
-import ./meaning { topic_of }
-import ./spelling { spell, spell_all }
 
 // It's a difference between the two fonts that belongs in a row.
 pub spec fn differ_by(before: Font, after: Font, change: Change) -> Bool {
