@@ -1,60 +1,22 @@
-// Answers the interview by comparing the old font's file with the new one's.
+// Answers the interview by comparing the old font's file with the new one's. This file decides
+// what's ticked and filled in, and the others in its folder each compare one part of the files.
 import ../advice/release { Change }
-import ../interview/answers { Answers, Families, Row, Topic, unnamed_change }
+import ../interview/answers { Answers, Families, Topic, unnamed_change }
 import ../interview/from_file { are_written, blank_answers, typed_heights }
 import ../interview/meaning { topic_of }
-import ../interview/spelling { spell, spell_all }
+import ../interview/spelling { spell_all }
 import ../opentype/font_file { FontFile }
 import ../opentype/metrics { MetricSet }
-import ../setting/font { Font, Pair }
+import ../setting/font { Font }
 import ./char_maps { has_unlisted_loss, is_added, settle_maps }
 import ./line_heights {
   HeightChange, HeightSource, has_unmeasured_heights, is_unmeasured, largest_change,
 }
 import ./renames { renames }
+import ./rows { differ_by, has_row, is_true, numbered_rows, pair_rows }
 import ./twin_glyphs {
   compare_glyphs, keeps_bare_widths, keeps_numbered_widths, keeps_vertical_advances,
   take_the_same_room, upsets_rules,
-}
-
-// It's a difference between the two fonts that belongs in a row.
-pub spec fn differ_by(before: Font, after: Font, change: Change) -> Bool {
-  match change {
-    :width(char, was, now) =>
-      before.widths.get(char) == was and after.widths.get(char) == now and was != now
-    :removal(char, was) => before.widths.get(char) == was and not after.widths.has(char)
-    :spacing(pair, was, now) => has_both(before, pair)
-      and has_both(after, pair)
-      and before.kern(pair.left, pair.right) == was
-      and after.kern(pair.left, pair.right) == now
-      and was != now
-    :heights(_, _) | :unmeasured => false
-  }
-}
-
-pub spec fn has_both(font: Font, pair: Pair) -> Bool {
-  font.widths.has(pair.left) and font.widths.has(pair.right)
-}
-
-pub spec fn is_written(change: Change, row: Row) -> Bool {
-  row.topic == topic_of(change) and match change {
-    :width(char, was, now) =>
-      row.first == spell(char) and row.before == "{was}" and row.after == "{now}"
-    :removal(char, was) => row.first == spell(char) and row.before == "{was}"
-    :spacing(pair, was, now) => row.first == spell(pair.left)
-      and row.second == spell(pair.right)
-      and row.before == "{was}"
-      and row.after == "{now}"
-    :heights(_, _) | :unmeasured => false
-  }
-}
-
-pub spec fn has_row(rows: [Row], change: Change) -> Bool {
-  any row in rows { is_written(change, row) }
-}
-
-spec fn is_true(row: Row, before: Font, after: Font) -> Bool {
-  any change: Change { differ_by(before, after, change) and is_written(change, row) }
 }
 
 spec fn is_something_else(before: FontFile, after: FontFile, are_pairs_listed: Bool) -> Bool {
@@ -86,15 +48,13 @@ spec fn is_only_redrawn(before: FontFile, after: FontFile) -> Bool {
     and before.positioning_sum == after.positioning_sum
 }
 
+// `new_file` is as it was read. `after`, here and below, is that file once its maps are settled.
 pub fn compare_files(earlier: Answers, before: FontFile, new_file: FontFile) -> Answers {
   spec after = settle_maps(before, new_file)
 
-  // A width that changed, or a character that's gone, is never overlooked.
-  claim every char, width in before.font.widths {
-    after.font.widths.get(char) == width
-      or result.topics.has(:widths)
-      or result.topics.has(:removals)
-  }
+  // A width or a pair that changed, or a character that's gone, is never overlooked.
+  claim ticks_characters(result.topics, before.font, after.font)
+  claim result.topics.has(:additions) == (any char: Char { is_added(before, after, char) })
 
   // Nor is a difference in any set of line heights.
   claim every set: MetricSet {
@@ -109,8 +69,6 @@ pub fn compare_files(earlier: Answers, before: FontFile, new_file: FontFile) -> 
   }
 
   claim every row in result.rows { is_true(row, before.font, after.font) }
-  claim ticks_characters(result.topics, before.font, after.font)
-  claim result.topics.has(:additions) == (any char: Char { is_added(before, after, char) })
 
   // The heights that changed most are filled in, and their set is named.
   claim result.topics.has(:heights)
@@ -149,24 +107,27 @@ pub fn compare_files(earlier: Answers, before: FontFile, new_file: FontFile) -> 
   claim result.has_compared_pairs() == result.topics.has(:pairs)
   claim result.example_choice is none and result.compared_file is not none
 
-  settled = settle_maps(before, new_file)
+  fill_in(earlier, before, settle_maps(before, new_file))
+}
+
+fn fill_in(earlier: Answers, before: FontFile, after: FontFile) -> Answers {
   var answers = blank_answers(earlier, before)
   answers.compared_file = answers.opened_file
-  answers.compared_families = Families { before: before.family, after: settled.family }
-  answers.renames = renames(before, settled)
-  answers.rows = numbered_rows(before.font, settled.font)
+  answers.compared_families = Families { before: before.family, after: after.family }
+  answers.renames = renames(before, after)
+  answers.rows = numbered_rows(before.font, after.font)
   answers.new_heights = answers.old_heights
-  if largest_change(before.metrics, settled.metrics) is some(change) {
+  if largest_change(before.metrics, after.metrics) is some(change) {
     answers.old_heights = typed_heights(change.before)
     answers.new_heights = typed_heights(change.after)
     answers.height_source = change.source
   }
 
-  answers.missing_width = "{settled.font.missing_width}"
-  answers.added = spell_all(added(before, settled), limit: 40)
-  if settled.version != before.version { answers.new_version = settled.version }
-  if settled.family != before.family { answers.new_family = settled.family }
-  answers.topics = topics(before, settled)
+  answers.missing_width = "{after.font.missing_width}"
+  answers.added = spell_all(added(before, after), limit: 40)
+  if after.version != before.version { answers.new_version = after.version }
+  if after.family != before.family { answers.new_family = after.family }
+  answers.topics = topics(before, after)
   answers.found_pairs = answers.topics.has(:pairs)
   if answers.topics.has(:other) { answers.other = unnamed_change }
   answers
@@ -190,38 +151,38 @@ spec fn ticks_characters(ticked: [Topic], before: Font, after: Font) -> Bool {
     })
 }
 
-fn topics(old_file: FontFile, new_file: FontFile) -> List<Topic> {
-  claim ticks_characters(result, old_file.font, new_file.font)
-  claim result.has(:additions) == (any char: Char { is_added(old_file, new_file, char) })
-  claim result.has(:heights) == (largest_change(old_file.metrics, new_file.metrics) is not none)
-  claim result.has(:other) == is_something_else(old_file, new_file, result.has(:pairs))
-  claim result.has(:other) or keeps_bare_widths(old_file.glyphs, new_file.glyphs)
-  claim result.has(:other) or keeps_vertical_advances(old_file.glyphs, new_file.glyphs)
+fn topics(before: FontFile, after: FontFile) -> List<Topic> {
+  claim ticks_characters(result, before.font, after.font)
+  claim result.has(:additions) == (any char: Char { is_added(before, after, char) })
+  claim result.has(:heights) == (largest_change(before.metrics, after.metrics) is not none)
+  claim result.has(:other) == is_something_else(before, after, result.has(:pairs))
+  claim result.has(:other) or keeps_bare_widths(before.glyphs, after.glyphs)
+  claim result.has(:other) or keeps_vertical_advances(before.glyphs, after.glyphs)
 
-  before = old_file.font
-  after = new_file.font
-  glyphs = compare_glyphs(old_file.glyphs, new_file.glyphs)
+  was = before.font
+  now = after.font
+  glyphs = compare_glyphs(before.glyphs, after.glyphs)
 
   var found = List<Topic>()
-  if glyphs.is_redrawn or old_file.outline_sum != new_file.outline_sum { found.push(:shapes) }
-  if not added(old_file, new_file).is_empty() { found.push(:additions) }
-  if before.widths.any((char, width) => after.has(char) and after.advance(char) != width) {
+  if glyphs.is_redrawn or before.outline_sum != after.outline_sum { found.push(:shapes) }
+  if not added(before, after).is_empty() { found.push(:additions) }
+  if was.widths.any((char, width) => now.has(char) and now.advance(char) != width) {
     found.push(:widths)
   }
 
-  if not pair_rows(before, after).is_empty() { found.push(:pairs) }
-  if largest_change(old_file.metrics, new_file.metrics) is not none { found.push(:heights) }
-  if before.widths.any((char, _) => not after.has(char)) { found.push(:removals) }
+  if not pair_rows(was, now).is_empty() { found.push(:pairs) }
+  if largest_change(before.metrics, after.metrics) is not none { found.push(:heights) }
+  if was.widths.any((char, _) => not now.has(char)) { found.push(:removals) }
 
   // A difference that can't be put in a row, such as a wider ligature, mustn't pass as harmless.
   // Listed pairs can't be told apart from the rest of their tables, so they stand for it all.
   is_unlisted = glyphs.is_unlisted
-    or before.missing_width != after.missing_width
-    or has_unlisted_loss(old_file, new_file)
-    or upsets_same_rules(old_file, new_file)
-    or old_file.layout_sum != new_file.layout_sum
-    or (old_file.positioning_sum != new_file.positioning_sum and not found.has(:pairs))
-    or has_unmeasured_heights(old_file.metrics, new_file.metrics)
+    or was.missing_width != now.missing_width
+    or has_unlisted_loss(before, after)
+    or upsets_same_rules(before, after)
+    or before.layout_sum != after.layout_sum
+    or (before.positioning_sum != after.positioning_sum and not found.has(:pairs))
+    or has_unmeasured_heights(before.metrics, after.metrics)
   if is_unlisted { found.push(:other) }
   found
 }
@@ -231,91 +192,4 @@ fn added(before: FontFile, after: FontFile) -> List<Char> {
   claim if result.first() is some(char) { is_added(before, after, char) }
 
   after.font.widths.keys().filter(char => is_added(before, after, char))
-}
-
-fn numbered_rows(before: Font, after: Font) -> List<Row> {
-  claim every change: Change {
-    if differ_by(before, after, change) { has_row(result, change) }
-  }
-
-  claim every row in result { is_true(row, before, after) }
-
-  var rows = char_rows(before, after) + pair_rows(before, after)
-  for at in 0..rows.size { rows[at].id = at + 1 }
-
-  rows
-}
-
-fn char_rows(before: Font, after: Font) -> List<Row> {
-  claim every change: Change {
-    if change is not :spacing(_, _, _) and differ_by(before, after, change) {
-      has_row(result, change)
-    }
-  }
-
-  claim every row in result { is_true(row, before, after) }
-
-  var rows = List<Row>()
-  for char, width in before.widths {
-    invariant every change: Change {
-      if change is :width(done, _, _) | :removal(done, _)
-          and not _rest.has(done)
-          and differ_by(before, after, change) {
-        has_row(rows, change)
-      }
-    }
-
-    if after.widths.get(char) == width { continue }
-
-    row = Row { id: 0, topic: :removals, first: spell(char), before: "{width}" }
-    rows.push(
-      if after.has(char) {
-        Row { ..row, topic: :widths, after: "{after.advance(char)}" }
-      } else {
-        row
-      }
-    )
-    spec change: Change = if after.has(char) {
-      :width(char, width, after.advance(char))
-    } else {
-      :removal(char, width)
-    }
-
-    prove differ_by(before, after, change) and is_written(change, rows[rows.size - 1])
-  }
-
-  rows
-}
-
-// A pair only counts if both versions have both of its characters.
-fn pair_rows(before: Font, after: Font) -> List<Row> {
-  claim every change: Change {
-    if change is :spacing(_, _, _) and differ_by(before, after, change) { has_row(result, change) }
-  }
-
-  claim every row in result { is_true(row, before, after) }
-  claim if result.first() is some(row) { row.topic == :pairs and is_true(row, before, after) }
-
-  pairs = Set.of(before.kerning.keys() + after.kerning.keys())
-  var rows = List<Row>()
-  for pair in pairs {
-    invariant every row in rows { row.topic == :pairs and is_true(row, before, after) }
-    invariant every change: Change {
-      if change is :spacing(done, _, _)
-          and not _rest.has(done)
-          and differ_by(before, after, change) {
-        has_row(rows, change)
-      }
-    }
-
-    (was, now) = (before.kern(pair.left, pair.right), after.kern(pair.left, pair.right))
-    if was != now and [pair.left, pair.right].all(char => before.has(char) and after.has(char)) {
-      (first, second) = (spell(pair.left), spell(pair.right))
-      rows.push(Row { id: 0, topic: :pairs, first, second, before: "{was}", after: "{now}" })
-      spec change = Change.spacing(pair, was, now)
-      prove differ_by(before, after, change) and is_written(change, rows[rows.size - 1])
-    }
-  }
-
-  rows
 }

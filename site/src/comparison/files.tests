@@ -10,7 +10,7 @@ import ../opentype/metrics { MetricSets, Metrics }
 import ../opentype/real_fonts { real_font, tables_of }
 import ../result/wording { caveats }
 import ../setting/fixtures { small_font }
-import ../setting/font { Pair }
+import ../setting/font { Font, Pair }
 
 fn topics_for(new_bytes: [u8], old_bytes: [u8] = file_of(quay())) -> List<Topic> {
   compare_files(Answers {}, read_font_file(old_bytes), read_font_file(new_bytes)).topics

@@ -18,8 +18,11 @@ fn sources(before: MetricSets, after: MetricSets) -> List<HeightSource> {
   ]
 }
 
-// The place of each source that's compared, in the order that settles a tie.
-spec fn rank(source: HeightSource, before: MetricSets, after: MetricSets) -> Int? {
+// Five sources are compared, so any other comes after them all.
+const unranked = 5
+
+// A source's place in the order that settles a tie.
+spec fn rank(source: HeightSource, before: MetricSets, after: MetricSets) -> Int {
   if source.before == before.preferred and source.after == after.preferred { return 0 }
   match (source.before, source.after) {
     (:hhea, :hhea) => 1
@@ -27,12 +30,12 @@ spec fn rank(source: HeightSource, before: MetricSets, after: MetricSets) -> Int
     (:windows, :windows) => 3
     (:typo, :windows) if before.preferred == :typo and after.preferred != :typo => 4
     (:windows, :typo) if before.preferred != :typo and after.preferred == :typo => 4
-    else => none
+    else => unranked
   }
 }
 
 pub spec fn HeightChange.is_between(self, before: MetricSets, after: MetricSets) -> Bool {
-  rank(@source, before, after) is not none
+  rank(@source, before, after) < unranked
     and before.measure(@source.before) == @before
     and after.measure(@source.after) == @after
     and @before != @after
@@ -58,7 +61,7 @@ spec fn HeightChange.beats(
   before: MetricSets,
   after: MetricSets,
 ) -> Bool {
-  is_later = (rank(@source, before, after) else 5) > (rank(other.source, before, after) else 5)
+  is_later = rank(@source, before, after) > rank(other.source, before, after)
   not other.exceeds(self) and (if is_later { @exceeds(other) })
 }
 
@@ -79,11 +82,11 @@ pub fn largest_change(before: MetricSets, after: MetricSets) -> HeightChange? {
   var largest: HeightChange? = none
   for at, source in sources(before, after) {
     invariant if largest is some(it) {
-      it.is_between(before, after) and (rank(it.source, before, after) else 5) < at
+      it.is_between(before, after) and rank(it.source, before, after) < at
     }
 
     invariant every other: HeightChange {
-      if other.is_between(before, after) and (rank(other.source, before, after) else 5) < at {
+      if other.is_between(before, after) and rank(other.source, before, after) < at {
         largest is some(it) and it.beats(other, before, after)
       }
     }
@@ -107,7 +110,7 @@ pub fn largest_change(before: MetricSets, after: MetricSets) -> HeightChange? {
 
 pub spec fn is_unmeasured(source: HeightSource, before: MetricSets, after: MetricSets) -> Bool {
   (was, now) = (before.measure(source.before), after.measure(source.after))
-  rank(source, before, after) is not none
+  rank(source, before, after) < unranked
     and before.signed(source.before) != after.signed(source.after)
     and (was is none or now is none or was == now)
 }

@@ -4,7 +4,7 @@ import ../interview/answers { Answers }
 import ../opentype/font_file { read_font_file }
 import ../opentype/made_fonts { name_table, quay_with }
 import ../result/wording
-import ../comparison/files as comparing { compare_files }
+import ./files as comparing { compare_files }
 
 const may_lose = "Documents may lose the font unless the new file has the old"
 

@@ -1,8 +1,5 @@
 // Follows a comparison through the form, which holds only text, to the versions that are judged.
 import ../advice/release { Change, Release }
-import ../comparison/char_maps { is_removed, keeps_every_map, settle_maps, settling_hides_no_loss }
-import ../comparison/files { compare_files, differ_by, has_both, has_row, is_written }
-import ../comparison/line_heights { HeightChange }
 import ../interview/answers { Answers, Row }
 import ../interview/assessment { assess, keeps_other_pairs, keeps_other_widths }
 import ../interview/from_file { are_written }
@@ -10,6 +7,10 @@ import ../interview/meaning { is_given, row_says }
 import ../interview/spelling { read_char, read_units, spell }
 import ../opentype/font_file { FontFile }
 import ../setting/font { Font, Pair }
+import ./char_maps { is_removed, keeps_every_map, settle_maps, settling_hides_no_loss }
+import ./files { compare_files }
+import ./line_heights { HeightChange }
+import ./rows { differ_by, has_both, has_row, is_written }
 
 // This rests on Unicode's tables, so it isn't proved. A test in spelling.stet tries every
 // character.
