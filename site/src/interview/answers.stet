@@ -1,10 +1,10 @@
 // What the designer has said, just as she typed it, so that a half-filled form can be saved.
 import fields
 import json { Json }
-import ../advice/example { Choice }
 import ../advice/verdict { Delivery }
 import ../comparison/line_heights { HeightSource }
 import ../comparison/renames { Rename }
+import ../examples/choice { Choice }
 import ../family/roster { Roster }
 import ../setting/stand_ins { Genre }
 

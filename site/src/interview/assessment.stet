@@ -1,10 +1,10 @@
 // Goes all the way from the answers to the advice.
 import unicode
-import ../advice/example { Choice }
 import ../advice/release { Change, Release }
 import ../advice/samples { samples }
 import ../advice/survey { Sample, Survey }
 import ../advice/verdict { Verdict, calls_for_new_name, judge }
+import ../examples/choice { Choice }
 import ../opentype/kerning { is_kerning_read }
 import ../setting/font { Font, Pair }
 import ./answers { Answers }

@@ -1,9 +1,10 @@
 // Drafts one set of release notes for a whole family.
-import ../advice/example {
-  Choice, Example, Obstacle, PageBreak, find_example, find_page_break, guesses_no_pair,
-}
 import ../advice/release { Release }
 import ../advice/verdict { Advice }
+import ../examples/choice { Choice, Obstacle, follows }
+import ../examples/example { Example }
+import ../examples/page_breaks { PageBreak, find_page_break }
+import ../examples/search { find_example }
 import ../family/judging { FamilyVerdict, JudgedStyle }
 import ../family/roster { Label }
 import ../interview/answers { Answers }
@@ -34,7 +35,7 @@ spec fn is_as_chosen(found: StyleExample, style: JudgedStyle, choice: Choice) ->
   style.style == choice.style
     and is_set_as(style, found.label, found.release)
     and style.compared is some(it)
-    and found.example.follows(choice, it.assessment.survey)
+    and follows(found.example, choice, it.assessment.survey)
 }
 
 spec fn breaks_a_page(style: JudgedStyle, label: Label, found: PageBreak) -> Bool {
@@ -65,16 +66,12 @@ pub fn write_family_notes(shared: Answers, verdict: FamilyVerdict) -> FamilyNote
   // Each example is printed under the name of a style in which it really breaks differently.
   claim result.text.bytes.ends_with(examples(result, shared, verdict.advice))
   claim if result.example is some(found) {
-    found.example.is_true_of(found.release)
+    found.example.is_true_of(found.release, is_kerning_read)
       and (any style in verdict.styles { is_set_as(style, found.label, found.release) })
   }
 
   claim if result.page_break is some((label, found)) {
     any style in verdict.styles { breaks_a_page(style, label, found) }
-  }
-
-  claim if result.example is some(found) {
-    guesses_no_pair(found.release, found.example.text.chars, is_kerning_read)
   }
 
   // All but the example of line breaks is what it would be if she hadn't chosen.

@@ -1,11 +1,11 @@
 // Drafts the release notes, as plain text for the font's customers.
-import ../advice/example {
-  Choice, Example, Obstacle, PageBreak, chosen_example, find_example, find_page_break, growth,
-  guesses_no_pair, needs_no_guess, shows_in_a_run,
-}
 import ../advice/release { Change, Release }
 import ../advice/survey { Survey, points, type_size }
 import ../advice/verdict { Advice }
+import ../examples/choice { Choice, Obstacle, chosen_example, follows }
+import ../examples/example { Example, counts_a_pair, growth, has_removed_char }
+import ../examples/page_breaks { PageBreak, find_page_break }
+import ../examples/search { find_example, needs_no_guess, shows_in_a_run }
 import ../interview/answers { Answers, partial_kerning, unnamed_change }
 import ../interview/spelling { signed, spell, spell_all }
 import ../opentype/kerning { is_kerning_read }
@@ -28,16 +28,15 @@ pub fn write_notes(
 ) -> Notes {
   // The example that's printed is one that was checked against this release.
   claim result.text.bytes.ends_with(examples(result.example, release, names(answers, advice)))
-  claim if result.example is some(found) { found.is_true_of(release) }
-  claim every change in release.changes {
-    if shows_in_a_run(change, release)
-        and needs_no_guess(change, release, char => has_file and is_kerning_read(char)) {
-      result.example is not none
-    }
+  claim if result.example is some(found) {
+    found.is_true_of(release, char => was_read(char, has_file))
   }
 
-  claim if result.example is some(found) {
-    guesses_no_pair(release, found.text.chars, char => has_file and is_kerning_read(char))
+  claim every change in release.changes {
+    if shows_in_a_run(change, release)
+        and needs_no_guess(change, release, char => was_read(char, has_file)) {
+      result.example is not none
+    }
   }
 
   // Customers are never shown a column that was set in stand-in widths.
@@ -51,7 +50,7 @@ pub fn write_notes(
 
   // The example is hers, or else it's the page's own, and she's told.
   claim if answers.example_choice is some(choice) and result.obstacle is none {
-    result.example is some(found) and found.follows(choice, survey)
+    result.example is some(found) and follows(found, choice, survey)
   } else {
     result.example == own_example(release, survey, has_file)
   }
@@ -73,13 +72,19 @@ pub fn write_notes(
   Notes { text: draft(answers, release, advice, example), example, obstacle }
 }
 
+// The page has this character's true width and pairs.
+fn is_known(char: Char, has_file: Bool) -> Bool { has_file and is_kerning_read(char) }
+
+// The claims' own word for that, so that a slip in `is_known` can't change them too.
+spec fn was_read(char: Char, has_file: Bool) -> Bool { has_file and is_kerning_read(char) }
+
 fn own_example(release: Release, survey: Survey, has_file: Bool) -> Example? {
-  find_example(release, survey, char => has_file and is_kerning_read(char))
+  find_example(release, survey, char => is_known(char, has_file))
 }
 
 pub fn quote_choice(release: Release, survey: Survey, choice: Choice, has_file: Bool) -> Example
     fails Obstacle {
-  chosen_example(release, survey, choice, char => has_file and is_kerning_read(char))
+  chosen_example(release, survey, choice, char => is_known(char, has_file))
 }
 
 // What the notes have to end with.
@@ -123,7 +128,7 @@ pub spec fn both_counts(found: PageBreak, called: Names) -> [u8] {
 }
 
 fn draft(answers: Answers, release: Release, advice: Advice, example: Example?) -> Text {
-  proved require if example is some(found) { found.is_true_of(release) }
+  proved require if example is some(found) { found.is_true_of(release, _ => true) }
   claim result.bytes
     == preamble(answers, release, advice).bytes + examples(example, release, names(answers, advice))
 
@@ -248,13 +253,13 @@ fn describe_frame(example: Example, release: Release) -> Text {
 // How a customer has to set the example. A removed character, or one whose kerning isn't read, may
 // have pairs that the page doesn't know, and with kerning off those can't spoil it.
 fn conditions(example: Example, release: Release) -> Text {
-  claim if example.has_removed_char(release) and not example.is_kerned(release) {
+  claim if has_removed_char(release, example.text) and not counts_a_pair(release, example.text) {
     result.starts_with("without hyphenation, ligatures or kerning")
   }
 
-  has_box = example.has_removed_char(release)
+  has_box = has_removed_char(release, example.text)
   may_lack_pairs = has_box or not example.text.chars.all(is_kerning_read)
-  without = if may_lack_pairs and not example.is_kerned(release) {
+  without = if may_lack_pairs and not counts_a_pair(release, example.text) {
     "without hyphenation, ligatures or kerning"
   } else {
     "without hyphenation or ligatures"

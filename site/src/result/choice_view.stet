@@ -1,6 +1,6 @@
 // Lets her choose the notes' example on the proof sheet, and says what she chose.
-import ../advice/example { Choice, Obstacle }
 import ../advice/survey { Column, points }
+import ../examples/choice { Choice, Obstacle }
 import ../notes/notes { quote_choice }
 import ../state
 

@@ -2,9 +2,9 @@
 import browser
 import icons { Icon }
 import widgets/toasts
-import ../advice/example { Example }
 import ../advice/release { Release }
 import ../advice/verdict { Advice }
+import ../examples/example { Example, has_removed_char }
 import ../family/judging { FamilyVerdict }
 import ../notes/family_notes { write_family_notes }
 import ../notes/names { is_reused, suggestion }
@@ -67,7 +67,7 @@ view Draft(advice: Advice, text: Text, children: view()) {
 view ExampleHint(example: Example, release: Release, has_file: Bool) {
   if example.frame == :snug {
     <p class="hint">
-      if example.has_removed_char(release) {
+      if has_removed_char(release, example.text) {
         "The example has a removed character, and counts only the kerning that the page knows it had."
       } else {
         "The example rests only on the measurements that you gave, so it holds in your real font."
