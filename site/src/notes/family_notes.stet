@@ -11,9 +11,8 @@ import ../interview/answers { Answers }
 import ../interview/spelling { list_names }
 import ../opentype/kerning { is_kerning_read }
 import ./names { names, style_names }
-import ./notes {
-  both_counts, both_settings, line_break, list_changes, opening, page_break, quote_choice,
-}
+import ./notes { both_counts, both_settings, line_break, list_changes, page_break, quote_choice }
+import ./outline { assemble, hers_or_own, introduce }
 
 // An example, and the style that it's set in.
 pub data StyleExample { label: Label, release: Release, example: Example }
@@ -93,33 +92,25 @@ pub fn write_family_notes(shared: Answers, verdict: FamilyVerdict) -> FamilyNote
       quote_in_style(verdict.styles, choice) succeeds
     })
 
-  (advice, styles) = (verdict.advice, verdict.styles)
-  var parts: List<Text> = [preamble(shared, verdict)]
-  var chosen: StyleExample? = none, obstacle: Obstacle? = none
-  if shared.example_choice is some(choice) {
-    chosen = some(quote_in_style(styles, choice)) catch found {
-      obstacle = found
-      none
-    }
-  }
+  (example, obstacle) = hers_or_own(
+    shared.example_choice,
+    choice => quote_in_style(verdict.styles, choice),
+    () => first_example(verdict.styles),
+  )
 
-  example = chosen else first_example(styles)
-  if example is some(found) {
-    parts.push(line_break(found.example, found.release, style_names(shared, advice, found.label)))
-  }
+  advice = verdict.advice
+  pages = first_page_break(verdict.styles)
+  text = assemble(
+    preamble(shared, verdict),
+    example.map(it => line_break(it.example, it.release, style_names(shared, advice, it.label))),
+    pages.map(((label, found)) => page_break(found, style_names(shared, advice, label))),
+  )
 
-  pages = first_page_break(styles)
-  if pages is some((label, found)) {
-    parts.push(page_break(found, style_names(shared, advice, label)))
-  }
-
-  FamilyNotes { text: parts.join("\n\n"), example, page_break: pages, obstacle }
+  FamilyNotes { text, example, page_break: pages, obstacle }
 }
 
-// All that comes before the examples.
 fn preamble(shared: Answers, verdict: FamilyVerdict) -> Text {
-  called = names(shared, verdict.advice)
-  "{called.after}\n\n{opening(verdict.advice, called)}\n\n{what_changed(verdict.styles)}"
+  introduce(verdict.advice, names(shared, verdict.advice), what_changed(verdict.styles))
 }
 
 fn what_changed(styles: [JudgedStyle]) -> Text {

@@ -12,6 +12,7 @@ import ../opentype/kerning { is_kerning_read }
 import ../setting/font { Heights }
 import ../setting/lines { Line }
 import ./names { Names, names }
+import ./outline { assemble, hers_or_own, introduce }
 
 const most_listed = 12
 
@@ -60,16 +61,20 @@ pub fn write_notes(
       quote_choice(release, survey, choice, has_file) succeeds
     })
 
-  var chosen: Example? = none, obstacle: Obstacle? = none
-  if answers.example_choice is some(choice) {
-    chosen = some(quote_choice(release, survey, choice, has_file)) catch found {
-      obstacle = found
-      none
-    }
-  }
+  (example, obstacle) = hers_or_own(
+    answers.example_choice,
+    choice => quote_choice(release, survey, choice, has_file),
+    () => own_example(release, survey, has_file),
+  )
 
-  example = chosen else own_example(release, survey, has_file)
-  Notes { text: draft(answers, release, advice, example), example, obstacle }
+  called = names(answers, advice)
+  text = assemble(
+    preamble(answers, release, advice),
+    example.map(found => line_break(found, release, called)),
+    find_page_break(release).map(found => page_break(found, called)),
+  )
+
+  Notes { text, example, obstacle }
 }
 
 // The page has this character's true width and pairs.
@@ -127,36 +132,8 @@ pub spec fn both_counts(found: PageBreak, called: Names) -> [u8] {
     + "{found.before} lines of {called.before} can hold {found.after} of {called.after}.".bytes
 }
 
-fn draft(answers: Answers, release: Release, advice: Advice, example: Example?) -> Text {
-  proved require if example is some(found) { found.is_true_of(release, _ => true) }
-  claim result.bytes
-    == preamble(answers, release, advice).bytes + examples(example, release, names(answers, advice))
-
-  called = names(answers, advice)
-  var parts: List<Text> = [preamble(answers, release, advice)]
-  if example is some(found) { parts.push(line_break(found, release, called)) }
-  if find_page_break(release) is some(found) { parts.push(page_break(found, called)) }
-  parts.join("\n\n")
-}
-
-// All that comes before the examples.
 fn preamble(answers: Answers, release: Release, advice: Advice) -> Text {
-  called = names(answers, advice)
-  "{called.after}\n\n{opening(advice, called)}\n\nWhat changed\n{list_changes(answers, release)}"
-}
-
-pub fn opening(advice: Advice, called: Names) -> Text {
-  match advice {
-    :quiet_fix =>
-      "A maintenance update. No width, pair spacing or line height has changed, so text that's set "
-        + "in {called.before} keeps its line breaks."
-    :warning =>
-      "Before you update: documents that are set in {called.before} may reflow. Keep a copy of it "
-        + "for finished layouts, and check any work in progress after you install this one."
-    :new_name =>
-      "This is a new family, which installs beside {called.before} and leaves your documents as "
-        + "they are. Use it for new work. If you switch a layout to it, expect the text to move."
-  }
+  introduce(advice, names(answers, advice), "What changed\n{list_changes(answers, release)}")
 }
 
 pub fn list_changes(answers: Answers, release: Release) -> Text {
