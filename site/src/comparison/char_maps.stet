@@ -27,14 +27,12 @@ fn is_missing(file: FontFile, char: Char) -> Bool {
   MapKind.all.any(kind => file.could_hold(kind, char) and file.width_in(kind, char) is none)
 }
 
-fn is_disputed(file: FontFile, char: Char) -> Bool {
-  file.maps is some(maps) and maps.disputed.has(char)
-}
+fn is_disputed(file: FontFile, char: Char) -> Bool { file.maps.disputed.has(char) }
 
 fn disputed(file: FontFile) -> List<Char> {
   claim every char: Char { result.has(char) == is_disputed(file, char) }
 
-  if file.maps is some(maps) { maps.disputed.keys() } else { [] }
+  file.maps.disputed.keys()
 }
 
 spec fn have_the_same_maps(before: FontFile, after: FontFile) -> Bool {
@@ -104,7 +102,7 @@ pub fn settle_maps(before: FontFile, after: FontFile) -> FontFile {
     } else if map_like_the_old(before, after, char) is some(kind) {
       restored.add(char)
       widths[char] = before.font.widths[char]
-      numbers[char] = (after.maps else panic("they disagree")).disputed[char][Int(kind)]
+      numbers[char] = after.maps.disputed[char][Int(kind)]
     }
   }
 

@@ -103,7 +103,8 @@ pub fn compare_files(earlier: Answers, before: FontFile, new_file: FontFile) -> 
     every topic in result.topics { topic == :shapes }
   }
 
-  claim result.compared_families == Families { before: before.family, after: after.family }
+  claim result.compared_families
+    == Families { before: before.names.family, after: after.names.family }
   claim result.has_compared_pairs() == result.topics.has(:pairs)
   claim result.example_choice is none and result.compared_file is not none
 
@@ -113,8 +114,8 @@ pub fn compare_files(earlier: Answers, before: FontFile, new_file: FontFile) -> 
 fn fill_in(earlier: Answers, before: FontFile, after: FontFile) -> Answers {
   var answers = blank_answers(earlier, before)
   answers.compared_file = answers.opened_file
-  answers.compared_families = Families { before: before.family, after: after.family }
-  answers.renames = renames(before, after)
+  answers.compared_families = Families { before: before.names.family, after: after.names.family }
+  answers.renames = renames(before.names, after.names)
   answers.rows = numbered_rows(before.font, after.font)
   answers.new_heights = answers.old_heights
   if largest_change(before.metrics, after.metrics) is some(change) {
@@ -126,7 +127,7 @@ fn fill_in(earlier: Answers, before: FontFile, after: FontFile) -> Answers {
   answers.missing_width = "{after.font.missing_width}"
   answers.added = spell_all(added(before, after), limit: 40)
   if after.version != before.version { answers.new_version = after.version }
-  if after.family != before.family { answers.new_family = after.family }
+  if after.names.family != before.names.family { answers.new_family = after.names.family }
   answers.topics = topics(before, after)
   answers.found_pairs = answers.topics.has(:pairs)
   if answers.topics.has(:other) { answers.other = unnamed_change }

@@ -4,6 +4,7 @@ import ../interview/fields { read_heights }
 import ../notes/notes { write_notes }
 import ../opentype/designs { Design, Drawing, serif }
 import ../opentype/font_file { read_font_file }
+import ../opentype/font_names { FontNames }
 import ../opentype/made_fonts { file_of, glyph, quay, quay_with, words }
 import ../opentype/made_rules { adjustment_table, class_table, kern_table, ligature_table }
 import ../opentype/metrics { MetricSets, Metrics }
@@ -44,7 +45,7 @@ fn file_with(widths: [(u8, u16)], kerns: [(u8, u8, i16)], line_gap: u8) -> FontF
 
   hhea = Metrics { ascender: font.heights.ascender, descender: font.heights.descender, line_gap }
   FontFile {
-    family: "Quay",
+    names: FontNames { family: "Quay" },
     version: "1.000",
     font,
     metrics: MetricSets { hhea },

@@ -51,5 +51,5 @@ test "an update's caveats give each name that documents ask for, just if it has 
 test "a file whose menu name is damaged is still read, and nothing is said of that name" {
   names = name_table([(16, "Quay"), (1, "Quay Light")])
   files = [names[..], names[..names.size - 2]].map(it => read_font_file(quay_with("name", it)))
-  expect renames(files[0], files[1]) == []
+  expect renames(files[0].names, files[1].names) == []
 }

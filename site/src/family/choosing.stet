@@ -1,6 +1,7 @@
 // Accepts a choice of a family's old files or new ones, or else refuses it whole.
 import ../opentype/font_file { FontFile }
-import ./roster { Label, Roster, Side, family_name, is_same_family, label_of, style_key }
+import ../opentype/font_names { is_same_name }
+import ./roster { Label, Roster, Side, family_name, label_of, style_key }
 
 pub const most_files = 24
 
@@ -33,17 +34,17 @@ pub fn old_side(files: [PickedFile], earlier: Roster?) -> Side fails Refusal {
   labels = side.values()
 
   // The file at fault is one that the most others disagree with.
-  usual = labels.max_by(one => labels.count(other => is_same_family(one.family, other.family)))
+  usual = labels.max_by(one => labels.count(other => is_same_name(one.family, other.family)))
     else return side
   for at, label in labels {
-    if not is_same_family(label.family, usual.family) {
+    if not is_same_name(label.family, usual.family) {
       reason = "Its family is “{label.family}”, but {usual.style}’s is “{usual.family}”."
       fail refusal(files[at].file_name, reason)
     }
   }
 
   // The new files are no match for another family's, so they don't keep her from opening those.
-  if earlier is some(roster) and is_same_family(usual.family, family_name(roster.before)) {
+  if earlier is some(roster) and is_same_name(usual.family, family_name(roster.before)) {
     check_ems(files, labels, roster.after, "new")
   }
 

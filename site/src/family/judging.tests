@@ -75,7 +75,7 @@ test "there's no advice without the files and answers that the roster names" {
   whole = family_of(bolder_e())
   expect outcome(Family {
     ..whole,
-    old_files: whole.old_files.filter((_, it) => it.face?.name != "Bold"),
+    old_files: whole.old_files.filter((_, it) => it.names.typographic_style != "Bold"),
   }) == ["The browser didn’t keep the old file for Bold. Open all the old files again."]
 
   expect outcome(Family { ..whole, answers: family_of(roomier_e()).answers }) == [

@@ -1,10 +1,9 @@
 // Answers the interview for a family, from its old files and its new ones.
 import ../interview/answers { Answers }
 import ../opentype/font_file { FontFile }
+import ../opentype/font_names { is_same_name }
 import ./choosing { PickedFile }
-import ./roster {
-  Roster, Side, answers_key, family_name, highest_version, is_later, is_same_family,
-}
+import ./roster { Roster, Side, answers_key, family_name, highest_version, is_later }
 import ../comparison/files as comparing { compare_files }
 
 // The same files again leave even a name that she typed.
@@ -61,8 +60,8 @@ pub fn compare_sides(earlier: Answers, before: Side, after: Side) -> Answers {
 
   renamed = after.values()
     .map(label => label.family)
-    .filter(name => not name.is_blank() and not is_same_family(name, shared.family))
-  if renamed.min() is some(name) and renamed.all(other => is_same_family(other, name)) {
+    .filter(name => not name.is_blank() and not is_same_name(name, shared.family))
+  if renamed.min() is some(name) and renamed.all(other => is_same_name(other, name)) {
     shared.new_family = name
   }
 

@@ -76,21 +76,17 @@ pub fn style_key(name: Str) -> Text {
 
 // It's none if the file has no style name.
 pub fn label_of(file: FontFile) -> Label? {
-  face = try file.face
-  if style_key(face.name).is_empty() { return none }
+  style = file.names.typographic_style
+  if style_key(style).is_empty() { return none }
 
   Label {
-    style: face.name,
-    is_bold_or_italic: face.is_bold_or_italic,
-    family: file.family,
+    style,
+    is_bold_or_italic: file.is_bold_or_italic,
+    family: file.names.family,
     version: file.version,
     em: file.font.em,
     fingerprint: file.fingerprint(),
   }
-}
-
-pub fn is_same_family(one: Str, other: Str) -> Bool {
-  unicode.name_key(one) == unicode.name_key(other)
 }
 
 // The old files' names may differ in case, and the order that they came in mustn't choose.

@@ -22,7 +22,7 @@ pub fn describe_font(edit answers: Answers, file: FontFile) {
   claim identical(answers, Answers {
     ..old answers,
     opened_file: answers.opened_file,
-    family: file.family,
+    family: file.names.family,
     version: file.version,
     em: answers.em,
     old_heights: answers.old_heights,
@@ -53,7 +53,7 @@ pub fn describe_font(edit answers: Answers, file: FontFile) {
   claim owns_missing_width(was) or answers.missing_width == "{file.font.missing_width}"
 
   answers.opened_file = file.fingerprint()
-  answers.family = file.family
+  answers.family = file.names.family
   answers.version = file.version
   answers.em = "{file.font.em}"
   if answers.compared_file is not none { return }

@@ -1,8 +1,8 @@
 // What the two versions are called.
-import unicode
 import ../advice/verdict { Advice }
 import ../family/roster { Label }
 import ../interview/answers { Answers }
+import ../opentype/font_names { is_same_name }
 
 // A font's version is a decimal with three places.
 type Version = Decimal(3)
@@ -50,9 +50,7 @@ fn her_own(answers: Answers, advice: Advice) -> Text? {
 }
 
 pub fn is_reused(answers: Answers, advice: Advice) -> Bool {
-  if advice == :new_name {
-    return unicode.name_key(answers.new_family.trim()) == unicode.name_key(family(answers))
-  }
+  if advice == :new_name { return is_same_name(answers.new_family, family(answers)) }
 
   typed = answers.new_version.trim()
   (not answers.version.is_blank() and typed == answers.version.trim())

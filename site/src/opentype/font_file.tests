@@ -5,7 +5,7 @@ import ./real_fonts { by_harfbuzz, real_font, tables_of }
 
 test "a font's name, version, widths and heights are read" {
   file = read_font_file(file_of(quay(e_width: 444)))
-  expect (file.family, file.version, file.font.em) == ("Quay", "2.500", 1000)
+  expect (file.names.family, file.version, file.font.em) == ("Quay", "2.500", 1000)
   expect ['d', 'e', '~', 'é'].map(char => file.font.advance(char)) == [600, 444, 600, 700]
   expect file.font.widths.size == 95
   expect file.font.heights == Heights { ascender: 800, descender: 200, line_gap: 90 }
@@ -18,7 +18,9 @@ test "OS/2's heights are used only if the font asks for that" {
   expect total == if flags == 0 { 1090 } else { 1300 }
 }
 
-fn style_name(names: [u8]) -> Text? { read_font_file(quay_with("name", names)).face?.name }
+fn style_name(names: [u8]) -> Text {
+  read_font_file(quay_with("name", names)).names.typographic_style
+}
 
 test "the typographic style name is used if there is one" {
   expect style_name(name_table([(2, "Bold"), (17, "Condensed Bold")])) == "Condensed Bold"
@@ -40,7 +42,7 @@ test "either OS/2 or head can mark a file as bold or italic" {
     tables["head"] += words(List.filled(12, 0) + [1 << bit])
   }
 
-  expect read_font_file(file_of(tables)).face?.is_bold_or_italic
+  expect read_font_file(file_of(tables)).is_bold_or_italic
     == (bit == 0 or bit == if is_in_os2 { 5 } else { 1 })
 }
 
@@ -87,8 +89,8 @@ test "a real font's widths and pairs are those that HarfBuzz sets" {
 
 test "a real .ttf's name, heights and glyphs are read" {
   file = read_font_file(real_font("harbor.ttf"))
-  expect (file.family, file.version, file.font.em) == ("Harbor Test", "2.370", 2048)
-  expect file.face == Face { name: "Regular", is_bold_or_italic: false }
+  expect (file.names.family, file.version, file.font.em) == ("Harbor Test", "2.370", 2048)
+  expect file.names.typographic_style == "Regular" and not file.is_bold_or_italic
   expect file.glyphs.widths.size == 143
   expect file.metrics == MetricSets {
     hhea: Metrics { ascender: 1901, descender: -483, line_gap: 0 },
@@ -106,7 +108,7 @@ test "a file's fingerprint is what earlier pages saved, and survives being saved
 
 test "an .otf's name, heights and glyphs are read" {
   file = read_font_file(real_font("wharf.otf"))
-  expect (file.family, file.version, file.font.em) == ("Wharf Test", "4.005", 1000)
+  expect (file.names.family, file.version, file.font.em) == ("Wharf Test", "4.005", 1000)
   expect file.glyphs.widths.size == 187
   expect file.font.heights == Heights { ascender: 1036, descender: 335, line_gap: 0 }
 }

@@ -1,8 +1,6 @@
 // What earlier versions of the page saved.
-import json
 import test_tabs { BrowserTab, css, open_tab }
 import ../family/families { bolder_e, liberation, redrawn, with_postscript_name }
-import ../opentype/font_file { FontFile }
 import ../opentype/made_fonts { file_of, quay }
 import ./driving {
   advice, caveats, choice, choose_again, choose_file, choose_fonts, draft, noted, notes,
@@ -44,54 +42,6 @@ test "what an earlier page saved still opens, but its file has to be read again 
   expect ticks(tab) == ["Removed characters"]
 }
 
-test "an old file that an earlier page saved has to be opened again for a family" {
-  set_time_limit(120s)
-  tab = open_tab("/")
-  choose_fonts(tab, "Old file", [liberation("Regular")])
-  saved_text = tab.stored(:local, "old-file") else panic("nothing was saved")
-  face = `"face":{"name":"Regular","is_bold_or_italic":false},`
-  expect saved_text.contains(face)
-  tab.store(:local, "old-file", saved_text.replace(face, ""))
-  tab.reload()
-  choose_fonts(tab, "New file", bolder_e())
-  expect tab.is_visible(
-    "Open the old file again first. The page now reads more of it than it saved."
-  )
-  choose_fonts(tab, "New file", [redrawn("Regular")])
-  expect advice(tab) == "Quiet fix"
-}
-
-test "an old file that was saved without its maps has to be opened again" {
-  set_time_limit(120s)
-  tab = open_tab("/")
-  choose_fonts(tab, "Old file", [liberation("Regular")])
-  saved = json.decode<FontFile>(tab.stored(:local, "old-file") else panic("nothing was saved"))
-  tab.store(:local, "old-file", json.encode(FontFile { ..saved, maps: none }))
-  tab.reload()
-  new_designs = each([redrawn("Regular")].list(), [redrawn("Regular"), liberation("Bold")].list())
-  choose_fonts(tab, "New file", new_designs)
-  expect tab.is_visible(
-    "Open the old file again first. The page now reads more of it than it saved."
-  )
-
-  choose_fonts(tab, "Old file", [liberation("Regular")])
-  choose_fonts(tab, "New file", new_designs)
-  expect advice(tab) == if new_designs.size == 1 { "Quiet fix" } else { "Update with a warning" }
-}
-
-test "answers that were saved before she could choose have the page's example" {
-  set_time_limit(120s)
-  tab = with_wider_e()
-  first = notes(tab)
-  use_example(tab, "Contract", 150)
-  saved = tab.stored(:local, "answers") else panic("nothing was saved")
-  field = `,"example_choice":{"sample":"Contract","column":15}`
-  expect saved.contains(field)
-  tab.store(:local, "answers", saved.replace(field, ""))
-  tab.reload()
-  expect notes(tab) == first and choice(tab) == []
-}
-
 // These are all that the page saved in January 2027, with a kind, a key and a text on each line.
 // Regular's e went from 909 to 949, and its PostScript name changed. She chose the Contract at
 // 150 pt and typed a new version. In the family, Bold ships unchanged.
@@ -107,6 +57,68 @@ fn restored(save: [u8]) -> BrowserTab {
 
   tab.reload()
   tab
+}
+
+// What that save's old file had filled in, before she compared it.
+const filled_in =
+  `"old_heights":{"ascender":"1825","descender":"-443","line_gap":"87"},` + `"missing_width":"1593"`
+
+const opened_answers = `{"family":"Liberation Serif","version":"1.070","em":"2048",`
+  + `"opened_file":4268453762,`
+  + filled_in
+  + `,"prefilled":{`
+  + filled_in
+  + `}}`
+
+// She has just opened that file, and the page saved it without one of its parts.
+fn with_old_file_lacking(part: Str) -> BrowserTab {
+  saved = one_font_save.utf8_lossy().cut_text("old-file\t").1 else panic("no old file")
+  expect saved.contains(part)
+  restored("slot\tanswers\t{opened_answers}\nslot\told-file\t{saved.replace(part, "")}")
+}
+
+test "an old file that an earlier page saved has to be opened again for a family" {
+  set_time_limit(120s)
+  tab = with_old_file_lacking(`"face":{"name":"Regular","is_bold_or_italic":false},`)
+  choose_fonts(tab, "New file", bolder_e())
+  expect tab.is_visible(
+    "Open the old file again first. The page now reads more of it than it saved."
+  )
+  choose_fonts(tab, "New file", [redrawn("Regular")])
+  expect advice(tab) == "Quiet fix"
+}
+
+test "an old file that was saved without its maps or its names has to be opened again" {
+  set_time_limit(120s)
+  tab = with_old_file_lacking(
+    each(
+      `"maps":{"last_codes":[["windows_full",1114111]],"disputed":[]},`,
+      `"names":{"menu":"Liberation Serif","style":"Regular","postscript":"LiberationSerif"},`,
+    )
+  )
+  new_designs = each([redrawn("Regular")].list(), [redrawn("Regular"), liberation("Bold")].list())
+  choose_fonts(tab, "New file", new_designs)
+  expect tab.is_visible(
+    "Open the old file again first. The page now reads more of it than it saved."
+  )
+
+  choose_fonts(tab, "Old file", [liberation("Regular")])
+  choose_fonts(tab, "New file", new_designs)
+  expect advice(tab) == if new_designs.size == 1 { "Quiet fix" } else { "Update with a warning" }
+}
+
+test "answers that were saved before she could choose have the page's example" {
+  set_time_limit(120s)
+  tab = with_wider_e()
+  tab.type("New version", "2.000")
+  first = notes(tab)
+  use_example(tab, "Contract", 150)
+  saved = one_font_save.utf8_lossy().lines()[0].split('\t').list()[2]
+  field = `,"example_choice":{"sample":"Contract","column":15}`
+  expect saved.contains(field)
+  tab.store(:local, "answers", saved.replace(field, ""))
+  tab.reload()
+  expect notes(tab) == first and choice(tab) == []
 }
 
 test "a saved comparison opens with its advice, caveat, example and old files" {

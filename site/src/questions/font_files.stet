@@ -9,6 +9,7 @@ import ../family/opening { by_file_key, has_own_answers }
 import ../family/roster { Side, label_of, style_key }
 import ../interview/from_file { blank_answers }
 import ../navigation
+import ../older_saves { must_be_reopened }
 import ../opentype/font_file { FontFile, read_font_file }
 import ../state
 
@@ -108,7 +109,7 @@ task compare_new_files {
 }
 
 fn compare_two(before: FontFile, after: FontFile) {
-  if not before.is_comparable() { return complain(open_again) }
+  if must_be_reopened(before.extent, false) { return complain(open_again) }
 
   if after.font.em != before.font.em {
     return complain(
@@ -133,7 +134,7 @@ fn compare_two(before: FontFile, after: FontFile) {
 }
 
 fn compare_family(old_files: [FontFile], files: [PickedFile]) fails Refusal {
-  if not old_files.all(file => file.is_comparable()) { return complain(open_again) }
+  if old_files.any(file => must_be_reopened(file.extent, true)) { return complain(open_again) }
 
   before = opened_side()
   after = new_side(files, before)
@@ -167,9 +168,8 @@ fn opened_side() -> Side fails Refusal {
   if state.roster is some(roster) { return roster.opened }
 
   file = state.old_file else panic("an old file is open")
-  if file.face is none { fail Refusal { message: open_again } }
   label = label_of(file)
-    else fail refusal("The old file, {file.family} {file.version},", "It has no style name.")
+    else fail refusal("The old file, {file.names.family} {file.version},", "It has no style name.")
   Map.of_pairs([(style_key(label.style), label)])
 }
 

@@ -79,7 +79,7 @@ view MeasurementFields() {
     if state.old_file is some(file) {
       <p class="hint">
         "Using {file.font.widths.size.with_noun("width", "widths")} and "
-        "{file.font.kerning.size.with_noun("pair", "pairs")} from {file.family} {file.version}."
+        "{file.font.kerning.size.with_noun("pair", "pairs")} from {file.names.family} {file.version}."
       </p>
       if state.roster is none {
         <button type="button" class="small" on.click={state.forget_old_file()}>

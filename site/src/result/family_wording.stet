@@ -2,8 +2,9 @@
 import unicode
 import ../advice/verdict { Delivery }
 import ../family/judging { FamilyVerdict, JudgedStyle }
-import ../family/roster { Roster, family_name, is_same_family }
+import ../family/roster { Roster, family_name }
 import ../interview/spelling { list_names }
+import ../opentype/font_names { is_same_name }
 import ./wording
 
 // Every deciding style is named, but the findings of 24 would bury the table.
@@ -59,9 +60,7 @@ fn naming_caveat(verdict: FamilyVerdict, roster: Roster) -> Text? {
   needs_new_name = verdict.advice == :new_name
   misnamed = verdict.styles.filter(it => {
     name = unicode.trim(roster.after.get(it.style)?.family else it.label.family)
-    it.status != :dropped
-      and not name.is_empty()
-      and is_same_family(name, old_name) == needs_new_name
+    it.status != :dropped and not name.is_empty() and is_same_name(name, old_name) == needs_new_name
   })
 
   if misnamed.is_empty() { return none }

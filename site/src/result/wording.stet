@@ -1,9 +1,9 @@
 // The words for the advice and its reasons.
 import unicode
 import ../advice/verdict { Advice, Delivery, Finding }
-import ../comparison/renames { names_differ }
 import ../interview/answers { Answers, Families, Topic, partial_kerning }
 import ../interview/spelling { spell_all }
+import ../opentype/font_names { is_renamed, is_same_name }
 import ../setting/font { Heights }
 
 pub table label(advice: Advice) -> Str {
@@ -56,7 +56,7 @@ pub fn caveats(answers: Answers, advice: Advice) -> List<Text> {
 pub fn own_caveats(answers: Answers, advice: Advice) -> List<Text> {
   var found = List<Text>()
   families = answers.compared_families
-  if advice != :new_name and not names_differ(families.before, families.after) {
+  if advice != :new_name and not is_renamed(families.before, families.after) {
     found += answers.renames.map(it => {
       "The {it.kind.label} was “{it.before}”, and is now “{it.after}”. "
         + "Documents may lose the font unless the new file has the old name."
@@ -85,7 +85,7 @@ fn naming_caveat(families: Families, advice: Advice) -> Text? {
   (before, after) = (unicode.trim(families.before), unicode.trim(families.after))
   if before.is_empty() or after.is_empty() { return none }
 
-  are_same = not names_differ(before, after)
+  are_same = is_same_name(before, after)
   match advice {
     :quiet_fix | :warning if not are_same =>
       "The new file is named “{after}”, but the old one is “{before}”. "
