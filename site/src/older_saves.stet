@@ -66,3 +66,15 @@ pub table must_be_reopened(extent: Extent, is_in_family: Bool) -> Bool {
   :without_style | false => false
   _              | _     => true
 }
+
+// The answers and the file are saved apart, so the file may be left from before. Answers that an
+// earlier page saved don't say which was `opened`.
+pub fn last_opened(opened: u32?, saved: FontFile?) -> FontFile? {
+  claim (result is not none)
+    == (saved is some(file) and (opened is none or opened == file.fingerprint()))
+  claim result is none or identical(result, saved)
+
+  file = try saved
+  if opened is some(fingerprint) and fingerprint != file.fingerprint() { return none }
+  file
+}

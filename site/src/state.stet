@@ -7,7 +7,8 @@ import ./family/opening { compare_sides, compare_styles, leave_family, open_old_
 import ./family/roster { Side }
 import ./interview/answers { Answers }
 import ./interview/assessment { assess }
-import ./interview/from_file { describe_font, last_opened }
+import ./interview/from_file { describe_font }
+import ./older_saves { last_opened }
 import ./opentype/font_file { FontFile }
 import ./comparison/files as comparing { compare_files }
 

@@ -2,9 +2,10 @@
 // what's ticked and filled in, and the others in its folder each compare one part of the files.
 import ../advice/release { Change }
 import ../interview/answers { Answers, Families, Topic, unnamed_change }
-import ../interview/from_file { are_written, blank_answers, typed_heights }
+import ../interview/from_file { blank_answers }
 import ../interview/meaning { topic_of }
 import ../interview/spelling { spell_all }
+import ../interview/typed_heights { are_written, write_heights }
 import ../opentype/font_file { FontFile }
 import ../opentype/metrics { MetricSet }
 import ../setting/font { Font }
@@ -119,8 +120,8 @@ fn fill_in(earlier: Answers, before: FontFile, after: FontFile) -> Answers {
   answers.rows = numbered_rows(before.font, after.font)
   answers.new_heights = answers.old_heights
   if largest_change(before.metrics, after.metrics) is some(change) {
-    answers.old_heights = typed_heights(change.before)
-    answers.new_heights = typed_heights(change.after)
+    answers.old_heights = write_heights(change.before)
+    answers.new_heights = write_heights(change.after)
     answers.height_source = change.source
   }
 

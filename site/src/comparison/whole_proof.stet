@@ -2,9 +2,9 @@
 import ../advice/release { Change, Release }
 import ../interview/answers { Answers, Row }
 import ../interview/assessment { assess, keeps_other_pairs, keeps_other_widths }
-import ../interview/from_file { are_written }
 import ../interview/meaning { is_given, row_says }
 import ../interview/spelling { read_char, read_units, spell }
+import ../interview/typed_heights { are_written }
 import ../opentype/font_file { FontFile }
 import ../setting/font { Font, Pair }
 import ./char_maps { is_removed, keeps_every_map, settle_maps, settling_hides_no_loss }

@@ -7,6 +7,7 @@ import ../comparison/renames { Rename }
 import ../examples/choice { Choice }
 import ../family/roster { Roster }
 import ../setting/stand_ins { Genre }
+import ./typed_heights { TypedHeights }
 
 pub table Topic | takes_room: Bool {
   shapes        | false
@@ -42,22 +43,6 @@ pub fn Row.cell(self, cell: Cell) -> edit Text {
 }
 
 pub fn Row.is_blank(self) -> Bool { self == Row { id: @id, topic: @topic } }
-
-pub data TypedHeights { ascender: Text = "", descender: Text = "", line_gap: Text = "0" }
-
-pub table Height | label: Str {
-  ascender       | "ascender"
-  descender      | "descender"
-  line_gap       | "line gap"
-}
-
-pub fn TypedHeights.field(self, height: Height) -> edit Text {
-  match height {
-    :ascender => @ascender
-    :descender => @descender
-    :line_gap => @line_gap
-  }
-}
 
 // What an old file filled in, or else blanks. An answer that differs from this is her own, so one
 // goes blank again if she types the same.

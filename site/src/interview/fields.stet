@@ -1,9 +1,10 @@
 // Reads what's typed in one row or field, or says what's wrong with it.
 import ../advice/release { Change }
 import ../setting/font { Em, Heights, Offset, Pair, Width }
-import ./answers { Row, TypedHeights }
+import ./answers { Row }
 import ./meaning { heights_say, row_says, says }
 import ./spelling { read_char, read_units }
+import ./typed_heights { TypedHeights }
 
 pub data Mistake { message: Text }
 

@@ -2,8 +2,9 @@
 // with the code that it judges.
 import ../advice/release { Change }
 import ../setting/font { Heights }
-import ./answers { Answers, Row, Topic, TypedHeights }
+import ./answers { Answers, Row, Topic }
 import ./spelling { read_char, read_units }
+import ./typed_heights { TypedHeights }
 
 pub spec fn topic_of(change: Change) -> Topic {
   match change {

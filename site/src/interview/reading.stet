@@ -3,8 +3,8 @@ import ../advice/release { Change }
 import ../setting/font { Font }
 import ../setting/stand_ins { stand_in }
 import ./answers { Answers, Topic }
+import ./checking_rows { agrees_with, check_against }
 import ./fields { Mistake, read_em, read_heights, read_row, read_width }
-import ./from_file { agrees_with, check_against }
 import ./meaning { is_typed, row_says, says, topic_of }
 import ./spelling { read_char }
 import ./steps { Step, step_for }

@@ -1,5 +1,6 @@
 // Finished interviews about made-up fonts, one for each kind of advice.
-import ./answers { Answers, Row, TypedHeights }
+import ./answers { Answers, Row }
+import ./typed_heights { TypedHeights }
 
 pub data WorkedCase { key title: Text, answers: Answers }
 

@@ -1,8 +1,8 @@
 // The steps that ask for old and new measurements.
 import ../comparison/line_heights { HeightSource }
-import ../interview/answers { Height, TypedHeights }
 import ../interview/fields { read_heights }
 import ../interview/from_file { type_missing_width, type_old_height }
+import ../interview/typed_heights { Height, TypedHeights }
 import ../state
 import ./rows { Rows }
 

@@ -2,8 +2,8 @@
 import icons { Icon }
 import extra/data_table { Column }
 import ../interview/answers { Cell, Row, Topic }
+import ../interview/checking_rows { retype_char }
 import ../interview/fields { read_row }
-import ../interview/from_file { retype_char }
 import ../interview/spelling { signed }
 import ../navigation
 import ../state
