@@ -75,7 +75,7 @@ view Proof() {
     key={state.style else ""}
     release={state.assessment.release}
     survey={state.assessment.survey}
-    genre={state.answers.genre}
+    genre={state.answers.basics.genre}
     has_file={state.old_file is not none}
   >
     view footer(sample, column) {

@@ -1,12 +1,23 @@
 // What earlier versions of the page saved, and every allowance that's made for it. The types that
 // end in V1 are as they were saved, so don't change them.
 import json { Json }
+import ./advice/verdict { Delivery }
+import ./comparison/line_heights { HeightSource }
+import ./comparison/record { Comparison, Families }
+import ./comparison/renames { Rename }
+import ./examples/choice { Choice }
+import ./family/roster { Roster }
+import ./interview/answers { Answers, Row, Topic }
+import ./interview/basics { Basics }
+import ./interview/fillable { Fillable, Origin }
+import ./interview/typed_heights { TypedHeights }
 import ./opentype/cmap { CharMaps }
 import ./opentype/font_file { FontFile }
 import ./opentype/font_names { FontNames }
 import ./opentype/glyphs { GlyphSet }
 import ./opentype/metrics { MetricSets }
 import ./setting/font { Font }
+import ./setting/stand_ins { Genre }
 
 pub data FaceV1 { name: Text, is_bold_or_italic: Bool }
 pub data FontNamesV1 { menu: Text, style: Text, postscript: Text }
@@ -65,6 +76,104 @@ pub table must_be_reopened(extent: Extent, is_in_family: Bool) -> Bool {
   :whole         | _     => false
   :without_style | false => false
   _              | _     => true
+}
+
+// What an old file had filled in. An answer that differed from this was hers.
+pub data PrefilledV1 { old_heights: TypedHeights = TypedHeights {}, missing_width: Text = "" }
+
+// One record held one font's interview, a family's shared part or one style's answers.
+pub data AnswersV1 {
+  topics: List<Topic> = [],
+  family: Text = "",
+  version: Text = "1.000",
+  em: Text = "1000",
+  genre: Genre = :serif,
+  rows: List<Row> = [],
+  old_heights: TypedHeights = TypedHeights {},
+  new_heights: TypedHeights = TypedHeights {},
+  height_source: HeightSource? = none,
+  missing_width: Text = "",
+  own_text: Text = "",
+  delivery: Delivery = :by_choice,
+  opened_file: u32? = none,
+  compared_file: u32? = none,
+  prefilled: PrefilledV1 = PrefilledV1 {},
+  compared_families: Families = Families {},
+  renames: List<Rename> = [],
+  found_pairs: Bool? = none,
+  redrawn: Text = "",
+  added: Text = "",
+  other: Text = "",
+  new_version: Text = "",
+  new_family: Text = "",
+  example_choice: Choice? = none,
+  roster: Roster? = none,
+}
+
+pub AnswersV1 is Json { genre as "style" }
+
+pub fn upgrade_answers(take saved: AnswersV1) -> Answers {
+  comparison = Comparison {
+    old_file: saved.compared_file,
+    found_pairs: saved.found_pairs,
+    height_source: saved.height_source,
+    families: saved.compared_families,
+    renames: saved.renames,
+  }
+
+  basics = upgrade_basics(saved)
+  Answers {
+    topics: saved.topics,
+    rows: saved.rows,
+    new_heights: saved.new_heights,
+    redrawn: saved.redrawn,
+    added: saved.added,
+    other: saved.other,
+    basics,
+    comparison: if comparison == Comparison {} { none } else { some(comparison) },
+    family: saved.family,
+    version: saved.version,
+    own_text: saved.own_text,
+    delivery: saved.delivery,
+    new_version: saved.new_version,
+    new_family: saved.new_family,
+    example_choice: saved.example_choice,
+    roster: saved.roster,
+  }
+}
+
+fn upgrade_basics(saved: AnswersV1) -> Basics {
+  (typed, prefilled) = (saved.old_heights, saved.prefilled.old_heights)
+  var basics = Basics {
+    opened_file: saved.opened_file,
+    em: saved.em,
+    genre: saved.genre,
+    ascender: upgrade_fillable(typed.ascender, prefilled.ascender),
+    descender: upgrade_fillable(typed.descender, prefilled.descender),
+    line_gap: upgrade_fillable(typed.line_gap, prefilled.line_gap),
+    missing_width: upgrade_fillable(saved.missing_width, saved.prefilled.missing_width),
+  }
+
+  if saved.compared_file is not none { basics.take_compared(typed, saved.missing_width) }
+  basics
+}
+
+fn upgrade_fillable(text: Str, prefilled: Str) -> Fillable {
+  origin: Origin = if text == prefilled {
+    :filled_in
+  } else if prefilled == "" {
+    :typed
+  } else {
+    :typed_over(prefilled)
+  }
+
+  Fillable { text, origin }
+}
+
+// An earlier page didn't save what it found, so any pairs after its comparison are taken for that.
+pub fn has_compared_pairs(answers: Answers) -> Bool {
+  comparison = answers.comparison else return false
+  comparison.found_pairs else (comparison.old_file is not none and answers.has_typed(:pairs))
 }
 
 // The answers and the file are saved apart, so the file may be left from before. Answers that an

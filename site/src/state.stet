@@ -30,7 +30,7 @@ live style_answers = storage.records<Answers>("style-answers")
 pub live shared = @saved.value
 
 // These stand apart so that typing any other shared answer doesn't judge every style again.
-live opened_file = @shared.opened_file
+live opened_file = @shared.basics.opened_file
 live own_text = @shared.own_text
 live delivery = @shared.delivery
 pub live roster = if @shared.roster?.opened.is_empty() == false { @shared.roster } else { none }

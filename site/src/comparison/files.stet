@@ -1,11 +1,12 @@
 // Answers the interview by comparing the old font's file with the new one's. This file decides
 // what's ticked and filled in, and the others in its folder each compare one part of the files.
 import ../advice/release { Change }
-import ../interview/answers { Answers, Families, Topic, unnamed_change }
+import ../interview/answers { Answers, Topic, unnamed_change }
 import ../interview/from_file { blank_answers }
 import ../interview/meaning { topic_of }
 import ../interview/spelling { spell_all }
-import ../interview/typed_heights { are_written, write_heights }
+import ../interview/typed_heights { Height, are_written, write_heights }
+import ../older_saves { has_compared_pairs }
 import ../opentype/font_file { FontFile }
 import ../opentype/metrics { MetricSet }
 import ../setting/font { Font }
@@ -13,6 +14,7 @@ import ./char_maps { has_unlisted_loss, is_added, settle_maps }
 import ./line_heights {
   HeightChange, HeightSource, has_unmeasured_heights, is_unmeasured, largest_change,
 }
+import ./record { Comparison, Families }
 import ./renames { renames }
 import ./rows { differ_by, has_row, is_true, numbered_rows, pair_rows }
 import ./twin_glyphs {
@@ -77,8 +79,8 @@ pub fn compare_files(earlier: Answers, before: FontFile, new_file: FontFile) -> 
   claim if result.topics.has(:heights) {
     any change: HeightChange {
       change.is_largest(before.metrics, after.metrics)
-        and result.height_source == change.source
-        and are_written(change.before, result.old_heights)
+        and result.comparison?.height_source == change.source
+        and are_written(change.before, result.basics.old_heights())
         and are_written(change.after, result.new_heights)
     }
   }
@@ -104,33 +106,38 @@ pub fn compare_files(earlier: Answers, before: FontFile, new_file: FontFile) -> 
     every topic in result.topics { topic == :shapes }
   }
 
-  claim result.compared_families
+  claim result.comparison?.families
     == Families { before: before.names.family, after: after.names.family }
-  claim result.has_compared_pairs() == result.topics.has(:pairs)
-  claim result.example_choice is none and result.compared_file is not none
+  claim has_compared_pairs(result) == result.topics.has(:pairs)
+  claim result.example_choice is none and result.comparison?.old_file is not none
+
+  // No old file that she opens afterward can replace these.
+  claim result.basics.missing_width.origin == :compared
+  claim every height: Height { result.basics.height(height).origin == :compared }
 
   fill_in(earlier, before, settle_maps(before, new_file))
 }
 
 fn fill_in(earlier: Answers, before: FontFile, after: FontFile) -> Answers {
   var answers = blank_answers(earlier, before)
-  answers.compared_file = answers.opened_file
-  answers.compared_families = Families { before: before.names.family, after: after.names.family }
-  answers.renames = renames(before.names, after.names)
+  answers.topics = topics(before, after)
   answers.rows = numbered_rows(before.font, after.font)
-  answers.new_heights = answers.old_heights
-  if largest_change(before.metrics, after.metrics) is some(change) {
-    answers.old_heights = write_heights(change.before)
-    answers.new_heights = write_heights(change.after)
-    answers.height_source = change.source
+
+  heights = largest_change(before.metrics, after.metrics)
+  old_heights = write_heights(heights?.before else before.font.heights)
+  answers.basics.take_compared(old_heights, "{after.font.missing_width}")
+  answers.new_heights = write_heights(heights?.after else before.font.heights)
+  answers.comparison = Comparison {
+    old_file: answers.basics.opened_file,
+    found_pairs: answers.topics.has(:pairs),
+    height_source: heights?.source,
+    families: Families { before: before.names.family, after: after.names.family },
+    renames: renames(before.names, after.names),
   }
 
-  answers.missing_width = "{after.font.missing_width}"
   answers.added = spell_all(added(before, after), limit: 40)
   if after.version != before.version { answers.new_version = after.version }
   if after.names.family != before.names.family { answers.new_family = after.names.family }
-  answers.topics = topics(before, after)
-  answers.found_pairs = answers.topics.has(:pairs)
   if answers.topics.has(:other) { answers.other = unnamed_change }
   answers
 }

@@ -142,7 +142,8 @@ fn expect_heights_as_modeled(before: Design, after: Design) {
   expect answers.topics.has(:heights) == (most is not none)
   expect answers.has_typed(:heights) == (most is not none)
   if most is some((was, now)) {
-    filled = [answers.old_heights, answers.new_heights].map(typed => read_heights(typed, ""))
+    filled =
+      [answers.basics.old_heights(), answers.new_heights].map(typed => read_heights(typed, ""))
     expect filled.flat_map(it => [Int(it.ascender), it.descender, it.line_gap]) == was + now
   }
 }
@@ -578,7 +579,8 @@ test "whatever else changed, both own up just when the comparison lists pairs" (
 
 test "a comparison that an earlier page saved owns up too" {
   change = each(Edit.kerned_pair, Edit.wider_letter)
-  answers = Answers { ..answers_for(edited([]), edited([change])), found_pairs: none }
+  var answers = answers_for(edited([]), edited([change]))
+  answers.comparison = answers.comparison.map(it => Comparison { ..it, found_pairs: none })
   expect own_up(answers) == (change == :kerned_pair, change == :kerned_pair)
 }
 

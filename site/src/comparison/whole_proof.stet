@@ -111,7 +111,7 @@ proof fn rebuilds_heights(answers: Answers, release: Release, change: HeightChan
 
   require if is_given(answers, typed) { release.holds(typed) }
   require answers.topics.has(:heights)
-  require are_written(change.before, answers.old_heights)
+  require are_written(change.before, answers.basics.old_heights())
   require are_written(change.after, answers.new_heights)
 
   claim release.before.heights == change.before and release.after.heights == change.after
@@ -159,7 +159,7 @@ pub proof fn judges_the_new_file(
   rebuilds_pairs(answers, release, before.font, after.font)
   prove every change: HeightChange {
     if answers.topics.has(:heights)
-        and are_written(change.before, answers.old_heights)
+        and are_written(change.before, answers.basics.old_heights())
         and are_written(change.after, answers.new_heights) {
       release.before.heights == change.before and release.after.heights == change.after
     }

@@ -1,5 +1,6 @@
 // Answers the interview for a family, from its old files and its new ones.
 import ../interview/answers { Answers }
+import ../interview/basics { Basics }
 import ../opentype/font_file { FontFile }
 import ../opentype/font_names { is_same_name }
 import ./choosing { PickedFile }
@@ -27,7 +28,7 @@ fn blank_shared(earlier: Answers, opened: Side) -> Answers {
   Answers {
     family: family_name(opened),
     version: highest_version(opened),
-    genre: earlier.genre,
+    basics: Basics { genre: earlier.basics.genre },
     own_text: earlier.own_text,
     delivery: earlier.delivery,
     example_choice: none,
@@ -37,15 +38,12 @@ fn blank_shared(earlier: Answers, opened: Side) -> Answers {
 
 // A comparison would replace more than what an old file filled in.
 pub fn has_own_answers(shared: Answers, opened: Side) -> Bool {
-  shared != Answers {
-    ..blank_shared(shared, opened),
-    roster: shared.roster.map(_ => Roster { opened }),
-    em: shared.em,
-    opened_file: shared.opened_file,
-    prefilled: shared.prefilled,
-    old_heights: shared.prefilled.old_heights,
-    missing_width: shared.prefilled.missing_width,
-  }
+  shared.basics.has_her_measurements()
+    or shared != Answers {
+      ..blank_shared(shared, opened),
+      roster: shared.roster.map(_ => Roster { opened }),
+      basics: shared.basics,
+    }
 }
 
 pub fn compare_sides(earlier: Answers, before: Side, after: Side) -> Answers {
@@ -80,7 +78,7 @@ pub fn compare_styles(
     after = roster.after.get(style) else continue
     (old_file, new_file) = (old_files[before.file_key()], new_files[after.file_key()])
     found[answers_key(before, after)] =
-      compare_files(Answers { genre: shared.genre }, old_file, new_file)
+      compare_files(Answers { basics: Basics { genre: shared.basics.genre } }, old_file, new_file)
   }
 
   found

@@ -2,11 +2,11 @@
 import fields
 import json { Json }
 import ../advice/verdict { Delivery }
-import ../comparison/line_heights { HeightSource }
-import ../comparison/renames { Rename }
+import ../comparison/record { Comparison }
 import ../examples/choice { Choice }
 import ../family/roster { Roster }
-import ../setting/stand_ins { Genre }
+import ../older_saves { AnswersV1, upgrade_answers }
+import ./basics { Basics }
 import ./typed_heights { TypedHeights }
 
 pub table Topic | takes_room: Bool {
@@ -44,39 +44,20 @@ pub fn Row.cell(self, cell: Cell) -> edit Text {
 
 pub fn Row.is_blank(self) -> Bool { self == Row { id: @id, topic: @topic } }
 
-// What an old file filled in, or else blanks. An answer that differs from this is her own, so one
-// goes blank again if she types the same.
-pub data Prefilled { old_heights: TypedHeights = TypedHeights {}, missing_width: Text = "" }
-
-// The family names in the two files. One is blank if its file has none.
-pub data Families { before: Text = "", after: Text = "" }
-
 pub data Answers {
   topics: List<Topic> = [],
-  family: Text = "",
-  version: Text = "1.000",
-  em: Text = "1000",
-  genre: Genre = :serif,
   rows: List<Row> = [],
-  old_heights: TypedHeights = TypedHeights {},
   new_heights: TypedHeights = TypedHeights {},
-  // Where a comparison took the heights from, though she may have typed over them since.
-  height_source: HeightSource? = none,
-  missing_width: Text = "",
-  own_text: Text = "",
-  delivery: Delivery = :by_choice,
-  // The fingerprints of the old file that she opened last, and of the one that was compared.
-  opened_file: u32? = none,
-  compared_file: u32? = none,
-  prefilled: Prefilled = Prefilled {},
-  // What a comparison found, which she can't type over.
-  compared_families: Families = Families {},
-  renames: List<Rename> = [],
-  found_pairs: Bool? = none,
-  // These are only for the release notes.
+  // These three are only for the release notes.
   redrawn: Text = "",
   added: Text = "",
   other: Text = "",
+  basics: Basics = Basics {},
+  comparison: Comparison? = none,
+  family: Text = "",
+  version: Text = "1.000",
+  own_text: Text = "",
+  delivery: Delivery = :by_choice,
   new_version: Text = "",
   new_family: Text = "",
   example_choice: Choice? = none,
@@ -84,7 +65,11 @@ pub data Answers {
   roster: Roster? = none,
 }
 
-Answers is Json { genre as "style" }
+pub Answers is Json {
+  is_saved = true
+  version = 2
+  fn upgrade(take old: AnswersV1) -> Answers { upgrade_answers(old) }
+}
 
 // What else changed, where nobody has said.
 pub const unnamed_change = "features that can affect spacing"
@@ -92,15 +77,11 @@ pub const unnamed_change = "features that can affect spacing"
 pub const partial_kerning =
   "Only Western European pairs were compared, and others may have changed too."
 
-// An earlier page didn't save what it found, so any pairs after its comparison are taken for that.
-pub fn Answers.has_compared_pairs(self) -> Bool {
-  @found_pairs else (@compared_file is not none and @has_typed(:pairs))
-}
-
 // A comparison filled them in, and she has opened another old file since. A family's shared answers
 // are only read as one font's once she has.
 pub fn Answers.are_outdated(self) -> Bool {
-  @roster is not none or (@compared_file is not none and @compared_file != @opened_file)
+  @roster is not none
+    or (@comparison?.old_file is some(compared) and compared != @basics.opened_file)
 }
 
 pub fn Answers.rows_of(self, topic: Topic) -> List<Row> { @rows.filter(row => row.topic == topic) }
@@ -109,7 +90,7 @@ pub fn Answers.rows_of(self, topic: Topic) -> List<Row> { @rows.filter(row => ro
 pub fn Answers.has_typed(self, topic: Topic) -> Bool {
   match topic {
     :widths | :pairs | :removals => @rows.any(row => row.topic == topic and not row.is_blank())
-    :heights => @new_heights != TypedHeights {} and @new_heights != @old_heights
+    :heights => @new_heights != TypedHeights {} and @new_heights != @basics.old_heights()
     :other => not @other.is_blank()
     :shapes | :additions => false
   }

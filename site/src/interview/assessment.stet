@@ -18,8 +18,8 @@ pub fn assess(answers: Answers, old_font: Font? = none) -> Assessment {
   claim (result.verdict is not none) == result.problems.is_empty()
 
   // Nor is it given on a comparison with some other old file.
-  claim if answers.compared_file is some(compared) and result.verdict is not none {
-    answers.opened_file == compared
+  claim if answers.comparison?.old_file is some(compared) and result.verdict is not none {
+    answers.basics.opened_file == compared
   }
 
   // Whatever else she types, once she has said that she changed one of these, it's no quiet fix.

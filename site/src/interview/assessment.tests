@@ -1,5 +1,7 @@
 import ../advice/verdict { Advice }
 import ./answers { Row, Topic }
+import ./basics { Basics }
+import ./fillable { Fillable }
 
 fn width(id: Int, first: Str, before: Str, after: Str) -> Row {
   Row { id, topic: :widths, first, before, after }
@@ -33,7 +35,7 @@ test "the rows of a topic that isn't ticked are left out" {
 test "every problem is listed, with its place" {
   answers = Answers {
     topics: [:widths, :removals],
-    em: "7",
+    basics: Basics { em: "7" },
     rows: [width(1, " ", "250", "260"), width(2, "space", "250", "250"), width(3, "a", "1", "")],
   }
 
@@ -55,7 +57,7 @@ test "her own text is the first sample" {
 test "a character can't both have a new width and be gone" {
   answers = Answers {
     topics: [:removals, :widths],
-    missing_width: "500",
+    basics: Basics { missing_width: Fillable { text: "500" } },
     rows: [width(1, "e", "444", "450"), Row { id: 2, topic: :removals, first: "e", before: "444" }],
   }
 

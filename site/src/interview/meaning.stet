@@ -24,7 +24,7 @@ pub spec fn is_given(answers: Answers, change: Change) -> Bool {
 pub spec fn is_typed(answers: Answers, change: Change) -> Bool {
   match change {
     :heights(before, after) =>
-      heights_say(answers.old_heights, before) and heights_say(answers.new_heights, after)
+      heights_say(answers.basics.old_heights(), before) and heights_say(answers.new_heights, after)
     :unmeasured => true
     else => any row in answers.rows { not row.is_blank() and row_says(row, change) }
   }

@@ -86,23 +86,23 @@ spec fn is_listed_as_removed(answers: Answers, char: Char) -> Bool {
 // It's the old file, or else the stand-in for her genre and em. She gives .notdef's width only if
 // characters are removed.
 pub spec fn is_base(base: Font, answers: Answers, old_font: Font?) -> Bool {
-  source = old_font else stand_in(answers.genre, base.em)
-  (old_font is not none or says(answers.em, base.em))
+  source = old_font else stand_in(answers.basics.genre, base.em)
+  (old_font is not none or says(answers.basics.em, base.em))
     and identical(base, Font { ..source, missing_width: base.missing_width })
     and if answers.topics.has(:removals) {
-      says(answers.missing_width, base.missing_width)
+      says(answers.basics.missing_width.text, base.missing_width)
     } else {
       base.missing_width == source.missing_width
     }
 }
 
 fn read_stand_in(answers: Answers, edit problems: List<Problem>) -> Font {
-  em = read_em(answers.em) catch mistake {
+  em = read_em(answers.basics.em) catch mistake {
     problems.push(Problem { step: :font, message: mistake.message })
     1000
   }
 
-  stand_in(answers.genre, em)
+  stand_in(answers.basics.genre, em)
 }
 
 fn read_base(answers: Answers, old_font: Font?, edit problems: List<Problem>) -> Font {
@@ -110,7 +110,10 @@ fn read_base(answers: Answers, old_font: Font?, edit problems: List<Problem>) ->
 
   var base = old_font else read_stand_in(answers, edit problems)
   if answers.topics.has(:removals) {
-    base.missing_width = read_width(answers.missing_width, "width of .notdef") catch mistake {
+    base.missing_width = read_width(
+      answers.basics.missing_width.text,
+      "width of .notdef",
+    ) catch mistake {
       problems.push(Problem { step: :removals, message: mistake.message })
       base.missing_width
     }
@@ -161,7 +164,7 @@ fn read_both_heights(answers: Answers, edit problems: List<Problem>) -> List<Cha
   claim if problems.is_empty() { are_all_typed(result, answers, :heights) }
 
   change = Change.heights(
-    read_heights(answers.old_heights, "old"),
+    read_heights(answers.basics.old_heights(), "old"),
     read_heights(answers.new_heights, "new"),
   ) catch mistake {
     problems.push(Problem { step: :heights, message: mistake.message })

@@ -1,5 +1,7 @@
 // Finished interviews about made-up fonts, one for each kind of advice.
 import ./answers { Answers, Row }
+import ./basics { Basics }
+import ./fillable { Fillable }
 import ./typed_heights { TypedHeights }
 
 pub data WorkedCase { key title: Text, answers: Answers }
@@ -27,15 +29,19 @@ const overhaul = Answers {
   topics: [:widths, :heights, :removals],
   family: "Tramway Sans",
   version: "1.400",
-  genre: :sans,
   rows: [
     Row { id: 1, topic: :widths, first: "a", before: "556", after: "584" },
     Row { id: 2, topic: :widths, first: "l", before: "222", after: "270" },
     Row { id: 3, topic: :widths, first: "t", before: "278", after: "330" },
     Row { id: 4, topic: :removals, first: "§", before: "556" },
   ],
-  missing_width: "750",
-  old_heights: TypedHeights { ascender: "800", descender: "-200", line_gap: "150" },
+  basics: Basics {
+    genre: :sans,
+    ascender: Fillable { text: "800", origin: :typed },
+    descender: Fillable { text: "-200", origin: :typed },
+    line_gap: Fillable { text: "150", origin: :typed_over("0") },
+    missing_width: Fillable { text: "750", origin: :typed },
+  },
   new_heights: TypedHeights { ascender: "880", descender: "-240", line_gap: "150" },
 }
 

@@ -8,6 +8,7 @@ import ../examples/page_breaks { PageBreak, find_page_break }
 import ../examples/search { find_example, needs_no_guess, shows_in_a_run }
 import ../interview/answers { Answers, partial_kerning, unnamed_change }
 import ../interview/spelling { signed, spell, spell_all }
+import ../older_saves { has_compared_pairs }
 import ../opentype/kerning { is_kerning_read }
 import ../setting/font { Heights }
 import ../setting/lines { Line }
@@ -160,7 +161,7 @@ pub fn list_changes(answers: Answers, release: Release) -> Text {
     items.push("And {measurements.size - most_listed} more in widths or pair spacing")
   }
 
-  if answers.topics.has(:pairs) and answers.has_compared_pairs() { items.push(partial_kerning) }
+  if answers.topics.has(:pairs) and has_compared_pairs(answers) { items.push(partial_kerning) }
   items += height_changes(release.before.heights, release.after.heights)
   if answers.topics.has(:other) {
     items.push("Also changed: {or_else(answers.other, unnamed_change)}")

@@ -34,9 +34,9 @@ pub view ProofSheet(
         view label(title) { {title} }
       </tabs.Tabs>
       <tabs.Panel id="samples">
-        <Comparison key={trial.title} release={release} trial={trial} genre={genre}>
+        <BothVersions key={trial.title} release={release} trial={trial} genre={genre}>
           view footer(column) { footer(trial.title, column) }
-        </Comparison>
+        </BothVersions>
       </tabs.Panel>
       <ul class="legend">
         <li class="is-changed">"Changed"</li>
@@ -60,7 +60,7 @@ pub view ProofSheet(
   </section>
 }
 
-view Comparison(release: Release, trial: Trial, genre: Genre, footer: view(Column)) {
+view BothVersions(release: Release, trial: Trial, genre: Genre, footer: view(Column)) {
   var chosen_column: Column? = none
 
   live column = @chosen_column else trial.telling_column()

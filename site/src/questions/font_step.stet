@@ -64,13 +64,16 @@ view MeasurementFields() {
       <input
         inputmode="numeric"
         disabled={state.old_file is not none or state.roster is not none}
-        value={state.answers.em}
-        on.input={state.update(it => it.em = copy value)}
+        value={state.answers.basics.em}
+        on.input={state.update(it => it.basics.em = copy value)}
       />
     </label>
     <label>
       "Closest style"
-      <select value={state.answers.genre} on.change={state.update(it => it.genre = value)}>
+      <select
+        value={state.answers.basics.genre}
+        on.change={state.update(it => it.basics.genre = value)}
+      >
         for genre in Genre.all { <option value={genre.name}>{genre.label}</option> }
       </select>
     </label>

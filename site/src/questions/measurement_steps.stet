@@ -1,7 +1,6 @@
 // The steps that ask for old and new measurements.
 import ../comparison/line_heights { HeightSource }
 import ../interview/fields { read_heights }
-import ../interview/from_file { type_missing_width, type_old_height }
 import ../interview/typed_heights { Height, TypedHeights }
 import ../state
 import ./rows { Rows }
@@ -27,8 +26,8 @@ pub view RemovalsStep() {
     "Width of .notdef"
     <input
       inputmode="numeric"
-      value={state.answers.missing_width}
-      on.input={state.update(it => type_missing_width(edit it, value))}
+      value={state.answers.basics.missing_width.text}
+      on.input={state.update(it => it.basics.missing_width.type_in(value))}
     />
   </label>
   <p class="hint">
@@ -41,13 +40,13 @@ pub view HeightsStep() {
   <p class="muted">
     "Give the vertical metrics in font units. If hhea and OS/2 disagree, use the set that changed most."
   </p>
-  if state.answers.height_source is some(source) {
+  if state.answers.comparison?.height_source is some(source) {
     <p class="alert">"Filled in from {describe(source)}. You can type over it."</p>
   }
   <HeightFields
     version="Old"
-    typed={state.answers.old_heights}
-    on.change={state.update(it => type_old_height(edit it, value.0, value.1))}
+    typed={state.answers.basics.old_heights()}
+    on.change={state.update(it => it.basics.type_height(value.0, value.1))}
   />
   <HeightFields
     version="New"

@@ -1,8 +1,10 @@
 // The words for the advice and its reasons.
 import unicode
 import ../advice/verdict { Advice, Delivery, Finding }
-import ../interview/answers { Answers, Families, Topic, partial_kerning }
+import ../comparison/record { Families }
+import ../interview/answers { Answers, Topic, partial_kerning }
 import ../interview/spelling { spell_all }
+import ../older_saves { has_compared_pairs }
 import ../opentype/font_names { is_renamed, is_same_name }
 import ../setting/font { Heights }
 
@@ -48,16 +50,21 @@ pub fn explain(finding: Finding, delivery: Delivery) -> Text {
 // What the advice takes for granted.
 pub fn caveats(answers: Answers, advice: Advice) -> List<Text> {
   var found = List<Text>()
-  if naming_caveat(answers.compared_families, advice) is some(caveat) { found.push(caveat) }
+  if answers.comparison is some(compared)
+      and naming_caveat(compared.families, advice) is some(caveat) {
+    found.push(caveat)
+  }
+
   found + own_caveats(answers, advice)
 }
 
 // Those that each of a family's styles has for itself. The `advice` is the family's.
 pub fn own_caveats(answers: Answers, advice: Advice) -> List<Text> {
   var found = List<Text>()
-  families = answers.compared_families
-  if advice != :new_name and not is_renamed(families.before, families.after) {
-    found += answers.renames.map(it => {
+  if advice != :new_name
+      and answers.comparison is some(compared)
+      and not is_renamed(compared.families.before, compared.families.after) {
+    found += compared.renames.map(it => {
       "The {it.kind.label} was “{it.before}”, and is now “{it.after}”. "
         + "Documents may lose the font unless the new file has the old name."
     })
@@ -72,7 +79,7 @@ pub fn own_caveats(answers: Answers, advice: Advice) -> List<Text> {
 
   // Undoing the pairs that she was shown wouldn't undo the others, so this stays if they're
   // unticked.
-  if answers.has_compared_pairs() { found.push(partial_kerning) }
+  if has_compared_pairs(answers) { found.push(partial_kerning) }
   if answers.topics.has(:additions) {
     found.push("Text that borrowed an added character from another font may shift.")
   }
