@@ -2,7 +2,7 @@ import icons { Icon }
 import site
 import widgets/dialog
 import widgets/toasts
-import ./interview/answers { Answers }
+import ./interview/interview { Interview }
 import ./navigation { StepList }
 import ./proofing/proof_sheet { ProofSheet }
 import ./questions/font_files { LostFiles }
@@ -62,7 +62,12 @@ view Result() {
       <Unfinished problems={assessed.problems}/>
     }
   } else if state.assessment.verdict is some(verdict) {
-    <AdviceView verdict={verdict} survey={state.assessment.survey} answers={state.answers}/>
+    <AdviceView
+      verdict={verdict}
+      survey={state.assessment.survey}
+      answers={state.answers}
+      delivery={state.customers.delivery}
+    />
     <Proof/>
     <NotesView advice={verdict.advice}/>
   } else {
@@ -88,7 +93,7 @@ action start_over() {
   skip if running
 
   if await dialog.confirm("Clear all your answers?", accept: "Clear them", is_destructive: true) {
-    state.start_with(Answers {})
+    state.start_with(Interview {})
     navigation.go_to(:changes)
   }
 }

@@ -10,6 +10,7 @@ import ./family/roster { Roster }
 import ./interview/answers { Answers, Row, Topic }
 import ./interview/basics { Basics }
 import ./interview/fillable { Fillable, Origin }
+import ./interview/interview { Customers, Interview, Naming }
 import ./interview/typed_heights { TypedHeights }
 import ./opentype/cmap { CharMaps }
 import ./opentype/font_file { FontFile }
@@ -112,6 +113,22 @@ pub data AnswersV1 {
 
 pub AnswersV1 is Json { genre as "style" }
 
+pub fn upgrade_interview(take saved: AnswersV1) -> Interview {
+  Interview {
+    naming: Naming {
+      family: saved.family,
+      version: saved.version,
+      new_family: saved.new_family,
+      new_version: saved.new_version,
+    },
+    customers: Customers { own_text: saved.own_text, delivery: saved.delivery },
+    example_choice: saved.example_choice,
+    roster: saved.roster,
+    font: upgrade_answers(saved),
+  }
+}
+
+// The fields that this leaves out never counted in a style's answers.
 pub fn upgrade_answers(take saved: AnswersV1) -> Answers {
   comparison = Comparison {
     old_file: saved.compared_file,
@@ -131,14 +148,6 @@ pub fn upgrade_answers(take saved: AnswersV1) -> Answers {
     other: saved.other,
     basics,
     comparison: if comparison == Comparison {} { none } else { some(comparison) },
-    family: saved.family,
-    version: saved.version,
-    own_text: saved.own_text,
-    delivery: saved.delivery,
-    new_version: saved.new_version,
-    new_family: saved.new_family,
-    example_choice: saved.example_choice,
-    roster: saved.roster,
   }
 }
 

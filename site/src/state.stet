@@ -6,11 +6,11 @@ import ./family/judging { assess_family }
 import ./family/opening { compare_sides, compare_styles, leave_family, open_old_side }
 import ./family/roster { Side }
 import ./interview/answers { Answers }
-import ./interview/assessment { assess }
-import ./interview/from_file { describe_font }
+import ./interview/assessment { assess, assess_one_font }
+import ./interview/interview { Interview }
 import ./older_saves { last_opened }
 import ./opentype/font_file { FontFile }
-import ./comparison/files as comparing { compare_files }
+import ./comparison/files as comparing { compare_one_font }
 
 const file_key = "old-file"
 
@@ -19,28 +19,25 @@ const longest_erasing = 2s
 
 pub var is_erasing = false
 
-live saved = storage.slot("answers", Answers {})
+live saved = storage.slot("answers", Interview {})
 live saved_file = storage.slot<FontFile?>(file_key, none)
 
 // A family's would overflow the slots, and typing in one style mustn't save all the others again.
 live family_files = storage.records<FontFile>("family-files")
 live style_answers = storage.records<Answers>("style-answers")
 
-// The whole interview, or in a family, what its styles share.
-pub live shared = @saved.value
+pub live interview = @saved.value
 
-// These stand apart so that typing any other shared answer doesn't judge every style again.
-live opened_file = @shared.basics.opened_file
-live own_text = @shared.own_text
-live delivery = @shared.delivery
-pub live roster = if @shared.roster?.opened.is_empty() == false { @shared.roster } else { none }
+// These stand apart so that typing a name doesn't judge every style again.
+live opened_file = @interview.font.basics.opened_file
+pub live customers = @interview.customers
+pub live roster = @interview.open_family()
 
 pub live family = @roster.map(roster => Family {
   roster,
   old_files: @family_files.all,
   answers: @style_answers.all,
-  own_text: @own_text,
-  delivery: @delivery,
+  customers: @customers,
 })
 
 pub live family_assessment = @family.map(it => assess_family(it))
@@ -52,11 +49,17 @@ pub live is_loading =
 pub live styles: List<Text> = @family.map(it => it.answered()) else []
 live wanted_style = router.query("style")
 pub live style: Text? = @styles.first_where(it => it == @wanted_style) else @styles.first()
+pub live style_version: Text? = @roster?.before.get(@style else "")?.version
 
 // In a family, these are the showing style's.
-pub live answers = if @roster is none { @shared } else { shown_answers() else Answers {} }
+pub live answers = if @roster is none { @interview.font } else { shown_answers() else Answers {} }
 pub live old_file = if @roster is none { @lone_file } else { shown_file() }
-pub live assessment = assess(@answers, @old_file?.font)
+
+pub live assessment = if @roster is none {
+  assess_one_font(@interview, @old_file?.font)
+} else {
+  assess(@answers, @customers, @old_file?.font)
+}
 
 live lone_file = last_opened(@opened_file, @saved_file.value)
 
@@ -77,16 +80,16 @@ pub fn old_files() -> List<FontFile> {
 }
 
 // In a family, it changes the showing style's answers.
-pub fn update(change: pure fn(edit Answers)) {
-  if @roster is none { return @saved.change(change) }
+pub fn update_answers(change: pure fn(edit Answers)) {
+  if @roster is none { return @saved.change(it => change(edit it.font)) }
   if @style is some(style) and @roster?.answers_key(style) is some(name) {
     @style_answers.change(name, change)
   }
 }
 
-pub fn update_shared(change: pure fn(edit Answers)) { @saved.change(change) }
+pub fn update_interview(change: pure fn(edit Interview)) { @saved.change(change) }
 
-pub fn start_with(fresh: Answers) {
+pub fn start_with(fresh: Interview) {
   @saved.set(fresh)
   forget_old_file()
   keep_files(Map())
@@ -98,7 +101,7 @@ pub fn use_old_file(file: FontFile) {
   keep_files(Map())
   @saved.change(it => {
     leave_family(edit it)
-    describe_font(edit it, file)
+    it.describe_font(file)
   })
 
   @saved_file.set(copy file)
@@ -106,7 +109,7 @@ pub fn use_old_file(file: FontFile) {
 
 pub fn use_comparison(before: FontFile, after: FontFile) {
   if @roster is not none { use_old_file(before) }
-  @saved.change(it => it = compare_files(it, before, after))
+  @saved.change(it => it = compare_one_font(it, before, after))
   keep_answers(Map())
 }
 
@@ -123,7 +126,7 @@ pub fn use_old_side(opened: Side, files: Map<Text, FontFile>) {
 }
 
 pub fn use_new_side(before: Side, after: Side, files: Map<Text, FontFile>) {
-  found = compare_styles(compare_sides(@shared, before, after), @family_files.all, files)
+  found = compare_styles(compare_sides(@interview, before, after), @family_files.all, files)
   if not @style_answers.all.is_empty() {
     keep_answers(Map())
     await finish_erasing(() => @style_answers.is_saved)

@@ -1,7 +1,7 @@
 // The top of the first screen, which shows the worry that the page is for.
 import widgets/dialog
 import ./advice/release { Release }
-import ./interview/answers { Answers }
+import ./interview/interview { Interview }
 import ./interview/worked_cases { worked_cases }
 import ./navigation
 import ./proofing/galley { Galley }
@@ -28,7 +28,7 @@ pub view Welcome() {
       <div class="row cases">
         <span class="hint">"Or see a worked case:"</span>
         for case in worked_cases {
-          <button class="small" on.click={show_case(case.answers)}>{case.title}</button>
+          <button class="small" on.click={show_case(case.interview)}>{case.title}</button>
         }
       </div>
     </div>
@@ -49,11 +49,11 @@ pub view Welcome() {
   </div>
 }
 
-action show_case(answers: Answers) {
+action show_case(interview: Interview) {
   skip if running
 
-  has_own_work =
-    state.shared != Answers {} and not worked_cases.any(case => case.answers == state.shared)
+  has_own_work = state.interview != Interview {}
+    and not worked_cases.any(case => case.interview == state.interview)
   if has_own_work
       and not await dialog.confirm(
         "Replace your answers with this case?",
@@ -63,6 +63,6 @@ action show_case(answers: Answers) {
     return
   }
 
-  state.start_with(answers)
+  state.start_with(interview)
   navigation.go_to(:verdict)
 }

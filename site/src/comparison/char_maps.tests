@@ -51,7 +51,7 @@ fn slipped(take maps: List<MadeMap>, slips: [Slip]) -> List<MadeMap> {
 
 fn compared(before: [MadeMap], after: [MadeMap]) -> Answers {
   (old_file, new_file) = (with_maps(with_spares(), before), with_maps(with_spares(), after))
-  compare_files(Answers {}, read_font_file(old_file.file()), read_font_file(new_file.file()))
+  compare_files(read_font_file(old_file.file()), read_font_file(new_file.file()))
 }
 
 // An app that goes from one map to the other finds each character that it did, at the same width.

@@ -2,7 +2,8 @@
 // what's ticked and filled in, and the others in its folder each compare one part of the files.
 import ../advice/release { Change }
 import ../interview/answers { Answers, Topic, unnamed_change }
-import ../interview/from_file { blank_answers }
+import ../interview/basics { Basics }
+import ../interview/interview { Interview, Naming }
 import ../interview/meaning { topic_of }
 import ../interview/spelling { spell_all }
 import ../interview/typed_heights { Height, are_written, write_heights }
@@ -10,6 +11,7 @@ import ../older_saves { has_compared_pairs }
 import ../opentype/font_file { FontFile }
 import ../opentype/metrics { MetricSet }
 import ../setting/font { Font }
+import ../setting/stand_ins { Genre }
 import ./char_maps { has_unlisted_loss, is_added, settle_maps }
 import ./line_heights {
   HeightChange, HeightSource, has_unmeasured_heights, is_unmeasured, largest_change,
@@ -51,8 +53,24 @@ spec fn is_only_redrawn(before: FontFile, after: FontFile) -> Bool {
     and before.positioning_sum == after.positioning_sum
 }
 
+// The interview about one font, as its two files answer it.
+pub fn compare_one_font(earlier: Interview, before: FontFile, new_file: FontFile) -> Interview {
+  claim identical(result.font, compare_files(before, new_file, genre: earlier.font.basics.genre))
+  claim result.example_choice is none
+
+  var interview = earlier.cleared()
+  interview.font = compare_files(before, new_file, genre: interview.font.basics.genre)
+  interview.naming = Naming { family: before.names.family, version: before.version }
+  if new_file.version != before.version { interview.naming.new_version = new_file.version }
+  if new_file.names.family != before.names.family {
+    interview.naming.new_family = new_file.names.family
+  }
+
+  interview
+}
+
 // `new_file` is as it was read. `after`, here and below, is that file once its maps are settled.
-pub fn compare_files(earlier: Answers, before: FontFile, new_file: FontFile) -> Answers {
+pub fn compare_files(before: FontFile, new_file: FontFile, genre: Genre = :serif) -> Answers {
   spec after = settle_maps(before, new_file)
 
   // A width or a pair that changed, or a character that's gone, is never overlooked.
@@ -109,17 +127,18 @@ pub fn compare_files(earlier: Answers, before: FontFile, new_file: FontFile) -> 
   claim result.comparison?.families
     == Families { before: before.names.family, after: after.names.family }
   claim has_compared_pairs(result) == result.topics.has(:pairs)
-  claim result.example_choice is none and result.comparison?.old_file is not none
+  claim result.comparison?.old_file is not none
 
   // No old file that she opens afterward can replace these.
   claim result.basics.missing_width.origin == :compared
   claim every height: Height { result.basics.height(height).origin == :compared }
 
-  fill_in(earlier, before, settle_maps(before, new_file))
+  fill_in(before, settle_maps(before, new_file), genre)
 }
 
-fn fill_in(earlier: Answers, before: FontFile, after: FontFile) -> Answers {
-  var answers = blank_answers(earlier, before)
+fn fill_in(before: FontFile, after: FontFile, genre: Genre) -> Answers {
+  var answers = Answers { basics: Basics { genre } }
+  answers.basics.fill_from(before)
   answers.topics = topics(before, after)
   answers.rows = numbered_rows(before.font, after.font)
 
@@ -136,8 +155,6 @@ fn fill_in(earlier: Answers, before: FontFile, after: FontFile) -> Answers {
   }
 
   answers.added = spell_all(added(before, after), limit: 40)
-  if after.version != before.version { answers.new_version = after.version }
-  if after.names.family != before.names.family { answers.new_family = after.names.family }
   if answers.topics.has(:other) { answers.other = unnamed_change }
   answers
 }

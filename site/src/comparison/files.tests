@@ -1,6 +1,7 @@
 import ../advice/verdict { Verdict }
 import ../interview/assessment { assess }
 import ../interview/fields { read_heights }
+import ../interview/interview { Customers, Interview }
 import ../notes/notes { write_notes }
 import ../opentype/designs { Design, Drawing, serif }
 import ../opentype/font_file { read_font_file }
@@ -14,7 +15,7 @@ import ../setting/fixtures { small_font }
 import ../setting/font { Font, Pair }
 
 fn topics_for(new_bytes: [u8], old_bytes: [u8] = file_of(quay())) -> List<Topic> {
-  compare_files(Answers {}, read_font_file(old_bytes), read_font_file(new_bytes)).topics
+  compare_files(read_font_file(old_bytes), read_font_file(new_bytes)).topics
 }
 
 test "each kind of difference ticks its topic" {
@@ -63,7 +64,7 @@ test "the answers rebuild the new font from the old" (
 ) {
   before = file_with(old_widths, old_kerns, 0)
   after = FontFile { ..file_with(new_widths, new_kerns, line_gap), outline_sum: 1 }
-  assessment = assess(compare_files(Answers {}, before, after), before.font)
+  assessment = assess(compare_files(before, after), Customers {}, before.font)
   rebuilt = assessment.release.after
 
   expect assessment.problems == [] and rebuilt.heights == after.font.heights
@@ -76,7 +77,7 @@ test "the answers rebuild the new font from the old" (
 }
 
 fn answers_for(before: Design, after: Design) -> Answers {
-  compare_files(Answers {}, read_font_file(before.file()), read_font_file(after.file()))
+  compare_files(read_font_file(before.file()), read_font_file(after.file()))
 }
 
 // These are few, so that sets often match, tie, total 0 or differ only in how they're written.
@@ -343,7 +344,8 @@ test "many changes tick all that each would" (edits: List<Edit>) {
 
 fn verdict_for(after: Design) -> Verdict {
   old_font = read_font_file(edited([]).file()).font
-  assess(answers_for(edited([]), after), old_font).verdict else panic("an answer is missing")
+  assess(answers_for(edited([]), after), Customers {}, old_font).verdict
+    else panic("an answer is missing")
 }
 
 test "a wider Q takes nothing out of the reasons" {
@@ -401,8 +403,8 @@ test "in a real font, any wider glyph takes room, and a moved one doesn't" {
     wider["hmtx"][4 * number + 1] +%= 1
     moved["hmtx"][4 * number + 3] +%= 1
     topic: Topic = if before.glyphs.numbers.values().has(u16(number)) { :widths } else { :other }
-    expect compare_files(Answers {}, before, read_font_file(file_of(wider))).topics == [topic]
-    expect compare_files(Answers {}, before, read_font_file(file_of(moved))).topics == [:shapes]
+    expect compare_files(before, read_font_file(file_of(wider))).topics == [topic]
+    expect compare_files(before, read_font_file(file_of(moved))).topics == [:shapes]
   }
 }
 
@@ -499,7 +501,7 @@ test "a letter that shared a glyph, and now has its own, has left its kerning be
   // The old file draws the Cyrillic letter with the Latin one's glyph.
   var shared = FontFile { ..before, font: after.font }
   shared.glyphs.numbers['А'] = before.glyphs.numbers['A']
-  expect compare_files(Answers {}, shared, after).topics == [:other]
+  expect compare_files(shared, after).topics == [:other]
 }
 
 test "a copy of .notdef doesn't hide a wider one, even in a font with no rules" {
@@ -556,9 +558,10 @@ test "whatever takes room is still on record once it's unticked" (edits: List<Ed
 
 // Whether the advice and the notes each say which pairs were compared.
 fn own_up(answers: Answers) -> (Bool, Bool) {
-  assessment = assess(answers, read_font_file(edited([]).file()).font)
+  assessment = assess(answers, Customers {}, read_font_file(edited([]).file()).font)
   advice = assessment.verdict?.advice else panic("an answer is missing")
-  notes = write_notes(answers, assessment.release, assessment.survey, advice, true)
+  notes =
+    write_notes(Interview { font: answers }, assessment.release, assessment.survey, advice, true)
   said = "Only Western European pairs were compared"
   (caveats(answers, advice).any(it => it.contains(said)), notes.text.contains(said))
 }

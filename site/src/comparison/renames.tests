@@ -1,6 +1,5 @@
 import unicode
 import ../advice/verdict { Advice }
-import ../interview/answers { Answers }
 import ../opentype/font_file { read_font_file }
 import ../opentype/made_fonts { name_table, quay_with }
 import ../result/wording
@@ -34,7 +33,7 @@ test "an update's caveats give each name that documents ask for, just if it has 
     read_font_file(quay_with("name", name_table(names.map((id, name) => (id, name[..])))))
   })
 
-  said = wording.caveats(compare_files(Answers {}, files[0], files[1]), shipped_as)
+  said = wording.caveats(compare_files(files[0], files[1]), shipped_as)
     .filter(it => it.contains(may_lose))
   are_agreed = not differ(before.get(16) else before.get(1), after.get(16) else after.get(1))
   changed = [(1, 1), (2, 2), (17, 2), (6, 6)]

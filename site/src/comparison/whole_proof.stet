@@ -2,11 +2,13 @@
 import ../advice/release { Change, Release }
 import ../interview/answers { Answers, Row }
 import ../interview/assessment { assess, keeps_other_pairs, keeps_other_widths }
+import ../interview/interview { Customers }
 import ../interview/meaning { is_given, row_says }
 import ../interview/spelling { read_char, read_units, spell }
 import ../interview/typed_heights { are_written }
 import ../opentype/font_file { FontFile }
 import ../setting/font { Font, Pair }
+import ../setting/stand_ins { Genre }
 import ./char_maps { is_removed, keeps_every_map, settle_maps, settling_hides_no_loss }
 import ./files { compare_files }
 import ./line_heights { HeightChange }
@@ -32,14 +34,9 @@ proof fn row_reads_back(change: Change, row: Row) {
   }
 }
 
-proof fn gives_the_differences(
-  earlier: Answers,
-  before: FontFile,
-  after: FontFile,
-  answers: Answers,
-) {
+proof fn gives_the_differences(genre: Genre, before: FontFile, after: FontFile, answers: Answers) {
   require characters_read_back()
-  require identical(compare_files(earlier, before, after), answers)
+  require identical(compare_files(before, after, genre: genre), answers)
   claim every change: Change {
     if change is not :heights(_, _) | :unmeasured {
       is_given(answers, change) == differ_by(before.font, settle_maps(before, after).font, change)
@@ -123,18 +120,19 @@ proof fn rebuilds_heights(answers: Answers, release: Release, change: HeightChan
 
 // The harm to rule out: advice and examples that are about some other font than the new file.
 pub proof fn judges_the_new_file(
-  earlier: Answers,
+  genre: Genre,
   before: FontFile,
   new_file: FontFile,
   answers: Answers,
+  customers: Customers,
   release: Release,
 ) {
   spec after = settle_maps(before, new_file)
 
   require characters_read_back()
-  require identical(compare_files(earlier, before, new_file), answers)
-  require assess(answers, before.font).verdict is not none
-  require identical(assess(answers, before.font).release, release)
+  require identical(compare_files(before, new_file, genre: genre), answers)
+  require assess(answers, customers, before.font).verdict is not none
+  require identical(assess(answers, customers, before.font).release, release)
 
   claim every char, _ in before.font.widths {
     release.after.widths.get(char) == after.font.widths.get(char)
@@ -154,7 +152,7 @@ pub proof fn judges_the_new_file(
     }
   }
 
-  gives_the_differences(earlier, before, new_file, answers)
+  gives_the_differences(genre, before, new_file, answers)
   rebuilds_widths(answers, release, before.font, after.font)
   rebuilds_pairs(answers, release, before.font, after.font)
   prove every change: HeightChange {
@@ -170,12 +168,12 @@ pub proof fn judges_the_new_file(
 
 // Another: an app can't find a character, or finds it at another width, after a quiet fix.
 pub proof fn no_map_loses_quietly(
-  earlier: Answers,
+  genre: Genre,
   before: FontFile,
   after: FontFile,
   answers: Answers,
 ) {
-  require identical(compare_files(earlier, before, after), answers)
+  require identical(compare_files(before, after, genre: genre), answers)
   claim answers.topics.any(topic => topic.takes_room) or keeps_every_map(before, after)
   claim every char, width in before.font.widths {
     if is_removed(before, after, char) {

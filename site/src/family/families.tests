@@ -1,5 +1,5 @@
 // Families for the tests. Their fonts are made up, but measure as Liberation Serif 1.070 does.
-import ../interview/answers { Answers }
+import ../interview/interview { Interview }
 import ../opentype/designs { Design, Drawing }
 import ../opentype/font_file { read_font_file }
 import ../opentype/made_fonts { name_table, words }
@@ -68,15 +68,15 @@ pub fn picked(designs: [Design]) -> List<PickedFile> {
   designs.map(design => PickedFile { file_name: "a.ttf", font_file: read_font_file(design.file()) })
 }
 
-// The shared answers and the family, just after a comparison.
-pub fn compared(old_designs: [Design], new_designs: [Design]) -> (Answers, Family) {
+// The interview and the family, just after a comparison.
+pub fn compared(old_designs: [Design], new_designs: [Design]) -> (Interview, Family) {
   (old_picked, new_picked) = (picked(old_designs), picked(new_designs))
   before = old_side(old_picked, none)
   after = new_side(new_picked, before)
-  shared = compare_sides(Answers {}, before, after)
+  interview = compare_sides(Interview {}, before, after)
   old_files = by_file_key(old_picked, before)
-  answers = compare_styles(shared, old_files, by_file_key(new_picked, after))
-  (shared, Family { roster: shared.roster else panic("no roster"), old_files, answers })
+  answers = compare_styles(interview, old_files, by_file_key(new_picked, after))
+  (interview, Family { roster: interview.roster else panic("no roster"), old_files, answers })
 }
 
 // Its name table has just these names, each with its ID.

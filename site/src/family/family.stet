@@ -1,6 +1,6 @@
 // All that the advice on a family rests on, and what's missing from it.
-import ../advice/verdict { Delivery }
 import ../interview/answers { Answers, Topic }
+import ../interview/interview { Customers }
 import ../interview/reading { Problem }
 import ../opentype/font_file { FontFile }
 import ./roster { Roster, Side, answers_key, in_order, names_of }
@@ -10,17 +10,11 @@ pub data Family {
   roster: Roster,
   old_files: Map<Text, FontFile>,
   answers: Map<Text, Answers>,
-  own_text: Text = "",
-  delivery: Delivery = :by_choice,
+  customers: Customers = Customers {},
 }
 
-fn Family.own_answers(self, style: Str) -> read Answers? {
+pub fn Family.answers_of(self, style: Str) -> read Answers? {
   @answers.get(try @roster.answers_key(style))
-}
-
-// The answers that a matched style is judged on.
-pub fn Family.answers_of(self, style: Str) -> Answers? {
-  Answers { ..(try @own_answers(style)), own_text: @own_text, delivery: @delivery }
 }
 
 // The old file that a style was compared with.
@@ -46,10 +40,10 @@ pub fn Family.opened_files(self) -> List<FontFile> {
 
 // The matched styles whose answers are at hand.
 pub fn Family.answered(self) -> List<Text> {
-  @roster.matched().filter(style => @own_answers(style) is not none)
+  @roster.matched().filter(style => @answers_of(style) is not none)
 }
 
-pub fn Family.topics_of(self, style: Str) -> List<Topic> { @own_answers(style)?.topics else [] }
+pub fn Family.topics_of(self, style: Str) -> List<Topic> { @answers_of(style)?.topics else [] }
 
 pub fn Family.is_changed(self, style: Str) -> Bool { not @topics_of(style).is_empty() }
 
@@ -101,10 +95,10 @@ fn Family.unanswered(self) -> List<Text> {
   claim if result.is_empty() { @is_answered() }
 
   var messages = List<Text>()
-  forgotten = @roster.matched().filter(style => @own_answers(style) is none)
+  forgotten = @roster.matched().filter(style => @answers_of(style) is none)
   prove if forgotten.is_empty() {
     every style, _ in @roster.before {
-      not @roster.after.has(style) or @own_answers(style) is not none
+      not @roster.after.has(style) or @answers_of(style) is not none
     }
   }
 

@@ -30,11 +30,14 @@ pub data FamilyAssessment { problems: List<Problem>, verdict: FamilyVerdict? }
 // paragraph and the delivery.
 pub spec fn own_interview(family: Family, style: Str) -> Compared? {
   (before, after) = (try family.roster.opened.get(style), try family.roster.after.get(style))
-  typed = try family.answers.get(answers_key(before, after))
-  answers = Answers { ..typed, own_text: family.own_text, delivery: family.delivery }
+  answers = try family.answers.get(answers_key(before, after))
   Compared {
     answers,
-    assessment: assess(answers, (try family.old_files.get(before.file_key())).font),
+    assessment: assess(
+      answers,
+      family.customers,
+      (try family.old_files.get(before.file_key())).font,
+    ),
   }
 }
 
@@ -191,7 +194,7 @@ fn judge_old(family: Family, style: Str, edit problems: List<Problem>) -> Judged
   }
 
   answers = try family.answers_of(style)
-  assessment = assess(answers, (try family.old_file(style)).font)
+  assessment = assess(answers, family.customers, (try family.old_file(style)).font)
   compared = Compared { answers, assessment }
   if answers.topics.is_empty() {
     return JudgedStyle { style, label, status: :unchanged, advice: :quiet_fix, compared }

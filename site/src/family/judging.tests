@@ -1,4 +1,5 @@
 import ../advice/verdict { Delivery }
+import ../interview/interview { Customers }
 import ../opentype/designs { Design }
 import ./families { bolder_e, compared, four_styles, picked, redrawn, roomier_e }
 import ./roster { Fate, Roster, style_key }
@@ -28,12 +29,12 @@ test "one style calls for a new name, whatever order the files come in" {
 
 test "shares aren't pooled, and the delivery is every style's" {
   (delivery, advice) = each((Delivery.by_choice, "warning"), (Delivery.automatic, "new_name"))
-  expect outcome(Family { ..family_of(roomier_e()), delivery })[..3]
+  expect outcome(Family { ..family_of(roomier_e()), customers: Customers { delivery } })[..3]
     == [Text(advice), "Regular: {advice} 400 90 15", "Italic: warning 400 47 7"]
 }
 
 test "her paragraph is set in every style" {
-  family = Family { ..family_of(roomier_e()), own_text: "Annual report" }
+  family = Family { ..family_of(roomier_e()), customers: Customers { own_text: "Annual report" } }
   expect outcome(family)[1..].all(row => row.contains(" 500 "))
 }
 
@@ -121,7 +122,7 @@ test "a family agrees with its styles, taken one at a time" (
       :added => (if before.style == "Regular" { 0 } else { 1 }, 0)
       :redrawn | :wider(_) => {
         files = picked([before, after]).map(it => it.font_file)
-        alone = assess(compare_files(Answers { delivery }, files[0], files[1]), files[0].font)
+        alone = assess(compare_files(files[0], files[1]), Customers { delivery }, files[0].font)
         (Int(alone.verdict?.advice else panic("no advice")), alone.survey.moved())
       }
     }
@@ -129,7 +130,7 @@ test "a family agrees with its styles, taken one at a time" (
     expected.push((-gravity, -moved, before.style))
   }
 
-  var family = Family { ..compared(old_designs, new_designs).1, delivery }
+  var family = Family { ..compared(old_designs, new_designs).1, customers: Customers { delivery } }
   family.roster.fates = fates
   verdict = assess_family(family).verdict
   expect (verdict is not none) == (has_news and not new_designs.is_empty())

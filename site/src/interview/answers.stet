@@ -1,10 +1,8 @@
-// What the designer has said, just as she typed it, so that a half-filled form can be saved.
+// The answers about one font, or about one style of a family. They're kept as text, just as she
+// typed it or a file filled it in, so that a half-filled form can be saved.
 import fields
 import json { Json }
-import ../advice/verdict { Delivery }
 import ../comparison/record { Comparison }
-import ../examples/choice { Choice }
-import ../family/roster { Roster }
 import ../older_saves { AnswersV1, upgrade_answers }
 import ./basics { Basics }
 import ./typed_heights { TypedHeights }
@@ -53,16 +51,8 @@ pub data Answers {
   added: Text = "",
   other: Text = "",
   basics: Basics = Basics {},
+  // It's none unless two files filled these answers in.
   comparison: Comparison? = none,
-  family: Text = "",
-  version: Text = "1.000",
-  own_text: Text = "",
-  delivery: Delivery = :by_choice,
-  new_version: Text = "",
-  new_family: Text = "",
-  example_choice: Choice? = none,
-  // With a roster, these answers give just what a family's styles share, and each has its own.
-  roster: Roster? = none,
 }
 
 pub Answers is Json {
@@ -77,11 +67,14 @@ pub const unnamed_change = "features that can affect spacing"
 pub const partial_kerning =
   "Only Western European pairs were compared, and others may have changed too."
 
-// A comparison filled them in, and she has opened another old file since. A family's shared answers
-// are only read as one font's once she has.
+// A comparison filled them in, and she has opened another old file since.
 pub fn Answers.are_outdated(self) -> Bool {
-  @roster is not none
-    or (@comparison?.old_file is some(compared) and compared != @basics.opened_file)
+  @comparison?.old_file is some(compared) and compared != @basics.opened_file
+}
+
+// They have nothing but what an old file fills in, and the em and genre.
+pub fn Answers.are_untouched(self) -> Bool {
+  self == Answers { basics: @basics } and not @basics.has_her_measurements()
 }
 
 pub fn Answers.rows_of(self, topic: Topic) -> List<Row> { @rows.filter(row => row.topic == topic) }

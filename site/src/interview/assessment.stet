@@ -8,12 +8,40 @@ import ../examples/choice { Choice }
 import ../opentype/kerning { is_kerning_read }
 import ../setting/font { Font, Pair }
 import ./answers { Answers }
+import ./interview { Customers, Interview }
 import ./meaning { is_given, row_says }
-import ./reading { Problem, is_base, read_answers }
+import ./reading { Problem, is_base, outdated, read_answers }
 
 pub data Assessment { release: Release, survey: Survey, problems: List<Problem>, verdict: Verdict? }
 
-pub fn assess(answers: Answers, old_font: Font? = none) -> Assessment {
+// The interview about one font. A family that she has left for one old file holds up the advice, as
+// a comparison with any other old file does.
+pub fn assess_one_font(interview: Interview, old_font: Font?) -> Assessment {
+  claim if interview.roster is none {
+    identical(result, assess(interview.font, interview.customers, old_font))
+  } else {
+    result.verdict is none and not result.problems.is_empty()
+  }
+
+  var assessment = assess(interview.font, interview.customers, old_font)
+  if interview.roster is not none and not interview.font.are_outdated() {
+    assessment.verdict = none
+    assessment.problems.insert(assessment.problems.count(it => it.step == :changes), outdated)
+  }
+
+  assessment
+}
+
+// Her choice of an example changes neither the advice nor the figures.
+pub proof fn ignores_the_choice(interview: Interview, old_font: Font?, choice: Choice?) {
+  claim identical(
+    assess_one_font(Interview { ..interview, example_choice: choice }, old_font),
+    assess_one_font(interview, old_font),
+  )
+}
+
+// One font, or one style of a family.
+pub fn assess(answers: Answers, customers: Customers, old_font: Font? = none) -> Assessment {
   // No advice is given on answers that are incomplete, and it's always given on the rest.
   claim (result.verdict is not none) == result.problems.is_empty()
 
@@ -29,11 +57,11 @@ pub fn assess(answers: Answers, old_font: Font? = none) -> Assessment {
     }
   }
 
-  claim result.survey.is_true_of(result.release, own_sample(answers) + samples)
+  claim result.survey.is_true_of(result.release, own_sample(customers) + samples)
   claim if result.verdict is some(verdict) {
     (verdict.advice == :quiet_fix) == result.release.changes.is_empty()
       and (verdict.advice == :new_name)
-        == calls_for_new_name(result.release.changes, result.survey, answers.delivery)
+        == calls_for_new_name(result.release.changes, result.survey, customers.delivery)
   }
 
   // The advice is about two versions that hold every measurement that she gave.
@@ -97,22 +125,14 @@ pub fn assess(answers: Answers, old_font: Font? = none) -> Assessment {
   }
 
   release = Release(reading.base, reading.entries)
-  survey = Survey(release, own_sample(answers) + samples)
+  survey = Survey(release, own_sample(customers) + samples)
   verdict = if reading.problems.is_empty() {
-    some(judge(release, survey, answers.delivery))
+    some(judge(release, survey, customers.delivery))
   } else {
     none
   }
 
   Assessment { release, survey, problems: reading.problems, verdict }
-}
-
-// Her choice of an example changes neither the advice nor the figures.
-pub proof fn ignores_the_choice(answers: Answers, old_font: Font?, choice: Choice?) {
-  claim identical(
-    assess(Answers { ..answers, example_choice: choice }, old_font),
-    assess(answers, old_font),
-  )
 }
 
 pub spec fn keeps_other_widths(release: Release, font: Font, answers: Answers) -> Bool {
@@ -132,7 +152,7 @@ pub spec fn keeps_other_pairs(release: Release, font: Font, answers: Answers) ->
 }
 
 // An accent that's typed apart from its letter is set as the accented letter.
-fn own_sample(answers: Answers) -> List<Sample> {
-  if answers.own_text.is_blank() { return [] }
-  [Sample { title: "Your text", text: unicode.nfc(answers.own_text), is_private: true }]
+fn own_sample(customers: Customers) -> List<Sample> {
+  if customers.own_text.is_blank() { return [] }
+  [Sample { title: "Your text", text: unicode.nfc(customers.own_text), is_private: true }]
 }

@@ -1,4 +1,5 @@
 import ../advice/verdict { Advice }
+import ../family/roster { Roster }
 import ./answers { Row, Topic }
 import ./basics { Basics }
 import ./fillable { Fillable }
@@ -7,10 +8,13 @@ fn width(id: Int, first: Str, before: Str, after: Str) -> Row {
   Row { id, topic: :widths, first, before, after }
 }
 
-fn advice(answers: Answers) -> Advice? { assess(answers).verdict?.advice }
+fn advice(answers: Answers, customers: Customers = Customers {}) -> Advice? {
+  assess(answers, customers).verdict?.advice
+}
 
 fn problems(answers: Answers) -> List<Text> {
-  assess(answers).problems.map(it => "{it.step.name} {it.row_id else 0}: {it.message}")
+  assess(answers, Customers {}).problems
+    .map(it => "{it.step.name} {it.row_id else 0}: {it.message}")
 }
 
 expect advice(Answers {}) is none
@@ -19,7 +23,7 @@ expect advice(Answers { topics: [:other] }) == Advice.warning
 
 test "a width that no sample uses still needs a warning" {
   answers = Answers { topics: [:widths], rows: [width(1, "¤", "500", "501"), width(2, "", "", "")] }
-  expect assess(answers).survey.moved() == 0
+  expect assess(answers, Customers {}).survey.moved() == 0
   expect advice(answers) == Advice.warning
 }
 
@@ -49,7 +53,7 @@ test "every problem is listed, with its place" {
 }
 
 test "her own text is the first sample" {
-  survey = assess(Answers { own_text: "cafe\u{301}" }).survey
+  survey = assess(Answers {}, Customers { own_text: "cafe\u{301}" }).survey
   expect survey.layouts() == 500
   expect survey.trials[0].paragraph.quote(0, 0) == "café"
 }
@@ -71,14 +75,26 @@ test "a paragraph of her own never makes the advice milder" (
   size: u8,
   is_automatic: Bool,
 ) {
-  answers = Answers {
-    topics: [:widths],
-    rows: [width(1, "e", "444", "{455 + Int(growth % 32)}")],
-    delivery: if is_automatic { :automatic } else { :by_choice },
-  }
+  answers = Answers { topics: [:widths], rows: [width(1, "e", "444", "{455 + Int(growth % 32)}")] }
 
+  customers = Customers { delivery: if is_automatic { :automatic } else { :by_choice } }
   own_text = samples[3].text[start..].first_bytes(size)
-  (some(without), some(hers)) =
-    (advice(answers), advice(Answers { ..answers, own_text })) else panic("an answer is missing")
+  (some(without), some(hers)) = (
+    advice(answers, customers: customers),
+    advice(answers, customers: Customers { ..customers, own_text }),
+  ) else panic("an answer is missing")
   expect Int(hers) >= Int(without)
+}
+
+test "a family that she has left holds up the advice, ahead of any mistake in the form" {
+  topics: List<Topic> = each(List<Topic>(), [Topic.shapes].list())
+  font = Answers { topics, basics: Basics { em: "7" } }
+  assessment = assess_one_font(Interview { font, roster: Roster { opened: Map() } }, none)
+  messages: List<Text> = [
+    "Tick at least one kind of change.",
+    "These answers were filled in for another old file. Open the new file again, or start over.",
+    "An em has from 16 to 16,384 units.",
+  ]
+
+  expect assessment.problems.map(it => it.message) == messages[topics.size..]
 }

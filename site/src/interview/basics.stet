@@ -33,25 +33,26 @@ pub fn Basics.has_her_measurements(self) -> Bool {
   [@ascender, @descender, @line_gap, @missing_width].any(it => it.origin != :filled_in)
 }
 
+// Opening this old file has made these of the basics as they `were`.
+pub spec fn Basics.is_filled_from(self, file: FontFile, were: Basics) -> Bool {
+  @genre == were.genre
+    // It never fills in one of her own. Nor can the next file, since that's still her own
+    // afterward.
+    and (every height: Height {
+      if is_hers(were.height(height)) { @height(height) == were.height(height) }
+    })
+    and (if is_hers(were.missing_width) { @missing_width == were.missing_width })
+    // It does fill in the others, unless she began on the heights before she opened a file.
+    and (every height: Height {
+      if not is_hers(were.height(height)) and not were.has_typed_heights_first() {
+        @height(height).text == write_heights(file.font.heights).field(height)
+      }
+    })
+    and (is_hers(were.missing_width) or @missing_width.text == "{file.font.missing_width}")
+}
+
 pub fn Basics.fill_from(edit self, file: FontFile) {
-  claim @genre == old @genre
-
-  // It never fills in one of her own. Nor can the next file, since that's still her own afterward.
-  spec was = old self
-  claim every height: Height {
-    if is_hers(was.height(height)) { @height(height) == was.height(height) }
-  }
-
-  claim if is_hers(was.missing_width) { @missing_width == was.missing_width }
-
-  // It does fill in the others, unless she began on the heights before she opened a file.
-  claim every height: Height {
-    if not is_hers(was.height(height)) and not was.has_typed_heights_first() {
-      @height(height).text == write_heights(file.font.heights).field(height)
-    }
-  }
-
-  claim is_hers(was.missing_width) or @missing_width.text == "{file.font.missing_width}"
+  claim @is_filled_from(file, old self)
 
   @opened_file = file.fingerprint()
   @em = "{file.font.em}"
@@ -65,7 +66,7 @@ pub fn Basics.fill_from(edit self, file: FontFile) {
 }
 
 // She has typed in the heights as the page first had them, so the three are hers as a set.
-pub fn Basics.has_typed_heights_first(self) -> Bool {
+fn Basics.has_typed_heights_first(self) -> Bool {
   blank = TypedHeights {}
   @old_heights() != blank
     and Height.all.all(height => @height(height).as_filled_in() == blank.field(height))

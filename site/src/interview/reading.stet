@@ -12,6 +12,11 @@ import ./steps { Step, step_for }
 // `style` is the key of the style that it's in, if the answers are a family's.
 pub data Problem { step: Step, message: Text, row_id: Int? = none, style: Text? = none }
 
+pub const outdated = Problem {
+  step: :changes,
+  message: "These answers were filled in for another old file. Open the new file again, or start over.",
+}
+
 // `base` and `entries` have all that could be read, so there's something to draw while she types.
 pub data Reading { base: Font, entries: List<Change>, problems: List<Problem> }
 
@@ -35,11 +40,7 @@ pub fn read_answers(answers: Answers, old_font: Font?) -> Reading {
     problems.push(Problem { step: :changes, message: "Tick at least one kind of change." })
   }
 
-  if answers.are_outdated() {
-    message =
-      "These answers were filled in for another old file. Open the new file again, or start over."
-    problems.push(Problem { step: :changes, message })
-  }
+  if answers.are_outdated() { problems.push(outdated) }
 
   base = read_base(answers, old_font, edit problems)
   var reading = Reading { base, entries: [], problems }

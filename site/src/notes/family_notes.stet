@@ -7,7 +7,7 @@ import ../examples/page_breaks { PageBreak, find_page_break }
 import ../examples/search { find_example }
 import ../family/judging { FamilyVerdict, JudgedStyle }
 import ../family/roster { Label }
-import ../interview/answers { Answers }
+import ../interview/interview { Interview }
 import ../interview/spelling { list_names }
 import ../opentype/kerning { is_kerning_read }
 import ./names { names, style_names }
@@ -44,16 +44,16 @@ spec fn breaks_a_page(style: JudgedStyle, label: Label, found: PageBreak) -> Boo
 }
 
 // What the notes have to end with.
-spec fn examples(draft: FamilyNotes, shared: Answers, advice: Advice) -> [u8] {
+spec fn examples(draft: FamilyNotes, interview: Interview, advice: Advice) -> [u8] {
   lines = if draft.example is some(found) {
     "\n\n".bytes
-      + both_settings(found.example, found.release, style_names(shared, advice, found.label))
+      + both_settings(found.example, found.release, style_names(interview, advice, found.label))
   } else {
     "".bytes
   }
 
   pages = if draft.page_break is some((label, found)) {
-    "\n\n".bytes + both_counts(found, style_names(shared, advice, label))
+    "\n\n".bytes + both_counts(found, style_names(interview, advice, label))
   } else {
     "".bytes
   }
@@ -61,9 +61,9 @@ spec fn examples(draft: FamilyNotes, shared: Answers, advice: Advice) -> [u8] {
   lines + pages
 }
 
-pub fn write_family_notes(shared: Answers, verdict: FamilyVerdict) -> FamilyNotes {
+pub fn write_family_notes(interview: Interview, verdict: FamilyVerdict) -> FamilyNotes {
   // Each example is printed under the name of a style in which it really breaks differently.
-  claim result.text.bytes.ends_with(examples(result, shared, verdict.advice))
+  claim result.text.bytes.ends_with(examples(result, interview, verdict.advice))
   claim if result.example is some(found) {
     found.example.is_true_of(found.release, is_kerning_read)
       and (any style in verdict.styles { is_set_as(style, found.label, found.release) })
@@ -74,13 +74,13 @@ pub fn write_family_notes(shared: Answers, verdict: FamilyVerdict) -> FamilyNote
   }
 
   // All but the example of line breaks is what it would be if she hadn't chosen.
-  spec unchosen = Answers { ..shared, example_choice: none }
+  spec unchosen = Interview { ..interview, example_choice: none }
   claim result.text.bytes
     == preamble(unchosen, verdict).bytes + examples(result, unchosen, verdict.advice)
   claim result.page_break == first_page_break(verdict.styles)
 
   // The example is hers, or else it's the page's own, and she's told.
-  claim if shared.example_choice is some(choice) and result.obstacle is none {
+  claim if interview.example_choice is some(choice) and result.obstacle is none {
     result.example is some(found)
       and (any style in verdict.styles { is_as_chosen(found, style, choice) })
   } else {
@@ -88,12 +88,12 @@ pub fn write_family_notes(shared: Answers, verdict: FamilyVerdict) -> FamilyNote
   }
 
   claim (result.obstacle is none)
-    == (if shared.example_choice is some(choice) {
+    == (if interview.example_choice is some(choice) {
       quote_in_style(verdict.styles, choice) succeeds
     })
 
   (example, obstacle) = hers_or_own(
-    shared.example_choice,
+    interview.example_choice,
     choice => quote_in_style(verdict.styles, choice),
     () => first_example(verdict.styles),
   )
@@ -101,16 +101,16 @@ pub fn write_family_notes(shared: Answers, verdict: FamilyVerdict) -> FamilyNote
   advice = verdict.advice
   pages = first_page_break(verdict.styles)
   text = assemble(
-    preamble(shared, verdict),
-    example.map(it => line_break(it.example, it.release, style_names(shared, advice, it.label))),
-    pages.map(((label, found)) => page_break(found, style_names(shared, advice, label))),
+    preamble(interview, verdict),
+    example.map(it => line_break(it.example, it.release, style_names(interview, advice, it.label))),
+    pages.map(((label, found)) => page_break(found, style_names(interview, advice, label))),
   )
 
   FamilyNotes { text, example, page_break: pages, obstacle }
 }
 
-fn preamble(shared: Answers, verdict: FamilyVerdict) -> Text {
-  introduce(verdict.advice, names(shared, verdict.advice), what_changed(verdict.styles))
+fn preamble(interview: Interview, verdict: FamilyVerdict) -> Text {
+  introduce(verdict.advice, names(interview, verdict.advice), what_changed(verdict.styles))
 }
 
 fn what_changed(styles: [JudgedStyle]) -> Text {

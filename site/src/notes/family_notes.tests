@@ -3,6 +3,7 @@ import ../family/families {
 }
 import ../family/judging { assess_family }
 import ../family/roster { Fate }
+import ../interview/interview { Interview, Naming }
 import ../opentype/designs { Design }
 
 fn draft(
@@ -12,11 +13,12 @@ fn draft(
   new_version: Str = "",
   choice: Choice? = none,
 ) -> Text {
-  (shared, compared_family) = compared(old_designs, new_designs)
+  (interview, compared_family) = compared(old_designs, new_designs)
   var family = copy compared_family
   family.roster.fates = Map.of_pairs([("italic", italic), ("bold", :kept), ("bolditalic", :kept)])
   verdict = assess_family(family).verdict else panic("no advice")
-  write_family_notes(Answers { ..shared, new_version, example_choice: choice }, verdict).text
+  naming = Naming { ..interview.naming, new_version }
+  write_family_notes(Interview { ..interview, naming, example_choice: choice }, verdict).text
 }
 
 test "each style's changes are under its name, and the example is the gravest style's" {

@@ -4,7 +4,10 @@ fn after(
   new_version: Str = "",
   new_family: Str = "",
 ) -> Text {
-  names(Answers { family: " Quay ", version, new_version, new_family }, advice).after
+  names(
+    Interview { naming: Naming { family: " Quay ", version, new_version, new_family } },
+    advice,
+  ).after
 }
 
 test "a quiet fix takes the next thousandth, and a warning the next tenth" {

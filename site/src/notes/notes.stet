@@ -7,6 +7,7 @@ import ../examples/example { Example, counts_a_pair, growth, has_removed_char }
 import ../examples/page_breaks { PageBreak, find_page_break }
 import ../examples/search { find_example, needs_no_guess, shows_in_a_run }
 import ../interview/answers { Answers, partial_kerning, unnamed_change }
+import ../interview/interview { Interview }
 import ../interview/spelling { signed, spell, spell_all }
 import ../older_saves { has_compared_pairs }
 import ../opentype/kerning { is_kerning_read }
@@ -22,14 +23,14 @@ pub data Notes { text: Text, example: Example?, obstacle: Obstacle? }
 
 // `has_file` says whether the old version's measurements come from its file.
 pub fn write_notes(
-  answers: Answers,
+  interview: Interview,
   release: Release,
   survey: Survey,
   advice: Advice,
   has_file: Bool,
 ) -> Notes {
   // The example that's printed is one that was checked against this release.
-  claim result.text.bytes.ends_with(examples(result.example, release, names(answers, advice)))
+  claim result.text.bytes.ends_with(examples(result.example, release, names(interview, advice)))
   claim if result.example is some(found) {
     found.is_true_of(release, char => was_read(char, has_file))
   }
@@ -45,32 +46,32 @@ pub fn write_notes(
   claim if result.example is some(found) { has_file or found.frame == :snug }
 
   // All but the example of line breaks is what it would be if she hadn't chosen.
-  spec unchosen = Answers { ..answers, example_choice: none }
+  spec unchosen = Interview { ..interview, example_choice: none }
   claim result.text.bytes
     == preamble(unchosen, release, advice).bytes
       + examples(result.example, release, names(unchosen, advice))
 
   // The example is hers, or else it's the page's own, and she's told.
-  claim if answers.example_choice is some(choice) and result.obstacle is none {
+  claim if interview.example_choice is some(choice) and result.obstacle is none {
     result.example is some(found) and follows(found, choice, survey)
   } else {
     result.example == own_example(release, survey, has_file)
   }
 
   claim (result.obstacle is none)
-    == (if answers.example_choice is some(choice) {
+    == (if interview.example_choice is some(choice) {
       quote_choice(release, survey, choice, has_file) succeeds
     })
 
   (example, obstacle) = hers_or_own(
-    answers.example_choice,
+    interview.example_choice,
     choice => quote_choice(release, survey, choice, has_file),
     () => own_example(release, survey, has_file),
   )
 
-  called = names(answers, advice)
+  called = names(interview, advice)
   text = assemble(
-    preamble(answers, release, advice),
+    preamble(interview, release, advice),
     example.map(found => line_break(found, release, called)),
     find_page_break(release).map(found => page_break(found, called)),
   )
@@ -133,8 +134,12 @@ pub spec fn both_counts(found: PageBreak, called: Names) -> [u8] {
     + "{found.before} lines of {called.before} can hold {found.after} of {called.after}.".bytes
 }
 
-fn preamble(answers: Answers, release: Release, advice: Advice) -> Text {
-  introduce(advice, names(answers, advice), "What changed\n{list_changes(answers, release)}")
+fn preamble(interview: Interview, release: Release, advice: Advice) -> Text {
+  introduce(
+    advice,
+    names(interview, advice),
+    "What changed\n{list_changes(interview.font, release)}",
+  )
 }
 
 pub fn list_changes(answers: Answers, release: Release) -> Text {

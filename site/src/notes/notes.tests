@@ -1,12 +1,17 @@
 import ../advice/survey { Sample, Survey }
+import ../interview/interview { Interview, Naming }
 import ../setting/fixtures { small_font }
 import ../setting/font { Pair }
 
 fn notes(advice: Advice, changes: [Change], text: Str = "", is_exact: Bool = false) -> Text {
   release = Release(small_font(), changes)
-  answers = Answers { topics: [:shapes], family: "Quay", redrawn: "a b" }
+  interview = Interview {
+    naming: Naming { family: "Quay" },
+    font: Answers { topics: [:shapes], redrawn: "a b" },
+  }
+
   survey = Survey(release, [Sample { title: "Sample", text }])
-  write_notes(answers, release, survey, advice, is_exact).text
+  write_notes(interview, release, survey, advice, is_exact).text
 }
 
 test "a quiet fix has no warning and no example" {
@@ -108,7 +113,7 @@ test "set as the notes say, a removed character's example holds whichever pairs 
   }
 
   release = Release(small_font(), changes)
-  written = write_notes(Answers {}, release, Survey {}, :new_name, char == 'Ж')
+  written = write_notes(Interview {}, release, Survey {}, :new_name, char == 'Ж')
   if written.example is some(example) {
     text = example.text.quote(0, 1)
     is_kerned = not written.text.contains("or kerning")
@@ -146,9 +151,9 @@ test "a choice replaces the example, unless it can't be used" {
     ("Third", 8, true, some(Obstacle.skipped)),
   )
 
-  own = write_notes(Answers {}, release, survey, :warning, has_file)
-  answers = Answers { example_choice: Choice { sample, column } }
-  written = write_notes(answers, release, survey, :warning, has_file)
+  own = write_notes(Interview {}, release, survey, :warning, has_file)
+  interview = Interview { example_choice: Choice { sample, column } }
+  written = write_notes(interview, release, survey, :warning, has_file)
   expect own.obstacle is none and written.obstacle == obstacle
   expect written.text
     == if obstacle is none {

@@ -31,7 +31,7 @@ pub view ChangesStep() {
           type="checkbox"
           aria-label={title}
           checked={state.answers.topics.has(topic)}
-          on.change={state.update(it => it.tick(topic, checked))}
+          on.change={state.update_answers(it => it.tick(topic, checked))}
         />
       </label>
     }

@@ -15,8 +15,8 @@ pub view CustomersStep() {
         <input
           type="radio"
           name="delivery"
-          checked={state.shared.delivery == delivery}
-          on.change={state.update_shared(it => it.delivery = delivery)}
+          checked={state.customers.delivery == delivery}
+          on.change={state.update_interview(it => it.customers.delivery = delivery)}
         />
         {describe(delivery)}
       </label>
@@ -28,8 +28,8 @@ pub view CustomersStep() {
       rows="5"
       maxlength="2000"
       placeholder="Optional"
-      value={state.shared.own_text}
-      on.input={state.update_shared(it => it.own_text = copy value)}
+      value={state.customers.own_text}
+      on.input={state.update_interview(it => it.customers.own_text = copy value)}
     ></textarea>
   </label>
   <p class="hint">

@@ -40,7 +40,7 @@ pub view FamilyStyles(family: Family) {
                 type="radio"
                 name="fate-{style}"
                 checked={@roster.fates.get(style) == fate}
-                on.change={state.update_shared(it => if edit it.roster is some(saved) {
+                on.change={state.update_interview(it => if edit it.roster is some(saved) {
                   saved.fates[style] = fate
                 })}
               />

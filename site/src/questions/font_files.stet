@@ -7,7 +7,6 @@ import ../family/choosing { PickedFile, Refusal, check_count, new_side, old_side
 import ../family/family { lost_message }
 import ../family/opening { by_file_key, has_own_answers }
 import ../family/roster { Side, label_of, style_key }
-import ../interview/from_file { blank_answers }
 import ../navigation
 import ../older_saves { must_be_reopened }
 import ../opentype/font_file { FontFile, read_font_file }
@@ -78,7 +77,7 @@ action open_old(files: List<File>) {
 fn use_old(files: [PickedFile]) fails Refusal {
   if files.is_empty() { return }
 
-  earlier = copy state.shared.roster
+  earlier = copy state.interview.roster
   if files is [only] and (earlier?.after.size else 0) <= 1 {
     return state.use_old_file(only.font_file)
   }
@@ -117,7 +116,7 @@ fn compare_two(before: FontFile, after: FontFile) {
     )
   }
 
-  if state.shared != blank_answers(state.shared, before) and not await may_replace() { return }
+  if state.interview.has_own_answers(before) and not await may_replace() { return }
 
   if not (state.old_files() is [only] and only.fingerprint() == before.fingerprint()) {
     return complain("The old file was changed in another tab. Open the new file again.")
@@ -138,7 +137,7 @@ fn compare_family(old_files: [FontFile], files: [PickedFile]) fails Refusal {
 
   before = opened_side()
   after = new_side(files, before)
-  if has_own_answers(state.shared, before) and not await may_replace() { return }
+  if has_own_answers(state.interview, before) and not await may_replace() { return }
 
   if not @has_old_files or opened_side() != before {
     return complain("The old files were changed in another tab. Open the new files again.")

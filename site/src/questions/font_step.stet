@@ -11,16 +11,16 @@ pub view FontStep() {
       "Family name"
       <input
         placeholder="Untitled"
-        value={state.shared.family}
-        on.input={state.update_shared(it => it.family = copy value)}
+        value={state.interview.naming.family}
+        on.input={state.update_interview(it => it.naming.family = copy value)}
       />
     </label>
     <label>
       "Released version"
       <input
         disabled={state.roster is not none}
-        value={if state.style is none { state.shared.version } else { @answers.version }}
-        on.input={state.update(it => it.version = copy value)}
+        value={state.style_version else state.interview.naming.version}
+        on.input={state.update_interview(it => it.naming.version = copy value)}
       />
     </label>
   </div>
@@ -31,7 +31,7 @@ pub view FontStep() {
       <input
         placeholder="The a, the g and the tail of the Q"
         value={@answers.redrawn}
-        on.input={state.update(it => it.redrawn = copy value)}
+        on.input={state.update_answers(it => it.redrawn = copy value)}
       />
     </label>
   }
@@ -41,7 +41,7 @@ pub view FontStep() {
       <input
         placeholder="Ŵ ŵ Ŷ ŷ"
         value={@answers.added}
-        on.input={state.update(it => it.added = copy value)}
+        on.input={state.update_answers(it => it.added = copy value)}
       />
     </label>
   }
@@ -51,7 +51,7 @@ pub view FontStep() {
       <input
         placeholder="A wider fi ligature"
         value={@answers.other}
-        on.input={state.update(it => it.other = copy value)}
+        on.input={state.update_answers(it => it.other = copy value)}
       />
     </label>
   }
@@ -65,14 +65,14 @@ view MeasurementFields() {
         inputmode="numeric"
         disabled={state.old_file is not none or state.roster is not none}
         value={state.answers.basics.em}
-        on.input={state.update(it => it.basics.em = copy value)}
+        on.input={state.update_answers(it => it.basics.em = copy value)}
       />
     </label>
     <label>
       "Closest style"
       <select
         value={state.answers.basics.genre}
-        on.change={state.update(it => it.basics.genre = value)}
+        on.change={state.update_answers(it => it.basics.genre = value)}
       >
         for genre in Genre.all { <option value={genre.name}>{genre.label}</option> }
       </select>

@@ -27,7 +27,7 @@ pub view RemovalsStep() {
     <input
       inputmode="numeric"
       value={state.answers.basics.missing_width.text}
-      on.input={state.update(it => it.basics.missing_width.type_in(value))}
+      on.input={state.update_answers(it => it.basics.missing_width.type_in(value))}
     />
   </label>
   <p class="hint">
@@ -46,12 +46,12 @@ pub view HeightsStep() {
   <HeightFields
     version="Old"
     typed={state.answers.basics.old_heights()}
-    on.change={state.update(it => it.basics.type_height(value.0, value.1))}
+    on.change={state.update_answers(it => it.basics.type_height(value.0, value.1))}
   />
   <HeightFields
     version="New"
     typed={state.answers.new_heights}
-    on.change={state.update(it => it.new_heights.field(value.0) = copy value.1)}
+    on.change={state.update_answers(it => it.new_heights.field(value.0) = copy value.1)}
   />
 }
 

@@ -33,7 +33,7 @@ pub view Rows(topic: Topic, label: Str, add_label: Str) {
 
   fn add_row() {
     row_topic = topic
-    state.update(it => it.add_row(row_topic))
+    state.update_answers(it => it.add_row(row_topic))
     @added_id = @rows.last()?.id
     @table.show(@table.shown_query.with_page(@table.page_count))
   }
@@ -59,7 +59,7 @@ pub view Rows(topic: Topic, label: Str, add_label: Str) {
           type="button"
           class="ghost icon small"
           aria-label="Delete row {number}"
-          on.click={state.update(it => it.delete_row(row))}
+          on.click={state.update_answers(it => it.delete_row(row))}
         >
           <Icon name={icons.x}/>
         </button>
@@ -86,9 +86,9 @@ pub view Rows(topic: Topic, label: Str, add_label: Str) {
 
 fn type_in(row_id: Int, cell: Cell, text: Str) {
   if cell is :first | :second and state.old_file is some(file) {
-    state.update(it => retype_char(edit it, row_id, cell, text, file.font))
+    state.update_answers(it => retype_char(edit it, row_id, cell, text, file.font))
   } else {
-    state.update(it => it.type_in(row_id, cell, text))
+    state.update_answers(it => it.type_in(row_id, cell, text))
   }
 }
 

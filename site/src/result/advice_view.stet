@@ -1,6 +1,6 @@
 // The advice and its reasons, or else what she still has to answer.
 import ../advice/survey { Survey }
-import ../advice/verdict { Advice, Verdict }
+import ../advice/verdict { Advice, Delivery, Verdict }
 import ../family/family { Family }
 import ../family/judging { FamilyVerdict, JudgedStyle }
 import ../interview/answers { Answers }
@@ -10,7 +10,7 @@ import ../navigation
 import ./family_wording
 import ./wording
 
-pub view AdviceView(verdict: Verdict, survey: Survey, answers: Answers) {
+pub view AdviceView(verdict: Verdict, survey: Survey, answers: Answers, delivery: Delivery) {
   <section class="sheet advice is-{verdict.advice.name}">
     <Scale advice={verdict.advice}/>
     <div>
@@ -22,7 +22,7 @@ pub view AdviceView(verdict: Verdict, survey: Survey, answers: Answers) {
       </dl>
     </div>
     <ul class="findings" aria-label="Reasons">
-      <Findings verdict={verdict} survey={survey} answers={answers}/>
+      <Findings verdict={verdict} survey={survey} answers={answers} delivery={delivery}/>
       for caveat in wording.caveats(answers, verdict.advice) { <li class="caveat">{caveat}</li> }
     </ul>
   </section>
@@ -33,7 +33,7 @@ pub view FamilyAdviceView(verdict: FamilyVerdict, family: Family) {
     <Scale advice={verdict.advice}/>
     <div><Headline advice={verdict.advice}/></div>
     <ul class="findings" aria-label="Reasons">
-      for at, reason in family_wording.reasons(verdict, family.delivery) key at {
+      for at, reason in family_wording.reasons(verdict, family.customers.delivery) key at {
         <li class.grave={at == 0}>{reason}</li>
       }
       for caveat in family_wording.caveats(verdict, family.roster) {
@@ -43,14 +43,19 @@ pub view FamilyAdviceView(verdict: FamilyVerdict, family: Family) {
   </section>
 }
 
-pub view StyleReasons(style: JudgedStyle) {
+pub view StyleReasons(style: JudgedStyle, delivery: Delivery) {
   compared = style.compared else return
 
   <section class="sheet stack style-reasons is-{style.advice.name}">
     <h2 id="style-reasons" tabindex="-1">"{style.label.style}: {family_wording.label(style)}"</h2>
     <ul class="findings" aria-label="Reasons for {style.label.style}">
       if compared.assessment.verdict is some(verdict) {
-        <Findings verdict={verdict} survey={compared.assessment.survey} answers={compared.answers}/>
+        <Findings
+          verdict={verdict}
+          survey={compared.assessment.survey}
+          answers={compared.answers}
+          delivery={delivery}
+        />
       } else {
         <li>"Nothing is ticked for this style."</li>
       }
@@ -71,11 +76,9 @@ view Headline(advice: Advice) {
   <p class="summary">{wording.summary(advice)}</p>
 }
 
-view Findings(verdict: Verdict, survey: Survey, answers: Answers) {
-  live delivery = answers.delivery
-
+view Findings(verdict: Verdict, survey: Survey, answers: Answers, delivery: Delivery) {
   for at, finding in verdict.findings key at {
-    <li class.grave={finding.needs_new_name(@delivery)}>{wording.explain(finding, @delivery)}</li>
+    <li class.grave={finding.needs_new_name(delivery)}>{wording.explain(finding, delivery)}</li>
   }
   if verdict.advice == :quiet_fix {
     <li>"No width, pair spacing or line height changed."</li>

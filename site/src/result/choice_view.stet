@@ -17,7 +17,7 @@ pub view UseInNotes(sample: Text, column: Column) {
 
   fn choose() {
     chosen = @choice
-    state.update_shared(it => it.example_choice = copy chosen)
+    state.update_interview(it => it.example_choice = copy chosen)
   }
 
   <div class="row use-in-notes">
@@ -27,7 +27,7 @@ pub view UseInNotes(sample: Text, column: Column) {
     <span class="hint" id="use-hint" role="status">
       if @obstacle is some(obstacle) {
         {explain(obstacle)}
-      } else if state.shared.example_choice == @choice {
+      } else if state.interview.example_choice == @choice {
         "The notes now quote this."
       }
     </span>
@@ -45,14 +45,14 @@ fn obstacle_to(choice: Choice) -> Obstacle? {
 }
 
 pub view ChosenExample(obstacle: Obstacle?) {
-  choice = state.shared.example_choice else return
+  choice = state.interview.example_choice else return
 
   <div class="stack chosen-example">
     <p>"You chose the example: " <b>{describe(choice)}</b></p>
     if obstacle is some(found) {
       <p class="alert warning" role="alert">"The notes can’t use it for now. {explain(found)}"</p>
     }
-    <button class="small" on.click={state.update_shared(it => it.example_choice = none)}>
+    <button class="small" on.click={state.update_interview(it => it.example_choice = none)}>
       "Let the page choose"
     </button>
   </div>

@@ -48,7 +48,7 @@ pub view FamilyView(verdict: FamilyVerdict, family: Family) {
   <FamilyAdviceView verdict={verdict} family={family}/>
   <StyleTable styles={verdict.styles}/>
   if verdict.styles.first_where(it => it.style == state.style) is some(shown) {
-    <StyleReasons style={shown}/>
+    <StyleReasons style={shown} delivery={family.customers.delivery}/>
   }
 }
 

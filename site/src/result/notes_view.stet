@@ -14,8 +14,9 @@ import ./choice_view { ChosenExample }
 
 pub view NotesView(advice: Advice) {
   live has_file = state.old_file is not none
-  live draft =
-    write_notes(state.answers, state.assessment.release, state.assessment.survey, advice, @has_file)
+  live draft = write_notes(
+    state.interview, state.assessment.release, state.assessment.survey, advice, @has_file,
+  )
 
   <Draft advice={advice} text={@draft.text}>
     <ChosenExample obstacle={@draft.obstacle}/>
@@ -26,7 +27,7 @@ pub view NotesView(advice: Advice) {
 }
 
 pub view FamilyNotesView(verdict: FamilyVerdict) {
-  live draft = write_family_notes(state.shared, verdict)
+  live draft = write_family_notes(state.interview, verdict)
 
   <Draft advice={verdict.advice} text={@draft.text}>
     <ChosenExample obstacle={@draft.obstacle}/>
@@ -80,15 +81,15 @@ view ExampleHint(example: Example, release: Release, has_file: Bool) {
 }
 
 view NameField(advice: Advice) {
-  live suggested = suggestion(state.shared, advice)
+  live suggested = suggestion(state.interview.naming, advice)
 
   if advice == :new_name {
     <label>
       "New family name"
       <input
         placeholder={@suggested}
-        value={state.shared.new_family}
-        on.input={state.update_shared(it => it.new_family = copy value)}
+        value={state.interview.naming.new_family}
+        on.input={state.update_interview(it => it.naming.new_family = copy value)}
       />
     </label>
   } else {
@@ -96,12 +97,12 @@ view NameField(advice: Advice) {
       "New version"
       <input
         placeholder={@suggested}
-        value={state.shared.new_version}
-        on.input={state.update_shared(it => it.new_version = copy value)}
+        value={state.interview.naming.new_version}
+        on.input={state.update_interview(it => it.naming.new_version = copy value)}
       />
     </label>
   }
-  if is_reused(state.shared, advice) {
+  if is_reused(state.interview, advice) {
     <p class="alert warning" role="alert">
       "That’s the same as the old one, so the notes say {@suggested}."
     </p>
