@@ -1,6 +1,7 @@
 // The interview so far. It's kept in the browser, so a reload loses nothing.
 import router
 import storage
+import ./comparison/comparing { compare_one_font }
 import ./family/family { Family }
 import ./family/judging { assess_family }
 import ./family/opening { compare_sides, compare_styles, leave_family, open_old_side }
@@ -10,7 +11,6 @@ import ./interview/assessment { assess, assess_one_font }
 import ./interview/interview { Interview }
 import ./older_saves { last_opened }
 import ./opentype/font_file { FontFile }
-import ./comparison/files as comparing { compare_one_font }
 
 const file_key = "old-file"
 
@@ -68,6 +68,8 @@ pub live has_lost_file = @roster is none
   and @opened_file is not none
   and @lone_file is none
   and @saved_file.found is not some(none)
+
+pub live has_old_files = not old_files().is_empty()
 
 fn shown_answers() -> Answers? { (try @family).answers_of(try @style) }
 

@@ -3,7 +3,7 @@ import ../opentype/designs { Design, Drawing }
 import ../opentype/font_file { read_font_file }
 import ../opentype/made_maps { MadeMap, made_map, with_maps }
 import ../opentype/made_rules { kern_table }
-import ./files { compare_files }
+import ./comparing { compare_files }
 
 const few_chars: List<Char> = ['é', 'Ж', '😀']
 

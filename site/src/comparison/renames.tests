@@ -3,7 +3,7 @@ import ../advice/verdict { Advice }
 import ../opentype/font_file { read_font_file }
 import ../opentype/made_fonts { name_table, quay_with }
 import ../result/wording
-import ./files as comparing { compare_files }
+import ./comparing { compare_files }
 
 const may_lose = "Documents may lose the font unless the new file has the old"
 

@@ -10,7 +10,7 @@ import ../opentype/font_file { FontFile }
 import ../setting/font { Font, Pair }
 import ../setting/stand_ins { Genre }
 import ./char_maps { is_removed, keeps_every_map, settle_maps, settling_hides_no_loss }
-import ./files { compare_files }
+import ./comparing { compare_files }
 import ./line_heights { HeightChange }
 import ./rows { differ_by, has_both, has_row, is_written }
 

@@ -1,9 +1,9 @@
 import ../advice/verdict { Delivery }
+import ../comparison/comparing { compare_files }
 import ../interview/interview { Customers }
 import ../opentype/designs { Design }
 import ./families { bolder_e, compared, four_styles, picked, redrawn, roomier_e }
 import ./roster { Fate, Roster, style_key }
-import ../comparison/files as comparing { compare_files }
 
 fn family_of(new_designs: [Design]) -> Family { compared(four_styles(), new_designs).1 }
 

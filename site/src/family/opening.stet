@@ -1,11 +1,11 @@
 // Answers the interview for a family, from its old files and its new ones.
+import ../comparison/comparing { compare_files }
 import ../interview/answers { Answers }
 import ../interview/interview { Interview, Naming }
 import ../opentype/font_file { FontFile }
 import ../opentype/font_names { is_same_name }
 import ./choosing { PickedFile }
 import ./roster { Roster, Side, answers_key, family_name, highest_version, is_later }
-import ../comparison/files as comparing { compare_files }
 
 // The same files again leave even a name that she typed.
 pub fn open_old_side(edit interview: Interview, opened: Side) {

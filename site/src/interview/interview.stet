@@ -66,7 +66,7 @@ pub fn Interview.describe_font(edit self, file: FontFile) {
 }
 
 // A comparison of one font would replace more than what its old file filled in.
-pub fn Interview.has_own_answers(self, old_file: FontFile) -> Bool {
+pub fn Interview.has_more_than(self, old_file: FontFile) -> Bool {
   var blank = @cleared()
   blank.describe_font(old_file)
   self != blank
