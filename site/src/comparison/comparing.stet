@@ -15,6 +15,7 @@ import ../setting/stand_ins { Genre }
 import ./char_maps { has_unlisted_loss, is_added, settle_maps }
 import ./line_heights {
   HeightChange, HeightSource, has_unmeasured_heights, is_unmeasured, largest_change,
+  no_set_is_overlooked,
 }
 import ./record { Comparison, Families }
 import ./renames { renames }
@@ -181,9 +182,21 @@ fn topics(before: FontFile, after: FontFile) -> List<Topic> {
   claim ticks_characters(result, before.font, after.font)
   claim result.has(:additions) == (any char: Char { is_added(before, after, char) })
   claim result.has(:heights) == (largest_change(before.metrics, after.metrics) is not none)
+  claim every set: MetricSet {
+    before.metrics.get(set) == after.metrics.get(set) or result.has(:heights) or result.has(:other)
+  }
+
   claim result.has(:other) == is_something_else(before, after, result.has(:pairs))
   claim result.has(:other) or keeps_bare_widths(before.glyphs, after.glyphs)
   claim result.has(:other) or keeps_vertical_advances(before.glyphs, after.glyphs)
+
+  prove every set: MetricSet {
+    before.metrics.get(set) == after.metrics.get(set)
+      or largest_change(before.metrics, after.metrics) is not none
+      or has_unmeasured_heights(before.metrics, after.metrics)
+  } by {
+    no_set_is_overlooked(before.metrics, after.metrics, set)
+  }
 
   was = before.font
   now = after.font

@@ -147,6 +147,19 @@ pub proof fn no_app_is_overlooked(before: MetricSets, after: MetricSets, app: Ap
   }
 }
 
+// Another: one set's numbers differ in the two files, and nothing is found.
+pub proof fn no_set_is_overlooked(before: MetricSets, after: MetricSets, set: MetricSet) {
+  claim before.get(set) == after.get(set)
+    or largest_change(before, after) is not none
+    or has_unmeasured_heights(before, after)
+
+  source = HeightSource { before: set, after: set }
+  if largest_change(before, after) is none and not has_unmeasured_heights(before, after) {
+    no_app_is_overlooked(before, after, :always(set))
+    prove not is_unmeasured(source, before, after)
+  }
+}
+
 fn measure_change(before: MetricSets, after: MetricSets, source: HeightSource) -> HeightChange? {
   (was, now) = (try before.measure(source.before), try after.measure(source.after))
   if was == now { none } else { HeightChange { source, before: was, after: now } }

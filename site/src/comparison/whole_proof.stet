@@ -12,7 +12,7 @@ import ../setting/stand_ins { Genre }
 import ./char_maps { is_removed, keeps_every_map, settle_maps, settling_hides_no_loss }
 import ./comparing { compare_files }
 import ./line_heights { HeightChange }
-import ./rows { differ_by, has_both, has_row, is_written }
+import ./rows { differ_by, has_both, has_row, is_true, is_written }
 
 // This rests on Unicode's tables, so it isn't proved. A test in spelling.stet tries every
 // character.
@@ -34,6 +34,15 @@ proof fn row_reads_back(change: Change, row: Row) {
   }
 }
 
+proof fn row_says_its_difference(row: Row, change: Change, before: Font, after: Font) {
+  require is_true(row, before, after)
+  require every written: Change {
+    if is_written(written, row) { row_says(row, written) }
+  }
+
+  claim if row_says(row, change) { differ_by(before, after, change) }
+}
+
 proof fn gives_the_differences(genre: Genre, before: FontFile, after: FontFile, answers: Answers) {
   require characters_read_back()
   require identical(compare_files(before, after, genre: genre), answers)
@@ -49,6 +58,16 @@ proof fn gives_the_differences(genre: Genre, before: FontFile, after: FontFile, 
     }
   } by {
     row_reads_back(change, row)
+  }
+
+  // A row says just one change, and that's the one that it was written for.
+  settled = settle_maps(before, after)
+  prove every row in answers.rows {
+    every change: Change {
+      if row_says(row, change) { differ_by(before.font, settled.font, change) }
+    }
+  } by {
+    row_says_its_difference(row, change, before.font, settled.font)
   }
 }
 
@@ -183,6 +202,17 @@ pub proof fn no_map_loses_quietly(
 
   settled = settle_maps(before, after)
   settling_hides_no_loss(before, after, settled)
+  prove every char, width in before.font.widths {
+    if settled.font.widths.get(char) is some(now) {
+      now == width or differ_by(before.font, settled.font, :width(char, width, now))
+    } else {
+      differ_by(before.font, settled.font, :removal(char, width))
+    }
+  }
+
+  // So with no such topic ticked, the main map has kept every character at its width.
+  prove answers.topics.any(topic => topic.takes_room)
+    or (every char, width in before.font.widths { settled.font.widths.get(char) == width })
   prove every char, width in before.font.widths {
     if is_removed(before, after, char) {
       differ_by(before.font, settled.font, :removal(char, width))

@@ -83,6 +83,10 @@ pub fn Basics.type_height(edit self, height: Height, text: Str) {
 
 // What a comparison fills in is hers from then on.
 pub fn Basics.take_compared(edit self, old_heights: TypedHeights, missing_width: Str) {
+  claim @old_heights() == old_heights
+    and @missing_width == Fillable { text: missing_width, origin: :compared }
+  claim every height: Height { @height(height).origin == :compared }
+
   @ascender = Fillable { text: old_heights.ascender, origin: :compared }
   @descender = Fillable { text: old_heights.descender, origin: :compared }
   @line_gap = Fillable { text: old_heights.line_gap, origin: :compared }
