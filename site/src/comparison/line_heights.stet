@@ -93,7 +93,6 @@ pub fn largest_change(before: MetricSets, after: MetricSets) -> HeightChange? {
 
     change = measure_change(before, after, source) else continue
     if largest is some(earlier) and not change.outweighs(earlier) { continue }
-    proof shares_are_ordered(change, change, change)
     prove every other: HeightChange {
       if largest is some(it) and other.is_between(before, after) and not other.exceeds(it) {
         change.exceeds(other) and not other.exceeds(change)
@@ -153,10 +152,8 @@ pub proof fn no_set_is_overlooked(before: MetricSets, after: MetricSets, set: Me
     or largest_change(before, after) is not none
     or has_unmeasured_heights(before, after)
 
-  source = HeightSource { before: set, after: set }
   if largest_change(before, after) is none and not has_unmeasured_heights(before, after) {
     no_app_is_overlooked(before, after, :always(set))
-    prove not is_unmeasured(source, before, after)
   }
 }
 
