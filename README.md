@@ -1,24 +1,76 @@
 # Update or New Font Name
 
-A release interview for type designers. It tells you whether your changes will disturb your
-customers' documents, advises a quiet fix, an update with a warning or a new family name, and drafts
-the release notes. It runs in the browser, keeps your answers there, and sends nothing anywhere.
+This page is for a type designer who has changed a font, and worries about her customers' finished
+layouts. It asks what changed, sets sample paragraphs in the old and the new version, and looks for
+line breaks that move. Then it advises a quiet fix, an update with a warning or a new family name,
+and drafts the release notes. It runs in the browser, keeps your answers there, and sends nothing
+anywhere.
 
-1. Tick what changed. Or open the old and the new .ttf or .otf, and the page fills in the answers.
-   Open several on either side, and it advises on the whole family.
-2. Give the old and new measurements that it asks for. As you type, it sets four paragraphs (and one
-   of yours) as measured boxes, in both versions and in 100 column widths. Drag along the strip to
-   see any of them.
-3. Read the advice and its reasons, and copy or download the notes. You can choose their example.
+## Try it
 
-It's written in Stet, whose pages are experimental. It has only been tried in Chromium.
+The page is written in Stet, whose pages are experimental. With Stet and Node 22.15 or later, run
+this in the project's folder, and open the address that it prints.
 
-    stet run --watch    # serves the page, with Node 22.15 or later
-    stet test           # runs the tests, some of them in Chromium
-    stet prove          # proves the claims
-    stet release        # writes the site to site/dist
+    stet run --watch
 
-## The advice
+Say that you've widened the e of a font called Quay from 444 units to 464.
+
+1. Tick **Letter widths**, and press **Continue**.
+2. Type `Quay` under **Family name**, and press **Continue**.
+3. Type `e` under **Character**, `444` under **Old width** and `464` under **New width**. The proof
+   sheet sets four samples in both versions and in 100 column widths, and you can drag along its
+   strip to see any of them. Press **Continue**.
+4. Leave it that customers install an update when they choose, and press **See the advice**.
+
+The advice is "Ship an update, with a warning." Of 400 sample layouts, 86 break differently and 14
+gain or lose a line. The first reason is "Breaks move in 21.5% of the layouts. For an optional
+update, 30% calls for a new name." **Copy** or **Download** gives you these notes:
+
+```text
+Quay 1.100
+
+Before you update: documents that are set in Quay 1.000 may reflow. Keep a copy of it for finished layouts, and check any work in progress after you install this one.
+
+What changed
+- Width of e: 444 → 464 units
+
+Example
+These words are 80 units longer, at 1000 to the em. In a frame that just held them, without hyphenation or ligatures:
+
+Quay 1.000
+    every week;
+
+Quay 1.100
+    every
+    week;
+```
+
+If you have the .ttf or .otf files, you needn't type any measurements. Open them with **Old file**
+and **New file** on the first screen, and the page fills in the answers. Open several on either
+side, and it advises on the whole family.
+
+## What's proved, and what's only tested
+
+What's proved holds for every input, on the terms that the rules below give.
+
+| Subject | Proved | Only tested |
+|-|-|-|
+| Line breaks | Each line has just the words that fit, measured exactly in whole font units. | Making one space of a run of spaces. |
+| Your answers | The two versions hold every measurement that you gave, and are otherwise the old file or the stand-in. Opening an old file replaces none that's yours. | Reading one typed character or number, the stand-in widths, and that a correct form is accepted. |
+| A quiet fix | It's never advised while a change that takes room is ticked, and after one, every text breaks as it did. | |
+| A new name | It's advised just when the table of advice says. Every change that takes room has a reason, and your own text never makes the advice milder. | Which characters are everyday ones, the reason about reflow, and trying your text apart from the samples. |
+| Comparing files | Each changed width or pair and each removal is ticked and has its true numbers, as has the line height that changed most. Other changes that the page sees tick "Something else". Redrawing alone is quiet. | Reading font files, matching up their glyphs, some cases of several character maps, ticking "Letter shapes", and the caveats. |
+| Examples | Each one keeps the rules for a true example, and the notes print its very lines. If those rules allow, one font's notes have one whenever a run of a changed character or pair takes other room. | Which characters are hidden, join or run from right to left, that a family, a space or a dash gets an example, and that your text is never quoted. |
+| Choosing an example | It's from your sample, column and style, and nothing else in the notes or the advice changes. | That every column that moves can be chosen, and which lines are quoted. |
+| A family | Every style is judged on its own file and answers, and the family gets the gravest advice. | Matching and refusing files, filling in each style's answers, and the table's order. |
+
+The proofs are about text as the page sets it, which [an app may not](#limits). They say nothing
+about a step that stops with an error. The screens, the wording, what's saved and keeping track of
+which files you opened are only tested. [The fine print](#the-fine-print-on-the-checks) has the rest.
+
+## The rules
+
+### The advice
 
 | Advice | When |
 |-|-|
@@ -26,28 +78,65 @@ It's written in Stet, whose pages are experimental. It has only been tried in Ch
 | New family name | A letter, a digit, everyday punctuation or any character that a sample uses is gone. Or breaks move in at least 30% of the sample layouts. Or the line height changes by at least 5%. If updates arrive automatically, those limits are 15% and 2%. |
 | Update with a warning | Any other change that takes up room, even by one unit. |
 
-Your own text can only make the advice graver. The share that's held against the limit is that of
-all the layouts or that of the built-in samples alone, whichever is larger. The reason gives that
-share, and says so if it leaves out your text. The three figures count every layout.
+The brief in SPEC.md sets no limits, so these are a judgment. The page is also stricter than the
+brief, since a change to kerning or line height is never quiet either.
 
 Everyday punctuation is the common Western marks, and U+0589, 05BE, 060C, 061B, 061F, 06D4, 0964,
 0F0B, 104B, 1362, 17D4, 3001, 3002, 300C, 300D, FF01, FF08, FF09, FF0C, FF1A, FF1B and FF1F.
 
-The brief sets no limits, so these are a judgment, and they're in site/src/advice/verdict.stet. The
-page is also stricter than the brief, since a change to kerning or line height is never quiet
-either.
+A layout is one sample in one column, and a sample that the old version can't set isn't counted. You
+can add a paragraph of your own, which can only make the advice graver. The share that's held
+against the limit is that of all the layouts or that of the built-in samples alone, whichever is
+larger. The reason gives that share, and says so if it leaves out your text. The three figures count
+every layout.
 
-## Comparing two files
+If you untick a topic, the page believes you, even after a comparison, so a changed width can end as
+a quiet fix. It says so beside its advice, unless you've also deleted what was filled in.
+
+### Setting text
+
+Text is flush left, and each line takes all the words that fit, as in a word processor. A word ends
+at a space, or after a dash that no digit or other dash follows. A line's width is the sum of its
+characters' widths and of the pairs inside it.
+
+The two versions have the measurements that you gave under the ticked topics. All else comes from
+the old file, or without one from typical widths, which make the samples an estimate. Nothing that
+you type can change an old width or pair that was read from the file. A removed character is set as
+.notdef, at the width that you give, and its pairs go with it. It has had no kerning that wasn't
+listed or read.
+
+### Opening an old file
+
+An old file sets the family, version and em. It also fills in each old line height and the width of
+.notdef, unless that one is yours, and it touches no other answer.
+
+- A measurement is yours once you type it, even just as the file had it, or compare two files.
+- Before a comparison, emptying a field lets the next file fill it in, but only if it was empty
+  before you typed, or you've since typed the very number that it had.
+- If you begin on the old heights before you open any file, all three count as yours. Typing 0 as
+  the line gap ends that, and leaves you just those that you typed.
+
+If you open other old files after a comparison, even just one in place of a family's, there's no
+advice until you go back to the first, compare again or start over. For one font, a file that
+differs only in name IDs 1, 2, 6 and 17 counts as the same file, and the caveats stay those of the
+comparison. A comparison asks before it replaces your answers, including which styles are dropped.
+
+### Comparing two files
+
+The two files need the same units per em. Each changed width or pair and each removal gets a row.
 
 **Names.** If the files' family names differ and the advice is an update of either kind, a caveat
 gives both, and says that the new file needs the old name. If they're the same and the advice is a
-new name, it says that the file still needs renaming. Case is ignored, and nothing is said if either
-file has no name for Windows in US English. The advice and the notes are the same either way.
+new name, it says that the file still needs renaming.
 
 If the advice is an update and the family names don't differ, the page also compares the menu name,
-the two style names and the PostScript name (name IDs 1, 2, 17 and 6), in the same way. A file with
-no ID 17 goes by its ID 2 there. A caveat gives the old and the new of each that differs, and says
-that documents may lose the font unless the new file has the old one.
+the two style names and the PostScript name (name IDs 1, 2, 17 and 6). A file with no ID 17 goes by
+its ID 2 there. A caveat gives the old and the new of each that differs, and says that documents may
+lose the font unless the new file has the old one.
+
+Case is ignored in all of these, as is space at either end. Nothing is said of a name that either
+file lacks for Windows in US English. The advice and the notes are the same with or without a
+caveat.
 
 **Character maps.** A file can have several Unicode maps, and apps don't all read the same one. A
 character is removed if all the old file's maps have it and one of the new file's doesn't, counting
@@ -55,11 +144,12 @@ only the maps whose format could hold it. The page sets text by a file's main ma
 format 12, or else in format 4), so what that one loses or widens gets a row too. Any other
 character that a map loses, or gives a glyph of another width, is "Something else".
 
-- Maps that disagree alike in both files are no change. Nor is dropping a map that another repeats,
-  unless browsers then turn to a third that lacks one of its characters or gives it another width.
-  The page doesn't know of apps that need one particular map to be there.
+- Maps that disagree alike in both files are no change. If both files' maps disagree about a
+  character, and some new one gives it the old width, it gets no row. Nor is a character added if
+  each map that has it had it before.
+- Dropping a map that another repeats is no change, unless browsers then turn to a third that lacks
+  one of its characters or gives it another width.
 - Any app may turn to a map that's added, so that's compared with each of the old ones.
-- A map other than the main one may give a character another glyph of the same width unseen.
 - If a map is damaged, is there twice or is in format 2 or 8, any difference in the whole cmap is
   "Something else".
 
@@ -67,15 +157,16 @@ character that a map loses, or gives a glyph of another width, is "Something els
 otherwise hhea), then hhea with hhea, typo with typo, and Windows with Windows, whose line gap is 0.
 Last come the heights that many Windows apps take (typo if the font says so, and otherwise Windows).
 Of those that differ, it fills in the one whose total changes by the largest share of its old total,
-or the earliest in a tie. The Line height step names that set, and you can type over it. A set
-that's missing or totals 0 in either file isn't measured, and a difference in it is "Something
-else". So is a set that differs only in a sign, or in a line gap below 0, which counts as 0. A
-Windows descent over 32,768 is filled in, but has to be typed over, and there's no advice until it
-is.
+or the earliest in a tie. The Line height step names that set, and you can type over it.
 
-**Glyphs.** Each glyph of the old file is compared with its twin in the new. Another outline or
-side bearing is "Letter shapes", and a new character is just "Added characters". "Something else" is
-ticked if a glyph with no character has another width, or any glyph has another vertical advance.
+A set that's missing or totals 0 in either file isn't measured, and a difference in it is "Something
+else". So is a set that differs only in a sign, or in a line gap below 0, which counts as 0. A
+Windows descent over 32,768 is filled in, but there's no advice until you type over it.
+
+**Glyphs.** Each glyph of the old file is compared with its twin in the new. Another outline or side
+bearing is "Letter shapes", and a new character is just "Added characters". "Something else" is
+ticked if a glyph with no character, such as .notdef or a ligature, has another width, or if any
+glyph has another vertical advance.
 
 - Outlines that differ as a whole and can't be compared glyph by glyph still tick "Letter shapes".
   That goes for an .otf's CFF outlines, even if a character was only added, for shared hinting, and
@@ -97,46 +188,27 @@ ticked if a glyph with no character has another width, or any glyph has another 
   with no character can tick "Something else". One that moves only other characters up still looks
   like an addition, unless a table that was read names one of them.
 
-**Other data.** Substitution, positioning or variation data that differs is "Something else",
-whatever else changed, and even if it differs only to make room for a new glyph. The one exception
-is that listed pair changes are taken to account for differing kerning and positioning data (kern,
-kerx and GPOS), so they can hide another change in those tables. Variation sequences count as
-substitutions, and Apple's and Graphite's tables are compared as OpenType's are.
+**Pairs and other data.** Kerning is only read for Western European characters, so other pairs are
+never found or counted. Whenever a comparison lists pairs, the advice and the notes both say that,
+and that others may have changed too. If you untick the pairs, only the advice still says it.
 
-**Pairs.** Whenever a comparison lists pairs, the advice and the notes both say that only Western
-European pairs were compared, and that others may have changed too. If you untick the pairs, the
-notes leave that out along with them, and the advice still says it.
+Substitution, positioning or variation data that differs is "Something else", whatever else changed,
+and even if it differs only to make room for a new glyph. The one exception is that listed pairs are
+taken to account for differing kerning and positioning data (kern, kerx and GPOS), so they can hide
+another change in those tables. Variation sequences count as substitutions, and Apple's and
+Graphite's tables are compared as OpenType's are.
 
-Opening an old file sets the family, version and em. It also fills in each old line height and the
-width of .notdef, unless you typed that one or a comparison filled it in. If you begin on the old
-heights before you open any file, all three count as yours. In answers that an earlier version of
-the page saved, one that you typed counts as the file's if it's the same.
-
-If you open a different old file after a comparison, there's no advice until you open the new file
-again, go back to the first old file, or start over. One that differs only in those four names
-counts as the same file, and the caveats stay those of the comparison.
-
-A saved old file that isn't the one that your answers say was opened last counts as forgotten, and
-so does one that the browser had no room for. Your answers stay, and the page asks you to open it
-again. If it had no room for the answers either, a reload brings back the earlier answers, with no
-file. For one font, a full storage can also bring back a comparison that you replaced, with its
-advice. The page says that it couldn't save, but nothing after the reload.
-
-A comparison that an earlier version of the page saved has only what that version found until you
-compare again, so it may miss a map, a name or a height. Any pairs in it are taken to be the
-comparison's. An old file that an earlier version of the page saved still sets the samples. To
-compare it, you're asked to open it again.
-
-## A whole family
+### A whole family
 
 **Files.** Choose up to 24 old files and up to 24 new ones, or drop them on their buttons. A choice
 replaces that side. If either side has several, it's a family, and there's no advice without both.
 Styles are matched by the style names in the files (the typographic one, if there is one), ignoring
-case, spaces and hyphens. A style goes by its old file's spelling. A choice is refused whole, and
-changes nothing, if it has too many files, if one can't be read or has no style name for Windows in
-US English, if two are the same style, if the old files' family names differ, or if a style's two
-files have different ems. Old files of another family than the one that was compared aren't held to
-its new files' ems, since you could then never move on to them.
+case, spaces and hyphens. A style goes by its old file's spelling.
+
+A choice is refused whole, and changes nothing, if it has too many files, if one can't be read or
+has no style name for Windows in US English, if two are the same style, if the old files' family
+names differ, or if a style's two files have different ems. Old files of another family than the one
+that was compared aren't held to its new files' ems, since you could then never move on to them.
 
 **Styles.** Each matched style is compared as two files are, and has its own ticks, measurements and
 descriptions. The family name, the new name or version, the delivery and your paragraph are shared.
@@ -161,235 +233,173 @@ name if all the renamed files agree on one. A new version that any old style alr
 There's one example of line breaks and one of a page break, each from the first style in the table
 that has one, unless you choose the line breaks'. Each is under its style's name and old version.
 
-**Keeping it.** A reload keeps the family. If the browser had no room for some old files, the page
-names those styles, and there's no advice until you open all the old files again, which keeps your
-answers. If it had no room for a style's answers, there's none until you open the new files again.
-If it couldn't save anything, a reload brings back the earlier answers, without the files or the
-comparison that you replaced. Other old files than those that were compared hold up the advice, even
-if there's just one, until you go back to the first or compare again. A new comparison asks before
-it replaces your answers, including which styles are dropped. An old file that an earlier version of
-the page saved has to be opened again to be part of a family.
+### The notes' examples
 
-## Choosing the notes' example
+With the old file, the notes quote a sample's lines in a real column. Without it, or if no sample
+will do, they use two words in a frame that just holds them, which break differently whatever the
+other widths are. Your own text is never quoted. The draft never wraps an example's lines, so on a
+phone they scroll sideways by themselves.
 
-On the Advice step, "Use in the notes" makes the proof sheet's sample and column the notes' example
-of line breaks, and in a family its style too. Nothing else in the notes or the advice changes. The
-page says what you chose beside the notes, and "Let the page choose" brings back its own example.
+**A true example** has lines that differ in the two versions, and keeps four more rules:
 
-Your choice is held to the rules for every example. So the button is off, and says why, for a column
-in which no break moves, for your own text, and without the old font's file.
+1. It has no character whose width apps ignore, such as an accent alone or a soft hyphen.
+2. It has no two letters of a joining script, such as Arabic, side by side.
+3. It rests on no pair in a right-to-left script, unless it's just one letter and spaces, and so has
+   the same pairs both ways.
+4. If it has a removed character, it counts either no pair, or only pairs that were listed or read.
 
-The choice is saved with your answers, and the example follows your latest measurements and names.
-If an edit makes it break alike in both versions, or the old file is gone or can't set that sample,
-the notes are as if you hadn't chosen, and the page says why. The choice is kept, and is used again
-as soon as it can be. Starting over, a worked case or a new comparison forgets it.
+An example with a removed character says that it's set as an empty box, since some apps borrow it
+from another font. That one, or one with a character whose kerning isn't read, says to turn kerning
+off, unless it counts a pair that the page does know.
 
-The draft never wraps an example's lines. Where they don't fit, as on a phone, they scroll sideways
-by themselves.
+**When there is one.** There's an example of line breaks whenever a run of a listed character or
+pair, as in "eeee" or "ToTo", takes other room than it did. For a letter that joins, the run is two
+of it with a space between. There may be none if the four rules forbid it, if changes cancel out, or
+for a special space such as the thin space. Whenever the line height differs, there's an example of
+a page break, with the two numbers of lines that one frame holds.
 
-## The rules, and how they're checked
+**Choosing your own.** The proof sheet can show any column, and says so if every break survives. On
+the Advice step, "Use in the notes" makes its sample and column the notes' example of line breaks,
+and in a family its style too. The page says what you chose beside the notes, and "Let the page
+choose" brings back its own example. Your choice is held to the same rules, so the button is off,
+and says why, for a column in which no break moves, for your own text, and without the old file.
 
-Three limits apply to all the proofs:
+The example follows your latest measurements and names. If an edit makes it break alike in both
+versions, or the old file is gone or can't set that sample, the notes are as if you hadn't chosen,
+and the page says why. The choice is kept, and is used again as soon as it can be. Starting over, a
+worked case or a new comparison forgets it.
 
-- They're about text as the page sets it: from left to right, in the measurements that it holds.
-  "What it takes for granted", below, says how an app may differ.
-- They don't cover the screens or what's saved. So the totals, the drawings, the controls and a
-  reload are only tested. So is keeping track of which files you opened and compared.
-- They say nothing about a step that stops with an error, as when a check on an index or a sum
-  fails.
+### Right-to-left and joining scripts
 
-**Line breaks are exact, in whole font units.** It's proved that:
+The page sets all text from left to right, and its letters don't join. So your own text in a script
+such as Hebrew or Arabic is an estimate. A pair's Left and Right are as you see them, in any script.
+A pair in such a script is listed and advised on, but by the rules above it seldom gets an example,
+while a changed width of one of its letters does. The notes are plain text, so a line of their list
+that has a right-to-left letter is shown partly reversed.
 
-- Every word is on one line, in order, and a word ends just at a space, or after a dash that no
-  digit or other dash follows.
-- No line of several words is wider than its column, and no line ends before a word that would have
-  fitted. Turning the column's points into units changes neither.
-- A line's width is the sum of its characters' widths and of the pairs inside it, in that version.
+### What's saved
 
-Making one space of a run of spaces and newlines is only tested.
+A reload keeps your answers, your choice of an example and the old files, for one font or a family.
 
-**The two versions are the ones that you described.** Whenever there's advice, it's proved that:
+**If the storage is full,** the page says that it couldn't save, but not again after a reload.
 
-- They hold every width, pair, height and removal that's in the form under a ticked topic, and no
-  row was passed over.
-- All else is the old file's or the stand-in's, but for the width that you give .notdef, and a
-  removed character's pairs, which go with it.
-- Nothing that you type can change an old width or pair that was read from the file.
+| If the browser didn't keep | Then after a reload |
+|-|-|
+| one font's old file, or has another than the one that you opened last | your answers stay, and the page asks you to open the file again |
+| some of a family's old files | the page names those styles, and there's no advice until you open all the old files again, which keeps your answers |
+| a style's answers | there's no advice until you open the new files again |
+| anything | the earlier answers come back, without the files that you replaced. For one font, a comparison that you replaced can come back with its advice. A family's can't |
 
-**Opening another old file changes none of your measurements.** It's proved that a height or a width
-of .notdef is yours once you type it or compare two files, and that no number of old files can then
-replace it. Opening one touches no other answer but the family, version and em. That the fields
-record your typing, and that a family's styles keep their answers, is only tested.
+**What an earlier version of the page saved** still opens.
 
-Only tested: reading one typed character or number, the stand-in widths, that a correct form is
-accepted, and that a comparison asks before it replaces your answers.
+- If that version read less of an old file than this one does, the file still sets the samples.
+  You're asked to open it again before it's compared, alone or in a family.
+- A comparison has only what that version found until you compare again, so it may miss a map, a
+  name or a height. If it didn't record whether it found pairs, any pairs are taken to be its own.
+- If that version didn't record that you typed a measurement just as the file had it, the
+  measurement counts as the file's.
 
-**Removing a character or changing a width is never a quiet fix.** It's proved that while either is
-ticked the advice is never a quiet fix, whatever is typed and however the samples fare. The same
-goes for pairs, line height and "Something else". And it's proved that after a quiet fix, the two
-versions that the page holds break every text alike in every column.
+An earlier version can't read what this one saves.
 
-If you untick one of those topics, the page believes you, even after a comparison, so a changed
-width can end as a quiet fix. It says so beside its advice, unless you've also deleted what was
-filled in.
+## Limits
 
-**A new name is advised just when the table says.** That's proved, and so is that:
+**Where an app may set text otherwise**
 
-- The layouts are those of every built-in sample that the old version can set.
-- Every change that takes up room has a reason.
-- Adding your text's layouts to the others never makes the advice milder.
-
-Only tested: which characters are everyday ones, the reason about reflow, and the reasons' wording.
-So is that your text is tried, is kept apart from the built-in samples, and changes nothing else.
-
-**A comparison fills in what changed.** The proofs start from what was read from the two files, so
-"pairs" here means Western European pairs. They end at the answers as the comparison leaves them,
-before you edit any. The new file's widths and pairs are those of its main map, less what's removed.
-If both files' maps disagree about a character, and some new one gives it the old width, it counts
-as unchanged in the rows. Nor is one added if each map that has it had it before. It's proved that:
-
-- A character of the old main map is listed as removed if all the old maps have it and a new one
-  lacks it. And unless a topic that takes room is ticked, each old map still gives all its
-  characters at their widths, or is gone and another map does.
-- Whichever of the five ways an app chooses its line heights, a difference in them is found.
-- Widths, pairs, removed and added characters, and heights that can be measured are each ticked just
-  when they differ. Each changed width or pair and each removal has a row with its true numbers, and
-  there are no other rows. The heights are those that changed most, with ties settled as above.
-- The advice is about a new version with those heights, and with the new file's widths and pairs for
-  the old file's characters. This takes for granted that a character reads back as it's spelled in a
-  row, which a test tries for every character.
-- "Something else" is ticked for a change to .notdef's width, to a character's vertical advance, to
-  heights that can't be measured, or to the checksum of other data. No other change hides these,
-  except that listed pairs account for kerning and positioning data.
-- Unless "Something else" is ticked, each old glyph with no character, such as a ligature, has a
-  twin in the new file that's just as wide. If the font has rules and they're unchanged, the glyph
-  at its old number is as wide too, unless a character was added and no rule names that number.
-- Two files that differ only in their drawings tick nothing but "Letter shapes".
-
-It's also proved that there's no advice while the page's record says that you've opened another old
-file than the one that was compared.
-
-Only tested, on generated and real fonts: what each map holds, what's lost by turning to a map
-that's added or to a browser's next one, that dropping a repeated map is no change, that the right
-twin is found once glyphs have been added, renumbered or have lost their characters, the vertical
-advance of a glyph with no character, that characters keep their order, that "Letter shapes" is
-ticked, which glyphs the rules name, that added characters are quiet just if they move none of
-those, that the new .notdef's width is filled in, the caveats about names and pairs, and that the
-form accepts what was filled in.
-
-**Every example really breaks differently.** The page sets each candidate in both versions, and
-drops it unless the lines differ. It's proved that:
-
-- No example gets past that check, and the notes print its very lines, each under its own version.
-- Without the old file, an example is never one in a column.
-- No example has a character whose width apps ignore, such as an accent alone or a soft hyphen.
-- No example has two letters of a joining script, such as Arabic, side by side.
-- No example rests on a pair in a right-to-left script, such as Hebrew, unless it's just one letter
-  and spaces, and so has the same pairs both ways.
-- An example with a removed character either counts no pair and says to turn kerning off, or has
-  only pairs that were listed or read.
-- An example of a page break has the two different numbers of lines that its frame really holds.
-
-For one font, it's also proved that the notes have an example of a page break whenever the line
-height differs, and one of line breaks whenever a run of a listed character or pair, as in "eeee" or
-"ToTo", takes other room than it did. For a letter that joins, the run is two of it with a space
-between. There may be no example if the rules above forbid it, if changes cancel out, or for a
-special space such as the thin space. So a pair in a right-to-left script is listed and advised on,
-but seldom gets an example, while a changed width of one of its letters does.
-
-Only tested: that a family's notes have an example when they should, that a changed space, no-break
-space or dash gets one, which characters are ignored, join or run from right to left, that a
-two-word example holds whatever the other widths are, that your own text is never quoted, the
-versions' names, the rest of the notes' wording, and the example on the first screen. The proof
-sheet can also show a column that survives, and says that it does.
-
-**Choosing an example changes nothing else.** All that's proved of examples above holds for yours.
-It's also proved, for one font and for a family, that:
-
-- The rest of the notes are the same text as without a choice.
-- A choice that's used quotes your chosen sample, in your column and style. With no choice, or one
-  that can't be used, the example is the page's own.
-- A comparison forgets the choice.
-
-It's proved that one font's advice and figures don't depend on the choice. A family's advice isn't
-given the choice at all.
-
-Only tested: that every column in which a break moves can be chosen, which of its lines are quoted,
-which example the page picks by itself, that starting over or a worked case forgets the choice, and
-the lines on a phone.
-
-**A family's advice is never milder than any of its styles', and leaves no old style out.** Whenever
-there's advice on a family, it's proved that:
-
-- By the page's record, the old files that you opened last are the ones that were compared, and none
-  is lost. Each file that's accepted goes under its own style.
-- Every old and every added style has a row, with the advice that the table of styles above gives. A
-  matched style is judged on its own old file and answers, as one font is.
-- The family's advice is the gravest row's. After a quiet fix, no style is dropped, and none has a
-  change ticked that takes room.
-- Each example in the notes is true of a style in the table, and is printed with that style's name
-  and old version.
-
-Only tested: how style names are read and matched, the marks for bold and italic, which choices of
-files are refused, that each style's answers are filled in from its own two files, that a complete
-family gets advice, the order of the table, which style an example comes from, and the reasons,
-caveats and the rest of the notes. The tests' families are made-up fonts with Liberation Serif's
-widths and pairs. Speed was measured by hand: with 24 styles of DejaVu Sans, a keystroke took about
-as long as with one.
-
-**Reading font files is only tested.** Besides made-up fonts, the tests read cuts of DejaVu Serif
-and of two weights of Source Serif 4, damage them, and compare every width and pair with HarfBuzz's.
-One sets the notes' example again by HarfBuzz's measurements. The two Source Serif cuts are .otf
-files with Adobe's widths and kerning, but a script made their CFF outlines from TrueType ones. **No
-.otf straight from a font editor has been tried,** since none was at hand. The reader was also
-compared once, by hand, with HarfBuzz on 63 TrueType fonts, and agreed on the widths and pairs of
-the Western European characters that were tried. The glyphs that the rules name were compared with
-HarfBuzz's in the same way on 13 fonts.
-
-## What it takes for granted
-
-- Text is flush left, and each line takes all the words that fit, as in a word processor. Lines
-  break at spaces and after dashes. No line ends after a dash that a digit follows, as in "4–9",
-  though a browser's may, so an example with one can be printed on other lines than an app sets.
+- No line ends after a dash that a digit follows, as in "4–9", though a browser's may. So an example
+  with one can be printed on other lines than an app sets.
 - There's no hyphenation, and no ligatures or contextual kerning. So a font's contextual kerning can
   make an example false, and the notes only rule out the other two.
 - Text with no spaces or dashes, such as Chinese, is set as one line, and so is said to keep its
   breaks.
+- One font's notes never name its style, so an example for the Bold may not hold in the Regular.
+
+**Where the advice may be too mild**
+
 - The built-in samples are in Latin letters, with lowercase. So wider letters in another script, or
   in a font of capitals, can hardly call for a new name, even with a paragraph of your own.
-- Without the old font's file, typical widths stand in for those that you don't give, so the
-  samples are an estimate. The notes then use two words in a frame that just holds them, which break
-  differently whatever the other widths are. With the file, they quote lines in a real column.
-- Text runs from left to right and its letters don't join, so your own text in a script such as
-  Hebrew or Arabic is an estimate. A pair's Left and Right are as you see them, in any script. The
-  notes are plain text, so a line of their list that has such a letter is shown partly reversed.
-- A removed character is set as .notdef, though some apps borrow it from another font, so an example
-  that has one says so. In the samples, it has had no kerning that wasn't listed or read. An example
-  with such a character, or one whose kerning isn't read, says to turn kerning off, unless it counts
-  a pair that the page does know.
-- Kerning is only read for Western European characters, so other pairs are never listed or counted.
 - A variable font is only set at its default, and the page doesn't say so. A change to its other
   weights, or a dropped instance, gets a warning at most.
-- Two files need the same units per em. WOFF files and collections aren't read.
-- The old file is whichever you open as that. If you swap the two, a removal looks like an addition
-  and is a quiet fix, and nothing points out that the version went down.
+- If you swap the old and the new file, a removal looks like an addition and is a quiet fix. Nothing
+  points out that the version went down, and a family's notes even count up from the higher one.
+- A renamed style is a quiet fix with a caveat for one font, though in a family it counts as
+  missing.
 - A character whose outline is deleted, but that keeps its width, counts as redrawn and not removed.
 - Of OS/2, only the line heights and "use typo metrics" are compared. So a change to a weight, to
   the marks for bold and italic, to superscripts or to the right to embed is quiet.
 - Hinted widths (hdmx, LTSH and VDMX) aren't compared, so new hinting is quiet, though it can move
   breaks in old Windows apps.
-- A sample that the old version can't set isn't counted. Your own is never quoted in the notes.
-- One font's notes never name its style, so an example for the Bold may not hold in the Regular.
-- With thousands of characters removed, typing on the Advice step is slow. With 27,000, each key
-  took about 5 seconds.
+- A map other than the main one may give a character another glyph of the same width unseen. And the
+  page doesn't know of apps that need one particular map to be there.
+
+**Files, browsers and speed**
+
+- WOFF files and collections aren't read. **No .otf or variable font straight from a font editor has
+  been tried,** since none was at hand.
+- The page has only been tried in Chromium, and what it says of Windows apps was tried in none.
+- With thousands of characters removed, typing on the Advice step or in your own paragraph is slow.
+  With 27,000, each key took up to 5 seconds. Opening Advice took 17 seconds when a wrong old file
+  refused all the rows of a font of 39,000 characters.
+
+## The fine print on the checks
+
+**Your answers.** That the fields record your typing, that a family's styles keep their answers when
+old files are opened, and that a comparison asks before it replaces them are only tested.
+
+**Comparing files.** The proofs start from what was read from the two files, and end at the answers
+as the comparison leaves them, before you edit any. That the advice is then about the new file takes
+for granted that a character reads back as it's spelled in a row, which a test tries for every
+character. There's provably no advice while the page's record says that you've opened other old
+files, or that one of a family's is lost.
+
+| Part | Proved | Only tested |
+|-|-|-|
+| Maps | A removal from any map is listed. Unless a topic that takes room is ticked, each old map keeps its characters and widths, or is gone and another has them. Additions are ticked just when there are any. | What each map holds, what's lost by turning to an added map or a browser's next one, and that dropping a repeated map is no change. |
+| Heights | A difference is found whichever of the five ways an app chooses, and the largest is filled in. | |
+| Glyphs | Unless "Something else" is ticked, .notdef's width and the characters' vertical advances are the same, and each glyph with no character has a twin that's as wide. Under unchanged rules, so is the glyph at its number, unless a character was added and no rule names that number. | That it's the right twin, other glyphs' vertical advances, that characters keep their order, which glyphs the rules name, when an added character is quiet, and filling in the new .notdef's width. |
+| Other data | Another checksum ticks "Something else", with the one exception for listed pairs. | |
+
+**Examples.** It's also proved that an example is never in a column without the old file, that one
+with a removed character and no pair says to turn kerning off, and that a page break's numbers are
+right. One font's notes provably have a page break whenever the line height differs. Which example
+the page picks, that a two-word one holds whatever the other widths are, the one on the first
+screen, and that starting over or a worked case forgets your choice are only tested.
+
+**Families.** That a complete family gets advice, and the marks for bold and italic, are only
+tested. The tests' families are made-up fonts with Liberation Serif's widths and pairs.
+
+**Font files.** The tests read made-up fonts, and cuts of DejaVu Serif and of two weights of Source
+Serif 4. They damage the cuts, compare every width and pair with HarfBuzz's, and set one example
+again by its measurements. The Source Serif cuts are .otf files with Adobe's widths and kerning, but
+a script made their CFF outlines from TrueType ones.
+
+**By hand, once.** The reader agreed with HarfBuzz on the Western European widths and pairs that
+were tried in 63 TrueType fonts, and on the glyphs that the rules name in 13. With 24 styles of
+DejaVu Sans, a keystroke took about as long as with one.
 
 ## The code
 
-In site/src, setting/ measures and breaks text, advice/ judges a release and finds examples,
-interview/ reads the answers, family/ matches and judges a family's styles, opentype/ reads font
-files and notes/ writes the notes. None of those has vars or views. The screens are in questions/,
-proofing/ and result/. Only proofs use interview/meaning.stet and comparison/whole_proof.stet,
-and opentype/real_fonts/ has the tests' fonts and their licenses.
+    stet test       # runs the tests, some of them in Chromium
+    stet prove      # proves the claims
+    stet release    # writes the site to site/dist
+
+It's all in site/src. The first eight of these have no vars or views.
+
+| Where | What it does |
+|-|-|
+| setting/ | It measures text and breaks it into lines. |
+| opentype/ | It reads font files. real_fonts/ has the tests' fonts and their licenses. |
+| interview/ | It holds the answers, and reads them into measurements. Start at interview.stet. |
+| comparison/ | It fills in the answers from two files. Start at comparing.stet. |
+| advice/ | It judges a release. The limits are in verdict.stet. |
+| examples/ | It finds the notes' examples. The rules for a true one are in example.stet. |
+| family/ | It matches a family's styles, and judges each. |
+| notes/ | It writes the notes. |
+| questions/, proofing/ and result/ | These are the screens, which app.stet puts together. |
+| state.stet and older_saves.stet | The first saves everything, and the second reads what earlier versions saved. |
+| page_tests/ | These tests drive the page, with a file for each subject and their helpers in driving.tests. Other tests are beside their modules. |
+
+Only proofs use interview/meaning.stet and comparison/whole_proof.stet. In the code, a *style* is
+one of a family's, such as Bold, and a *genre* is serif, sans or mono.
 
 The page uses Stet's look, data table, tabs, dialog, toasts, file button, drop zone and icons. It
 leaves out extra/diff_view, which compares wording and can't draw boxes to scale, and the data
