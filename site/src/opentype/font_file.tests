@@ -1,5 +1,7 @@
 import ../setting/font { Heights }
+import ./designs { serif }
 import ./made_fonts { file_of, name_table, quay, quay_with, words }
+import ./made_maps { with_two_maps }
 import ./metrics { Metrics }
 import ./real_fonts { by_harfbuzz, real_font, tables_of }
 
@@ -126,4 +128,11 @@ test "damage to a real font's tables never causes a panic" (
   }
 
   _ = read_font_file(file_of(tables)) catch _ { return }
+}
+
+// Saved answers know their files by these numbers, which are from before FontFile's version 2.
+test "a fingerprint is what it has always been, whether or not the file's maps agree" {
+  (windows_lacks, fingerprint): (Char?, u32) = each((none, 758_445_542), (some('A'), 1_411_334_150))
+  expect read_font_file(with_two_maps(serif(), none, windows_lacks).file()).fingerprint()
+    == fingerprint
 }
